@@ -1,0 +1,3 @@
+// Finds the best and second-best whole wave counts behind precise survey measurements.
+
+pub module
