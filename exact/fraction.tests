@@ -1,0 +1,28 @@
+fn fraction(numerator: Int, denominator: Int) -> Fraction {
+  Fraction { numerator: Integer.from_int(numerator), denominator: Integer.from_int(denominator) }
+}
+
+test "a float's value is the binary one, and not the decimal that it prints as" {
+  expect Fraction.from_float(0.0) == fraction(0, 1)
+  expect Fraction.from_float(-2.75) == fraction(-11, 4)
+  expect Fraction.from_float(4096.0) == fraction(4096, 1)
+  expect Fraction.from_float(0.1) == fraction(3_602_879_701_896_397, 1 << 55)
+  expect Fraction.from_float(0.1).compare(fraction(1, 10)) == 1
+}
+
+test "the smallest and largest floats are exact" {
+  expect Fraction.from_float(F64.from_bits(1)).denominator == power_of_two(1074)
+  expect Fraction.from_float(F64.max_value()).numerator == power_of_two(1024).sub(power_of_two(971))
+}
+
+test "a float comes back unchanged" (bits: u64) {
+  x = F64.from_bits(bits)
+  if x.is_finite() { expect Fraction.from_float(x).to_float() == x }
+}
+
+test "a fraction beyond the largest float is infinite" {
+  huge = Fraction { numerator: power_of_two(1024), denominator: power_of_two(0) }
+  expect huge.to_float() == F64.infinity()
+}
+
+expect binary_places([8.0, 0.375, 0.5]) == 3
