@@ -1,0 +1,38 @@
+// The exact factors of a covariance table, Q = L D Lᵀ, kept as whole numbers.
+//
+// The counts are fixed one at a time, and each is a *level*. D[i] is the variance of level i once
+// the levels before it are fixed, and L[i][j] says how far an error at level j moves level i.
+
+import big { Integer }
+import ./matrix { Matrix, divide_exactly }
+
+pub data Factors {
+  // minors[k] is the determinant of Q's first k rows and columns, so
+  // D[i] = minors[i + 1] / minors[i]. All of them are positive.
+  minors: List<Integer>,
+  // Row i has i entries, and L[i][j] = couplings[i][j] / minors[j + 1].
+  couplings: Matrix,
+}
+
+// Factors a symmetric table by Bareiss's elimination, reading only its lower triangle. Returns none
+// if it isn't positive definite, which is exactly when some minor isn't positive.
+pub fn Factors.of(table: Matrix) -> Factors? {
+  var rows = List.filled_by(table.size, i => copy table[i][..i + 1])
+  var minors: List<Integer> = [Integer.from_int(1)]
+  for k in 0..rows.size {
+    pivot = rows[k].remove(k)
+    if pivot.sign() <= 0 { return none }
+    for i in k + 1..rows.size {
+      for j in k + 1..=i {
+        crossed = pivot.mul(rows[i][j]).sub(rows[i][k].mul(rows[j][k]))
+        rows[i][j] = divide_exactly(crossed, minors[k])
+      }
+    }
+
+    minors.push(pivot)
+  }
+
+  Factors { minors, couplings: rows }
+}
+
+pub fn Factors.size(self) -> Size { @couplings.size }

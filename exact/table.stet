@@ -1,0 +1,45 @@
+// Checks the form of a caller's covariance table, and turns it into whole numbers.
+
+import ./fraction
+import ./matrix { Matrix }
+import ./problem { Problem }
+
+// The caller's table is exactly `entries` / 2^places.
+pub data WholeTable { entries: Matrix, places: Size }
+
+// Says that a table is square, finite and symmetric, and isn't empty.
+pub spec fn is_well_formed(rows: [List<F64>]) -> Bool {
+  rows.size > 0
+    and (every i in 0..rows.size { rows[i].size == rows.size })
+    and (every i in 0..rows.size {
+      every j in 0..rows.size { rows[i][j].is_finite() }
+    })
+    and (every i in 0..rows.size {
+      every j in 0..i { rows[i][j] == rows[j][i] }
+    })
+}
+
+pub fn read(rows: [List<F64>]) -> WholeTable fails Problem {
+  claim succeeds == is_well_formed(rows)
+
+  check_form(rows)
+  var places: Size = 0
+  for row in rows { places = max(places, fraction.binary_places(row)) }
+  WholeTable { entries: rows.map(row => row.map(x => fraction.scaled(x, places))), places }
+}
+
+fn check_form(rows: [List<F64>]) fails Problem {
+  claim succeeds == is_well_formed(rows)
+
+  if rows.is_empty() { fail :empty }
+  if rows.find_where(row => row.size != rows.size) is some(i) { fail :not_square(i) }
+  for i, row in rows {
+    if row.find_where(x => not x.is_finite()) is some(j) { fail :not_finite(i, j) }
+  }
+
+  for i in 0..rows.size {
+    for j in 0..i {
+      if rows[i][j] != rows[j][i] { fail :not_symmetric(i, j) }
+    }
+  }
+}
