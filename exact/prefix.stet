@@ -1,0 +1,53 @@
+// Exact distances, worked out one level at a time.
+
+import big { Integer }
+import ./factors { Factors }
+import ./fraction { Fraction }
+import ./matrix { divide_exactly }
+
+// A choice of counts for the first few levels. Below, m is the minor of the levels that are fixed.
+pub type Prefix {
+  pub readonly counts: List<Integer>,
+  // The denominator of the estimates that it started from.
+  unit: Integer,
+  // Over m * unit, these are the estimates of the other levels, given the counts so far.
+  centers: List<Integer>,
+  // Over m * unit², this is what the counts so far add to the squared distance.
+  cost: Integer,
+}
+
+// Starts with no counts fixed, for the estimates numerators[i] / unit.
+pub fn Prefix.new(take numerators: List<Integer>, take unit: Integer) -> Prefix {
+  Prefix { counts: [], unit, centers: numerators, cost: Integer.from_int(0) }
+}
+
+// The first level that isn't fixed.
+pub fn Prefix.level(self) -> Size { @counts.size }
+
+// Returns the estimate of a level that isn't fixed, given the counts so far.
+pub fn Prefix.center(self, factors: Factors, level: Size) -> Fraction {
+  Fraction {
+    numerator: @centers[level - @level()],
+    denominator: factors.minors[@level()].mul(@unit),
+  }
+}
+
+// Fixes the next level, by one more step of the elimination that made the factors.
+pub fn Prefix.fix(edit self, factors: Factors, take count: Integer) {
+  level = @level()
+  previous = factors.minors[level]
+  pivot = factors.minors[level + 1]
+  miss = @centers.remove(0).sub(count.mul(@unit).mul(previous))
+  for i in 0..@centers.size {
+    coupling = factors.couplings[level + 1 + i][level]
+    @centers[i] = divide_exactly(pivot.mul(@centers[i]).sub(miss.mul(coupling)), previous)
+  }
+
+  @cost = divide_exactly(pivot.mul(@cost).add(miss.mul(miss)), previous)
+  @counts.push(count)
+}
+
+// Returns the squared distance so far. Fixing more levels never makes it smaller.
+pub fn Prefix.distance(self, factors: Factors) -> Fraction {
+  Fraction { numerator: @cost, denominator: factors.minors[@level()].mul(@unit).mul(@unit) }
+}

@@ -1,0 +1,81 @@
+// A slow, plain model of the spec, in textbook fractions. It shares no code with the package.
+
+import big { Integer }
+
+// A fraction in lowest terms, with a positive denominator.
+pub data Rational { top: Integer, bottom: Integer }
+
+pub fn rational(top: Integer, bottom: Integer) -> Rational {
+  common = top.magnitude.gcd(bottom.magnitude).to_integer().mul_int(bottom.sign())
+  Rational { top: quotient(top, common), bottom: quotient(bottom, common) }
+}
+
+fn quotient(a: Integer, b: Integer) -> Integer {
+  a.div_rounded(b, :floor) else panic("division by zero")
+}
+
+pub fn whole(n: Int) -> Rational { rational(Integer.from_int(n), Integer.from_int(1)) }
+
+pub fn exactly(x: F64) -> Rational {
+  var doubled = x, bottom = Integer.from_int(1)
+  while doubled != doubled.floor() {
+    doubled *= 2.0
+    bottom = bottom.mul_int(2)
+  }
+
+  rational(Integer.from_float(doubled) else panic("it isn't finite"), bottom)
+}
+
+pub fn Rational.plus(self, other: Rational) -> Rational {
+  rational(@top.mul(other.bottom).add(other.top.mul(@bottom)), @bottom.mul(other.bottom))
+}
+
+pub fn Rational.minus(self, other: Rational) -> Rational {
+  @plus(Rational { top: other.top.neg(), bottom: other.bottom })
+}
+
+pub fn Rational.times(self, other: Rational) -> Rational {
+  rational(@top.mul(other.top), @bottom.mul(other.bottom))
+}
+
+pub fn Rational.over(self, other: Rational) -> Rational {
+  rational(@top.mul(other.bottom), @bottom.mul(other.top))
+}
+
+pub fn Rational.is_below(self, other: Rational) -> Bool {
+  @top.mul(other.bottom).compare(other.top.mul(@bottom)) < 0
+}
+
+// Inverts a symmetric table by Gauss-Jordan elimination, or returns none if it isn't positive
+// definite.
+pub fn inverse(table: [List<F64>]) -> List<List<Rational>>? {
+  n = table.size
+  var rows = List.filled_by(n, i => {
+    table[i].map(exactly) + List.filled_by(n, j => whole(Int(i == j)))
+  })
+
+  for k in 0..n {
+    pivot = rows[k][k]
+    if not whole(0).is_below(pivot) { return none }
+    rows[k] = rows[k].map(x => x.over(pivot))
+    for i in 0..n {
+      if i == k { continue }
+      rows[i] = List.filled_by(2 * n, j => rows[i][j].minus(rows[i][k].times(rows[k][j])))
+    }
+  }
+
+  rows.map(row => copy row[n..])
+}
+
+// Returns (estimates - counts)ᵀ weights (estimates - counts), where weights is the table's inverse.
+pub fn distance(weights: [List<Rational>], estimates: [F64], counts: [Int]) -> Rational {
+  misses = List.filled_by(counts.size, i => exactly(estimates[i]).minus(whole(counts[i])))
+  var total = whole(0)
+  for i, row in weights {
+    var pull = whole(0)
+    for j, weight in row { pull = pull.plus(weight.times(misses[j])) }
+    total = total.plus(pull.times(misses[i]))
+  }
+
+  total
+}

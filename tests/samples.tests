@@ -1,0 +1,32 @@
+// Made-up surveys for the tests.
+
+import random { Rng }
+
+pub data Survey { estimates: List<F64>, covariance: List<List<F64>> }
+
+// Small whole numbers in the table and quarters in the estimates, so that ties are common.
+pub fn coarse(edit rng: Rng, size: Size) -> Survey {
+  roots = List.filled_by(size, _ => List.filled_by(size, _ => F64(rng.between(-2, 2))))
+  Survey {
+    estimates: List.filled_by(size, _ => F64(rng.between(-12, 12)) / 4.0),
+    covariance: covariance_of(roots, 1.0),
+  }
+}
+
+// Numbers that use every bit of a float. A smaller `noise` makes the errors more correlated.
+pub fn fine(edit rng: Rng, size: Size, noise: F64) -> Survey {
+  roots = List.filled_by(size, _ => List.filled_by(size / 2 + 1, _ => rng.normal()))
+  Survey {
+    estimates: List.filled_by(size, _ => rng.normal() * 1000.0),
+    covariance: covariance_of(roots, noise),
+  }
+}
+
+// Returns roots * rootsᵀ, with `noise` added to the diagonal.
+fn covariance_of(roots: [List<F64>], noise: F64) -> List<List<F64>> {
+  List.filled_by(roots.size, i => List.filled_by(roots.size, j => {
+    var total = if i == j { noise } else { 0.0 }
+    for k, root in roots[i] { total += root * roots[j][k] }
+    total
+  }))
+}
