@@ -1,3 +1,90 @@
 // Finds the best and second-best whole wave counts behind precise survey measurements.
+//
+//     resolution = wavecount.resolve(estimates, covariance, ratio: 3.0)
+//     if resolution.accepted_counts() is some(counts) { … }
+//
+// The distance of a vector of counts z from the estimates a, whose covariance is Q, is the squared
+// one, (a - z)ᵀ Q⁻¹ (a - z). Every float is taken at its exact value.
 
 pub module
+
+import ./exact/factors { Factors }
+import ./exact/fraction
+import ./exact/prefix { Prefix }
+import ./exact/problem
+import ./exact/table
+import ./exact/verdict
+import ./search/ranking { Entry }
+import ./search/search
+
+pub type Fraction = fraction.Fraction
+pub type Problem = problem.Problem
+pub type Verdict = verdict.Verdict
+
+// The ratio that surveyors most often ask for.
+pub const default_ratio = 3.0
+
+// A vector of whole counts, with its exact squared distance from the estimates.
+pub data Candidate { counts: List<Int>, distance: Fraction }
+
+pub type Resolution {
+  pub readonly verdict: Verdict,
+  pub readonly best: Candidate,
+  pub readonly runner_up: Candidate,
+  // True if the search found a third vector that's exactly as close as the runner-up.
+  pub readonly is_runner_up_tied: Bool,
+}
+
+// Returns the best counts, but only if they can be trusted.
+pub fn Resolution.accepted_counts(self) -> List<Int>? {
+  if @verdict is :accepted { @best.counts } else { none }
+}
+
+// Finds the two vectors of whole counts that are closest to the estimates. It accepts the best if
+// the runner-up's squared distance is at least `ratio` times as large.
+pub fn resolve(estimates: [F64], covariance: [List<F64>], ratio: F64 = default_ratio) -> Resolution
+    fails Problem {
+  Covariance.new(covariance).resolve(estimates, ratio)
+}
+
+// A covariance table that has been checked and prepared. That's most of the work, so keep one if
+// several sets of estimates share a table.
+pub type Covariance {
+  factors: Factors,
+  // The factors are those of the caller's table times 2^places.
+  places: Size,
+}
+
+// Takes the table's rows. It has to be exactly symmetric, and positive definite.
+pub fn Covariance.new(rows: [List<F64>]) -> Covariance fails Problem {
+  whole = table.read(rows)
+  factors = Factors.of(whole.entries) else fail :not_positive_definite
+  Covariance { factors, places: whole.places }
+}
+
+// Does what the function `resolve` does, with this table.
+pub fn Covariance.resolve(self, estimates: [F64], ratio: F64 = default_ratio) -> Resolution
+    fails Problem {
+  if estimates.size != @factors.size() { fail :wrong_estimate_count }
+  if estimates.find_where(x => not x.is_finite()) is some(i) { fail :estimate_not_finite(i) }
+  if not (ratio.is_finite() and ratio >= 1.0) { fail :bad_ratio }
+
+  places = fraction.binary_places(estimates)
+  start = Prefix.new(estimates.map(x => fraction.scaled(x, places)), fraction.power_of_two(places))
+  found = search.run(@factors, start)
+  best = @candidate(found.ranking.entries[0])
+  runner_up = @candidate(found.ranking.entries[1])
+  Resolution {
+    verdict: verdict.judge(best.distance, runner_up.distance, Fraction.from_float(ratio), true),
+    best,
+    runner_up,
+    is_runner_up_tied: found.ranking.is_runner_up_tied(),
+  }
+}
+
+fn Covariance.candidate(self, entry: Entry) -> Candidate fails Problem {
+  var counts = List<Int>()
+  for i, count in entry.counts { counts.push(count.to_int() else fail :count_too_large(i)) }
+  distance = Fraction { ..entry.distance, numerator: entry.distance.numerator.shl(@places) }
+  Candidate { counts, distance }
+}

@@ -29,6 +29,20 @@ pub fn Fraction.to_float(self) -> F64 {
   @numerator.divide_to_float(@denominator) else (F64(@numerator.sign()) * F64.infinity())
 }
 
+// Returns the nearest whole number and what's left over, which is at least -1/2 and below 1/2.
+pub fn Fraction.split_at_nearest(self) -> (Integer, Fraction) {
+  division = @numerator.div_rem_floor(@denominator) else panic("the denominator is positive")
+  if division.remainder.shl(1).compare(@denominator) < 0 {
+    return (
+      division.quotient,
+      Fraction { numerator: division.remainder, denominator: @denominator },
+    )
+  }
+
+  rest = Fraction { numerator: division.remainder.sub(@denominator), denominator: @denominator }
+  (division.quotient.add_int(1), rest)
+}
+
 pub fn power_of_two(exponent: Size) -> Integer { Integer.from_int(1).shl(exponent) }
 
 // Returns how many binary places it takes to write all of these finite floats exactly.

@@ -25,4 +25,7 @@ test "a fraction beyond the largest float is infinite" {
   expect huge.to_float() == F64.infinity()
 }
 
+expect fraction(7, 3).split_at_nearest() == (Integer.from_int(2), fraction(1, 3))
+expect fraction(-7, 3).split_at_nearest() == (Integer.from_int(-2), fraction(-1, 3))
+expect fraction(5, 2).split_at_nearest() == (Integer.from_int(3), fraction(-1, 2))
 expect binary_places([8.0, 0.375, 0.5]) == 3

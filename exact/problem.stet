@@ -10,6 +10,14 @@ pub type Problem =
   | not_symmetric(Int, Int)
   // Some combination of the counts would have a variance of zero or less.
   | not_positive_definite
+  // The number of estimates isn't the number of rows.
+  | wrong_estimate_count
+  // This estimate is infinite or NaN.
+  | estimate_not_finite(Int)
+  // The ratio is below 1, infinite or NaN.
+  | bad_ratio
+  // This count, in the best vector or the runner-up, doesn't fit in an Int.
+  | count_too_large(Int)
 
 Problem is Shown {
   fn text(self) -> Text {
@@ -20,6 +28,10 @@ Problem is Shown {
       :not_symmetric(row, column) =>
         "covariance[{row}][{column}] differs from covariance[{column}][{row}]"
       :not_positive_definite => "the covariance table isn't positive definite"
+      :wrong_estimate_count => "there has to be one estimate for each row of the covariance table"
+      :estimate_not_finite(i) => "estimate {i} isn't finite"
+      :bad_ratio => "the ratio has to be finite, and at least 1"
+      :count_too_large(i) => "count {i} doesn't fit in 64 bits"
     }
   }
 }

@@ -79,3 +79,36 @@ pub fn distance(weights: [List<Rational>], estimates: [F64], counts: [Int]) -> R
 
   total
 }
+
+pub data Ranked { counts: List<Int>, distance: Rational }
+
+// Lists every vector whose distance is at most `radius`, closest first and then in dictionary
+// order. It tries a whole box, since such a vector has miss[i]² <= radius * table[i][i].
+pub fn within(table: [List<F64>], estimates: [F64], radius: Rational) -> List<Ranked> {
+  var vectors: List<List<Int>> = [[]]
+  for i, estimate in estimates {
+    counts = counts_near(estimate, radius.times(exactly(table[i][i])))
+    vectors = vectors.flat_map(vector => counts.map(count => vector + [count]))
+  }
+
+  weights = inverse(table) else panic("the table is invalid")
+  var ranked =
+    vectors.map(counts => Ranked { counts, distance: distance(weights, estimates, counts) })
+  ranked.retain(entry => not radius.is_below(entry.distance))
+  ranked.sort_by(entry => entry.counts)
+  ranked.sort_with((a, b) => a.distance.is_below(b.distance))
+  ranked
+}
+
+fn counts_near(estimate: F64, squared_reach: Rational) -> List<Int> {
+  var high = estimate.ceil().to_int() else panic("the estimate is too large")
+  var low = high - 1
+  while is_near(low, estimate, squared_reach) { low -= 1 }
+  while is_near(high, estimate, squared_reach) { high += 1 }
+  List.filled_by(high - low - 1, i => low + 1 + i)
+}
+
+fn is_near(count: Int, estimate: F64, squared_reach: Rational) -> Bool {
+  miss = exactly(estimate).minus(whole(count))
+  not squared_reach.is_below(miss.times(miss))
+}
