@@ -8,12 +8,12 @@
 
 pub module
 
-import ./exact/factors { Factors }
 import ./exact/fraction
 import ./exact/prefix { Prefix }
 import ./exact/problem
 import ./exact/table
 import ./exact/verdict
+import ./reduce/lattice { Lattice }
 import ./search/ranking { Entry }
 import ./search/search
 
@@ -47,31 +47,31 @@ pub fn resolve(estimates: [F64], covariance: [List<F64>], ratio: F64 = default_r
   Covariance.new(covariance).resolve(estimates, ratio)
 }
 
-// A covariance table that has been checked and prepared. That's most of the work, so keep one if
+// A covariance table that has been checked and reduced. That's most of the work, so keep one if
 // several sets of estimates share a table.
 pub type Covariance {
-  factors: Factors,
-  // The factors are those of the caller's table times 2^places.
+  lattice: Lattice,
+  // The lattice is that of the caller's table times 2^places.
   places: Size,
 }
 
 // Takes the table's rows. It has to be exactly symmetric, and positive definite.
 pub fn Covariance.new(rows: [List<F64>]) -> Covariance fails Problem {
   whole = table.read(rows)
-  factors = Factors.of(whole.entries) else fail :not_positive_definite
-  Covariance { factors, places: whole.places }
+  lattice = Lattice.reduce(whole.entries) else fail :not_positive_definite
+  Covariance { lattice, places: whole.places }
 }
 
 // Does what the function `resolve` does, with this table.
 pub fn Covariance.resolve(self, estimates: [F64], ratio: F64 = default_ratio) -> Resolution
     fails Problem {
-  if estimates.size != @factors.size() { fail :wrong_estimate_count }
+  if estimates.size != @lattice.factors.size() { fail :wrong_estimate_count }
   if estimates.find_where(x => not x.is_finite()) is some(i) { fail :estimate_not_finite(i) }
   if not (ratio.is_finite() and ratio >= 1.0) { fail :bad_ratio }
 
   places = fraction.binary_places(estimates)
-  start = Prefix.new(estimates.map(x => fraction.scaled(x, places)), fraction.power_of_two(places))
-  found = search.run(@factors, start)
+  numerators = @lattice.basis.to_reduced(estimates.map(x => fraction.scaled(x, places)))
+  found = search.run(@lattice, Prefix.new(numerators, fraction.power_of_two(places)))
   best = @candidate(found.ranking.entries[0])
   runner_up = @candidate(found.ranking.entries[1])
   Resolution {

@@ -38,6 +38,12 @@ test "a difference that floats would lose picks the winner" {
   }
 }
 
+test "counts that move almost as one are resolved" {
+  // Without reduction, the first level would have millions of counts to try.
+  found = resolve([0.3, 5.25], [[1e15, 1e15], [1e15, 1e15 + 1.0]])
+  expect found.best.counts == [0, 5] and found.runner_up.counts == [1, 6]
+}
+
 test "a prepared table serves several sets of estimates" {
   covariance = Covariance.new(diagonal([0.01, 0.01]))
   expect covariance.resolve([1.1, 2.0]).accepted_counts() == [1, 2]
