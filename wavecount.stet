@@ -24,6 +24,9 @@ pub type Verdict = verdict.Verdict
 // The ratio that surveyors most often ask for.
 pub const default_ratio = 3.0
 
+// This is about a second of searching. A step is about the work of trying one count.
+pub const default_max_steps = 100_000_000
+
 // A vector of whole counts, with its exact squared distance from the estimates.
 pub data Candidate { counts: List<Int>, distance: Fraction }
 
@@ -33,6 +36,8 @@ pub type Resolution {
   pub readonly runner_up: Candidate,
   // True if the search found a third vector that's exactly as close as the runner-up.
   pub readonly is_runner_up_tied: Bool,
+  // How many steps the search took.
+  pub readonly steps: Int,
 }
 
 // Returns the best counts, but only if they can be trusted.
@@ -42,9 +47,15 @@ pub fn Resolution.accepted_counts(self) -> List<Int>? {
 
 // Finds the two vectors of whole counts that are closest to the estimates. It accepts the best if
 // the runner-up's squared distance is at least `ratio` times as large.
-pub fn resolve(estimates: [F64], covariance: [List<F64>], ratio: F64 = default_ratio) -> Resolution
-    fails Problem {
-  Covariance.new(covariance).resolve(estimates, ratio)
+//
+// The search stops soon after `max_steps`, but not before it has two vectors to return.
+pub fn resolve(
+  estimates: [F64],
+  covariance: [List<F64>],
+  ratio: F64 = default_ratio,
+  max_steps: Size = default_max_steps,
+) -> Resolution fails Problem {
+  Covariance.new(covariance).resolve(estimates, ratio, max_steps)
 }
 
 // A covariance table that has been checked and reduced. That's most of the work, so keep one if
@@ -63,22 +74,32 @@ pub fn Covariance.new(rows: [List<F64>]) -> Covariance fails Problem {
 }
 
 // Does what the function `resolve` does, with this table.
-pub fn Covariance.resolve(self, estimates: [F64], ratio: F64 = default_ratio) -> Resolution
-    fails Problem {
+pub fn Covariance.resolve(
+  self,
+  estimates: [F64],
+  ratio: F64 = default_ratio,
+  max_steps: Size = default_max_steps,
+) -> Resolution fails Problem {
   if estimates.size != @lattice.factors.size() { fail :wrong_estimate_count }
   if estimates.find_where(x => not x.is_finite()) is some(i) { fail :estimate_not_finite(i) }
   if not (ratio.is_finite() and ratio >= 1.0) { fail :bad_ratio }
 
   places = fraction.binary_places(estimates)
   numerators = @lattice.basis.to_reduced(estimates.map(x => fraction.scaled(x, places)))
-  found = search.run(@lattice, Prefix.new(numerators, fraction.power_of_two(places)))
+  found = search.run(@lattice, Prefix.new(numerators, fraction.power_of_two(places)), max_steps)
   best = @candidate(found.ranking.entries[0])
   runner_up = @candidate(found.ranking.entries[1])
   Resolution {
-    verdict: verdict.judge(best.distance, runner_up.distance, Fraction.from_float(ratio), true),
+    verdict: verdict.judge(
+      best.distance,
+      runner_up.distance,
+      Fraction.from_float(ratio),
+      found.is_finished,
+    ),
     best,
     runner_up,
     is_runner_up_tied: found.ranking.is_runner_up_tied(),
+    steps: found.budget.used,
   }
 }
 

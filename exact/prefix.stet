@@ -51,3 +51,8 @@ pub fn Prefix.fix(edit self, factors: Factors, take count: Integer) {
 pub fn Prefix.distance(self, factors: Factors) -> Fraction {
   Fraction { numerator: @cost, denominator: factors.minors[@level()].mul(@unit).mul(@unit) }
 }
+
+// Returns about how many 64-bit words each of its numbers takes.
+pub fn Prefix.words(self, factors: Factors) -> Size {
+  factors.minors[@level()].magnitude.limbs.size + @unit.magnitude.limbs.size
+}
