@@ -1,0 +1,45 @@
+// Simulates a satellite survey whose true counts are known.
+
+import random
+
+pub data Survey { true_counts: List<Int>, estimates: List<F64>, covariance: List<List<F64>> }
+
+// In meters. Each satellite is heard on both.
+const wavelengths = [0.1903, 0.2442]
+
+// The standard deviations, in meters, of the receiver's position and of a satellite's delay.
+const position_error = 1.5
+const delay_error = 0.01
+
+// Makes a survey of `size` counts, each of whose phases is measured to within `noise` waves.
+pub fn survey(seed: Int, size: Size, noise: F64) -> Survey {
+  var rng = random.new(seed)
+  directions = List.filled_by(size, _ => [rng.normal(), rng.normal(), rng.normal()])
+
+  // Row i says how count i responds to each independent source of error. The sources are the three
+  // coordinates, a reference phase for each wavelength, the satellites' delays and the phases.
+  var responses = List.filled(size, List.filled(5 + 2 * size, 0.0))
+  for i in 0..size {
+    (satellite, band) = (i / 2, i % 2)
+    [x, y, z] = directions[satellite]
+    scale = position_error / wavelengths[band] / x.hypot(y).hypot(z)
+    responses[i][..3].copy_from([x * scale, y * scale, z * scale])
+    responses[i][3 + band] = noise
+    responses[i][5 + satellite] = delay_error * wavelengths[band] / wavelengths[0].powi(2)
+    responses[i][5 + size + i] = noise
+  }
+
+  errors = List.filled_by(5 + 2 * size, _ => rng.normal())
+  true_counts = List.filled_by(size, _ => rng.between(-1_000_000, 1_000_000))
+  Survey {
+    estimates: List.filled_by(size, i => F64(true_counts[i]) + dot(responses[i], errors)),
+    covariance: responses.map(a => responses.map(b => dot(a, b))),
+    true_counts,
+  }
+}
+
+fn dot(xs: [F64], ys: [F64]) -> F64 {
+  var total = 0.0
+  for i, x in xs { total += x * ys[i] }
+  total
+}
