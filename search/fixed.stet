@@ -1,0 +1,56 @@
+// Two-word fixed-point numbers, and the roundings that turn them into bounds on a distance.
+
+import big { Integer }
+
+// A number times 2^64. An *ulp* is 2^-64.
+pub type Fixed = i128
+
+pub const one: Fixed = 1 << 64
+
+// A number within ±1/2, times 2^63.
+pub type Small = Int where -(1 << 62) <= it <= 1 << 62
+
+// A number from 0 to 1, times 2^52.
+pub type Scale = Int where 0 <= it <= 1 << 52
+
+pub const scale_bits = 52
+
+// Returns a fraction within ±1/2, rounded down by less than 2 ulps.
+pub fn small(numerator: Integer, denominator: Integer) -> Small {
+  shifted_quotient(numerator, denominator, 63).to_int() else panic("the fraction is within ±1/2")
+}
+
+// Returns numerator * 2^shift / denominator, rounded down.
+pub fn shifted_quotient(numerator: Integer, denominator: Integer, shift: Int) -> Integer {
+  shifted = if shift >= 0 { numerator.shl(shift) } else { numerator.shr(-shift) }
+  division = shifted.div_rem_floor(denominator) else panic("the denominator is positive")
+  division.quotient
+}
+
+// Returns a product, rounded down by less than an ulp.
+pub fn times(x: Fixed, y: Small) -> Fixed {
+  claim result * (1 << 63) <= x * y < (result + 1) * (1 << 63)
+
+  i128(Int(x >> 64)) * y * 2 + ((i128(u64.wrap(x)) * y) >> 63)
+}
+
+// Returns the whole part of length * scale / 2^64.
+inline fn scaled(length: Fixed, scale: Int) -> Int {
+  require length >= 0, scale >= 0
+  claim result * one <= length * scale < (result + 1) * one
+
+  Int(length >> 64) * scale + Int((i128(u64.wrap(length)) * scale) >> 64)
+}
+
+// Returns a lower bound on (length * scale)², in units of 2^-104. The true length is within `slack`
+// of `length`, and the true scale is `scale` before it was rounded down.
+pub inline fn least_cost(length: Fixed, slack: Fixed, scale: Scale) -> i128 {
+  root = i128(scaled(max(length - slack, 0), scale))
+  root * root
+}
+
+// Returns the upper bound that goes with `least_cost`.
+pub fn most_cost(length: Fixed, slack: Fixed, scale: Scale) -> i128 {
+  root = i128(scaled(length + slack, scale + 1) + 1)
+  root * root
+}

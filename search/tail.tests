@@ -1,0 +1,42 @@
+import big { Integer }
+import random
+import ../exact/table
+import ../reduce/lattice { Lattice }
+import ../tests/samples
+
+fn reduced(rows: [List<F64>]) -> Factors {
+  (Lattice.reduce(table.read(rows).entries) else panic("it's valid")).factors
+}
+
+test "M times L is the identity, to within each level's error" (seed: u32) {
+  var rng = random.new(seed)
+  factors = reduced(samples.fine(edit rng, 7, 1e-4).covariance)
+  tail = Tail.of(factors)
+  expect tail.start == 0
+
+  for i, level in tail.levels {
+    expect level.weights[i] == fixed.one
+    for j in 0..i {
+      // This is (M L)[i][j], in ulps and times the minor.
+      minor = factors.minors[j + 1]
+      var entry = Integer.from_i128(level.weights[j]).mul(minor)
+      for k in j + 1..=i {
+        entry = entry.add(Integer.from_i128(level.weights[k]).mul(factors.couplings[k][j]))
+      }
+
+      expect entry.abs().compare(minor.mul_int(level.error)) <= 0
+    }
+  }
+}
+
+test "a scale is one over the standard deviation, rounded down" {
+  tail = Tail.of(reduced([[4.0, 0.0], [0.0, 18.0]]))
+  expect tail.levels.map(level => level.scale) == [3_184_525_836_262_886, 1_501_199_875_790_165]
+}
+
+test "the tail starts after a huge gap between variances" {
+  expect Tail.of(reduced([[5.0]])).start == 0
+  expect Tail.of(reduced([[1e-9, 0.0], [0.0, 1.0]])).start == 0
+  expect Tail.of(reduced([[1.0, 0.0, 0.0], [0.0, 1e-30, 0.0], [0.0, 0.0, 2.0]])).start == 1
+  expect Tail.of(reduced([[1.0, 0.0, 0.0], [0.0, 1e30, 0.0], [0.0, 0.0, 2.0]])).start == 2
+}
