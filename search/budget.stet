@@ -6,6 +6,10 @@ pub fn Budget.new(limit: Size) -> Budget { Budget { limit } }
 
 pub fn Budget.is_spent(self) -> Bool { @used >= @limit }
 
+pub fn Budget.steps_left(self) -> Int { @limit - @used }
+
+pub fn Budget.charge(edit self, steps: Size) { @used += steps }
+
 // Charges for exact arithmetic on this many numbers, each of this many 64-bit words. The weights
 // were measured, so that a step takes about as long whatever it's spent on.
 pub fn Budget.charge_exact(edit self, numbers: Size, words: Size) {
