@@ -16,6 +16,7 @@ import ./exact/verdict
 import ./reduce/lattice { Lattice }
 import ./search/ranking { Entry }
 import ./search/search
+import ./search/tail { Tail }
 
 pub type Fraction = fraction.Fraction
 pub type Problem = problem.Problem
@@ -62,6 +63,7 @@ pub fn resolve(
 // several sets of estimates share a table.
 pub type Covariance {
   lattice: Lattice,
+  tail: Tail,
   // The lattice is that of the caller's table times 2^places.
   places: Size,
 }
@@ -70,7 +72,7 @@ pub type Covariance {
 pub fn Covariance.new(rows: [List<F64>]) -> Covariance fails Problem {
   whole = table.read(rows)
   lattice = Lattice.reduce(whole.entries) else fail :not_positive_definite
-  Covariance { lattice, places: whole.places }
+  Covariance { tail: Tail.of(lattice.factors), lattice, places: whole.places }
 }
 
 // Does what the function `resolve` does, with this table.
@@ -86,7 +88,8 @@ pub fn Covariance.resolve(
 
   places = fraction.binary_places(estimates)
   numerators = @lattice.basis.to_reduced(estimates.map(x => fraction.scaled(x, places)))
-  found = search.run(@lattice, Prefix.new(numerators, fraction.power_of_two(places)), max_steps)
+  start = Prefix.new(numerators, fraction.power_of_two(places))
+  found = search.run(@lattice, @tail, start, max_steps)
   best = @candidate(found.ranking.entries[0])
   runner_up = @candidate(found.ranking.entries[1])
   Resolution {

@@ -64,3 +64,14 @@ test "counts go as far as an Int does" {
   expect resolve([0.0, 1e19], diagonal([1.0, 1.0])) fails :count_too_large(1)
   expect resolve([F64(Int.min_value())], [[1.0]]) fails :count_too_large(0)
 }
+
+test "a count that's pinned far from a whole number doesn't drown out the others" {
+  found = resolve([0.2, 0.3, 7.4], diagonal([1e300, 1e-300, 1.0]), max_steps: 100_000)
+  expect found.best.counts == [0, 0, 7] and found.runner_up.counts == [1, 0, 7]
+  expect found.verdict == :too_close
+}
+
+test "a tie at a pinned count is found" {
+  found = resolve([0.2, 0.5], diagonal([1.0, 1e-300]))
+  expect found.verdict == :tie and found.best.counts == [0, 0] and found.runner_up.counts == [0, 1]
+}

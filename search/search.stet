@@ -1,10 +1,20 @@
 // Searches outward from the estimates for the two closest vectors of counts.
+//
+// A walk with fixed-point bounds prunes nearly everything, and the few vectors that it can't rule
+// out are ranked by their exact distances. Any levels before the tail are searched exactly.
 
 import big { Integer }
 import ../exact/prefix { Prefix }
 import ../reduce/lattice { Lattice }
 import ./budget { Budget }
+import ./fixed
 import ./ranking { Entry, Ranking }
+import ./tail { Tail }
+import ./walk { Leaf, Walk }
+
+// Most leaves are soon ruled out by a later one, so their exact distances are put off. Only near
+// ties pile up, and then they're ranked this many at a time.
+const leaves_per_batch = 8
 
 pub type Search {
   pub readonly ranking: Ranking,
@@ -14,22 +24,18 @@ pub type Search {
 
 // Searches from a prefix that has no counts yet, and whose estimates are in the reduced basis. The
 // ranking's counts are in the caller's. It has at least two entries, however few the steps.
-pub fn run(lattice: Lattice, start: Prefix, max_steps: Size) -> Search {
+pub fn run(lattice: Lattice, tail: Tail, start: Prefix, max_steps: Size) -> Search {
   var search = Search { ranking: Ranking.new(), budget: Budget.new(max_steps) }
-  search.explore(lattice, start)
+  search.explore(lattice, tail, start)
   search
 }
 
 // Tries counts for the next level, nearest first, until one is already worse than the runner-up.
-fn Search.explore(edit self, lattice: Lattice, prefix: Prefix) {
-  factors = lattice.factors
-  if prefix.level() == factors.size() {
-    counts = lattice.basis.to_original(prefix.counts)
-    @ranking.offer(Entry { counts, distance: prefix.distance(factors) })
-    return
-  }
+fn Search.explore(edit self, lattice: Lattice, tail: Tail, prefix: Prefix) {
+  if prefix.level() == tail.start { return @walk_tail(lattice, tail, prefix) }
 
-  (nearest, rest) = prefix.center(factors, prefix.level()).split_at_nearest()
+  (nearest, rest) = prefix.center(lattice.factors, prefix.level()).split_at_nearest()
+  side = if rest.numerator.negative { -1 } else { 1 }
   var offset = 0
   loop {
     if @ranking.has_two() and @budget.is_spent() {
@@ -38,14 +44,44 @@ fn Search.explore(edit self, lattice: Lattice, prefix: Prefix) {
     }
 
     var longer = copy prefix
-    @fix(
-      lattice,
-      edit longer,
-      nearest.add_int(if rest.numerator.negative { -offset } else { offset }),
-    )
-    if @ranking.rules_out(longer.distance(factors)) { return }
-    @explore(lattice, longer)
+    @fix(lattice, edit longer, nearest.add_int(side * offset))
+    if @ranking.rules_out(longer.distance(lattice.factors)) { return }
+    @explore(lattice, tail, longer)
     offset = if offset > 0 { -offset } else { 1 - offset }
+  }
+}
+
+// Ranks the closest ways to complete a prefix that ends where the tail starts.
+fn Search.walk_tail(edit self, lattice: Lattice, tail: Tail, prefix: Prefix) {
+  // The walk works in offsets from the nearest whole numbers, so large counts cost it no precision.
+  centers = List.filled_by(tail.levels.size, at => {
+    prefix.center(lattice.factors, tail.start + at).split_at_nearest()
+  })
+
+  origin = centers.map(((nearest, _)) => nearest)
+  var walk =
+    Walk.new(tail, centers.map(((_, rest)) => fixed.small(rest.numerator, rest.denominator)))
+  var leaves = List<Leaf>()
+  while walk.next(edit @budget) is some(leaf) {
+    leaves.retain(earlier => not walk.rules_out(earlier))
+    leaves.push(leaf)
+    if leaves.size == leaves_per_batch {
+      @rank(lattice, prefix, origin, leaves)
+      leaves.clear()
+    }
+  }
+
+  @rank(lattice, prefix, origin, leaves)
+  if not walk.is_finished { @is_finished = false }
+}
+
+// Offers each leaf to the ranking, at its exact distance.
+fn Search.rank(edit self, lattice: Lattice, prefix: Prefix, origin: [Integer], leaves: [Leaf]) {
+  for leaf in leaves {
+    var whole = copy prefix
+    for at, offset in leaf.counts { @fix(lattice, edit whole, origin[at].add_int(offset)) }
+    counts = lattice.basis.to_original(whole.counts)
+    @ranking.offer(Entry { counts, distance: whole.distance(lattice.factors) })
   }
 }
 

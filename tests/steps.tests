@@ -42,3 +42,11 @@ test "a tie among more vectors than can be searched is reported, soon after the 
   expect found.verdict == :unfinished_tie and found.is_runner_up_tied
   expect 1_000_000 <= found.steps < 1_200_000
 }
+
+test "the limit also holds among the levels that are searched exactly" {
+  variances = List.filled(30, 1e-30) + [1.0]
+  table = List.filled_by(31, i => List.filled_by(31, j => if i == j { variances[i] } else { 0.0 }))
+  found = wavecount.resolve(List.filled(31, 0.5), table, max_steps: 1_000_000)
+  expect found.verdict == :unfinished_tie
+  expect 1_000_000 <= found.steps < 1_200_000
+}

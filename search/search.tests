@@ -1,0 +1,64 @@
+import random
+import ../exact/factors { Factors }
+import ../exact/fraction
+import ../exact/table
+import ../tests/samples { Survey }
+
+// Searches the unreduced table with exact distances alone. It tries every count within the radius
+// on both sides of each center, so it needs no order.
+fn collect(factors: Factors, prefix: Prefix, radius: Ranking, edit found: Ranking) {
+  if prefix.level() == factors.size() {
+    return found.offer(Entry { counts: prefix.counts, distance: prefix.distance(factors) })
+  }
+
+  center = prefix.center(factors, prefix.level())
+  below = fixed.shifted_quotient(center.numerator, center.denominator, 0)
+  for (first, stride) in [(0, -1), (1, 1)] {
+    var offset = first
+    loop {
+      var longer = copy prefix
+      longer.fix(factors, below.add_int(offset))
+      if radius.rules_out(longer.distance(factors)) { break }
+      collect(factors, longer, radius, edit found)
+      offset += stride
+    }
+  }
+}
+
+fn expect_as_plain_search(survey: Survey) {
+  entries = table.read(survey.covariance).entries
+  lattice = Lattice.reduce(entries) else panic("it's valid")
+  places = fraction.binary_places(survey.estimates)
+  numerators = survey.estimates.map(x => fraction.scaled(x, places))
+  unit = fraction.power_of_two(places)
+  start = Prefix.new(lattice.basis.to_reduced(numerators), unit)
+  search = run(lattice, Tail.of(lattice.factors), start, 100_000_000)
+  expect search.is_finished
+
+  var plain = Ranking.new()
+  factors = Factors.of(entries) else panic("it's valid")
+  collect(factors, Prefix.new(numerators, unit), search.ranking, edit plain)
+  expect search.ranking.entries[..2] == plain.entries[..2]
+  expect search.ranking.is_runner_up_tied() == plain.is_runner_up_tied()
+}
+
+test "bounds and reduction don't change the answer" (seed: u32, size: u8) {
+  var rng = random.new(seed)
+  expect_as_plain_search(samples.fine(edit rng, size % 9 + 1, 0.02))
+  expect_as_plain_search(samples.coarse(edit rng, size % 9 + 1))
+}
+
+test "nor do variances that are far apart" (seed: u32, size: u8) {
+  var rng = random.new(seed)
+  var survey = samples.coarse(edit rng, size % 6 + 2)
+
+  // The earlier counts get the smaller variances, or the plain search would never end.
+  shrinks = survey.estimates.map(_ => [0, 0, 10, 18, 21, 40, 300][rng.below(7)]).sorted().reversed()
+  for i, edit row in survey.covariance {
+    for j, edit x in row { x = x.ldexp(-shrinks[i] - shrinks[j]) }
+  }
+
+  // So that its radius stays small too, their estimates are close to whole numbers.
+  for i, edit estimate in survey.estimates { estimate = estimate.ldexp(-shrinks[i]) }
+  expect_as_plain_search(survey)
+}
