@@ -1,4 +1,4 @@
-// Two-word fixed-point numbers, and the roundings that turn them into bounds on a distance.
+// Two-word fixed-point numbers.
 
 import big { Integer }
 
@@ -34,23 +34,11 @@ pub fn times(x: Fixed, y: Small) -> Fixed {
   i128(Int(x >> 64)) * y * 2 + ((i128(u64.wrap(x)) * y) >> 63)
 }
 
-// Returns the whole part of length * scale / 2^64.
-inline fn scaled(length: Fixed, scale: Int) -> Int {
-  require length >= 0, scale >= 0
-  claim result * one <= length * scale < (result + 1) * one
+// A Fixed as its nearest whole number and the rest, which is in ulps and so within ±1/2.
+pub data Parts { whole: Int, rest: Int }
 
-  Int(length >> 64) * scale + Int((i128(u64.wrap(length)) * scale) >> 64)
-}
+pub inline fn parts(x: Fixed) -> Parts {
+  claim result.whole * one + result.rest == x
 
-// Returns a lower bound on (length * scale)², in units of 2^-104. The true length is within `slack`
-// of `length`, and the true scale is `scale` before it was rounded down.
-pub inline fn least_cost(length: Fixed, slack: Fixed, scale: Scale) -> i128 {
-  root = i128(scaled(max(length - slack, 0), scale))
-  root * root
-}
-
-// Returns the upper bound that goes with `least_cost`.
-pub fn most_cost(length: Fixed, slack: Fixed, scale: Scale) -> i128 {
-  root = i128(scaled(length + slack, scale + 1) + 1)
-  root * root
+  Parts { whole: Int((x + one / 2) >> 64), rest: Int.wrap(x) }
 }

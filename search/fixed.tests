@@ -10,15 +10,9 @@ test "a product is rounded down" (whole: i32, fraction: u64, y: Small) {
   expect int(times(x, y)) == int(x).mul_int(y).shr(63)
 }
 
-test "the bounds hold at both ends of the slack" (
-  whole: u8,
-  fraction: u64,
-  slack: u64,
-  scale: Scale,
-) {
-  length = i128(whole) * one + fraction
-  least = int(max(length - slack, 0)).mul_int(scale).pow(2)
-  most = int(length + slack).mul_int(scale + 1).pow(2)
-  expect int(least_cost(length, slack, scale)).shl(128).compare(least) <= 0
-  expect int(most_cost(length, slack, scale)).shl(128).compare(most) >= 0
+test parts {
+  5 * one + 1 => Parts { whole: 5, rest: 1 }
+  5 * one - 1 => Parts { whole: 5, rest: -1 }
+  -one / 2    => Parts { whole: 0, rest: Int.min_value() }
+  one / 2     => Parts { whole: 1, rest: Int.min_value() }
 }

@@ -4,38 +4,37 @@
 // upper bounds of two vectors that it has already found, and hands every other vector back.
 
 import ./budget { Budget }
-import ./fixed { Fixed, Scale, Small }
-import ./tail { Tail, Weight }
-
-// The estimates are within ±1/2, and a tail's variances are close enough that no count that's worth
-// trying comes near this limit.
-type Count = Int where -(1 << 38) <= it <= 1 << 38
+import ./fixed { Fixed, Parts, Scale, Small }
+import ./tail { Tail }
 
 // Counts for all of a tail's levels, and bounds on their squared distance in the tail's own units.
 pub data Leaf { counts: List<Int>, least: i128, most: i128 }
 
-// Where the walk is at one level.
+// Where the walk is at one level. A *gap* is a miss times the level's scale, so its square is what
+// the level adds to the distance.
 type Frame {
-  // The level's estimate given the counts above it, which is within `slack` of the true one.
-  center: Fixed = 0,
-  slack: Fixed = 0,
+  scale: Scale,
+  error: Int,
+  // The nearest count to the level's center, and the gap from there to the center.
+  nearest: Int = 0,
+  gap_at_nearest: Int = 0,
+  // The most by which rounding can make one of this level's gaps too large.
+  margin: Int = 0,
   // A lower bound on what the levels above add to the distance.
   cost_above: i128 = 0,
   // An upper bound on 1 plus the sizes of the misses above.
   reach: Int = 1,
-  count: Count = 0,
+  count: Int = 0,
   // What to add to get the next count. It changes sign each time, so the walk zigzags outward.
   stride: Int = 0,
   // The first level whose count has changed since this level's sums were worked out.
   stale_from: Size = 0,
-  scale: Scale,
-  error: Int,
 }
 
 pub type Walk {
   frames: List<Frame>,
   // M as a square, row by row.
-  weights: List<Weight>,
+  weights: List<Parts>,
   // At row i and column j, this is level i's center with only the first j counts taken into
   // account. Most moves change only the last count or two, so most of a row is reused.
   sums: List<Fixed>,
@@ -49,10 +48,10 @@ pub type Walk {
 // Starts a walk around these estimates, one for each of the tail's levels.
 pub fn Walk.new(tail: Tail, estimates: [Small]) -> Walk {
   size = tail.levels.size
-  var weights = List.filled(size * size, Weight(0)), sums = List.filled(size * size, Fixed(0))
+  var weights = List.filled(size * size, fixed.parts(0)), sums = List.filled(size * size, Fixed(0))
   for i, level in tail.levels {
     for j, weight in level.weights {
-      weights[i * size + j] = weight
+      weights[i * size + j] = fixed.parts(weight)
       sums[i * size] += fixed.times(weight, estimates[j])
     }
   }
@@ -75,8 +74,7 @@ pub fn Walk.next(edit self, edit budget: Budget) -> Leaf? {
   loop {
     steps += 1
     frame = @frames[level]
-    miss = frame.miss()
-    cost = frame.cost_above + fixed.least_cost(miss, frame.slack, frame.scale)
+    cost = frame.cost_above + frame.least_cost()
     if cost > @radius {
       // The level's other counts are farther from its center, so they're ruled out too.
       @is_finished = level == 0
@@ -84,7 +82,7 @@ pub fn Walk.next(edit self, edit budget: Budget) -> Leaf? {
       level -= 1
       @frames[level].advance()
     } else if level + 1 < @frames.size {
-      reach = frame.reach + Int((miss + frame.slack) >> 64) + 1
+      reach = frame.reach + frame.most_miss()
       level += 1
       center = @center(level)
       @frames[level].begin(center, cost, reach)
@@ -105,7 +103,8 @@ inline fn Walk.center(edit self, level: Size) -> Fixed {
   from = @frames[level].stale_from
   var sum = @sums[row + from]
   for j in from..level {
-    sum -= @weights[row + j] * @frames[j].count
+    (weight, count) = (@weights[row + j], @frames[j].count)
+    sum -= i128(weight.whole * count) * fixed.one + i128(weight.rest) * count
     @sums[row + j + 1] = sum
   }
 
@@ -118,9 +117,9 @@ inline fn Walk.center(edit self, level: Size) -> Fixed {
 // Describes the current counts, shrinks the radius if they allow it, and moves on.
 fn Walk.take_leaf(edit self) -> Leaf {
   leaf = Leaf {
-    counts: @frames.map(frame => Int(frame.count)),
-    least: @frames.sum(frame => fixed.least_cost(frame.miss(), frame.slack, frame.scale)),
-    most: @frames.sum(frame => fixed.most_cost(frame.miss(), frame.slack, frame.scale)),
+    counts: @frames.map(frame => frame.count),
+    least: @frames.sum(frame => frame.least_cost()),
+    most: @frames.sum(frame => frame.most_cost()),
   }
 
   @radius = min(@radius, max(@closest, leaf.most))
@@ -131,17 +130,32 @@ fn Walk.take_leaf(edit self) -> Leaf {
 
 // Starts a level at the count that's nearest to its center.
 inline fn Frame.begin(edit self, center: Fixed, cost_above: i128, reach: Int) {
-  @center = center
-  @slack = i128(@error) * reach
+  Parts { whole, rest } = fixed.parts(center)
+  @nearest = whole
+  @count = whole
+  @stride = (rest >> 63) | 1
+  @gap_at_nearest = Int((i128(rest) * @scale) >> 64)
   @cost_above = cost_above
   @reach = reach
-  @count = Int((center + fixed.one / 2) >> 64)
-  @stride = if center >= i128(@count) * fixed.one { 1 } else { -1 }
+
+  // The center is off by at most error * reach ulps, which as an Int is less than 1/2. The 2 is for
+  // rounding that down, and for rounding the gap.
+  @margin = ((@error * reach) >> (64 - fixed.scale_bits)) + 2
 }
 
 inline fn Frame.advance(edit self) {
   @count += @stride
-  @stride = if @stride > 0 { -@stride - 1 } else { -@stride + 1 }
+  @stride = -@stride - ((@stride >> 63) | 1)
 }
 
-inline fn Frame.miss(self) -> Fixed { (@center - i128(@count) * fixed.one).abs() }
+inline fn Frame.gap(self) -> Int { ((@count - @nearest) * @scale - @gap_at_nearest).abs() }
+
+// Returns an upper bound on the size of the true miss.
+inline fn Frame.most_miss(self) -> Int { (@count - @nearest).abs() + 1 }
+
+inline fn Frame.least_cost(self) -> i128 { square(max(@gap() - @margin, 0)) }
+
+// The scale was rounded down by less than 1, so the true gap may also be larger by the miss.
+fn Frame.most_cost(self) -> i128 { square(@gap() + @margin + @most_miss()) }
+
+inline fn square(x: Int) -> i128 { i128(x) * x }
