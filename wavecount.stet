@@ -71,7 +71,7 @@ pub type Covariance {
 // Takes the table's rows. It has to be exactly symmetric, and positive definite.
 pub fn Covariance.new(rows: [List<F64>]) -> Covariance fails Problem {
   whole = table.read(rows)
-  lattice = Lattice.reduce(whole.entries) else fail :not_positive_definite
+  lattice = Lattice.of(rows, whole.entries) else fail :not_positive_definite
   Covariance { tail: Tail.of(lattice.factors), lattice, places: whole.places }
 }
 

@@ -15,6 +15,23 @@ pub fn Basis.identity(size: Size) -> Basis {
   Basis { forward: matrix.identity(size), backward: matrix.identity(size) }
 }
 
+// Takes the rows of a square Z and the columns of its inverse, or returns none if their product
+// isn't the identity.
+pub fn Basis.checked(forward: [List<Int>], backward: [List<Int>]) -> Basis? {
+  for i, row in forward {
+    for j, column in backward {
+      var product: i128 = 0
+      for k, x in row { product += i128(x) * column[k] }
+      if product != Int(i == j) { return none }
+    }
+  }
+
+  Basis {
+    forward: forward.map(row => row.map(Integer.from_int)),
+    backward: backward.map(column => column.map(Integer.from_int)),
+  }
+}
+
 // Subtracts a multiple of an earlier level from a level.
 pub fn Basis.subtract(edit self, level: Size, earlier: Size, multiple: Integer) {
   require earlier < level

@@ -7,6 +7,7 @@ import big { Integer }
 import ../exact/factors { Factors }
 import ../exact/matrix { Matrix, divide_exactly }
 import ./basis { Basis }
+import ./draft
 
 // Two levels are swapped if that cuts the first one's variance to less than this many hundredths.
 const swap_percent = 95
@@ -15,9 +16,16 @@ const swap_percent = 95
 // neighboring levels are worth swapping.
 pub type Lattice { pub readonly basis: Basis, pub readonly factors: Factors }
 
-// Reduces a symmetric table, or returns none if it isn't positive definite.
-pub fn Lattice.reduce(table: Matrix) -> Lattice? {
-  var lattice = Lattice { basis: Basis.identity(table.size), factors: try Factors.of(table) }
+// Reduces a table that's given both as floats and as whole numbers in the same proportions.
+pub fn Lattice.of(floats: [List<F64>], table: Matrix) -> Lattice? {
+  Lattice.reduce(table, draft.propose(floats) else Basis.identity(table.size))
+}
+
+// Reduces a symmetric table, starting from any basis. Returns none if the table isn't positive
+// definite, which no change of basis affects.
+pub fn Lattice.reduce(table: Matrix, take start: Basis) -> Lattice? {
+  factors = try Factors.of(start.reduced_table(table))
+  var lattice = Lattice { basis: start, factors }
 
   // This ends because each swap shrinks one minor, which stays a positive whole number.
   var level = 1

@@ -4,11 +4,16 @@ import ../tests/samples
 
 fn expect_reduced(rows: [List<F64>]) {
   entries = table.read(rows).entries
-  lattice = Lattice.reduce(entries) else panic("it's valid")
+  expect_reduction_of(entries, Lattice.reduce(entries, Basis.identity(rows.size)))
+  expect_reduction_of(entries, Lattice.of(rows, entries))
+}
+
+fn expect_reduction_of(entries: Matrix, reduction: Lattice?) {
+  lattice = reduction else panic("it's valid")
 
   // The factors that were updated step by step are the ones that a fresh start gives.
   expect Factors.of(lattice.basis.reduced_table(entries)) == lattice.factors
-  for unit in matrix.identity(rows.size) {
+  for unit in matrix.identity(entries.size) {
     expect lattice.basis.to_original(lattice.basis.to_reduced(unit)) == unit
   }
 
@@ -36,7 +41,7 @@ test "a nearly singular table is reduced" {
 
 test "independent counts that were mixed up are separated again" {
   // These are x + 3y and 2x + 7y, where x has a variance of 2 and y of 5.
-  lattice =
-    Lattice.reduce(table.read([[47.0, 109.0], [109.0, 253.0]]).entries) else panic("it's valid")
+  entries = table.read([[47.0, 109.0], [109.0, 253.0]]).entries
+  lattice = Lattice.reduce(entries, Basis.identity(2)) else panic("it's valid")
   expect "{lattice.factors.minors} {lattice.factors.couplings}" == "[1, 2, 10] [[], [0]]"
 }

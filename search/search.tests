@@ -27,7 +27,7 @@ fn collect(factors: Factors, prefix: Prefix, radius: Ranking, edit found: Rankin
 
 fn expect_as_plain_search(survey: Survey) {
   entries = table.read(survey.covariance).entries
-  lattice = Lattice.reduce(entries) else panic("it's valid")
+  lattice = Lattice.of(survey.covariance, entries) else panic("it's valid")
   places = fraction.binary_places(survey.estimates)
   numerators = survey.estimates.map(x => fraction.scaled(x, places))
   unit = fraction.power_of_two(places)

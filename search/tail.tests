@@ -5,7 +5,7 @@ import ../reduce/lattice { Lattice }
 import ../tests/samples
 
 fn reduced(rows: [List<F64>]) -> Factors {
-  (Lattice.reduce(table.read(rows).entries) else panic("it's valid")).factors
+  (Lattice.of(rows, table.read(rows).entries) else panic("it's valid")).factors
 }
 
 test "M times L is the identity, to within each level's error" (seed: u32) {

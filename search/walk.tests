@@ -8,7 +8,8 @@ import ../tests/samples
 test "each leaf's exact distance is between its bounds, which are close" (seed: u32, size: u8) {
   var rng = random.new(seed)
   survey = samples.fine(edit rng, size % 12 + 1, [1.0, 1e-4, 1e-8][rng.below(3)])
-  factors = (Lattice.reduce(table.read(survey.covariance).entries) else panic("it's valid")).factors
+  entries = table.read(survey.covariance).entries
+  factors = (Lattice.of(survey.covariance, entries) else panic("it's valid")).factors
 
   // These estimates have more bits than a Small keeps.
   unit = Integer.from_int(3).pow(50)
