@@ -4,7 +4,8 @@
 // the levels before it are fixed, and L[i][j] says how far an error at level j moves level i.
 
 import big { Integer }
-import ./matrix { Matrix, divide_exactly }
+import ./matrix { Matrix }
+import ./words { Divider }
 
 pub data Factors {
   // minors[k] is the determinant of Q's first k rows and columns, so
@@ -22,17 +23,27 @@ pub fn Factors.of(table: Matrix) -> Factors? {
   for k in 0..rows.size {
     pivot = rows[k].remove(k)
     if pivot.sign() <= 0 { return none }
-    for i in k + 1..rows.size {
-      for j in k + 1..=i {
-        crossed = pivot.mul(rows[i][j]).sub(rows[i][k].mul(rows[j][k]))
-        rows[i][j] = divide_exactly(crossed, minors[k])
-      }
-    }
-
+    eliminate(edit rows[k + 1..], k, pivot, minors[k])
     minors.push(pivot)
   }
 
   Factors { minors, couplings: rows }
+}
+
+// Takes level k out of the rows that come after it. Their column k is left as its couplings.
+fn eliminate(edit rows: [List<Integer>], k: Size, pivot: Integer, previous: Integer) {
+  var bits = words.bits(pivot)
+  for row in rows { bits = max(bits, words.most_bits(row[k..])) }
+  divider = Divider.new(previous, 2 * bits)
+  by_pivot = divider.multiplier(pivot)
+
+  column = rows.map(row => row[k])
+  for i, edit row in rows {
+    by_coupling = divider.multiplier(column[i].neg())
+    for j, edit entry in row[k + 1..] {
+      entry = divider.combine(by_pivot, entry, by_coupling, column[j])
+    }
+  }
 }
 
 pub fn Factors.size(self) -> Size { @couplings.size }

@@ -3,7 +3,7 @@
 import big { Integer }
 import ./factors { Factors }
 import ./fraction { Fraction }
-import ./matrix { divide_exactly }
+import ./words { Divider }
 
 // A choice of counts for the first few levels. Below, m is the minor of the levels that are fixed.
 pub type Prefix {
@@ -38,12 +38,21 @@ pub fn Prefix.fix(edit self, factors: Factors, take count: Integer) {
   previous = factors.minors[level]
   pivot = factors.minors[level + 1]
   miss = @centers.remove(0).sub(count.mul(@unit).mul(previous))
-  for i in 0..@centers.size {
-    coupling = factors.couplings[level + 1 + i][level]
-    @centers[i] = divide_exactly(pivot.mul(@centers[i]).sub(miss.mul(coupling)), previous)
+
+  var largest = max(words.bits(pivot), words.bits(miss))
+  for row in factors.couplings[level + 1..] { largest = max(largest, words.bits(row[level])) }
+  product_bits = max(
+    words.bits(pivot) + max(words.most_bits(@centers), words.bits(@cost)),
+    words.bits(miss) + largest,
+  )
+
+  divider = Divider.new(previous, product_bits)
+  (by_pivot, by_miss) = (divider.multiplier(pivot), divider.multiplier(miss.neg()))
+  for i, row in factors.couplings[level + 1..] {
+    @centers[i] = divider.combine(by_pivot, @centers[i], by_miss, row[level])
   }
 
-  @cost = divide_exactly(pivot.mul(@cost).add(miss.mul(miss)), previous)
+  @cost = divider.combine(by_pivot, @cost, by_miss, miss.neg())
   @counts.push(count)
 }
 

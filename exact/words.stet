@@ -1,0 +1,121 @@
+// The multiword inner loops of the exact arithmetic. Numbers here are 64-bit words, lowest first,
+// in two's complement, and sums wrap at a width that's chosen to hold the result.
+
+import big { Integer, Nat }
+import u128 { U128 }
+
+// Works out (a * x + b * y) / divisor where that leaves no remainder, which is the one step of
+// every elimination here.
+//
+// Such a quotient is a product with the divisor's inverse modulo a power of two. So nothing is
+// divided, the high halves of the products are never made, and a and b are multiplied by the
+// inverse only once for many x and y.
+pub type Divider {
+  // Each product has to fit in this many bits.
+  product_bits: Size,
+  // The divisor is an odd number times 2^shift, and this is the odd number's inverse.
+  inverse: List<u64>,
+  shift: Size,
+}
+
+// A number times a Divider's inverse, and its negation.
+pub type Multiplier { bits: Size, plus: List<u64>, minus: List<u64> }
+
+pub fn Divider.new(divisor: Integer, product_bits: Size) -> Divider {
+  require not divisor.negative
+
+  shift = divisor.magnitude.trailing_zeros() else panic("the divisor isn't zero")
+
+  // The sum has a bit more than a product, the quotient may round up to another, and one is a sign.
+  quotient_bits = max(product_bits - bits(divisor), 0) + 3
+  width = (quotient_bits + shift).ceil_div(64)
+  Divider { product_bits, inverse: inverse(divisor.magnitude.shr(shift).limbs, width), shift }
+}
+
+pub fn Divider.multiplier(self, a: Integer) -> Multiplier {
+  var plus = List.filled(@inverse.size, u64(0))
+  add_product(edit plus, @inverse, a.magnitude.limbs)
+  var minus = copy plus
+  if a.negative { negate(edit plus) } else { negate(edit minus) }
+  Multiplier { bits: bits(a), plus, minus }
+}
+
+// Returns (a * x + b * y) / divisor, which has to be a whole number.
+pub fn Divider.combine(self, a: Multiplier, x: Integer, b: Multiplier, y: Integer) -> Integer {
+  require a.bits + bits(x) <= @product_bits, b.bits + bits(y) <= @product_bits
+
+  var sum = List.filled(@inverse.size, u64(0))
+  add_product(edit sum, if x.negative { a.minus } else { a.plus }, x.magnitude.limbs)
+  add_product(edit sum, if y.negative { b.minus } else { b.plus }, y.magnitude.limbs)
+  into_integer(sum, @shift)
+}
+
+pub fn bits(x: Integer) -> Size { x.magnitude.bit_length() }
+
+// Returns the size of the largest of these numbers.
+pub fn most_bits(xs: [Integer]) -> Size {
+  var most: Size = 0
+  for x in xs { most = max(most, bits(x)) }
+  most
+}
+
+// Returns the inverse of an odd number modulo 2^(64 * width).
+fn inverse(odd: [u64], width: Size) -> List<u64> {
+  // An odd number is its own inverse modulo 8, and each of Newton's steps doubles the good bits.
+  var low_inverse = odd[0]
+  for _ in 0..5 { low_inverse = low_inverse *% (2 -% odd[0] *% low_inverse) }
+
+  // This holds odd * words - 1, and each word is chosen to clear the lowest word that's left of it.
+  var excess = List.filled(width, u64.max_value()), words = List<u64>()
+  padded = Nat.from_limbs(odd).low_limbs(width)
+  for i in 0..width {
+    words.push(0 -% excess[i] *% low_inverse)
+    add_row(edit excess[i..], padded, words[i])
+  }
+
+  words
+}
+
+// Adds xs * ys to `sum`. ys is a magnitude of any length.
+fn add_product(edit sum: [u64], xs: [u64], ys: [u64]) {
+  require xs.size == sum.size
+
+  for i in 0..min(ys.size, sum.size) { add_row(edit sum[i..], xs, ys[i]) }
+}
+
+inline fn add_row(edit sum: [u64], xs: [u64], y: u64) {
+  require xs.size >= sum.size
+
+  var carry: u64 = 0
+  for j in 0..sum.size {
+    total =
+      u128.mul_wide(xs[j], y).wrapping_add(U128 { low: sum[j] }).wrapping_add(U128 { low: carry })
+    sum[j] = total.low
+    carry = total.high
+  }
+}
+
+fn negate(edit words: [u64]) {
+  var carry: u64 = 1
+  for edit word in words {
+    word = ~word +% carry
+    carry &= u64(word == 0)
+  }
+}
+
+// Returns words / 2^shift, which has to be a whole number.
+fn into_integer(take words: List<u64>, shift: Size) -> Integer {
+  negative = words[words.size - 1] >> 63 == 1
+  if negative { negate(edit words) }
+
+  (skipped, offset) = (shift / 64, shift % 64)
+  var size = words.size - skipped
+  for i in 0..size {
+    above = words.get(i + skipped + 1) else 0
+    words[i] = (words[i + skipped] >> offset) | ((above <<% 1) <<% (63 - offset))
+  }
+
+  while size > 0 and words[size - 1] == 0 { size -= 1 }
+  words.truncate(size)
+  Integer.from_sign_and_magnitude(negative, Nat { limbs: words })
+}
