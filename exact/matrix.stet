@@ -18,18 +18,6 @@ pub fn transposed(square: Matrix) -> Matrix {
   List.filled_by(square.size, j => square.map(row => row[j]))
 }
 
-pub fn times_vector(rows: Matrix, vector: [Integer]) -> List<Integer> {
-  rows.map(row => dot(row, vector))
-}
-
-pub fn dot(xs: [Integer], ys: [Integer]) -> Integer {
-  require xs.size == ys.size
-
-  var total = Integer.from_int(0)
-  for i, x in xs { total = total.add(x.mul(ys[i])) }
-  total
-}
-
 // Adds `multiple` times one row to another. If `from` is shorter, the rest of `to` is left alone.
 pub fn add_multiple(edit to: [Integer], from: [Integer], multiple: Integer) {
   for j, x in from { to[j] = to[j].add(x.mul(multiple)) }

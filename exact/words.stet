@@ -50,6 +50,46 @@ pub fn Divider.combine(self, a: Multiplier, x: Integer, b: Multiplier, y: Intege
   into_integer(sum, @shift)
 }
 
+// Multiplies two matrices, where `right` is square. Each row of the result is summed in one buffer.
+pub fn product(left: [List<Integer>], right: [List<Integer>]) -> List<List<Integer>> {
+  size = right.size
+  width = (most_row_bits(left) + most_row_bits(right) + size.bit_width() + 1).ceil_div(64)
+  plus = right.map(row => pack(row, width, is_negated: false))
+  minus = right.map(row => pack(row, width, is_negated: true))
+
+  left.map(row => {
+    var sums = List.filled(size * width, u64(0))
+    for k, x in row {
+      packed = if x.negative { minus[k][..] } else { plus[k][..] }
+      for i, word in x.magnitude.limbs {
+        for at in 0..sums.size by width {
+          add_row(edit sums[at + i..at + width], packed[at..], word)
+        }
+      }
+    }
+
+    List.filled_by(size, j => into_integer(copy sums[j * width..(j + 1) * width], 0))
+  })
+}
+
+// Lays numbers side by side, each in `width` words.
+fn pack(xs: [Integer], width: Size, is_negated: Bool) -> List<u64> {
+  var packed = List.filled(xs.size * width, u64(0))
+  for j, x in xs {
+    edit slot = packed[j * width..(j + 1) * width]
+    slot[..x.magnitude.limbs.size].copy_from(x.magnitude.limbs)
+    if x.negative != is_negated { negate(edit slot) }
+  }
+
+  packed
+}
+
+fn most_row_bits(rows: [List<Integer>]) -> Size {
+  var most: Size = 0
+  for row in rows { most = max(most, most_bits(row)) }
+  most
+}
+
 pub fn bits(x: Integer) -> Size { x.magnitude.bit_length() }
 
 // Returns the size of the largest of these numbers.

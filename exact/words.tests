@@ -44,3 +44,30 @@ test "the largest quotient that the sizes allow keeps its sign" {
     }
   }
 }
+
+test "a product of matrices is the plain one" (left: [[Number; 3]; 2], right: [[Number; 3]; 3]) {
+  found = product(
+    left.map(row => row.map(number => number.integer())),
+    right.map(row => row.map(number => number.integer())),
+  )
+
+  for i in 0..2 {
+    for j in 0..3 {
+      var sum = Integer.from_int(0)
+      for k in 0..3 {
+        sum = sum.add(left[i][k].integer().mul(right[k][j].integer()))
+      }
+
+      expect found[i][j] == sum
+    }
+  }
+}
+
+test "the largest sum of products that the sizes allow keeps its sign" {
+  for size in 1..130 {
+    x = Integer.from_int(1).shl(size).sub_int(1)
+    right = List.filled(3, List.filled(3, Integer.from_int(255)))
+    expect product([[x, x, x], [x.neg(), x.neg(), x.neg()]], right)
+      == [List.filled(3, x.mul_int(765)), List.filled(3, x.mul_int(-765))]
+  }
+}

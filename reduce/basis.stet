@@ -2,6 +2,7 @@
 
 import big { Integer }
 import ../exact/matrix { Matrix }
+import ../exact/words
 
 // Z and its inverse both hold whole numbers, so the change neither loses a vector nor adds one.
 pub type Basis {
@@ -45,18 +46,15 @@ pub fn Basis.swap(edit self, a: Size, b: Size) {
   @backward.swap(a, b)
 }
 
-pub fn Basis.to_reduced(self, original: [Integer]) -> List<Integer> {
-  matrix.times_vector(@forward, original)
+pub fn Basis.to_reduced(self, original: List<Integer>) -> List<Integer> {
+  words.product([original], matrix.transposed(@forward))[0]
 }
 
-pub fn Basis.to_original(self, reduced: [Integer]) -> List<Integer> {
-  matrix.times_vector(matrix.transposed(@backward), reduced)
+pub fn Basis.to_original(self, reduced: List<Integer>) -> List<Integer> {
+  words.product([reduced], @backward)[0]
 }
 
-// Returns the lower triangle of Z Q Zᵀ, which is the covariance of the reduced counts.
+// Returns Z Q Zᵀ for a symmetric Q, which is the covariance of the reduced counts.
 pub fn Basis.reduced_table(self, table: Matrix) -> Matrix {
-  List.filled_by(table.size, i => {
-    half = matrix.times_vector(table, @forward[i])
-    @forward[..i + 1].map(row => matrix.dot(row, half))
-  })
+  words.product(@forward, matrix.transposed(words.product(@forward, table)))
 }
