@@ -12,7 +12,7 @@ import ./exact/fraction
 import ./exact/prefix { Prefix }
 import ./exact/problem
 import ./exact/table
-import ./exact/verdict
+import ./exact/verdict { is_equal, is_less, is_worse_by }
 import ./reduce/lattice { Lattice }
 import ./search/ranking { Entry }
 import ./search/search
@@ -40,10 +40,26 @@ pub type Resolution {
   // How many steps the search took.
   pub readonly steps: Int,
 }
+  // A tie between the two is always reported, and an accepted winner is strictly closer.
+  claim (@verdict is :tie | :unfinished_tie) == is_equal(@best.distance, @runner_up.distance)
+  claim if @verdict is :accepted { is_less(@best.distance, @runner_up.distance) }
 
 // Returns the best counts, but only if they can be trusted.
 pub fn Resolution.accepted_counts(self) -> List<Int>? {
+  claim if result is some(counts) {
+    @verdict is :accepted and counts == @best.counts
+  } else {
+    @verdict is not :accepted
+  }
+
   if @verdict is :accepted { @best.counts } else { none }
+}
+
+// Says that a finished search accepts its winner exactly when the runner-up is worse by the ratio.
+pub spec fn Resolution.follows_ratio(self, ratio: Fraction) -> Bool {
+  is_distinct = is_less(@best.distance, @runner_up.distance)
+    and is_worse_by(@runner_up.distance, @best.distance, ratio)
+  @verdict is :unfinished | :unfinished_tie or (@verdict is :accepted) == is_distinct
 }
 
 // Finds the two vectors of whole counts that are closest to the estimates. It accepts the best if
@@ -56,6 +72,9 @@ pub fn resolve(
   ratio: F64 = default_ratio,
   max_steps: Size = default_max_steps,
 ) -> Resolution fails Problem {
+  claim if succeeds { table.is_well_formed(covariance) }
+  claim if succeeds { result.follows_ratio(Fraction.from_float(ratio)) }
+
   Covariance.new(covariance).resolve(estimates, ratio, max_steps)
 }
 
@@ -70,6 +89,8 @@ pub type Covariance {
 
 // Takes the table's rows. It has to be exactly symmetric, and positive definite.
 pub fn Covariance.new(rows: [List<F64>]) -> Covariance fails Problem {
+  claim if succeeds { table.is_well_formed(rows) }
+
   whole = table.read(rows)
   lattice = Lattice.of(rows, whole.entries) else fail :not_positive_definite
   Covariance { tail: Tail.of(lattice.factors), lattice, places: whole.places }
@@ -82,6 +103,8 @@ pub fn Covariance.resolve(
   ratio: F64 = default_ratio,
   max_steps: Size = default_max_steps,
 ) -> Resolution fails Problem {
+  claim if succeeds { result.follows_ratio(Fraction.from_float(ratio)) }
+
   if estimates.size != @lattice.factors.size() { fail :wrong_estimate_count }
   if estimates.find_where(x => not x.is_finite()) is some(i) { fail :estimate_not_finite(i) }
   if not (ratio.is_finite() and ratio >= 1.0) { fail :bad_ratio }

@@ -31,6 +31,7 @@ pub fn run(lattice: Lattice, tail: Tail, start: Prefix, max_steps: Size) -> Sear
 }
 
 // Tries counts for the next level, nearest first, until one is already worse than the runner-up.
+// allow(may-not-terminate): each call is one level deeper, and there's a level for each count.
 fn Search.explore(edit self, lattice: Lattice, tail: Tail, prefix: Prefix) {
   if prefix.level() == tail.start { return @walk_tail(lattice, tail, prefix) }
 
