@@ -1,0 +1,77 @@
+// Tables that no box search could cover.
+
+import random
+import wavecount
+import ./model
+import ./samples
+
+test "tables of any magnitude are refused or answered as the model says" (seed: u32, size: u8) {
+  var rng = random.new(seed)
+  survey = samples.fine(edit rng, size % 3 + 1, [1.0, 1e-15, 0.0][rng.below(3)])
+
+  // Some entries overflow, and some are subnormal or zero.
+  base = [0, -530, 505][rng.below(3)]
+  shifts = survey.estimates.map(_ => base + [0, 3, 7, -15, -30, -250][rng.below(6)])
+  table = List.filled_by(shifts.size, i => {
+    List.filled_by(shifts.size, j => survey.covariance[i][j].ldexp(shifts[i] + shifts[j]))
+  })
+
+  estimates = survey.estimates.map(x => x.ldexp([0, 40, -30, -1080][rng.below(4)]))
+  is_finite = table.all(row => row.all(x => x.is_finite()))
+  weights = if is_finite { model.inverse(table) } else { none }
+  found = wavecount.resolve(estimates, table) catch problem {
+    match problem {
+      :not_finite(_, _) => expect not is_finite
+      :not_positive_definite => expect is_finite and weights is none
+      // Errors that move together, at scales 2^250 apart, put the closest vectors very far away.
+      :count_too_large(_) => expect weights is not none and shifts.has(base - 250)
+      else => panic("{problem}")
+    }
+
+    return
+  }
+
+  inverse = weights else panic("an invalid table was used")
+  expect found.verdict is :accepted | :too_close | :tie
+  best = model.distance(inverse, estimates, found.best.counts)
+  runner_up = model.distance(inverse, estimates, found.runner_up.counts)
+  expect best == model.rational(found.best.distance.numerator, found.best.distance.denominator)
+  expect not runner_up.is_below(best)
+
+  // No neighbor of the winner beats the runner-up.
+  for i in 0..estimates.size {
+    for offset in [-1, 1] {
+      var neighbor = copy found.best.counts
+      neighbor[i] += offset
+      expect not model.distance(inverse, estimates, neighbor).is_below(runner_up)
+    }
+  }
+}
+
+test "a known answer is found again after its counts are mixed up" (seed: u32) {
+  var rng = random.new(seed)
+  size = 24
+
+  // These counts are independent, so the best is 0, and the runner-up moves count 0 to 1.
+  var estimates =
+    List.filled_by(size, i => if i == 0 { 0.375 } else { F64(rng.between(-8, 8)) / 64.0 })
+  var table = List.filled_by(size, i => List.filled_by(size, j => {
+    if i == j { F64(rng.between(2, 4)) / 256.0 } else { 0.0 }
+  }))
+
+  var runner_up = List.filled_by(size, i => Int(i == 0))
+
+  // Each step adds one count to another. The numbers stay small enough for floats to be exact.
+  for _ in 0..150 {
+    from = rng.below(size)
+    to = (from + 1 + rng.below(size - 1)) % size
+    estimates[to] += estimates[from]
+    runner_up[to] += runner_up[from]
+    for j in 0..size { table[to][j] += table[from][j] }
+    for edit row in table { row[to] += row[from] }
+  }
+
+  found = wavecount.resolve(estimates, table, ratio: 1.0)
+  expect found.accepted_counts() == List.filled(size, 0)
+  expect found.runner_up.counts == runner_up and not found.is_runner_up_tied
+}
