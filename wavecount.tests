@@ -24,6 +24,13 @@ test "a tie is reported, even at a ratio of 1" {
   expect found.best.counts == [-3] and found.runner_up.counts == [-2]
 }
 
+test "of a thousand tied vectors, the first two in dictionary order are returned" {
+  found = resolve(List.filled(10, 0.5), diagonal(List.filled(10, 0.1)))
+  expect found.verdict == :tie and found.is_runner_up_tied
+  expect found.best.counts == List.filled(10, 0)
+  expect found.runner_up.counts == List.filled(9, 0) + [1]
+}
+
 test "whole estimates are accepted, and their runner-up is tied" {
   found = resolve([7.0, -3.0], diagonal([1.0, 2.0]), ratio: 1e300)
   expect found.accepted_counts() == [7, -3] and found.best.distance.to_float() == 0.0

@@ -18,7 +18,7 @@ type Frame {
   // The nearest count to the level's center, and the gap from there to the center.
   nearest: Int = 0,
   gap_at_nearest: Int = 0,
-  // The most by which rounding can make one of this level's gaps too large.
+  // The most by which rounding can move one of this level's gaps.
   margin: Int = 0,
   // A lower bound on what the levels above add to the distance.
   cost_above: i128 = 0,
@@ -138,7 +138,7 @@ inline fn Frame.begin(edit self, center: Fixed, cost_above: i128, reach: Int) {
   @cost_above = cost_above
   @reach = reach
 
-  // The center is off by at most error * reach ulps, which as an Int is less than 1/2. The 2 is for
+  // The center is off by at most error * reach ulps, and a scale is at most 1. The 2 is for
   // rounding that down, and for rounding the gap.
   @margin = ((@error * reach) >> (64 - fixed.scale_bits)) + 2
 }
@@ -150,7 +150,8 @@ inline fn Frame.advance(edit self) {
 
 inline fn Frame.gap(self) -> Int { ((@count - @nearest) * @scale - @gap_at_nearest).abs() }
 
-// Returns an upper bound on the size of the true miss.
+// Returns an upper bound on the size of the true miss. The center is within 1/2 of `nearest`, and
+// its error is less than 1/2, since that many ulps fit in an Int.
 inline fn Frame.most_miss(self) -> Int { (@count - @nearest).abs() + 1 }
 
 inline fn Frame.least_cost(self) -> i128 { square(max(@gap() - @margin, 0)) }

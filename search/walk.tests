@@ -5,15 +5,12 @@ import ../exact/table
 import ../reduce/lattice { Lattice }
 import ../tests/samples
 
-test "each leaf's exact distance is between its bounds, which are close" (seed: u32, size: u8) {
-  var rng = random.new(seed)
-  survey = samples.fine(edit rng, size % 12 + 1, [1.0, 1e-4, 1e-8][rng.below(3)])
-  entries = table.read(survey.covariance).entries
-  factors = (Lattice.of(survey.covariance, entries) else panic("it's valid")).factors
+fn expect_bounds_hold(rows: [List<F64>], edit rng: random.Rng, max_width: i128) {
+  factors = (Lattice.of(rows, table.read(rows).entries) else panic("it's valid")).factors
 
   // These estimates have more bits than a Small keeps.
   unit = Integer.from_int(3).pow(50)
-  numerators = survey.estimates.map(_ => unit.mul_int(rng.between(-499, 499)).shr(10))
+  numerators = rows.map(_ => unit.mul_int(rng.between(-499, 499)).shr(10))
   var walk = Walk.new(Tail.of(factors), numerators.map(x => fixed.small(x, unit)))
 
   // A tail's unit is 2^-104 over the power of two that's below all of its variances.
@@ -30,8 +27,41 @@ test "each leaf's exact distance is between its bounds, which are close" (seed: 
     exact = prefix.distance(factors)
     floor = fixed.shifted_quotient(exact.numerator, exact.denominator, 104 + exponent).to_i128()
     expect floor is some(cost) and leaf.least <= cost < leaf.most
-    expect leaf.most - leaf.least < 1 << 64
+    expect leaf.most - leaf.least < max_width
   }
 
   expect walk.is_finished and seen.size >= 2
+}
+
+test "each leaf's exact distance is between its bounds, which are close" (seed: u32, size: u8) {
+  var rng = random.new(seed)
+  survey = samples.fine(edit rng, size % 12 + 1, [1.0, 1e-4, 1e-8][rng.below(3)])
+  expect_bounds_hold(survey.covariance, edit rng, 1 << 64)
+}
+
+test "the bounds hold where the entries of M are in the thousands" (seed: u8) {
+  // This is 81 L Lᵀ, where L has -4/9 everywhere below its diagonal. It's already reduced.
+  rows = List.filled_by(28, i => List.filled_by(28, j => {
+    F64(16 * min(i, j) + if i == j { 81 } else { -36 })
+  }))
+
+  var rng = random.new(seed)
+  expect_bounds_hold(rows, edit rng, 1 << 70)
+}
+
+test "a level's bounds hold at both ends of its error" (
+  center: Int,
+  scale: Scale,
+  error: u16,
+  moves: u8,
+) {
+  var frame = Frame { scale, error }
+  frame.begin(center, 0, 3)
+  for _ in 0..moves { frame.advance() }
+
+  miss = (i128(frame.count) * fixed.one - center).abs()
+  least = Integer.from_i128(max(miss - 3 * Int(error), 0)).mul_int(scale).pow(2)
+  most = Integer.from_i128(miss + 3 * Int(error)).mul_int(scale + 1).pow(2)
+  expect Integer.from_i128(frame.least_cost()).shl(128).compare(least) <= 0
+  expect Integer.from_i128(frame.most_cost()).shl(128).compare(most) >= 0
 }
