@@ -1,5 +1,3 @@
-import arrays
-
 // These words make long runs of carries likely.
 type Word = zero | one | top | ones | other(u64)
 data Number { negative: Bool, words: List<Word> }
@@ -25,8 +23,8 @@ test "a quotient is right when neither product is a multiple of the divisor" (
   numbers: [Number; 4],
   zeros: u8,
 ) {
-  [a, x, quotient, magnitude] = arrays.map(numbers, number => number.integer())
-  divisor = magnitude.abs().add_int(1).shl(zeros)
+  (a, x, quotient) = (numbers[0].integer(), numbers[1].integer(), numbers[2].integer())
+  divisor = numbers[3].integer().abs().add_int(1).shl(zeros)
   y = a.mul(x).sub(quotient.mul(divisor))
   expect combined(a, x, Integer.from_int(-1), y, divisor) == quotient
   expect combined(y.neg(), Integer.from_int(1), x, a, divisor) == quotient
