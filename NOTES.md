@@ -12,3 +12,10 @@
 4. I'm told about a tie, and tied counts are never accepted.
 5. I'm told if my covariance table is invalid, and a valid one is never called invalid.
 6. The search stops when its steps run out, and tells me so.
+
+## Other rules
+- Tied vectors are ranked in dictionary order of their counts.
+- The two distances in one resolution have the same denominator, but aren't in lowest terms.
+- A search always returns two different vectors, even with `max_steps: 0`. It can pass the limit by the work of finding those two and of ranking a last batch.
+- The same input takes the same number of steps on any machine. Exact arithmetic is charged by the size of its numbers.
+- If the table and the estimates both have problems, the table's is reported.
