@@ -11,13 +11,20 @@ const wavelengths = [0.1903, 0.2442]
 const position_error = 1.5
 const delay_error = 0.01
 
+// Row i says how count i responds to each independent source of error. The sources are the three
+// coordinates, a reference phase for each wavelength, the satellites' delays and the phases.
+pub type Sky { responses: List<List<F64>> }
+
 // Makes a survey of `size` counts, each of whose phases is measured to within `noise` waves.
 pub fn survey(seed: Int, size: Size, noise: F64) -> Survey {
   var rng = random.new(seed)
-  directions = List.filled_by(size, _ => [rng.normal(), rng.normal(), rng.normal()])
+  sky = Sky.new(edit rng, size, noise)
+  (true_counts, estimates) = sky.measure(edit rng)
+  Survey { true_counts, estimates, covariance: sky.covariance() }
+}
 
-  // Row i says how count i responds to each independent source of error. The sources are the three
-  // coordinates, a reference phase for each wavelength, the satellites' delays and the phases.
+pub fn Sky.new(edit rng: random.Rng, size: Size, noise: F64) -> Sky {
+  directions = List.filled_by(size, _ => [rng.normal(), rng.normal(), rng.normal()])
   var responses = List.filled(size, List.filled(5 + 2 * size, 0.0))
   for i in 0..size {
     (satellite, band) = (i / 2, i % 2)
@@ -29,13 +36,19 @@ pub fn survey(seed: Int, size: Size, noise: F64) -> Survey {
     responses[i][5 + size + i] = noise
   }
 
-  errors = List.filled_by(5 + 2 * size, _ => rng.normal())
-  true_counts = List.filled_by(size, _ => rng.between(-1_000_000, 1_000_000))
-  Survey {
-    estimates: List.filled_by(size, i => F64(true_counts[i]) + dot(responses[i], errors)),
-    covariance: responses.map(a => responses.map(b => dot(a, b))),
-    true_counts,
-  }
+  Sky { responses }
+}
+
+pub fn Sky.covariance(self) -> List<List<F64>> {
+  @responses.map(a => @responses.map(b => dot(a, b)))
+}
+
+// Returns new true counts, and their estimates.
+pub fn Sky.measure(self, edit rng: random.Rng) -> (List<Int>, List<F64>) {
+  errors = @responses[0].map(_ => rng.normal())
+  true_counts = @responses.map(_ => rng.between(-1_000_000, 1_000_000))
+  estimates = List.filled_by(@responses.size, i => F64(true_counts[i]) + dot(@responses[i], errors))
+  (true_counts, estimates)
 }
 
 fn dot(xs: [F64], ys: [F64]) -> F64 {
