@@ -1,0 +1,131 @@
+// Puts whole numbers back together from their residues, by the Chinese remainder theorem.
+//
+// If M is the product of all the primes, x is the sum of share[p] * M / p, less a multiple of M,
+// where share[p] is x / (M / p) modulo p.
+
+import big { Nat }
+import u128 { U128 }
+import ./primes { Group, Lanes }
+
+// Modulo one group's primes, each of several numbers is its numerator over the one denominator,
+// which isn't 0 modulo any of them.
+pub data Residues { group: Group, numerators: List<Lanes>, denominator: Lanes }
+
+// Returns the numbers. None may be negative, or more than half of the product of the primes.
+pub fn combine(parts: [Residues]) -> List<Nat> {
+  require parts.size > 0
+
+  groups = parts.map(part => part.group)
+  var weights = parts.map(part => part.denominator)
+  multiply_by_other_primes(groups, edit weights)
+  primes.invert(groups, edit weights)
+
+  // The primes go two at a time, so that each pass over a long number does more.
+  var moduli = List<u64>()
+  for group in groups {
+    for k in 0..4 { moduli.push(word(group.primes[k] * group.primes[k + 4])) }
+  }
+
+  count = parts[0].numerators.size
+  var shares = List.filled(count * moduli.size, u64(0)), excesses = List<u64>()
+  for i in 0..count {
+    excesses.push(find_shares(parts, i, weights, edit shares.chunk(i, moduli.size)))
+  }
+
+  // After each modulus, `whole` is the product of those so far, and the sums are of their shares.
+  width = 3 * groups.size + 1
+  var whole = List.filled(width, u64(0)), sums = List.filled(count, whole)
+  whole[0] = 1
+  for at, modulus in moduli {
+    size = (3 * at + 3) / 4 + 1
+    for i, edit sum in sums {
+      scale_and_add(edit sum[..size], modulus, whole[..size], shares[i * moduli.size + at])
+    }
+
+    scale(edit whole[..size], modulus)
+  }
+
+  List.filled_by(count, i => {
+    subtract_multiple(edit sums[i], whole, excesses[i])
+    Nat.from_limbs(sums[i])
+  })
+}
+
+// Multiplies each lane by all of the primes but its own.
+simd fn multiply_by_other_primes(groups: [Group], edit weights: [Lanes]) {
+  require weights.size == groups.size
+
+  for others in groups {
+    for pair in 0..4 {
+      (first, second) = (others.primes[pair], others.primes[pair + 4])
+      for i, group in groups {
+        var factor = [0.0; 8]
+        for k in 0..8 {
+          // The primes are close together, so their differences are small.
+          (a, b) = (first - group.primes[k], second - group.primes[k])
+          factor[k] = (if a == 0.0 { 1.0 } else { a }) * (if b == 0.0 { 1.0 } else { b })
+        }
+
+        weights[i] = group.times(weights[i], group.reduce(factor))
+      }
+    }
+  }
+}
+
+// Works out one number's share for each pair of primes, and returns how many times the product of
+// all the primes has to be taken from their sum.
+simd fn find_shares(parts: [Residues], which: Size, weights: [Lanes], edit shares: [u64]) -> u64 {
+  var fractions = [0.0; 8]
+  for i, part in parts {
+    group = part.group
+    var share = group.times(part.numerators[which], weights[i])
+    for k in 0..8 { share[k] += group.primes[k] }
+    fractions = primes.plus_product(fractions, share, group.reciprocals)
+    for k in 0..4 {
+      shares[4 * i + k] = word(share[k] * group.primes[k + 4] + share[k + 4] * group.primes[k])
+    }
+  }
+
+  // The fractions add up to that multiple and at most a half, so rounding can't mislead.
+  word((fractions.sum() + 0.25).floor())
+}
+
+inline fn word(x: F64) -> u64 {
+  u64(x.to_int(0, 1 << 53) else panic("it's a small whole number"))
+}
+
+// Sets xs to xs * a + ys * b, which has to fit.
+inline fn scale_and_add(edit xs: [u64], a: u64, ys: [u64], b: u64) {
+  require xs.size == ys.size
+
+  var carry: u64 = 0
+  for i in 0..xs.size {
+    total = u128.mul_wide(xs[i], a)
+      .wrapping_add(u128.mul_wide(ys[i], b))
+      .wrapping_add(U128 { low: carry })
+    xs[i] = total.low
+    carry = total.high
+  }
+}
+
+// Sets xs to xs * a, which has to fit.
+inline fn scale(edit xs: [u64], a: u64) {
+  var carry: u64 = 0
+  for edit x in xs {
+    total = u128.mul_wide(x, a).wrapping_add(U128 { low: carry })
+    x = total.low
+    carry = total.high
+  }
+}
+
+// Sets xs to xs - ys * b, which can't be negative.
+fn subtract_multiple(edit xs: [u64], ys: [u64], b: u64) {
+  require xs.size == ys.size
+
+  var borrow: u64 = 0
+  for i in 0..xs.size {
+    taken = u128.mul_wide(ys[i], b).wrapping_add(U128 { low: borrow })
+    borrow = taken.high + u64(taken.low > xs[i])
+    xs[i] = xs[i] -% taken.low
+  }
+}
