@@ -1,0 +1,138 @@
+// Exact distances, worked out modulo many small primes.
+//
+// A distance is xᵀ adj(Q) x over det(Q). Once Q and x are scaled to whole numbers, so are both of
+// those, and enough primes determine them.
+
+import ../exact/fraction { Fraction }
+import ./elimination { Factors, Pair, Quad, Wholes, Workspace, row_start }
+import ./primes { Group }
+import ./remainders { Residues }
+
+// Scaled numbers have to stay well within the range of a float.
+const max_bits = 960
+
+// Factors are kept for distances of up to this many bits more than the determinant, which covers
+// estimates with 64 binary places. Any other primes are factored each time.
+const spare_bits = 160
+
+pub type Table {
+  size: Size,
+  // The caller's table times 2^places. An odd size is made even by a count with a variance of 1.
+  wholes: Wholes,
+  places: Size,
+  // The determinant of `wholes` is below 2^determinant_bits.
+  determinant_bits: Size,
+  // The factors for the first few groups, where there are any.
+  kept: List<Factors?> = [],
+}
+
+// Takes a positive definite table whose determinant is below 2^exponent. Returns none if its
+// entries span too many bits.
+pub simd fn Table.of(rows: [List<F64>], exponent: Int) -> Table? {
+  size = rows.size
+  var places: Size = 0, largest = 0.0
+  for i, row in rows {
+    places = max(places, fraction.binary_places(row[..i + 1]))
+    largest = max(largest, row[i])
+  }
+
+  unit = try unit_for(places, largest)
+  var quads = List.filled(row_start(size.ceil_div(2)), [0.0, 0.0, 0.0, 1.0])
+  for i, row in rows {
+    edit blocks = quads[row_start(i / 2)..row_start(i / 2 + 1)]
+    at = 2 * (i & 1)
+    for j, edit quad in blocks {
+      quad[at] = row[2 * j] * unit
+      if 2 * j < i { quad[at + 1] = row[2 * j + 1] * unit }
+      if j < i / 2 and i == size - 1 and at == 0 { quad[3] = 0.0 }
+    }
+  }
+
+  Table {
+    size,
+    wholes: Wholes { quads, passes: primes.passes_for(bits(largest * unit)) },
+    places,
+    determinant_bits: exponent + size * places,
+  }
+}
+
+// Returns the table that it was made from.
+pub fn Table.rows(self) -> List<List<F64>> {
+  List.filled_by(@size, i => List.filled_by(@size, j => {
+    (row, column) = (max(i, j), min(i, j))
+    @wholes.quads[row_start(row / 2) + column / 2][2 * (row & 1) + (column & 1)].ldexp(-@places)
+  }))
+}
+
+// Factors the table now, so that each later distance takes only the square of its size.
+pub fn Table.keep_factors(edit self) {
+  var workspace = Workspace.new(@wholes)
+  count = min(groups_for(@determinant_bits + spare_bits), primes.group_count)
+  @kept = List.filled_by(count, index => workspace.factors(@wholes, Group.at(index)))
+}
+
+// Returns the distance of each vector from the estimates, all over one denominator. Each distance
+// has to be below 2^exponent. Returns none if the numbers have too many bits for the primes.
+pub fn Table.distances(
+  self,
+  estimates: [F64],
+  vectors: [List<F64>],
+  exponent: Int,
+) -> List<Fraction>? {
+  places = fraction.binary_places(estimates)
+  var pairs = List<Pair>()
+  plus = try side_by_side(estimates, estimates, places)
+  for two in vectors.chunks(2) {
+    pairs.push(Pair { plus, minus: try side_by_side(two[0], two[two.size - 1], places) })
+  }
+
+  needed = groups_for(@determinant_bits + max(exponent + 2 * places - @places, 0))
+  numbers = remainders.combine(try @residues(pairs, needed))
+  denominator = numbers[0].shl(2 * places).to_integer()
+  List.filled_by(vectors.size, i => {
+    Fraction { numerator: numbers[i + 1].shl(@places).to_integer(), denominator }
+  })
+}
+
+// Solves the pairs modulo the first groups whose primes divide no pivot.
+fn Table.residues(self, pairs: [Pair], needed: Size) -> List<Residues>? {
+  var found = List<Residues>()
+  for kept in @kept {
+    if found.size == needed { return found }
+    if kept is some(factors) { found.push(factors.solve(pairs)) }
+  }
+
+  if found.size == needed { return found }
+  var workspace = Workspace.new(@wholes)
+  for index in @kept.size..primes.group_count {
+    if workspace.solve(@wholes, Group.at(index), pairs) is some(part) { found.push(part) }
+    if found.size == needed { return found }
+  }
+
+  none
+}
+
+// Returns how many groups it takes for the product of their primes to be twice any such number.
+fn groups_for(number_bits: Size) -> Size { (number_bits + 1).ceil_div(primes.group_bits) }
+
+// Makes a row of blocks from two vectors, times 2^places.
+fn side_by_side(upper: [F64], lower: [F64], places: Size) -> Wholes? {
+  var largest = 0.0
+  for i, x in upper { largest = max(largest, max(x.abs(), lower[i].abs())) }
+  unit = try unit_for(places, largest)
+  var quads = List<Quad>.filled(upper.size.ceil_div(2), [0.0; 4])
+  for i, x in upper {
+    quads[i / 2][i & 1] = x * unit
+    quads[i / 2][2 + (i & 1)] = lower[i] * unit
+  }
+
+  Wholes { quads, passes: primes.passes_for(bits(largest * unit)) }
+}
+
+// Returns 2^places, unless numbers up to `largest` can't be multiplied by it.
+fn unit_for(places: Size, largest: F64) -> F64? {
+  if places + bits(largest) <= max_bits { (1.0).ldexp(places) } else { none }
+}
+
+// Returns how many bits the whole part of a number takes.
+fn bits(x: F64) -> Size { max(x.frexp().1, 0) }

@@ -1,0 +1,92 @@
+import big { Integer }
+import random
+import ../exact/factors as exact
+import ../exact/prefix { Prefix }
+import ../exact/table
+import ../tests/samples { Survey }
+
+// Compares with the distances that whole-number elimination gives, digit for digit.
+fn expect_as_exact(survey: Survey, vectors: [List<Int>]) {
+  whole = table.read(survey.covariance)
+  plain = exact.Factors.of(whole.entries) else panic("it's valid")
+  places = fraction.binary_places(survey.estimates)
+  numerators = survey.estimates.map(x => fraction.scaled(x, places))
+  expected = vectors.map(counts => {
+    var prefix = Prefix.new(numerators, fraction.power_of_two(places))
+    for count in counts { prefix.fix(plain, Integer.from_int(count)) }
+    distance = prefix.distance(plain)
+    Fraction { ..distance, numerator: distance.numerator.shl(whole.places) }
+  })
+
+  // These are the tightest limits that a caller may give.
+  size = survey.estimates.size
+  exponent = plain.minors[size].magnitude.bit_length() - size * whole.places
+  most = expected.map(d => {
+    d.numerator.magnitude.bit_length() - d.denominator.magnitude.bit_length() + 1
+  })
+
+  var modular = Table.of(survey.covariance, exponent) else panic("it fits")
+  expect modular.rows() == survey.covariance
+  floats = vectors.map(counts => counts.map(count => F64(count)))
+  expect modular.distances(survey.estimates, floats, most.max() else 0) == expected
+  modular.keep_factors()
+  expect modular.distances(survey.estimates, floats, most.max() else 0) == expected
+}
+
+fn any_vectors(edit rng: random.Rng, size: Size) -> List<List<Int>> {
+  List.filled_by(rng.between(1, 5), _ => List.filled_by(size, _ => rng.between(-2000, 2000)))
+}
+
+test "distances are those of exact elimination" (seed: u32, size: u8) {
+  var rng = random.new(seed)
+  vectors = any_vectors(edit rng, size % 9 + 1)
+  expect_as_exact(samples.fine(edit rng, size % 9 + 1, 1e-6), vectors)
+  expect_as_exact(samples.coarse(edit rng, size % 9 + 1), vectors)
+}
+
+test "so are those of numbers that span hundreds of bits" (seed: u32, size: u8) {
+  var rng = random.new(seed)
+  var survey = samples.fine(edit rng, size % 5 + 1, 0.01)
+  shifts = survey.estimates.map(_ => [0, 10, 40, -20, -200][rng.below(5)])
+  for i, edit row in survey.covariance {
+    for j, edit x in row { x = x.ldexp(shifts[i] + shifts[j]) }
+  }
+
+  for edit x in survey.estimates { x = x.ldexp([0, 30, -50, -700][rng.below(4)]) }
+  expect_as_exact(survey, any_vectors(edit rng, shifts.size))
+}
+
+test "so are those of a table whose sums have to be reduced on the way" {
+  // The entries are few and small, so that the exact elimination is quick.
+  size = 125
+  covariance = List.filled_by(size, i => List.filled_by(size, j => {
+    if i == j { 2.0 } else { F64(Int((i - j).abs() == 1)) }
+  }))
+
+  var rng = random.new(1)
+  estimates = covariance.map(_ => rng.normal())
+  expect_as_exact(Survey { estimates, covariance }, [List.filled(size, 3)])
+}
+
+test "a group is passed over if one of its primes divides a pivot" {
+  for at in 0..5 {
+    covariance = List.filled_by(5, i => List.filled_by(5, j => {
+      if i != j {
+        0.0
+      } else if i == at {
+        Group.at(0).primes[3] * Group.at(1).primes[7]
+      } else {
+        3.0
+      }
+    }))
+
+    expect_as_exact(Survey { estimates: [0.1, 0.2, 0.3, 0.4, 0.5], covariance }, [[1, 0, 2, 0, 1]])
+  }
+}
+
+test "numbers that are too long are turned down" {
+  expect Table.of([[1e-300, 0.0], [0.0, 1.0]], 0) is none
+  one = Table.of([[1.0]], 1) else panic("it fits")
+  expect one.distances([1e-300], [[0.0]], 0) is none
+  expect one.distances([0.5], [[0.0]], primes.group_count * primes.group_bits) is none
+}
