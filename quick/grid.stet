@@ -1,0 +1,94 @@
+// Square matrices of floats, whose rows are padded with zeros to a whole number of vectors.
+
+pub type Lanes = [F64; 8]
+
+pub data Grid { size: Size, stride: Size, cells: List<F64> }
+
+pub fn Grid.zeros(size: Size) -> Grid {
+  stride = size.round_up(8)
+  Grid { size, stride, cells: List.filled(size * stride, 0.0) }
+}
+
+pub fn Grid.of(rows: [List<F64>]) -> Grid {
+  var grid = Grid.zeros(rows.size)
+  for i, row in rows { grid.row(i)[..row.size].copy_from(row) }
+  grid
+}
+
+pub inline fn Grid.row(self, i: Size) -> edit [F64] { @cells[i * @stride..(i + 1) * @stride] }
+
+pub inline fn Grid.at(self, i: Size, j: Size) -> edit F64 { @cells[i * @stride + j] }
+
+pub fn Grid.diagonal(self) -> List<F64> { List.filled_by(@size, i => @at(i, i)) }
+
+pub simd fn Grid.transposed(self) -> Grid {
+  var other = Grid.zeros(@size)
+  for i in 0..@size {
+    for j, edit cell in other.row(i)[..@size] { cell = @at(j, i) }
+  }
+
+  other
+}
+
+// A symmetric table as L D Lᵀ, where L has ones on its diagonal.
+pub data Factors {
+  // D, which is positive.
+  variances: List<F64>,
+  // Row j is column j of L, with zeros in place of the 1 and what's above it.
+  columns: Grid,
+}
+
+// Factors a symmetric table, reading only its upper triangle. Returns none unless every variance
+// comes out positive.
+//
+// With u = 2^-53, entry (i, j) of L D Lᵀ is within (size + 3) u sqrt(table[i][i] table[j][j]) of
+// the table's. That's the usual limit for Cholesky's method, and holds whenever it finishes.
+pub simd fn Grid.factor(take self) -> Factors? {
+  (size, stride) = (@size, @stride)
+  var variances = List.filled(size, 0.0), pivot = List.filled(stride, 0.0)
+  for j in 0..size {
+    variance = @at(j, j)
+    if not (variance > 0.0) { return none }
+    variances[j] = variance
+    reciprocal = 1.0 / variance
+
+    edit cells = @cells[..]
+    first = j & ~7
+    for at in 0..first by 8 { store(edit cells, j * stride + at, [0.0; 8]) }
+    for at in first..stride by 8 {
+      var place = j * stride + at
+      var lanes = load(cells, place)
+      store(edit pivot, at, lanes)
+      for k in 0..8 {
+        lanes[k] = if at + k > j { lanes[k] * reciprocal } else { 0.0 }
+      }
+
+      store(edit cells, place, lanes)
+      for x in pivot[j + 1..min(at + 8, size)] {
+        place += stride
+        store(edit cells, place, plus_multiple(load(cells, place), lanes, -x))
+      }
+    }
+  }
+
+  Factors { variances, columns: self }
+}
+
+pub inline fn load(xs: [F64], at: Size) -> Lanes {
+  var lanes = [0.0; 8]
+  part = xs[at..at + 8]
+  for k in 0..8 { lanes[k] = part[k] }
+  lanes
+}
+
+pub inline fn store(edit xs: [F64], at: Size, lanes: Lanes) {
+  edit part = xs[at..at + 8]
+  for k in 0..8 { part[k] = lanes[k] }
+}
+
+// Returns sum + lanes * multiple, rounded once.
+pub inline fn plus_multiple(sum: Lanes, lanes: Lanes, multiple: F64) -> Lanes {
+  var result = sum
+  for k in 0..8 { result[k] = lanes[k].mul_add(multiple, sum[k]) }
+  result
+}
