@@ -1,7 +1,7 @@
 // A reversible change of whole counts that's small enough for machine words.
 
 import masks
-import ./grid { Grid, load, plus_multiple, store }
+import ./grid { Grid, load, plus_multiple, roundoff, store }
 
 // No row of Z may add up to more than this, ignoring signs. Its products with 32-bit numbers are
 // then exact in floats.
@@ -67,6 +67,9 @@ pub type Change {
   starts: List<Size>,
   // The columns of Z's inverse.
   backward: Grid,
+  // No row of Z has more terms than this, or adds up to more than this with its signs left out.
+  pub readonly most_terms: Size,
+  pub readonly most_weight: F64,
 }
 
 // Returns the change, unless it has grown too large or can't be exactly undone.
@@ -74,6 +77,7 @@ pub simd fn Steps.checked(self) -> Change? {
   var terms = List<Term>(), starts: List<Size> = [0], backward = Grid.zeros(@size)
   terms.reserve(12 * @size)
   starts.reserve(@size)
+  var most_terms: Size = 0, most_weight = 0
   for i in 0..@size {
     var row_weight = 0
     for at, words in @forward[i * @width..(i + 1) * @width] {
@@ -86,7 +90,8 @@ pub simd fn Steps.checked(self) -> Change? {
       }
     }
 
-    if row_weight > max_row_weight { return none }
+    most_terms = max(most_terms, terms.size - starts[i])
+    most_weight = max(most_weight, row_weight)
     starts.push(terms.size)
     edit column = backward.row(i)
     for at in 0..column.size by 8 {
@@ -97,7 +102,8 @@ pub simd fn Steps.checked(self) -> Change? {
     }
   }
 
-  change = Change { terms, starts, backward }
+  if most_weight > max_row_weight { return none }
+  change = Change { terms, starts, backward, most_terms, most_weight: F64(most_weight) }
   var product = change.times(change.backward.transposed())
   for i in 0..@size { product.at(i, i) -= 1.0 }
   if product.cells.count(x => x != 0.0) == 0 { change } else { none }
@@ -105,47 +111,72 @@ pub simd fn Steps.checked(self) -> Change? {
 
 inline fn Change.row(self, i: Size) -> [Term] { @terms[@starts[i]..@starts[i + 1]] }
 
-// Returns the most roundings that go into one entry of a product with Z.
-pub fn Change.most_terms(self) -> Size {
-  var most: Size = 0
-  for i in 0..@backward.size { most = max(most, @row(i).size) }
-  most
+// Returns Z times a matrix.
+simd fn Change.times(self, right: Grid) -> Grid {
+  var result = Grid.zeros(right.size)
+  for i in 0..right.size { @row_times(i, right, 0, edit result.row(i)) }
+  result
 }
 
-// Returns Z times a matrix.
-pub simd fn Change.times(self, right: Grid) -> Grid {
-  (stride, cells) = (right.stride, right.cells[..])
-  var result = Grid.zeros(right.size)
-  for i in 0..right.size {
-    terms = @row(i)
-    edit out = result.row(i)
+// Returns Z Q Zᵀ for a symmetric Q, and a limit on the error in any of its entries. What's below
+// the diagonal may be left out.
+pub simd fn Change.reduced_table(self, table: Grid) -> (Grid, F64) {
+  // Most of Z Q cancels, so each entry of Q is split in two words. The high ones are whole
+  // multiples of `unit`, and are short enough for their products and sums to be exact.
+  unit = (1.0).ldexp((table.largest() * @most_weight).frexp().1 - 50)
+  rounder = F64(3 << 51) * unit
+  var halves = List.filled(table.cells.size / 8, [[0.0; 8]; 2])
+  for at, edit half in halves {
+    lanes = load(table.cells, 8 * at)
+    for k in 0..8 { half[0][k] = (lanes[k] + rounder) - rounder }
+    for k in 0..8 { half[1][k] = lanes[k] - half[0][k] }
+  }
 
-    // Two vectors go side by side, and may be the same one at the end of a row.
-    for left in 0..stride by 16 {
-      next = min(left + 8, stride - 8)
-      var first = [0.0; 8], second = [0.0; 8]
+  width = table.stride / 8
+  var partial = Grid.zeros(table.size)
+  for i in 0..table.size {
+    terms = @row(i)
+    edit out = partial.row(i)
+    for at in 0..width {
+      var high = [0.0; 8], low = [0.0; 8]
       for term in terms {
-        from = Int(term.column) * stride
-        first = plus_multiple(first, load(cells, from + left), F64(term.weight))
-        second = plus_multiple(second, load(cells, from + next), F64(term.weight))
+        half = halves[Int(term.column) * width + at]
+        high = plus_multiple(high, half[0], F64(term.weight))
+        low = plus_multiple(low, half[1], F64(term.weight))
       }
 
-      store(edit out, left, first)
-      store(edit out, next, second)
+      store(edit out, 8 * at, plus_multiple(high, low, 1.0))
     }
   }
 
-  result
+  error = F64(@most_terms + 2) * roundoff * @most_weight * (partial.largest() + @most_weight * unit)
+  right = partial.transposed()
+  for i in 0..table.size { @row_times(i, right, i & ~7, edit partial.row(i)) }
+  (partial, error)
+}
+
+// Works out row i of Z times a matrix, from a column on.
+inline fn Change.row_times(self, i: Size, right: Grid, from: Size, edit out: [F64]) {
+  (terms, stride, cells) = (@row(i), right.stride, right.cells[..])
+
+  // Two vectors go side by side, and may be the same one at the end of a row.
+  for at in from..stride by 16 {
+    next = min(at + 8, stride - 8)
+    var first = [0.0; 8], second = [0.0; 8]
+    for term in terms {
+      start = Int(term.column) * stride
+      first = plus_multiple(first, load(cells, start + at), F64(term.weight))
+      second = plus_multiple(second, load(cells, start + next), F64(term.weight))
+    }
+
+    store(edit out, at, first)
+    store(edit out, next, second)
+  }
 }
 
 // Returns Z times a vector.
 pub fn Change.to_reduced(self, xs: [F64]) -> List<F64> {
   List.filled_by(xs.size, i => @row(i).sum(term => F64(term.weight) * xs[Int(term.column)]))
-}
-
-// Returns the same product with the signs of Z's entries left out.
-pub fn Change.magnified(self, xs: [F64]) -> List<F64> {
-  List.filled_by(xs.size, i => @row(i).sum(term => F64(term.weight).abs() * xs[Int(term.column)]))
 }
 
 // Undoes the change for whole counts, exactly. Returns none if floats can't hold the sums.

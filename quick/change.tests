@@ -1,4 +1,5 @@
 import random
+import ../tests/model
 
 test "any steps that stay small make a change that can be undone" (seed: u32, count: u8) {
   var rng = random.new(seed)
@@ -30,7 +31,7 @@ test "a change may wrap on the way, but not at the end" {
   steps.subtract(2, 1, -(1 << 16))
   change = steps.checked() else panic("it's small again")
   expect change.to_reduced([1.0, 0.0, 0.0]) == [1.0, -65536.0, 0.0]
-  expect change.magnified([1.0, 1.0, 1.0]) == [1.0, 65537.0, 1.0] and change.most_terms() == 2
+  expect change.most_weight == 65537.0 and change.most_terms == 2
 }
 
 test "nor may its inverse" {
@@ -45,4 +46,24 @@ test "numbers that floats couldn't add up exactly are turned down" {
   expect steps.checked()?.to_original([F64(1 << 22), 0.0]) is none
   steps.subtract(1, 0, max_row_weight)
   expect steps.checked() is none
+}
+
+test "the reduced table is within its error, where nearly all of it cancels" (seed: u32) {
+  var rng = random.new(seed)
+  (big, multiple) = (1.0 + rng.float(), rng.between(2, 1000))
+  between = big * F64(multiple)
+  rows: List<List<F64>> = [[big, between], [between, between * F64(multiple) + 1e-6]]
+  var steps = Steps.new(2)
+  steps.subtract(1, 0, i32(multiple))
+  (reduced, error) = (steps.checked() else panic("it's small")).reduced_table(Grid.of(rows))
+
+  times = model.whole(multiple)
+  coupling = model.exactly(between).minus(model.exactly(big).times(times))
+  variance = model.exactly(rows[1][1]).minus(model.exactly(between).plus(coupling).times(times))
+  for (found, truth) in [(reduced.at(0, 1), coupling), (reduced.at(1, 1), variance)] {
+    miss = model.exactly(found).minus(truth)
+    expect miss.times(miss).is_below(model.exactly(error * error))
+  }
+
+  expect error < 1e-9
 }

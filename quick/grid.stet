@@ -2,6 +2,9 @@
 
 pub type Lanes = [F64; 8]
 
+// The most by which one operation rounds, as a share of its result. Comments call it u.
+pub const roundoff = F64.epsilon() / 2.0
+
 pub data Grid { size: Size, stride: Size, cells: List<F64> }
 
 pub fn Grid.zeros(size: Size) -> Grid {
@@ -19,7 +22,23 @@ pub inline fn Grid.row(self, i: Size) -> edit [F64] { @cells[i * @stride..(i + 1
 
 pub inline fn Grid.at(self, i: Size, j: Size) -> edit F64 { @cells[i * @stride + j] }
 
-pub fn Grid.diagonal(self) -> List<F64> { List.filled_by(@size, i => @at(i, i)) }
+// Returns the size of the largest entry, where none is NaN.
+pub simd fn Grid.largest(self) -> F64 {
+  var most = [0.0; 8]
+  for at in 0..@cells.size by 8 {
+    lanes = load(@cells, at)
+    for k in 0..8 {
+      most[k] = if lanes[k].abs() > most[k] { lanes[k].abs() } else { most[k] }
+    }
+  }
+
+  var largest = 0.0
+  for x in most {
+    largest = if x > largest { x } else { largest }
+  }
+
+  largest
+}
 
 pub simd fn Grid.transposed(self) -> Grid {
   var other = Grid.zeros(@size)
@@ -41,7 +60,7 @@ pub data Factors {
 // Factors a symmetric table, reading only its upper triangle. Returns none unless every variance
 // comes out positive.
 //
-// With u = 2^-53, entry (i, j) of L D Lᵀ is within (size + 3) u sqrt(table[i][i] table[j][j]) of
+// Entry (i, j) of L D Lᵀ is within (size + 3) u sqrt(table[i][i] table[j][j]) of
 // the table's. That's the usual limit for Cholesky's method, and holds whenever it finishes.
 pub simd fn Grid.factor(take self) -> Factors? {
   (size, stride) = (@size, @stride)

@@ -1,0 +1,122 @@
+// Lattice reduction by sweeps: LLL's swaps, made on every other pair of levels at once.
+//
+// That takes under half as many swaps as the usual order does. Floats choose the steps, but the
+// steps themselves are whole and reversible, and nothing relies on their being well chosen.
+
+import ./change { Change, Steps }
+import ./grid { Factors, Grid, load, plus_multiple, store }
+
+// Two levels are swapped if that cuts the first one's variance to less than this share.
+const swap_factor = 0.9
+
+// The rows of L grow as they're swapped, and floats would lose track if that went on for too long.
+const sweeps_per_untangling = 48
+
+type Sweeper {
+  // D, and the rows of L.
+  variances: List<F64>,
+  couplings: Grid,
+  steps: Steps,
+}
+
+// A swap of a level with the one before it, once `multiple` times that one is taken from it.
+data Swap { level: Size = 1, multiple: F64 = 0.0, link: F64 = 0.0, new_link: F64 = 0.0 }
+
+// Reduces a table, or returns none if floats and machine words aren't up to it.
+pub fn reduce(table: Grid) -> Change? {
+  Factors { variances, columns } = try table.factor()
+  var sweeper = Sweeper { variances, couplings: columns.transposed(), steps: Steps.new(table.size) }
+  for i in 0..table.size { sweeper.couplings.at(i, i) = 1.0 }
+  sweeper.sweep_until_done()
+  sweeper.steps.checked()
+}
+
+simd fn Sweeper.sweep_until_done(edit self) {
+  var swaps = List.filled(@variances.size / 2 + 1, Swap {})
+
+  // This ends because each swap shrinks a variance, and leaves those before it alone.
+  var sweeps = 0, idle = 0
+  while idle < 2 {
+    var count = 0
+    for level in 1 + (sweeps & 1)..@variances.size by 2 {
+      coupling = @couplings.at(level, level - 1)
+      multiple = coupling.round_half_even()
+      (link, before) = (coupling - multiple, @variances[level - 1])
+      swaps[count] = Swap { level, multiple, link }
+      count += Int(link.mul_add(link * before, @variances[level]) < swap_factor * before)
+    }
+
+    @swap_all(edit swaps[..count])
+    idle = if count == 0 { idle + 1 } else { 0 }
+    sweeps += 1
+    if sweeps % sweeps_per_untangling == 0 { @untangle() }
+  }
+
+  @untangle()
+}
+
+// Makes swaps that have no level in common.
+inline fn Sweeper.swap_all(edit self, edit swaps: [Swap]) {
+  for edit swap in swaps {
+    before = @variances[swap.level - 1]
+    new_before = swap.link.mul_add(swap.link * before, @variances[swap.level])
+    shrinkage = before / new_before
+    swap.new_link = swap.link * shrinkage
+    @variances[swap.level] *= shrinkage
+    @variances[swap.level - 1] = new_before
+  }
+
+  stride = @couplings.stride
+  edit cells = @couplings.cells[..]
+  for swap in swaps {
+    Swap { level, multiple, new_link, .. } = swap
+    @steps.subtract_and_swap(level, wrapped(multiple))
+    (upper, lower) = ((level - 1) * stride, level * stride)
+    for at in 0..stride by 8 {
+      (a, b) = (load(cells, upper + at), load(cells, lower + at))
+      store(edit cells, upper + at, plus_multiple(b, a, -multiple))
+      store(edit cells, lower + at, a)
+    }
+
+    cells[upper + level - 1] = 1.0
+    cells[upper + level] = 0.0
+    cells[lower + level - 1] = new_link
+    cells[lower + level] = 1.0
+  }
+
+  for swap in swaps {
+    Swap { level, link, new_link, .. } = swap
+    for at in (level + 1) * stride + level..cells.size by stride {
+      second = (-link).mul_add(cells[at], cells[at - 1])
+      cells[at - 1] = new_link.mul_add(second, cells[at])
+      cells[at] = second
+    }
+  }
+}
+
+// Brings all of L within ±1/2, a column at a time.
+simd fn Sweeper.untangle(edit self) {
+  (size, stride) = (@couplings.size, @couplings.stride)
+  edit cells = @couplings.cells[..]
+  var tangled = List.filled(size, (Size(0), 0.0))
+  for earlier in reverse 0..size {
+    var count = 0
+    for level in earlier + 1..size {
+      multiple = cells[level * stride + earlier].round_half_even()
+      tangled[count] = (level, multiple)
+      count += Int(multiple != 0.0)
+    }
+
+    for (level, multiple) in tangled[..count] {
+      @steps.subtract(level, earlier, wrapped(multiple))
+      for at in 0..=earlier by 8 {
+        (to, from) = (level * stride + at, earlier * stride + at)
+        store(edit cells, to, plus_multiple(load(cells, to), load(cells, from), -multiple))
+      }
+    }
+  }
+}
+
+// Returns the low 32 bits of a whole number within ±2^51. Any other number gives a step that's as
+// reversible, but useless.
+inline fn wrapped(whole: F64) -> i32 { i32.wrap((whole + F64(3 << 51)).bits()) }
