@@ -9,15 +9,16 @@
 pub module
 
 import ./exact/fraction
-import ./exact/prefix { Prefix }
 import ./exact/problem
 import ./exact/table
 import ./exact/verdict { is_equal, is_less, is_worse_by }
-import ./reduce/lattice { Lattice }
-import ./search/ranking { Entry }
-import ./search/search
-import ./search/tail { Tail }
+import ./quick/route { Quick }
+import ./search/budget { Budget }
+import ./search/outcome { Outcome }
+import ./search/route as exact_route { Exact }
 
+// A vector of whole `counts`, with its exact squared `distance` from the estimates.
+pub type Candidate = outcome.Candidate
 pub type Fraction = fraction.Fraction
 pub type Problem = problem.Problem
 pub type Verdict = verdict.Verdict
@@ -27,9 +28,6 @@ pub const default_ratio = 3.0
 
 // This is about a second of searching. A step is about the work of trying one count.
 pub const default_max_steps = 100_000_000
-
-// A vector of whole counts, with its exact squared distance from the estimates.
-pub data Candidate { counts: List<Int>, distance: Fraction }
 
 pub type Resolution {
   pub readonly verdict: Verdict,
@@ -75,25 +73,32 @@ pub fn resolve(
   claim if succeeds { table.is_well_formed(covariance) }
   claim if succeeds { result.follows_ratio(Fraction.from_float(ratio)) }
 
-  Covariance.new(covariance).resolve(estimates, ratio, max_steps)
+  Covariance.for_one_use(covariance).resolve(estimates, ratio, max_steps)
 }
 
 // A covariance table that has been checked and reduced. That's most of the work, so keep one if
 // several sets of estimates share a table.
-pub type Covariance {
-  lattice: Lattice,
-  tail: Tail,
-  // The lattice is that of the caller's table times 2^places.
-  places: Size,
-}
+pub type Covariance { size: Size, route: Route }
+
+// Both routes give the same answers. The quick one suits nearly every real table.
+type Route = quick(Quick) | exact(Exact)
 
 // Takes the table's rows. It has to be exactly symmetric, and positive definite.
 pub fn Covariance.new(rows: [List<F64>]) -> Covariance fails Problem {
   claim if succeeds { table.is_well_formed(rows) }
 
-  whole = table.read(rows)
-  lattice = Lattice.of(rows, whole.entries) else fail :not_positive_definite
-  Covariance { tail: Tail.of(lattice.factors), lattice, places: whole.places }
+  var covariance = Covariance.for_one_use(rows)
+  if edit covariance.route is :quick(quick) { quick.keep_factors() }
+  covariance
+}
+
+// Leaves out the factors that only save time from the second set of estimates on.
+fn Covariance.for_one_use(rows: [List<F64>]) -> Covariance fails Problem {
+  claim if succeeds { table.is_well_formed(rows) }
+
+  table.check_form(rows)
+  route: Route = if Quick.of(rows) is some(quick) { :quick(quick) } else { :exact(Exact.of(rows)) }
+  Covariance { size: rows.size, route }
 }
 
 // Does what the function `resolve` does, with this table.
@@ -105,33 +110,30 @@ pub fn Covariance.resolve(
 ) -> Resolution fails Problem {
   claim if succeeds { result.follows_ratio(Fraction.from_float(ratio)) }
 
-  if estimates.size != @lattice.factors.size() { fail :wrong_estimate_count }
+  if estimates.size != @size { fail :wrong_estimate_count }
   if estimates.find_where(x => not x.is_finite()) is some(i) { fail :estimate_not_finite(i) }
   if not (ratio.is_finite() and ratio >= 1.0) { fail :bad_ratio }
 
-  places = fraction.binary_places(estimates)
-  numerators = @lattice.basis.to_reduced(estimates.map(x => fraction.scaled(x, places)))
-  start = Prefix.new(numerators, fraction.power_of_two(places))
-  found = search.run(@lattice, @tail, start, max_steps)
-  best = @candidate(found.ranking.entries[0])
-  runner_up = @candidate(found.ranking.entries[1])
+  var budget = Budget.new(max_steps)
+  Outcome { best, runner_up, is_runner_up_tied, is_finished } = take @search(estimates, edit budget)
   Resolution {
     verdict: verdict.judge(
       best.distance,
       runner_up.distance,
       Fraction.from_float(ratio),
-      found.is_finished,
+      is_finished,
     ),
     best,
     runner_up,
-    is_runner_up_tied: found.ranking.is_runner_up_tied(),
-    steps: found.budget.used,
+    is_runner_up_tied,
+    steps: budget.used,
   }
 }
 
-fn Covariance.candidate(self, entry: Entry) -> Candidate fails Problem {
-  var counts = List<Int>()
-  for i, count in entry.counts { counts.push(count.to_int() else fail :count_too_large(i)) }
-  distance = Fraction { ..entry.distance, numerator: entry.distance.numerator.shl(@places) }
-  Candidate { counts, distance }
+fn Covariance.search(self, estimates: [F64], edit budget: Budget) -> Outcome fails Problem {
+  match @route {
+    :exact(exact) => exact.search(estimates, edit budget)
+    :quick(quick) => quick.search(estimates, edit budget)
+      else Exact.of(quick.rows()).search(estimates, edit budget)
+  }
 }

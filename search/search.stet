@@ -24,8 +24,8 @@ pub type Search {
 
 // Searches from a prefix that has no counts yet, and whose estimates are in the reduced basis. The
 // ranking's counts are in the caller's. It has at least two entries, however few the steps.
-pub fn run(lattice: Lattice, tail: Tail, start: Prefix, max_steps: Size) -> Search {
-  var search = Search { ranking: Ranking.new(), budget: Budget.new(max_steps) }
+pub fn run(lattice: Lattice, tail: Tail, start: Prefix, budget: Budget) -> Search {
+  var search = Search { ranking: Ranking.new(), budget }
   search.explore(lattice, tail, start)
   search
 }

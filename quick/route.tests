@@ -1,0 +1,84 @@
+// Compares the quick route with the exact one, which shares none of its arithmetic.
+
+import random
+import ../bench/sky
+import ../search/route as exact_route { Exact }
+import ../tests/samples { Survey }
+
+const plenty = 100_000_000
+
+fn search(quick: Quick, estimates: [F64]) -> Outcome? {
+  var budget = Budget.new(plenty)
+  quick.search(estimates, edit budget)
+}
+
+fn search_exactly(survey: Survey) -> Outcome {
+  var budget = Budget.new(plenty)
+  Exact.of(survey.covariance).search(survey.estimates, edit budget)
+}
+
+fn expect_as_exact_route(survey: Survey) {
+  expected = search_exactly(survey)
+  expect expected.is_finished
+
+  var quick = Quick.of(survey.covariance) else panic("it suits the quick route")
+  expect search(quick, survey.estimates) == expected
+  quick.keep_factors()
+  expect search(quick, survey.estimates) == expected
+}
+
+fn from_sky(seed: Int, size: Size, noise: F64) -> Survey {
+  survey = sky.survey(seed, size, noise)
+  Survey { estimates: survey.estimates, covariance: survey.covariance }
+}
+
+fn identity(size: Size) -> List<List<F64>> {
+  List.filled_by(size, i => List.filled_by(size, j => F64(Int(i == j))))
+}
+
+test "made-up surveys get the exact route's answers" (seed: u32, size: u8) {
+  var rng = random.new(seed)
+  expect_as_exact_route(samples.fine(edit rng, size % 18 + 1, [1.0, 0.02, 1e-4][rng.below(3)]))
+  expect_as_exact_route(samples.coarse(edit rng, size % 5 + 1))
+}
+
+test "so do satellite surveys" (seed: u32, size: u8) {
+  expect_as_exact_route(from_sky(seed, size % 20 + 1, [0.005, 0.02, 0.15][Int(seed % 3)]))
+}
+
+test "so do ties that only a nudge breaks" (seed: u32, size: u8) {
+  var rng = random.new(seed)
+  var survey = samples.coarse(edit rng, size % 5 + 1)
+  for edit x in survey.estimates {
+    x += rng.normal() * [1e-3, 1e-9, 1e-15, 1e-200][rng.below(4)]
+  }
+
+  expect_as_exact_route(survey)
+}
+
+test "tables at the limits of floats get them too, or are left to it" (seed: u32, size: u8) {
+  var rng = random.new(seed)
+  var survey = samples.fine(edit rng, size % 8 + 1, (0.1).powi(rng.between(0, 14)))
+  base = [0, -160, 160][rng.below(3)]
+  shifts = survey.estimates.map(_ => base + [0, 0, 0, 3, -6, 11][rng.below(6)])
+  for i, edit row in survey.covariance {
+    for j, edit x in row { x = x.ldexp(shifts[i] + shifts[j]) }
+  }
+
+  quick = Quick.of(survey.covariance) else return
+  if search(quick, survey.estimates) is some(found) { expect found == search_exactly(survey) }
+}
+
+test "whole estimates of independent counts aren't a crowd, but halves are" {
+  expect_as_exact_route(Survey { estimates: List.filled(12, 3.0), covariance: identity(12) })
+  quick = Quick.of(identity(12)) else panic("it suits the quick route")
+  expect search(quick, List.filled(12, 0.5)) is none
+}
+
+test "a count may fit in an Int although its estimate doesn't" {
+  // The first count is at least 3/8 from its estimate, and that pulls the second down by 3.
+  covariance: List<List<F64>> = [[1.0 / 1024.0, 1.0 / 128.0], [1.0 / 128.0, 1.0]]
+  survey = Survey { estimates: [0.375, F64(1 << 62) * 2.0], covariance }
+  expect search_exactly(survey).best.counts == [0, Int.max_value() - 2]
+  expect_as_exact_route(survey)
+}

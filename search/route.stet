@@ -1,0 +1,47 @@
+// The exact route, which takes any table and any estimates. It relies on floats for nothing.
+
+import ../exact/fraction { Fraction }
+import ../exact/prefix { Prefix }
+import ../exact/problem { Problem }
+import ../exact/table
+import ../reduce/lattice { Lattice }
+import ./budget { Budget }
+import ./outcome { Candidate, Outcome }
+import ./ranking { Entry }
+import ./search
+import ./tail { Tail }
+
+pub type Exact {
+  lattice: Lattice,
+  tail: Tail,
+  // The lattice is that of the caller's table times 2^places.
+  places: Size,
+}
+
+pub fn Exact.of(rows: [List<F64>]) -> Exact fails Problem {
+  whole = table.read(rows)
+  lattice = Lattice.of(rows, whole.entries) else fail :not_positive_definite
+  Exact { tail: Tail.of(lattice.factors), lattice, places: whole.places }
+}
+
+// Takes one finite estimate for each row.
+pub fn Exact.search(self, estimates: [F64], edit budget: Budget) -> Outcome fails Problem {
+  places = fraction.binary_places(estimates)
+  numerators = @lattice.basis.to_reduced(estimates.map(x => fraction.scaled(x, places)))
+  start = Prefix.new(numerators, fraction.power_of_two(places))
+  found = search.run(@lattice, @tail, start, budget)
+  budget = found.budget
+  Outcome {
+    best: @candidate(found.ranking.entries[0]),
+    runner_up: @candidate(found.ranking.entries[1]),
+    is_runner_up_tied: found.ranking.is_runner_up_tied(),
+    is_finished: found.is_finished,
+  }
+}
+
+fn Exact.candidate(self, entry: Entry) -> Candidate fails Problem {
+  var counts = List<Int>()
+  for i, count in entry.counts { counts.push(count.to_int() else fail :count_too_large(i)) }
+  distance = Fraction { ..entry.distance, numerator: entry.distance.numerator.shl(@places) }
+  Candidate { counts, distance }
+}
