@@ -5,12 +5,18 @@ import ../exact/problem { Problem }
 import ../modular/distances { Table }
 import ../search/budget { Budget }
 import ../search/outcome { Candidate, Outcome }
+import ./forecast
 import ./grid { Grid, load, plus_multiple, store }
 import ./metric { Metric }
 import ./shortlist { Leaf, Shortlist }
 import ./sweeps
 import ./tree { Tree }
 import ./walk { Walk }
+
+// Before a long search, a *scout* looks only at vectors whose cost is spread evenly over the
+// levels. That takes a few hundredths of the time, and usually finds the closest two.
+const nodes_worth_scouting = 20_000.0
+const scouting_share = 0.25
 
 pub type Quick { metric: Metric, tree: Tree, table: Table }
 
@@ -35,12 +41,15 @@ pub simd fn Quick.search(self, estimates: [F64], edit budget: Budget) -> Outcome
   // The search works in offsets from the nearest whole numbers, so large counts cost no precision.
   fractions = estimates.map(x => x - x.round_half_even())
   reduced = @metric.change.to_reduced(fractions)
-  root = @tree.root(reduced)
   var found = Shortlist.new(@metric.margin_bits)
-  walk.dive(@tree, root, edit found)
+  walk.dive(@tree, reduced, edit found)
 
-  var walker = Walk.new(@tree, root, if @metric.factors.variances[0] > 0.07 { 64 } else { 16 })
-  is_finished = walker.run(@tree, List.filled(estimates.size, 256), edit found, edit budget)
+  var walker = Walk.new(estimates.size)
+  if forecast.nodes(@metric.factors.variances, found.radius.high) > nodes_worth_scouting {
+    _ = walker.run(@tree, reduced, scouting_share, edit found, edit budget)
+  }
+
+  is_finished = walker.run(@tree, reduced, 1.0, edit found, edit budget)
   if found.is_crowded() { return none }
 
   var vectors = List<List<F64>>()
@@ -48,7 +57,7 @@ pub simd fn Quick.search(self, estimates: [F64], edit budget: Budget) -> Outcome
     vectors.push(try @metric.change.to_original(@counts_of(leaf, reduced)))
   }
 
-  exact = try @table.distances(fractions, vectors, @tree.exponent_above(found.radius))
+  exact = try @table.distances(fractions, vectors, found.radius.high.frexp().1 + 1)
   var entries = List.filled_by(exact.size, i => Entry { offsets: vectors[i], distance: exact[i] })
   entries.sort_with(comes_before)
   Outcome {

@@ -46,6 +46,13 @@ test "so do satellite surveys" (seed: u32, size: u8) {
   expect_as_exact_route(from_sky(seed, size % 20 + 1, [0.005, 0.02, 0.15][Int(seed % 3)]))
 }
 
+test "so does a survey that's noisy enough for deep insertions and a scout" {
+  survey = from_sky(2, 32, 0.3)
+  variances = (Quick.of(survey.covariance) else panic("it suits")).metric.factors.variances
+  expect forecast.nodes(variances, forecast.usual_radius(variances)) > nodes_worth_scouting
+  expect_as_exact_route(survey)
+}
+
 test "so do ties that only a nudge breaks" (seed: u32, size: u8) {
   var rng = random.new(seed)
   var survey = samples.coarse(edit rng, size % 5 + 1)

@@ -1,26 +1,29 @@
 // The vectors that a walk has found and can't rule out.
 
-import ./tree { Cost }
+import ./cost { Cost }
 
 // A vector, by its miss at each level. A vector always has the same misses, however it's reached.
 pub data Leaf { misses: List<F64>, cost: Cost }
 
 pub type Shortlist {
-  margin_bits: Size,
+  // The radius is this many times the second leaf's cost.
+  widening: F64,
   // Cheapest first.
   pub readonly leaves: List<Leaf> = [],
   // Anything that costs more than this is truly farther than two of the leaves.
-  pub readonly radius: Cost = i128.max_value(),
+  pub readonly radius: Cost = Cost { high: F64.infinity() },
 }
 
-pub fn Shortlist.new(margin_bits: Size) -> Shortlist { Shortlist { margin_bits } }
+pub fn Shortlist.new(margin_bits: Size) -> Shortlist {
+  Shortlist { widening: 1.0 + (1.0).ldexp(-margin_bits) }
+}
 
 pub fn Shortlist.offer(edit self, take leaf: Leaf) {
-  if @leaves.has(leaf) { return }
-  @leaves.insert(@leaves.count(held => held.cost <= leaf.cost), leaf)
+  if @leaves.any(held => held.misses == leaf.misses) { return }
+  @leaves.insert(@leaves.count(held => leaf.cost.minus(held.cost) >= 0.0), leaf)
   if @leaves.size < 2 { return }
-  radius = @leaves[1].cost + (@leaves[1].cost >> @margin_bits)
-  @leaves.retain(held => held.cost <= radius)
+  radius = @leaves[1].cost.times(@widening)
+  @leaves.retain(held => radius.minus(held.cost) >= 0.0)
   @radius = radius
 }
 

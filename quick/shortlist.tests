@@ -1,11 +1,14 @@
+fn leaf(miss: F64, cost: F64) -> Leaf { Leaf { misses: [miss], cost: Cost { high: cost } } }
+
 test "the radius is a margin past the second of two different vectors" {
   var found = Shortlist.new(10)
-  found.offer(Leaf { misses: [0.25], cost: 1000 })
-  found.offer(Leaf { misses: [0.25], cost: 1000 })
-  expect found.radius == i128.max_value()
+  found.offer(leaf(0.25, 1000.0))
+  found.offer(leaf(0.25, 1000.0))
+  expect found.radius.high == F64.infinity()
 
-  found.offer(Leaf { misses: [1.25], cost: 4099 })
-  found.offer(Leaf { misses: [2.25], cost: 4101 })
-  found.offer(Leaf { misses: [-0.75], cost: 4096 })
-  expect found.radius == 4100 and found.leaves.map(leaf => leaf.cost) == [1000, 4096, 4099]
+  found.offer(leaf(1.25, 4099.0))
+  found.offer(leaf(2.25, 4101.0))
+  found.offer(leaf(-0.75, 4096.0))
+  expect found.radius == Cost { high: 4100.0 }
+  expect found.leaves.map(held => held.cost.high) == [1000.0, 4096.0, 4099.0]
 }

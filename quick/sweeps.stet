@@ -4,13 +4,21 @@
 // steps themselves are whole and reversible, and nothing relies on their being well chosen.
 
 import ./change { Change, Steps }
+import ./forecast
 import ./grid { Factors, Grid, load, plus_multiple, store }
 
 // Two levels are swapped if that cuts the first one's variance to less than this share.
 const swap_factor = 0.9
 
 // The rows of L grow as they're swapped, and floats would lose track if that went on for too long.
-const sweeps_per_untangling = 48
+const sweeps_per_untangling = 24
+
+// A level is moved up past others if that cuts the variance there to less than this share.
+const deep_factor = 0.99
+const max_deep_rounds = 30
+
+// Each deep round has to be paid for by this many nodes of search, for each entry of the table.
+const nodes_per_entry = 10.0
 
 type Sweeper {
   // D, and the rows of L.
@@ -24,11 +32,17 @@ data Swap { level: Size = 1, multiple: F64 = 0.0, link: F64 = 0.0, new_link: F64
 
 // Reduces a table, or returns none if floats and machine words aren't up to it.
 pub fn reduce(table: Grid) -> Change? {
-  Factors { variances, columns } = try table.factor()
-  var sweeper = Sweeper { variances, couplings: columns.transposed(), steps: Steps.new(table.size) }
-  for i in 0..table.size { sweeper.couplings.at(i, i) = 1.0 }
+  var sweeper = try Sweeper.new(table)
   sweeper.sweep_until_done()
+  if sweeper.is_worth_deepening(1) { sweeper.deepen() }
   sweeper.steps.checked()
+}
+
+fn Sweeper.new(table: Grid) -> Sweeper? {
+  Factors { variances, columns } = try table.factor()
+  var couplings = columns.transposed()
+  for i in 0..table.size { couplings.at(i, i) = 1.0 }
+  Sweeper { variances, couplings, steps: Steps.new(table.size) }
 }
 
 simd fn Sweeper.sweep_until_done(edit self) {
@@ -53,6 +67,62 @@ simd fn Sweeper.sweep_until_done(edit self) {
   }
 
   @untangle()
+}
+
+// Reduces further by Schnorr and Euchner's deep insertions, for as long as that takes much less
+// time than the search is likely to.
+simd fn Sweeper.deepen(edit self) {
+  size = @variances.size
+  for round in 1..=max_deep_rounds {
+    if not @is_worth_deepening(round) { break }
+
+    var has_moved = false
+    for level in 1..size {
+      @untangle_row(level)
+      for at in reverse @best_place(level) + 1..=level {
+        var swaps = [Swap { level: at, link: @couplings.at(at, at - 1) }]
+        @swap_all(edit swaps)
+        has_moved = true
+      }
+    }
+
+    if not has_moved { break }
+  }
+
+  @sweep_until_done()
+}
+
+fn Sweeper.is_worth_deepening(self, round: Size) -> Bool {
+  nodes = forecast.nodes(@variances, forecast.usual_radius(@variances))
+  nodes > F64(round * @variances.size * @variances.size) * nodes_per_entry
+}
+
+// Returns the first place where a level would have a clearly smaller variance than the one there.
+inline fn Sweeper.best_place(self, level: Size) -> Size {
+  var place = level, variance = @variances[level]
+  for earlier, coupling in reverse @couplings.row(level)[..level] {
+    variance += coupling * coupling * @variances[earlier]
+    if variance < deep_factor * @variances[earlier] { place = earlier }
+  }
+
+  place
+}
+
+inline fn Sweeper.untangle_row(edit self, level: Size) {
+  for earlier in reverse 0..level {
+    multiple = @couplings.at(level, earlier).round_half_even()
+    if multiple != 0.0 { @subtract(level, earlier, multiple) }
+  }
+}
+
+inline fn Sweeper.subtract(edit self, level: Size, earlier: Size, multiple: F64) {
+  @steps.subtract(level, earlier, wrapped(multiple))
+  stride = @couplings.stride
+  edit cells = @couplings.cells[..]
+  for at in 0..=earlier by 8 {
+    (to, from) = (level * stride + at, earlier * stride + at)
+    store(edit cells, to, plus_multiple(load(cells, to), load(cells, from), -multiple))
+  }
 }
 
 // Makes swaps that have no level in common.
@@ -96,24 +166,17 @@ inline fn Sweeper.swap_all(edit self, edit swaps: [Swap]) {
 
 // Brings all of L within ±1/2, a column at a time.
 simd fn Sweeper.untangle(edit self) {
-  (size, stride) = (@couplings.size, @couplings.stride)
-  edit cells = @couplings.cells[..]
+  size = @variances.size
   var tangled = List.filled(size, (Size(0), 0.0))
   for earlier in reverse 0..size {
     var count = 0
     for level in earlier + 1..size {
-      multiple = cells[level * stride + earlier].round_half_even()
+      multiple = @couplings.at(level, earlier).round_half_even()
       tangled[count] = (level, multiple)
       count += Int(multiple != 0.0)
     }
 
-    for (level, multiple) in tangled[..count] {
-      @steps.subtract(level, earlier, wrapped(multiple))
-      for at in 0..=earlier by 8 {
-        (to, from) = (level * stride + at, earlier * stride + at)
-        store(edit cells, to, plus_multiple(load(cells, to), load(cells, from), -multiple))
-      }
-    }
+    for (level, multiple) in tangled[..count] { @subtract(level, earlier, multiple) }
   }
 }
 

@@ -1,9 +1,9 @@
 import random
+import ../bench/sky
 import ../tests/samples
 
-test "a reduction leaves small couplings, and no swap worth making" (seed: u32, count: u8) {
+fn expect_reduced(seed: Int, size: Size) {
   var rng = random.new(seed)
-  size = count % 24 + 1
   table = Grid.of(samples.fine(edit rng, size, [1.0, 1e-3, 1e-6][rng.below(3)]).covariance)
   change = reduce(table) else panic("floats are enough")
   factors = change.reduced_table(table).0.factor() else panic("it's valid")
@@ -12,6 +12,24 @@ test "a reduction leaves small couplings, and no swap worth making" (seed: u32, 
     (link, before) = (factors.columns.at(i - 1, i), factors.variances[i - 1])
     expect factors.variances[i] + link * link * before > (swap_factor - 0.001) * before
   }
+}
+
+test "a reduction leaves small couplings, and no swap worth making" (seed: u32, count: u8) {
+  expect_reduced(seed, count % 24 + 1)
+}
+
+test "so does one whose rows would outgrow floats in 48 sweeps" { expect_reduced(65_292, 22) }
+
+test "deep insertions shorten a long search" {
+  table = Grid.of(sky.survey(1, 40, 0.15).covariance)
+  var sweeper = Sweeper.new(table) else panic("it's valid")
+  sweeper.sweep_until_done()
+  radius = forecast.usual_radius(sweeper.variances)
+  before = forecast.nodes(sweeper.variances, radius)
+
+  change = reduce(table) else panic("floats are enough")
+  factors = change.reduced_table(table).0.factor() else panic("it's valid")
+  expect forecast.nodes(factors.variances, radius) < before / 2.0
 }
 
 test "independent counts that were mixed up are separated again" {

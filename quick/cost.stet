@@ -1,0 +1,21 @@
+// Squared distances in two words, so that adding up the levels' costs loses nothing to rounding.
+
+// The number high + low, where `low` is about as small as the rounding in `high`.
+pub data Cost { high: F64 = 0.0, low: F64 = 0.0 }
+
+// Adds gap², keeping what rounding takes from the square and from the sum.
+pub inline fn Cost.plus_square(self, gap: F64) -> Cost {
+  square = gap * gap
+  high = @high + square
+  kept = high - @high
+  lost = (@high - (high - kept)) + (square - kept)
+  Cost { high, low: @low + (lost + gap.mul_add(gap, -square)) }
+}
+
+// Returns how far this is above another cost.
+pub inline fn Cost.minus(self, other: Cost) -> F64 { (@high - other.high) + (@low - other.low) }
+
+pub inline fn Cost.times(self, factor: F64) -> Cost {
+  high = @high * factor
+  Cost { high, low: @low.mul_add(factor, @high.mul_add(factor, -high)) }
+}
