@@ -5,6 +5,7 @@ import ../exact/problem { Problem }
 import ../modular/distances { Table }
 import ../search/budget { Budget }
 import ../search/outcome { Candidate, Outcome }
+import ./dive
 import ./forecast
 import ./grid { Grid, load, plus_multiple, store }
 import ./metric { Metric }
@@ -42,7 +43,7 @@ pub simd fn Quick.search(self, estimates: [F64], edit budget: Budget) -> Outcome
   fractions = estimates.map(x => x - x.round_half_even())
   reduced = @metric.change.to_reduced(fractions)
   var found = Shortlist.new(@metric.margin_bits)
-  walk.dive(@tree, reduced, edit found)
+  dive.offer_two(@tree, reduced, edit found)
 
   var walker = Walk.new(estimates.size)
   if forecast.nodes(@metric.factors.variances, found.radius.high) > nodes_worth_scouting {

@@ -8,7 +8,7 @@ import ./forecast
 import ./grid { Factors, Grid, load, plus_multiple, store }
 
 // Two levels are swapped if that cuts the first one's variance to less than this share.
-const swap_factor = 0.9
+const swap_factor = 0.99
 
 // The rows of L grow as they're swapped, and floats would lose track if that went on for too long.
 const sweeps_per_untangling = 24

@@ -8,7 +8,7 @@
 import hint
 import ../search/budget { Budget }
 import ./cost { Cost }
-import ./grid { Lanes, load, store }
+import ./grid { Lanes }
 import ./shortlist { Leaf, Shortlist }
 import ./tree { Tree, fraction_of, miss_at, moved }
 
@@ -29,30 +29,6 @@ pub type Walk {
   // For each level's packs, where the tries that made them start.
   origins: List<[u32; packs_per_frame]>,
   batches: List<Batch>,
-}
-
-// Offers the two vectors that take the nearest count at each level, or the next nearest at the
-// last.
-pub simd fn dive(tree: Tree, estimates: [F64], edit found: Shortlist) {
-  var centers = estimates.map(fraction_of), misses = List.filled(estimates.size, 0.0)
-  centers.grow_to(tree.couplings.stride, 0.0)
-  var cost_above = Cost {}, cost = Cost {}
-  for level, scale in tree.scales {
-    miss = centers[level]
-    misses[level] = miss
-    (cost_above, cost) = (cost, cost.plus_square(miss * scale))
-    for at in level & ~7..centers.size by 8 {
-      var lanes = load(centers, at)
-      couplings = load(tree.couplings.row(level), at)
-      for k in 0..8 { lanes[k] = moved(lanes[k], couplings[k], miss) }
-      store(edit centers, at, lanes)
-    }
-  }
-
-  found.offer(Leaf { misses, cost })
-  last = misses.size - 1
-  misses[last] = miss_at(misses[last], 1.0)
-  found.offer(Leaf { misses, cost: cost_above.plus_square(misses[last] * tree.scales[last]) })
 }
 
 pub fn Walk.new(size: Size) -> Walk {
