@@ -15,12 +15,13 @@ pub fn Fraction.from_float(x: F64) -> Fraction {
 
 // Returns -1, 0 or 1, as this fraction is less than, equal to or greater than `other`.
 pub fn Fraction.compare(self, other: Fraction) -> Int {
-  claim result
+  tested claim result
     == (
       @numerator.value() * other.denominator.value()
         - other.numerator.value() * @denominator.value()
     ).sign()
 
+  if @denominator == other.denominator { return @numerator.compare(other.numerator) }
   @numerator.mul(other.denominator).compare(other.numerator.mul(@denominator))
 }
 

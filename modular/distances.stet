@@ -13,7 +13,7 @@ const max_bits = 960
 
 // Factors are kept for distances of up to this many bits more than the determinant, which covers
 // estimates with 64 binary places. Any other primes are factored each time.
-const spare_bits = 160
+const spare_bits = 100
 
 pub type Table {
   size: Size,
@@ -22,6 +22,8 @@ pub type Table {
   places: Size,
   // The determinant of `wholes` is below 2^determinant_bits.
   determinant_bits: Size,
+  // It and each entry of the adjugate end in this many zero bits, which take no primes to find.
+  zeros: Size,
   // The factors for the first few groups, where there are any.
   kept: List<Factors?> = [],
 }
@@ -30,22 +32,28 @@ pub type Table {
 // entries span too many bits.
 pub simd fn Table.of(rows: [List<F64>], exponent: Int) -> Table? {
   size = rows.size
-  var places: Size = 0, largest = 0.0
+  var places: Size = 0, fewest_places = Size(max_bits), all_places = 0, largest = 0.0
   for i, row in rows {
-    places = max(places, fraction.binary_places(row[..i + 1]))
-    largest = max(largest, row[i])
+    row_places = binary_places(row)
+    (places, fewest_places) = (max(places, row_places), min(fewest_places, row_places))
+    all_places += row_places
+    if row[i] > largest { largest = row[i] }
   }
 
   unit = try unit_for(places, largest)
-  var quads = List.filled(row_start(size.ceil_div(2)), [0.0, 0.0, 0.0, 1.0])
-  for i, row in rows {
-    edit blocks = quads[row_start(i / 2)..row_start(i / 2 + 1)]
-    at = 2 * (i & 1)
-    for j, edit quad in blocks {
-      quad[at] = row[2 * j] * unit
-      if 2 * j < i { quad[at + 1] = row[2 * j + 1] * unit }
-      if j < i / 2 and i == size - 1 and at == 0 { quad[3] = 0.0 }
+  var quads = List<Quad>()
+  quads.reserve(row_start(size.ceil_div(2)))
+  for i in 0..size - 1 by 2 {
+    (upper, lower) = (rows[i][..i + 2], rows[i + 1][..i + 2])
+    for j in 0..=i by 2 {
+      quads.push([upper[j] * unit, upper[j + 1] * unit, lower[j] * unit, lower[j + 1] * unit])
     }
+  }
+
+  if size % 2 == 1 {
+    last = rows[size - 1]
+    for j in 0..size - 1 by 2 { quads.push([last[j] * unit, last[j + 1] * unit, 0.0, 0.0]) }
+    quads.push([last[size - 1] * unit, 0.0, 0.0, 1.0])
   }
 
   Table {
@@ -53,7 +61,33 @@ pub simd fn Table.of(rows: [List<F64>], exponent: Int) -> Table? {
     wholes: Wholes { quads, passes: primes.passes_for(bits(largest * unit)) },
     places,
     determinant_bits: exponent + size * places,
+    // Each term of those takes an entry from every row but at most one.
+    zeros: (size - 1) * places - (all_places - fewest_places),
   }
+}
+
+// Does what fraction.binary_places does, eight floats at a time.
+inline fn binary_places(xs: [F64]) -> Size {
+  if xs.size < 8 { return fraction.binary_places(xs) }
+
+  var finest = [1.0; 8]
+  for start in 0..xs.size by 8 {
+    part = xs[min(start, xs.size - 8)..][..8]
+    for k in 0..8 {
+      // Clearing a float's lowest bit takes away that bit's value, unless it's a power of two.
+      pattern = part[k].abs().bits()
+      rest = if pattern <<% 12 == 0 { 0 } else { pattern & (pattern -% 1) }
+      lowest = part[k].abs() - F64.from_bits(rest)
+      finest[k] = if (lowest > 0.0) & (lowest < finest[k]) { lowest } else { finest[k] }
+    }
+  }
+
+  var lowest = 1.0
+  for x in finest {
+    lowest = if x < lowest { x } else { lowest }
+  }
+
+  1 - lowest.frexp().1
 }
 
 // Returns the table that it was made from.
@@ -67,30 +101,30 @@ pub fn Table.rows(self) -> List<List<F64>> {
 // Factors the table now, so that each later distance takes only the square of its size.
 pub fn Table.keep_factors(edit self) {
   var workspace = Workspace.new(@wholes)
-  count = min(groups_for(@determinant_bits + spare_bits), primes.group_count)
+  count = min(@groups_for(spare_bits), primes.group_count)
   @kept = List.filled_by(count, index => workspace.factors(@wholes, Group.at(index)))
 }
 
 // Returns the distance of each vector from the estimates, all over one denominator. Each distance
 // has to be below 2^exponent. Returns none if the numbers have too many bits for the primes.
-pub fn Table.distances(
+pub simd fn Table.distances(
   self,
   estimates: [F64],
   vectors: [List<F64>],
   exponent: Int,
 ) -> List<Fraction>? {
-  places = fraction.binary_places(estimates)
+  places = binary_places(estimates)
   var pairs = List<Pair>()
   plus = try side_by_side(estimates, estimates, places)
   for two in vectors.chunks(2) {
     pairs.push(Pair { plus, minus: try side_by_side(two[0], two[two.size - 1], places) })
   }
 
-  needed = groups_for(@determinant_bits + max(exponent + 2 * places - @places, 0))
-  numbers = remainders.combine(try @residues(pairs, needed))
-  denominator = numbers[0].shl(2 * places).to_integer()
+  needed = @groups_for(max(exponent + 2 * places - @places, 0))
+  numbers = remainders.combine(try @residues(pairs, needed), @zeros)
+  denominator = numbers[0].shl(@zeros + 2 * places).to_integer()
   List.filled_by(vectors.size, i => {
-    Fraction { numerator: numbers[i + 1].shl(@places).to_integer(), denominator }
+    Fraction { numerator: numbers[i + 1].shl(@zeros + @places).to_integer(), denominator }
   })
 }
 
@@ -112,21 +146,23 @@ fn Table.residues(self, pairs: [Pair], needed: Size) -> List<Residues>? {
   none
 }
 
-// Returns how many groups it takes for the product of their primes to be twice any such number.
-fn groups_for(number_bits: Size) -> Size { (number_bits + 1).ceil_div(primes.group_bits) }
+// Returns how many groups it takes to find a number with this many bits more than the determinant.
+fn Table.groups_for(self, more_bits: Size) -> Size {
+  (@determinant_bits - @zeros + more_bits + 1).ceil_div(primes.group_bits)
+}
 
 // Makes a row of blocks from two vectors, times 2^places.
 fn side_by_side(upper: [F64], lower: [F64], places: Size) -> Wholes? {
-  var largest = 0.0
-  for i, x in upper { largest = max(largest, max(x.abs(), lower[i].abs())) }
-  unit = try unit_for(places, largest)
+  var total = 0.0
+  for i, x in upper { total += x.abs() + lower[i].abs() }
+  unit = try unit_for(places, total)
   var quads = List<Quad>.filled(upper.size.ceil_div(2), [0.0; 4])
   for i, x in upper {
     quads[i / 2][i & 1] = x * unit
     quads[i / 2][2 + (i & 1)] = lower[i] * unit
   }
 
-  Wholes { quads, passes: primes.passes_for(bits(largest * unit)) }
+  Wholes { quads, passes: primes.passes_for(bits(total * unit)) }
 }
 
 // Returns 2^places, unless numbers up to `largest` can't be multiplied by it.

@@ -104,12 +104,35 @@ simd fn factor(table: Wholes, group: Group, edit blocks: [Block]) -> Scales? {
     (a, b, d) = (group.reduce(pivot[0]), group.reduce(pivot[2]), group.reduce(pivot[3]))
     growth = group.times(scale, group.reduce(minus_product(product(a, d), b, b)))
 
-    var below = start + j + 1
-    for i in j + 1..size {
-      entry = scaled(residues(table, below + j, group), scale)
+    var upper = start + j + 1
+    for i in j + 1..size - 1 by 2 {
+      lower = upper + i + 1
+      var first = scaled(residues(table, upper + j, group), scale)
+      var second = scaled(residues(table, lower + j, group), scale)
+      (weights, above, below) = (blocks[start..][..j], blocks[upper..][..j], blocks[lower..][..j])
+      var from: Size = 0
+      loop {
+        to = min(from + products_per_sum, j)
+        for k in from..to {
+          w = weights[k]
+          first = minus_times_transposed(first, above[k], w)
+          second = minus_times_transposed(second, below[k], w)
+        }
+
+        (first, second, from) = (reduced(first, group), reduced(second, group), to)
+        if to == j { break }
+      }
+
+      for q in 0..4 { blocks[upper + j][q] = first[q] }
+      for q in 0..4 { blocks[lower + j][q] = second[q] }
+      upper = lower + i + 2
+    }
+
+    if (size - j) % 2 == 0 {
+      entry = scaled(residues(table, upper + j, group), scale)
       weights = blocks[start..start + j]
-      blocks[below + j] = eliminated(entry, blocks[below..below + j], group, k => weights[k])
-      below += i + 1
+      last = eliminated(entry, blocks[upper..upper + j], group, k => weights[k])
+      for q in 0..4 { blocks[upper + j][q] = last[q] }
     }
 
     diagonal = 0
@@ -204,6 +227,16 @@ inline fn residues(wholes: Wholes, at: Size, group: Group) -> Block {
   var block = reduced([[quad[0]; 8], [quad[1]; 8], [quad[2]; 8], [quad[3]; 8]], group)
   for _ in 1..wholes.passes { block = reduced(block, group) }
   block
+}
+
+// Returns sum - u wᵀ.
+inline fn minus_times_transposed(sum: Block, u: Block, w: Block) -> Block {
+  [
+    minus_product(minus_product(sum[0], u[0], w[0]), u[1], w[1]),
+    minus_product(minus_product(sum[1], u[0], w[2]), u[1], w[3]),
+    minus_product(minus_product(sum[2], u[2], w[0]), u[3], w[1]),
+    minus_product(minus_product(sum[3], u[2], w[2]), u[3], w[3]),
+  ]
 }
 
 inline fn reduced(block: Block, group: Group) -> Block {

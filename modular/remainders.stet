@@ -11,13 +11,15 @@ import ./primes { Group, Lanes }
 // which isn't 0 modulo any of them.
 pub data Residues { group: Group, numerators: List<Lanes>, denominator: Lanes }
 
-// Returns the numbers. None may be negative, or more than half of the product of the primes.
-pub fn combine(parts: [Residues]) -> List<Nat> {
+// Returns the numbers over 2^zeros. Each has to be whole, and from 0 to half of the product of the
+// primes.
+pub fn combine(parts: [Residues], zeros: Size) -> List<Nat> {
   require parts.size > 0
 
   groups = parts.map(part => part.group)
   var weights = parts.map(part => part.denominator)
   multiply_by_other_primes(groups, edit weights)
+  shift_left(groups, edit weights, zeros)
   primes.invert(groups, edit weights)
 
   // The primes go two at a time, so that each pass over a long number does more.
@@ -69,6 +71,16 @@ simd fn multiply_by_other_primes(groups: [Group], edit weights: [Lanes]) {
         weights[i] = group.times(weights[i], group.reduce(factor))
       }
     }
+  }
+}
+
+simd fn shift_left(groups: [Group], edit weights: [Lanes], bits: Size) {
+  require weights.size == groups.size
+
+  // A residue can take 29 bits more, and still be exact.
+  for done in 0..bits by 29 {
+    factor = [F64(1 << min(bits - done, 29)); 8]
+    for i, group in groups { weights[i] = group.times(weights[i], factor) }
   }
 }
 

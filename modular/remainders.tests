@@ -27,5 +27,7 @@ test "the smallest, the largest and any other number come back from any groups" 
     Nat.from_bytes(List.filled_by(bits / 8, _ => u8(rng.below(256)))),
   ]
 
-  expect combine(indexes.map(index => residues_of(numbers, index))) == numbers[..]
+  zeros = rng.below(100)
+  shifted = numbers.map(number => number.shl(zeros))
+  expect combine(indexes.map(index => residues_of(shifted, index)), zeros) == numbers[..]
 }
