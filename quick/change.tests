@@ -31,7 +31,7 @@ test "a change may wrap on the way, but not at the end" {
   steps.subtract(2, 1, -(1 << 16))
   change = steps.checked() else panic("it's small again")
   expect change.to_reduced([1.0, 0.0, 0.0]) == [1.0, -65536.0, 0.0]
-  expect change.most_weight == 65537.0 and change.most_terms == 2
+  expect change.most_weight == 65537.0 and change.most_terms == 2.0
 }
 
 test "nor may its inverse" {

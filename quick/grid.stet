@@ -1,4 +1,4 @@
-// Square matrices of floats, whose rows are padded with zeros to a whole number of vectors.
+// Square matrices of floats, padded with zeros to whole tiles of 8 by 8.
 
 pub type Lanes = [F64; 8]
 
@@ -9,7 +9,7 @@ pub data Grid { size: Size, stride: Size, cells: List<F64> }
 
 pub fn Grid.zeros(size: Size) -> Grid {
   stride = size.round_up(8)
-  Grid { size, stride, cells: List.filled(size * stride, 0.0) }
+  Grid { size, stride, cells: List.filled(stride * stride, 0.0) }
 }
 
 pub fn Grid.of(rows: [List<F64>]) -> Grid {
@@ -41,12 +41,61 @@ pub simd fn Grid.largest(self) -> F64 {
 }
 
 pub simd fn Grid.transposed(self) -> Grid {
+  stride = @stride
   var other = Grid.zeros(@size)
-  for i in 0..@size {
-    for j, edit cell in other.row(i)[..@size] { cell = @at(j, i) }
+  for top in 0..stride by 8 {
+    for left in 0..stride by 8 {
+      var tile = [[0.0; 8]; 8]
+      for i in 0..8 { tile[i] = load(@cells, (top + i) * stride + left) }
+      tile = interleaved(interleaved(interleaved(tile)))
+      for i in 0..8 { store(edit other.cells, (left + i) * stride + top, tile[i]) }
+    }
   }
 
   other
+}
+
+// Shuffles a tile like a deck of 64 cards. Three such shuffles swap its rows and columns.
+inline fn interleaved(tile: [Lanes; 8]) -> [Lanes; 8] {
+  var shuffled = [[0.0; 8]; 8]
+  for i in 0..8 {
+    (upper, lower) = (tile[i / 2], tile[i / 2 + 4])
+    for k in 0..8 {
+      from = 4 * (i % 2) + k / 2
+      shuffled[i][k] = if k % 2 == 0 { upper[from] } else { lower[from] }
+    }
+  }
+
+  shuffled
+}
+
+// Adds leftᵀ times right. If `is_symmetric`, the tiles below the diagonal are left alone.
+pub simd fn Grid.add_product(edit self, left: Grid, right: Grid, is_symmetric: Bool = false) {
+  require left.size == @size, right.size == @size
+
+  stride = @stride
+  for top in 0..stride by 8 {
+    for column in (if is_symmetric { top } else { 0 })..stride by 8 {
+      var tile = [[0.0; 8]; 8]
+      for start in 0..@size * stride by stride {
+        (down, across) = (left.cells[start + top..][..8], load(right.cells, start + column))
+        for i in 0..8 { tile[i] = plus_multiple(tile[i], across, down[i]) }
+      }
+
+      for i in 0..8 {
+        at = (top + i) * stride + column
+        store(edit @cells, at, plus_multiple(load(@cells, at), tile[i], 1.0))
+      }
+    }
+  }
+}
+
+// Returns the sum of the rows, each times its multiple.
+pub simd fn Grid.sum_of_rows(self, multiples: [F64]) -> List<F64> {
+  var sum = List.filled(@stride, 0.0)
+  for i, multiple in multiples { add_multiple(edit sum, @row(i), multiple) }
+  sum.truncate(@size)
+  sum
 }
 
 // A symmetric table as L D Lᵀ, where L has ones on its diagonal.
@@ -110,4 +159,13 @@ pub inline fn plus_multiple(sum: Lanes, lanes: Lanes, multiple: F64) -> Lanes {
   var result = sum
   for k in 0..8 { result[k] = lanes[k].mul_add(multiple, sum[k]) }
   result
+}
+
+// Both are a whole number of vectors long.
+pub inline fn add_multiple(edit sum: [F64], xs: [F64], multiple: F64) {
+  require sum.size == xs.size
+
+  for at in 0..xs.size - 7 by 8 {
+    store(edit sum, at, plus_multiple(load(sum, at), load(xs, at), multiple))
+  }
 }

@@ -73,7 +73,7 @@ simd fn is_reduced(factors: Factors) -> Bool {
 // but the closest vector. If Q is above the shift that this returns, such a move changes sqrt(d) by
 // less than an eighth of the tolerance.
 fn least_shift_for_walk(change: Change, size: F64, largest: F64, tolerance: F64) -> F64 {
-  c = F64(change.most_terms) * change.most_weight + size
+  c = change.most_terms * change.most_weight + size
   move = roundoff * (2.0 * c + 3.0 * size.sqrt()) * 8.0 / tolerance
   size * largest * move * move
 }

@@ -7,7 +7,7 @@ import ../search/budget { Budget }
 import ../search/outcome { Candidate, Outcome }
 import ./dive
 import ./forecast
-import ./grid { Grid, load, plus_multiple, store }
+import ./grid { Grid }
 import ./metric { Metric }
 import ./shortlist { Leaf, Shortlist }
 import ./sweeps
@@ -85,20 +85,11 @@ simd fn Entry.candidate(self, estimates: [F64]) -> Candidate fails Problem {
 
 // The counts are the estimates less L times the misses, to within far less than 1/2.
 simd fn Quick.counts_of(self, leaf: Leaf, estimates: [F64]) -> List<F64> {
-  columns = @metric.factors.columns
-  var counts = List.filled(columns.stride, 0.0)
-  for i, miss in leaf.misses { counts[i] = estimates[i] - miss }
-  for at in 0..columns.stride by 8 {
-    var lanes = load(counts, at)
-    for j, miss in leaf.misses[..min(at + 8, columns.size)] {
-      lanes = plus_multiple(lanes, load(columns.cells, j * columns.stride + at), -miss)
-    }
-
-    for k in 0..8 { lanes[k] = lanes[k].round_half_even() }
-    store(edit counts, at, lanes)
+  var counts = @metric.factors.columns.sum_of_rows(leaf.misses)
+  for i, edit count in counts {
+    count = (estimates[i] - leaf.misses[i] - count).round_half_even()
   }
 
-  counts.truncate(columns.size)
   counts
 }
 

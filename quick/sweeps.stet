@@ -5,7 +5,7 @@
 
 import ./change { Change, Steps }
 import ./forecast
-import ./grid { Factors, Grid, load, plus_multiple, store }
+import ./grid { Factors, Grid, add_multiple, load, plus_multiple, store }
 
 // Two levels are swapped if that cuts the first one's variance to less than this share.
 const swap_factor = 0.99
@@ -25,10 +25,14 @@ type Sweeper {
   variances: List<F64>,
   couplings: Grid,
   steps: Steps,
+  // A swap makes each of its columns of L from `own` times itself, and `partner` times the other.
+  // Between swaps, these are 1 and 0.
+  own: List<F64>,
+  partner: List<F64>,
 }
 
 // A swap of a level with the one before it, once `multiple` times that one is taken from it.
-data Swap { level: Size = 1, multiple: F64 = 0.0, link: F64 = 0.0, new_link: F64 = 0.0 }
+data Swap { level: Size = 1, multiple: F64 = 0.0, link: F64 = 0.0 }
 
 // Reduces a table, or returns none if floats and machine words aren't up to it.
 pub fn reduce(table: Grid) -> Change? {
@@ -42,7 +46,11 @@ fn Sweeper.new(table: Grid) -> Sweeper? {
   Factors { variances, columns } = try table.factor()
   var couplings = columns.transposed()
   for i in 0..table.size { couplings.at(i, i) = 1.0 }
-  Sweeper { variances, couplings, steps: Steps.new(table.size) }
+
+  // A vector that starts at an odd column may reach just past the last row.
+  couplings.cells.grow_by(8, 0.0)
+  own = List.filled(table.stride + 1, 1.0)
+  Sweeper { variances, couplings, steps: Steps.new(table.size), own, partner: own.map(_ => 0.0) }
 }
 
 simd fn Sweeper.sweep_until_done(edit self) {
@@ -60,7 +68,7 @@ simd fn Sweeper.sweep_until_done(edit self) {
       count += Int(link.mul_add(link * before, @variances[level]) < swap_factor * before)
     }
 
-    @swap_all(edit swaps[..count])
+    if count > 0 { @swap_all(swaps[..count]) }
     idle = if count == 0 { idle + 1 } else { 0 }
     sweeps += 1
     if sweeps % sweeps_per_untangling == 0 { @untangle() }
@@ -80,8 +88,7 @@ simd fn Sweeper.deepen(edit self) {
     for level in 1..size {
       @untangle_row(level)
       for at in reverse @best_place(level) + 1..=level {
-        var swaps = [Swap { level: at, link: @couplings.at(at, at - 1) }]
-        @swap_all(edit swaps)
+        @swap_all([Swap { level: at, link: @couplings.at(at, at - 1) }])
         has_moved = true
       }
     }
@@ -117,50 +124,64 @@ inline fn Sweeper.untangle_row(edit self, level: Size) {
 
 inline fn Sweeper.subtract(edit self, level: Size, earlier: Size, multiple: F64) {
   @steps.subtract(level, earlier, wrapped(multiple))
+  (stride, length) = (@couplings.stride, (earlier & ~7) + 8)
+  start = level * stride
+  edit cells = @couplings.cells[..]
+  add_multiple(
+    edit cells[start..][..length],
+    cells[..start][earlier * stride..][..length],
+    -multiple,
+  )
+}
+
+// Makes swaps whose levels are all odd or all even, in rising order.
+inline fn Sweeper.swap_all(edit self, swaps: [Swap]) {
   stride = @couplings.stride
   edit cells = @couplings.cells[..]
-  for at in 0..=earlier by 8 {
-    (to, from) = (level * stride + at, earlier * stride + at)
-    store(edit cells, to, plus_multiple(load(cells, to), load(cells, from), -multiple))
+  for swap in swaps {
+    Swap { level, multiple, link } = swap
+    (before, after) = (@variances[level - 1], @variances[level])
+    new_before = link.mul_add(link * before, after)
+    reciprocal = 1.0 / new_before
+    @variances[level - 1] = new_before
+    @variances[level] = before * after * reciprocal
+    (@own[level - 1], @partner[level - 1]) = (link * before * reciprocal, after * reciprocal)
+    (@own[level], @partner[level]) = (-link, 1.0)
+
+    @steps.subtract_and_swap(level, wrapped(multiple))
+    start = level * stride
+    subtract_and_swap(
+      edit cells[..start][start - stride..],
+      edit cells[start..][..stride],
+      multiple,
+    )
+  }
+
+  // Each pair of columns is mixed, four pairs to a vector.
+  shift = (swaps[0].level - 1) & 1
+  first = ((swaps[0].level - 1 - shift) & ~7) + shift
+  for column in first..swaps[swaps.size - 1].level by 8 {
+    (own, partner) = (load(@own, column), load(@partner, column))
+    for at in column * stride + column..@variances.size * stride by stride {
+      lanes = load(cells, at)
+      var mixed = [0.0; 8]
+      for k in 0..8 { mixed[k] = lanes[k ^ 1] }
+      for k in 0..8 { mixed[k] = lanes[k].mul_add(own[k], mixed[k] * partner[k]) }
+      store(edit cells, at, mixed)
+    }
+
+    store(edit @own, column, [1.0; 8])
+    store(edit @partner, column, [0.0; 8])
   }
 }
 
-// Makes swaps that have no level in common.
-inline fn Sweeper.swap_all(edit self, edit swaps: [Swap]) {
-  for edit swap in swaps {
-    before = @variances[swap.level - 1]
-    new_before = swap.link.mul_add(swap.link * before, @variances[swap.level])
-    shrinkage = before / new_before
-    swap.new_link = swap.link * shrinkage
-    @variances[swap.level] *= shrinkage
-    @variances[swap.level - 1] = new_before
-  }
+inline fn subtract_and_swap(edit upper: [F64], edit lower: [F64], multiple: F64) {
+  require upper.size == lower.size
 
-  stride = @couplings.stride
-  edit cells = @couplings.cells[..]
-  for swap in swaps {
-    Swap { level, multiple, new_link, .. } = swap
-    @steps.subtract_and_swap(level, wrapped(multiple))
-    (upper, lower) = ((level - 1) * stride, level * stride)
-    for at in 0..stride by 8 {
-      (a, b) = (load(cells, upper + at), load(cells, lower + at))
-      store(edit cells, upper + at, plus_multiple(b, a, -multiple))
-      store(edit cells, lower + at, a)
-    }
-
-    cells[upper + level - 1] = 1.0
-    cells[upper + level] = 0.0
-    cells[lower + level - 1] = new_link
-    cells[lower + level] = 1.0
-  }
-
-  for swap in swaps {
-    Swap { level, link, new_link, .. } = swap
-    for at in (level + 1) * stride + level..cells.size by stride {
-      second = (-link).mul_add(cells[at], cells[at - 1])
-      cells[at - 1] = new_link.mul_add(second, cells[at])
-      cells[at] = second
-    }
+  for at in 0..upper.size - 7 by 8 {
+    (above, below) = (load(upper, at), load(lower, at))
+    store(edit upper, at, plus_multiple(below, above, -multiple))
+    store(edit lower, at, above)
   }
 }
 
@@ -173,7 +194,7 @@ simd fn Sweeper.untangle(edit self) {
     for level in earlier + 1..size {
       multiple = @couplings.at(level, earlier).round_half_even()
       tangled[count] = (level, multiple)
-      count += Int(multiple != 0.0)
+      count += Int(multiple.abs() > 0.0)
     }
 
     for (level, multiple) in tangled[..count] { @subtract(level, earlier, multiple) }
