@@ -16,6 +16,13 @@ pub fn nodes(variances: [F64], radius: F64) -> F64 {
   total
 }
 
+// Returns the first level by which a walk has had about this many nodes, or else the last.
+pub fn level_after(count: F64, variances: [F64], radius: F64) -> Size {
+  var level = 1
+  while level + 1 < variances.size and nodes(variances[..level], radius) < count { level += 1 }
+  level
+}
+
 // Returns about how far the runner-up is, for estimates whose errors are as the table says.
 pub fn usual_radius(variances: [F64]) -> F64 {
   // The true counts are about `size` away, and one count more at the last level is the next step.

@@ -5,19 +5,12 @@ import ../exact/problem { Problem }
 import ../modular/distances { Table }
 import ../search/budget { Budget }
 import ../search/outcome { Candidate, Outcome }
-import ./dive
-import ./forecast
 import ./grid { Grid }
 import ./metric { Metric }
+import ./plan
 import ./shortlist { Leaf, Shortlist }
 import ./sweeps
 import ./tree { Tree }
-import ./walk { Walk }
-
-// Before a long search, a *scout* looks only at vectors whose cost is spread evenly over the
-// levels. That takes a few hundredths of the time, and usually finds the closest two.
-const nodes_worth_scouting = 20_000.0
-const scouting_share = 0.25
 
 pub type Quick { metric: Metric, tree: Tree, table: Table }
 
@@ -43,15 +36,8 @@ pub simd fn Quick.search(self, estimates: [F64], edit budget: Budget) -> Outcome
   fractions = estimates.map(x => x - x.round_half_even())
   reduced = @metric.change.to_reduced(fractions)
   var found = Shortlist.new(@metric.margin_bits)
-  dive.offer_two(@tree, reduced, edit found)
-
-  var walker = Walk.new(estimates.size)
-  if forecast.nodes(@metric.factors.variances, found.radius.high) > nodes_worth_scouting {
-    _ = walker.run(@tree, reduced, scouting_share, edit found, edit budget)
-  }
-
-  is_finished = walker.run(@tree, reduced, 1.0, edit found, edit budget)
-  if found.is_crowded() { return none }
+  is_finished = plan.search(@tree, @metric.factors.variances, reduced, edit found, edit budget)
+  if found.is_crowded { return none }
 
   var vectors = List<List<F64>>()
   for leaf in found.leaves {

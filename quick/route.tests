@@ -4,6 +4,7 @@ import random
 import ../bench/sky
 import ../search/route as exact_route { Exact }
 import ../tests/samples { Survey }
+import ./forecast
 
 const plenty = 100_000_000
 
@@ -49,7 +50,7 @@ test "so do satellite surveys" (seed: u32, size: u8) {
 test "so does a survey that's noisy enough for deep insertions and a scout" {
   survey = from_sky(2, 32, 0.3)
   variances = (Quick.of(survey.covariance) else panic("it suits")).metric.factors.variances
-  expect forecast.nodes(variances, forecast.usual_radius(variances)) > nodes_worth_scouting
+  expect forecast.nodes(variances, forecast.usual_radius(variances)) > plan.nodes_worth_scouting
   expect_as_exact_route(survey)
 }
 

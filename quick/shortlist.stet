@@ -12,6 +12,8 @@ pub type Shortlist {
   pub readonly leaves: List<Leaf> = [],
   // Anything that costs more than this is truly farther than two of the leaves.
   pub readonly radius: Cost = Cost { high: F64.infinity() },
+  // True once so many vectors have been nearly tied that sharper bounds would be quicker.
+  pub readonly is_crowded: Bool = false,
 }
 
 pub fn Shortlist.new(margin_bits: Size) -> Shortlist {
@@ -25,8 +27,14 @@ pub fn Shortlist.offer(edit self, take leaf: Leaf) {
   radius = @leaves[1].cost.times(@widening)
   @leaves.retain(held => radius.minus(held.cost) >= 0.0)
   @radius = radius
+
+  // Whole estimates of independent counts aren't a crowd, since they have two runners-up a level.
+  if @leaves.size > 2 * @leaves[0].misses.size + 16 { @is_crowded = true }
 }
 
-// Returns true if so many vectors are nearly tied that sharper bounds would be quicker. Whole
-// estimates of independent counts aren't enough for that, since they have two runners-up a level.
-pub fn Shortlist.is_crowded(self) -> Bool { @leaves.size > 2 * @leaves[0].misses.size + 16 }
+// Takes in what another walk has found. That one may have passed over leaves if it was crowded, so
+// this one stays crowded.
+pub fn Shortlist.merge(edit self, other: Shortlist) {
+  for leaf in other.leaves { @offer(leaf) }
+  @is_crowded = @is_crowded or other.is_crowded
+}

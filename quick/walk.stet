@@ -9,78 +9,96 @@ import hint
 import ../search/budget { Budget }
 import ./cost { Cost }
 import ./grid { Lanes }
-import ./shortlist { Leaf, Shortlist }
+import ./path { Path }
+import ./shortlist { Shortlist }
 import ./tree { Tree, fraction_of, miss_at, moved }
 
 // The walk goes down a level once it has made this many packs, which keeps them in the cache.
-const packs_per_frame = 16
+const packs_per_frame = 8
+
+// This holds most walks of up to 60 levels. Growing a stack leaves old copies in the heap.
+const first_stack_size = 2048
 
 // The low half is the node's place in its frame, and the high half is the count's offset.
 type Try = i32
 
+inline fn place_of(attempt: Try) -> Int { attempt & 0xffff }
+
+inline fn offset_of(attempt: Try) -> F64 { F64(attempt >> 16) }
+
 // One level's packs, and the tries that they have left.
 data Frame { start: Size, end: Size, next_try: Size, tries_end: Size }
 
+// Which of the vectors within the radius a walk looks for.
+pub type Scope =
+  | everything
+  // Those whose cost is spread evenly: the first levels may cost no more than their share of the
+  // radius, and this much more of it.
+  | even(F64)
+  // Those whose node at a level falls to one of `part_count` parts, as if by lot.
+  | part(Part)
+
+pub data Part { level: Size, index: Size }
+
+pub const part_count = 4
+
 pub type Walk {
+  scope: Scope,
+  start: Path,
   frames: List<Frame> = [],
-  // These are stacks, with a part for each frame. They keep their size as frames are dropped.
-  vectors: List<Lanes> = [],
+  // The packs of the even levels, and those of the odd ones. A frame with no tries left is written
+  // over by the one two levels down. These and the tries keep their size as frames are dropped.
+  stacks: [List<Lanes>; 2] = [[], []],
   tries: List<Try>,
   // For each level's packs, where the tries that made them start.
   origins: List<[u32; packs_per_frame]>,
   batches: List<Batch>,
 }
 
-pub fn Walk.new(size: Size) -> Walk {
+pub simd fn Walk.new(tree: Tree, estimates: [F64], radius: Cost, scope: Scope) -> Walk {
   var walk = Walk {
+    scope,
+    start: Path.new(tree, estimates),
     tries: List.filled(1024, 0),
-    origins: List.filled(size, [0; packs_per_frame]),
+    origins: List.filled(estimates.size, [0; packs_per_frame]),
     batches: List.filled(packs_per_frame, Batch {}),
   }
 
-  walk.frames.reserve(size)
-  walk.vectors.reserve(2048)
+  for edit stack in walk.stacks { stack.reserve(first_stack_size) }
+
+  // The first frame has one pack, of one node.
+  edit pack = walk.stacks[0]
+  pack.grow_to(estimates.size + 2, [0.0; 8])
+  for i, estimate in estimates { pack[i + 2] = [fraction_of(estimate); 8] }
+  var room = [-1.0; 8]
+  room[0] = radius.minus(Cost {})
+  tries_end = add_tries(pack[2], tree.scales[0], room, 0, edit walk.tries, 0)
+  walk.frames.reserve(estimates.size)
+  walk.frames.push(Frame { start: 0, end: estimates.size + 2, next_try: 0, tries_end })
   walk
 }
 
-// Makes the first frame, whose one pack has one node.
-inline fn Walk.begin(edit self, tree: Tree, estimates: [F64], radius: Cost) {
-  @vectors.grow_to(estimates.size + 2, [0.0; 8])
-  for i, estimate in estimates { @vectors[i + 2] = [fraction_of(estimate); 8] }
-  var room = [-1.0; 8]
-  room[0] = radius.minus(Cost {})
-  tries_end = add_tries(@vectors[2], tree.scales[0], room, 0, edit @tries, 0)
-  @frames.clear()
-  @frames.push(Frame { start: 0, end: estimates.size + 2, next_try: 0, tries_end })
-}
+pub fn Walk.is_finished(self) -> Bool { @frames.is_empty() }
 
-// Offers every vector within the shortlist's radius, and returns true unless it's cut short by the
-// budget or by a crowd. If `share` is below 1, it offers only some: the first levels may cost no
-// more than that share of the radius, plus their own share of the levels.
-pub simd fn Walk.run(
-  edit self,
-  tree: Tree,
-  estimates: [F64],
-  share: F64,
-  edit found: Shortlist,
-  edit budget: Budget,
-) -> Bool {
-  @begin(tree, estimates, found.radius)
-  while @frames.size > 0 {
+// Offers each vector in its scope that's within the shortlist's radius. It stops if the shortlist
+// is crowded. It also stops if the budget is spent, and can then be run again with another.
+pub simd fn Walk.run(edit self, tree: Tree, edit found: Shortlist, edit budget: Budget) {
+  while @frames.size > 0 and not found.is_crowded {
     level = @frames.size - 1
     if @frames[level].next_try == @frames[level].tries_end {
       _ = @frames.pop()
     } else if level + 1 == tree.scales.size {
       budget.charge(@take_leaves(tree, edit found))
-      if found.is_crowded() { return false }
     } else {
-      if budget.is_spent() { return false }
-      allowed = min(share + F64(level + 1) / F64(estimates.size), 1.0)
-      budget.charge(@descend(tree, found.radius.times(allowed)))
+      if budget.is_spent() { return }
+      var radius = found.radius
+      if @scope is :even(extra) {
+        radius = radius.times(min(F64(level + 1) / F64(tree.scales.size) + extra, 1.0))
+      }
+
+      budget.charge(@descend(tree, radius))
     }
   }
-
-  true
 }
 
 // Makes a new frame from the last one's next tries, and returns how many steps that took.
@@ -88,42 +106,66 @@ pub simd fn Walk.run(
 // Each stage goes through all of the packs, so that one's work fills the waits in another's.
 inline fn Walk.descend(edit self, tree: Tree, radius: Cost) -> Size {
   (level, size) = (@frames.size - 1, tree.scales.size)
-  Frame { start, end, next_try, tries_end, .. } = @frames[level]
-  length = size - level + 1
-  @vectors.grow_to(end + min(tries_end - next_try, packs_per_frame) * length, [0.0; 8])
+  Frame { start, end, next_try, tries_end } = @frames[level]
+  (here, length) = (level & 1, size - level + 1)
 
   // Tries that won't fit in one frame are shared out evenly, since a small frame is slow for its
   // size.
   tries_left = tries_end - next_try
-  stop = next_try + tries_left / tries_left.ceil_div(6 * packs_per_frame)
+
+  // A part's first levels have the longest packs and little of the work, so they save memory.
+  room = if @scope is :part(part) and level < part.level + 3 { 2 } else { packs_per_frame }
+  stop = next_try + tries_left / tries_left.ceil_div(6 * room)
   var next = next_try, count: Size = 0
-  while next < stop and count < packs_per_frame {
+  frame = @stacks[here][start..end]
+  while next < stop and count < room {
     @origins[level + 1][count] = u32(next)
     edit batch = @batches[count]
-    next += batch.take_tries(@tries[next..next + 8], tries_end - next, length + 1, end - start)
-    batch.add_costs(@vectors[start..end], tree.scales[level], radius)
+    next += batch.take_tries(@tries[next..next + 8], tries_end - next, length + 1, frame.size)
+    batch.add_costs(frame, tree.scales[level], radius)
     count += 1
   }
 
+  new_start = if level == 0 { 0 } else { @frames[level - 1].first_free() }
+  new_end = new_start + count * length
   couplings = tree.couplings.row(level)[level + 1..size]
   weights = tree.weights.row(level)[level + 1..size]
-  make_packs(edit @batches[..count], @vectors[start..end], couplings, weights, edit @vectors[end..])
+  @stacks.edit_two(here, 1 - here, (edit old_stack, edit new_stack) => {
+    new_stack.grow_to(new_end, [0.0; 8])
+    make_packs(
+      edit @batches[..count],
+      old_stack[start..end],
+      couplings,
+      weights,
+      edit new_stack[new_start..],
+    )
+  })
 
-  var new_end = tries_end
+  if @scope is :part(part) and part.level == level + 1 {
+    for edit batch in @batches[..count] { batch.keep_only(part.index) }
+  }
+
+  var new_tries_end = tries_end
+  packs = @stacks[1 - here][new_start..new_end]
   for i, batch in @batches[..count] {
-    centers = @vectors[end + i * length + 2]
-    new_end = add_tries(centers, tree.scales[level + 1], batch.room, i, edit @tries, new_end)
+    centers = packs[i * length + 2]
+    new_tries_end =
+      add_tries(centers, tree.scales[level + 1], batch.room, i, edit @tries, new_tries_end)
   }
 
   @frames[level].next_try = next
   @frames.push(Frame {
-    start: end,
-    end: end + count * length,
+    start: new_start,
+    end: new_end,
     next_try: tries_end,
-    tries_end: new_end,
+    tries_end: new_tries_end,
   })
 
-  new_end - tries_end
+  new_tries_end - tries_end
+}
+
+inline fn Frame.first_free(self) -> Size {
+  if @next_try == @tries_end { @start } else { @end }
 }
 
 // Up to eight tries whose nodes are in two neighboring packs, on their way to being a pack.
@@ -152,12 +194,12 @@ inline fn Batch.take_tries(
 
   first = Int(tries[0] >> 3) & (packs_per_frame - 1)
   var places = [0; 8], offsets = [0.0; 8], mask: u8 = 0
-  for k in 0..8 { places[k] = Int(tries[k] & 0xffff) - 8 * first }
+  for k in 0..8 { places[k] = place_of(tries[k]) - 8 * first }
   for k in 0..8 {
     places[k] = if k < count { places[k] } else { 16 }
   }
 
-  for k in 0..8 { offsets[k] = F64(tries[k] >> 16) }
+  for k in 0..8 { offsets[k] = offset_of(tries[k]) }
   for k in 0..8 {
     mask |= if places[k] < 16 { u8(1) << k } else { 0 }
   }
@@ -184,6 +226,14 @@ inline fn Batch.add_costs(edit self, frame: [Lanes], scale: F64, radius: Cost) {
   }
 
   (@misses, @highs, @lows, @room) = (misses, highs, lows, room)
+}
+
+// A node's cost is the same in every walk, and so draws the same lot.
+fn Batch.keep_only(edit self, part: Size) {
+  for k, cost in @highs {
+    lot = (cost.bits() *% 0x9e37_79b9_7f4a_7c15) >> 32
+    if Int(lot) % part_count != part { @room[k] = -1.0 }
+  }
 }
 
 // Moves the later centers by each batch's misses, and prunes the lanes that have no room for what
@@ -302,32 +352,26 @@ inline fn write_tries(lanes: u8, offset: Int, pack: Size, edit tries: [Try]) -> 
 
 // Offers the last level's tries, drops their frame, and returns how many steps that took.
 simd fn Walk.take_leaves(edit self, tree: Tree, edit found: Shortlist) -> Size {
-  last = @frames.size - 1
-  frame = @frames[last]
+  frame = @frames.pop() else panic("there's a frame for every level")
+  last = @frames.size
   var steps: Size = 0
   for leaf in @tries[frame.next_try..frame.tries_end] {
-    (at, lane) = (frame.start + Int(leaf & 0xffff) / 8 * 3, Int(leaf & 7))
-    above = Cost { high: @vectors[at][lane], low: @vectors[at + 1][lane] }
-    cost = above.plus_square(@miss_of(leaf, last) * tree.scales[last])
-    if found.radius.minus(cost) < 0.0 or found.is_crowded() { continue }
+    (pack, lane) = (@stacks[last & 1][frame.start + place_of(leaf) / 8 * 3..], place_of(leaf) % 8)
+    gap = miss_at(pack[2][lane], offset_of(leaf)) * tree.scales[last]
+    cost = Cost { high: pack[0][lane], low: pack[1][lane] }.plus_square(gap)
+    if found.radius.minus(cost) < 0.0 or found.is_crowded { continue }
 
-    var misses = List.filled(last + 1, 0.0), chosen = leaf
+    var offsets = List.filled(last + 1, 0.0), chosen = copy leaf
     for level in reverse 0..=last {
-      misses[level] = @miss_of(chosen, level)
-      place = Int(chosen & 0xffff)
-      chosen = @tries[Int(@origins[level][place / 8]) + place % 8]
+      offsets[level] = offset_of(chosen)
+      chosen = @tries[Int(@origins[level][place_of(chosen) / 8]) + place_of(chosen) % 8]
     }
 
-    found.offer(Leaf { misses, cost })
+    var path = copy @start
+    for offset in offsets { path.fix(tree, offset) }
+    found.offer(path.finish(tree))
     steps += last + 1
   }
 
-  _ = @frames.pop()
   steps
-}
-
-// This is only for when there's a frame for every level.
-inline fn Walk.miss_of(self, chosen: Try, level: Size) -> F64 {
-  (place, length) = (Int(chosen & 0xffff), @frames.size - level + 2)
-  miss_at(@vectors[@frames[level].start + place / 8 * length + 2][place % 8], F64(chosen >> 16))
 }
