@@ -28,7 +28,7 @@ pub fn read(rows: [List<F64>]) -> WholeTable fails Problem {
   WholeTable { entries: rows.map(row => row.map(x => fraction.scaled(x, places))), places }
 }
 
-pub fn check_form(rows: [List<F64>]) fails Problem {
+pub simd fn check_form(rows: [List<F64>]) fails Problem {
   claim succeeds == is_well_formed(rows)
 
   if rows.is_empty() { fail :empty }

@@ -54,6 +54,10 @@ test "so does a survey that's noisy enough for deep insertions and a scout" {
   expect_as_exact_route(survey)
 }
 
+test "so does one whose tries come to the very end of their list" {
+  expect_as_exact_route(from_sky(98, 28, 0.15))
+}
+
 test "so do ties that only a nudge breaks" (seed: u32, size: u8) {
   var rng = random.new(seed)
   var survey = samples.coarse(edit rng, size % 5 + 1)

@@ -316,7 +316,8 @@ inline fn add_tries(
   var end = start, offset = 0
   loop {
     // A round tries a count on each side, so that few packs take a second, which is mispredicted.
-    if end + 16 > tries.size { tries.grow_by(tries.size, 0) }
+    // Tries are read eight at a time too, so the list has to go on for that many past the last.
+    if end + 16 + 8 > tries.size { tries.grow_by(tries.size, 0) }
     edit free = tries[end..end + 16]
     near = write_tries(fitting(centers, -offset, scale, room), -offset, pack, edit free[..8])
     offset += 1
