@@ -105,6 +105,9 @@ pub fn Table.keep_factors(edit self) {
   @kept = List.filled_by(count, index => workspace.factors(@wholes, Group.at(index)))
 }
 
+// Says whether `distances` can take these estimates, with any counts that fit in an Int.
+pub simd fn can_take(estimates: [F64]) -> Bool { binary_places(estimates) + 80 <= max_bits }
+
 // Returns the distance of each vector from the estimates, all over one denominator. Each distance
 // has to be below 2^exponent. Returns none if the numbers have too many bits for the primes.
 pub simd fn Table.distances(

@@ -34,6 +34,7 @@ pub fn Quick.rows(self) -> List<List<F64>> { @table.rows() }
 pub simd fn Quick.search(self, estimates: [F64], edit budget: Budget) -> Outcome? fails Problem {
   // The search works in offsets from the nearest whole numbers, so large counts cost no precision.
   fractions = estimates.map(x => x - x.round_half_even())
+  if not distances.can_take(fractions) { return none }
   reduced = @metric.change.to_reduced(fractions)
   var found = Shortlist.new(@metric.margin_bits)
   is_finished = plan.search(@tree, @metric.factors.variances, reduced, edit found, edit budget)
