@@ -15,7 +15,7 @@ pub fn Fraction.from_float(x: F64) -> Fraction {
 
 // Returns -1, 0 or 1, as this fraction is less than, equal to or greater than `other`.
 pub fn Fraction.compare(self, other: Fraction) -> Int {
-  tested claim result
+  claim result
     == (
       @numerator.value() * other.denominator.value()
         - other.numerator.value() * @denominator.value()
