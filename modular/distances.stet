@@ -12,7 +12,7 @@ import ./remainders { Residues }
 const max_bits = 960
 
 // Factors are kept for distances of up to this many bits more than the determinant, which covers
-// estimates with 64 binary places. Any other primes are factored each time.
+// most estimates. Any other primes are factored each time.
 const spare_bits = 100
 
 pub type Table {

@@ -90,3 +90,11 @@ test "numbers that are too long are turned down" {
   expect one.distances([1e-300], [[0.0]], 0) is none
   expect one.distances([0.5], [[0.0]], primes.group_count * primes.group_bits) is none
 }
+
+test "binary places are counted as the plain code counts them" (bits: u64, at: u8, count: u8) {
+  for x in [F64.from_bits(bits), F64.from_bits(bits >> 12), F64.from_bits(bits >> 52 << 52)] {
+    var xs = List.filled_by(count % 20 + 1, i => F64(i))
+    if x.is_finite() { xs[at % xs.size] = x }
+    expect binary_places(xs) == fraction.binary_places(xs)
+  }
+}

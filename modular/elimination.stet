@@ -104,37 +104,9 @@ simd fn factor(table: Wholes, group: Group, edit blocks: [Block]) -> Scales? {
     (a, b, d) = (group.reduce(pivot[0]), group.reduce(pivot[2]), group.reduce(pivot[3]))
     growth = group.times(scale, group.reduce(minus_product(product(a, d), b, b)))
 
-    var upper = start + j + 1
-    for i in j + 1..size - 1 by 2 {
-      lower = upper + i + 1
-      var first = scaled(residues(table, upper + j, group), scale)
-      var second = scaled(residues(table, lower + j, group), scale)
-      (weights, above, below) = (blocks[start..][..j], blocks[upper..][..j], blocks[lower..][..j])
-      var from: Size = 0
-      loop {
-        to = min(from + products_per_sum, j)
-        for k in from..to {
-          w = weights[k]
-          first = minus_times_transposed(first, above[k], w)
-          second = minus_times_transposed(second, below[k], w)
-        }
+    eliminate_below(table, j, size, scale, group, edit blocks)
 
-        (first, second, from) = (reduced(first, group), reduced(second, group), to)
-        if to == j { break }
-      }
-
-      for q in 0..4 { blocks[upper + j][q] = first[q] }
-      for q in 0..4 { blocks[lower + j][q] = second[q] }
-      upper = lower + i + 2
-    }
-
-    if (size - j) % 2 == 0 {
-      entry = scaled(residues(table, upper + j, group), scale)
-      weights = blocks[start..start + j]
-      last = eliminated(entry, blocks[upper..upper + j], group, k => weights[k])
-      for q in 0..4 { blocks[upper + j][q] = last[q] }
-    }
-
+    // Each block of C is brought up to the next column's scale, and this column adds one.
     diagonal = 0
     for k in 0..j {
       for q in 0..3 {
@@ -157,6 +129,49 @@ simd fn factor(table: Wholes, group: Group, edit blocks: [Block]) -> Scales? {
     group,
     scales,
     denominator: group.times(group.times(all_scales, all_scales), all_scales),
+  }
+}
+
+// Works out column j of U below the pivot. The rows go two at a time, so that they share the loads
+// of W. This is the innermost loop.
+inline fn eliminate_below(
+  table: Wholes,
+  j: Size,
+  size: Size,
+  scale: Lanes,
+  group: Group,
+  edit blocks: [Block],
+) {
+  start = row_start(j)
+  var upper = start + j + 1
+  for i in j + 1..size - 1 by 2 {
+    lower = upper + i + 1
+    var first = scaled(residues(table, upper + j, group), scale)
+    var second = scaled(residues(table, lower + j, group), scale)
+    (weights, above, below) = (blocks[start..][..j], blocks[upper..][..j], blocks[lower..][..j])
+    var from: Size = 0
+    loop {
+      to = min(from + products_per_sum, j)
+      for k in from..to {
+        w = weights[k]
+        first = minus_times_transposed(first, above[k], w)
+        second = minus_times_transposed(second, below[k], w)
+      }
+
+      (first, second, from) = (reduced(first, group), reduced(second, group), to)
+      if to == j { break }
+    }
+
+    for q in 0..4 { blocks[upper + j][q] = first[q] }
+    for q in 0..4 { blocks[lower + j][q] = second[q] }
+    upper = lower + i + 2
+  }
+
+  if (size - j) % 2 == 0 {
+    entry = scaled(residues(table, upper + j, group), scale)
+    weights = blocks[start..start + j]
+    last = eliminated(entry, blocks[upper..upper + j], group, k => weights[k])
+    for q in 0..4 { blocks[upper + j][q] = last[q] }
   }
 }
 
@@ -191,7 +206,7 @@ inline fn Scales.solve(self, pairs: [Pair], block_at: fn(Size) -> Block) -> Resi
   Residues { group, numerators, denominator: @denominator }
 }
 
-// Returns the entry less the sum of row[k] weights(k)ᵀ. This is the innermost loop.
+// Returns the entry less the sum of row[k] weights(k)ᵀ.
 inline fn eliminated(
   entry: Block,
   row: [Block],

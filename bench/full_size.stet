@@ -1,7 +1,10 @@
-// Runs the built package on simulated surveys of up to 100 counts, whose true counts are known.
+// test/full_size.sh runs this on simulated surveys of up to 100 counts, whose true counts are
+// known. It prints answers and steps, which should be the same however it's built and run.
 
 import wavecount
-import ../bench/sky
+import ./sky
+import ../search/budget { Budget }
+import ../search/route { Exact }
 
 fn check(is_true: Bool, what: Str) {
   if not is_true { panic("expected that {what}") }
@@ -22,7 +25,27 @@ fn resolve_both_ways(survey: sky.Survey) -> wavecount.Resolution {
   found
 }
 
+fn check_as_exact_route(survey: sky.Survey) {
+  var budget = Budget.new(wavecount.default_max_steps)
+  exact = Exact.of(survey.covariance).search(survey.estimates, edit budget)
+  found = wavecount.resolve(survey.estimates, survey.covariance)
+  check(exact.is_finished and found.steps < budget.used / 2, "the quick route takes fewer steps")
+  check((found.best, found.runner_up) == (exact.best, exact.runner_up), "the routes agree")
+
+  prepared = wavecount.Covariance.new(survey.covariance).resolve(survey.estimates)
+  check(summary(prepared) == summary(found), "preparing the table changes nothing")
+  Console.print(summary(found))
+}
+
+fn summary(found: wavecount.Resolution) -> Text {
+  "{found.verdict} after {found.steps} steps: {found.best} {found.runner_up}"
+}
+
 fn main() {
+  for seed in 0..102 { check_as_exact_route(sky.survey(seed, 10 + seed % 51, 0.02)) }
+  for size in [100, 131] { check_as_exact_route(sky.survey(2, size, 0.02)) }
+  for seed in 0..8 { check_as_exact_route(sky.survey(seed, 35 + seed, 0.15)) }
+
   for size in [20, 40, 60, 100] {
     survey = sky.survey(1, size, 0.02)
     check(
@@ -37,4 +60,5 @@ fn main() {
   found = wavecount.resolve(hopeless.estimates, hopeless.covariance)
   check(found.verdict is :unfinished, "a hopeless search gives up")
   check(found.steps < wavecount.default_max_steps / 10 * 11, "it gives up soon after the limit")
+  Console.print(summary(found))
 }
