@@ -5,13 +5,15 @@
 
 import ./change { Change, Steps }
 import ./forecast
-import ./grid { Factors, Grid, add_multiple, load, plus_multiple, store }
+import ./grid { Factors, Grid, Lanes, add_multiple, load, plus_multiple, store }
 
 // Two levels are swapped if that cuts the first one's variance to less than this share.
 const swap_factor = 0.99
 
-// The rows of L grow as they're swapped, and floats would lose track if that went on for too long.
-const sweeps_per_untangling = 24
+// The rows of L grow as they're swapped, and their errors compound when they're untangled again. So
+// that's done as soon as the squares of a sweep's new entries add up to this. At ten times as much,
+// floats begin to lose track of a few tables in a million.
+const most_growth = 30_000.0
 
 // A level is moved up past others if that cuts the variance there to less than this share.
 const deep_factor = 0.99
@@ -68,10 +70,9 @@ simd fn Sweeper.sweep_until_done(edit self) {
       count += Int(link.mul_add(link * before, @variances[level]) < swap_factor * before)
     }
 
-    if count > 0 { @swap_all(swaps[..count]) }
+    if count > 0 and @swap_all(swaps[..count]) > most_growth { @untangle() }
     idle = if count == 0 { idle + 1 } else { 0 }
     sweeps += 1
-    if sweeps % sweeps_per_untangling == 0 { @untangle() }
   }
 
   @untangle()
@@ -88,7 +89,7 @@ simd fn Sweeper.deepen(edit self) {
     for level in 1..size {
       @untangle_row(level)
       for at in reverse @best_place(level) + 1..=level {
-        @swap_all([Swap { level: at, link: @couplings.at(at, at - 1) }])
+        _ = @swap_all([Swap { level: at, link: @couplings.at(at, at - 1) }])
         has_moved = true
       }
     }
@@ -134,9 +135,11 @@ inline fn Sweeper.subtract(edit self, level: Size, earlier: Size, multiple: F64)
   )
 }
 
-// Makes swaps whose levels are all odd or all even, in rising order.
-inline fn Sweeper.swap_all(edit self, swaps: [Swap]) {
+// Makes swaps whose levels are all odd or all even, in rising order. Returns the sum of the squares
+// in the rows that moved up.
+inline fn Sweeper.swap_all(edit self, swaps: [Swap]) -> F64 {
   stride = @couplings.stride
+  var squares = [0.0; 8]
   edit cells = @couplings.cells[..]
   for swap in swaps {
     Swap { level, multiple, link } = swap
@@ -154,6 +157,7 @@ inline fn Sweeper.swap_all(edit self, swaps: [Swap]) {
       edit cells[..start][start - stride..],
       edit cells[start..][..stride],
       multiple,
+      edit squares,
     )
   }
 
@@ -173,14 +177,23 @@ inline fn Sweeper.swap_all(edit self, swaps: [Swap]) {
     store(edit @own, column, [1.0; 8])
     store(edit @partner, column, [0.0; 8])
   }
+
+  squares.sum()
 }
 
-inline fn subtract_and_swap(edit upper: [F64], edit lower: [F64], multiple: F64) {
+inline fn subtract_and_swap(
+  edit upper: [F64],
+  edit lower: [F64],
+  multiple: F64,
+  edit squares: Lanes,
+) {
   require upper.size == lower.size
 
   for at in 0..upper.size - 7 by 8 {
     (above, below) = (load(upper, at), load(lower, at))
-    store(edit upper, at, plus_multiple(below, above, -multiple))
+    raised = plus_multiple(below, above, -multiple)
+    for k in 0..8 { squares[k] = raised[k].mul_add(raised[k], squares[k]) }
+    store(edit upper, at, raised)
     store(edit lower, at, above)
   }
 }

@@ -18,7 +18,10 @@ test "a reduction leaves small couplings, and no swap worth making" (seed: u32, 
   expect_reduced(seed, count % 24 + 1)
 }
 
-test "so does one whose rows would outgrow floats in 48 sweeps" { expect_reduced(65_292, 22) }
+test "so do those whose rows would soon outgrow floats" {
+  expect_reduced(65_292, 22)
+  expect_reduced(613_012_392, 12)
+}
 
 test "deep insertions shorten a long search" {
   table = Grid.of(sky.survey(1, 40, 0.15).covariance)
