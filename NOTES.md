@@ -4,6 +4,7 @@
 - **Can a tie always be reported, if the search is bounded?** Only a finished search can know that two vectors are tied for first. One that runs out of steps never accepts anything, and says whether the two closest vectors that it saw are tied.
 - **Is the ratio one of distances or of their squares?** It's taken to be of squared distances, as in the ratio test that surveyors use. A runner-up that's worse by exactly the ratio is worse enough.
 - **Is a table invalid if it's asymmetric only by rounding?** It's taken to be, since picking one half would let rounding pick the winner.
+- **May floats steer the "exact lattice reduction" and make up the "multiword distance bounds"?** They're taken to, so long as no answer rests on their rounding. The reduction's steps are whole and are checked to be exactly reversible. On the quick route a bound is a sum in two floats, widened by a certified margin of at most 0.2%.
 
 ## Rules that must always hold
 1. When the search finishes, no whole counts fit my measurements better than the best, and no others fit better than the runner-up.
@@ -17,5 +18,6 @@
 - Tied vectors are ranked in dictionary order of their counts.
 - The two distances in one resolution have the same denominator, but aren't in lowest terms.
 - A search always returns two different vectors, even with `max_steps: 0`. It can pass the limit by the work of finding those two and of ranking a last batch.
-- The same input takes the same number of steps on any machine. Exact arithmetic is charged by the size of its numbers.
+- The same input takes the same number of steps on any machine, whether or not its table was prepared first. Another version may take a different number.
+- The quick route's steps don't include its exact distances, of which there are few. The exact route's do, by the size of their numbers. If it takes over a search, it gets the steps that are left.
 - If the table and the estimates both have problems, the table's is reported.

@@ -37,7 +37,7 @@ A resolution's `best` and `runner_up` each have `counts` and a `distance`. That'
 | `:accepted` | The search finished, the best is strictly closest, and the runner-up's distance is at least `ratio` times the best's. Only then does `accepted_counts()` return counts. |
 | `:too_close` | The search finished with one winner, but the runner-up is nearer than that. |
 | `:tie` | The search finished, and the two are exactly as close as each other. |
-| `:unfinished` | The search ran out of steps, so there may be closer vectors than these two. The default is about a second's work. |
+| `:unfinished` | The search ran out of steps, so there may be closer vectors than these two. The default is about a second's work for 100 counts, and less for fewer. |
 | `:unfinished_tie` | The same, and the two that it found are tied. |
 
 A call fails with a `Problem` if the table is empty, or isn't square, finite, symmetric and positive definite. It also fails if there isn't one finite estimate for each row, if the ratio isn't a finite number of at least 1, or if a count in the answer doesn't fit in an Int.
@@ -46,23 +46,31 @@ Each float is taken at its exact binary value, so 0.1 is a little more than a te
 
 ## How it works
 
-1. **reduce/** untangles the counts by reversible whole-number steps (LLL). Floats draft the steps, and exact arithmetic checks and finishes them.
-2. **search/** walks outward from the estimates, with 128-bit bounds that allow for all of their own rounding. It drops a vector only when two others are certainly closer.
-3. **exact/** works out the distances of the few that are left, in whole numbers of any size, and gives the verdict.
+Nearly every real table takes the **quick route**:
+
+1. **quick/** untangles the counts by reversible whole-number steps (LLL), which floats choose. It factors the reduced table in floats, and certifies that it's positive definite and how far rounding can have moved any distance.
+2. It then walks outward from the estimates, eight counts at a time, with two-word distance bounds. It drops a vector only when two others are certainly closer.
+3. **modular/** works out the exact distances of the few that are left, modulo many small primes.
+
+The **exact route** gives the same answers, and relies on floats for nothing. **reduce/** finishes the reduction in exact arithmetic, **search/** walks with 128-bit bounds, and **exact/** works in whole numbers of any size. It takes the tables that can't be certified, such as those that are invalid or nearly singular, or whose variances are still millions of times apart once they're reduced. It also takes over if more than about twice as many vectors as there are counts are nearly tied, or if an estimate is below about 1e-250 and isn't 0. A table that was prepared for the quick route is then prepared again on each such call.
+
+A long search is split in four parts, which run on up to four cores. Its answer and its steps are the same on any number, and `STET_CORES=1` keeps it to one.
 
 ## Speed
 
-These are means over simulated satellite surveys, on one core of a Xeon server. To repeat them, run `stet build bench/main.stet -o tmp/bench && tmp/bench 10 20 40 60 100`.
+These are means over simulated satellite surveys, on a four-core EPYC server with AVX-512. To repeat them, run `stet build bench/main.stet -o tmp/bench && tmp/bench 10 20 40 60 100`.
 
 | Counts | Preparing the table | Search, phases to 0.02 waves | Search, phases to 0.15 waves |
 |-:|-:|-:|-:|
-| 10 | 0.07 ms | 0.03 ms | 0.03 ms |
-| 20 | 0.3 ms | 0.12 ms | 0.13 ms |
-| 40 | 2.7 ms | 0.6 ms | 50 ms |
-| 60 | 13 ms | 2 ms | 0.8 s, and 2 of 5 unfinished |
-| 100 | 130 ms | 14 ms | unfinished after 1.2 s |
+| 10 | 3 µs | 3 µs | 3 µs |
+| 20 | 20 µs | 9 µs | 14 µs |
+| 40 | 80 µs | 18 µs | 1.1 ms |
+| 60 | 0.24 ms | 33 µs | 20 ms |
+| 100 | 1.4 ms | 0.12 ms | 0.4 s, and 4 of 5 unfinished |
 
-`max_steps` doesn't cover preparing the table, so limit the size of one that comes from outside. That time grows as the fifth power of the number of counts (4 s for 200), and as the square of the bits that the entries span (1 s for 40 counts, with entries from 0.01 down to 1e-300). If the variances are more than about 10¹¹ apart, the more certain counts are searched in exact arithmetic, which takes far more steps.
+bench/tower.stet times a long run of 4,035 such surveys. It takes about 0.17 s and 4 MB, or 0.2 s on one core, or 0.5 s without AVX-512. A development build is tens of times slower.
+
+`max_steps` doesn't cover preparing the table, so limit the size of one that comes from outside. On the quick route, that time grows as the fourth power of the number of counts (20 ms for 200), and a prepared table's memory as the cube (130 KB for 30, 4 MB for 100 and 30 MB for 200). On the exact route, the time grows as the fifth power (0.1 s for 100 and 4 s for 200), and as the square of the bits that the entries span (1 s for 40 counts, with entries from 0.01 down to 1e-300). If the variances are more than about 10¹¹ apart, the more certain counts are searched in exact arithmetic, which takes far more steps.
 
 ## What's proved, and what's tested
 
@@ -73,10 +81,11 @@ These are means over simulated satellite surveys, on one core of a Xeon server. 
 - `accepted_counts()` returns the best counts if they're accepted, and nothing otherwise.
 - A table that's empty, or isn't square, finite and symmetric, never gets an answer.
 
-**Checked on every call:** the steps that were drafted in floats can be exactly undone, or else they're thrown away. Indexes and overflow are guarded, apart from the modular arithmetic in exact/words.stet, which wraps on purpose.
+**Checked on every call:** the steps that floats chose can be exactly undone, and the floats' factors have their certificate, or else the exact route does the work. Indexes and overflow are guarded, apart from arithmetic that wraps on purpose: the multiword numbers in exact/words.stet and modular/remainders.stet, the steps in quick/change.stet before that check, and the lots that split a search.
 
 **Only tested:**
-- The two vectors are the closest, their distances are exact, and no tie is missed. They're compared with a plain model that tries every vector in a box (up to 4 counts), with a search that has no bounds or reduction (up to 9), and with a known pair (24). Simulated surveys of up to 100 counts have to give their true counts as the best.
+- The two vectors are the closest, their distances are exact, and no tie is missed. They're compared with a plain model that tries every vector in a box (up to 4 counts), and with a known pair (24). The quick route is compared with the exact one (up to 131), and that with a search that has no bounds or reduction (up to 9). Simulated surveys of up to 100 counts have to give their true counts as the best.
 - A table is refused if it isn't positive definite, and a valid one isn't.
-- The reduction is reversible, the bounds enclose the exact distances, and the multiword arithmetic agrees with the `big` package.
-- The search stops soon after `max_steps`, and says so.
+- The reduction is reversible, the bounds enclose the exact distances, and the multiword and modular arithmetic agree with the `big` package.
+- A certificate is true. Its limits on rounding are argued in quick/metric.stet, and those on the factors are checked in exact arithmetic (up to 10 counts).
+- The search stops soon after `max_steps`, and says so. It takes the same steps on one core, and without AVX-512.

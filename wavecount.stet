@@ -26,7 +26,8 @@ pub type Verdict = verdict.Verdict
 // The ratio that surveyors most often ask for.
 pub const default_ratio = 3.0
 
-// This is about a second of searching. A step is about the work of trying one count.
+// This is about a second of searching among 100 counts. A step is about the work of trying one
+// count.
 pub const default_max_steps = 100_000_000
 
 pub type Resolution {
