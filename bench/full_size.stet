@@ -37,6 +37,23 @@ fn check_as_exact_route(survey: sky.Survey) {
   Console.print(summary(found))
 }
 
+// These searches are split, and some of their parts finish well before the others.
+fn check_cut_short(survey: sky.Survey) {
+  covariance = wavecount.Covariance.new(survey.covariance)
+  full = covariance.resolve(survey.estimates, ratio: 1.0)
+  check(full.verdict is :accepted, "the whole search finishes")
+  for percent in [0, 10, 50, 70, 80, 90, 95, 99, 100] {
+    limit = full.steps * percent / 100
+    found = covariance.resolve(survey.estimates, 1.0, limit)
+    check(found.steps < limit + 20_000, "a search stops soon after its limit")
+    if found.verdict is :unfinished {
+      check(found.steps >= limit, "it gives up only when it's out of steps")
+    } else {
+      check(summary(found) == summary(full), "it finishes only with all of its work done")
+    }
+  }
+}
+
 fn summary(found: wavecount.Resolution) -> Text {
   "{found.verdict} after {found.steps} steps: {found.best} {found.runner_up}"
 }
@@ -55,6 +72,8 @@ fn main() {
   }
 
   check(resolve_both_ways(sky.survey(1, 36, 0.15)).verdict is :too_close, "noise is refused")
+
+  for seed in 0..12 { check_cut_short(sky.survey(seed, 45 + seed, 0.15)) }
 
   hopeless = sky.survey(1, 100, 0.3)
   found = wavecount.resolve(hopeless.estimates, hopeless.covariance)

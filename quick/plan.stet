@@ -21,6 +21,21 @@ const nodes_before_split = 2000.0
 // The parts share what they've found after this many steps each.
 const steps_per_round = 1_000_000
 
+// Says that these walks look for every vector between them: there's one for the whole search, or
+// one for each part of a split.
+pub spec fn cover_everything(walks: [Walk]) -> Bool {
+  (walks.size == 1 and walks[0].scope is :everything)
+    or (walks.size == part_count
+      and walks[0].scope is :part(first)
+      and are_parts(walks, first.level))
+}
+
+spec fn are_parts(walks: [Walk], level: Int) -> Bool {
+  every i, walk in walks {
+    walk.scope is :part(part) and part.level == level and part.index == i
+  }
+}
+
 // Fills a shortlist around reduced estimates, and returns true if the search finished.
 pub fn search(
   tree: Tree,
@@ -29,31 +44,58 @@ pub fn search(
   edit found: Shortlist,
   edit budget: Budget,
 ) -> Bool {
+  // It has finished only when every walk has, and they leave nothing out.
+  claim last run_walks returned walks
+    and cover_everything(walks)
+    and result == every walk in walks { walk.is_finished() }
+
+  claim result or budget.is_spent() or found.is_crowded
+  claim budget.follows(old budget)
+
+  run_walks(tree, variances, estimates, edit found, edit budget).all(walk => walk.is_finished())
+}
+
+// Returns the walks that the search ended with, as far as they got. A scout isn't one of them.
+fn run_walks(
+  tree: Tree,
+  variances: [F64],
+  estimates: [F64],
+  edit found: Shortlist,
+  edit budget: Budget,
+) -> List<Walk> {
+  claim cover_everything(result)
+  claim result.all(walk => walk.is_finished()) or budget.is_spent() or found.is_crowded
+  claim budget.follows(old budget)
+
   dive.offer_two(tree, estimates, edit found)
   if forecast.nodes(variances, found.radius.high) > nodes_worth_scouting {
     var scout = Walk.new(tree, estimates, found.radius, :even(scouting_extra))
     scout.run(tree, edit found, edit budget)
     if forecast.nodes(variances, found.radius.high) > nodes_worth_splitting {
       level = forecast.level_after(nodes_before_split, variances, found.radius.high)
-      return search_in_parts(tree, estimates, level, steps_per_round, edit found, edit budget)
+      return run_in_parts(tree, estimates, level, steps_per_round, edit found, edit budget)
     }
   }
 
   var whole = Walk.new(tree, estimates, found.radius, :everything)
   whole.run(tree, edit found, edit budget)
-  whole.is_finished()
+  [whole]
 }
 
 data Job { walk: Walk, found: Shortlist, budget: Budget }
 
-fn search_in_parts(
+fn run_in_parts(
   tree: Tree,
   estimates: [F64],
   level: Size,
   round_steps: Size,
   edit found: Shortlist,
   edit budget: Budget,
-) -> Bool {
+) -> List<Walk> {
+  claim result.size == part_count and are_parts(result, level)
+  claim result.all(walk => walk.is_finished()) or budget.is_spent() or found.is_crowded
+  claim budget.follows(old budget)
+
   var jobs = List.filled_by(part_count, index => {
     Job {
       walk: Walk.new(tree, estimates, found.radius, :part(Part { level, index })),
@@ -62,17 +104,27 @@ fn search_in_parts(
     }
   })
 
-  while not (jobs.is_empty() or budget.is_spent() or found.is_crowded) {
-    steps = min(budget.steps_left().ceil_div(jobs.size), round_steps)
+  loop {
+    invariant jobs.size == part_count
+    invariant every i, job in jobs {
+      job.walk.scope is :part(part) and part.level == level and part.index == i
+    }
+
+    invariant budget.follows(old budget)
+
+    busy = jobs.count(job => not job.walk.is_finished())
+    if busy == 0 or budget.is_spent() or found.is_crowded { break }
+
+    steps = min(budget.steps_left().ceil_div(busy), round_steps)
     for edit job in jobs { (job.found, job.budget) = (found, Budget.new(steps)) }
     jobs.parallel_each((_, edit job) => job.walk.run(tree, edit job.found, edit job.budget))
     for job in jobs {
       budget.charge(job.budget.used)
       found.merge(job.found)
     }
-
-    jobs.retain(job => not job.walk.is_finished())
   }
 
-  jobs.is_empty()
+  var walks = List<Walk>()
+  for job in take jobs { walks.push(job.walk) }
+  walks
 }

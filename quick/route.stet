@@ -32,6 +32,13 @@ pub fn Quick.rows(self) -> List<List<F64>> { @table.rows() }
 
 // Returns none if these estimates need the exact route.
 pub simd fn Quick.search(self, estimates: [F64], edit budget: Budget) -> Outcome? fails Problem {
+  claim if succeeds and result is some(outcome) {
+    last plan.search returned is_finished and is_finished == outcome.is_finished
+  }
+
+  claim if succeeds and result is some(outcome) { outcome.is_finished or budget.is_spent() }
+  claim budget.follows(old budget)
+
   // The search works in offsets from the nearest whole numbers, so large counts cost no precision.
   fractions = estimates.map(x => x - x.round_half_even())
   if not distances.can_take(fractions) { return none }

@@ -37,7 +37,7 @@ pub data Part { level: Size, index: Size }
 pub const part_count = 4
 
 pub type Walk {
-  scope: Scope,
+  pub readonly scope: Scope,
   start: Path,
   frames: List<Frame> = [],
   // The packs of the even levels, and those of the odd ones. A frame with no tries left is written
@@ -50,6 +50,8 @@ pub type Walk {
 }
 
 pub simd fn Walk.new(tree: Tree, estimates: [F64], radius: Cost, scope: Scope) -> Walk {
+  claim identical(result.scope, scope) and not result.is_finished()
+
   var walk = Walk {
     scope,
     start: Path.new(tree, estimates),
@@ -77,6 +79,9 @@ pub fn Walk.is_finished(self) -> Bool { @frames.is_empty() }
 // Offers each vector in its scope that's within the shortlist's radius. It stops if the shortlist
 // is crowded. It also stops if the budget is spent, and can then be run again with another.
 pub simd fn Walk.run(edit self, tree: Tree, edit found: Shortlist, edit budget: Budget) {
+  claim @is_finished() or budget.is_spent() or found.is_crowded
+  claim identical(@scope, old @scope) and budget.follows(old budget)
+
   while @frames.size > 0 and not found.is_crowded {
     level = @frames.size - 1
     if @frames[level].next_try == @frames[level].tries_end {
@@ -90,15 +95,18 @@ pub simd fn Walk.run(edit self, tree: Tree, edit found: Shortlist, edit budget: 
         radius = radius.times(min(F64(level + 1) / F64(tree.scales.size) + extra, 1.0))
       }
 
-      budget.charge(@descend(tree, radius))
+      @descend(tree, radius, edit budget)
     }
   }
 }
 
-// Makes a new frame from the last one's next tries, and returns how many steps that took.
+// Makes a new frame from the last one's next tries, and pays a step for each try that it has.
 //
 // Each stage goes through all of the packs, so that one's work fills the waits in another's.
-inline fn Walk.descend(edit self, tree: Tree, radius: Cost) -> Size {
+inline fn Walk.descend(edit self, tree: Tree, radius: Cost, edit budget: Budget) {
+  proved require not budget.is_spent()
+  claim identical(@scope, old @scope) and budget.follows(old budget)
+
   (level, size) = (@frames.size - 1, tree.scales.size)
   Frame { start, end, next_try, tries_end } = @frames[level]
   (here, length) = (level & 1, size - level + 1)
@@ -155,7 +163,7 @@ inline fn Walk.descend(edit self, tree: Tree, radius: Cost) -> Size {
     tries_end: new_tries_end,
   })
 
-  new_tries_end - tries_end
+  budget.charge(new_tries_end - tries_end)
 }
 
 inline fn Frame.first_free(self) -> Size {

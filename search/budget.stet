@@ -1,8 +1,13 @@
 // Counts a search's work. Steps depend only on the input, and not on the machine or the clock.
 
-pub type Budget { limit: Size, pub readonly used: Int = 0 }
+pub type Budget { pub readonly limit: Size, pub readonly used: Int = 0 }
 
 pub fn Budget.new(limit: Size) -> Budget { Budget { limit } }
+
+// Says that this budget can be what's left of an earlier one.
+pub spec fn Budget.follows(self, earlier: Budget) -> Bool {
+  @limit == earlier.limit and @used >= earlier.used
+}
 
 pub fn Budget.is_spent(self) -> Bool { @used >= @limit }
 
