@@ -54,11 +54,13 @@ pub fn Resolution.accepted_counts(self) -> List<Int>? {
   if @verdict is :accepted { @best.counts } else { none }
 }
 
+pub spec fn Resolution.is_unfinished(self) -> Bool { @verdict is :unfinished | :unfinished_tie }
+
 // Says that a finished search accepts its winner exactly when the runner-up is worse by the ratio.
 pub spec fn Resolution.follows_ratio(self, ratio: Fraction) -> Bool {
   is_distinct = is_less(@best.distance, @runner_up.distance)
     and is_worse_by(@runner_up.distance, @best.distance, ratio)
-  @verdict is :unfinished | :unfinished_tie or (@verdict is :accepted) == is_distinct
+  @is_unfinished() or (@verdict is :accepted) == is_distinct
 }
 
 // Finds the two vectors of whole counts that are closest to the estimates. It accepts the best if
@@ -73,6 +75,7 @@ pub fn resolve(
 ) -> Resolution fails Problem {
   claim if succeeds { table.is_well_formed(covariance) }
   claim if succeeds { result.follows_ratio(Fraction.from_float(ratio)) }
+  claim if succeeds and result.is_unfinished() { result.steps >= max_steps }
 
   Covariance.for_one_use(covariance).resolve(estimates, ratio, max_steps)
 }
@@ -111,6 +114,13 @@ pub fn Covariance.resolve(
 ) -> Resolution fails Problem {
   claim if succeeds { result.follows_ratio(Fraction.from_float(ratio)) }
 
+  // It says that it's unfinished exactly when the search did, which is only when the steps ran out.
+  claim if succeeds {
+    last Covariance.search returned outcome and result.is_unfinished() == not outcome.is_finished
+  }
+
+  claim if succeeds and result.is_unfinished() { result.steps >= max_steps }
+
   if estimates.size != @size { fail :wrong_estimate_count }
   if estimates.find_where(x => not x.is_finite()) is some(i) { fail :estimate_not_finite(i) }
   if not (ratio.is_finite() and ratio >= 1.0) { fail :bad_ratio }
@@ -132,6 +142,14 @@ pub fn Covariance.resolve(
 }
 
 fn Covariance.search(self, estimates: [F64], edit budget: Budget) -> Outcome fails Problem {
+  claim if succeeds {
+    last Quick.search returned some(quick) and quick == result
+      or last Exact.search returned exact and exact == result
+  }
+
+  claim if succeeds { result.is_finished or budget.is_spent() }
+  claim budget.follows(old budget)
+
   match @route {
     :exact(exact) => exact.search(estimates, edit budget)
     :quick(quick) => quick.search(estimates, edit budget)

@@ -26,6 +26,13 @@ pub fn Exact.of(rows: [List<F64>]) -> Exact fails Problem {
 
 // Takes one finite estimate for each row.
 pub fn Exact.search(self, estimates: [F64], edit budget: Budget) -> Outcome fails Problem {
+  claim if succeeds {
+    last search.run returned run and run.is_finished == result.is_finished
+  }
+
+  claim if succeeds { result.is_finished or budget.is_spent() }
+  claim budget.follows(old budget)
+
   places = fraction.binary_places(estimates)
   numerators = @lattice.basis.to_reduced(estimates.map(x => fraction.scaled(x, places)))
   start = Prefix.new(numerators, fraction.power_of_two(places))

@@ -21,10 +21,17 @@ pub type Search {
   pub readonly budget: Budget,
   pub readonly is_finished: Bool = true,
 }
+  // It gives up only when it's out of steps, and never forgets that it did.
+  claim @is_finished or @budget.is_spent()
+  claim every method {
+    @budget.follows(old @budget) and (old @is_finished or not @is_finished)
+  }
 
 // Searches from a prefix that has no counts yet, and whose estimates are in the reduced basis. The
 // ranking's counts are in the caller's. It has at least two entries, however few the steps.
 pub fn run(lattice: Lattice, tail: Tail, start: Prefix, budget: Budget) -> Search {
+  claim result.budget.follows(budget)
+
   var search = Search { ranking: Ranking.new(), budget }
   search.explore(lattice, tail, start)
   search
@@ -33,6 +40,8 @@ pub fn run(lattice: Lattice, tail: Tail, start: Prefix, budget: Budget) -> Searc
 // Tries counts for the next level, nearest first, until one is already worse than the runner-up.
 // allow(may-not-terminate): each call is one level deeper, and there's a level for each count.
 fn Search.explore(edit self, lattice: Lattice, tail: Tail, prefix: Prefix) {
+  claim if @is_finished and prefix.level() != tail.start { last Ranking.rules_out returned true }
+
   if prefix.level() == tail.start { return @walk_tail(lattice, tail, prefix) }
 
   (nearest, rest) = prefix.center(lattice.factors, prefix.level()).split_at_nearest()
@@ -54,6 +63,10 @@ fn Search.explore(edit self, lattice: Lattice, tail: Tail, prefix: Prefix) {
 
 // Ranks the closest ways to complete a prefix that ends where the tail starts.
 fn Search.walk_tail(edit self, lattice: Lattice, tail: Tail, prefix: Prefix) {
+  claim if @is_finished {
+    any Walk.next(walk, _) returned none { walk.is_finished }
+  }
+
   // The walk works in offsets from the nearest whole numbers, so large counts cost it no precision.
   centers = List.filled_by(tail.levels.size, at => {
     prefix.center(lattice.factors, tail.start + at).split_at_nearest()

@@ -67,11 +67,25 @@ pub fn Walk.rules_out(self, leaf: Leaf) -> Bool { leaf.least > @radius }
 // Returns the next leaf that can't be ruled out, or none if the walk is finished or out of steps.
 // It only gives up where it prunes, so it always finds two leaves first.
 pub fn Walk.next(edit self, edit budget: Budget) -> Leaf? {
+  claim result is not none or @is_finished or budget.is_spent()
+
+  // It's finished only once a count at the first level is beyond the radius.
+  claim if @is_finished and not old @is_finished {
+    result is none and @level == 0 and @frames[0].cost_above + @frames[0].least_cost() > @radius
+  }
+
+  // Past its limit, it only goes on down to the first count that it prunes, or to a leaf.
+  claim budget.follows(old budget)
+  claim budget.used <= max(budget.limit, old budget.used) + @frames.size
+
   if @is_finished { return none }
 
   steps_left = budget.steps_left()
   var steps = 0, level = @level, has_leaf = false
   loop {
+    invariant not @is_finished and not has_leaf and @frames.size == (old @frames).size
+    invariant 0 <= steps <= max(steps_left, 0) + level
+
     steps += 1
     frame = @frames[level]
     cost = frame.cost_above + frame.least_cost()

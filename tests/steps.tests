@@ -3,24 +3,46 @@
 import random
 import wavecount { Covariance }
 import ./model
-import ./samples
+import ./samples { Survey }
 
-test "a search either gives the full answer or says that it's unfinished" (seed: u32) {
-  var rng = random.new(seed)
-  survey = samples.fine(edit rng, 8, 0.01)
+// A search that's cut short usually has the right vectors already, so its steps are compared too.
+fn expect_honest_when_cut_short(survey: Survey, edit rng: random.Rng, most_overrun: Int) {
   covariance = Covariance.new(survey.covariance)
   full = covariance.resolve(survey.estimates, ratio: 1.0)
   expect full.verdict == :accepted
   expect covariance.resolve(survey.estimates, 1.0, full.steps + 1).verdict == :accepted
 
-  for max_steps in [0, 1, 30, rng.below(full.steps), full.steps] {
+  for max_steps in [0, 1, 30, full.steps] + List.filled_by(6, _ => rng.below(full.steps)) {
     found = covariance.resolve(survey.estimates, 1.0, max_steps)
+    expect found.steps <= max_steps + most_overrun
     if found.verdict is :unfinished {
       expect found.steps >= max_steps and found.accepted_counts() is none
     } else {
       expect found.best == full.best and found.runner_up == full.runner_up
+      expect found.steps == full.steps
     }
   }
+}
+
+// Multiplies the standard deviation of each count by a power of two.
+fn scaled(take survey: Survey, shifts: [Int]) -> Survey {
+  for i, edit row in survey.covariance {
+    for j, edit x in row { x = x.ldexp(shifts[i] + shifts[j]) }
+  }
+
+  survey
+}
+
+test "a search either gives the full answer or says that it's unfinished" (seed: u32) {
+  var rng = random.new(seed)
+  expect_honest_when_cut_short(samples.fine(edit rng, 8, 0.01), edit rng, 300)
+}
+
+test "so does one on the exact route, in its tail or in the levels before it" (seed: u32) {
+  var rng = random.new(seed)
+  survey = samples.fine(edit rng, 6, 0.01)
+  expect_honest_when_cut_short(scaled(survey, List.filled(6, 170)), edit rng, 10_000)
+  expect_honest_when_cut_short(scaled(survey, [0, 0, 0, 30, 30, 30]), edit rng, 10_000)
 }
 
 test "a search with no steps still returns two vectors, at their exact distances" {
