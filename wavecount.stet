@@ -11,7 +11,7 @@ pub module
 import ./exact/fraction
 import ./exact/problem
 import ./exact/table
-import ./exact/verdict { is_equal, is_less, is_worse_by }
+import ./exact/verdict { is_at_most, is_equal, is_less, is_worse_by }
 import ./quick/route { Quick }
 import ./search/budget { Budget }
 import ./search/outcome { Outcome }
@@ -39,6 +39,8 @@ pub type Resolution {
   // How many steps the search took.
   pub readonly steps: Int,
 }
+  claim @best.counts != @runner_up.counts
+  claim is_at_most(@best.distance, @runner_up.distance)
   // A tie between the two is always reported, and an accepted winner is strictly closer.
   claim (@verdict is :tie | :unfinished_tie) == is_equal(@best.distance, @runner_up.distance)
   claim if @verdict is :accepted { is_less(@best.distance, @runner_up.distance) }
@@ -148,6 +150,7 @@ fn Covariance.search(self, estimates: [F64], edit budget: Budget) -> Outcome fai
   }
 
   claim if succeeds { result.is_finished or budget.is_spent() }
+  claim if succeeds { result.is_in_order() }
   claim budget.follows(old budget)
 
   match @route {

@@ -22,6 +22,12 @@ pub spec fn is_less(a: Fraction, b: Fraction) -> Bool {
   a.numerator.value() * b.denominator.value() < b.numerator.value() * a.denominator.value()
 }
 
+pub spec fn is_at_most(a: Fraction, b: Fraction) -> Bool { not is_less(b, a) }
+
+pub proof fn at_most_is_transitive(a: Fraction, b: Fraction, c: Fraction) {
+  claim if is_at_most(a, b) and is_at_most(b, c) { is_at_most(a, c) }
+}
+
 // Says that runner_up >= ratio * best.
 pub spec fn is_worse_by(runner_up: Fraction, best: Fraction, ratio: Fraction) -> Bool {
   runner_up.numerator.value() * (ratio.denominator.value() * best.denominator.value())

@@ -116,6 +116,11 @@ pub simd fn Table.distances(
   vectors: [List<F64>],
   exponent: Int,
 ) -> List<Fraction>? {
+  claim if result is some(found) {
+    found.size == vectors.size
+      and every distance in found { distance.denominator == found[0].denominator }
+  }
+
   places = binary_places(estimates)
   var pairs = List<Pair>()
   plus = try side_by_side(estimates, estimates, places)

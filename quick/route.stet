@@ -2,6 +2,7 @@
 
 import ../exact/fraction { Fraction }
 import ../exact/problem { Problem }
+import ../exact/verdict { is_at_most, is_less }
 import ../modular/distances { Table }
 import ../search/budget { Budget }
 import ../search/outcome { Candidate, Outcome }
@@ -37,6 +38,7 @@ pub simd fn Quick.search(self, estimates: [F64], edit budget: Budget) -> Outcome
   }
 
   claim if succeeds and result is some(outcome) { outcome.is_finished or budget.is_spent() }
+  claim if succeeds and result is some(outcome) { outcome.is_in_order() }
   claim budget.follows(old budget)
 
   // The search works in offsets from the nearest whole numbers, so large counts cost no precision.
@@ -53,8 +55,37 @@ pub simd fn Quick.search(self, estimates: [F64], edit budget: Budget) -> Outcome
   }
 
   exact = try @table.distances(fractions, vectors, found.radius.high.frexp().1 + 1)
-  var entries = List.filled_by(exact.size, i => Entry { offsets: vectors[i], distance: exact[i] })
-  entries.sort_with(comes_before)
+  entries = List.filled_by(exact.size, i => Entry { offsets: vectors[i], distance: exact[i] })
+  closest_two(entries, estimates, is_finished)
+}
+
+fn closest_two(take entries: List<Entry>, estimates: [F64], is_finished: Bool) -> Outcome
+    fails Problem {
+  proved require every entry in entries {
+    entry.distance.denominator == entries[0].distance.denominator
+  }
+
+  claim if succeeds { result.is_in_order() and result.is_finished == is_finished }
+
+  // Nothing is closer than the best, only the best may be closer than the runner-up, and the
+  // runner-up is tied exactly when a third is no farther.
+  claim if succeeds {
+    every entry in entries { is_at_most(result.best.distance, entry.distance) }
+  }
+
+  claim if succeeds {
+    entries.count(entry => is_less(entry.distance, result.runner_up.distance)) <= 1
+  }
+
+  claim if succeeds {
+    result.is_runner_up_tied
+      == (entries.count(entry => is_at_most(entry.distance, result.runner_up.distance)) > 2)
+  }
+
+  // The second sort is stable, so tied vectors stay in dictionary order.
+  entries.sort_with((a, b) => a.offsets < b.offsets)
+  entries.sort_with((a, b) => a.distance.numerator.compare(b.distance.numerator) < 0)
+  proof if entries.size >= 2 { counts_when_sorted(entries) }
   Outcome {
     best: entries[0].candidate(estimates),
     runner_up: entries[1].candidate(estimates),
@@ -64,6 +95,8 @@ pub simd fn Quick.search(self, estimates: [F64], edit budget: Budget) -> Outcome
 }
 
 simd fn Entry.candidate(self, estimates: [F64]) -> Candidate fails Problem {
+  claim if succeeds { result.distance == @distance }
+
   var counts = List.filled(estimates.size, 0)
   for i, edit count in counts {
     // An estimate may be beyond an Int while its count isn't, so it's taken in two halves.
@@ -87,8 +120,34 @@ simd fn Quick.counts_of(self, leaf: Leaf, estimates: [F64]) -> List<F64> {
   counts
 }
 
-// The distances all have the same denominator.
-fn comes_before(a: Entry, b: Entry) -> Bool {
-  order = a.distance.numerator.compare(b.distance.numerator)
-  if order != 0 { order < 0 } else { a.offsets < b.offsets }
+proof fn counts_when_sorted(entries: [Entry]) {
+  require entries.size >= 2
+  require every entry in entries {
+    entry.distance.denominator == entries[0].distance.denominator
+  }
+
+  require every j in 0..entries.size {
+    every i in 0..j {
+      entries[i].distance.numerator.value() <= entries[j].distance.numerator.value()
+    }
+  }
+
+  second = entries[1].distance
+  claim every entry in entries { is_at_most(entries[0].distance, entry.distance) }
+  claim entries.count(entry => is_less(entry.distance, second)) <= 1
+  claim (entries.size > 2 and entries[2].distance == second)
+    == (entries.count(entry => is_at_most(entry.distance, second)) > 2)
+
+  prove every entry in entries[1..] { not is_less(entry.distance, second) }
+  prove entries[1..].count(entry => is_less(entry.distance, second)) == 0
+  prove entries[..2].count(entry => is_at_most(entry.distance, second)) == 2
+  if entries.size > 2 {
+    entries[2].distance.numerator.equals_by_value(second.numerator)
+    if entries[2].distance == second {
+      prove entries[2..].count(entry => is_at_most(entry.distance, second)) > 0
+    } else {
+      prove every entry in entries[2..] { not is_at_most(entry.distance, second) }
+      prove entries[2..].count(entry => is_at_most(entry.distance, second)) == 0
+    }
+  }
 }

@@ -2,19 +2,44 @@
 
 import big { Integer }
 import ../exact/fraction { Fraction }
+import ../exact/verdict { is_at_most, is_equal, is_less }
 
 pub data Entry { counts: List<Integer>, distance: Fraction }
 
 // Holds up to three entries, closest first. The third only shows whether the runner-up is tied.
-pub type Ranking { pub readonly entries: List<Entry> = [] }
+pub type Ranking {
+  pub readonly entries: List<Entry> = [],
+  pub readonly offered: ProofOnly<List<Entry>> = proof_only([]),
+}
+  claim @entries.size == min(@offered.size, 3)
+  claim every i in 1..@entries.size { is_at_most(@entries[i - 1].distance, @entries[i].distance) }
+  // It holds only what it was offered, and has dropped nothing that's closer than its third.
+  claim every entry in @entries { @offered.has(entry) }
+  claim every entry in @offered {
+    @entries.has(entry) or (@entries.size == 3 and is_at_most(@entries[2].distance, entry.distance))
+  }
 
 pub fn Ranking.new() -> Ranking { Ranking {} }
 
 // Keeps an entry if it's among the three closest. Each vector may be offered only once.
 pub fn Ranking.offer(edit self, take entry: Entry) {
-  place = @entries.count(held => comes_before(held, entry))
+  claim @offered == old @offered + [entry]
+
+  spec held_before = @entries
+  @offered = proof_only(@offered + [entry])
+  place = @entries.find_where(held => not comes_before(held, entry)) else @entries.size
   @entries.insert(place, entry)
   @entries.truncate(3)
+  prove if held_before.size == 3 { is_at_most(@entries[2].distance, held_before[2].distance) }
+  proof if held_before.size == 3 {
+    prove every other in old @offered {
+      if is_at_most(held_before[2].distance, other.distance) {
+        is_at_most(@entries[2].distance, other.distance)
+      }
+    } by {
+      verdict.at_most_is_transitive(@entries[2].distance, held_before[2].distance, other.distance)
+    }
+  }
 }
 
 // Returns true once there's a runner-up.
@@ -22,15 +47,21 @@ pub fn Ranking.has_two(self) -> Bool { @entries.size >= 2 }
 
 // Returns true if a vector at this distance couldn't beat the runner-up, or even tie with it.
 pub fn Ranking.rules_out(self, distance: Fraction) -> Bool {
+  claim result == (@entries.size >= 2 and is_less(@entries[1].distance, distance))
+
   @has_two() and distance.compare(@entries[1].distance) > 0
 }
 
 pub fn Ranking.is_runner_up_tied(self) -> Bool {
+  claim result == (@entries.size == 3 and is_equal(@entries[1].distance, @entries[2].distance))
+
   @entries.size == 3 and @entries[1].distance.compare(@entries[2].distance) == 0
 }
 
 // Tied vectors go in dictionary order, so that the order in which they're found doesn't matter.
 fn comes_before(a: Entry, b: Entry) -> Bool {
+  claim if result { is_at_most(a.distance, b.distance) } else { is_at_most(b.distance, a.distance) }
+
   order = a.distance.compare(b.distance)
   if order != 0 { return order < 0 }
   for i, count in a.counts {

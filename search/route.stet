@@ -1,5 +1,6 @@
 // The exact route, which takes any table and any estimates. It relies on floats for nothing.
 
+import big
 import ../exact/fraction { Fraction }
 import ../exact/prefix { Prefix }
 import ../exact/problem { Problem }
@@ -31,6 +32,7 @@ pub fn Exact.search(self, estimates: [F64], edit budget: Budget) -> Outcome fail
   }
 
   claim if succeeds { result.is_finished or budget.is_spent() }
+  claim if succeeds { result.is_in_order() }
   claim budget.follows(old budget)
 
   places = fraction.binary_places(estimates)
@@ -47,6 +49,13 @@ pub fn Exact.search(self, estimates: [F64], edit budget: Budget) -> Outcome fail
 }
 
 fn Exact.candidate(self, entry: Entry) -> Candidate fails Problem {
+  claim if succeeds {
+    result.distance.numerator.value() == entry.distance.numerator.value() * big.power(2, @places)
+      and result.distance.denominator == entry.distance.denominator
+  }
+
+  claim if succeeds { result.counts == entry.counts.map(count => count.value()) }
+
   var counts = List<Int>()
   for i, count in entry.counts { counts.push(count.to_int() else fail :count_too_large(i)) }
   distance = Fraction { ..entry.distance, numerator: entry.distance.numerator.shl(@places) }

@@ -18,6 +18,7 @@ fn expect_as_model(survey: Survey, ratio: F64) {
   expect all.size >= 2
   expect ranked(found.best) == all[0]
   expect ranked(found.runner_up) == all[1]
+  expect found.best.distance.denominator == found.runner_up.distance.denominator
   expect found.is_runner_up_tied == (all.size > 2)
 
   is_tie = all[0].distance == all[1].distance
