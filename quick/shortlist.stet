@@ -15,18 +15,41 @@ pub type Shortlist {
   // True once so many vectors have been nearly tied that sharper bounds would be quicker.
   pub readonly is_crowded: Bool = false,
 }
+  // The radius always rests on two leaves that it still holds, and they're different vectors.
+  claim identical(
+    @radius,
+    if @leaves.size < 2 { Cost { high: F64.infinity() } } else { @leaves[1].cost.times(@widening) },
+  )
+  claim every j in 0..@leaves.size {
+    every i in 0..j { @leaves[i].misses != @leaves[j].misses }
+  }
+  claim every method { @is_crowded or not old @is_crowded }
+
+// Says that it holds a leaf's vector, or else that the leaf is beyond its radius.
+pub spec fn Shortlist.accounts_for(self, leaf: Leaf) -> Bool {
+  (any held in @leaves { identical(held, leaf) or held.misses == leaf.misses })
+    or @radius.minus(leaf.cost) < 0.0
+}
 
 pub fn Shortlist.new(margin_bits: Size) -> Shortlist {
   Shortlist { widening: 1.0 + (1.0).ldexp(-margin_bits) }
 }
 
 pub fn Shortlist.offer(edit self, take leaf: Leaf) {
+  // It drops only what's beyond its radius, and makes nothing up.
+  claim @accounts_for(leaf)
+  claim every earlier in old @leaves { @accounts_for(earlier) }
+  claim every held in @leaves {
+    identical(held, leaf) or any earlier in old @leaves { identical(held, earlier) }
+  }
+
   if @leaves.any(held => held.misses == leaf.misses) { return }
   @leaves.insert(@leaves.count(held => leaf.cost.minus(held.cost) >= 0.0), leaf)
   if @leaves.size < 2 { return }
-  radius = @leaves[1].cost.times(@widening)
-  @leaves.retain(held => radius.minus(held.cost) >= 0.0)
-  @radius = radius
+  @radius = @leaves[1].cost.times(@widening)
+  while @leaves.size > 2 and @radius.minus(@leaves[@leaves.size - 1].cost) < 0.0 {
+    _ = @leaves.pop()
+  }
 
   // Whole estimates of independent counts aren't a crowd, since they have two runners-up a level.
   if @leaves.size > 2 * @leaves[0].misses.size + 16 { @is_crowded = true }
@@ -35,6 +58,9 @@ pub fn Shortlist.offer(edit self, take leaf: Leaf) {
 // Takes in what another walk has found. That one may have passed over leaves if it was crowded, so
 // this one stays crowded.
 pub fn Shortlist.merge(edit self, other: Shortlist) {
+  claim @is_crowded or not other.is_crowded
+  claim Shortlist.offer.calls.size == other.leaves.size
+
   for leaf in other.leaves { @offer(leaf) }
   @is_crowded = @is_crowded or other.is_crowded
 }
