@@ -59,7 +59,7 @@ pub fn Resolution.accepted_counts(self) -> List<Int>? {
 pub spec fn Resolution.is_unfinished(self) -> Bool { @verdict is :unfinished | :unfinished_tie }
 
 // Says that a finished search accepts its winner exactly when the runner-up is worse by the ratio.
-pub spec fn Resolution.follows_ratio(self, ratio: Fraction) -> Bool {
+pub spec fn Resolution.follows_ratio(self, ratio: F64) -> Bool {
   is_distinct = is_less(@best.distance, @runner_up.distance)
     and is_worse_by(@runner_up.distance, @best.distance, ratio)
   @is_unfinished() or (@verdict is :accepted) == is_distinct
@@ -76,7 +76,7 @@ pub fn resolve(
   max_steps: Size = default_max_steps,
 ) -> Resolution fails Problem {
   claim if succeeds { table.is_well_formed(covariance) }
-  claim if succeeds { result.follows_ratio(Fraction.from_float(ratio)) }
+  claim if succeeds { result.follows_ratio(ratio) }
   claim if succeeds and result.is_unfinished() { result.steps >= max_steps }
 
   Covariance.for_one_use(covariance).resolve(estimates, ratio, max_steps)
@@ -114,7 +114,7 @@ pub fn Covariance.resolve(
   ratio: F64 = default_ratio,
   max_steps: Size = default_max_steps,
 ) -> Resolution fails Problem {
-  claim if succeeds { result.follows_ratio(Fraction.from_float(ratio)) }
+  claim if succeeds { result.follows_ratio(ratio) }
 
   // It says that it's unfinished exactly when the search did, which is only when the steps ran out.
   claim if succeeds {
@@ -130,12 +130,7 @@ pub fn Covariance.resolve(
   var budget = Budget.new(max_steps)
   Outcome { best, runner_up, is_runner_up_tied, is_finished } = take @search(estimates, edit budget)
   Resolution {
-    verdict: verdict.judge(
-      best.distance,
-      runner_up.distance,
-      Fraction.from_float(ratio),
-      is_finished,
-    ),
+    verdict: verdict.judge(best.distance, runner_up.distance, ratio, is_finished),
     best,
     runner_up,
     is_runner_up_tied,

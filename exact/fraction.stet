@@ -1,6 +1,25 @@
 // Exact fractions, and the exact values of floats.
 
-import big { Integer }
+import big { Integer, power }
+
+// Every finite float is a whole number of *units*, each of which is 2^-most_places.
+pub const most_places = 1074
+
+// Returns a finite float's value in units, as IEEE 754 defines it.
+pub spec fn units(x: F64) -> Int {
+  bits = x.bits()
+  (field, fraction) = (Int((bits >> 52) & 0x7ff), Int(bits & ((1 << 52) - 1)))
+  size = if field == 0 { fraction } else { ((1 << 52) + fraction) * power(2, field - 1) }
+  if bits >> 63 == 1 { -size } else { size }
+}
+
+pub spec fn units_in_one() -> Int {
+  opaque
+
+  claim result > 0
+
+  power(2, most_places)
+}
 
 // A fraction isn't kept in lowest terms, so use `compare` on two with different denominators.
 pub data Fraction { numerator: Integer, denominator: Integer } where denominator.sign() > 0
@@ -8,6 +27,7 @@ pub data Fraction { numerator: Integer, denominator: Integer } where denominator
 // Returns the exact value of a finite float.
 pub fn Fraction.from_float(x: F64) -> Fraction {
   require x.is_finite()
+  claim result.numerator.value() * units_in_one() == units(x) * result.denominator.value()
 
   places = binary_places([x])
   Fraction { numerator: scaled(x, places), denominator: power_of_two(places) }
@@ -32,6 +52,11 @@ pub fn Fraction.to_float(self) -> F64 {
 
 // Returns the nearest whole number and what's left over, which is at least -1/2 and below 1/2.
 pub fn Fraction.split_at_nearest(self) -> (Integer, Fraction) {
+  spec left = result.1.numerator.value()
+  spec denominator = @denominator.value()
+  claim result.1.denominator == @denominator and -denominator <= 2 * left < denominator
+  claim result.0.value() * denominator + left == @numerator.value()
+
   division = @numerator.div_rem_floor(@denominator) else panic("the denominator is positive")
   if division.remainder.shl(1).compare(@denominator) < 0 {
     return (
@@ -44,7 +69,11 @@ pub fn Fraction.split_at_nearest(self) -> (Integer, Fraction) {
   (division.quotient.add_int(1), rest)
 }
 
-pub fn power_of_two(exponent: Size) -> Integer { Integer.from_int(1).shl(exponent) }
+pub fn power_of_two(exponent: Size) -> Integer {
+  claim result.value() == power(2, exponent)
+
+  Integer.from_int(1).shl(exponent)
+}
 
 // Returns how many binary places it takes to write all of these finite floats exactly.
 pub fn binary_places(xs: [F64]) -> Size {
@@ -55,15 +84,31 @@ pub fn binary_places(xs: [F64]) -> Size {
 
 // Returns x * 2^places, which has to be a whole number.
 pub fn scaled(x: F64, places: Size) -> Integer {
+  claim result.value() * units_in_one() == units(x) * power(2, places)
+
   (odd, exponent) = split(x)
+  proof if exponent + places >= 0 {
+    big.exponents_add(2, exponent + places, most_places)
+    big.exponents_add(2, exponent + most_places, places)
+    unfold units_in_one()
+  }
+
   Integer.from_int(odd).shl(exponent + places)
 }
 
 // Splits a finite float into an odd number and the power of two that multiplies it. Zero is (0, 0).
 fn split(x: F64) -> (Int, Int) {
-  if x == 0.0 { return (0, 0) }
-  (fraction, exponent) = x.frexp()
-  digits = (fraction * F64(1 << 53)).to_int() else panic("the float is finite")
+  claim result.1 >= -most_places and units(x) == result.0 * power(2, result.1 + most_places)
+
+  bits = x.bits()
+  (field, fraction) = (Int((bits >> 52) & 0x7ff), Int(bits & ((1 << 52) - 1)))
+  digits = if field == 0 { fraction } else { (1 << 52) + fraction }
+  if digits == 0 { return (0, 0) }
+
   zeros = digits.trailing_zeros()
-  (digits >> zeros, exponent - 53 + zeros)
+  (odd, shift) = (digits >> zeros, max(field - 1, 0))
+  prove digits == odd << zeros by bits
+  proof big.power_of_two_is_shift(zeros)
+  proof big.exponents_add(2, zeros, shift)
+  (if bits >> 63 == 1 { -odd } else { odd }, zeros + shift - most_places)
 }

@@ -1,6 +1,7 @@
 // Checks the form of a caller's covariance table, and turns it into whole numbers.
 
-import ./fraction
+import big { power }
+import ./fraction { units, units_in_one }
 import ./matrix { Matrix }
 import ./problem { Problem }
 
@@ -21,6 +22,13 @@ pub spec fn is_well_formed(rows: [List<F64>]) -> Bool {
 
 pub fn read(rows: [List<F64>]) -> WholeTable fails Problem {
   claim succeeds == is_well_formed(rows)
+  claim if succeeds {
+    result.entries.size == rows.size and every i, row in result.entries {
+      row.size == rows.size and every j, entry in row {
+        entry.value() * units_in_one() == units(rows[i][j]) * power(2, result.places)
+      }
+    }
+  }
 
   check_form(rows)
   var places: Size = 0

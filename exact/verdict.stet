@@ -1,6 +1,6 @@
 // The rule that says whether the closest counts can be trusted.
 
-import ./fraction { Fraction }
+import ./fraction { Fraction, units, units_in_one }
 
 pub type Verdict =
   // The search finished, and the runner-up is worse than the best by at least the ratio.
@@ -29,13 +29,13 @@ pub proof fn at_most_is_transitive(a: Fraction, b: Fraction, c: Fraction) {
 }
 
 // Says that runner_up >= ratio * best.
-pub spec fn is_worse_by(runner_up: Fraction, best: Fraction, ratio: Fraction) -> Bool {
-  runner_up.numerator.value() * (ratio.denominator.value() * best.denominator.value())
-    >= ratio.numerator.value() * best.numerator.value() * runner_up.denominator.value()
+pub spec fn is_worse_by(runner_up: Fraction, best: Fraction, ratio: F64) -> Bool {
+  runner_up.numerator.value() * units_in_one() * best.denominator.value()
+    >= units(ratio) * best.numerator.value() * runner_up.denominator.value()
 }
 
 // Judges a search by the squared distances of the two closest vectors that it found.
-pub fn judge(best: Fraction, runner_up: Fraction, ratio: Fraction, is_finished: Bool) -> Verdict {
+pub fn judge(best: Fraction, runner_up: Fraction, ratio: F64, is_finished: Bool) -> Verdict {
   claim (result is :accepted)
     == (is_finished and is_less(best, runner_up) and is_worse_by(runner_up, best, ratio))
   claim (result is :tie | :unfinished_tie) == is_equal(best, runner_up)
@@ -48,9 +48,10 @@ pub fn judge(best: Fraction, runner_up: Fraction, ratio: Fraction, is_finished: 
 
   if order == 0 { return :tie }
 
+  factor = Fraction.from_float(ratio)
   needed = Fraction {
-    numerator: ratio.numerator.mul(best.numerator),
-    denominator: ratio.denominator.mul(best.denominator),
+    numerator: factor.numerator.mul(best.numerator),
+    denominator: factor.denominator.mul(best.denominator),
   }
 
   if order < 0 and runner_up.compare(needed) >= 0 { :accepted } else { :too_close }

@@ -1,10 +1,5 @@
 fn judge_floats(best: F64, runner_up: F64, ratio: F64, is_finished: Bool) -> Verdict {
-  judge(
-    Fraction.from_float(best),
-    Fraction.from_float(runner_up),
-    Fraction.from_float(ratio),
-    is_finished,
-  )
+  judge(Fraction.from_float(best), Fraction.from_float(runner_up), ratio, is_finished)
 }
 
 test judge_floats {
