@@ -8,10 +8,12 @@
 
 pub module
 
+import ./exact/factors { Factors }
 import ./exact/fraction
 import ./exact/problem
 import ./exact/table
 import ./exact/verdict { is_at_most, is_equal, is_less, is_worse_by }
+import ./quick/metric { Metric }
 import ./quick/route { Quick }
 import ./search/budget { Budget }
 import ./search/outcome { Outcome }
@@ -65,6 +67,14 @@ pub spec fn Resolution.follows_ratio(self, ratio: F64) -> Bool {
   @is_unfinished() or (@verdict is :accepted) == is_distinct
 }
 
+// Says that there's one finite estimate for each row, and that the ratio is finite and at least 1.
+pub spec fn are_valid(estimates: [F64], rows: Int, ratio: F64) -> Bool {
+  estimates.size == rows
+    and estimates.all(x => x.is_finite())
+    and ratio.is_finite()
+    and ratio >= 1.0
+}
+
 // Finds the two vectors of whole counts that are closest to the estimates. It accepts the best if
 // the runner-up's squared distance is at least `ratio` times as large.
 //
@@ -75,7 +85,10 @@ pub fn resolve(
   ratio: F64 = default_ratio,
   max_steps: Size = default_max_steps,
 ) -> Resolution fails Problem {
-  claim if succeeds { table.is_well_formed(covariance) }
+  claim if succeeds {
+    table.is_well_formed(covariance) and are_valid(estimates, covariance.size, ratio)
+  }
+
   claim if succeeds { result.follows_ratio(ratio) }
   claim if succeeds and result.is_unfinished() { result.steps >= max_steps }
 
@@ -92,6 +105,7 @@ type Route = quick(Quick) | exact(Exact)
 // Takes the table's rows. It has to be exactly symmetric, and positive definite.
 pub fn Covariance.new(rows: [List<F64>]) -> Covariance fails Problem {
   claim if succeeds { table.is_well_formed(rows) }
+  claim if table.is_well_formed(rows) { succeeds or fails :not_positive_definite }
 
   var covariance = Covariance.for_one_use(rows)
   if edit covariance.route is :quick(quick) { quick.keep_factors() }
@@ -100,7 +114,16 @@ pub fn Covariance.new(rows: [List<F64>]) -> Covariance fails Problem {
 
 // Leaves out the factors that only save time from the second set of estimates on.
 fn Covariance.for_one_use(rows: [List<F64>]) -> Covariance fails Problem {
-  claim if succeeds { table.is_well_formed(rows) }
+  claim if succeeds { table.is_well_formed(rows) and result.size == rows.size }
+
+  // A table is taken only with a certificate or with exact factors. Floats never refuse one.
+  claim if succeeds {
+    Metric.certify returned some(_) or Factors.of returned some(_)
+  }
+
+  claim if fails and table.is_well_formed(rows) {
+    fails :not_positive_definite and last Factors.of returned none
+  }
 
   table.check_form(rows)
   route: Route = if Quick.of(rows) is some(quick) { :quick(quick) } else { :exact(Exact.of(rows)) }
@@ -116,9 +139,16 @@ pub fn Covariance.resolve(
 ) -> Resolution fails Problem {
   claim if succeeds { result.follows_ratio(ratio) }
 
-  // It says that it's unfinished exactly when the search did, which is only when the steps ran out.
+  // Valid estimates and ratios are searched for, and no others are.
+  claim are_valid(estimates, @size, ratio) == (Covariance.search called)
+  claim before Covariance.search(_, _, budget) { budget == Budget.new(max_steps) }
+
+  // It passes on what the search found, and is unfinished exactly when the search was.
   claim if succeeds {
-    last Covariance.search returned outcome and result.is_unfinished() == not outcome.is_finished
+    last Covariance.search returned outcome
+      and result.is_unfinished() == not outcome.is_finished
+      and (result.best, result.runner_up) == (outcome.best, outcome.runner_up)
+      and result.is_runner_up_tied == outcome.is_runner_up_tied
   }
 
   claim if succeeds and result.is_unfinished() { result.steps >= max_steps }

@@ -66,6 +66,11 @@ test "bad input is refused" {
   expect resolve([0.0], [[1.0]], ratio: each(0.99, F64.nan(), F64.infinity())) fails :bad_ratio
 }
 
+test "a table's problem is reported before the estimates'" {
+  expect resolve([F64.nan()], [[1.0, 0.5], [0.4, 1.0]], ratio: 0.0) fails :not_symmetric(1, 0)
+  expect resolve([F64.nan()], [[1.0, 1.0], [1.0, 1.0]], ratio: 0.0) fails :not_positive_definite
+}
+
 test "counts go as far as an Int does" {
   expect resolve([9e18], [[1.0]]).runner_up.counts == [8_999_999_999_999_999_999]
   expect resolve([0.0, 1e19], diagonal([1.0, 1.0])) fails :count_too_large(1)

@@ -18,6 +18,10 @@ pub data Factors {
 // Factors a symmetric table by Bareiss's elimination, reading only its lower triangle. Returns none
 // if it isn't positive definite, which is exactly when some minor isn't positive.
 pub fn Factors.of(table: Matrix) -> Factors? {
+  claim if result is some(factors) {
+    factors.minors.size == table.size + 1 and every minor in factors.minors { minor.value() > 0 }
+  }
+
   var rows = List.filled_by(table.size, i => copy table[i][..i + 1])
   var minors: List<Integer> = [Integer.from_int(1)]
   for k in 0..rows.size {

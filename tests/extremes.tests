@@ -75,3 +75,31 @@ test "a known answer is found again after its counts are mixed up" (seed: u32) {
   expect found.accepted_counts() == List.filled(size, 0)
   expect found.runner_up.counts == runner_up and not found.is_runner_up_tied
 }
+
+// Returns B D Bᵀ for a random B that has an inverse, so it's positive definite exactly when D is.
+// Floats hold it exactly, if the variances are at most 4 and are multiples of 2^-40.
+fn mixed_up(variances: [F64], edit rng: random.Rng) -> List<List<F64>> {
+  size = variances.size
+  var rows = List.filled_by(size, i => List.filled_by(size, j => {
+    F64(if j < i { rng.between(-2, 2) } else { Int(i == j) })
+  }))
+
+  rng.shuffle(edit rows)
+  rows.map(a => rows.map(b => List.filled_by(size, k => a[k] * variances[k] * b[k]).sum()))
+}
+
+test "one hidden variance decides whether a large table is valid" (seed: u32, count: u8) {
+  var rng = random.new(seed)
+  size = count % 24 + 1
+  tiny = (1.0).ldexp(-rng.between(0, 40))
+  for hidden in [tiny, 0.0, -tiny] {
+    var variances = List.filled_by(size, _ => F64(rng.between(1, 4)))
+    variances[rng.below(size)] = hidden
+    table = mixed_up(variances, edit rng)
+    if hidden > 0.0 {
+      expect wavecount.Covariance.new(table) succeeds
+    } else {
+      expect wavecount.Covariance.new(table) fails :not_positive_definite
+    }
+  }
+}
