@@ -121,6 +121,16 @@ pub simd fn Table.distances(
       and every distance in found { distance.denominator == found[0].denominator }
   }
 
+  // There are primes enough for the determinant, and for the largest numerator that's allowed.
+  claim before remainders.combine(parts, zeros) {
+    last binary_places returned places
+      and remainders.have_room(parts.size, @determinant_bits - zeros)
+      and remainders.have_room(
+        parts.size,
+        @determinant_bits - zeros + exponent + 2 * places - @places,
+      )
+  }
+
   places = binary_places(estimates)
   var pairs = List<Pair>()
   plus = try side_by_side(estimates, estimates, places)
@@ -138,6 +148,8 @@ pub simd fn Table.distances(
 
 // Solves the pairs modulo the first groups whose primes divide no pivot.
 fn Table.residues(self, pairs: [Pair], needed: Size) -> List<Residues>? {
+  claim if result is some(found) { found.size == needed }
+
   var found = List<Residues>()
   for kept in @kept {
     if found.size == needed { return found }
@@ -156,6 +168,8 @@ fn Table.residues(self, pairs: [Pair], needed: Size) -> List<Residues>? {
 
 // Returns how many groups it takes to find a number with this many bits more than the determinant.
 fn Table.groups_for(self, more_bits: Size) -> Size {
+  claim remainders.have_room(result, @determinant_bits - @zeros + more_bits)
+
   (@determinant_bits - @zeros + more_bits + 1).ceil_div(primes.group_bits)
 }
 

@@ -22,7 +22,8 @@ fn expect_as_exact(survey: Survey, vectors: [List<Int>]) {
   size = survey.estimates.size
   exponent = plain.minors[size].magnitude.bit_length() - size * whole.places
   most = expected.map(d => {
-    d.numerator.magnitude.bit_length() - d.denominator.magnitude.bit_length() + 1
+    near = d.numerator.magnitude.bit_length() - d.denominator.magnitude.bit_length()
+    near + Int(d.numerator.shl(max(-near, 0)).compare(d.denominator.shl(max(near, 0))) >= 0)
   })
 
   var modular = Table.of(survey.covariance, exponent) else panic("it fits")
@@ -66,6 +67,40 @@ test "so are those of a table whose sums have to be reduced on the way" {
   var rng = random.new(1)
   estimates = covariance.map(_ => rng.normal())
   expect_as_exact(Survey { estimates, covariance }, [List.filled(size, 3)])
+}
+
+test "and of one whose last pivot takes the largest products, all with one sign" {
+  last = 140
+  covariance = List.filled_by(last + 1, i => List.filled_by(last + 1, j => {
+    if i == last and j == last {
+      F64(1 << 54)
+    } else if i == last or j == last {
+      F64((1 << 23) - 1001 - min(i, j) % 2)
+    } else {
+      F64(Int(i == j))
+    }
+  }))
+
+  estimates = List.filled(last + 1, 0.25)
+  expect_as_exact(Survey { estimates, covariance }, [List.filled(last + 1, 0)])
+}
+
+// Random numbers seldom come near their limits, or have a length that leaves the primes no slack.
+test "there are primes enough for a determinant that's just under its limit, at any length" {
+  for shift in 0..4 * primes.group_bits {
+    variance = F64((1 << 53) - 1).ldexp(shift)
+    expect_as_exact(Survey { estimates: [1.0], covariance: [[variance]] }, [[0]])
+  }
+}
+
+test "and for such a numerator" {
+  for shift in 0..2 * primes.group_bits {
+    for variance in [F64((1 << 52) - 1), F64((1 << 53) - 1)] {
+      for estimate in [F64((1 << 30) - 1).ldexp(shift), F64((1 << 30) - 1).ldexp(-shift)] {
+        expect_as_exact(Survey { estimates: [estimate], covariance: [[variance]] }, [[0], [1]])
+      }
+    }
+  }
 }
 
 test "a group is passed over if one of its primes divides a pivot" {

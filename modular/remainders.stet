@@ -11,6 +11,9 @@ import ./primes { Group, Lanes }
 // which isn't 0 modulo any of them.
 pub data Residues { group: Group, numerators: List<Lanes>, denominator: Lanes }
 
+// Says that any number of this many bits is below half of the product of this many groups.
+pub spec fn have_room(groups: Int, bits: Int) -> Bool { bits < groups * primes.group_bits }
+
 // Returns the numbers over 2^zeros. Each has to be whole, and from 0 to half of the product of the
 // primes.
 pub fn combine(parts: [Residues], zeros: Size) -> List<Nat> {
