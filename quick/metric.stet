@@ -33,8 +33,10 @@ pub type Metric {
 // Takes a symmetric table, and a change that reduces it. Returns none unless the table is certainly
 // positive definite, and floats can follow it closely enough.
 pub fn Metric.certify(table: Grid, take change: Change) -> Metric? {
+  claim if result is not none { last is_above returned true }
+
   if not (least_entry <= table.largest() <= most_entry) { return none }
-  var (reduced, table_error) = change.reduced_table(table)
+  (reduced, table_error) = change.reduced_table(table)
   factors = try reduced.factor()
   if not is_reduced(factors) { return none }
 
@@ -45,18 +47,56 @@ pub fn Metric.certify(table: Grid, take change: Change) -> Metric? {
   if not (spread < F64(1 << narrowest_margin_bits)) { return none }
   margin_bits = max(spread.frexp().1, widest_margin_bits)
 
-  // Two distances may be off in opposite directions, and a third of the margin is for the walk.
-  tolerance = (1.0 / 3.0).ldexp(-margin_bits)
   size = F64(table.size)
-  var diagonal = 0.0
-  for i in 0..table.size { diagonal = max(diagonal, reduced.at(i, i)) }
-  error = size * (table_error + (size + 4.0) * roundoff * diagonal)
+  error = entry_error(reduced, table_error) / largest
+  shift =
+    largest * least_shift(size, error, estimate_error(change, size), tolerance_for(margin_bits))
+  if is_above(reduced, shift) { Metric { change, factors, margin_bits } } else { none }
+}
 
-  // The extra hundredth is for E itself, and for the rounding in all of these limits.
-  shift = 1.01 * max(error / tolerance, least_shift_for_walk(change, size, largest, tolerance))
-  for i in 0..table.size { reduced.at(i, i) -= shift }
-  _ = try reduced.factor()
-  Metric { change, factors, margin_bits }
+// Returns t. Two distances may be off in opposite directions, and a third of the margin is for the
+// walk.
+fn tolerance_for(margin_bits: Size) -> F64 { (1.0 / 3.0).ldexp(-margin_bits) }
+
+// Returns e, from the error that the reduced table had before it was factored.
+fn entry_error(reduced: Grid, table_error: F64) -> F64 {
+  var diagonal = 0.0
+  for i in 0..reduced.size { diagonal = max(diagonal, reduced.at(i, i)) }
+  table_error + (F64(reduced.size) + 4.0) * roundoff * diagonal
+}
+
+// A walk's rounding is as if it had moved each reduced estimate, by at most u (c + 3 Σ |miss|).
+// This returns c, which is for the product with Z, and for the subtraction at each level.
+fn estimate_error(change: Change, size: F64) -> F64 {
+  change.most_terms * change.most_weight + size
+}
+
+// Returns S + E. That and the entries' `error` are shares of the largest variance.
+fn least_shift(size: F64, error: F64, c: F64, tolerance: F64) -> F64 {
+  // A table whose error is larger than this can't be factored after the shift.
+  spec is_in_range =
+    1.0 <= size <= 1e6 and 1e-20 <= error <= 1e3 and 1.0 <= c <= 1e13 and 1e-8 <= tolerance <= 1e-3
+  spec shift = result - size * error
+
+  // S is at least E / t, with a thousandth to spare for the rounding in the limits themselves.
+  claim if is_in_range { shift * tolerance >= 1.001 * size * error }
+
+  // Take the largest variance as 1. The misses of a vector at distance d then add up to at most
+  // sqrt(d size), and sqrt(d) is at least 1/2 for any but the closest vector. A move changes
+  // sqrt(d) by at most move * sqrt(size / S), which has to be within an eighth of the tolerance.
+  // That's hardest at 1/2.
+  claim if is_in_range {
+    move = roundoff * (c + 3.0 * 0.5 * size.sqrt())
+    1.001 * size * move * move <= shift * (0.5 * tolerance / 8.0) * (0.5 * tolerance / 8.0)
+  }
+
+  reach = roundoff * (2.0 * c + 3.0 * size.sqrt()) * 8.0 / tolerance
+  1.01 * size * max(error / tolerance, reach * reach)
+}
+
+fn is_above(take table: Grid, shift: F64) -> Bool {
+  for i in 0..table.size { table.at(i, i) -= shift }
+  table.factor() is not none
 }
 
 // A reduction that lost track would make for a long search. And a walk's rounding is only bounded
@@ -65,17 +105,6 @@ simd fn is_reduced(factors: Factors) -> Bool {
   variances = factors.variances[..]
   factors.columns.cells.count(x => not (x.abs() <= 0.51)) == 0
     and every i in 1..variances.size { variances[i] >= 0.6 * variances[i - 1] }
-}
-
-// A walk's rounding is as if it had moved each reduced estimate, by at most u (c + 3 Σ |miss|).
-// There c is for the product with Z, and for the subtraction at each level. The misses of a vector
-// at distance d add up to at most sqrt(d size largest), and d is at least 1 / (4 largest) for any
-// but the closest vector. If Q is above the shift that this returns, such a move changes sqrt(d) by
-// less than an eighth of the tolerance.
-fn least_shift_for_walk(change: Change, size: F64, largest: F64, tolerance: F64) -> F64 {
-  c = change.most_terms * change.most_weight + size
-  move = roundoff * (2.0 * c + 3.0 * size.sqrt()) * 8.0 / tolerance
-  size * largest * move * move
 }
 
 // Returns an exponent such that the table's determinant is below 2^exponent.

@@ -22,6 +22,25 @@ pub fn fine(edit rng: Rng, size: Size, noise: F64) -> Survey {
   }
 }
 
+// L has about -1/2 everywhere below its diagonal. No swap of neighbors improves such a table, but
+// each count more than doubles how much its rounding matters. The first count is independent.
+pub fn fragile(edit rng: Rng, size: Size, first_variance: F64) -> Survey {
+  roots = List.filled_by(size, i => List.filled_by(size, j => {
+    if i == j {
+      if i == 0 { first_variance.sqrt() } else { 1.0 }
+    } else if 0 < j < i {
+      0.02 * rng.float() - 0.49
+    } else {
+      0.0
+    }
+  }))
+
+  Survey {
+    estimates: List.filled_by(size, i => rng.normal() * roots[i][i]),
+    covariance: covariance_of(roots, 0.0),
+  }
+}
+
 // Returns roots * rootsᵀ, with `noise` added to the diagonal.
 fn covariance_of(roots: [List<F64>], noise: F64) -> List<List<F64>> {
   List.filled_by(roots.size, i => List.filled_by(roots.size, j => {
