@@ -50,6 +50,16 @@ pub fn Fraction.to_float(self) -> F64 {
   @numerator.divide_to_float(@denominator) else (F64(@numerator.sign()) * F64.infinity())
 }
 
+// Returns a fraction's size to about 50 bits, in much less time than `to_float` takes.
+pub fn rough_size(x: Fraction) -> F64 {
+  (top, bottom) = (x.numerator.magnitude.limbs[..], x.denominator.magnitude.limbs[..])
+  (leading_words(top) / leading_words(bottom)).ldexp(64 * (top.size - bottom.size))
+}
+
+fn leading_words(limbs: [u64]) -> F64 {
+  F64(limbs.last() else 0) + F64(limbs.get(limbs.size - 2) else 0) / (F64(1 << 32) * F64(1 << 32))
+}
+
 // Returns the nearest whole number and what's left over, which is at least -1/2 and below 1/2.
 pub fn Fraction.split_at_nearest(self) -> (Integer, Fraction) {
   spec left = result.1.numerator.value()

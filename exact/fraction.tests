@@ -20,6 +20,19 @@ test "a float comes back unchanged" (bits: u64) {
   if x.is_finite() { expect Fraction.from_float(x).to_float() == x }
 }
 
+test "a rough size is close, whatever the lengths of the two numbers" (
+  top: Int,
+  bottom: u32,
+  shifts: [u8; 2],
+) {
+  x = Fraction {
+    numerator: Integer.from_int(top).shl(shifts[0]),
+    denominator: Integer.from_int(Int(bottom) + 1).shl(shifts[1]),
+  }
+
+  expect (rough_size(x) - x.to_float().abs()).abs() <= x.to_float().abs() * 1e-15
+}
+
 test "a fraction beyond the largest float is infinite" {
   huge = Fraction { numerator: power_of_two(1024), denominator: power_of_two(0) }
   expect huge.to_float() == F64.infinity()

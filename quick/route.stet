@@ -39,6 +39,7 @@ pub simd fn Quick.search(self, estimates: [F64], edit budget: Budget) -> Outcome
 
   claim if succeeds and result is some(outcome) { outcome.is_finished or budget.is_spent() }
   claim if succeeds and result is some(outcome) { outcome.is_in_order() }
+  claim before Shortlist.new(margin_bits) { margin_bits == @metric.margin_bits }
   claim budget.follows(old budget)
 
   // The search works in offsets from the nearest whole numbers, so large counts cost no precision.
@@ -55,6 +56,15 @@ pub simd fn Quick.search(self, estimates: [F64], edit budget: Budget) -> Outcome
   }
 
   exact = try @table.distances(fractions, vectors, found.radius.high.frexp().1 + 1)
+
+  // The floats and the primes share no arithmetic. A wrong residue or too few primes would give a
+  // wild distance, and a false certificate would give a cost that's outside its margin.
+  for i, leaf in found.leaves {
+    if not found.agrees_with(leaf, fraction.rough_size(exact[i])) {
+      panic("a cost in floats is near its exact distance")
+    }
+  }
+
   entries = List.filled_by(exact.size, i => Entry { offsets: vectors[i], distance: exact[i] })
   closest_two(entries, estimates, is_finished)
 }

@@ -81,6 +81,13 @@ test "tables at the limits of floats get them too, or are left to it" (seed: u32
   if search(quick, survey.estimates) is some(found) { expect found == search_exactly(survey) }
 }
 
+test "so do fragile tables, up to the edge of what's certified" (seed: u32, size: u8) {
+  var rng = random.new(seed)
+  survey = samples.fragile(edit rng, size % 14 + 10, [1.0, 1e-3, 1e-5][rng.below(3)])
+  quick = Quick.of(survey.covariance) else return
+  expect search(quick, survey.estimates) == search_exactly(survey)
+}
+
 test "whole estimates of independent counts aren't a crowd, but halves are" {
   expect_as_exact_route(Survey { estimates: List.filled(12, 3.0), covariance: identity(12) })
   quick = Quick.of(identity(12)) else panic("it suits the quick route")

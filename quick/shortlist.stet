@@ -55,6 +55,11 @@ pub fn Shortlist.offer(edit self, take leaf: Leaf) {
   if @leaves.size > 2 * @leaves[0].misses.size + 16 { @is_crowded = true }
 }
 
+// Says whether a leaf's cost is as near its true distance as the margin supposes.
+pub fn Shortlist.agrees_with(self, leaf: Leaf, distance: F64) -> Bool {
+  (leaf.cost.high - distance).abs() <= @radius.high * (@widening - 1.0) / 2.0
+}
+
 // Takes in what another walk has found. That one may have passed over leaves if it was crowded, so
 // this one stays crowded.
 pub fn Shortlist.merge(edit self, other: Shortlist) {
