@@ -1,8 +1,19 @@
 // The multiword inner loops of the exact arithmetic. Numbers here are 64-bit words, lowest first,
 // in two's complement, and sums wrap at a width that's chosen to hold the result.
 
-import big { Integer, Nat }
+part proofs/words
+
+import big { Integer, Nat, limbs_value }
 import u128 { U128 }
+
+// Returns 2^(64 * width).
+pub spec fn radix(width: Int) -> Int { big.place_value(2 * width) }
+
+// Says that two numbers are the same in their lowest `width` words.
+spec fn wraps_to(x: Int, y: Int, width: Int) -> Bool {
+  opaque
+  big.is_congruent(x, y, radix(width))
+}
 
 // Works out (a * x + b * y) / divisor where that leaves no remainder, which is the one step of
 // every elimination here.
@@ -119,28 +130,108 @@ fn inverse(odd: [u64], width: Size) -> List<u64> {
 // Adds xs * ys to `sum`. ys is a magnitude of any length.
 fn add_product(edit sum: [u64], xs: [u64], ys: [u64]) {
   require xs.size == sum.size
+  claim wraps_to(
+    limbs_value(sum),
+    limbs_value(old sum) + limbs_value(xs) * limbs_value(ys),
+    sum.size,
+  )
 
-  for i in 0..min(ys.size, sum.size) { add_row(edit sum[i..], xs, ys[i]) }
+  count = min(ys.size, sum.size)
+  spec (first, x, width) = (limbs_value(sum), limbs_value(xs), sum.size)
+  proof wraps_by(first, first, 0, width)
+  for i in 0..count {
+    invariant wraps_to(limbs_value(sum), first + x * limbs_value(ys[..i]), width)
+
+    spec before = limbs_value(sum)
+    add_row_at(edit sum, i, xs, ys[i])
+    proof big.prefix_value_step(ys, i)
+    proof wraps_in_turn(
+      limbs_value(sum),
+      before,
+      first + x * limbs_value(ys[..i]),
+      radix(i) * x * ys[i],
+      width,
+    )
+  }
+
+  proof {
+    big.value_of_concat(ys[..count], ys[count..])
+    prove ys[..count] + ys[count..] == ys
+    times = laps(limbs_value(sum), first + x * limbs_value(ys[..count]), width)
+    wraps_by(
+      limbs_value(sum),
+      first + x * limbs_value(ys),
+      times - x * limbs_value(ys[count..]),
+      width,
+    )
+  }
+}
+
+// Adds xs * y to `sum`, starting at one of its words.
+inline fn add_row_at(edit sum: [u64], at: Size, xs: [u64], y: u64) {
+  require at < sum.size, xs.size == sum.size
+  claim wraps_to(limbs_value(sum), limbs_value(old sum) + radix(at) * limbs_value(xs) * y, sum.size)
+
+  spec before = sum
+  add_row(edit sum[at..], xs, y)
+  proof added_at(before, sum, at, xs, y)
 }
 
 inline fn add_row(edit sum: [u64], xs: [u64], y: u64) {
   require xs.size >= sum.size
+  claim wraps_to(limbs_value(sum), limbs_value(old sum) + limbs_value(xs[..sum.size]) * y, sum.size)
 
+  spec first = sum
   var carry: u64 = 0
   for j in 0..sum.size {
+    invariant sum[j..] == first[j..]
+    invariant limbs_value(sum[..j]) + radix(j) * carry
+      == limbs_value(first[..j]) + limbs_value(xs[..j]) * y
+
+    spec before = sum
     total =
       u128.mul_wide(xs[j], y).wrapping_add(U128 { low: sum[j] }).wrapping_add(U128 { low: carry })
     sum[j] = total.low
+    proof add_row_step(before, sum, first, xs, j, y, carry, total.high)
     carry = total.high
   }
+
+  proof wraps_by(
+    limbs_value(sum),
+    limbs_value(first) + limbs_value(xs[..sum.size]) * y,
+    -Int(carry),
+    sum.size,
+  )
 }
 
 fn negate(edit words: [u64]) {
+  claim wraps_to(limbs_value(words), -limbs_value(old words), words.size)
+
+  spec first = words
   var carry: u64 = 1
-  for edit word in words {
-    word = ~word +% carry
-    carry &= u64(word == 0)
+  for i in 0..words.size {
+    invariant carry <= 1 and words[i..] == first[i..]
+    invariant limbs_value(words[..i]) + radix(i) * carry == radix(i) - limbs_value(first[..i])
+
+    spec (before, carried) = (words, carry)
+    words[i] = ~words[i] +% carry
+    carry &= u64(words[i] == 0)
+    proof {
+      prove words[i] + (1 << 64) * carry == (1 << 64) - 1 - first[i] + carried
+      prove words[..i] == before[..i]
+      big.prefix_value_step(words, i)
+      big.prefix_value_step(first, i)
+      big.limb_place_value(i)
+      big.limb_and_carry_value(i, words[i], carry, (1 << 64) - 1 - first[i] + carried)
+    }
   }
+
+  proof wraps_by(
+    limbs_value(words),
+    -limbs_value(first),
+    if carry == 0 { 1 } else { 0 },
+    words.size,
+  )
 }
 
 // Returns words / 2^shift, which has to be a whole number.
