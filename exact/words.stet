@@ -3,11 +3,21 @@
 
 part proofs/words
 
-import big { Integer, Nat, limbs_value }
+import big { Integer, Nat, limbs_value, power }
 import u128 { U128 }
+import big/limbs
 
 // Returns 2^(64 * width).
 pub spec fn radix(width: Int) -> Int { big.place_value(2 * width) }
+
+// Reads words in two's complement.
+spec fn signed_value(words: [u64]) -> Int {
+  value = limbs_value(words)
+  if 2 * value < radix(words.size) { value } else { value - radix(words.size) }
+}
+
+// A number of any size, for a proof to pass along.
+spec data Whole { value: Int }
 
 // Says that two numbers are the same in their lowest `width` words.
 spec fn wraps_to(x: Int, y: Int, width: Int) -> Bool {
@@ -27,37 +37,112 @@ pub type Divider {
   // The divisor is an odd number times 2^shift, and this is the odd number's inverse.
   inverse: List<u64>,
   shift: Size,
+  pub readonly divisor: ProofOnly<Integer>,
 }
+  claim @divisor.value() > 0 and @divisor.value() % power(2, @shift) == 0
+  claim wraps_to(limbs_value(@inverse) * (@divisor.value() / power(2, @shift)), 1, @inverse.size)
+  // A sum of two products is below half of the radix, once it's divided by that odd number.
+  claim 4 * power(2, @product_bits) <= radix(@inverse.size) * (@divisor.value() / power(2, @shift))
 
 // A number times a Divider's inverse, and its negation.
-pub type Multiplier { bits: Size, plus: List<u64>, minus: List<u64> }
+pub type Multiplier {
+  bits: Size,
+  plus: List<u64>,
+  minus: List<u64>,
+  pub readonly number: ProofOnly<Integer>,
+}
+  claim @number.magnitude.value() < power(2, @bits)
+
+// Says that a multiplier was made for this divider.
+pub spec fn Divider.takes(self, a: Multiplier) -> Bool {
+  (width, product) = (@inverse.size, limbs_value(@inverse) * a.number.value())
+  a.plus.size == width
+    and a.minus.size == width
+    and wraps_to(limbs_value(a.plus), product, width)
+    and wraps_to(limbs_value(a.minus), -product, width)
+}
 
 pub fn Divider.new(divisor: Integer, product_bits: Size) -> Divider {
   require not divisor.negative
+  claim result.divisor == divisor
 
+  // `big` makes no claim about its trailing zeros, so they're checked.
   shift = divisor.magnitude.trailing_zeros() else panic("the divisor isn't zero")
+  odd = divisor.magnitude.shr(shift)
+  if not odd.is_odd() or odd.shl(shift) != divisor.magnitude { panic("it ends in that many zeros") }
 
   // The sum has a bit more than a product, the quotient may round up to another, and one is a sign.
   quotient_bits = max(product_bits - bits(divisor), 0) + 3
   width = (quotient_bits + shift).ceil_div(64)
-  Divider { product_bits, inverse: inverse(divisor.magnitude.shr(shift).limbs, width), shift }
+  proof is_wide_enough(odd.value(), shift, big.bit_size(divisor.value()), product_bits, width)
+  Divider { product_bits, inverse: inverse(odd, width), shift, divisor: proof_only(divisor) }
 }
 
 pub fn Divider.multiplier(self, a: Integer) -> Multiplier {
+  claim @takes(result) and result.number == a
+
   var plus = List.filled(@inverse.size, u64(0))
+  proof big.value_of_zeros(plus)
   add_product(edit plus, @inverse, a.magnitude.limbs)
   var minus = copy plus
-  if a.negative { negate(edit plus) } else { negate(edit minus) }
-  Multiplier { bits: bits(a), plus, minus }
+  negate(edit minus)
+  proof wraps_negated(
+    limbs_value(minus),
+    limbs_value(plus),
+    limbs_value(@inverse) * a.magnitude.value(),
+    @inverse.size,
+  )
+  if a.negative { swap(edit plus, edit minus) }
+  Multiplier { bits: bits(a), plus, minus, number: proof_only(a) }
 }
 
 // Returns (a * x + b * y) / divisor, which has to be a whole number.
 pub fn Divider.combine(self, a: Multiplier, x: Integer, b: Multiplier, y: Integer) -> Integer {
   require a.bits + bits(x) <= @product_bits, b.bits + bits(y) <= @product_bits
+  proved require @takes(a), @takes(b)
+  spec total = a.number.value() * x.value() + b.number.value() * y.value()
+  claim if total % @divisor.value() == 0 { result.value() * @divisor.value() == total }
 
+  spec (inverted, width) = (limbs_value(@inverse), @inverse.size)
   var sum = List.filled(@inverse.size, u64(0))
-  add_product(edit sum, if x.negative { a.minus } else { a.plus }, x.magnitude.limbs)
-  add_product(edit sum, if y.negative { b.minus } else { b.plus }, y.magnitude.limbs)
+  proof big.value_of_zeros(sum)
+  add_signed_product(
+    edit sum,
+    a.plus,
+    a.minus,
+    x,
+    proof_only(Whole { value: inverted * a.number.value() }),
+  )
+  spec first = limbs_value(sum)
+  add_signed_product(
+    edit sum,
+    b.plus,
+    b.minus,
+    y,
+    proof_only(Whole { value: inverted * b.number.value() }),
+  )
+  proof {
+    wraps_in_turn(
+      limbs_value(sum),
+      first,
+      inverted * a.number.value() * x.value(),
+      inverted * b.number.value() * y.value(),
+      width,
+    )
+    product_fits(a.number, x, a.bits, @product_bits)
+    product_fits(b.number, y, b.bits, @product_bits)
+    if total % @divisor.value() == 0 {
+      quotient_is_left(
+        sum,
+        inverted,
+        total,
+        @divisor.value(),
+        power(2, @shift),
+        power(2, @product_bits),
+      )
+    }
+  }
+
   into_integer(sum, @shift)
 }
 
@@ -111,20 +196,83 @@ pub fn most_bits(xs: [Integer]) -> Size {
 }
 
 // Returns the inverse of an odd number modulo 2^(64 * width).
-fn inverse(odd: [u64], width: Size) -> List<u64> {
-  // An odd number is its own inverse modulo 8, and each of Newton's steps doubles the good bits.
-  var low_inverse = odd[0]
-  for _ in 0..5 { low_inverse = low_inverse *% (2 -% odd[0] *% low_inverse) }
+fn inverse(odd: Nat, width: Size) -> List<u64> {
+  proved require odd.value() % 2 == 1
+  claim result.size == width and wraps_to(limbs_value(result) * odd.value(), 1, width)
+
+  clearer = limbs.montgomery_inverse(odd.limbs[0])
+  padded = odd.low_limbs(width)
 
   // This holds odd * words - 1, and each word is chosen to clear the lowest word that's left of it.
   var excess = List.filled(width, u64.max_value()), words = List<u64>()
-  padded = Nat.from_limbs(odd).low_limbs(width)
+  proof {
+    value_of_ones(excess)
+    wraps_by(limbs_value(excess), -1, 1, width)
+    if width > 0 { lowest_word_is_kept(odd.limbs, padded) }
+  }
+
   for i in 0..width {
-    words.push(0 -% excess[i] *% low_inverse)
-    add_row(edit excess[i..], padded, words[i])
+    invariant words.size == i and excess.size == width
+    invariant every j in 0..i { excess[j] == 0 }
+    invariant wraps_to(limbs_value(excess), limbs_value(words) * limbs_value(padded) - 1, width)
+
+    word = excess[i] *% clearer
+    spec before = excess
+    add_row_at(edit excess, i, padded, word)
+    proof {
+      big.factor_clears_low_limb(before[i], padded[0], clearer)
+      big.value_after_push(words, word)
+      wraps_in_turn(
+        limbs_value(excess),
+        limbs_value(before),
+        limbs_value(words) * limbs_value(padded) - 1,
+        radix(i) * limbs_value(padded) * word,
+        width,
+      )
+    }
+
+    words.push(word)
+  }
+
+  proof {
+    big.value_of_zeros(excess)
+    big.limb_place_value(width)
+    times = laps(0, limbs_value(words) * limbs_value(padded) - 1, width)
+    wraps_by(
+      limbs_value(words) * odd.value(),
+      1,
+      limbs_value(words) * (odd.value() / radix(width)) - times,
+      width,
+    )
   }
 
   words
+}
+
+// Adds x times a number that's given along with its negation.
+inline fn add_signed_product(
+  edit sum: [u64],
+  plus: [u64],
+  minus: [u64],
+  x: Integer,
+  number: ProofOnly<Whole>,
+) {
+  require plus.size == sum.size, minus.size == sum.size
+  proved require wraps_to(limbs_value(plus), number.value, plus.size)
+  proved require wraps_to(limbs_value(minus), -number.value, plus.size)
+  claim wraps_to(limbs_value(sum), limbs_value(old sum) + number.value * x.value(), sum.size)
+
+  spec first = limbs_value(sum)
+  xs = if x.negative { minus } else { plus }
+  add_product(edit sum, xs, x.magnitude.limbs)
+  proof wraps_in_product(
+    limbs_value(sum),
+    first,
+    limbs_value(xs),
+    if x.negative { -number.value } else { number.value },
+    x.magnitude.value(),
+    sum.size,
+  )
 }
 
 // Adds xs * ys to `sum`. ys is a magnitude of any length.
@@ -171,6 +319,7 @@ fn add_product(edit sum: [u64], xs: [u64], ys: [u64]) {
 inline fn add_row_at(edit sum: [u64], at: Size, xs: [u64], y: u64) {
   require at < sum.size, xs.size == sum.size
   claim wraps_to(limbs_value(sum), limbs_value(old sum) + radix(at) * limbs_value(xs) * y, sum.size)
+  claim sum[..at] == (old sum)[..at] and sum[at] == ((old sum)[at] + xs[0] * y) % (1 << 64)
 
   spec before = sum
   add_row(edit sum[at..], xs, y)
@@ -180,10 +329,12 @@ inline fn add_row_at(edit sum: [u64], at: Size, xs: [u64], y: u64) {
 inline fn add_row(edit sum: [u64], xs: [u64], y: u64) {
   require xs.size >= sum.size
   claim wraps_to(limbs_value(sum), limbs_value(old sum) + limbs_value(xs[..sum.size]) * y, sum.size)
+  claim sum.size == 0 or sum[0] == ((old sum)[0] + xs[0] * y) % (1 << 64)
 
   spec first = sum
   var carry: u64 = 0
   for j in 0..sum.size {
+    invariant if j == 0 { carry == 0 } else { sum[0] == (first[0] + xs[0] * y) % (1 << 64) }
     invariant sum[j..] == first[j..]
     invariant limbs_value(sum[..j]) + radix(j) * carry
       == limbs_value(first[..j]) + limbs_value(xs[..j]) * y
@@ -236,17 +387,45 @@ fn negate(edit words: [u64]) {
 
 // Returns words / 2^shift, which has to be a whole number.
 fn into_integer(take words: List<u64>, shift: Size) -> Integer {
-  negative = words[words.size - 1] >> 63 == 1
-  if negative { negate(edit words) }
+  claim if signed_value(words) % power(2, shift) == 0 {
+    result.value() * power(2, shift) == signed_value(words)
+  }
 
+  spec first = words
+  negative = words[words.size - 1] >> 63 == 1
+  proof top_bit_is_sign(words)
+  if negative {
+    negate(edit words)
+    proof negation_is_size(first, words)
+  }
+
+  shift_right(edit words, shift)
+  Integer.from_sign_and_magnitude(negative, Nat { limbs: words })
+}
+
+// Leaves no zero words at the top.
+inline fn shift_right(edit words: List<u64>, shift: Size) {
+  claim limbs_value(words) == limbs_value(old words) / power(2, shift)
+
+  spec first = words
   (skipped, offset) = (shift / 64, shift % 64)
   var size = words.size - skipped
   for i in 0..size {
+    invariant words.size == first.size and words[i..] == first[i..]
+    invariant every j in 0..i { words[j] == shifted_word(first[skipped..], j, offset) }
+
     above = words.get(i + skipped + 1) else 0
     words[i] = (words[i + skipped] >> offset) | ((above <<% 1) <<% (63 - offset))
   }
 
-  while size > 0 and words[size - 1] == 0 { size -= 1 }
+  proof if size >= 0 { shifted_value(first, words[..size], skipped, offset) }
+  spec value = limbs_value(first) / power(2, shift)
+  while size > 0 and words[size - 1] == 0 {
+    invariant size <= words.size and (size < 0 or limbs_value(words[..size]) == value)
+
+    proof big.prefix_value_step(words, size - 1)
+    size -= 1
+  }
+
   words.truncate(size)
-  Integer.from_sign_and_magnitude(negative, Nat { limbs: words })
 }

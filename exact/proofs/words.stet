@@ -80,3 +80,183 @@ proof fn wraps_in_turn(x: Int, y: Int, z: Int, added: Int, width: Int) {
 
   wraps_by(x, z + added, laps(x, y + added, width) + laps(y, z, width), width)
 }
+
+proof fn wraps_negated(minus: Int, plus: Int, number: Int, width: Int) {
+  require wraps_to(minus, -plus, width), wraps_to(plus, number, width)
+  claim wraps_to(minus, -number, width)
+
+  wraps_by(minus, -number, laps(minus, -plus, width) - laps(plus, number, width), width)
+}
+
+proof fn wraps_in_product(sum: Int, first: Int, words: Int, number: Int, x: Int, width: Int) {
+  require wraps_to(sum, first + words * x, width), wraps_to(words, number, width)
+  claim wraps_to(sum, first + number * x, width)
+
+  wraps_by(
+    sum,
+    first + number * x,
+    laps(sum, first + words * x, width) + laps(words, number, width) * x,
+    width,
+  )
+}
+
+proof fn value_of_ones(words: [u64]) {
+  require every word in words { word == u64.max_value() }
+  claim limbs_value(words) == radix(words.size) - 1
+
+  if words.size > 0 {
+    value_of_ones(words[1..])
+    big.limb_place_value(words.size - 1)
+  }
+}
+
+proof fn lowest_word_is_kept(odd: [u64], low: [u64]) {
+  require low.size > 0, limbs_value(odd) % 2 == 1
+  require limbs_value(low) == limbs_value(odd) % pow256(8 * low.size)
+  claim odd.size > 0 and odd[0] % 2 == 1 and low[0] == odd[0]
+
+  big.limb_place_value(low.size)
+  big.limb_place_value(low.size - 1)
+  prove odd.size > 0 and limbs_value(odd) == odd[0] + (1 << 64) * limbs_value(odd[1..])
+  prove limbs_value(low) == low[0] + (1 << 64) * limbs_value(low[1..])
+  times = limbs_value(odd) / radix(low.size) * radix(low.size - 1)
+  prove limbs_value(odd) == limbs_value(low) + (1 << 64) * times
+}
+
+proof fn is_wide_enough(odd: Int, shift: Int, divisor_bits: Int, product_bits: Int, width: Int) {
+  require odd > 0, shift >= 0, divisor_bits >= 1, product_bits >= 0
+  require power(2, divisor_bits - 1) <= odd * power(2, shift)
+  require 64 * width >= product_bits - divisor_bits + 3 + shift, width >= 0
+  claim 4 * power(2, product_bits) <= radix(width) * odd
+
+  big.limb_place_value(width)
+  big.exponents_add(2, 64 * width, divisor_bits - 1)
+  big.exponents_add(2, product_bits + 2, shift)
+  big.power_of_two_is_monotonic(product_bits + 2 + shift, 64 * width + divisor_bits - 1)
+  prove power(2, product_bits + 2) == 4 * power(2, product_bits)
+  prove power(2, product_bits + 2) * power(2, shift) <= radix(width) * odd * power(2, shift)
+}
+
+proof fn product_fits(a: Integer, x: Integer, a_bits: Int, product_bits: Int) {
+  require a_bits >= 0, a.magnitude.value() < power(2, a_bits)
+  require a_bits + big.bit_size(x.magnitude.value()) <= product_bits
+  claim (a.value() * x.value()).abs() < power(2, product_bits)
+
+  x_bits = big.bit_size(x.magnitude.value())
+  big.bit_size_upper_bound(x.magnitude.value())
+  big.exponents_add(2, a_bits, x_bits)
+  big.power_of_two_is_monotonic(a_bits + x_bits, product_bits)
+  prove a.magnitude.value() * x.magnitude.value() < power(2, a_bits) * power(2, x_bits)
+}
+
+// Words that wrap to a number that fits in them are that number.
+proof fn signed_value_is_unique(words: [u64], number: Int) {
+  require wraps_to(limbs_value(words), number, words.size), 2 * number.abs() < radix(words.size)
+  claim signed_value(words) == number
+
+  big.value_upper_bound(words)
+  prove 0 <= laps(limbs_value(words), number, words.size) <= 1
+}
+
+// A multiple of the divisor, times the inverse of its odd part, is the quotient times its even
+// part.
+proof fn quotient_is_left(
+  sum: [u64],
+  inverted: Int,
+  total: Int,
+  divisor: Int,
+  even: Int,
+  limit: Int,
+) {
+  require divisor > 0, even > 0, divisor % even == 0, total % divisor == 0
+  require total.abs() < 2 * limit, 4 * limit <= radix(sum.size) * (divisor / even)
+  require wraps_to(inverted * (divisor / even), 1, sum.size)
+  require wraps_to(limbs_value(sum), inverted * total, sum.size)
+  claim signed_value(sum) == total / divisor * even and signed_value(sum) % even == 0
+
+  (odd, left) = (divisor / even, total / divisor * even)
+  prove odd > 0 and total == odd * left
+  prove 2 * left.abs() < radix(sum.size)
+  prove inverted * total == inverted * odd * left
+  wraps_in_product(limbs_value(sum), 0, inverted * odd, 1, left, sum.size)
+  signed_value_is_unique(sum, left)
+}
+
+proof fn top_bit_is_sign(words: [u64]) {
+  require words.size > 0
+  claim (words[words.size - 1] >> 63 == 1) == (2 * limbs_value(words) >= radix(words.size))
+
+  last = words.size - 1
+  big.prefix_value_step(words, last)
+  big.value_upper_bound(words[..last])
+  big.limb_place_value(last)
+}
+
+proof fn negation_is_size(words: [u64], negated: [u64]) {
+  require negated.size == words.size, 2 * limbs_value(words) >= radix(words.size)
+  require wraps_to(limbs_value(negated), -limbs_value(words), words.size)
+  claim limbs_value(negated) == -signed_value(words)
+
+  big.value_upper_bound(words)
+  big.value_upper_bound(negated)
+  prove laps(limbs_value(negated), -limbs_value(words), words.size) == 1
+}
+
+spec fn shifted_word(words: [u64], at: Int, offset: Int) -> u64 {
+  require 0 <= offset < 64
+
+  ((words.get(at) else 0) >> offset) | (((words.get(at + 1) else 0) <<% 1) <<% (63 - offset))
+}
+
+spec fn low_bits(words: [u64], offset: Int) -> Int {
+  require 0 <= offset < 64
+
+  (words.first() else 0) & ((u64(1) << offset) - 1)
+}
+
+proof fn shifted_by_offset(words: [u64], shifted: [u64], offset: Int) {
+  require 0 <= offset < 64, shifted.size == words.size
+  require every j in 0..words.size { shifted[j] == shifted_word(words, j, offset) }
+  claim limbs_value(words) == (1 << offset) * limbs_value(shifted) + low_bits(words, offset)
+
+  if words.size > 0 {
+    shifted_by_offset(words[1..], shifted[1..], offset)
+    joined_words(words[0], words.get(1) else 0, offset)
+  }
+}
+
+proof fn joined_words(low: u64, high: u64, offset: Int) {
+  require 0 <= offset < 64
+
+  (joined, mask) = ((low >> offset) | ((high <<% 1) <<% (63 - offset)), (u64(1) << offset) - 1)
+  claim (1 << offset) * joined + (low & mask) == low + (1 << 64) * (high & mask) by { cases offset }
+}
+
+proof fn shifted_value(words: [u64], shifted: [u64], skipped: Int, offset: Int) {
+  require 0 <= offset < 64, 0 <= skipped, shifted.size == words.size - skipped
+  require every j in 0..shifted.size { shifted[j] == shifted_word(words[skipped..], j, offset) }
+  claim limbs_value(shifted) == limbs_value(words) / power(2, 64 * skipped + offset)
+
+  shifted_by_offset(words[skipped..], shifted, offset)
+  big.power_of_two_is_shift(offset)
+  big.division_is_unique(
+    limbs_value(words[skipped..]),
+    power(2, offset),
+    limbs_value(shifted),
+    low_bits(words[skipped..], offset),
+  )
+
+  big.value_of_concat(words[..skipped], words[skipped..])
+  prove words[..skipped] + words[skipped..] == words
+  big.value_upper_bound(words[..skipped])
+  big.division_is_unique(
+    limbs_value(words),
+    radix(skipped),
+    limbs_value(words[skipped..]),
+    limbs_value(words[..skipped]),
+  )
+
+  big.limb_place_value(skipped)
+  big.exponents_add(2, 64 * skipped, offset)
+  big.division_by_product(limbs_value(words), radix(skipped), power(2, offset))
+}
