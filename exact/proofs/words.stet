@@ -260,3 +260,59 @@ proof fn shifted_value(words: [u64], shifted: [u64], skipped: Int, offset: Int) 
   big.exponents_add(2, 64 * skipped, offset)
   big.division_by_product(limbs_value(words), radix(skipped), power(2, offset))
 }
+
+proof fn other_slots_stay(before: [u64], after: [u64], at: Int, size: Int, width: Int) {
+  require 0 <= at < size, width >= 0, before.size == size * width, after.size == before.size
+  require after[..at * width] == before[..at * width]
+  require after[(at + 1) * width..] == before[(at + 1) * width..]
+  claim every i in 0..size { i == at or slot(after, i, width) == slot(before, i, width) } by {
+    prove if i < at { (i + 1) * width <= at * width }
+    prove if i > at {
+      (at + 1) * width <= i * width and (i + 1) * width <= size * width
+    }
+  }
+}
+
+proof fn dot_is_bounded(
+  row: [Integer],
+  rows: [List<Integer>],
+  column: Int,
+  left_bits: Int,
+  right_bits: Int,
+) {
+  require left_bits >= 0, right_bits >= 0, fits_in(row, left_bits)
+  require every xs in rows { fits_in(xs, right_bits) }
+  claim dot(row, rows, column).abs() <= row.size * power(2, left_bits + right_bits)
+
+  if row.last() is some(last) {
+    dot_is_bounded(row[..row.size - 1], rows, column, left_bits, right_bits)
+    big.bit_size_upper_bound(last.magnitude.value())
+    big.power_of_two_is_monotonic(big.bit_size(last.magnitude.value()), left_bits)
+    if rows.get(row.size - 1)?.get(column) is some(entry) {
+      product_fits(last, entry, left_bits, left_bits + right_bits)
+    }
+  }
+}
+
+proof fn dots_fit(
+  row: [Integer],
+  rows: [List<Integer>],
+  left_bits: Int,
+  right_bits: Int,
+  size_bits: Int,
+  width: Int,
+) {
+  require left_bits >= 0, right_bits >= 0, fits_in(row, left_bits)
+  require every xs in rows { fits_in(xs, right_bits) }
+  require 0 <= size_bits <= 64, row.size < 1 << size_bits
+  require 64 * width > left_bits + right_bits + size_bits
+  claim every j in 0..rows.size { 2 * dot(row, rows, j).abs() < radix(width) } by {
+    bits = left_bits + right_bits
+    dot_is_bounded(row, rows, j, left_bits, right_bits)
+    big.power_of_two_is_shift(size_bits)
+    big.exponents_add(2, size_bits, bits)
+    big.power_of_two_is_monotonic(size_bits + bits + 1, 64 * width)
+    big.limb_place_value(width)
+    prove row.size * power(2, bits) < power(2, size_bits + bits)
+  }
+}
