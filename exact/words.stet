@@ -507,7 +507,7 @@ inline fn add_row(edit sum: [u64], xs: [u64], y: u64) {
     total =
       u128.mul_wide(xs[j], y).wrapping_add(U128 { low: sum[j] }).wrapping_add(U128 { low: carry })
     sum[j] = total.low
-    proof add_row_step(before, sum, first, xs, j, y, carry, total.high)
+    proof carry_step(before, sum, first, 1, xs, y, j, carry, total.high)
     carry = total.high
   }
 

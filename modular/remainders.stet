@@ -3,8 +3,9 @@
 // If M is the product of all the primes, x is the sum of share[p] * M / p, less a multiple of M,
 // where share[p] is x / (M / p) modulo p.
 
-import big { Nat }
+import big { Nat, limbs_value }
 import u128 { U128 }
+import ../exact/words { carry_step, radix }
 import ./primes { Group, Lanes }
 
 // Modulo one group's primes, each of several numbers is its numerator over the one denominator,
@@ -90,6 +91,8 @@ simd fn shift_left(groups: [Group], edit weights: [Lanes], bits: Size) {
 // Works out one number's share for each pair of primes, and returns how many times the product of
 // all the primes has to be taken from their sum.
 simd fn find_shares(parts: [Residues], which: Size, weights: [Lanes], edit shares: [u64]) -> u64 {
+  claim every i, share in shares { share <= 1 << 53 or share == (old shares)[i] }
+
   var fractions = [0.0; 8]
   for i, part in parts {
     group = part.group
@@ -106,29 +109,50 @@ simd fn find_shares(parts: [Residues], which: Size, weights: [Lanes], edit share
 }
 
 inline fn word(x: F64) -> u64 {
+  claim result <= 1 << 53
+
   u64(x.to_int(0, 1 << 53) else panic("it's a small whole number"))
 }
 
 // Sets xs to xs * a + ys * b, which has to fit.
 inline fn scale_and_add(edit xs: [u64], a: u64, ys: [u64], b: u64) {
   require xs.size == ys.size
+  proved require a <= 1 << 53, b <= 1 << 53
+  spec truth = limbs_value(old xs) * a + limbs_value(ys) * b
+  claim if truth < radix(xs.size) { limbs_value(xs) == truth }
 
+  spec first = xs
   var carry: u64 = 0
   for i in 0..xs.size {
+    invariant xs[i..] == first[i..]
+    invariant limbs_value(xs[..i]) + radix(i) * carry
+      == limbs_value(first[..i]) * a + limbs_value(ys[..i]) * b
+
+    spec before = xs
     total = u128.mul_wide(xs[i], a)
       .wrapping_add(u128.mul_wide(ys[i], b))
       .wrapping_add(U128 { low: carry })
     xs[i] = total.low
+    proof carry_step(before, xs, first, a, ys, b, i, carry, total.high)
     carry = total.high
   }
 }
 
 // Sets xs to xs * a, which has to fit.
 inline fn scale(edit xs: [u64], a: u64) {
+  spec truth = limbs_value(old xs) * a
+  claim if truth < radix(xs.size) { limbs_value(xs) == truth }
+
+  spec first = xs
   var carry: u64 = 0
-  for edit x in xs {
-    total = u128.mul_wide(x, a).wrapping_add(U128 { low: carry })
-    x = total.low
+  for i in 0..xs.size {
+    invariant xs[i..] == first[i..]
+    invariant limbs_value(xs[..i]) + radix(i) * carry == limbs_value(first[..i]) * a
+
+    spec before = xs
+    total = u128.mul_wide(xs[i], a).wrapping_add(U128 { low: carry })
+    xs[i] = total.low
+    proof carry_step(before, xs, first, a, first, 0, i, carry, total.high)
     carry = total.high
   }
 }
@@ -136,11 +160,22 @@ inline fn scale(edit xs: [u64], a: u64) {
 // Sets xs to xs - ys * b, which can't be negative.
 fn subtract_multiple(edit xs: [u64], ys: [u64], b: u64) {
   require xs.size == ys.size
+  spec truth = limbs_value(old xs) - limbs_value(ys) * b
+  claim if truth >= 0 { limbs_value(xs) == truth }
 
+  spec first = xs
   var borrow: u64 = 0
   for i in 0..xs.size {
+    invariant xs[i..] == first[i..]
+    invariant limbs_value(xs[..i]) - radix(i) * borrow
+      == limbs_value(first[..i]) - limbs_value(ys[..i]) * b
+
+    spec (before, borrowed) = (xs, borrow)
     taken = u128.mul_wide(ys[i], b).wrapping_add(U128 { low: borrow })
     borrow = taken.high + u64(taken.low > xs[i])
     xs[i] = xs[i] -% taken.low
+    proof carry_step(before, xs, first, 1, ys, -Int(b), i, -Int(borrowed), -Int(borrow))
   }
+
+  proof big.value_upper_bound(xs)
 }

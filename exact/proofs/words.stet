@@ -19,31 +19,33 @@ spec fn laps(x: Int, y: Int, width: Int) -> Int {
   (x - y) / radix(width)
 }
 
-proof fn add_row_step(
+// One more word of xs * a + ys * b, where `before` and `after` hold the result so far.
+pub proof fn carry_step(
   before: [u64],
   after: [u64],
-  first: [u64],
   xs: [u64],
-  j: Int,
-  y: Int,
+  a: Int,
+  ys: [u64],
+  b: Int,
+  at: Int,
   carry: Int,
   next: Int,
 ) {
-  require 0 <= j < before.size,
+  require 0 <= at < before.size,
     after.size == before.size,
-    first.size == before.size,
-    xs.size >= before.size
-  require after[..j] == before[..j]
-  require limbs_value(before[..j]) + radix(j) * carry
-    == limbs_value(first[..j]) + limbs_value(xs[..j]) * y
-  require after[j] + (1 << 64) * next == first[j] + xs[j] * y + carry
-  claim limbs_value(after[..j + 1]) + radix(j + 1) * next
-    == limbs_value(first[..j + 1]) + limbs_value(xs[..j + 1]) * y
+    xs.size == before.size,
+    ys.size >= before.size
+  require after[..at] == before[..at]
+  require limbs_value(before[..at]) + radix(at) * carry
+    == limbs_value(xs[..at]) * a + limbs_value(ys[..at]) * b
+  require after[at] + (1 << 64) * next == xs[at] * a + ys[at] * b + carry
+  claim limbs_value(after[..at + 1]) + radix(at + 1) * next
+    == limbs_value(xs[..at + 1]) * a + limbs_value(ys[..at + 1]) * b
 
-  big.prefix_value_step(after, j)
-  big.prefix_value_step(first, j)
-  big.prefix_value_step(xs, j)
-  big.limb_and_carry_value(j, after[j], next, first[j] + xs[j] * y + carry)
+  big.prefix_value_step(after, at)
+  big.prefix_value_step(xs, at)
+  big.prefix_value_step(ys, at)
+  big.limb_and_carry_value(at, after[at], next, xs[at] * a + ys[at] * b + carry)
 }
 
 // Adding to the words from `at` on adds at that place, and the words of xs that don't fit are lost.
