@@ -21,7 +21,7 @@ pub data Level {
   // This level's row of M, up to the 1 on its diagonal.
   weights: List<Weight>,
   // In ulps.
-  error: Int,
+  error: Size,
   // 1 / sqrt(D[i]), rounded down. All levels share a factor that brings it within a Scale.
   scale: Scale,
 }

@@ -14,21 +14,41 @@ pub data Leaf { counts: List<Int>, least: i128, most: i128 }
 // the level adds to the distance.
 type Frame {
   scale: Scale,
-  error: Int,
+  error: Size,
   // The nearest count to the level's center, and the gap from there to the center.
   nearest: Int = 0,
   gap_at_nearest: Int = 0,
   // The most by which rounding can move one of this level's gaps.
-  margin: Int = 0,
+  margin: Int = 2,
   // A lower bound on what the levels above add to the distance.
   cost_above: i128 = 0,
   // An upper bound on 1 plus the sizes of the misses above.
-  reach: Int = 1,
+  reach: Size = 0,
   count: Int = 0,
   // What to add to get the next count. It changes sign each time, so the walk zigzags outward.
-  stride: Int = 0,
+  stride: Int = 1,
   // The first level whose count has changed since this level's sums were worked out.
   stale_from: Size = 0,
+  // The center that the level began with.
+  center: ProofOnly<Fixed> = proof_only(0),
+}
+  claim -fixed.one <= 2 * @rest() < fixed.one
+  claim 0 <= @rest() * @scale - @gap_at_nearest * fixed.one < fixed.one
+  claim @slack() < fixed.one / 2 and @slack() * @scale < (@margin - 1) * fixed.one
+  claim @turn_of(@count + @stride) == @turn_of(@count) + 1
+
+spec fn Frame.rest(self) -> Int { @center - @nearest * fixed.one }
+
+// Returns the most by which the center can be off, in ulps.
+spec fn Frame.slack(self) -> Int { @error * @reach }
+
+// Returns how far the count is from the center, in ulps.
+spec fn Frame.miss(self) -> Int { (@count * fixed.one - @center).abs() }
+
+// Returns how many counts are tried before this one. No two have the same turn.
+spec fn Frame.turn_of(self, count: Int) -> Int {
+  toward = if @rest() < 0 { @nearest - count } else { count - @nearest }
+  if toward > 0 { 2 * toward - 1 } else { -2 * toward }
 }
 
 pub type Walk {
@@ -43,7 +63,12 @@ pub type Walk {
   closest: i128 = i128.max_value(),
   radius: i128 = i128.max_value(),
   pub readonly is_finished: Bool = false,
+  // The upper bounds of all the leaves so far.
+  bounds: ProofOnly<List<i128>> = proof_only([]),
 }
+  // Nothing is pruned until two leaves are certainly within the radius.
+  claim @closest == i128.max_value() or @bounds.count(most => most <= @closest) >= 1
+  claim @radius == i128.max_value() or @bounds.count(most => most <= @radius) >= 2
 
 // Starts a walk around these estimates, one for each of the tail's levels.
 pub fn Walk.new(tail: Tail, estimates: [Small]) -> Walk {
@@ -130,6 +155,8 @@ inline fn Walk.center(edit self, level: Size) -> Fixed {
 
 // Describes the current counts, shrinks the radius if they allow it, and moves on.
 fn Walk.take_leaf(edit self) -> Leaf {
+  claim @bounds == old @bounds + [result.most]
+
   leaf = Leaf {
     counts: @frames.map(frame => frame.count),
     least: @frames.sum(frame => frame.least_cost()),
@@ -138,12 +165,16 @@ fn Walk.take_leaf(edit self) -> Leaf {
 
   @radius = min(@radius, max(@closest, leaf.most))
   @closest = min(@closest, leaf.most)
+  @bounds = proof_only(@bounds + [leaf.most])
   @frames[@level].advance()
   leaf
 }
 
 // Starts a level at the count that's nearest to its center.
-inline fn Frame.begin(edit self, center: Fixed, cost_above: i128, reach: Int) {
+inline fn Frame.begin(edit self, center: Fixed, cost_above: i128, reach: Size) {
+  claim @center == center and @turn_of(@count) == 0
+
+  @center = proof_only(center)
   Parts { whole, rest } = fixed.parts(center)
   @nearest = whole
   @count = whole
@@ -157,20 +188,50 @@ inline fn Frame.begin(edit self, center: Fixed, cost_above: i128, reach: Int) {
   @margin = ((@error * reach) >> (64 - fixed.scale_bits)) + 2
 }
 
+// No count is skipped, and none is nearer than the one before.
 inline fn Frame.advance(edit self) {
+  claim @turn_of(@count) == @turn_of(old @count) + 1 and @miss() >= (old self).miss()
+
   @count += @stride
   @stride = -@stride - ((@stride >> 63) | 1)
 }
 
-inline fn Frame.gap(self) -> Int { ((@count - @nearest) * @scale - @gap_at_nearest).abs() }
+inline fn Frame.gap(self) -> Int {
+  claim (result * fixed.one - @miss() * @scale).abs() < fixed.one
+
+  ((@count - @nearest) * @scale - @gap_at_nearest).abs()
+}
 
 // Returns an upper bound on the size of the true miss. The center is within 1/2 of `nearest`, and
 // its error is less than 1/2, since that many ulps fit in an Int.
-inline fn Frame.most_miss(self) -> Int { (@count - @nearest).abs() + 1 }
+inline fn Frame.most_miss(self) -> Int {
+  claim result * fixed.one >= @miss() + @slack()
 
-inline fn Frame.least_cost(self) -> i128 { square(max(@gap() - @margin, 0)) }
+  (@count - @nearest).abs() + 1
+}
+
+inline fn Frame.least_cost(self) -> i128 {
+  spec least_gap = max(@miss() - @slack(), 0) * @scale
+  claim result * fixed.one * fixed.one <= least_gap * least_gap
+
+  gap = max(@gap() - @margin, 0)
+  proof squares_keep_order(gap * fixed.one, least_gap)
+  square(gap)
+}
 
 // The scale was rounded down by less than 1, so the true gap may also be larger by the miss.
-fn Frame.most_cost(self) -> i128 { square(@gap() + @margin + @most_miss()) }
+fn Frame.most_cost(self) -> i128 {
+  spec most_gap = (@miss() + @slack()) * (@scale + 1)
+  claim result * fixed.one * fixed.one >= most_gap * most_gap
+
+  gap = @gap() + @margin + @most_miss()
+  proof squares_keep_order(most_gap, gap * fixed.one)
+  square(gap)
+}
 
 inline fn square(x: Int) -> i128 { i128(x) * x }
+
+proof fn squares_keep_order(small: Int, large: Int) {
+  require 0 <= small <= large
+  claim small * small <= large * large
+}

@@ -23,7 +23,19 @@ fn expect_bounds_hold(rows: [List<F64>], edit rng: random.Rng, max_width: i128) 
     seen.add(leaf.counts)
 
     var prefix = Prefix.new(numerators, unit)
-    for count in leaf.counts { prefix.fix(factors, Integer.from_int(count)) }
+    var misses_above = 0.0
+    for level, count in leaf.counts {
+      // The walk's center is within its slack of the true one, which it keeps by its reach.
+      (frame, center) = (walk.frames[level], prefix.center(factors, level))
+      truth = fixed.shifted_quotient(center.numerator, center.denominator, 64)
+      error = truth.sub(Integer.from_i128(walk.sums[level * (rows.size + 1)])).abs()
+      expect error.compare(Integer.from_int(frame.error * frame.reach)) <= 0
+      expect F64(frame.reach) >= 1.0 + misses_above
+
+      misses_above += (center.to_float() - F64(count)).abs()
+      prefix.fix(factors, Integer.from_int(count))
+    }
+
     exact = prefix.distance(factors)
     floor = fixed.shifted_quotient(exact.numerator, exact.denominator, 104 + exponent).to_i128()
     expect floor is some(cost) and leaf.least <= cost < leaf.most
