@@ -15,8 +15,17 @@ pub type Scale = Int where 0 <= it <= 1 << 52
 
 pub const scale_bits = 52
 
+pub spec fn is_rounded_down(x: Int, numerator: Int, denominator: Int) -> Bool {
+  x * denominator <= numerator * (1 << 63) < (x + 1) * denominator
+}
+
 // Returns a fraction within ±1/2, rounded down by less than 2 ulps.
 pub fn small(numerator: Integer, denominator: Integer) -> Small {
+  claim if denominator.value() > 0 {
+    is_rounded_down(result, numerator.value(), denominator.value())
+  }
+
+  proof big.power_of_two_is_shift(63)
   shifted_quotient(numerator, denominator, 63).to_int() else panic("the fraction is within ±1/2")
 }
 

@@ -5,6 +5,7 @@ import ../exact/fraction { Fraction }
 import ../exact/prefix { Prefix }
 import ../exact/problem { Problem }
 import ../exact/table
+import ../exact/verdict { is_at_most }
 import ../reduce/lattice { Lattice }
 import ./budget { Budget }
 import ./outcome { Candidate, Outcome }
@@ -33,6 +34,12 @@ pub fn Exact.search(self, estimates: [F64], edit budget: Budget) -> Outcome fail
 
   claim if succeeds { result.is_finished or budget.is_spent() }
   claim if succeeds { result.is_in_order() }
+  claim if succeeds {
+    last search.run returned run
+      and result.best.counts == run.ranking.entries[0].counts.map(count => count.value())
+      and result.runner_up.counts == run.ranking.entries[1].counts.map(count => count.value())
+  }
+
   claim budget.follows(old budget)
 
   places = fraction.binary_places(estimates)
@@ -40,6 +47,11 @@ pub fn Exact.search(self, estimates: [F64], edit budget: Budget) -> Outcome fail
   start = Prefix.new(numerators, fraction.power_of_two(places))
   found = search.run(@lattice, @tail, start, budget)
   budget = found.budget
+  proof if found.ranking.entries.size >= 2 {
+    (first, second) = (found.ranking.entries[0].distance, found.ranking.entries[1].distance)
+    shifts_keep_order(first, second, big.power(2, @places))
+  }
+
   Outcome {
     best: @candidate(found.ranking.entries[0]),
     runner_up: @candidate(found.ranking.entries[1]),
@@ -60,4 +72,10 @@ fn Exact.candidate(self, entry: Entry) -> Candidate fails Problem {
   for i, count in entry.counts { counts.push(count.to_int() else fail :count_too_large(i)) }
   distance = Fraction { ..entry.distance, numerator: entry.distance.numerator.shl(@places) }
   Candidate { counts, distance }
+}
+
+proof fn shifts_keep_order(a: Fraction, b: Fraction, factor: Int) {
+  require is_at_most(a, b), factor > 0
+  claim a.numerator.value() * factor * b.denominator.value()
+    <= b.numerator.value() * factor * a.denominator.value()
 }

@@ -9,6 +9,7 @@
 // walk computes is within error[i] * (1 + the sum of |y[j]| for j < i) of the true one. So errors
 // add up from level to level, but never compound.
 
+import big { Integer }
 import ../exact/factors { Factors }
 import ./fixed { Fixed, Scale }
 
@@ -30,8 +31,48 @@ pub data Level {
 // two words couldn't tell one vector from the next, and it always has the last level.
 pub type Tail { pub readonly start: Size, pub readonly levels: List<Level> }
 
+// Returns the limit on the rounding in these weights' terms.
+spec fn error_of(weights: [Weight]) -> Int { weights.sum(weight => error_of_one(weight)) }
+
+spec fn error_of_one(weight: Int) -> Int { 2 * (weight.abs() / (1 << 64)) + 3 }
+
+spec fn is_within(x: Int, limit: Int) -> Bool { -limit <= x <= limit }
+
+// Returns the sum of weights[k] * rows[k][column].
+spec fn times_column(weights: [Weight], rows: [List<Integer>], column: Int) -> Int {
+  last = weights.last() else return 0
+  entry = rows.get(weights.size - 1)?.get(column)?.value() else 0
+  times_column(weights[..weights.size - 1], rows, column) + last * entry
+}
+
+// Takes a row of M from a column on, and says that (M L) is 0 there, but for its terms' rounding.
+spec fn is_solved(row: [Weight], factors: Factors, column: Int) -> Bool {
+  minor = factors.minors.get(column + 1)?.value() else 0
+  row.size > 0
+    and 0 <= column < factors.couplings.size
+    and (minor <= 0
+      or is_within(
+        row[0] * minor + times_column(row[1..], factors.couplings[column + 1..], column),
+        error_of(row[1..]) * minor,
+      ))
+}
+
+// Says that these weights are a row of M from column `first` to its diagonal, with this error.
+spec fn is_row(weights: [Weight], error: Int, factors: Factors, first: Int) -> Bool {
+  opaque
+  weights.size > 0
+    and weights[weights.size - 1] == fixed.one
+    and error == error_of(weights)
+    and every j in 0..weights.size - 1 { is_solved(weights[j..], factors, first + j) }
+}
+
 // The factors have to be reduced, so that L's entries are within ±1/2.
 pub fn Tail.of(factors: Factors) -> Tail {
+  claim result.start + result.levels.size == factors.size()
+  claim every at, level in result.levels {
+    level.weights.size == at + 1 and is_row(level.weights, level.error, factors, result.start)
+  }
+
   size = factors.size()
 
   // Each variance is within a factor of two of 2^exponent.
@@ -42,9 +83,28 @@ pub fn Tail.of(factors: Factors) -> Tail {
   var inverse = List.filled_by(size, i => List.filled(i + 1, Weight(fixed.one)))
   var errors = List.filled(size, term_error(fixed.one))
   var start = size - 1, lowest = exponents[size - 1], highest = lowest
+  prove every i, row in inverse { is_row(row[i..], errors[i], factors, i) } by {
+    prove row[i..] == [fixed.one]
+    unfold is_row(row[i..], errors[i], factors, i)
+  }
+
   while start > 0 {
+    invariant 0 <= start < size and inverse.size == size and errors.size == size
+    invariant every i, row in inverse {
+      row.size == i + 1 and is_row(row[min(start, i)..], errors[i], factors, min(start, i))
+    }
+
     column = start - 1
+    spec before = inverse
     new_errors = solve_column(factors, column, edit inverse, errors)
+    prove every i, row in inverse { row[min(start, i)..] == before[i][min(start, i)..] }
+    prove every i in start..size {
+      is_row(inverse[i][column..], new_errors[i], factors, column)
+    } by {
+      prove inverse[i][column..][1..] == before[i][start..]
+      row_grows(inverse[i][column..], errors[i], factors, column)
+    }
+
     spread = max(highest, exponents[column]) - min(lowest, exponents[column])
     if not is_sharp_enough(new_errors[column..], spread) { break }
     (start, errors) = (column, new_errors)
@@ -66,17 +126,69 @@ fn solve_column(
   edit inverse: [List<Weight>],
   errors: [Int],
 ) -> List<Int> {
+  proved require errors.size == inverse.size and every i, row in inverse { row.size == i + 1 }
+  claim result.size == errors.size
+  claim every i, row in inverse {
+    if i <= column {
+      row == (old inverse)[i] and result[i] == errors[i]
+    } else {
+      row == (old inverse)[i].with_item_at(column, row[column])
+        and result[i] == errors[i] + error_of_one(row[column])
+        and is_solved(row[column..], factors, column)
+    }
+  }
+
   below =
     factors.couplings[column + 1..].map(row => fixed.small(row[column], factors.minors[column + 1]))
   var new_errors = copy errors
   for i in column + 1..inverse.size {
+    spec rows = factors.couplings[column + 1..]
+    spec minor = factors.minors.get(column + 1)?.value() else 0
     var entry: Fixed = 0
-    for k, weight in inverse[i][column + 1..] { entry -= fixed.times(weight, below[k]) }
+    for k, weight in inverse[i][column + 1..] {
+      spec done = inverse[i][column + 1..][..k]
+
+      invariant minor <= 0
+        or is_within(entry * minor + times_column(done, rows, column), error_of(done) * minor)
+
+      term = fixed.times(weight, below[k])
+      proof if minor > 0 {
+        term_is_close(weight, below[k], term, rows[k][column].value(), minor)
+      }
+
+      entry -= term
+    }
+
     inverse[i][column] = entry
     new_errors[i] += term_error(entry)
   }
 
   new_errors
+}
+
+proof fn row_grows(row: [Weight], error: Int, factors: Factors, column: Int) {
+  require is_solved(row, factors, column), is_row(row[1..], error, factors, column + 1)
+  claim is_row(row, error + error_of_one(row[0]), factors, column)
+
+  unfold is_row(row[1..], error, factors, column + 1)
+  prove every j in 1..row.size - 1 { is_solved(row[j..], factors, column + j) } by {
+    prove row[j..] == row[1..][j - 1..]
+  }
+}
+
+// A weight times a rounded fraction is within its error of that weight times the true one.
+proof fn term_is_close(weight: Int, small: Int, product: Int, numerator: Int, denominator: Int) {
+  require denominator > 0, fixed.is_rounded_down(small, numerator, denominator)
+  require product * (1 << 63) <= weight * small < (product + 1) * (1 << 63)
+  claim (product * denominator - weight * numerator).abs() <= error_of_one(weight) * denominator
+
+  lost = numerator * (1 << 63) - small * denominator
+  dropped = weight * small - product * (1 << 63)
+  prove (weight * numerator - product * denominator) * (1 << 63)
+    == weight * lost + dropped * denominator
+  prove (weight * lost).abs() <= weight.abs() * denominator
+  prove 0 <= dropped * denominator <= (1 << 63) * denominator
+  prove weight.abs() * denominator <= (weight.abs() / (1 << 64) + 1) * (1 << 64) * denominator
 }
 
 // Returns a limit in ulps on the error of `weight` times a Small.

@@ -34,6 +34,23 @@ test "a scale is one over the standard deviation, rounded down" {
   expect tail.levels.map(level => level.scale) == [3_184_525_836_262_886, 1_501_199_875_790_165]
 }
 
+test "so is every scale, beside the others'" (seed: u32, size: u8) {
+  var rng = random.new(seed)
+  factors = reduced(samples.fine(edit rng, size % 7 + 1, 1e-4).covariance)
+  bits = factors.minors.map(minor => minor.magnitude.bit_length())
+  exponent = (List.filled_by(factors.size(), i => bits[i + 1] - bits[i]).min() else 0) - 1
+  tail = Tail.of(factors)
+  expect tail.start == 0
+
+  for i, level in tail.levels {
+    // A scale's square, times the level's variance, is just under the tail's unit.
+    unit = factors.minors[i].shl(2 * fixed.scale_bits + exponent)
+    scale = Integer.from_int(level.scale)
+    expect scale.pow(2).mul(factors.minors[i + 1]).compare(unit) <= 0
+    expect scale.add_int(1).pow(2).mul(factors.minors[i + 1]).compare(unit) > 0
+  }
+}
+
 test "the tail starts after a huge gap between variances" {
   expect Tail.of(reduced([[5.0]])).start == 0
   expect Tail.of(reduced([[1e-9, 0.0], [0.0, 1.0]])).start == 0
