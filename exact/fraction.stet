@@ -100,7 +100,6 @@ pub fn scaled(x: F64, places: Size) -> Integer {
   proof if exponent + places >= 0 {
     big.exponents_add(2, exponent + places, most_places)
     big.exponents_add(2, exponent + most_places, places)
-    unfold units_in_one()
   }
 
   Integer.from_int(odd).shl(exponent + places)

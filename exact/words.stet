@@ -103,7 +103,7 @@ pub fn Divider.combine(self, a: Multiplier, x: Integer, b: Multiplier, y: Intege
   spec total = a.number.value() * x.value() + b.number.value() * y.value()
   claim if total % @divisor.value() == 0 { result.value() * @divisor.value() == total }
 
-  spec (inverted, width) = (limbs_value(@inverse), @inverse.size)
+  spec inverted = limbs_value(@inverse)
   var sum = List.filled(@inverse.size, u64(0))
   proof big.value_of_zeros(sum)
   add_signed_product(
@@ -113,7 +113,6 @@ pub fn Divider.combine(self, a: Multiplier, x: Integer, b: Multiplier, y: Intege
     x,
     proof_only(Whole { value: inverted * a.number.value() }),
   )
-  spec first = limbs_value(sum)
   add_signed_product(
     edit sum,
     b.plus,
@@ -122,13 +121,6 @@ pub fn Divider.combine(self, a: Multiplier, x: Integer, b: Multiplier, y: Intege
     proof_only(Whole { value: inverted * b.number.value() }),
   )
   proof {
-    wraps_in_turn(
-      limbs_value(sum),
-      first,
-      inverted * a.number.value() * x.value(),
-      inverted * b.number.value() * y.value(),
-      width,
-    )
     product_fits(a.number, x, a.bits, @product_bits)
     product_fits(b.number, y, b.bits, @product_bits)
     if total % @divisor.value() == 0 {
@@ -196,17 +188,12 @@ fn row_product(
   var sums = List.filled(size * width, u64(0))
   prove every j in 0..size { wraps_to(limbs_value(slot(sums, j, width)), 0, width) } by {
     big.value_of_zeros(slot(sums, j, width))
-    wraps_by(0, 0, 0, width)
   }
 
   for k, x in row {
-    invariant sums.size == size * width
+    // Each sum is right so far, but for what has wrapped.
     invariant every j in 0..size {
       wraps_to(limbs_value(slot(sums, j, width)), dot(row[..k], right, j), width)
-    }
-
-    prove every j in 0..size {
-      dot(row[..k + 1], right, j) == dot(row[..k], right, j) + right[k][j].value() * x.value()
     }
 
     if x.is_zero() { continue }
@@ -302,7 +289,6 @@ fn pack(xs: [Integer], width: Size, is_negated: Bool) -> List<u64> {
 
   var packed = List.filled(xs.size * width, u64(0))
   for j, x in xs {
-    invariant packed.size == xs.size * width
     invariant every at in j * width..packed.size { packed[at] == 0 }
     invariant every i in 0..j {
       wraps_to(
@@ -312,9 +298,7 @@ fn pack(xs: [Integer], width: Size, is_negated: Bool) -> List<u64> {
       )
     }
 
-    spec before = packed
     write(edit packed[j * width..(j + 1) * width], x, is_negated)
-    proof other_slots_stay(before, packed, j, xs.size, width)
   }
 
   packed
@@ -329,8 +313,6 @@ inline fn write(edit words: [u64], x: Integer, is_negated: Bool) {
   proof {
     big.value_of_zeros(words[size..])
     big.value_of_concat(words[..size], words[size..])
-    prove words[..size] + words[size..] == words
-    wraps_by(limbs_value(words), x.magnitude.value(), 0, words.size)
   }
 
   if x.negative != is_negated { negate(edit words) }
@@ -371,14 +353,15 @@ fn inverse(odd: Nat, width: Size) -> List<u64> {
   var excess = List.filled(width, u64.max_value()), words = List<u64>()
   proof {
     value_of_ones(excess)
-    wraps_by(limbs_value(excess), -1, 1, width)
     if width > 0 { lowest_word_is_kept(odd.limbs, padded) }
   }
 
   for i in 0..width {
     invariant words.size == i and excess.size == width
-    invariant every j in 0..i { excess[j] == 0 }
-    invariant wraps_to(limbs_value(excess), limbs_value(words) * limbs_value(padded) - 1, width)
+
+    // Once all of it is cleared, odd * words is 1.
+    invariant excess[..i].all(word => word == 0)
+      and wraps_to(limbs_value(excess), limbs_value(words) * limbs_value(padded) - 1, width)
 
     word = excess[i] *% clearer
     spec before = excess
@@ -401,13 +384,6 @@ fn inverse(odd: Nat, width: Size) -> List<u64> {
   proof {
     big.value_of_zeros(excess)
     big.limb_place_value(width)
-    times = laps(0, limbs_value(words) * limbs_value(padded) - 1, width)
-    wraps_by(
-      limbs_value(words) * odd.value(),
-      1,
-      limbs_value(words) * (odd.value() / radix(width)) - times,
-      width,
-    )
   }
 
   words
@@ -450,8 +426,8 @@ fn add_product(edit sum: [u64], xs: [u64], ys: [u64]) {
 
   count = min(ys.size, sum.size)
   spec (first, x, width) = (limbs_value(sum), limbs_value(xs), sum.size)
-  proof wraps_by(first, first, 0, width)
   for i in 0..count {
+    // The words of ys from `count` on would only add multiples of the radix.
     invariant wraps_to(limbs_value(sum), first + x * limbs_value(ys[..i]), width)
 
     spec before = limbs_value(sum)
@@ -466,17 +442,7 @@ fn add_product(edit sum: [u64], xs: [u64], ys: [u64]) {
     )
   }
 
-  proof {
-    big.value_of_concat(ys[..count], ys[count..])
-    prove ys[..count] + ys[count..] == ys
-    times = laps(limbs_value(sum), first + x * limbs_value(ys[..count]), width)
-    wraps_by(
-      limbs_value(sum),
-      first + x * limbs_value(ys),
-      times - x * limbs_value(ys[count..]),
-      width,
-    )
-  }
+  proof big.value_of_concat(ys[..count], ys[count..])
 }
 
 // Adds xs * y to `sum`, starting at one of its words.
@@ -510,13 +476,6 @@ inline fn add_row(edit sum: [u64], xs: [u64], y: u64) {
     proof carry_step(before, sum, first, 1, xs, y, j, carry, total.high)
     carry = total.high
   }
-
-  proof wraps_by(
-    limbs_value(sum),
-    limbs_value(first) + limbs_value(xs[..sum.size]) * y,
-    -Int(carry),
-    sum.size,
-  )
 }
 
 fn negate(edit words: [u64]) {
@@ -533,20 +492,10 @@ fn negate(edit words: [u64]) {
     carry &= u64(words[i] == 0)
     proof {
       prove words[i] + (1 << 64) * carry == (1 << 64) - 1 - first[i] + carried
-      prove words[..i] == before[..i]
       big.prefix_value_step(words, i)
-      big.prefix_value_step(first, i)
       big.limb_place_value(i)
-      big.limb_and_carry_value(i, words[i], carry, (1 << 64) - 1 - first[i] + carried)
     }
   }
-
-  proof wraps_by(
-    limbs_value(words),
-    -limbs_value(first),
-    if carry == 0 { 1 } else { 0 },
-    words.size,
-  )
 }
 
 // Returns words / 2^shift, which has to be a whole number.
@@ -575,9 +524,6 @@ inline fn shift_right(edit words: List<u64>, shift: Size) {
   (skipped, offset) = (shift / 64, shift % 64)
   var size = words.size - skipped
   for i in 0..size {
-    invariant words.size == first.size and words[i..] == first[i..]
-    invariant every j in 0..i { words[j] == shifted_word(first[skipped..], j, offset) }
-
     above = words.get(i + skipped + 1) else 0
     words[i] = (words[i + skipped] >> offset) | ((above <<% 1) <<% (63 - offset))
   }

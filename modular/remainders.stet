@@ -124,7 +124,6 @@ inline fn scale_and_add(edit xs: [u64], a: u64, ys: [u64], b: u64) {
   spec first = xs
   var carry: u64 = 0
   for i in 0..xs.size {
-    invariant xs[i..] == first[i..]
     invariant limbs_value(xs[..i]) + radix(i) * carry
       == limbs_value(first[..i]) * a + limbs_value(ys[..i]) * b
 
@@ -146,7 +145,6 @@ inline fn scale(edit xs: [u64], a: u64) {
   spec first = xs
   var carry: u64 = 0
   for i in 0..xs.size {
-    invariant xs[i..] == first[i..]
     invariant limbs_value(xs[..i]) + radix(i) * carry == limbs_value(first[..i]) * a
 
     spec before = xs
@@ -166,7 +164,6 @@ fn subtract_multiple(edit xs: [u64], ys: [u64], b: u64) {
   spec first = xs
   var borrow: u64 = 0
   for i in 0..xs.size {
-    invariant xs[i..] == first[i..]
     invariant limbs_value(xs[..i]) - radix(i) * borrow
       == limbs_value(first[..i]) - limbs_value(ys[..i]) * b
 

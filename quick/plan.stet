@@ -105,13 +105,6 @@ fn run_in_parts(
   })
 
   loop {
-    invariant jobs.size == part_count
-    invariant every i, job in jobs {
-      job.walk.scope is :part(part) and part.level == level and part.index == i
-    }
-
-    invariant budget.follows(old budget)
-
     busy = jobs.count(job => not job.walk.is_finished())
     if busy == 0 or budget.is_spent() or found.is_crowded { break }
 

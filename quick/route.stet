@@ -149,15 +149,11 @@ proof fn counts_when_sorted(entries: [Entry]) {
     == (entries.count(entry => is_at_most(entry.distance, second)) > 2)
 
   prove every entry in entries[1..] { not is_less(entry.distance, second) }
-  prove entries[1..].count(entry => is_less(entry.distance, second)) == 0
   prove entries[..2].count(entry => is_at_most(entry.distance, second)) == 2
   if entries.size > 2 {
     entries[2].distance.numerator.equals_by_value(second.numerator)
-    if entries[2].distance == second {
-      prove entries[2..].count(entry => is_at_most(entry.distance, second)) > 0
-    } else {
+    if entries[2].distance != second {
       prove every entry in entries[2..] { not is_at_most(entry.distance, second) }
-      prove entries[2..].count(entry => is_at_most(entry.distance, second)) == 0
     }
   }
 }

@@ -25,7 +25,6 @@ pub fn small(numerator: Integer, denominator: Integer) -> Small {
     is_rounded_down(result, numerator.value(), denominator.value())
   }
 
-  proof big.power_of_two_is_shift(63)
   shifted_quotient(numerator, denominator, 63).to_int() else panic("the fraction is within ±1/2")
 }
 

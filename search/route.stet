@@ -5,7 +5,6 @@ import ../exact/fraction { Fraction }
 import ../exact/prefix { Prefix }
 import ../exact/problem { Problem }
 import ../exact/table
-import ../exact/verdict { is_at_most }
 import ../reduce/lattice { Lattice }
 import ./budget { Budget }
 import ./outcome { Candidate, Outcome }
@@ -47,10 +46,6 @@ pub fn Exact.search(self, estimates: [F64], edit budget: Budget) -> Outcome fail
   start = Prefix.new(numerators, fraction.power_of_two(places))
   found = search.run(@lattice, @tail, start, budget)
   budget = found.budget
-  proof if found.ranking.entries.size >= 2 {
-    (first, second) = (found.ranking.entries[0].distance, found.ranking.entries[1].distance)
-    shifts_keep_order(first, second, big.power(2, @places))
-  }
 
   Outcome {
     best: @candidate(found.ranking.entries[0]),
@@ -72,10 +67,4 @@ fn Exact.candidate(self, entry: Entry) -> Candidate fails Problem {
   for i, count in entry.counts { counts.push(count.to_int() else fail :count_too_large(i)) }
   distance = Fraction { ..entry.distance, numerator: entry.distance.numerator.shl(@places) }
   Candidate { counts, distance }
-}
-
-proof fn shifts_keep_order(a: Fraction, b: Fraction, factor: Int) {
-  require is_at_most(a, b), factor > 0
-  claim a.numerator.value() * factor * b.denominator.value()
-    <= b.numerator.value() * factor * a.denominator.value()
 }

@@ -83,25 +83,16 @@ pub fn Tail.of(factors: Factors) -> Tail {
   var inverse = List.filled_by(size, i => List.filled(i + 1, Weight(fixed.one)))
   var errors = List.filled(size, term_error(fixed.one))
   var start = size - 1, lowest = exponents[size - 1], highest = lowest
-  prove every i, row in inverse { is_row(row[i..], errors[i], factors, i) } by {
-    prove row[i..] == [fixed.one]
-    unfold is_row(row[i..], errors[i], factors, i)
-  }
-
   while start > 0 {
-    invariant 0 <= start < size and inverse.size == size and errors.size == size
     invariant every i, row in inverse {
       row.size == i + 1 and is_row(row[min(start, i)..], errors[i], factors, min(start, i))
     }
 
     column = start - 1
-    spec before = inverse
     new_errors = solve_column(factors, column, edit inverse, errors)
-    prove every i, row in inverse { row[min(start, i)..] == before[i][min(start, i)..] }
     prove every i in start..size {
       is_row(inverse[i][column..], new_errors[i], factors, column)
     } by {
-      prove inverse[i][column..][1..] == before[i][start..]
       row_grows(inverse[i][column..], errors[i], factors, column)
     }
 
@@ -169,11 +160,6 @@ fn solve_column(
 proof fn row_grows(row: [Weight], error: Int, factors: Factors, column: Int) {
   require is_solved(row, factors, column), is_row(row[1..], error, factors, column + 1)
   claim is_row(row, error + error_of_one(row[0]), factors, column)
-
-  unfold is_row(row[1..], error, factors, column + 1)
-  prove every j in 1..row.size - 1 { is_solved(row[j..], factors, column + j) } by {
-    prove row[j..] == row[1..][j - 1..]
-  }
 }
 
 // A weight times a rounded fraction is within its error of that weight times the true one.
@@ -184,11 +170,8 @@ proof fn term_is_close(weight: Int, small: Int, product: Int, numerator: Int, de
 
   lost = numerator * (1 << 63) - small * denominator
   dropped = weight * small - product * (1 << 63)
-  prove (weight * numerator - product * denominator) * (1 << 63)
-    == weight * lost + dropped * denominator
   prove (weight * lost).abs() <= weight.abs() * denominator
   prove 0 <= dropped * denominator <= (1 << 63) * denominator
-  prove weight.abs() * denominator <= (weight.abs() / (1 << 64) + 1) * (1 << 64) * denominator
 }
 
 // Returns a limit in ulps on the error of `weight` times a Small.

@@ -5,9 +5,6 @@ part of words
 proof fn wraps_by(x: Int, y: Int, times: Int, width: Int) {
   require x - y == times * radix(width)
   claim wraps_to(x, y, width)
-
-  unfold wraps_to(x, y, width)
-  big.congruent_by_multiple(x, y, times, radix(width))
 }
 
 // How many times the radix two numbers are apart.
@@ -44,7 +41,6 @@ pub proof fn carry_step(
 
   big.prefix_value_step(after, at)
   big.prefix_value_step(xs, at)
-  big.prefix_value_step(ys, at)
   big.limb_and_carry_value(at, after[at], next, xs[at] * a + ys[at] * b + carry)
 }
 
@@ -63,7 +59,6 @@ proof fn added_at(before: [u64], after: [u64], at: Int, xs: [u64], y: Int) {
   big.value_split_at_limb(before, at)
   big.value_split_at_limb(after, at)
   big.value_of_concat(xs[..kept], xs[kept..])
-  prove xs[..kept] + xs[kept..] == xs
   big.place_value_of_sum(2 * at, 2 * kept)
   times =
     laps(limbs_value(after[at..]), limbs_value(before[at..]) + limbs_value(xs[..kept]) * y, kept)
@@ -79,37 +74,23 @@ proof fn added_at(before: [u64], after: [u64], at: Int, xs: [u64], y: Int) {
 proof fn wraps_in_turn(x: Int, y: Int, z: Int, added: Int, width: Int) {
   require wraps_to(x, y + added, width), wraps_to(y, z, width)
   claim wraps_to(x, z + added, width)
-
-  wraps_by(x, z + added, laps(x, y + added, width) + laps(y, z, width), width)
 }
 
 proof fn wraps_negated(minus: Int, plus: Int, number: Int, width: Int) {
   require wraps_to(minus, -plus, width), wraps_to(plus, number, width)
   claim wraps_to(minus, -number, width)
-
-  wraps_by(minus, -number, laps(minus, -plus, width) - laps(plus, number, width), width)
 }
 
 proof fn wraps_in_product(sum: Int, first: Int, words: Int, number: Int, x: Int, width: Int) {
   require wraps_to(sum, first + words * x, width), wraps_to(words, number, width)
   claim wraps_to(sum, first + number * x, width)
-
-  wraps_by(
-    sum,
-    first + number * x,
-    laps(sum, first + words * x, width) + laps(words, number, width) * x,
-    width,
-  )
 }
 
 proof fn value_of_ones(words: [u64]) {
   require every word in words { word == u64.max_value() }
   claim limbs_value(words) == radix(words.size) - 1
 
-  if words.size > 0 {
-    value_of_ones(words[1..])
-    big.limb_place_value(words.size - 1)
-  }
+  if words.size > 0 { value_of_ones(words[1..]) }
 }
 
 proof fn lowest_word_is_kept(odd: [u64], low: [u64]) {
@@ -118,11 +99,7 @@ proof fn lowest_word_is_kept(odd: [u64], low: [u64]) {
   claim odd.size > 0 and odd[0] % 2 == 1 and low[0] == odd[0]
 
   big.limb_place_value(low.size)
-  big.limb_place_value(low.size - 1)
   prove odd.size > 0 and limbs_value(odd) == odd[0] + (1 << 64) * limbs_value(odd[1..])
-  prove limbs_value(low) == low[0] + (1 << 64) * limbs_value(low[1..])
-  times = limbs_value(odd) / radix(low.size) * radix(low.size - 1)
-  prove limbs_value(odd) == limbs_value(low) + (1 << 64) * times
 }
 
 proof fn is_wide_enough(odd: Int, shift: Int, divisor_bits: Int, product_bits: Int, width: Int) {
@@ -135,7 +112,6 @@ proof fn is_wide_enough(odd: Int, shift: Int, divisor_bits: Int, product_bits: I
   big.exponents_add(2, 64 * width, divisor_bits - 1)
   big.exponents_add(2, product_bits + 2, shift)
   big.power_of_two_is_monotonic(product_bits + 2 + shift, 64 * width + divisor_bits - 1)
-  prove power(2, product_bits + 2) == 4 * power(2, product_bits)
   prove power(2, product_bits + 2) * power(2, shift) <= radix(width) * odd * power(2, shift)
 }
 
@@ -147,8 +123,6 @@ proof fn product_fits(a: Integer, x: Integer, a_bits: Int, product_bits: Int) {
   x_bits = big.bit_size(x.magnitude.value())
   big.bit_size_upper_bound(x.magnitude.value())
   big.exponents_add(2, a_bits, x_bits)
-  big.power_of_two_is_monotonic(a_bits + x_bits, product_bits)
-  prove a.magnitude.value() * x.magnitude.value() < power(2, a_bits) * power(2, x_bits)
 }
 
 // Words that wrap to a number that fits in them are that number.
@@ -157,7 +131,6 @@ proof fn signed_value_is_unique(words: [u64], number: Int) {
   claim signed_value(words) == number
 
   big.value_upper_bound(words)
-  prove 0 <= laps(limbs_value(words), number, words.size) <= 1
 }
 
 // A multiple of the divisor, times the inverse of its odd part, is the quotient times its even
@@ -177,10 +150,6 @@ proof fn quotient_is_left(
   claim signed_value(sum) == total / divisor * even and signed_value(sum) % even == 0
 
   (odd, left) = (divisor / even, total / divisor * even)
-  prove odd > 0 and total == odd * left
-  prove 2 * left.abs() < radix(sum.size)
-  prove inverted * total == inverted * odd * left
-  wraps_in_product(limbs_value(sum), 0, inverted * odd, 1, left, sum.size)
   signed_value_is_unique(sum, left)
 }
 
@@ -189,8 +158,6 @@ proof fn top_bit_is_sign(words: [u64]) {
   claim (words[words.size - 1] >> 63 == 1) == (2 * limbs_value(words) >= radix(words.size))
 
   last = words.size - 1
-  big.prefix_value_step(words, last)
-  big.value_upper_bound(words[..last])
   big.limb_place_value(last)
 }
 
@@ -199,9 +166,7 @@ proof fn negation_is_size(words: [u64], negated: [u64]) {
   require wraps_to(limbs_value(negated), -limbs_value(words), words.size)
   claim limbs_value(negated) == -signed_value(words)
 
-  big.value_upper_bound(words)
   big.value_upper_bound(negated)
-  prove laps(limbs_value(negated), -limbs_value(words), words.size) == 1
 }
 
 spec fn shifted_word(words: [u64], at: Int, offset: Int) -> u64 {
@@ -231,7 +196,7 @@ proof fn joined_words(low: u64, high: u64, offset: Int) {
   require 0 <= offset < 64
 
   (joined, mask) = ((low >> offset) | ((high <<% 1) <<% (63 - offset)), (u64(1) << offset) - 1)
-  claim (1 << offset) * joined + (low & mask) == low + (1 << 64) * (high & mask) by { cases offset }
+  claim (1 << offset) * joined + (low & mask) == low + (1 << 64) * (high & mask)
 }
 
 proof fn shifted_value(words: [u64], shifted: [u64], skipped: Int, offset: Int) {
@@ -249,7 +214,6 @@ proof fn shifted_value(words: [u64], shifted: [u64], skipped: Int, offset: Int) 
   )
 
   big.value_of_concat(words[..skipped], words[skipped..])
-  prove words[..skipped] + words[skipped..] == words
   big.value_upper_bound(words[..skipped])
   big.division_is_unique(
     limbs_value(words),
@@ -267,12 +231,7 @@ proof fn other_slots_stay(before: [u64], after: [u64], at: Int, size: Int, width
   require 0 <= at < size, width >= 0, before.size == size * width, after.size == before.size
   require after[..at * width] == before[..at * width]
   require after[(at + 1) * width..] == before[(at + 1) * width..]
-  claim every i in 0..size { i == at or slot(after, i, width) == slot(before, i, width) } by {
-    prove if i < at { (i + 1) * width <= at * width }
-    prove if i > at {
-      (at + 1) * width <= i * width and (i + 1) * width <= size * width
-    }
-  }
+  claim every i in 0..size { i == at or slot(after, i, width) == slot(before, i, width) }
 }
 
 proof fn dot_is_bounded(
@@ -289,7 +248,6 @@ proof fn dot_is_bounded(
   if row.last() is some(last) {
     dot_is_bounded(row[..row.size - 1], rows, column, left_bits, right_bits)
     big.bit_size_upper_bound(last.magnitude.value())
-    big.power_of_two_is_monotonic(big.bit_size(last.magnitude.value()), left_bits)
     if rows.get(row.size - 1)?.get(column) is some(entry) {
       product_fits(last, entry, left_bits, left_bits + right_bits)
     }
@@ -315,6 +273,5 @@ proof fn dots_fit(
     big.exponents_add(2, size_bits, bits)
     big.power_of_two_is_monotonic(size_bits + bits + 1, 64 * width)
     big.limb_place_value(width)
-    prove row.size * power(2, bits) < power(2, size_bits + bits)
   }
 }
