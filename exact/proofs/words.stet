@@ -1,4 +1,4 @@
-// Lemmas for the claims in words.stet.
+// Lemmas for the claims in words.stet and its other parts.
 
 part of words
 
