@@ -91,6 +91,9 @@ pub fn resolve(
 
   claim if succeeds { result.follows_ratio(ratio) }
   claim if succeeds and result.is_unfinished() { result.steps >= max_steps }
+  claim before Covariance.search(_, searched, budget) {
+    identical(searched, estimates) and budget == Budget.new(max_steps)
+  }
 
   Covariance.for_one_use(covariance).resolve(estimates, ratio, max_steps)
 }

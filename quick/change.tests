@@ -44,6 +44,7 @@ test "nor may its inverse" {
 test "numbers that floats couldn't add up exactly are turned down" {
   var steps = Steps.new(2)
   expect steps.checked()?.to_original([F64(1 << 22), 0.0]) is none
+  expect steps.checked()?.to_original([F64(1 << 21), -F64(1 << 21)]) is none
   steps.subtract(1, 0, max_row_weight)
   expect steps.checked() is none
 }

@@ -169,6 +169,9 @@ test "variances that are far apart narrow the margin, and then aren't certified"
 test "a change that doesn't reduce the table isn't certified" {
   identity = change.Steps.new(2).checked() else panic("it's small")
   expect Metric.certify(Grid.of([[47.0, 109.0], [109.0, 253.0]]), identity) is none
-  expect Metric.certify(Grid.of([[1.0, 0.6], [0.6, 2.0]]), identity) is none
+  for link in [0.6, -0.6] {
+    expect Metric.certify(Grid.of([[1.0, link], [link, 2.0]]), identity) is none
+  }
+
   expect Metric.certify(Grid.of([[5.0, 0.0], [0.0, 1.0]]), identity) is none
 }

@@ -55,7 +55,7 @@ pub simd fn Quick.search(self, estimates: [F64], edit budget: Budget) -> Outcome
     vectors.push(try @metric.change.to_original(@counts_of(leaf, reduced)))
   }
 
-  exact = try @table.distances(fractions, vectors, found.radius.high.frexp().1 + 1)
+  exact = try @table.distances(fractions, vectors, found.distance_exponent())
 
   // The floats and the primes share no arithmetic. A wrong residue or too few primes would give a
   // wild distance, and a false certificate would give a cost that's outside its margin.
@@ -69,6 +69,16 @@ pub simd fn Quick.search(self, estimates: [F64], edit budget: Budget) -> Outcome
   closest_two(entries, estimates, is_finished)
 }
 
+spec fn count_closer(entries: [Entry], distance: Fraction) -> Int {
+  opaque
+  entries.count(entry => is_less(entry.distance, distance))
+}
+
+spec fn count_as_close(entries: [Entry], distance: Fraction) -> Int {
+  opaque
+  entries.count(entry => is_at_most(entry.distance, distance))
+}
+
 fn closest_two(take entries: List<Entry>, estimates: [F64], is_finished: Bool) -> Outcome
     fails Problem {
   proved require every entry in entries {
@@ -77,25 +87,28 @@ fn closest_two(take entries: List<Entry>, estimates: [F64], is_finished: Bool) -
 
   claim if succeeds { result.is_in_order() and result.is_finished == is_finished }
 
-  // Nothing is closer than the best, only the best may be closer than the runner-up, and the
-  // runner-up is tied exactly when a third is no farther.
+  // The two distances are the smallest and the next, and the runner-up is tied exactly when a third
+  // is no farther.
   claim if succeeds {
-    every entry in entries { is_at_most(result.best.distance, entry.distance) }
-  }
-
-  claim if succeeds {
-    entries.count(entry => is_less(entry.distance, result.runner_up.distance)) <= 1
-  }
-
-  claim if succeeds {
-    result.is_runner_up_tied
-      == (entries.count(entry => is_at_most(entry.distance, result.runner_up.distance)) > 2)
+    count_closer(entries, result.best.distance) == 0
+      and count_as_close(entries, result.best.distance) >= 1
+      and count_closer(entries, result.runner_up.distance) <= 1
+      and count_as_close(entries, result.runner_up.distance) >= 2
+      and result.is_runner_up_tied == (count_as_close(entries, result.runner_up.distance) > 2)
   }
 
   // The second sort is stable, so tied vectors stay in dictionary order.
+  spec unsorted = entries
   entries.sort_with((a, b) => a.offsets < b.offsets)
   entries.sort_with((a, b) => a.distance.numerator.compare(b.distance.numerator) < 0)
-  proof if entries.size >= 2 { counts_when_sorted(entries) }
+
+  // The counts are plain to see once the entries are sorted, and sorting doesn't change them.
+  proof if entries.size >= 2 {
+    counts_when_sorted(entries)
+    counts_ignore_order(entries, unsorted, entries[0].distance)
+    counts_ignore_order(entries, unsorted, entries[1].distance)
+  }
+
   Outcome {
     best: entries[0].candidate(estimates),
     runner_up: entries[1].candidate(estimates),
@@ -142,11 +155,12 @@ proof fn counts_when_sorted(entries: [Entry]) {
     }
   }
 
-  second = entries[1].distance
-  claim every entry in entries { is_at_most(entries[0].distance, entry.distance) }
-  claim entries.count(entry => is_less(entry.distance, second)) <= 1
+  (first, second) = (entries[0].distance, entries[1].distance)
+  claim is_at_most(first, second)
+  claim count_closer(entries, first) == 0 and count_as_close(entries, first) >= 1
+  claim count_closer(entries, second) <= 1 and count_as_close(entries, second) >= 2
   claim (entries.size > 2 and entries[2].distance == second)
-    == (entries.count(entry => is_at_most(entry.distance, second)) > 2)
+    == (count_as_close(entries, second) > 2)
 
   prove every entry in entries[1..] { not is_less(entry.distance, second) }
   prove entries[..2].count(entry => is_at_most(entry.distance, second)) == 2
@@ -156,4 +170,10 @@ proof fn counts_when_sorted(entries: [Entry]) {
       prove every entry in entries[2..] { not is_at_most(entry.distance, second) }
     }
   }
+}
+
+proof fn counts_ignore_order(entries: [Entry], others: [Entry], distance: Fraction) {
+  require is_permutation(entries, others)
+  claim count_closer(entries, distance) == count_closer(others, distance)
+  claim count_as_close(entries, distance) == count_as_close(others, distance)
 }

@@ -55,6 +55,9 @@ pub fn Shortlist.offer(edit self, take leaf: Leaf) {
   if @leaves.size > 2 * @leaves[0].misses.size + 16 { @is_crowded = true }
 }
 
+// Returns an exponent such that each leaf's true distance is below 2^exponent.
+pub fn Shortlist.distance_exponent(self) -> Int { @radius.high.frexp().1 + 1 }
+
 // Says whether a leaf's cost is as near its true distance as the margin supposes.
 pub fn Shortlist.agrees_with(self, leaf: Leaf, distance: F64) -> Bool {
   (leaf.cost.high - distance).abs() <= @radius.high * (@widening - 1.0) / 2.0

@@ -47,6 +47,14 @@ pub fn Exact.search(self, estimates: [F64], edit budget: Budget) -> Outcome fail
   found = search.run(@lattice, @tail, start, budget)
   budget = found.budget
 
+  // Both numerators are shifted alike, which keeps their order.
+  proof if found.ranking.entries.size >= 2 {
+    (first, second) = (found.ranking.entries[0].distance, found.ranking.entries[1].distance)
+    factor = big.power(2, @places)
+    prove first.numerator.value() * factor * second.denominator.value()
+      <= second.numerator.value() * factor * first.denominator.value()
+  }
+
   Outcome {
     best: @candidate(found.ranking.entries[0]),
     runner_up: @candidate(found.ranking.entries[1]),

@@ -51,6 +51,17 @@ test "so is every scale, beside the others'" (seed: u32, size: u8) {
   }
 }
 
+test "the tail starts before the entries of M outgrow their error" {
+  // This is 81 L Lᵀ, where L has -4/9 everywhere below its diagonal. It's already reduced.
+  rows = List.filled_by(60, i => List.filled_by(60, j => {
+    F64(16 * min(i, j) + if i == j { 81 } else { -36 })
+  }))
+
+  tail = Tail.of(reduced(rows))
+  expect 10 < tail.start < 25
+  expect tail.levels.all(level => level.error < 1 << max_error_bits)
+}
+
 test "the tail starts after a huge gap between variances" {
   expect Tail.of(reduced([[5.0]])).start == 0
   expect Tail.of(reduced([[1e-9, 0.0], [0.0, 1.0]])).start == 0
