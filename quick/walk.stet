@@ -76,13 +76,26 @@ pub simd fn Walk.new(tree: Tree, estimates: [F64], radius: Cost, scope: Scope) -
 
 pub fn Walk.is_finished(self) -> Bool { @frames.is_empty() }
 
+spec fn keeps_tries(frames: [Frame], earlier: [Frame], levels: Int) -> Bool {
+  frames.is_prefix_of(earlier) and every level in frames.size..earlier.size {
+    level + 1 == levels or earlier[level].next_try == earlier[level].tries_end
+  }
+}
+
 // Offers each vector in its scope that's within the shortlist's radius. It stops if the shortlist
 // is crowded. It also stops if the budget is spent, and can then be run again with another.
 pub simd fn Walk.run(edit self, tree: Tree, edit found: Shortlist, edit budget: Budget) {
   claim @is_finished() or budget.is_spent() or found.is_crowded
   claim identical(@scope, old @scope) and budget.follows(old budget)
 
+  // Having no steps never makes it drop the tries that it has left above the last level.
+  claim if (old budget).is_spent() { keeps_tries(@frames, old @frames, tree.scales.size) }
+
+  spec (first_frames, first_budget) = (@frames, budget)
   while @frames.size > 0 and not found.is_crowded {
+    invariant budget.follows(first_budget)
+    invariant if first_budget.is_spent() { keeps_tries(@frames, first_frames, tree.scales.size) }
+
     level = @frames.size - 1
     if @frames[level].next_try == @frames[level].tries_end {
       _ = @frames.pop()
@@ -172,6 +185,8 @@ inline fn Frame.first_free(self) -> Size {
 
 // Offers the last level's tries, drops their frame, and returns how many steps that took.
 simd fn Walk.take_leaves(edit self, tree: Tree, edit found: Shortlist) -> Size {
+  claim @frames == (old @frames)[..old @frames.size - 1] and identical(@scope, old @scope)
+
   frame = @frames.pop() else panic("there's a frame for every level")
   last = @frames.size
   var steps: Size = 0

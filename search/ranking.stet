@@ -14,7 +14,7 @@ pub type Ranking {
   claim @entries.size == min(@offered.size, 3)
   claim every i in 1..@entries.size { is_at_most(@entries[i - 1].distance, @entries[i].distance) }
   // It holds only what it was offered, and has dropped nothing that's closer than its third.
-  claim every entry in @entries { @offered.has(entry) }
+  claim every entry in @entries { @entries.count_of(entry) <= @offered.count_of(entry) }
   claim every entry in @offered {
     @entries.has(entry) or (@entries.size == 3 and is_at_most(@entries[2].distance, entry.distance))
   }
