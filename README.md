@@ -74,18 +74,42 @@ bench/tower.stet times a long run of 4,035 such surveys. It takes about 0.17 s a
 
 ## What's proved, and what's tested
 
-**Proved,** for every call that returns:
-- The verdict is `:tie` or `:unfinished_tie` exactly when the two distances that you're given are equal.
-- Unless the verdict says that the search is unfinished, the best is accepted exactly when its distance is strictly smaller and the runner-up's is at least the ratio times as large. Turning the float `ratio` into a fraction is only tested.
-- The rule that gives the verdict never accepts a search that it's told is unfinished. That the search tells it truly is only tested.
+That the two vectors are the closest of all, and that their distances are exact, is **only tested**. The proofs cover how the search's findings are ranked and judged, and parts of the arithmetic. They're about calls that return.
+
+**Proved about an answer:**
+- The best's distance is never larger than the runner-up's. The verdict is `:tie` or `:unfinished_tie` exactly when the two are equal.
+- Unless the verdict says that the search is unfinished, the best is accepted exactly when its distance is strictly smaller and the runner-up's is at least `ratio` times as large, at that float's exact value.
 - `accepted_counts()` returns the best counts if they're accepted, and nothing otherwise.
-- A table that's empty, or isn't square, finite and symmetric, never gets an answer.
+- The verdict says that the search is unfinished unless all of its walks ran to their ends, including each part of a split search. That such a walk has missed nothing is only tested.
+- It says so only if `steps` has reached `max_steps`.
 
-**Checked on every call:** the steps that floats chose can be exactly undone, and the floats' factors have their certificate, or else the exact route does the work. Indexes and overflow are guarded, apart from arithmetic that wraps on purpose: the multiword numbers in exact/words.stet and modular/remainders.stet, the steps in quick/change.stet before that check, and the lots that split a search.
+**Proved about the input:**
+- A table that's empty, or isn't square, finite and symmetric, never gets an answer. Nor do bad estimates or a bad ratio, and good ones are always searched.
+- `Covariance.new` refuses any other table only as not positive definite, and only if the exact elimination says so, never on the word of floats. It takes one only with the floats' certificate or with exact factors. That those two tell the truth is only tested.
 
-**Only tested:**
-- The two vectors are the closest, their distances are exact, and no tie is missed. They're compared with a plain model that tries every vector in a box (up to 4 counts), and with a known pair (24). The quick route is compared with the exact one (up to 131), and that with a search that has no bounds or reduction (up to 9). Simulated surveys of up to 100 counts have to give their true counts as the best.
-- A table is refused if it isn't positive definite, and a valid one isn't.
-- The reduction is reversible, the bounds enclose the exact distances, and the multiword and modular arithmetic agree with the `big` package.
-- A certificate is true. Its limits on rounding are argued in quick/metric.stet, and those on the factors are checked in exact arithmetic (up to 10 counts).
-- The search stops soon after `max_steps`, and says so. It takes the same steps on one core, and without AVX-512.
+**Proved about the parts,** each on its own:
+
+| Part | What's proved | Where the proof stops |
+|-|-|-|
+| Ranking | Each route's ranking picks the two smallest of the exact distances that it's given. | That it's given the right ones is tested, and so is the order of tied vectors. |
+| Steps | A quick walk starts no new level once its budget is spent, and keeps the counts that it has yet to try above the last. Each call of the exact walk passes its limit by at most a step for each level. | Sharing a budget among four parts, and how far a whole search passes `max_steps`, are tested. |
+| The shortlist | It drops only what's beyond its radius, as floats compare them. The radius is a margin past the second of two different leaves that it holds. | The order of its leaves, and merging two, are tested. That the margin is wide enough rests on the certificate. |
+| The certificate | Given limits on the rounding in the factors and in a walk, `least_shift` returns a shift that's large enough for both, for up to a million counts. A table is certified only if it can still be factored after a shift. | The limits themselves, putting them together, and the linear algebra that leads from the shift to the margin are argued in quick/metric.stet, and tested. |
+| The primes | A distance takes enough groups of primes for the limits on it and on the determinant. The multiword loops that join its residues are exact whenever the result fits. | Those limits, that the results fit, and all of the modular arithmetic in floats are tested. |
+| Whole numbers | The exact route reads a table at its exact value. Its matrix products are exact, and so is each quotient in an elimination if there's no remainder, although the words wrap. | That there's never a remainder, and the reduction, are tested. |
+| The exact bounds | Each row of the tail's inverse is within its stated error. A level's bounds enclose its cost if its center and scale are within theirs. It tries counts from the nearest outward and skips none, and two leaves' upper bounds are within any radius that it prunes by. | The errors in a center and a scale, and adding up the levels, are tested. |
+
+**Checked on every call:**
+- The steps that floats chose can be exactly undone, and the floats' factors have their certificate, or else the exact route does the work.
+- The best and the runner-up are different vectors.
+- On the quick route, each exact distance is within half of the margin of what floats made it. The two share no arithmetic, so too few primes or a wrong residue would all but certainly show.
+- Indexes and overflow are guarded, apart from arithmetic that wraps on purpose: the multiword numbers, the steps in quick/change.stet before their check, and the lots that split a search.
+
+If any but the first of those fails, the call panics.
+
+**How the rest is tested:**
+- The two vectors and their distances are compared with a plain model that tries every vector in a box (up to 4 counts), and with a known pair (24). The quick route is compared with the exact one (up to 131), and that with a search that has no bounds or reduction (up to 9). All that a quick walk finds within a wide radius is compared with a plain search (up to 20). Simulated surveys of up to 100 counts have to give their true counts as the best.
+- Tables that hide one variance just above, at or just below zero (up to 24 counts) are taken or refused as they should be.
+- The limits on rounding, and the certificates themselves, are checked in exact arithmetic, on tables that go past the edge of what can be certified.
+- The modular arithmetic is compared with the `big` package, with numbers just under their limits and sums as large as they can be. The reduction is reversible, and the exact route's bounds enclose the exact distances.
+- Searches are cut short at many points, on both routes and when they're split. Each stops soon after `max_steps`, and either says so or has done all of its work. A search takes the same steps on one core, and without AVX-512.
