@@ -115,7 +115,6 @@ inline fn add_row(edit sum: [u64], xs: [u64], y: u64) {
   spec first = sum
   var carry: u64 = 0
   for j in 0..sum.size {
-    invariant if j == 0 { carry == 0 } else { sum[0] == (first[0] + xs[0] * y) % (1 << 64) }
     invariant sum[j..] == first[j..]
     invariant limbs_value(sum[..j]) + radix(j) * carry
       == limbs_value(first[..j]) + limbs_value(xs[..j]) * y
@@ -135,7 +134,6 @@ fn negate(edit words: [u64]) {
   spec first = words
   var carry: u64 = 1
   for i in 0..words.size {
-    invariant carry <= 1 and words[i..] == first[i..]
     invariant limbs_value(words[..i]) + radix(i) * carry == radix(i) - limbs_value(first[..i])
 
     spec (before, carried) = (words, carry)

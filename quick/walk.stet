@@ -91,11 +91,7 @@ pub simd fn Walk.run(edit self, tree: Tree, edit found: Shortlist, edit budget: 
   // Having no steps never makes it drop the tries that it has left above the last level.
   claim if (old budget).is_spent() { keeps_tries(@frames, old @frames, tree.scales.size) }
 
-  spec (first_frames, first_budget) = (@frames, budget)
   while @frames.size > 0 and not found.is_crowded {
-    invariant budget.follows(first_budget)
-    invariant if first_budget.is_spent() { keeps_tries(@frames, first_frames, tree.scales.size) }
-
     level = @frames.size - 1
     if @frames[level].next_try == @frames[level].tries_end {
       _ = @frames.pop()

@@ -156,9 +156,6 @@ proof fn quotient_is_left(
 proof fn top_bit_is_sign(words: [u64]) {
   require words.size > 0
   claim (words[words.size - 1] >> 63 == 1) == (2 * limbs_value(words) >= radix(words.size))
-
-  last = words.size - 1
-  big.limb_place_value(last)
 }
 
 proof fn negation_is_size(words: [u64], negated: [u64]) {
