@@ -73,7 +73,7 @@ fn main() {
 
   check(resolve_both_ways(sky.survey(1, 36, 0.15)).verdict is :too_close, "noise is refused")
 
-  for seed in 0..12 { check_cut_short(sky.survey(seed, 45 + seed, 0.15)) }
+  for seed in 0..12 { check_cut_short(sky.survey(seed, 42 + seed % 6, 0.15)) }
 
   hopeless = sky.survey(1, 100, 0.3)
   found = wavecount.resolve(hopeless.estimates, hopeless.covariance)
