@@ -72,3 +72,13 @@ test "the limit also holds among the levels that are searched exactly" {
   expect found.verdict == :unfinished_tie
   expect 1_000_000 <= found.steps < 1_200_000
 }
+
+test "a tie that was found is still reported when so many follow that the route changes" {
+  // The 64 closest vectors are tied, and a search sees two of them before its first step.
+  variances = List.filled(6, 0.01) + [0.1]
+  table = List.filled_by(7, i => List.filled_by(7, j => if i == j { variances[i] } else { 0.0 }))
+  for max_steps in 0..500 by 20 {
+    found = wavecount.resolve(List.filled(6, 0.5) + [0.25], table, max_steps: max_steps)
+    expect found.verdict == :unfinished_tie
+  }
+}
