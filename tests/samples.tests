@@ -49,3 +49,15 @@ fn covariance_of(roots: [List<F64>], noise: F64) -> List<List<F64>> {
     total
   }))
 }
+
+// Adds independent counts whose estimates are halves, or within `nudge` of that. Each doubles the
+// number of vectors that are tied, or nearly.
+pub fn with_halves(take survey: Survey, edit rng: Rng, count: Size, nudge: F64) -> Survey {
+  for _ in 0..count {
+    for edit row in survey.covariance { row.push(0.0) }
+    survey.covariance.push(List.filled(survey.estimates.size, 0.0) + [[0.01, 1.0][rng.below(2)]])
+    survey.estimates.push(F64(rng.between(-3, 3)) + 0.5 + nudge * rng.normal())
+  }
+
+  survey
+}

@@ -1,7 +1,7 @@
 // What a search says when it's short of steps.
 
 import random
-import wavecount { Covariance }
+import wavecount { Candidate, Covariance }
 import ./model
 import ./samples { Survey }
 
@@ -43,6 +43,32 @@ test "so does one on the exact route, in its tail or in the levels before it" (s
   survey = samples.fine(edit rng, 6, 0.01)
   expect_honest_when_cut_short(scaled(survey, List.filled(6, 170)), edit rng, 10_000)
   expect_honest_when_cut_short(scaled(survey, [0, 0, 0, 30, 30, 30]), edit rng, 10_000)
+}
+
+// Says whether a candidate is closer than another, or is tied with it and no later in order.
+fn is_as_good(a: Candidate, b: Candidate) -> Bool {
+  order = a.distance.compare(b.distance)
+  order < 0 or (order == 0 and a.counts <= b.counts)
+}
+
+// These searches are too short to be split, so each begins with all that a shorter one does.
+test "more steps never lose what fewer found, on either route or between them" (seed: u32) {
+  var rng = random.new(seed)
+  base = samples.fine(edit rng, rng.between(1, 5), 0.01)
+  halves = samples.with_halves(base, edit rng, rng.below(8), [0.0, 1e-9][rng.below(2)])
+  survey = scaled(halves, halves.estimates.map(_ => if rng.below(20) == 0 { 30 } else { 0 }))
+
+  covariance = Covariance.new(survey.covariance)
+  var earlier = covariance.resolve(survey.estimates, max_steps: 0)
+  for bits in 3..15 {
+    found = covariance.resolve(survey.estimates, max_steps: 1 << bits)
+    expect is_as_good(found.best, earlier.best) and is_as_good(found.runner_up, earlier.runner_up)
+    if found.runner_up == earlier.runner_up and earlier.is_runner_up_tied {
+      expect found.is_runner_up_tied
+    }
+
+    earlier = found
+  }
 }
 
 test "a search with no steps still returns two vectors, at their exact distances" {
