@@ -17,7 +17,7 @@
 ## Other rules
 - Tied vectors are ranked in dictionary order of their counts.
 - The two distances in one resolution have the same denominator, but aren't in lowest terms.
-- A search always returns two different vectors, even with `max_steps: 0`. It can pass the limit by the work of finding those two and of ranking a last batch.
+- A search always returns two different vectors, even with `max_steps: 0`. It can pass the limit by the work of finding those two and of ranking a last batch, or the vectors that the exact route took over.
 - The same input takes the same number of steps on any machine, whether or not its table was prepared first. Another version may take a different number.
-- The quick route's steps don't include its exact distances, of which there are few. The exact route's do, by the size of their numbers. If it takes over a search, it gets the steps that are left.
+- The quick route's steps don't include its exact distances, of which there are few. The exact route's do, by the size of their numbers. If it takes over a search, it gets the steps that are left, and the closest vectors that were found.
 - If the table and the estimates both have problems, the table's is reported.

@@ -112,4 +112,4 @@ If any but the first of those fails, the call panics.
 - Tables that hide one variance just above, at or just below zero (up to 24 counts) are taken or refused as they should be.
 - The limits on rounding, and the certificates themselves, are checked in exact arithmetic, on tables that go past the edge of what can be certified.
 - The modular arithmetic is compared with the `big` package, with numbers just under their limits and sums as large as they can be. The reduction is reversible, and the exact route's bounds enclose the exact distances.
-- Searches are cut short at many points, on both routes and when they're split. Each stops soon after `max_steps`, and either says so or has done all of its work. A search takes the same steps on one core, and without AVX-512.
+- Searches are cut short at many points, on both routes and when they're split. Each stops soon after `max_steps`, and either says so or has done all of its work. Short searches are also checked to lose nothing when they're given more steps, even if they change route. A search takes the same steps on one core, and without AVX-512.

@@ -173,7 +173,7 @@ pub fn Covariance.resolve(
 
 fn Covariance.search(self, estimates: [F64], edit budget: Budget) -> Outcome fails Problem {
   claim if succeeds {
-    last Quick.search returned some(quick) and quick == result
+    last Quick.search returned :done(quick) and quick == result
       or last Exact.search returned exact and exact == result
   }
 
@@ -183,7 +183,9 @@ fn Covariance.search(self, estimates: [F64], edit budget: Budget) -> Outcome fai
 
   match @route {
     :exact(exact) => exact.search(estimates, edit budget)
-    :quick(quick) => quick.search(estimates, edit budget)
-      else Exact.of(quick.rows()).search(estimates, edit budget)
+    :quick(quick) => match quick.search(estimates, edit budget) {
+      :done(outcome) => outcome
+      :handed_over(seen) => Exact.of(quick.rows()).search(estimates, edit budget, seen)
+    }
   }
 }

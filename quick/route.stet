@@ -1,11 +1,13 @@
 // The quick route, for a table whose factors can be certified in floats.
 
+import big { Integer }
 import ../exact/fraction { Fraction }
 import ../exact/problem { Problem }
 import ../exact/verdict { is_at_most, is_less }
 import ../modular/distances { Table }
 import ../search/budget { Budget }
 import ../search/outcome { Candidate, Outcome }
+import ../search/ranking
 import ./grid { Grid }
 import ./metric { Metric }
 import ./plan
@@ -14,6 +16,12 @@ import ./sweeps
 import ./tree { Tree }
 
 pub type Quick { metric: Metric, tree: Tree, table: Table }
+
+pub type Ending =
+  | done(Outcome)
+  // These estimates need the exact route. That may run out of steps before it finds as much, so it
+  // starts with the closest vectors that were seen here.
+  | handed_over(List<List<Integer>>)
 
 // A vector of counts, less the whole numbers that are nearest to the estimates.
 data Entry { offsets: List<F64>, distance: Fraction }
@@ -31,31 +39,27 @@ pub fn Quick.keep_factors(edit self) { @table.keep_factors() }
 
 pub fn Quick.rows(self) -> List<List<F64>> { @table.rows() }
 
-// Returns none if these estimates need the exact route.
-pub simd fn Quick.search(self, estimates: [F64], edit budget: Budget) -> Outcome? fails Problem {
-  claim if succeeds and result is some(outcome) {
+pub simd fn Quick.search(self, estimates: [F64], edit budget: Budget) -> Ending fails Problem {
+  claim if succeeds and result is :done(outcome) {
     last plan.search returned is_finished and is_finished == outcome.is_finished
   }
 
-  claim if succeeds and result is some(outcome) { outcome.is_finished or budget.is_spent() }
-  claim if succeeds and result is some(outcome) { outcome.is_in_order() }
+  claim if succeeds and result is :done(outcome) { outcome.is_finished or budget.is_spent() }
+  claim if succeeds and result is :done(outcome) { outcome.is_in_order() }
   claim before Shortlist.new(margin_bits) { margin_bits == @metric.margin_bits }
   claim budget.follows(old budget)
 
   // The search works in offsets from the nearest whole numbers, so large counts cost no precision.
   fractions = estimates.map(x => x - x.round_half_even())
-  if not distances.can_take(fractions) { return none }
+  if not distances.can_take(fractions) { return :handed_over([]) }
   reduced = @metric.change.to_reduced(fractions)
   var found = Shortlist.new(@metric.margin_bits)
   is_finished = plan.search(@tree, @metric.factors.variances, reduced, edit found, edit budget)
-  if found.is_crowded { return none }
 
-  var vectors = List<List<F64>>()
-  for leaf in found.leaves {
-    vectors.push(try @metric.change.to_original(@counts_of(leaf, reduced)))
-  }
-
-  exact = try @table.distances(fractions, vectors, found.distance_exponent())
+  vectors = found.leaves.filter_map(leaf => @metric.change.to_original(@counts_of(leaf, reduced)))
+  if vectors.size < found.leaves.size { return hand_over(vectors, estimates) }
+  exact = @table.distances(fractions, vectors, found.distance_exponent())
+    else return hand_over(vectors, estimates)
 
   // The floats and the primes share no arithmetic. A wrong residue or too few primes would give a
   // wild distance, and a false certificate would give a cost that's outside its margin.
@@ -65,8 +69,34 @@ pub simd fn Quick.search(self, estimates: [F64], edit budget: Budget) -> Outcome
     }
   }
 
-  entries = List.filled_by(exact.size, i => Entry { offsets: vectors[i], distance: exact[i] })
-  closest_two(entries, estimates, is_finished)
+  var entries = List.filled_by(exact.size, i => Entry { offsets: vectors[i], distance: exact[i] })
+  if not found.is_crowded { return :done(closest_two(entries, estimates, is_finished)) }
+
+  sort_closest_first(edit entries)
+  hand_over(entries.first_items(ranking.most_entries).map(entry => entry.offsets), estimates)
+}
+
+fn hand_over(vectors: [List<F64>], estimates: [F64]) -> Ending {
+  claim result is :handed_over(_)
+
+  :handed_over(vectors.map(offsets => List.filled_by(offsets.size, i => {
+    whole(estimates[i].round_half_even()).add(whole(offsets[i]))
+  })))
+}
+
+fn whole(x: F64) -> Integer { Integer.from_float(x) else panic("it's finite") }
+
+// The second sort is stable, so tied vectors stay in dictionary order.
+inline fn sort_closest_first(edit entries: List<Entry>) {
+  claim is_permutation(entries, old entries)
+  claim every j in 0..entries.size {
+    every i in 0..j {
+      entries[i].distance.numerator.value() <= entries[j].distance.numerator.value()
+    }
+  }
+
+  entries.sort_with((a, b) => a.offsets < b.offsets)
+  entries.sort_with((a, b) => a.distance.numerator.compare(b.distance.numerator) < 0)
 }
 
 spec fn count_closer(entries: [Entry], distance: Fraction) -> Int {
@@ -97,10 +127,8 @@ fn closest_two(take entries: List<Entry>, estimates: [F64], is_finished: Bool) -
       and result.is_runner_up_tied == (count_as_close(entries, result.runner_up.distance) > 2)
   }
 
-  // The second sort is stable, so tied vectors stay in dictionary order.
   spec unsorted = entries
-  entries.sort_with((a, b) => a.offsets < b.offsets)
-  entries.sort_with((a, b) => a.distance.numerator.compare(b.distance.numerator) < 0)
+  sort_closest_first(edit entries)
 
   // The counts are plain to see once the entries are sorted, and sorting doesn't change them.
   proof if entries.size >= 2 {

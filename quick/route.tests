@@ -10,7 +10,7 @@ const plenty = 100_000_000
 
 fn search(quick: Quick, estimates: [F64]) -> Outcome? {
   var budget = Budget.new(plenty)
-  quick.search(estimates, edit budget)
+  if quick.search(estimates, edit budget) is :done(outcome) { outcome } else { none }
 }
 
 fn search_exactly(survey: Survey) -> Outcome {
@@ -94,10 +94,22 @@ test "whole estimates of independent counts aren't a crowd, but halves are" {
   expect search(quick, List.filled(12, 0.5)) is none
 }
 
+test "what a crowd hands over doesn't change the answer of a search that finishes" (seed: u32) {
+  var rng = random.new(seed)
+  base = samples.fine(edit rng, rng.between(1, 3), 0.01)
+  survey = samples.with_halves(base, edit rng, 6, [0.0, 1e-9][rng.below(2)])
+  quick = Quick.of(survey.covariance) else panic("it suits the quick route")
+  var budget = Budget.new(plenty)
+  :handed_over(seen) = quick.search(survey.estimates, edit budget) else panic("it's a crowd")
+  expect seen.size == 3
+  expect Exact.of(survey.covariance).search(survey.estimates, edit budget, seen)
+    == search_exactly(survey)
+}
+
 test "estimates with too many places go to the exact route before any steps are spent" {
   quick = Quick.of(identity(2)) else panic("it suits the quick route")
   var budget = Budget.new(plenty)
-  expect quick.search([0.25, 1e-300], edit budget) is none
+  expect quick.search([0.25, 1e-300], edit budget) == :handed_over([])
   expect budget.used == 0
 }
 

@@ -6,7 +6,10 @@ import ../exact/verdict { is_at_most, is_equal, is_less }
 
 pub data Entry { counts: List<Integer>, distance: Fraction }
 
-// Holds up to three entries, closest first. The third only shows whether the runner-up is tied.
+// The third entry only shows whether the runner-up is tied.
+pub const most_entries = 3
+
+// Holds the closest entries, closest first.
 pub type Ranking {
   pub readonly entries: List<Entry> = [],
   pub readonly offered: ProofOnly<List<Entry>> = proof_only([]),
@@ -21,7 +24,7 @@ pub type Ranking {
 
 pub fn Ranking.new() -> Ranking { Ranking {} }
 
-// Keeps an entry if it's among the three closest. Each vector may be offered only once.
+// Keeps an entry if it's among the three closest. It mustn't hold that vector already.
 pub fn Ranking.offer(edit self, take entry: Entry) {
   claim @offered == old @offered + [entry]
 
@@ -29,7 +32,7 @@ pub fn Ranking.offer(edit self, take entry: Entry) {
   @offered = proof_only(@offered + [entry])
   place = @entries.find_where(held => not comes_before(held, entry)) else @entries.size
   @entries.insert(place, entry)
-  @entries.truncate(3)
+  @entries.truncate(most_entries)
   prove if held_before.size == 3 { is_at_most(@entries[2].distance, held_before[2].distance) }
   proof if held_before.size == 3 {
     prove every other in old @offered {
@@ -40,6 +43,10 @@ pub fn Ranking.offer(edit self, take entry: Entry) {
       verdict.at_most_is_transitive(@entries[2].distance, held_before[2].distance, other.distance)
     }
   }
+}
+
+pub fn Ranking.holds(self, counts: List<Integer>) -> Bool {
+  @entries.any(entry => entry.counts == counts)
 }
 
 // Returns true once there's a runner-up.

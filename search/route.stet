@@ -1,6 +1,6 @@
 // The exact route, which takes any table and any estimates. It relies on floats for nothing.
 
-import big
+import big { Integer }
 import ../exact/fraction { Fraction }
 import ../exact/prefix { Prefix }
 import ../exact/problem { Problem }
@@ -25,8 +25,14 @@ pub fn Exact.of(rows: [List<F64>]) -> Exact fails Problem {
   Exact { tail: Tail.of(lattice.factors), lattice, places: whole.places }
 }
 
-// Takes one finite estimate for each row.
-pub fn Exact.search(self, estimates: [F64], edit budget: Budget) -> Outcome fails Problem {
+// Takes one finite estimate for each row. Even if it runs out of steps, its two vectors are the
+// closest among its own and those that were `seen` before.
+pub fn Exact.search(
+  self,
+  estimates: [F64],
+  edit budget: Budget,
+  seen: [List<Integer>] = [],
+) -> Outcome fails Problem {
   claim if succeeds {
     last search.run returned run and run.is_finished == result.is_finished
   }
@@ -44,7 +50,7 @@ pub fn Exact.search(self, estimates: [F64], edit budget: Budget) -> Outcome fail
   places = fraction.binary_places(estimates)
   numerators = @lattice.basis.to_reduced(estimates.map(x => fraction.scaled(x, places)))
   start = Prefix.new(numerators, fraction.power_of_two(places))
-  found = search.run(@lattice, @tail, start, budget)
+  found = search.run(@lattice, @tail, start, seen, budget)
   budget = found.budget
 
   // Both numerators are shifted alike, which keeps their order.

@@ -28,11 +28,22 @@ pub type Search {
   }
 
 // Searches from a prefix that has no counts yet, and whose estimates are in the reduced basis. The
-// ranking's counts are in the caller's. It has at least two entries, however few the steps.
-pub fn run(lattice: Lattice, tail: Tail, start: Prefix, budget: Budget) -> Search {
+// ranking's counts are in the caller's, and so are the vectors that were `seen` before, which it
+// ranks first. It has at least two entries, however few the steps.
+pub fn run(
+  lattice: Lattice,
+  tail: Tail,
+  start: Prefix,
+  seen: [List<Integer>],
+  budget: Budget,
+) -> Search {
   claim result.budget.follows(budget)
 
   var search = Search { ranking: Ranking.new(), budget }
+  for counts in seen {
+    search.offer(lattice, start, lattice.basis.to_reduced(counts))
+  }
+
   search.explore(lattice, tail, start)
   search
 }
@@ -89,14 +100,21 @@ fn Search.walk_tail(edit self, lattice: Lattice, tail: Tail, prefix: Prefix) {
   if not walk.is_finished { @is_finished = false }
 }
 
-// Offers each leaf to the ranking, at its exact distance.
 fn Search.rank(edit self, lattice: Lattice, prefix: Prefix, origin: [Integer], leaves: [Leaf]) {
   for leaf in leaves {
-    var whole = copy prefix
-    for at, offset in leaf.counts { @fix(lattice, edit whole, origin[at].add_int(offset)) }
-    counts = lattice.basis.to_original(whole.counts)
-    @ranking.offer(Entry { counts, distance: whole.distance(lattice.factors) })
+    @offer(lattice, prefix, List.filled_by(origin.size, at => origin[at].add_int(leaf.counts[at])))
   }
+}
+
+// Completes a prefix with the rest of its counts, and ranks that vector at its exact distance.
+fn Search.offer(edit self, lattice: Lattice, prefix: Prefix, rest: [Integer]) {
+  var whole = copy prefix
+  for count in rest { @fix(lattice, edit whole, count) }
+  counts = lattice.basis.to_original(whole.counts)
+
+  // The search comes again to the vectors that were seen before it began.
+  if @ranking.holds(counts) { return }
+  @ranking.offer(Entry { counts, distance: whole.distance(lattice.factors) })
 }
 
 // Fixes a prefix's next level, and pays for it.

@@ -32,7 +32,7 @@ fn expect_as_plain_search(survey: Survey) {
   numerators = survey.estimates.map(x => fraction.scaled(x, places))
   unit = fraction.power_of_two(places)
   start = Prefix.new(lattice.basis.to_reduced(numerators), unit)
-  search = run(lattice, Tail.of(lattice.factors), start, Budget.new(100_000_000))
+  search = run(lattice, Tail.of(lattice.factors), start, [], Budget.new(100_000_000))
   expect search.is_finished
 
   var plain = Ranking.new()
