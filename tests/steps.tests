@@ -108,3 +108,13 @@ test "a tie that was found is still reported when so many follow that the route 
     expect found.verdict == :unfinished_tie
   }
 }
+
+test "covariances that die away to almost nothing take no more steps than zeros do" {
+  // The first and last counts have a covariance of about 1e-296.
+  table = List.filled_by(14, i => List.filled_by(14, j => 0.01 * F64(-4 * (i - j) * (i - j)).exp()))
+  trimmed = table.map(row => row.map(x => if x < 1e-30 { 0.0 } else { x }))
+  estimates = List.filled_by(14, i => F64(i) * 1.01)
+  found = wavecount.resolve(estimates, table)
+  expect found.accepted_counts() == List.filled_by(14, i => i)
+  expect found.steps == wavecount.resolve(estimates, trimmed).steps
+}
