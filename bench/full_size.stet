@@ -54,6 +54,19 @@ fn check_cut_short(survey: sky.Survey) {
   }
 }
 
+// Every row of this table has entries as small as floats go, so its distances take the most primes.
+fn check_dying_away(size: Size) {
+  table = List.filled_by(size, i => List.filled_by(size, j => {
+    0.01 * F64(-(i - j) * (i - j)).exp()
+  }))
+
+  estimates = List.filled_by(size, i => F64(i) + F64(i % 7) / 100.0)
+  found = wavecount.resolve(estimates, table, max_steps: 100_000)
+  check(found.accepted_counts() == List.filled_by(size, i => i), "the nearest counts are accepted")
+  check(found.steps < 100_000, "tiny entries don't lengthen a search")
+  Console.print(summary(found))
+}
+
 fn summary(found: wavecount.Resolution) -> Text {
   "{found.verdict} after {found.steps} steps: {found.best} {found.runner_up}"
 }
@@ -73,6 +86,7 @@ fn main() {
 
   check(resolve_both_ways(sky.survey(1, 36, 0.15)).verdict is :too_close, "noise is refused")
 
+  check_dying_away(100)
   for seed in 0..12 { check_cut_short(sky.survey(seed, 42 + seed % 6, 0.15)) }
 
   hopeless = sky.survey(1, 100, 0.3)

@@ -26,9 +26,10 @@ pub type Ending =
 // A vector of counts, less the whole numbers that are nearest to the estimates.
 data Entry { offsets: List<F64>, distance: Fraction }
 
-// Takes a table that's square, finite and symmetric. Returns none unless it's positive definite and
-// this route suits it.
+// Takes a table that's square, finite and symmetric. Returns none unless floats can certify it.
 pub fn Quick.of(rows: [List<F64>]) -> Quick? {
+  claim (result is not none) == (Metric.certify returned some(_))
+
   floats = Grid.of(rows)
   metric = try Metric.certify(floats, try sweeps.reduce(floats))
   table = try Table.of(rows, metric.determinant_exponent())

@@ -68,6 +68,23 @@ test "so do ties that only a nudge breaks" (seed: u32, size: u8) {
   expect_as_exact_route(survey)
 }
 
+test "so do entries and estimates of any smallness, at any scale" (seed: u32, size: u8) {
+  var rng = random.new(seed)
+  count = size % 9 + 2
+  scale = (1.0).ldexp([0, -300, 300][rng.below(3)])
+  var survey = Survey { estimates: [], covariance: identity(count) }
+  for i in 0..count {
+    survey.estimates.push(rng.normal().ldexp([0, -rng.below(1080)][rng.below(2)]))
+    survey.covariance[i][i] = (1.0 + rng.float()) * scale
+    for j in 0..i {
+      link = ((rng.float() - 0.5) * scale).ldexp(-3 - rng.below(1400))
+      (survey.covariance[i][j], survey.covariance[j][i]) = (link, link)
+    }
+  }
+
+  expect_as_exact_route(survey)
+}
+
 test "tables at the limits of floats get them too, or are left to it" (seed: u32, size: u8) {
   var rng = random.new(seed)
   var survey = samples.fine(edit rng, size % 8 + 1, (0.1).powi(rng.between(0, 14)))
