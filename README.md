@@ -52,7 +52,7 @@ Nearly every real table takes the **quick route**:
 2. It then walks outward from the estimates, eight counts at a time, with two-word distance bounds. It drops a vector only when two others are certainly closer.
 3. **modular/** works out the exact distances of the few that are left, modulo many small primes.
 
-The **exact route** gives the same answers, and relies on floats for nothing. **reduce/** finishes the reduction in exact arithmetic, **search/** walks with 128-bit bounds, and **exact/** works in whole numbers of any size. It takes the tables that can't be certified, such as those that are invalid or nearly singular, or whose variances are still millions of times apart once they're reduced. It also takes over if more than about twice as many vectors as there are counts are nearly tied, or if an estimate is below about 1e-250 and isn't 0. A table that was prepared for the quick route is then prepared again on each such call.
+The **exact route** gives the same answers, and relies on floats for nothing. **reduce/** finishes the reduction in exact arithmetic, **search/** walks with 128-bit bounds, and **exact/** works in whole numbers of any size. It takes the tables that can't be certified, such as those that are invalid or nearly singular, or whose variances are still millions of times apart once they're reduced. It also takes over if more than about twice as many vectors as there are counts are nearly tied. A table that was prepared for the quick route is then prepared again on each such call.
 
 A long search is split in four parts, which run on up to four cores. Its answer and its steps are the same on any number, and `STET_CORES=1` keeps it to one.
 
@@ -70,7 +70,7 @@ These are means over simulated satellite surveys, on a four-core EPYC server wit
 
 bench/tower.stet times a long run of 4,035 such surveys. It takes about 0.17 s and 4 MB, or 0.2 s on one core, or 0.5 s without AVX-512. A development build is tens of times slower.
 
-`max_steps` doesn't cover preparing the table, so limit the size of one that comes from outside. On the quick route, that time grows as the fourth power of the number of counts (20 ms for 200), and a prepared table's memory as the cube (130 KB for 30, 4 MB for 100 and 30 MB for 200). On the exact route, the time grows as the fifth power (0.1 s for 100 and 4 s for 200), and as the square of the bits that the entries span (1 s for 40 counts, with entries from 0.01 down to 1e-300). If the variances are more than about 10¹¹ apart, the more certain counts are searched in exact arithmetic, which takes far more steps.
+`max_steps` doesn't cover preparing the table, so limit the size of one that comes from outside. On the quick route, that time grows as the fourth power of the number of counts (20 ms for 200), and a prepared table's memory as the cube (130 KB for 30, 4 MB for 100 and 30 MB for 200). Tiny entries make the exact distances longer: if every row has some near 1e-300, 100 counts take 0.2 s (and about 45 MB if prepared), and 200 take 2 s. On the exact route, the time grows as the fifth power (0.1 s for 100 and 4 s for 200), and as the square of the bits that the entries span (with entries from 0.01 down to 1e-300, 1 s for 40 counts and minutes for 100). If the variances are more than about 10¹¹ apart, the more certain counts are searched in exact arithmetic, which takes far more steps.
 
 ## What's proved, and what's tested
 
@@ -86,6 +86,7 @@ That the two vectors are the closest of all, and that their distances are exact,
 **Proved about the input:**
 - A table that's empty, or isn't square, finite and symmetric, never gets an answer. Nor do bad estimates or a bad ratio, and good ones are always searched.
 - `Covariance.new` refuses any other table only as not positive definite, and only if the exact elimination says so, never on the word of floats. It takes one only with the floats' certificate or with exact factors. That those two tell the truth is only tested.
+- A table that floats can certify is prepared for the quick route, however small its entries are.
 
 **Proved about the parts,** each on its own:
 

@@ -45,7 +45,7 @@ test "a difference that floats would lose picks the winner" {
   }
 }
 
-test "so does a coupling that's too small for the primes, beside huge variances" {
+test "so does a tiny coupling, beside huge variances" {
   for link in [1e-250, -1e-250] {
     found = resolve([0.5, 0.25], [[1e90, link], [link, 1e90]], ratio: 1.0)
     expect found.accepted_counts() == [if link > 0.0 { 0 } else { 1 }, 0]

@@ -56,9 +56,8 @@ fn check_cut_short(survey: sky.Survey) {
 
 // Every row of this table has entries as small as floats go, so its distances take the most primes.
 fn check_dying_away(size: Size) {
-  table = List.filled_by(size, i => List.filled_by(size, j => {
-    0.01 * F64(-(i - j) * (i - j)).exp()
-  }))
+  table =
+    List.filled_by(size, i => List.filled_by(size, j => { 0.01 * F64(-(i - j) * (i - j)).exp() }))
 
   estimates = List.filled_by(size, i => F64(i) + F64(i % 7) / 100.0)
   found = wavecount.resolve(estimates, table, max_steps: 100_000)

@@ -4,16 +4,17 @@
 // those, and enough primes determine them.
 
 import ../exact/fraction { Fraction }
-import ./elimination { Factors, Pair, Quad, Wholes, Workspace, row_start }
+import ./elimination { Factors, Pair, Workspace, row_start }
 import ./primes { Group }
 import ./remainders { Residues }
-
-// Scaled numbers have to stay well within the range of a float.
-const max_bits = 960
+import ./wholes { Quad, Wholes }
 
 // Factors are kept for distances of up to this many bits more than the determinant, which covers
 // most estimates. Any other primes are factored each time.
 const spare_bits = 100
+
+// Only a table with very long numbers needs more groups than this, and each would take its memory.
+const most_kept_groups = 256
 
 pub type Table {
   size: Size,
@@ -28,11 +29,11 @@ pub type Table {
   kept: List<Factors?> = [],
 }
 
-// Takes a positive definite table whose determinant is below 2^exponent. Returns none if its
-// entries span too many bits.
-pub simd fn Table.of(rows: [List<F64>], exponent: Int) -> Table? {
+// Takes a positive definite table whose determinant is below 2^exponent. Its entries have to be
+// below 1e200.
+pub simd fn Table.of(rows: [List<F64>], exponent: Int) -> Table {
   size = rows.size
-  var places: Size = 0, fewest_places = Size(max_bits), all_places = 0, largest = 0.0
+  var places: Size = 0, fewest_places = Size(fraction.most_places), all_places = 0, largest = 0.0
   for i, row in rows {
     row_places = binary_places(row)
     (places, fewest_places) = (max(places, row_places), min(fewest_places, row_places))
@@ -40,25 +41,22 @@ pub simd fn Table.of(rows: [List<F64>], exponent: Int) -> Table? {
     if row[i] > largest { largest = row[i] }
   }
 
-  unit = try unit_for(places, largest)
   var quads = List<Quad>()
   quads.reserve(row_start(size.ceil_div(2)))
   for i in 0..size - 1 by 2 {
     (upper, lower) = (rows[i][..i + 2], rows[i + 1][..i + 2])
-    for j in 0..=i by 2 {
-      quads.push([upper[j] * unit, upper[j + 1] * unit, lower[j] * unit, lower[j + 1] * unit])
-    }
+    for j in 0..=i by 2 { quads.push([upper[j], upper[j + 1], lower[j], lower[j + 1]]) }
   }
 
   if size % 2 == 1 {
     last = rows[size - 1]
-    for j in 0..size - 1 by 2 { quads.push([last[j] * unit, last[j + 1] * unit, 0.0, 0.0]) }
-    quads.push([last[size - 1] * unit, 0.0, 0.0, 1.0])
+    for j in 0..size - 1 by 2 { quads.push([last[j], last[j + 1], 0.0, 0.0]) }
+    quads.push([last[size - 1], 0.0, 0.0, (1.0).ldexp(-places)])
   }
 
   Table {
     size,
-    wholes: Wholes { quads, passes: primes.passes_for(bits(largest * unit)) },
+    wholes: Wholes.of(quads, places, largest),
     places,
     determinant_bits: exponent + size * places,
     // Each term of those takes an entry from every row but at most one.
@@ -94,19 +92,16 @@ inline fn binary_places(xs: [F64]) -> Size {
 pub fn Table.rows(self) -> List<List<F64>> {
   List.filled_by(@size, i => List.filled_by(@size, j => {
     (row, column) = (max(i, j), min(i, j))
-    @wholes.quads[row_start(row / 2) + column / 2][2 * (row & 1) + (column & 1)].ldexp(-@places)
+    @wholes.float(row_start(row / 2) + column / 2, 2 * (row & 1) + (column & 1), @places)
   }))
 }
 
 // Factors the table now, so that each later distance takes only the square of its size.
 pub fn Table.keep_factors(edit self) {
   var workspace = Workspace.new(@wholes)
-  count = min(@groups_for(spare_bits), primes.group_count)
+  count = min(@groups_for(spare_bits), most_kept_groups)
   @kept = List.filled_by(count, index => workspace.factors(@wholes, Group.at(index)))
 }
-
-// Says whether `distances` can take these estimates, with any counts that fit in an Int.
-pub simd fn can_take(estimates: [F64]) -> Bool { binary_places(estimates) + 80 <= max_bits }
 
 // Returns the distance of each vector from the estimates, all over one denominator. Each distance
 // has to be below 2^exponent. Returns none if the numbers have too many bits for the primes.
@@ -133,9 +128,9 @@ pub simd fn Table.distances(
 
   places = binary_places(estimates)
   var pairs = List<Pair>()
-  plus = try side_by_side(estimates, estimates, places)
+  plus = side_by_side(estimates, estimates, places)
   for two in vectors.chunks(2) {
-    pairs.push(Pair { plus, minus: try side_by_side(two[0], two[two.size - 1], places) })
+    pairs.push(Pair { plus, minus: side_by_side(two[0], two[two.size - 1], places) })
   }
 
   needed = @groups_for(max(exponent + 2 * places - @places, 0))
@@ -174,23 +169,13 @@ fn Table.groups_for(self, more_bits: Size) -> Size {
 }
 
 // Makes a row of blocks from two vectors, times 2^places.
-fn side_by_side(upper: [F64], lower: [F64], places: Size) -> Wholes? {
-  var total = 0.0
-  for i, x in upper { total += x.abs() + lower[i].abs() }
-  unit = try unit_for(places, total)
-  var quads = List<Quad>.filled(upper.size.ceil_div(2), [0.0; 4])
+fn side_by_side(upper: [F64], lower: [F64], places: Size) -> Wholes {
+  var quads = List<Quad>.filled(upper.size.ceil_div(2), [0.0; 4]), total = 0.0
   for i, x in upper {
-    quads[i / 2][i & 1] = x * unit
-    quads[i / 2][2 + (i & 1)] = lower[i] * unit
+    quads[i / 2][i & 1] = x
+    quads[i / 2][2 + (i & 1)] = lower[i]
+    total += x.abs() + lower[i].abs()
   }
 
-  Wholes { quads, passes: primes.passes_for(bits(total * unit)) }
+  Wholes.of(quads, places, total)
 }
-
-// Returns 2^places, unless numbers up to `largest` can't be multiplied by it.
-fn unit_for(places: Size, largest: F64) -> F64? {
-  if places + bits(largest) <= max_bits { (1.0).ldexp(places) } else { none }
-}
-
-// Returns how many bits the whole part of a number takes.
-fn bits(x: F64) -> Size { max(x.frexp().1, 0) }

@@ -26,7 +26,7 @@ fn expect_as_exact(survey: Survey, vectors: [List<Int>]) {
     near + Int(d.numerator.shl(max(-near, 0)).compare(d.denominator.shl(max(near, 0))) >= 0)
   })
 
-  var modular = Table.of(survey.covariance, exponent) else panic("it fits")
+  var modular = Table.of(survey.covariance, exponent)
   expect modular.rows() == survey.covariance
   floats = vectors.map(counts => counts.map(count => F64(count)))
   expect modular.distances(survey.estimates, floats, most.max() else 0) == expected
@@ -45,15 +45,15 @@ test "distances are those of exact elimination" (seed: u32, size: u8) {
   expect_as_exact(samples.coarse(edit rng, size % 9 + 1), vectors)
 }
 
-test "so are those of numbers that span hundreds of bits" (seed: u32, size: u8) {
+test "so are those of numbers that span over a thousand bits" (seed: u32, size: u8) {
   var rng = random.new(seed)
   var survey = samples.fine(edit rng, size % 5 + 1, 0.01)
-  shifts = survey.estimates.map(_ => [0, 10, 40, -20, -200][rng.below(5)])
+  shifts = survey.estimates.map(_ => [0, 10, 40, -20, -200, 150, -500][rng.below(7)])
   for i, edit row in survey.covariance {
     for j, edit x in row { x = x.ldexp(shifts[i] + shifts[j]) }
   }
 
-  for edit x in survey.estimates { x = x.ldexp([0, 30, -50, -700][rng.below(4)]) }
+  for edit x in survey.estimates { x = x.ldexp([0, 30, -50, -700, -1070][rng.below(5)]) }
   expect_as_exact(survey, any_vectors(edit rng, shifts.size))
 }
 
@@ -119,10 +119,16 @@ test "a group is passed over if one of its primes divides a pivot" {
   }
 }
 
-test "numbers that are too long are turned down" {
-  expect Table.of([[1e-300, 0.0], [0.0, 1.0]], 0) is none
-  one = Table.of([[1.0]], 1) else panic("it fits")
-  expect one.distances([1e-300], [[0.0]], 0) is none
+test "numbers are exact on both sides of the length that one float can take" {
+  for places in 890..=fraction.most_places {
+    (tiny, full) = ((1.0).ldexp(-places), 1.0 - F64.epsilon() / 2.0)
+    covariance: List<List<F64>> = [[full, tiny, 0.0], [tiny, 1.0, -full], [0.0, -full, 4.0]]
+    expect_as_exact(Survey { estimates: [tiny, -full, 1.0], covariance }, [[1, 0, -3]])
+  }
+}
+
+test "a distance that's too long for the primes is turned down" {
+  one = Table.of([[1.0]], 1)
   expect one.distances([0.5], [[0.0]], primes.group_count * primes.group_bits) is none
 }
 

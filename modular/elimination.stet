@@ -11,19 +11,13 @@
 
 import ./primes { Group, Lanes, minus_product, plus_product, product }
 import ./remainders { Residues }
-
-// Blocks are stored row by row.
-pub type Quad = [F64; 4]
-type Block = [Lanes; 4]
+import ./wholes { Block, Wholes, reduced }
 
 // A residue fits in half a float, which is enough for factors that are only read.
 type PackedBlock = [[F32; 8]; 4]
 
 // This many products of blocks can be added to a scaled entry, and stay below 2^53.
 const products_per_sum = 60
-
-// Whole numbers in blocks, which take `passes` reductions to become small.
-pub data Wholes { quads: List<Quad>, passes: Size }
 
 // Two vectors side by side, as a row of blocks. Each is `plus` less `minus`.
 pub data Pair { plus: Wholes, minus: Wholes }
@@ -42,7 +36,7 @@ pub type Factors { scales: Scales, blocks: List<PackedBlock> }
 pub type Workspace { blocks: List<Block> }
 
 pub fn Workspace.new(table: Wholes) -> Workspace {
-  Workspace { blocks: List.filled(table.quads.size, [[0.0; 8]; 4]) }
+  Workspace { blocks: List.filled(table.size(), [[0.0; 8]; 4]) }
 }
 
 pub inline fn row_start(row: Size) -> Size { row * (row + 1) / 2 }
@@ -80,7 +74,7 @@ pub simd fn Workspace.solve(edit self, table: Wholes, group: Group, pairs: [Pair
 }
 
 simd fn factor(table: Wholes, group: Group, edit blocks: [Block]) -> Scales? {
-  require blocks.size == table.quads.size
+  require blocks.size == table.size()
 
   size = (2 * blocks.size).isqrt()
   var scales = List.filled(size + 1, [1.0; 8])
@@ -88,7 +82,7 @@ simd fn factor(table: Wholes, group: Group, edit blocks: [Block]) -> Scales? {
   for j in 0..size {
     // The pivot's row goes first, since it's turned from U into W on the way.
     start = row_start(j)
-    var pivot = scaled(residues(table, start + j, group), scale)
+    var pivot = scaled(table.residues(start + j, group), scale)
     var diagonal: Size = 0
     for k in 0..j {
       if k % products_per_sum == products_per_sum - 1 { pivot = reduced(pivot, group) }
@@ -146,8 +140,8 @@ inline fn eliminate_below(
   var upper = start + j + 1
   for i in j + 1..size - 1 by 2 {
     lower = upper + i + 1
-    var first = scaled(residues(table, upper + j, group), scale)
-    var second = scaled(residues(table, lower + j, group), scale)
+    var first = scaled(table.residues(upper + j, group), scale)
+    var second = scaled(table.residues(lower + j, group), scale)
     (weights, above, below) = (blocks[start..][..j], blocks[upper..][..j], blocks[lower..][..j])
     var from: Size = 0
     loop {
@@ -168,7 +162,7 @@ inline fn eliminate_below(
   }
 
   if (size - j) % 2 == 0 {
-    entry = scaled(residues(table, upper + j, group), scale)
+    entry = scaled(table.residues(upper + j, group), scale)
     weights = blocks[start..start + j]
     last = eliminated(entry, blocks[upper..upper + j], group, k => weights[k])
     for q in 0..4 { blocks[upper + j][q] = last[q] }
@@ -183,8 +177,8 @@ inline fn Scales.solve(self, pairs: [Pair], block_at: fn(Size) -> Block) -> Resi
   for i, pair in pairs {
     var first = [0.0; 8], second = [0.0; 8], start: Size = 0
     for j in 0..size {
-      var entry = residues(pair.plus, j, group)
-      minus = residues(pair.minus, j, group)
+      var entry = pair.plus.residues(j, group)
+      minus = pair.minus.residues(j, group)
       for q in 0..4 {
         for k in 0..8 { entry[q][k] -= minus[q][k] }
       }
@@ -236,14 +230,6 @@ inline fn eliminated(
   }
 }
 
-// Returns a block of numbers within ±2^24 that stand for the wholes at one place.
-inline fn residues(wholes: Wholes, at: Size, group: Group) -> Block {
-  quad = wholes.quads[at]
-  var block = reduced([[quad[0]; 8], [quad[1]; 8], [quad[2]; 8], [quad[3]; 8]], group)
-  for _ in 1..wholes.passes { block = reduced(block, group) }
-  block
-}
-
 // Returns sum - u wᵀ.
 inline fn minus_times_transposed(sum: Block, u: Block, w: Block) -> Block {
   [
@@ -252,10 +238,6 @@ inline fn minus_times_transposed(sum: Block, u: Block, w: Block) -> Block {
     minus_product(minus_product(sum[2], u[2], w[0]), u[3], w[1]),
     minus_product(minus_product(sum[3], u[2], w[2]), u[3], w[3]),
   ]
-}
-
-inline fn reduced(block: Block, group: Group) -> Block {
-  [group.reduce(block[0]), group.reduce(block[1]), group.reduce(block[2]), group.reduce(block[3])]
 }
 
 inline fn scaled(block: Block, by: Lanes) -> Block {

@@ -32,7 +32,7 @@ test "a row's sum of the largest products is exact, at any length" {
 test "so are those of two rows at a time, and of an odd one after them" {
   (group, column) = (Group.at(0), each(0, 59, 60, 61, 65, 135))
   size = column + 4
-  table = Wholes { quads: List.filled(row_start(size), [0.0; 4]), passes: 1 }
+  table = Wholes.of(List.filled(row_start(size), [0.0; 4]), 0, 0.0)
   var blocks = List.filled(row_start(size), largest_block())
   eliminate_below(table, column, size, [1.0; 8], group, edit blocks)
   for row in column + 1..size {

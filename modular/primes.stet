@@ -7,7 +7,9 @@ pub type Lanes = [F64; 8]
 
 // A *group* is eight primes, whose product has more than this many bits.
 pub const group_bits = 191
-pub const group_count = 256
+
+// These are enough for 350 counts, even if every row has entries as small as floats go.
+pub const group_count = 2048
 
 const prime_bits = 24
 

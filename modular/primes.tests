@@ -1,5 +1,7 @@
 import big { Integer }
 
+type Index = Int where 0 <= it < group_count
+
 fn exactly(x: F64) -> Integer { Integer.from_float(x) else panic("it's finite") }
 
 test "the primes are distinct primes, and each group has its bits" {
@@ -14,7 +16,7 @@ test "the primes are distinct primes, and each group has its bits" {
   expect exactly(Group.at(group_count - 1).primes[7]).pow(8).magnitude.bit_length() > group_bits
 }
 
-test "a whole float of any size is reduced exactly" (index: u8, digits: Int, shift: u16) {
+test "a whole float of any size is reduced exactly" (index: Index, digits: Int, shift: u16) {
   group = Group.at(index)
   x = F64(digits >> 10).ldexp(shift % 970)
   bits = exactly(x).magnitude.bit_length()
@@ -29,7 +31,7 @@ test "a whole float of any size is reduced exactly" (index: u8, digits: Int, shi
 
 type Positive = Int where 1 <= it <= 1 << 23
 
-test "a residue times its inverse is 1" (index: u8, residue: Positive) {
+test "a residue times its inverse is 1" (index: Index, residue: Positive) {
   groups = [Group.at(index), Group.at(0)]
   residues = [[F64(residue); 8], [F64(-residue); 8]]
   var inverses = copy residues

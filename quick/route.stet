@@ -32,7 +32,7 @@ pub fn Quick.of(rows: [List<F64>]) -> Quick? {
 
   floats = Grid.of(rows)
   metric = try Metric.certify(floats, try sweeps.reduce(floats))
-  table = try Table.of(rows, metric.determinant_exponent())
+  table = Table.of(rows, metric.determinant_exponent())
   Quick { tree: Tree.of(metric.factors), metric, table }
 }
 
@@ -52,7 +52,6 @@ pub simd fn Quick.search(self, estimates: [F64], edit budget: Budget) -> Ending 
 
   // The search works in offsets from the nearest whole numbers, so large counts cost no precision.
   fractions = estimates.map(x => x - x.round_half_even())
-  if not distances.can_take(fractions) { return :handed_over([]) }
   reduced = @metric.change.to_reduced(fractions)
   var found = Shortlist.new(@metric.margin_bits)
   is_finished = plan.search(@tree, @metric.factors.variances, reduced, edit found, edit budget)

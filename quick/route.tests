@@ -123,13 +123,6 @@ test "what a crowd hands over doesn't change the answer of a search that finishe
     == search_exactly(survey)
 }
 
-test "estimates with too many places go to the exact route before any steps are spent" {
-  quick = Quick.of(identity(2)) else panic("it suits the quick route")
-  var budget = Budget.new(plenty)
-  expect quick.search([0.25, 1e-300], edit budget) == :handed_over([])
-  expect budget.used == 0
-}
-
 test "a count may fit in an Int although its estimate doesn't" {
   // The first count is at least 3/8 from its estimate, and that pulls the second down by 3.
   covariance: List<List<F64>> = [[1.0 / 1024.0, 1.0 / 128.0], [1.0 / 128.0, 1.0]]
