@@ -84,9 +84,9 @@ That the two vectors are the closest of all, and that their distances are exact,
 - It says so only if `steps` has reached `max_steps`.
 
 **Proved about the input:**
-- A table that's empty, or isn't square, finite and symmetric, never gets an answer. Nor do bad estimates or a bad ratio, and good ones are always searched.
+- A table that's empty, or isn't square, finite and symmetric, never gets an answer. Nor do bad estimates or a bad ratio, and good ones are always searched if the table is taken. That the search then fails only for a count that doesn't fit is only tested.
 - `Covariance.new` refuses any other table only as not positive definite, and only if the exact elimination says so, never on the word of floats. It takes one only with the floats' certificate or with exact factors. That those two tell the truth is only tested.
-- A table that floats can certify is prepared for the quick route, however small its entries are.
+- A table that gets that certificate is prepared for the quick route, however small its entries are. Which tables get one is only tested.
 
 **Proved about the parts,** each on its own:
 

@@ -91,6 +91,18 @@ pub fn resolve(
 
   claim if succeeds { result.follows_ratio(ratio) }
   claim if succeeds and result.is_unfinished() { result.steps >= max_steps }
+
+  // If the table is taken, valid estimates are searched for, and what's found is passed on.
+  claim Covariance.for_one_use(rows: covariance) called
+  claim if are_valid(estimates, covariance.size, ratio) {
+    after Covariance.for_one_use(_) returned _ { Covariance.search called }
+  }
+
+  claim succeeds == (Covariance.search returned _)
+  claim if succeeds {
+    last Covariance.resolve returned found and identical(found, result)
+  }
+
   claim before Covariance.search(_, searched, budget) {
     identical(searched, estimates) and budget == Budget.new(max_steps)
   }
@@ -124,6 +136,10 @@ fn Covariance.for_one_use(rows: [List<F64>]) -> Covariance fails Problem {
     Metric.certify returned some(_) or Factors.of returned some(_)
   }
 
+  claim if succeeds {
+    (result.route is :quick(_)) == (Metric.certify returned some(_))
+  }
+
   claim if fails and table.is_well_formed(rows) {
     fails :not_positive_definite and last Factors.of returned none
   }
@@ -144,7 +160,10 @@ pub fn Covariance.resolve(
 
   // Valid estimates and ratios are searched for, and no others are.
   claim are_valid(estimates, @size, ratio) == (Covariance.search called)
-  claim before Covariance.search(_, _, budget) { budget == Budget.new(max_steps) }
+  claim succeeds == (Covariance.search returned _)
+  claim before Covariance.search(_, searched, budget) {
+    identical(searched, estimates) and budget == Budget.new(max_steps)
+  }
 
   // It passes on what the search found, and is unfinished exactly when the search was.
   claim if succeeds {
