@@ -50,6 +50,20 @@ pub fn Fraction.to_float(self) -> F64 {
   @numerator.divide_to_float(@denominator) else (F64(@numerator.sign()) * F64.infinity())
 }
 
+pub fn sum(a: Fraction, b: Fraction) -> Fraction {
+  Fraction {
+    numerator: a.numerator.mul(b.denominator).add(b.numerator.mul(a.denominator)),
+    denominator: a.denominator.mul(b.denominator),
+  }
+}
+
+pub fn product(a: Fraction, b: Fraction) -> Fraction {
+  Fraction {
+    numerator: a.numerator.mul(b.numerator),
+    denominator: a.denominator.mul(b.denominator),
+  }
+}
+
 // Returns a fraction's size to about 50 bits, in much less time than `to_float` takes.
 pub fn rough_size(x: Fraction) -> F64 {
   (top, bottom) = (x.numerator.magnitude.limbs[..], x.denominator.magnitude.limbs[..])
