@@ -35,7 +35,7 @@ pub fn Factors.of(table: Matrix) -> Factors? {
 }
 
 // Takes level k out of the rows that come after it. Their column k is left as its couplings.
-fn eliminate(edit rows: [List<Integer>], k: Size, pivot: Integer, previous: Integer) {
+pub fn eliminate(edit rows: [List<Integer>], k: Size, pivot: Integer, previous: Integer) {
   var bits = words.bits(pivot)
   for row in rows { bits = max(bits, words.most_bits(row[k..])) }
   divider = Divider.new(previous, 2 * bits)

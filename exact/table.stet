@@ -8,6 +8,9 @@ import ./problem { Problem }
 // The caller's table is exactly `entries` / 2^places.
 pub data WholeTable { entries: Matrix, places: Size }
 
+// Entry (i, j) of the caller's table is exactly entries[i][j] / 2^(places[i] + places[j]).
+pub data BalancedTable { entries: Matrix, places: List<Size> }
+
 // Says that a table is square, finite and symmetric, and isn't empty.
 pub spec fn is_well_formed(rows: [List<F64>]) -> Bool {
   rows.size > 0
@@ -34,6 +37,22 @@ pub fn read(rows: [List<F64>]) -> WholeTable fails Problem {
   var places: Size = 0
   for row in rows { places = max(places, fraction.binary_places(row)) }
   WholeTable { entries: rows.map(row => row.map(x => fraction.scaled(x, places))), places }
+}
+
+// Reads a well-formed table with a scale for each row, so that a tiny entry lengthens only the
+// numbers in its own row and column.
+pub fn read_balanced(rows: [List<F64>]) -> BalancedTable {
+  places = rows.map(row => Size(fraction.binary_places(row).ceil_div(2)))
+  entries = List.filled_by(rows.size, i => {
+    List.filled_by(rows.size, j => fraction.scaled(rows[i][j], places[i] + places[j]))
+  })
+
+  BalancedTable { entries, places }
+}
+
+// Returns the entries that are in these rows, and in the same columns.
+pub fn block(rows: [List<F64>], kept: [Int]) -> List<List<F64>> {
+  kept.map(i => kept.map(j => rows[i][j]))
 }
 
 pub simd fn check_form(rows: [List<F64>]) fails Problem {

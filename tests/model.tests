@@ -112,3 +112,29 @@ fn is_near(count: Int, estimate: F64, squared_reach: Rational) -> Bool {
   miss = exactly(estimate).minus(whole(count))
   not squared_reach.is_below(miss.times(miss))
 }
+
+pub data Corrected { quantities: List<Rational>, covariance: List<List<Rational>> }
+
+// Returns b - C Q⁻¹ (a - z) and P - C Q⁻¹ Cᵀ, where the counts that aren't none are z.
+pub fn corrected(table: [List<F64>], estimates: [F64], counts: [Int?]) -> Corrected {
+  fixed = List.filled_by(counts.size, i => i).filter(i => counts[i] is not none)
+  others = List.filled_by(table.size - counts.size, i => counts.size + i)
+  weights = inverse(fixed.map(i => fixed.map(j => table[i][j]))) else panic("the table is invalid")
+  misses = fixed.map(i => exactly(estimates[i]).minus(whole(counts[i] else panic("it's fixed"))))
+  links = others.map(i => fixed.map(j => exactly(table[i][j])))
+  gains = links.map(link => weights.map(row => dot(row, link)))
+  Corrected {
+    quantities: List.filled_by(others.size, i => {
+      exactly(estimates[others[i]]).minus(dot(gains[i], misses))
+    }),
+    covariance: List.filled_by(others.size, i => List.filled_by(others.size, j => {
+      exactly(table[others[i]][others[j]]).minus(dot(gains[i], links[j]))
+    })),
+  }
+}
+
+fn dot(xs: [Rational], ys: [Rational]) -> Rational {
+  var total = whole(0)
+  for i, x in xs { total = total.plus(x.times(ys[i])) }
+  total
+}

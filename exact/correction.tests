@@ -1,0 +1,67 @@
+import random
+import ../tests/model
+import ../tests/samples { Survey }
+
+fn rationals(xs: [Fraction]) -> List<model.Rational> {
+  xs.map(x => model.rational(x.numerator, x.denominator))
+}
+
+fn some_counts(survey: Survey, edit rng: random.Rng) -> List<Int?> {
+  List.filled_by(rng.between(1, survey.estimates.size), _ => {
+    if rng.below(3) == 0 { none } else { some(rng.between(-2000, 2000)) }
+  })
+}
+
+fn expect_as_model(survey: Survey, counts: [Int?]) {
+  found = Correction.of(survey.estimates, survey.covariance, counts)
+  expected = model.corrected(survey.covariance, survey.estimates, counts)
+  expect rationals(found.quantities) == expected.quantities
+  expect found.covariance.map(row => rationals(row)) == expected.covariance
+}
+
+test "a correction is exactly the model's" (seed: u32, size: u8) {
+  var rng = random.new(seed)
+  for survey in [
+    samples.fine(edit rng, size % 6 + 1, 1e-6),
+    samples.coarse(edit rng, size % 7 + 1),
+  ] {
+    expect_as_model(survey, some_counts(survey, edit rng))
+  }
+}
+
+test "so it is at any scale, and with counts at the ends of an Int" (seed: u32, size: u8) {
+  var rng = random.new(seed)
+  var survey = samples.fine(edit rng, size % 3 + 2, 1.0)
+  shifts = survey.estimates.map(_ => [0, 0, 40, -40, 400, -500][rng.below(6)])
+  for i, edit row in survey.covariance {
+    for j, edit x in row { x = x.ldexp(shifts[i] + shifts[j]) }
+  }
+
+  for edit x in survey.estimates { x = x.ldexp([0, 900, -1070][rng.below(3)]) }
+  var counts = some_counts(survey, edit rng)
+  counts[0] = [0, Int.min_value(), Int.max_value()][rng.below(3)]
+  expect_as_model(survey, counts)
+}
+
+test "an open count's estimate and covariances make no difference at all" (seed: u32) {
+  var rng = random.new(seed)
+  survey = samples.fine(edit rng, 5, 0.1)
+  var other = copy survey
+  other.estimates[1] = 1e-300
+  for i in 0..5 {
+    if i != 1 {
+      (other.covariance[i][1], other.covariance[1][i]) = (1e-200, 1e-200)
+    }
+  }
+
+  counts: List<Int?> = [3, none, -8]
+  expect Correction.of(other.estimates, other.covariance, counts)
+    == Correction.of(survey.estimates, survey.covariance, counts)
+}
+
+test "one tiny covariance lengthens the fractions by only its own two rows" {
+  var rows = List.filled_by(20, i => List.filled_by(20, j => F64(Int(i == j))))
+  (rows[3][7], rows[7][3]) = (1e-280, 1e-280)
+  found = Correction.of(List.filled(20, 0.25), rows, List.filled(19, some(0)))
+  expect found.quantities[0].denominator.magnitude.bit_length() < 2200
+}
