@@ -29,7 +29,12 @@ pub data Level {
 
 // The tail is normally every level. It starts later only if the variances are so far apart that
 // two words couldn't tell one vector from the next, and it always has the last level.
-pub type Tail { pub readonly start: Size, pub readonly levels: List<Level> }
+pub type Tail {
+  pub readonly start: Size,
+  pub readonly levels: List<Level>,
+  // A walk's costs are distances times 2^cost_bits.
+  pub readonly cost_bits: Int,
+}
 
 // Returns the limit on the rounding in these weights' terms.
 spec fn error_of(weights: [Weight]) -> Int { weights.sum(weight => error_of_one(weight)) }
@@ -107,7 +112,7 @@ pub fn Tail.of(factors: Factors) -> Tail {
     Level { weights: inverse[i][start..], error: errors[i], scale: scale(factors, i, lowest - 1) }
   })
 
-  Tail { start, levels }
+  Tail { start, levels, cost_bits: 2 * fixed.scale_bits + lowest - 1 }
 }
 
 // Fills in a column of M from the columns after it, and returns the errors with it included.

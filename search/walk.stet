@@ -1,7 +1,8 @@
 // The inner loop of the search: Schnorr and Euchner's walk over a tail, in fixed point.
 //
 // It never ranks vectors. It prunes a branch only when a lower bound on its distance is above the
-// upper bounds of two vectors that it has already found, and hands every other vector back.
+// upper bounds of two vectors that it has already found, or above a radius that it was given. It
+// hands every other vector back.
 
 import ./budget { Budget }
 import ./fixed { Fixed, Parts, Scale, Small }
@@ -59,19 +60,28 @@ pub type Walk {
   // account. Most moves change only the last count or two, so most of a row is reused.
   sums: List<Fixed>,
   level: Size = 0,
-  // The two smallest upper bounds among the leaves so far. The second is the radius.
+  // The two smallest upper bounds among the leaves so far. The second is the radius, unless the
+  // walk was given one.
   closest: i128 = i128.max_value(),
-  radius: i128 = i128.max_value(),
+  radius: i128,
+  pub readonly given_radius: i128?,
   pub readonly is_finished: Bool = false,
   // The upper bounds of all the leaves so far.
   bounds: ProofOnly<List<i128>> = proof_only([]),
 }
-  // Nothing is pruned until two leaves are certainly within the radius.
+  // Nothing is pruned until two leaves are certainly within the radius, unless that was given.
   claim @closest == i128.max_value() or @bounds.count(most => most <= @closest) >= 1
-  claim @radius == i128.max_value() or @bounds.count(most => most <= @radius) >= 2
+  claim if @given_radius is some(given) {
+    @radius == given
+  } else {
+    @radius == i128.max_value() or @bounds.count(most => most <= @radius) >= 2
+  }
+  claim every method { @given_radius == old @given_radius }
 
 // Starts a walk around these estimates, one for each of the tail's levels.
-pub fn Walk.new(tail: Tail, estimates: [Small]) -> Walk {
+pub fn Walk.new(tail: Tail, estimates: [Small], given_radius: i128? = none) -> Walk {
+  claim result.given_radius == given_radius
+
   size = tail.levels.size
   var weights = List.filled(size * size, fixed.parts(0)), sums = List.filled(size * size, Fixed(0))
   for i, level in tail.levels {
@@ -83,14 +93,14 @@ pub fn Walk.new(tail: Tail, estimates: [Small]) -> Walk {
 
   var frames = tail.levels.map(level => Frame { scale: level.scale, error: level.error })
   frames[0].begin(sums[0], 0, 1)
-  Walk { frames, weights, sums }
+  Walk { frames, weights, sums, radius: given_radius else i128.max_value(), given_radius }
 }
 
 // Returns true if two other leaves are certainly closer than this one.
 pub fn Walk.rules_out(self, leaf: Leaf) -> Bool { leaf.least > @radius }
 
 // Returns the next leaf that can't be ruled out, or none if the walk is finished or out of steps.
-// It only gives up where it prunes, so it always finds two leaves first.
+// It only gives up where it prunes, so it always finds two leaves first if it was given no radius.
 pub fn Walk.next(edit self, edit budget: Budget) -> Leaf? {
   claim result is not none or @is_finished or budget.is_spent()
 
@@ -136,6 +146,16 @@ pub fn Walk.next(edit self, edit budget: Budget) -> Leaf? {
   if has_leaf { @take_leaf() } else { none }
 }
 
+// Passes over the other vectors that share the latest leaf's first `depth` levels.
+pub fn Walk.skip(edit self, depth: Size) {
+  require depth > 0
+
+  // Taking the leaf has already moved the last level on.
+  if depth == @frames.size { return }
+  @level = depth - 1
+  @frames[@level].advance()
+}
+
 // Brings a level's sums up to date with the counts above it, and returns the last.
 inline fn Walk.center(edit self, level: Size) -> Fixed {
   row = level * @frames.size
@@ -163,7 +183,7 @@ fn Walk.take_leaf(edit self) -> Leaf {
     most: @frames.sum(frame => frame.most_cost()),
   }
 
-  @radius = min(@radius, max(@closest, leaf.most))
+  if @given_radius is none { @radius = min(@radius, max(@closest, leaf.most)) }
   @closest = min(@closest, leaf.most)
   @bounds = proof_only(@bounds + [leaf.most])
   @frames[@level].advance()

@@ -61,6 +61,37 @@ test "the bounds hold where the entries of M are in the thousands" (seed: u8) {
   expect_bounds_hold(rows, edit rng, 1 << 70)
 }
 
+fn all_leaves(take walk: Walk, depth: Size) -> List<List<Int>> {
+  var budget = Budget.new(1_000_000), found = List<List<Int>>()
+  while walk.next(edit budget) is some(leaf) {
+    found.push(leaf.counts)
+    walk.skip(depth)
+  }
+
+  expect walk.is_finished
+  found
+}
+
+test "a walk that's given a radius keeps it" {
+  rows: List<List<F64>> = [[4.0, 0.0], [0.0, 4.0]]
+  tail = Tail.of((Lattice.of(rows, table.read(rows).entries) else panic("it's valid")).factors)
+
+  // A distance of 25/4 takes in the 81 points of a disk whose radius is 5, with 12 on its edge.
+  expect all_leaves(Walk.new(tail, [0, 0], i128(25) << (tail.cost_bits - 2)), 2).size == 81
+}
+
+test "skipping leaves one vector for each choice of the first levels" (seed: u32, size: u8) {
+  var rng = random.new(seed)
+  rows = samples.fine(edit rng, size % 5 + 1, 0.1).covariance
+  tail = Tail.of((Lattice.of(rows, table.read(rows).entries) else panic("it's valid")).factors)
+  walk = Walk.new(tail, rows.map(_ => rng.between(-1024, 1024) << 52), i128(1) << 103)
+
+  depth = rng.between(1, rows.size)
+  var expected = all_leaves(walk, rows.size)
+  expected.dedup_by(counts => copy counts[..depth])
+  expect all_leaves(walk, depth) == expected
+}
+
 test "a level's bounds hold at both ends of its error" (
   center: Int,
   scale: Scale,
