@@ -57,6 +57,15 @@ pub fn sum(a: Fraction, b: Fraction) -> Fraction {
   }
 }
 
+pub fn difference(a: Fraction, b: Fraction) -> Fraction {
+  sum(a, Fraction { ..b, numerator: b.numerator.neg() })
+}
+
+// Returns x * 2^exponent.
+pub fn shifted(x: Fraction, exponent: Size) -> Fraction {
+  Fraction { ..x, numerator: x.numerator.shl(exponent) }
+}
+
 pub fn product(a: Fraction, b: Fraction) -> Fraction {
   Fraction {
     numerator: a.numerator.mul(b.numerator),

@@ -54,6 +54,20 @@ pub fn Basis.to_original(self, reduced: List<Integer>) -> List<Integer> {
   words.product([reduced], @backward)[0]
 }
 
+// Changes the caller's counts as much as moving one level by this many counts does.
+pub fn Basis.move(self, edit original: [Integer], level: Size, by: Integer) {
+  matrix.add_multiple(edit original, @backward[level], by)
+}
+
+// Returns how many of the first levels it takes to determine each of the caller's counts.
+pub fn Basis.depths(self) -> List<Size> {
+  List.filled_by(@backward.size, i => {
+    1
+      + (@backward.find_last_where(column => not column[i].is_zero())
+        else panic("Z has an inverse"))
+  })
+}
+
 // Returns Z Q Zᵀ for a symmetric Q, which is the covariance of the reduced counts.
 pub fn Basis.reduced_table(self, table: Matrix) -> Matrix {
   words.product(@forward, matrix.transposed(words.product(@forward, table)))

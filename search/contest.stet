@@ -42,3 +42,11 @@ pub fn Contest.depth(self, depths: [Size]) -> Size {
 
   deepest
 }
+
+// How a search for contenders left the vectors that share some first levels.
+pub type Branch =
+  // It entered each contender among them that disputed a count.
+  | searched
+  // One of them disputes nothing, and those levels go as deep as the contest does.
+  | undisputed
+  | out_of_steps

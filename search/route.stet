@@ -1,12 +1,14 @@
 // The exact route, which takes any table and any estimates. It relies on floats for nothing.
 
 import big { Integer }
-import ../exact/fraction { Fraction }
+import ../exact/fraction
 import ../exact/prefix { Prefix }
 import ../exact/problem { Problem }
 import ../exact/table
 import ../reduce/lattice { Lattice }
 import ./budget { Budget }
+import ./contenders
+import ./contest { Contest }
 import ./outcome { Candidate, Outcome }
 import ./ranking { Entry }
 import ./search
@@ -47,10 +49,7 @@ pub fn Exact.search(
 
   claim budget.follows(old budget)
 
-  places = fraction.binary_places(estimates)
-  numerators = @lattice.basis.to_reduced(estimates.map(x => fraction.scaled(x, places)))
-  start = Prefix.new(numerators, fraction.power_of_two(places))
-  found = search.run(@lattice, @tail, start, seen, budget)
+  found = search.run(@lattice, @tail, @start(estimates), seen, budget)
   budget = found.budget
 
   // Both numerators are shifted alike, which keeps their order.
@@ -69,6 +68,37 @@ pub fn Exact.search(
   }
 }
 
+// Finds the best vector, and opens each count in which a contender differs from it. Returns none if
+// it runs out of steps.
+pub fn Exact.contest(
+  self,
+  estimates: [F64],
+  ratio: F64,
+  gap: F64,
+  edit budget: Budget,
+  seen: [List<Integer>] = [],
+) -> Contest? {
+  start = @start(estimates)
+  found = search.run(@lattice, @tail, start, seen, budget)
+  budget = found.budget
+  if not found.is_finished { return none }
+
+  entries = found.ranking.entries.map(entry => {
+    Entry { ..entry, distance: fraction.shifted(entry.distance, @places) }
+  })
+
+  var contest = Contest.new(entries[0], ratio, gap)
+  if not contest.cutoff.admits(entries[1].distance) { return contest }
+  contest.enter(entries[1].counts)
+  contenders.run(@lattice, @tail, @places, start, contest, edit budget)
+}
+
+fn Exact.start(self, estimates: [F64]) -> Prefix {
+  places = fraction.binary_places(estimates)
+  numerators = @lattice.basis.to_reduced(estimates.map(x => fraction.scaled(x, places)))
+  Prefix.new(numerators, fraction.power_of_two(places))
+}
+
 fn Exact.candidate(self, entry: Entry) -> Candidate fails Problem {
   claim if succeeds {
     result.distance.numerator.value() == entry.distance.numerator.value() * big.power(2, @places)
@@ -79,6 +109,5 @@ fn Exact.candidate(self, entry: Entry) -> Candidate fails Problem {
 
   var counts = List<Int>()
   for i, count in entry.counts { counts.push(count.to_int() else fail :count_too_large(i)) }
-  distance = Fraction { ..entry.distance, numerator: entry.distance.numerator.shl(@places) }
-  Candidate { counts, distance }
+  Candidate { counts, distance: fraction.shifted(entry.distance, @places) }
 }

@@ -7,7 +7,7 @@ import big { Integer }
 import ../exact/prefix { Prefix }
 import ../reduce/lattice { Lattice }
 import ./budget { Budget }
-import ./fixed
+import ./fixed { Small }
 import ./ranking { Entry, Ranking }
 import ./tail { Tail }
 import ./walk { Leaf, Walk }
@@ -65,7 +65,7 @@ fn Search.explore(edit self, lattice: Lattice, tail: Tail, prefix: Prefix) {
     }
 
     var longer = copy prefix
-    @fix(lattice, edit longer, nearest.add_int(side * offset))
+    fix(lattice, edit longer, nearest.add_int(side * offset), edit @budget)
     if @ranking.rules_out(longer.distance(lattice.factors)) { return }
     @explore(lattice, tail, longer)
     offset = if offset > 0 { -offset } else { 1 - offset }
@@ -78,15 +78,8 @@ fn Search.walk_tail(edit self, lattice: Lattice, tail: Tail, prefix: Prefix) {
     any Walk.next(walk, _) returned none { walk.is_finished }
   }
 
-  // The walk works in offsets from the nearest whole numbers, so large counts cost it no precision.
-  centers = List.filled_by(tail.levels.size, at => {
-    prefix.center(lattice.factors, tail.start + at).split_at_nearest()
-  })
-
-  origin = centers.map(((nearest, _)) => nearest)
-  var walk =
-    Walk.new(tail, centers.map(((_, rest)) => fixed.small(rest.numerator, rest.denominator)))
-  var leaves = List<Leaf>()
+  (origin, estimates) = tail_centers(lattice, tail, prefix)
+  var walk = Walk.new(tail, estimates), leaves = List<Leaf>()
   while walk.next(edit @budget) is some(leaf) {
     leaves.retain(earlier => not walk.rules_out(earlier))
     leaves.push(leaf)
@@ -100,6 +93,19 @@ fn Search.walk_tail(edit self, lattice: Lattice, tail: Tail, prefix: Prefix) {
   if not walk.is_finished { @is_finished = false }
 }
 
+// Splits each center in the tail into its nearest whole number and the rest. A walk works in
+// offsets from those numbers, so large counts cost it no precision.
+pub fn tail_centers(lattice: Lattice, tail: Tail, prefix: Prefix) -> (List<Integer>, List<Small>) {
+  centers = List.filled_by(tail.levels.size, at => {
+    prefix.center(lattice.factors, tail.start + at).split_at_nearest()
+  })
+
+  (
+    centers.map(((nearest, _)) => nearest),
+    centers.map(((_, rest)) => fixed.small(rest.numerator, rest.denominator)),
+  )
+}
+
 fn Search.rank(edit self, lattice: Lattice, prefix: Prefix, origin: [Integer], leaves: [Leaf]) {
   for leaf in leaves {
     @offer(lattice, prefix, List.filled_by(origin.size, at => origin[at].add_int(leaf.counts[at])))
@@ -109,7 +115,7 @@ fn Search.rank(edit self, lattice: Lattice, prefix: Prefix, origin: [Integer], l
 // Completes a prefix with the rest of its counts, and ranks that vector at its exact distance.
 fn Search.offer(edit self, lattice: Lattice, prefix: Prefix, rest: [Integer]) {
   var whole = copy prefix
-  for count in rest { @fix(lattice, edit whole, count) }
+  for count in rest { fix(lattice, edit whole, count, edit @budget) }
   counts = lattice.basis.to_original(whole.counts)
 
   // The search comes again to the vectors that were seen before it began.
@@ -118,8 +124,10 @@ fn Search.offer(edit self, lattice: Lattice, prefix: Prefix, rest: [Integer]) {
 }
 
 // Fixes a prefix's next level, and pays for it.
-fn Search.fix(edit self, lattice: Lattice, edit prefix: Prefix, take count: Integer) {
+pub fn fix(lattice: Lattice, edit prefix: Prefix, take count: Integer, edit budget: Budget) {
+  claim budget.follows(old budget)
+
   prefix.fix(lattice.factors, count)
   levels_left = lattice.factors.size() - prefix.level()
-  @budget.charge_exact(levels_left + 4, prefix.words(lattice.factors))
+  budget.charge_exact(levels_left + 4, prefix.words(lattice.factors))
 }

@@ -61,3 +61,23 @@ pub fn with_halves(take survey: Survey, edit rng: Rng, count: Size, nudge: F64) 
 
   survey
 }
+
+// Some counts are far more certain than others, and a few are added to each other, so a partial fix
+// leaves only some of them open. Many distances are whole, and so fall right on a cutoff.
+pub fn patchy(edit rng: Rng, size: Size) -> Survey {
+  var estimates = List<F64>(), roots = List.filled(size, List.filled(size, 0.0))
+  for i in 0..size {
+    roots[i][i] = [0.125, 0.125, 0.25, 0.25, 0.5][rng.below(5)]
+    estimates.push(F64(rng.between(-3, 3)) + roots[i][i] * F64(rng.between(-4, 4)) / 2.0)
+    if i > 0 and rng.below(3) == 0 { roots[i][rng.below(i)] = F64(rng.between(-2, 2)) / 16.0 }
+  }
+
+  for _ in 0..rng.below(size) {
+    from = rng.below(size)
+    (to, sign) = ((from + 1 + rng.below(size - 1)) % size, [-1.0, 1.0][rng.below(2)])
+    estimates[to] += sign * estimates[from]
+    for k in 0..size { roots[to][k] += sign * roots[from][k] }
+  }
+
+  Survey { estimates, covariance: covariance_of(roots, 0.0) }
+}
