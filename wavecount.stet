@@ -3,11 +3,14 @@
 //     resolution = wavecount.resolve(estimates, covariance, ratio: 3.0)
 //     if resolution.accepted_counts() is some(counts) { … }
 //
+// `partial_fix` instead fixes each count that can be trusted, and corrects a position by those.
+//
 // The distance of a vector of counts z from the estimates a, whose covariance is Q, is the squared
 // one, (a - z)ᵀ Q⁻¹ (a - z). Every float is taken at its exact value.
 
 pub module
 
+import ./exact/correction { Correction }
 import ./exact/factors { Factors }
 import ./exact/fraction
 import ./exact/problem
@@ -16,6 +19,7 @@ import ./exact/verdict { is_at_most, is_equal, is_less, is_worse_by }
 import ./quick/metric { Metric }
 import ./quick/route { Quick }
 import ./search/budget { Budget }
+import ./search/contest { Contest }
 import ./search/outcome { Outcome }
 import ./search/route as exact_route { Exact }
 
@@ -27,6 +31,10 @@ pub type Verdict = verdict.Verdict
 
 // The ratio that surveyors most often ask for.
 pub const default_ratio = 3.0
+
+// A partial fix goes by its gap, unless it's given a ratio too.
+pub const default_partial_ratio = 1.0
+pub const default_gap = 15.0
 
 // This is about a second of searching among 100 counts. A step is about the work of trying one
 // count.
@@ -175,10 +183,7 @@ pub fn Covariance.resolve(
 
   claim if succeeds and result.is_unfinished() { result.steps >= max_steps }
 
-  if estimates.size != @size { fail :wrong_estimate_count }
-  if estimates.find_where(x => not x.is_finite()) is some(i) { fail :estimate_not_finite(i) }
-  if not (ratio.is_finite() and ratio >= 1.0) { fail :bad_ratio }
-
+  check_estimates(estimates, @size, ratio)
   var budget = Budget.new(max_steps)
   Outcome { best, runner_up, is_runner_up_tied, is_finished } = take @search(estimates, edit budget)
   Resolution {
@@ -188,6 +193,14 @@ pub fn Covariance.resolve(
     is_runner_up_tied,
     steps: budget.used,
   }
+}
+
+fn check_estimates(estimates: [F64], rows: Size, ratio: F64) fails Problem {
+  claim succeeds == are_valid(estimates, rows, ratio)
+
+  if estimates.size != rows { fail :wrong_estimate_count }
+  if estimates.find_where(x => not x.is_finite()) is some(i) { fail :estimate_not_finite(i) }
+  if not (ratio.is_finite() and ratio >= 1.0) { fail :bad_ratio }
 }
 
 fn Covariance.search(self, estimates: [F64], edit budget: Budget) -> Outcome fails Problem {
@@ -207,4 +220,77 @@ fn Covariance.search(self, estimates: [F64], edit budget: Budget) -> Outcome fai
       :handed_over(seen) => Exact.of(quick.rows()).search(estimates, edit budget, seen)
     }
   }
+}
+
+pub type PartialFix {
+  // Each count's whole value if it's fixed, or none if it's open.
+  pub readonly counts: List<Int?>,
+  // The other quantities and their covariance, corrected by the fixed counts alone.
+  pub readonly quantities: List<Fraction>,
+  pub readonly covariance: List<List<Fraction>>,
+  // False if the steps ran out before every count was decided. Then all of them are open.
+  pub readonly is_finished: Bool,
+  // How many steps the search took.
+  pub readonly steps: Int,
+}
+
+// Fixes the counts that can be trusted, and corrects the other quantities by them. The first
+// `number_of_counts` estimates are of counts, and the rest are of anything else, such as a
+// position.
+//
+// If d is the smallest distance, a *contender* is a vector whose distance is d, or is less than
+// ratio * d or d + gap. A count is fixed if every contender has the same value for it.
+pub fn partial_fix(
+  estimates: [F64],
+  covariance: [List<F64>],
+  number_of_counts: Int,
+  ratio: F64 = default_partial_ratio,
+  gap: F64 = default_gap,
+  max_steps: Size = default_max_steps,
+) -> PartialFix fails Problem {
+  check_table(covariance)
+  check_estimates(estimates, covariance.size, ratio)
+  if not (1 <= number_of_counts <= covariance.size) { fail :bad_number_of_counts }
+  if not (gap.is_finite() and gap >= 0.0) { fail :bad_gap }
+
+  var budget = Budget.new(max_steps)
+  block = table.block(covariance, List.filled_by(number_of_counts, i => i))
+  found = fix_counts(estimates[..number_of_counts], block, ratio, gap, edit budget)
+  counts = found else List<Int?>.filled(number_of_counts, none)
+  corrected = Correction.of(estimates, covariance, counts)
+  PartialFix {
+    counts,
+    quantities: corrected.quantities,
+    covariance: corrected.covariance,
+    is_finished: found is not none,
+    steps: budget.used,
+  }
+}
+
+// Refuses what Covariance.new does. This table won't be searched, so it's never reduced exactly,
+// which would be slow if its quantities are in very different units.
+fn check_table(rows: [List<F64>]) fails Problem {
+  table.check_form(rows)
+  if Quick.of(rows) is none and Factors.of(table.read_balanced(rows).entries) is none {
+    fail :not_positive_definite
+  }
+}
+
+// Returns each count's value if it's fixed, or no list at all if the steps run out.
+fn fix_counts(
+  estimates: [F64],
+  rows: [List<F64>],
+  ratio: F64,
+  gap: F64,
+  edit budget: Budget,
+) -> List<Int?>? fails Problem {
+  contest = try Exact.of(rows).contest(estimates, ratio, gap, edit budget)
+  var counts = List<Int?>()
+  for i, count in contest.best {
+    counts.push(
+      if contest.is_open[i] { none } else { some(count.to_int() else fail :count_too_large(i)) }
+    )
+  }
+
+  counts
 }

@@ -16,8 +16,13 @@ pub type Problem =
   | estimate_not_finite(Int)
   // The ratio is below 1, infinite or NaN.
   | bad_ratio
-  // This count, in the best vector or the runner-up, doesn't fit in an Int.
+  // This count doesn't fit in an Int. It's in the best vector or the runner-up, or a partial fix
+  // has fixed it.
   | count_too_large(Int)
+  // A partial fix's number of counts isn't from 1 to the number of rows.
+  | bad_number_of_counts
+  // The gap is below 0, infinite or NaN.
+  | bad_gap
 
 Problem is Shown {
   fn text(self) -> Text {
@@ -32,6 +37,8 @@ Problem is Shown {
       :estimate_not_finite(i) => "estimate {i} isn't finite"
       :bad_ratio => "the ratio has to be finite, and at least 1"
       :count_too_large(i) => "count {i} doesn't fit in 64 bits"
+      :bad_number_of_counts => "the number of counts has to be from 1 to the number of rows"
+      :bad_gap => "the gap has to be finite, and at least 0"
     }
   }
 }

@@ -138,3 +138,26 @@ fn dot(xs: [Rational], ys: [Rational]) -> Rational {
   for i, x in xs { total = total.plus(x.times(ys[i])) }
   total
 }
+
+// Returns each count's value if every contender has the same one, and otherwise none.
+pub fn fixed_counts(table: [List<F64>], estimates: [F64], ratio: F64, gap: F64) -> List<Int?> {
+  var radius = rational(Integer.from_int(1), Integer.from_int(16))
+  while within(table, estimates, radius).is_empty() { radius = radius.times(whole(2)) }
+  best = within(table, estimates, radius)[0]
+
+  (by_ratio, by_gap) = (best.distance.times(exactly(ratio)), best.distance.plus(exactly(gap)))
+  near = within(table, estimates, if by_ratio.is_below(by_gap) { by_gap } else { by_ratio })
+  contenders = near.filter(entry => {
+    entry.distance == best.distance
+      or entry.distance.is_below(by_ratio)
+      or entry.distance.is_below(by_gap)
+  })
+
+  List.filled_by(estimates.size, i => {
+    if contenders.all(entry => entry.counts[i] == best.counts[i]) {
+      some(best.counts[i])
+    } else {
+      none
+    }
+  })
+}
