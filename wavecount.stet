@@ -284,13 +284,28 @@ fn fix_counts(
   gap: F64,
   edit budget: Budget,
 ) -> List<Int?>? fails Problem {
-  contest = try Exact.of(rows).contest(estimates, ratio, gap, edit budget)
+  // The search is in offsets from the nearest whole numbers, so an open count can be of any size.
+  nearest = estimates.map(x => x.round_half_even())
+  fractions = List.filled_by(estimates.size, i => estimates[i] - nearest[i])
+  contest = try Covariance.for_one_use(rows).contest(fractions, ratio, gap, edit budget)
   var counts = List<Int?>()
-  for i, count in contest.best {
+  for i, offset in contest.best {
+    count = offset.add(fraction.scaled(nearest[i], 0))
     counts.push(
       if contest.is_open[i] { none } else { some(count.to_int() else fail :count_too_large(i)) }
     )
   }
 
   counts
+}
+
+fn Covariance.contest(self, estimates: [F64], ratio: F64, gap: F64, edit budget: Budget) -> Contest?
+    fails Problem {
+  match @route {
+    :exact(exact) => exact.contest(estimates, ratio, gap, edit budget)
+    :quick(quick) => match quick.contest(estimates, ratio, gap, edit budget) {
+      :done(contest) => contest
+      :handed_over(seen) => Exact.of(quick.rows()).contest(estimates, ratio, gap, edit budget, seen)
+    }
+  }
 }

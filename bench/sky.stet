@@ -9,7 +9,7 @@ const wavelengths = [0.1903, 0.2442]
 
 // The standard deviations, in meters, of the receiver's position and of a satellite's delay.
 const position_error = 1.5
-const delay_error = 0.01
+pub const usual_delay_error = 0.01
 
 // Row i says how count i responds to each independent source of error. The sources are the three
 // coordinates, a reference phase for each wavelength, the satellites' delays and the phases.
@@ -23,7 +23,29 @@ pub fn survey(seed: Int, size: Size, noise: F64) -> Survey {
   Survey { true_counts, estimates, covariance: sky.covariance() }
 }
 
-pub fn Sky.new(edit rng: random.Rng, size: Size, noise: F64) -> Sky {
+// Does the same, and adds the receiver's three coordinates after the counts. They're truly 0.
+pub fn survey_with_position(seed: Int, size: Size, noise: F64, delay_error: F64) -> Survey {
+  var rng = random.new(seed)
+  var sky = Sky.new(edit rng, size, noise, delay_error)
+  for axis in 0..3 {
+    sky.responses.push(List.filled_by(5 + 2 * size, i => if i == axis {
+      position_error
+    } else {
+      0.0
+    }))
+  }
+
+  var (true_counts, estimates) = sky.measure(edit rng)
+  for i in size..size + 3 { estimates[i] -= F64(true_counts[i]) }
+  Survey { true_counts: true_counts[..size], estimates, covariance: sky.covariance() }
+}
+
+pub fn Sky.new(
+  edit rng: random.Rng,
+  size: Size,
+  noise: F64,
+  delay_error: F64 = usual_delay_error,
+) -> Sky {
   directions = List.filled_by(size, _ => [rng.normal(), rng.normal(), rng.normal()])
   var responses = List.filled(size, List.filled(5 + 2 * size, 0.0))
   for i in 0..size {

@@ -141,6 +141,10 @@ pub simd fn Table.distances(
   })
 }
 
+// Returns about how many steps of a search take as long as a call of `distances` that has to factor
+// the table.
+pub fn Table.steps_to_factor(self) -> Size { @groups_for(spare_bits) * (100 + @size.pow(3) / 256) }
+
 // Solves the pairs modulo the first groups whose primes divide no pivot.
 fn Table.residues(self, pairs: [Pair], needed: Size) -> List<Residues>? {
   claim if result is some(found) { found.size == needed }

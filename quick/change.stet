@@ -149,6 +149,18 @@ pub simd fn Change.reduced_table(self, table: Grid) -> (Grid, F64) {
 // Returns Z times a vector.
 pub fn Change.to_reduced(self, xs: [F64]) -> List<F64> { @forward.sum_of_rows(xs) }
 
+// Returns how many of the first levels it takes to determine each of the caller's counts.
+pub fn Change.depths(self) -> List<Size> {
+  var depths = List.filled(@backward.size, Size(0))
+  for level in 0..depths.size {
+    for i, edit depth in depths {
+      if @backward.at(level, i) != 0.0 { depth = level + 1 }
+    }
+  }
+
+  depths
+}
+
 // Undoes the change for whole counts, exactly. Returns none if floats can't hold the sums.
 pub fn Change.to_original(self, counts: [F64]) -> List<F64>? {
   if counts.sum(count => count.abs()) >= F64(1 << 22) { return none }

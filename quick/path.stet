@@ -39,6 +39,26 @@ pub inline fn Path.fix(edit self, tree: Tree, offset: F64) {
   @level += 1
 }
 
+// Returns what the levels that are fixed would cost with one more.
+pub inline fn Path.cost_with(self, tree: Tree, offset: F64) -> F64 {
+  @cost.plus_square(miss_at(@centers[@level], offset) * tree.scales[@level]).high
+}
+
+// Returns the least that any way to finish it can cost, once it has fixed a level.
+pub inline fn Path.least_cost(self, tree: Tree) -> F64 {
+  // The levels that are fixed have no weight.
+  weights = tree.weights.row(@level - 1)
+  var ahead = [0.0; 8]
+  for at in @level & ~7..weights.size by 8 {
+    (centers, lanes) = (load(@centers, at), load(weights, at))
+    for k in 0..8 {
+      ahead[k] = (centers[k] * lanes[k]).mul_add(centers[k], ahead[k])
+    }
+  }
+
+  @cost.high + ahead.sum()
+}
+
 // Takes the nearest count at each level that's left.
 pub inline fn Path.finish(take self, tree: Tree) -> Leaf {
   while @level < tree.scales.size { @fix(tree, 0.0) }

@@ -1,15 +1,19 @@
 // The quick route, for a table whose factors can be certified in floats.
 
+part contenders
+
 import big { Integer }
 import ../exact/fraction { Fraction }
 import ../exact/problem { Problem }
 import ../exact/verdict { is_at_most, is_less }
 import ../modular/distances { Table }
 import ../search/budget { Budget }
+import ../search/contest { Branch, Contest }
 import ../search/outcome { Candidate, Outcome }
 import ../search/ranking
 import ./grid { Grid }
 import ./metric { Metric }
+import ./path { Path }
 import ./plan
 import ./shortlist { Leaf, Shortlist }
 import ./sweeps
@@ -17,8 +21,8 @@ import ./tree { Tree }
 
 pub type Quick { metric: Metric, tree: Tree, table: Table }
 
-pub type Ending =
-  | done(Outcome)
+pub type Ending<Found> =
+  | done(Found)
   // These estimates need the exact route. That may run out of steps before it finds as much, so it
   // starts with the closest vectors that were seen here.
   | handed_over(List<List<Integer>>)
@@ -40,7 +44,8 @@ pub fn Quick.keep_factors(edit self) { @table.keep_factors() }
 
 pub fn Quick.rows(self) -> List<List<F64>> { @table.rows() }
 
-pub simd fn Quick.search(self, estimates: [F64], edit budget: Budget) -> Ending fails Problem {
+pub simd fn Quick.search(self, estimates: [F64], edit budget: Budget) -> Ending<Outcome>
+    fails Problem {
   claim if succeeds and result is :done(outcome) {
     last plan.search returned is_finished and is_finished == outcome.is_finished
   }
@@ -76,7 +81,7 @@ pub simd fn Quick.search(self, estimates: [F64], edit budget: Budget) -> Ending 
   hand_over(entries.first_items(ranking.most_entries).map(entry => entry.offsets), estimates)
 }
 
-fn hand_over(vectors: [List<F64>], estimates: [F64]) -> Ending {
+fn hand_over(vectors: [List<F64>], estimates: [F64]) -> Ending<Outcome> {
   claim result is :handed_over(_)
 
   :handed_over(vectors.map(offsets => List.filled_by(offsets.size, i => {

@@ -2,6 +2,7 @@
 
 import random
 import ../bench/sky
+import ../exact/table
 import ../search/route as exact_route { Exact }
 import ../tests/samples { Survey }
 import ./forecast
@@ -121,6 +122,67 @@ test "what a crowd hands over doesn't change the answer of a search that finishe
   expect seen.size == 3
   expect Exact.of(survey.covariance).search(survey.estimates, edit budget, seen)
     == search_exactly(survey)
+}
+
+fn contest_of(quick: Quick, fractions: [F64], ratio: F64, gap: F64) -> Ending<Contest?> {
+  var budget = Budget.new(plenty)
+  quick.contest(fractions, ratio, gap, edit budget)
+}
+
+// A crowd of ties is left to the exact route, so this returns false for one.
+fn opens_as_exact_route(survey: Survey, ratio: F64, gap: F64) -> Bool {
+  fractions = survey.estimates.map(x => x - x.round())
+  quick = Quick.of(survey.covariance) else panic("it suits the quick route")
+  :done(found) = contest_of(quick, fractions, ratio, gap) else return false
+
+  var budget = Budget.new(plenty)
+  expected = Exact.of(survey.covariance).contest(fractions, ratio, gap, edit budget)
+  expect found is not none and found == expected
+  true
+}
+
+test "contenders open the counts that they do on the exact route" (seed: u32, size: u8) {
+  var rng = random.new(seed)
+  (ratio, gap) = ([1.0, 1.5, 2.0][rng.below(3)], F64(rng.below(17)))
+  _ = opens_as_exact_route(samples.patchy(edit rng, size % 12 + 1), ratio, gap)
+
+  delay_error = [0.03, 0.05, 0.08][rng.below(3)]
+  survey = sky.survey_with_position(seed, size % 20 + 1, 0.02, delay_error)
+  counts = List.filled_by(survey.true_counts.size, i => i)
+  block = Survey {
+    estimates: survey.estimates[..counts.size],
+    covariance: table.block(survey.covariance, counts),
+  }
+
+  expect opens_as_exact_route(block, ratio, gap)
+}
+
+// Returns the two neighboring floats between which a count opens, as the gap grows.
+fn opening_gaps(quick: Quick, fractions: [F64], count: Size) -> [F64; 2] {
+  var low = (0.0).bits(), high = (1e9).bits()
+  while high - low > 1 {
+    middle = low + (high - low) / 2
+    :done(some(contest)) =
+      contest_of(quick, fractions, 1.0, F64.from_bits(middle)) else panic("it finishes")
+    if contest.is_open[count] { high = middle } else { low = middle }
+  }
+
+  [F64.from_bits(low), F64.from_bits(high)]
+}
+
+test "so they do on both sides of the very gap that opens one" (seed: u32, size: u8) {
+  var rng = random.new(seed)
+  var survey = if seed % 2 == 0 {
+    samples.fine(edit rng, size % 8 + 1, 0.01)
+  } else {
+    samples.fragile(edit rng, size % 8 + 10, [1.0, 1e-3][rng.below(2)])
+  }
+
+  quick = Quick.of(survey.covariance) else return
+  for edit x in survey.estimates { x -= x.round() }
+  for gap in opening_gaps(quick, survey.estimates, rng.below(survey.estimates.size)) {
+    expect opens_as_exact_route(survey, 1.0, gap)
+  }
 }
 
 test "a count may fit in an Int although its estimate doesn't" {

@@ -78,7 +78,7 @@ fn Hunt.walk_tail(edit self, lattice: Lattice, tail: Tail, prefix: Prefix) -> Br
   var walk = Walk.new(tail, estimates, radius)
   while not @budget.is_spent() and walk.next(edit @budget) is some(leaf) {
     rest = List.filled_by(origin.size, at => origin[at].add_int(leaf.counts[at]))
-    counts = @to_original(lattice, prefix.counts + rest)
+    counts = @to_original(lattice, (copy prefix.counts) + rest)
     if @contest.is_disputed_by(counts) {
       if not (leaf.most < radius or @admits(lattice, prefix, rest)) { continue }
       @contest.enter(counts)

@@ -116,6 +116,13 @@ test "a thousand tied vectors leave open only the counts in dispute" {
   expect shown(fix) == "2{" open".repeat(10)}"
 }
 
+test "many doubtful counts are decided, although their combinations are countless" {
+  // Count i costs 64 - 2 i more at its second-nearest value.
+  estimates = List.filled_by(96, i => F64(i % 32) / 64.0)
+  fix = partial_fix(estimates, diagonal(List.filled(96, 1.0 / 64.0)), 96, max_steps: 1_000_000)
+  expect fix.counts == List.filled_by(96, i => if 64 - 2 * (i % 32) < 15 { none } else { some(0) })
+}
+
 test "a huge ratio or gap opens every count at once" {
   var rng = random.new(1)
   survey = samples.fine(edit rng, 12, 0.001)

@@ -1,0 +1,118 @@
+// The quick route's search for contenders, once the best vector is known.
+//
+// It passes over the same vectors as search/contenders.stet does. That means leaving a branch as
+// soon as it has one leaf, so this takes one node at a time, where a Walk takes eight.
+
+part of route
+
+type Hunt {
+  contest: Contest,
+  budget: Budget,
+  depths: List<Size>,
+  // The estimates, in the caller's basis and in the reduced one.
+  fractions: List<F64>,
+  reduced: List<F64>,
+  // Any vector but the best costs its distance to within half of this share of it.
+  margin: F64,
+  // So one that costs less than `inner` is a contender, and one that costs more than `outer` isn't.
+  inner: F64,
+  outer: F64,
+  // True if it stopped at a vector that's too large for floats or for the primes.
+  is_stuck: Bool = false,
+}
+
+// Finds the best vector, and opens each count in which a contender differs from it. It's done with
+// none if it runs out of steps. The estimates have to be within ±1/2, so that every count fits.
+pub fn Quick.contest(
+  self,
+  fractions: [F64],
+  ratio: F64,
+  gap: F64,
+  edit budget: Budget,
+) -> Ending<Contest?> fails Problem {
+  outcome = match @search(fractions, edit budget) {
+    :done(outcome) => outcome
+    :handed_over(seen) => return :handed_over(seen)
+  }
+
+  if not outcome.is_finished { return :done(none) }
+  best = outcome.best.counts.map(Integer.from_int)
+  runner_up = outcome.runner_up.counts.map(Integer.from_int)
+  var contest =
+    Contest.new(ranking.Entry { counts: best, distance: outcome.best.distance }, ratio, gap)
+  if not contest.cutoff.admits(outcome.runner_up.distance) { return :done(contest) }
+  contest.enter(runner_up)
+
+  depths = @metric.change.depths()
+  if contest.depth(depths) == 0 { return :done(contest) }
+
+  (cutoff, margin) = (contest.cutoff.distance.to_float(), (1.0).ldexp(-@metric.margin_bits))
+  var hunt = Hunt {
+    contest,
+    budget,
+    depths,
+    fractions,
+    reduced: @metric.change.to_reduced(fractions),
+    margin,
+    inner: cutoff * (1.0 - margin),
+    outer: cutoff * (1.0 + margin),
+  }
+
+  branch = hunt.explore(self, Path.new(@tree, hunt.reduced))
+  budget = hunt.budget
+  if hunt.is_stuck { return :handed_over([best, runner_up]) }
+  :done(if branch is :out_of_steps { none } else { hunt.contest })
+}
+
+// Tries counts for the next level, nearest first, until one is already past the cutoff.
+// allow(may-not-terminate): each call is one level deeper, and there's a level for each count.
+simd fn Hunt.explore(edit self, quick: Quick, take path: Path) -> Branch {
+  if path.level == @depths.size { return @judge(quick, path.finish(quick.tree)) }
+
+  var offset = 0.0
+  while path.cost_with(quick.tree, offset) <= @outer {
+    if @budget.is_spent() { return :out_of_steps }
+    @budget.charge(1)
+
+    var longer = copy path
+    longer.fix(quick.tree, offset)
+    if longer.least_cost(quick.tree) <= @outer {
+      match @explore(quick, longer) {
+        :searched => {}
+        :undisputed => if @contest.depth(@depths) <= path.level { return :undisputed }
+        :out_of_steps => return :out_of_steps
+      }
+    }
+
+    offset = if offset > 0.0 { -offset } else { 1.0 - offset }
+  }
+
+  :searched
+}
+
+// Enters a vector if it's a contender that disputes a count.
+fn Hunt.judge(edit self, quick: Quick, leaf: Leaf) -> Branch {
+  @budget.charge(4 * @depths.size)
+  offsets = quick.metric.change.to_original(quick.counts_of(leaf, @reduced)) else return @give_up()
+  counts = offsets.map(whole)
+  if not @contest.is_disputed_by(counts) { return :undisputed }
+
+  cost = leaf.cost.high
+  if cost >= @inner {
+    @budget.charge(quick.table.steps_to_factor())
+    exact = quick.table.distances(@fractions, [offsets], cost.frexp().1 + 1) else return @give_up()
+    if not ((fraction.rough_size(exact[0]) - cost).abs() <= cost * @margin / 2.0) {
+      panic("a cost in floats is near its exact distance")
+    }
+
+    if not @contest.cutoff.admits(exact[0]) { return :searched }
+  }
+
+  @contest.enter(counts)
+  :undisputed
+}
+
+fn Hunt.give_up(edit self) -> Branch {
+  @is_stuck = true
+  :out_of_steps
+}
