@@ -11,8 +11,9 @@
 pub module
 
 import ./exact/correction { Correction }
+import ./exact/cutoff { Cutoff }
 import ./exact/factors { Factors }
-import ./exact/fraction
+import ./exact/fraction { units, units_in_one }
 import ./exact/problem
 import ./exact/table
 import ./exact/verdict { is_at_most, is_equal, is_less, is_worse_by }
@@ -233,6 +234,7 @@ pub type PartialFix {
   // How many steps the search took.
   pub readonly steps: Int,
 }
+  claim @is_finished or every count in @counts { count is none }
 
 // Fixes the counts that can be trusted, and corrects the other quantities by them. The first
 // `number_of_counts` estimates are of counts, and the rest are of anything else, such as a
@@ -248,6 +250,45 @@ pub fn partial_fix(
   gap: F64 = default_gap,
   max_steps: Size = default_max_steps,
 ) -> PartialFix fails Problem {
+  // Valid input is searched, and no other is.
+  claim check_table(rows: covariance) called
+  claim (fix_counts called)
+    == (check_table returned _
+      and are_valid(estimates, covariance.size, ratio)
+      and 1 <= number_of_counts <= covariance.size
+      and gap.is_finite()
+      and gap >= 0.0)
+  claim succeeds == (fix_counts returned _)
+  claim before fix_counts(searched, rows, by_ratio, by_gap, budget) {
+    identical(searched, estimates[..number_of_counts])
+      and rows.size == number_of_counts
+      and (every i, row in rows { identical(row, covariance[i][..number_of_counts]) })
+      and identical(by_ratio, ratio)
+      and identical(by_gap, gap)
+      and budget == Budget.new(max_steps)
+  }
+
+  // It passes on what the search found, and the correction by just those counts.
+  claim if succeeds {
+    last fix_counts returned found
+      and if found is some(counts) {
+        result.is_finished and result.counts == counts
+      } else {
+        not result.is_finished
+          and result.counts.size == number_of_counts
+          and result.steps >= max_steps
+      }
+  }
+
+  claim if succeeds {
+    any Correction.of(all_estimates, rows, counts) returned corrected {
+      identical(all_estimates, estimates)
+        and identical(rows, covariance)
+        and counts == result.counts
+        and (result.quantities, result.covariance) == (corrected.quantities, corrected.covariance)
+    }
+  }
+
   check_table(covariance)
   check_estimates(estimates, covariance.size, ratio)
   if not (1 <= number_of_counts <= covariance.size) { fail :bad_number_of_counts }
@@ -270,6 +311,13 @@ pub fn partial_fix(
 // Refuses what Covariance.new does. This table won't be searched, so it's never reduced exactly,
 // which would be slow if its quantities are in very different units.
 fn check_table(rows: [List<F64>]) fails Problem {
+  claim succeeds
+    == (table.is_well_formed(rows)
+      and (Metric.certify returned some(_) or Factors.of returned some(_)))
+  claim if fails and table.is_well_formed(rows) {
+    fails :not_positive_definite and last Factors.of returned none
+  }
+
   table.check_form(rows)
   if Quick.of(rows) is none and Factors.of(table.read_balanced(rows).entries) is none {
     fail :not_positive_definite
@@ -284,6 +332,29 @@ fn fix_counts(
   gap: F64,
   edit budget: Budget,
 ) -> List<Int?>? fails Problem {
+  // A count is fixed exactly when no contender has opened it, and then at the best's value.
+  claim if succeeds and result is some(counts) {
+    last Covariance.contest returned some(contest)
+      and counts.size == contest.best.size
+      and every i, count in counts {
+        if count is some(value) {
+          not contest.is_open[i]
+            and i < estimates.size
+            and value * units_in_one()
+              == contest.best[i].value() * units_in_one() + units(estimates[i].round_half_even())
+        } else {
+          contest.is_open[i]
+        }
+      }
+  }
+
+  claim if succeeds and result is none { budget.is_spent() }
+  claim before Covariance.contest(_, _, by_ratio, by_gap, _) {
+    identical(by_ratio, ratio) and identical(by_gap, gap)
+  }
+
+  claim budget.follows(old budget)
+
   // The search is in offsets from the nearest whole numbers, so an open count can be of any size.
   nearest = estimates.map(x => x.round_half_even())
   fractions = List.filled_by(estimates.size, i => estimates[i] - nearest[i])
@@ -301,6 +372,18 @@ fn fix_counts(
 
 fn Covariance.contest(self, estimates: [F64], ratio: F64, gap: F64, edit budget: Budget) -> Contest?
     fails Problem {
+  claim if succeeds {
+    last Quick.contest returned :done(quick) and identical(quick, result)
+      or last Exact.contest returned exact and identical(exact, result)
+  }
+
+  claim if succeeds and result is none { budget.is_spent() }
+  claim before Cutoff.new(_, by_ratio, by_gap) {
+    identical(by_ratio, ratio) and identical(by_gap, gap)
+  }
+
+  claim budget.follows(old budget)
+
   match @route {
     :exact(exact) => exact.contest(estimates, ratio, gap, edit budget)
     :quick(quick) => match quick.contest(estimates, ratio, gap, edit budget) {

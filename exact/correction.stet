@@ -17,13 +17,41 @@ pub data Correction { quantities: List<Fraction>, covariance: List<List<Fraction
 // Takes a valid table and its estimates. The first of those are for the `counts`, of which the open
 // ones are none.
 pub fn Correction.of(estimates: [F64], rows: [List<F64>], counts: [Int?]) -> Correction {
+  require estimates.size == rows.size, rows.all(row => row.size == rows.size)
+
+  // It's worked out from the fixed counts and the other quantities, and from nothing else.
+  claim before correct(used_estimates, used_rows, used_counts) {
+    last all_but_open returned kept
+      and (every i in kept { 0 <= i < rows.size and not is_open(counts, i) })
+      and identical(used_estimates, kept.map(i => estimates[i]))
+      and identical(used_rows, kept.map(i => kept.map(j => rows[i][j])))
+      and used_counts == counts.filter_map(count => count)
+  }
+
+  claim if counts.size != rows.size { last correct returned found and found == result }
+
   if counts.size == rows.size { return Correction { quantities: [], covariance: [] } }
 
-  kept = List.filled_by(rows.size, i => i).filter(i => i >= counts.size or counts[i] is not none)
+  kept = all_but_open(rows.size, counts)
   correct(kept.map(i => estimates[i]), table.block(rows, kept), counts.filter_map(count => count))
 }
 
-// Does the same where every count is fixed.
+spec fn is_open(counts: [Int?], i: Int) -> Bool { 0 <= i < counts.size and counts[i] is none }
+
+// Returns the rows of the fixed counts and of the other quantities.
+fn all_but_open(size: Size, counts: [Int?]) -> List<Int> {
+  claim every i in result { 0 <= i < size and not is_open(counts, i) }
+  claim every i in 0..size { is_open(counts, i) or result.has(i) }
+
+  var kept = List<Int>()
+  for i in 0..size {
+    if i >= counts.size or counts[i] is not none { kept.push(i) }
+  }
+
+  kept
+}
+
+// Does what Correction.of does, where every count is fixed.
 fn correct(estimates: [F64], rows: [List<F64>], counts: [Int]) -> Correction {
   table.BalancedTable { entries, places } = table.read_balanced(rows)
   (fixed, size, last_places) = (counts.size, rows.size, fraction.binary_places(estimates))

@@ -20,6 +20,9 @@ type Hunt {
   // True if it stopped at a vector that's too large for floats or for the primes.
   is_stuck: Bool = false,
 }
+  claim every method {
+    @budget.follows(old @budget) and @contest.best == old @contest.best
+  }
 
 // Finds the best vector, and opens each count in which a contender differs from it. It's done with
 // none if it runs out of steps. The estimates have to be within ±1/2, so that every count fits.
@@ -30,6 +33,20 @@ pub fn Quick.contest(
   gap: F64,
   edit budget: Budget,
 ) -> Ending<Contest?> fails Problem {
+  claim if succeeds and result is :done(some(contest)) {
+    last Quick.search returned :done(closest)
+      and closest.is_finished
+      and contest.best.map(count => count.value()) == closest.best.counts
+  }
+
+  claim if succeeds and result is :done(some(_)) { (Hunt.explore never returned :out_of_steps) }
+  claim if succeeds and result is :done(none) { budget.is_spent() }
+  claim before Cutoff.new(_, by_ratio, by_gap) {
+    identical(by_ratio, ratio) and identical(by_gap, gap)
+  }
+
+  claim budget.follows(old budget)
+
   outcome = match @search(fractions, edit budget) {
     :done(outcome) => outcome
     :handed_over(seen) => return :handed_over(seen)
@@ -67,6 +84,13 @@ pub fn Quick.contest(
 // Tries counts for the next level, nearest first, until one is already past the cutoff.
 // allow(may-not-terminate): each call is one level deeper, and there's a level for each count.
 simd fn Hunt.explore(edit self, quick: Quick, take path: Path) -> Branch {
+  claim if result is :out_of_steps { @budget.is_spent() or @is_stuck }
+
+  // A branch that ran out of steps is never passed off as done.
+  claim if result is not :out_of_steps {
+    not (Hunt.explore returned :out_of_steps) and not (Hunt.judge returned :out_of_steps)
+  }
+
   if path.level == @depths.size { return @judge(quick, path.finish(quick.tree)) }
 
   var offset = 0.0

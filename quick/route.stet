@@ -3,6 +3,7 @@
 part contenders
 
 import big { Integer }
+import ../exact/cutoff { Cutoff }
 import ../exact/fraction { Fraction }
 import ../exact/problem { Problem }
 import ../exact/verdict { is_at_most, is_less }

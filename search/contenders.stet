@@ -23,6 +23,9 @@ type Hunt {
   // The contest's distances are the lattice's times 2^places.
   places: Size,
 }
+  claim every method {
+    @budget.follows(old @budget) and @contest.best == old @contest.best
+  }
 
 // Opens each count in which a contender differs from the best, searching from a prefix that has no
 // counts yet. Returns none if it runs out of steps.
@@ -34,6 +37,10 @@ pub fn run(
   take contest: Contest,
   edit budget: Budget,
 ) -> Contest? {
+  claim if result is not none { Hunt.explore never returned :out_of_steps }
+  claim if result is some(found) { found.best == contest.best } else { budget.is_spent() }
+  claim budget.follows(old budget)
+
   depths = lattice.basis.depths()
   if contest.depth(depths) == 0 { return contest }
 
@@ -46,6 +53,13 @@ pub fn run(
 // Tries counts for the next level, nearest first, until one is already past the cutoff.
 // allow(may-not-terminate): each call is one level deeper, and there's a level for each count.
 fn Hunt.explore(edit self, lattice: Lattice, tail: Tail, prefix: Prefix) -> Branch {
+  claim if result is :out_of_steps { @budget.is_spent() }
+
+  // A branch that ran out of steps is never passed off as done.
+  claim if result is not :out_of_steps {
+    not (Hunt.explore returned :out_of_steps) and not (Hunt.walk_tail returned :out_of_steps)
+  }
+
   if prefix.level() == tail.start { return @walk_tail(lattice, tail, prefix) }
 
   (nearest, rest) = prefix.center(lattice.factors, prefix.level()).split_at_nearest()
@@ -69,6 +83,8 @@ fn Hunt.explore(edit self, lattice: Lattice, tail: Tail, prefix: Prefix) -> Bran
 
 // Tries the ways to complete a prefix that ends where the tail starts.
 fn Hunt.walk_tail(edit self, lattice: Lattice, tail: Tail, prefix: Prefix) -> Branch {
+  claim if result is :out_of_steps { @budget.is_spent() }
+
   room = fraction.difference(@contest.cutoff.distance, @distance(lattice, prefix))
   scaled_room = fixed.shifted_quotient(room.numerator, room.denominator, tail.cost_bits - @places)
 

@@ -9,9 +9,16 @@ pub type Contest {
   pub readonly cutoff: Cutoff,
   pub readonly is_open: List<Bool>,
 }
+  claim @is_open.size == @best.size
+  claim every method { @best == old @best and identical(@cutoff, old @cutoff) }
 
 // Takes a vector that no other is closer than.
 pub fn Contest.new(best: Entry, ratio: F64, gap: F64) -> Contest {
+  claim result.best == best.counts and not result.is_open.has(true)
+  claim result.cutoff.best == best.distance
+    and identical(result.cutoff.ratio, ratio)
+    and identical(result.cutoff.gap, gap)
+
   Contest {
     best: best.counts,
     cutoff: Cutoff.new(best.distance, ratio, gap),
@@ -26,6 +33,10 @@ pub fn Contest.is_disputed_by(self, counts: [Integer]) -> Bool {
 
 // Opens each count in which a contender differs from the best.
 pub fn Contest.enter(edit self, contender: [Integer]) {
+  claim every i in 0..@best.size {
+    @is_open[i] == ((old @is_open)[i] or contender.get(i) != @best[i])
+  }
+
   for i, count in @best {
     if contender[i] != count { @is_open[i] = true }
   }
@@ -35,6 +46,8 @@ pub fn Contest.enter(edit self, contender: [Integer]) {
 // greatest among the counts that aren't open, or 0 if all of them are. Once a vector disputes
 // nothing, nor does any other that shares that many levels with it.
 pub fn Contest.depth(self, depths: [Size]) -> Size {
+  claim every i, depth in depths { @is_open.get(i) == true or depth <= result }
+
   var deepest: Size = 0
   for i, depth in depths {
     if not @is_open[i] { deepest = max(deepest, depth) }

@@ -1,6 +1,7 @@
 // The exact route, which takes any table and any estimates. It relies on floats for nothing.
 
 import big { Integer }
+import ../exact/cutoff { Cutoff }
 import ../exact/fraction
 import ../exact/prefix { Prefix }
 import ../exact/problem { Problem }
@@ -78,6 +79,25 @@ pub fn Exact.contest(
   edit budget: Budget,
   seen: [List<Integer>] = [],
 ) -> Contest? {
+  claim if result is some(contest) {
+    last search.run returned run
+      and run.is_finished
+      and contest.best == run.ranking.entries[0].counts
+  } else {
+    budget.is_spent()
+  }
+
+  // It stops at the closest two only if the runner-up is ruled out.
+  claim if result is not none {
+    last Cutoff.admits returned false or contenders.run returned some(_)
+  }
+
+  claim before Cutoff.new(_, by_ratio, by_gap) {
+    identical(by_ratio, ratio) and identical(by_gap, gap)
+  }
+
+  claim budget.follows(old budget)
+
   start = @start(estimates)
   found = search.run(@lattice, @tail, start, seen, budget)
   budget = found.budget
