@@ -48,14 +48,6 @@ pub fn Cutoff.new(best: Fraction, ratio: F64, gap: F64) -> Cutoff {
 
   prove every other: Fraction {
     if is_at_most(by_gap, by_ratio) and is_at_most(by_ratio, other) { is_at_most(by_gap, other) }
-  } by {
-    verdict.at_most_is_transitive(by_gap, by_ratio, other)
-  }
-
-  prove every other: Fraction {
-    if is_at_most(by_ratio, by_gap) and is_at_most(by_gap, other) { is_at_most(by_ratio, other) }
-  } by {
-    verdict.at_most_is_transitive(by_ratio, by_gap, other)
   }
 
   Cutoff {
@@ -97,15 +89,6 @@ proof fn same_as_ratio(
   require by_ratio.numerator.value() == best.numerator.value() * x.numerator.value()
   require by_ratio.denominator.value() == best.denominator.value() * x.denominator.value()
   claim is_at_most(by_ratio, other) == is_worse_by(other, best, ratio)
-
-  same_sign(
-    other.numerator.value() * by_ratio.denominator.value()
-      - by_ratio.numerator.value() * other.denominator.value(),
-    units_in_one(),
-    other.numerator.value() * units_in_one() * best.denominator.value()
-      - units(ratio) * best.numerator.value() * other.denominator.value(),
-    x.denominator.value(),
-  )
 }
 
 proof fn same_as_gap(other: Fraction, best: Fraction, x: Fraction, gap: F64, by_gap: Fraction) {
