@@ -5,6 +5,50 @@ import wavecount
 import ./model
 import ./samples
 
+test "a partial fix of any magnitude opens what the best's neighbors dispute" (
+  seed: u32,
+  size: u8,
+) {
+  var rng = random.new(seed)
+  var survey = samples.fine(edit rng, size % 3 + 1, [1.0, 1e-15, 0.0][rng.below(3)])
+  base = [0, 0, -480, 450][rng.below(4)]
+  shifts = survey.estimates.map(_ => base + [0, 3, 12, -4, -15, -30][rng.below(6)])
+  for i, edit row in survey.covariance {
+    for j, edit x in row { x = x.ldexp(shifts[i] + shifts[j]) }
+  }
+
+  (estimates, table) = (survey.estimates, survey.covariance)
+  ratio = [1.0, 1.0, 3.0, 1e30][rng.below(4)]
+  gap = (15.0).ldexp([0, -2 * shifts[0], rng.between(-1000, 1000)][rng.below(3)].clamp(-1000, 1000))
+  inverse = model.inverse(table) else {
+    expect wavecount.partial_fix(estimates, table, 1, ratio, gap) fails :not_positive_definite
+    return
+  }
+
+  fix = wavecount.partial_fix(estimates, table, table.size, ratio, gap)
+  found = wavecount.resolve(estimates, table)
+  expect fix.is_finished
+  best = model.distance(inverse, estimates, found.best.counts)
+  var others: List<List<Int>> = [found.runner_up.counts]
+  for i, count in found.best.counts {
+    expect fix.counts[i] is none or fix.counts[i] == count
+    for offset in [-1, 1] {
+      var neighbor = copy found.best.counts
+      neighbor[i] += offset
+      others.push(neighbor)
+    }
+  }
+
+  others.retain(other => {
+    model.is_contender(model.distance(inverse, estimates, other), best, ratio, gap)
+  })
+
+  expect others.is_empty() == not fix.counts.has(none)
+  for other in others {
+    for i, count in other { expect fix.counts[i] is none or fix.counts[i] == count }
+  }
+}
+
 test "tables of any magnitude are refused or answered as the model says" (seed: u32, size: u8) {
   var rng = random.new(seed)
   survey = samples.fine(edit rng, size % 3 + 1, [1.0, 1e-15, 0.0][rng.below(3)])

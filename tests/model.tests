@@ -139,6 +139,12 @@ fn dot(xs: [Rational], ys: [Rational]) -> Rational {
   total
 }
 
+pub fn is_contender(distance: Rational, best: Rational, ratio: F64, gap: F64) -> Bool {
+  distance == best
+    or distance.is_below(best.times(exactly(ratio)))
+    or distance.is_below(best.plus(exactly(gap)))
+}
+
 // Returns each count's value if every contender has the same one, and otherwise none.
 pub fn fixed_counts(table: [List<F64>], estimates: [F64], ratio: F64, gap: F64) -> List<Int?> {
   var radius = rational(Integer.from_int(1), Integer.from_int(16))
@@ -147,12 +153,7 @@ pub fn fixed_counts(table: [List<F64>], estimates: [F64], ratio: F64, gap: F64) 
 
   (by_ratio, by_gap) = (best.distance.times(exactly(ratio)), best.distance.plus(exactly(gap)))
   near = within(table, estimates, if by_ratio.is_below(by_gap) { by_gap } else { by_ratio })
-  contenders = near.filter(entry => {
-    entry.distance == best.distance
-      or entry.distance.is_below(by_ratio)
-      or entry.distance.is_below(by_gap)
-  })
-
+  contenders = near.filter(entry => is_contender(entry.distance, best.distance, ratio, gap))
   List.filled_by(estimates.size, i => {
     if contenders.all(entry => entry.counts[i] == best.counts[i]) {
       some(best.counts[i])

@@ -118,3 +118,27 @@ test "covariances that die away to almost nothing take no more steps than zeros 
   expect found.accepted_counts() == List.filled_by(14, i => i)
   expect found.steps == wavecount.resolve(estimates, trimmed).steps
 }
+
+test "a partial fix that's cut short fixes nothing, wherever it stops" (seed: u32, size: u8) {
+  var rng = random.new(seed)
+  patchy = samples.patchy(edit rng, size % 6 + 2)
+
+  // A weak count takes the others to the exact route's tail, and a weaker one to the levels before.
+  count = patchy.estimates.size + 1
+  variance = [1.0, 1e8, 1e30][rng.below(3)]
+  table = patchy.covariance.map(row => row + [0.0]) + [List.filled(count - 1, 0.0) + [variance]]
+  estimates = patchy.estimates + [0.25]
+  full = wavecount.partial_fix(estimates, table, count)
+  expect full.is_finished
+  expect wavecount.partial_fix(estimates, table, count, max_steps: full.steps + 1).is_finished
+
+  for max_steps in [0, full.steps - 1, full.steps] + List.filled_by(6, _ => rng.below(full.steps)) {
+    fix = wavecount.partial_fix(estimates, table, count, max_steps: max_steps)
+    expect fix.steps <= max_steps + 3000
+    if fix.is_finished {
+      expect fix.counts == full.counts and fix.steps == full.steps
+    } else {
+      expect fix.steps >= max_steps and fix.counts.all(value => value is none)
+    }
+  }
+}
