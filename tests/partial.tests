@@ -57,6 +57,15 @@ test "a count is open if any contender disputes it, and not just the runner-up" 
   expect shown(partial_fix(estimates, table, 3, gap: 8.0)) == "0 1 5"
 }
 
+test "a count is open if only its value on the far side is in a contender" {
+  // The first count is 16 worse at -1 than at 0, and 18 worse at 1, where the second fits badly.
+  // The third decides which route is taken, and whether the others are searched exactly.
+  table = over(256.0, [[16.0, 4.0, 0.0], [4.0, 17.0, 0.0], [0.0, 0.0, each(256.0, 1e10, 1e30)]])
+  estimates = [4.0 / 128.0, 33.0 / 128.0, 0.0]
+  expect shown(partial_fix(estimates, table, 3, gap: 16.0)) == "0 open open"
+  expect shown(partial_fix(estimates, table, 3, gap: 17.0)) == "open open open"
+}
+
 const tangled = Survey {
   estimates: [-5.0, -2.0, -0.625, -2.75, -3.25],
   covariance: over(128.0, [
