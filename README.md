@@ -1,6 +1,6 @@
 # wavecount
 
-A Stet package that finds the best and second-best whole wave counts behind precise survey measurements, and says whether the winner can be trusted. You give it estimated counts and their covariance. Surveyors call this integer ambiguity resolution, with a ratio test. Here it's done exactly, so rounding never picks the winner.
+A Stet package that finds the best and second-best whole wave counts behind precise survey measurements, and says whether the winner can be trusted. You give it estimated counts and their covariance. Surveyors call this integer ambiguity resolution, with a ratio test. Here it's done exactly, so rounding never picks the winner. A [partial fix](#a-partial-fix) keeps the counts that can be trusted, and corrects your position by them.
 
 Add it to your project with `stet add PATH/TO/THIS/FOLDER survey/wavecount`, and then:
 
@@ -44,6 +44,51 @@ A call fails with a `Problem` if the table is empty, or isn't square, finite, sy
 
 Each float is taken at its exact binary value, so 0.1 is a little more than a tenth. A table has to be symmetric to the last bit, so if yours comes from a filter that drifts, first replace each pair of mirrored entries by their mean.
 
+## A partial fix
+
+`resolve` is all or nothing. `partial_fix` fixes each count that can be trusted, leaves the others open, and corrects whatever else you estimated along with them. Give it the estimates and the table as your filter holds them, with the counts first:
+
+```stet
+import survey/wavecount
+
+fn main() {
+  // Two counts and a height. The second count is halfway between 4 and 5.
+  estimates = [2.125, 4.5, 10.0]
+  covariance: List<List<F64>> = [
+    [0.015625, 0.0, 0.03125],
+    [0.0, 0.015625, 0.03125],
+    [0.03125, 0.03125, 1.0],
+  ]
+
+  fix = wavecount.partial_fix(estimates, covariance, number_of_counts: 2)
+  if not fix.is_finished { Console.print("The search ran out of steps.") }
+  for i, count in fix.counts {
+    // Count 0 is 2. Count 1 is open.
+    Console.print(if count is some(value) { "Count {i} is {value}." } else { "Count {i} is open." })
+  }
+
+  // The height is 9.75, with variance 0.9375.
+  (height, variance) = (fix.quantities[0].to_float(), fix.covariance[0][0].to_float())
+  Console.print("The height is {height}, with variance {variance}.")
+}
+```
+
+`partial_fix(estimates, covariance, number_of_counts, ratio: 1.0, gap: 15.0, max_steps: 100_000_000)` returns a `PartialFix`.
+
+Distances use only the counts' estimates and their block of the table. If d is the smallest, a *contender* is a whole vector whose distance is d, or is less than `ratio` × d, or is less than d + `gap`. A count is fixed if every contender has the same value for it. So a tie leaves open only the counts in dispute, and with a gap of 0, a finished search fixes every count exactly when `resolve` would accept them.
+
+| Field | What it holds |
+|-|-|
+| `counts` | Each count's whole value, or `none` if it's open, in your order. |
+| `quantities` | The other estimates b, corrected to b − C Q⁻¹ (a − z). Here a, z and Q are the fixed counts' estimates, values and block, and C has the quantities' covariances with them. |
+| `covariance` | Their block P, corrected to P − C Q⁻¹ Cᵀ. These and the quantities are exact fractions, like a distance. With no count fixed, they're P and b. |
+| `is_finished` | False if the steps ran out before every count was decided. Then no count is fixed. |
+| `steps` | The search's steps, which are the same on any machine. They leave out the correction. |
+
+**The ratio alone can accept wrong counts from a weak table.** An estimate of 3.0625 with a variance of 4 passes a ratio of 200, though 2 and 4 are nearly as likely as 3. The gap leaves that count open. But **the gap is only as good as the table's scale.** If your variances are ten times too small, every distance is ten times too large, and a gap of 15 protects you no better than one of 1.5 would. The ratio doesn't depend on that scale, so ask for both if you doubt it.
+
+The whole table, all the estimates and the ratio are checked as above. A call then fails with `:bad_number_of_counts` unless that's from 1 to the table's size, and with `:bad_gap` unless the gap is a finite number of at least 0. A count that doesn't fit in an Int fails the call only if it's fixed.
+
 ## How it works
 
 Nearly every real table takes the **quick route**:
@@ -53,6 +98,8 @@ Nearly every real table takes the **quick route**:
 3. **modular/** works out the exact distances of the few that are left, modulo many small primes.
 
 The **exact route** gives the same answers, and relies on floats for nothing. **reduce/** finishes the reduction in exact arithmetic, **search/** walks with 128-bit bounds, and **exact/** works in whole numbers of any size. It takes the tables that can't be certified, such as those that are invalid or nearly singular, or whose variances are still millions of times apart once they're reduced. It also takes over if more than about twice as many vectors as there are counts are nearly tied. A table that was prepared for the quick route is then prepared again on each such call.
+
+A partial fix starts with the same search. If the runner-up is a contender, a second search on the same route looks for others, and passes over those that differ only in counts that are open already. So a satellite that has just risen costs few steps, however many values its counts could have. Bounds judge a vector that's clearly on one side of the cutoff, and its exact distance judges any other. The correction is an exact elimination.
 
 A long search is split in four parts, which run on up to four cores. Its answer and its steps are the same on any number, and `STET_CORES=1` keeps it to one.
 
@@ -72,9 +119,11 @@ bench/tower.stet times a long run of 4,035 such surveys. It takes about 0.17 s a
 
 `max_steps` doesn't cover preparing the table, so limit the size of one that comes from outside. On the quick route, that time grows as the fourth power of the number of counts (20 ms for 200), and a prepared table's memory as the cube (130 KB for 30, 4 MB for 100 and 30 MB for 200). Tiny entries make the exact distances longer: if every row has some near 1e-300, 100 counts take 0.2 s (and about 45 MB if prepared), and 200 take 2 s. On the exact route, the time grows as the fifth power (0.1 s for 100 and 4 s for 200), and as the square of the bits that the entries span (with entries from 0.01 down to 1e-300, 1 s for 40 counts and minutes for 100). If the variances are more than about 10¹¹ apart, the more certain counts are searched in exact arithmetic, which takes far more steps.
 
+A partial fix of an ordinary survey with three coordinates takes about 5 ms for 40 counts and 0.2 s for 100, which bench/partial.stet measures. Nearly all of that is the correction, which `max_steps` doesn't cover. It grows as the exact route's time does: 3 s for 200 counts, half a minute for 300, and a minute for 100 if every row has entries near 1e-300. There's none to make if every estimate is a count. Counts that are very weak beside the rest need the exact route, and 100 then take about 0.5 s. The search for contenders runs on one core, and can take several seconds to use up the default steps.
+
 ## What's proved, and what's tested
 
-That the two vectors are the closest of all, and that their distances are exact, is **only tested**. The proofs cover how the search's findings are ranked and judged, and parts of the arithmetic. They're about calls that return.
+That the two vectors are the closest of all, and that their distances are exact, is **only tested**. So is that a partial fix opens just the counts that contenders dispute, and that its correction is exact. The proofs cover how the search's findings are ranked and judged, and parts of the arithmetic. They're about calls that return.
 
 **Proved about an answer:**
 - The best's distance is never larger than the runner-up's. The verdict is `:tie` or `:unfinished_tie` exactly when the two are equal.
@@ -88,6 +137,13 @@ That the two vectors are the closest of all, and that their distances are exact,
 - `Covariance.new` refuses any other table only as not positive definite, and only if the exact elimination says so, never on the word of floats. It takes one only with the floats' certificate or with exact factors. That those two tell the truth is only tested.
 - A table that gets that certificate is prepared for the quick route, however small its entries are. Which tables get one is only tested.
 
+**Proved about a partial fix:**
+- An exact distance is ruled out exactly when it's strictly farther than the best, and worse by both the ratio and the gap that you gave. With a gap of 0, that's the rule by which `resolve` accepts. Finding the contenders, and judging the clear ones by bounds, are only tested.
+- Each count is either marked open or has the best vector's value. Counting a vector as a contender opens just the counts in which it differs from the best.
+- No count is fixed unless `is_finished` is true. That's so only if the search for the best finished, and no branch of the search for contenders said that it ran out of steps. It's false only if `steps` has reached `max_steps`.
+- The correction is worked out from the rows and estimates of the fixed counts and the other quantities, and from nothing of an open count's. Its arithmetic is only tested.
+- Input is searched exactly when the whole table is taken, on the same terms as above, and the estimates, the ratio, the number of counts and the gap are good. Which problem is reported first, and that the search then fails only for a fixed count that doesn't fit, are only tested.
+
 **Proved about the parts,** each on its own:
 
 | Part | What's proved | Where the proof stops |
@@ -98,7 +154,7 @@ That the two vectors are the closest of all, and that their distances are exact,
 | The certificate | Given limits on the rounding in the factors and in a walk, `least_shift` returns a shift that's large enough for both, for up to a million counts. A table is certified only if it can still be factored after a shift. | The limits themselves, putting them together, and the linear algebra that leads from the shift to the margin are argued in quick/metric.stet, and tested. |
 | The primes | A distance takes enough groups of primes for the limits on it and on the determinant. The multiword loops that join its residues are exact whenever the result fits. | Those limits, that the results fit, and all of the modular arithmetic in floats are tested. |
 | Whole numbers | The exact route reads a table at its exact value. Its matrix products are exact, and so is each quotient in an elimination if there's no remainder, although the words wrap. | That there's never a remainder, and the reduction, are tested. |
-| The exact bounds | Each row of the tail's inverse is within its stated error. A level's bounds enclose its cost if its center and scale are within theirs. It tries counts from the nearest outward and skips none, and two leaves' upper bounds are within any radius that it prunes by. | The errors in a center and a scale, and adding up the levels, are tested. |
+| The exact bounds | Each row of the tail's inverse is within its stated error. A level's bounds enclose its cost if its center and scale are within theirs. It tries counts from the nearest outward and skips none, and two leaves' upper bounds are within any radius that it prunes by, unless a partial fix gave it that radius. | The errors in a center and a scale, and adding up the levels, are tested. |
 
 **Checked on every call:**
 - The steps that floats chose can be exactly undone, and the floats' factors have their certificate, or else the exact route does the work.
@@ -110,6 +166,7 @@ If any but the first of those fails, the call panics.
 
 **How the rest is tested:**
 - The two vectors and their distances are compared with a plain model that tries every vector in a box (up to 4 counts), and with a known pair (24). The quick route is compared with the exact one (up to 131), and that with a search that has no bounds or reduction (up to 9). All that a quick walk finds within a wide radius is compared with a plain search (up to 20). Simulated surveys of up to 100 counts have to give their true counts as the best.
+- A partial fix's counts are compared with the same model (up to 4 counts), and its correction with textbook fractions (up to 7 rows, at any scale). The quick route's open counts are compared with the exact one's (up to 49, and up to 17 on both sides of the very gap that opens one), and those with a search that enters every contender (up to 8). Simulated surveys of 40 and 100 counts have to give their true counts and position in time. Partial fixes are also cut short on both routes. No test reaches the hand-over to the exact route in the middle of a search for contenders.
 - Tables that hide one variance just above, at or just below zero (up to 24 counts) are taken or refused as they should be.
 - The limits on rounding, and the certificates themselves, are checked in exact arithmetic, on tables that go past the edge of what can be certified.
 - The modular arithmetic is compared with the `big` package, with numbers just under their limits and sums as large as they can be. The reduction is reversible, and the exact route's bounds enclose the exact distances.

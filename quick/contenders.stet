@@ -1,7 +1,7 @@
 // The quick route's search for contenders, once the best vector is known.
 //
-// It passes over the same vectors as search/contenders.stet does. That means leaving a branch as
-// soon as it has one leaf, so this takes one node at a time, where a Walk takes eight.
+// Like search/contenders.stet, it passes over the vectors that differ only in open counts. That
+// means leaving a branch at its first leaf, so this takes one node at a time and not a pack.
 
 part of route
 
@@ -39,7 +39,7 @@ pub fn Quick.contest(
       and contest.best.map(count => count.value()) == closest.best.counts
   }
 
-  claim if succeeds and result is :done(some(_)) { (Hunt.explore never returned :out_of_steps) }
+  claim if succeeds and result is :done(some(_)) { Hunt.explore never returned :out_of_steps }
   claim if succeeds and result is :done(none) { budget.is_spent() }
   claim before Cutoff.new(_, by_ratio, by_gap) {
     identical(by_ratio, ratio) and identical(by_gap, gap)
