@@ -22,7 +22,7 @@ There are none.
 - `max_steps` bounds only the search, so that a table is always judged, two vectors are always returned, and a correction is always made. On the exact route a call can cost far more than the limit.
 - A survey with extreme variances doesn't have to finish, so long as it says so. The exact route's search is plainer, and a noisy survey of 40 counts with another whose variance is 1e12 is unfinished at the default limit.
 - Tied vectors are ranked in dictionary order of their counts.
-- The two distances in one resolution have the same denominator, but aren't in lowest terms. A correction's fractions needn't have either.
+- The two distances in one resolution have the same denominator, but aren't in lowest terms. A correction's fractions aren't in lowest terms either, and their denominators may differ.
 - A search always returns two different vectors, even with `max_steps: 0`. It can pass the limit by the work of finding those two and of ranking a last batch, or the vectors that the exact route took over.
 - A partial fix first finds the closest two vectors, and then looks for other contenders with the steps that are left. It's unfinished if either search is.
 - The same input takes the same number of steps on any machine, whether or not its table was prepared first. Another version may take a different number.

@@ -78,6 +78,9 @@ fn Search.walk_tail(edit self, lattice: Lattice, tail: Tail, prefix: Prefix) {
     any Walk.next(walk, _) returned none { walk.is_finished }
   }
 
+  // The walk prunes only by the leaves that it has found.
+  claim before Walk.new(_, _, given_radius) { given_radius is none }
+
   (origin, estimates) = tail_centers(lattice, tail, prefix)
   var walk = Walk.new(tail, estimates), leaves = List<Leaf>()
   while walk.next(edit @budget) is some(leaf) {
