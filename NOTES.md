@@ -13,11 +13,14 @@ There are none.
 7. A count is fixed only if the search finished, and every whole vector with another value for it is strictly farther than the best, and worse by both my ratio and my gap.
 8. When the search finishes, every count that passes that test is fixed.
 9. My corrected position and its covariance are exact, and owe nothing to an open count.
+10. My table is always refused if two mirrored entries differ by more than my drift allows. Otherwise both stand for their exact mean, so neither half of the table, and no rounding, picks the winner.
+11. With a drift of 0, my table has to be symmetric to the last bit. If it is, no valid drift changes my answer or my steps.
 
 ## Other rules
 - Only a finished search can know that two vectors are tied for first. One that runs out of steps never accepts anything, and a resolution says whether the two closest vectors that it saw are tied.
 - The ratio and the gap are of squared distances. A vector that's worse by exactly the ratio, or by exactly the gap, is worse enough by that one.
-- A table that's asymmetric only by rounding is invalid, since picking one half would let rounding pick the winner.
+- Whether two mirrored entries agree is decided exactly, at the drift's binary value. A mean isn't rounded to a float. If every mean is a float already, the answer and the steps are those of that symmetric table.
+- Agreement is checked before the variances are. Two different entries never agree if either variance is 0, or if just one is negative, so that table is refused as not symmetric. If both are negative they may agree, and it's then not positive definite.
 - Floats may steer the reduction and make up the distance bounds, so long as no answer rests on their rounding. The reduction's steps are whole and are checked to be exactly reversible. On the quick route a bound is a sum in floats, widened by a certified margin of at most 0.2%.
 - `max_steps` bounds only the search, so that a table is always judged, two vectors are always returned, and a correction is always made. On the exact route a call can cost far more than the limit.
 - A survey with extreme variances doesn't have to finish, so long as it says so. The exact route's search is plainer, and a noisy survey of 40 counts with another whose variance is 1e12 is unfinished at the default limit.
@@ -27,5 +30,5 @@ There are none.
 - A partial fix first finds the closest two vectors, and then looks for other contenders with the steps that are left. It's unfinished if either search is.
 - The same input takes the same number of steps on any machine, whether or not its table was prepared first. Another version may take a different number.
 - The quick route's steps don't include the exact distances of the closest vectors, of which there are few. They do include those that a partial fix needs for other contenders. The exact route's include them all, by the size of their numbers. If it takes over a search, it gets the steps that are left, and the closest vectors that were found.
-- If the table and the estimates both have problems, the table's is reported. A partial fix checks the whole table, then all the estimates, the ratio, the number of counts and the gap.
+- A bad drift is reported first. If the table and the estimates both have problems, the table's is reported. A partial fix checks the whole table, then all the estimates, the ratio, the number of counts and the gap.
 - If several fixed counts don't fit in an Int, the first is reported.
