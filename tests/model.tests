@@ -46,12 +46,16 @@ pub fn Rational.is_below(self, other: Rational) -> Bool {
   @top.mul(other.bottom).compare(other.top.mul(@bottom)) < 0
 }
 
-// Inverts a symmetric table by Gauss-Jordan elimination, or returns none if it isn't positive
-// definite.
+pub fn mean(a: F64, b: F64) -> Rational { exactly(a).plus(exactly(b)).over(whole(2)) }
+
+// Two mirrored entries both stand for their mean.
+fn entry_at(table: [List<F64>], i: Int, j: Int) -> Rational { mean(table[i][j], table[j][i]) }
+
+// Inverts a table by Gauss-Jordan elimination, or returns none if it isn't positive definite.
 pub fn inverse(table: [List<F64>]) -> List<List<Rational>>? {
   n = table.size
   var rows = List.filled_by(n, i => {
-    table[i].map(exactly) + List.filled_by(n, j => whole(Int(i == j)))
+    List.filled_by(n, j => entry_at(table, i, j)) + List.filled_by(n, j => whole(Int(i == j)))
   })
 
   for k in 0..n {
@@ -121,14 +125,14 @@ pub fn corrected(table: [List<F64>], estimates: [F64], counts: [Int?]) -> Correc
   others = List.filled_by(table.size - counts.size, i => counts.size + i)
   weights = inverse(fixed.map(i => fixed.map(j => table[i][j]))) else panic("the table is invalid")
   misses = fixed.map(i => exactly(estimates[i]).minus(whole(counts[i] else panic("it's fixed"))))
-  links = others.map(i => fixed.map(j => exactly(table[i][j])))
+  links = others.map(i => fixed.map(j => entry_at(table, i, j)))
   gains = links.map(link => weights.map(row => dot(row, link)))
   Corrected {
     quantities: List.filled_by(others.size, i => {
       exactly(estimates[others[i]]).minus(dot(gains[i], misses))
     }),
     covariance: List.filled_by(others.size, i => List.filled_by(others.size, j => {
-      exactly(table[others[i]][others[j]]).minus(dot(gains[i], links[j]))
+      entry_at(table, others[i], others[j]).minus(dot(gains[i], links[j]))
     })),
   }
 }

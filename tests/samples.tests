@@ -81,3 +81,16 @@ pub fn patchy(edit rng: Rng, size: Size) -> Survey {
 
   Survey { estimates, covariance: covariance_of(roots, 0.0) }
 }
+
+// Returns two finite floats of any size, which are often close, equal or opposite.
+pub fn two_floats(edit rng: Rng) -> (F64, F64) {
+  a = any_float(edit rng)
+  others = [a, a.nextafter(0.0), a * rng.float(), 0.0, any_float(edit rng)]
+  b = others[rng.below(others.size)] * [1.0, -1.0][rng.below(2)]
+  if rng.below(2) == 0 { (a, b) } else { (b, a) }
+}
+
+fn any_float(edit rng: Rng) -> F64 {
+  exponent = [0, 1024, rng.between(-1074, -1018), rng.between(-1074, 1024)][rng.below(4)]
+  (F64(rng.between(1 - (1 << 53), (1 << 53) - 1))).ldexp(exponent - 53)
+}
