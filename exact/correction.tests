@@ -29,6 +29,13 @@ test "a correction is exactly the model's" (seed: u32, size: u8) {
   }
 }
 
+test "so it is if the table has drifted" (seed: u32, size: u8) {
+  var rng = random.new(seed)
+  share = [1e-16, 1e-12, 0.01][rng.below(3)]
+  survey = samples.drifted(samples.fine(edit rng, size % 6 + 1, 0.5), edit rng, share)
+  expect_as_model(survey, some_counts(survey, edit rng))
+}
+
 test "so it is at any scale, and with counts at the ends of an Int" (seed: u32, size: u8) {
   var rng = random.new(seed)
   var survey = samples.fine(edit rng, size % 3 + 2, 1.0)

@@ -1,14 +1,18 @@
 // Checks the form of a caller's covariance table, and turns it into whole numbers.
+//
+// Two mirrored entries both stand for their mean. Floats can't hold the table of means, so the
+// caller's rows are passed around as they are, and whatever reads an entry reads its mirror too.
 
 import big { power }
 import ./fraction { units, units_in_one }
 import ./matrix { Matrix }
+import ./means
 import ./problem { Problem }
 
-// The caller's table is exactly `entries` / 2^places.
+// The table of means is exactly `entries` / 2^places.
 pub data WholeTable { entries: Matrix, places: Size }
 
-// Entry (i, j) of the caller's table is exactly entries[i][j] / 2^(places[i] + places[j]).
+// Entry (i, j) of the table of means is exactly entries[i][j] / 2^(places[i] + places[j]).
 pub data BalancedTable { entries: Matrix, places: List<Size> }
 
 // Says that a table is square, finite and symmetric, and isn't empty.
@@ -23,31 +27,46 @@ pub spec fn is_well_formed(rows: [List<F64>]) -> Bool {
     })
 }
 
-pub fn read(rows: [List<F64>]) -> WholeTable fails Problem {
-  claim succeeds == is_well_formed(rows)
-  claim if succeeds {
-    result.entries.size == rows.size and every i, row in result.entries {
-      row.size == rows.size and every j, entry in row {
-        entry.value() * units_in_one() == units(rows[i][j]) * power(2, result.places)
-      }
+// Reads a well-formed table.
+pub fn read(rows: [List<F64>]) -> WholeTable {
+  claim result.entries.size == rows.size and every i, row in result.entries {
+    row.size == rows.size and every j, entry in row {
+      2 * entry.value() * units_in_one()
+        == (units(rows[i][j]) + units(rows[j][i])) * power(2, result.places)
     }
   }
 
-  check_form(rows)
   var places: Size = 0
-  for row in rows { places = max(places, fraction.binary_places(row)) }
-  WholeTable { entries: rows.map(row => row.map(x => fraction.scaled(x, places))), places }
+  for i in 0..rows.size { places = max(places, row_places(rows, i)) }
+  entries = List.filled_by(rows.size, i => {
+    List.filled_by(rows.size, j => means.scaled(rows[i][j], rows[j][i], places))
+  })
+
+  WholeTable { entries, places }
 }
 
-// Reads a well-formed table with a scale for each row, so that a tiny entry lengthens only the
-// numbers in its own row and column.
+// Reads one with a scale for each row, so that a tiny entry lengthens only the numbers in its own
+// row and column.
 pub fn read_balanced(rows: [List<F64>]) -> BalancedTable {
-  places = rows.map(row => Size(fraction.binary_places(row).ceil_div(2)))
+  places = List.filled_by(rows.size, i => Size(row_places(rows, i).ceil_div(2)))
   entries = List.filled_by(rows.size, i => {
-    List.filled_by(rows.size, j => fraction.scaled(rows[i][j], places[i] + places[j]))
+    List.filled_by(rows.size, j => means.scaled(rows[i][j], rows[j][i], places[i] + places[j]))
   })
 
   BalancedTable { entries, places }
+}
+
+fn row_places(rows: [List<F64>], i: Size) -> Size {
+  var places: Size = 0
+  for j, x in rows[i] { places = max(places, means.binary_places(x, rows[j][i])) }
+  places
+}
+
+// Returns the symmetric table of floats that's nearest to the table of means.
+pub fn rounded(rows: [List<F64>]) -> List<List<F64>> {
+  List.filled_by(rows.size, i => {
+    List.filled_by(rows.size, j => means.rounded(rows[i][j], rows[j][i]))
+  })
 }
 
 // Returns the entries that are in these rows, and in the same columns.

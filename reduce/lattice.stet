@@ -16,7 +16,8 @@ const swap_percent = 95
 // neighboring levels are worth swapping.
 pub type Lattice { pub readonly basis: Basis, pub readonly factors: Factors }
 
-// Reduces a table that's given both as floats and as whole numbers in the same proportions.
+// Reduces a table that's given both as floats and as whole numbers in about the same proportions.
+// The floats only steer.
 pub fn Lattice.of(floats: [List<F64>], table: Matrix) -> Lattice? {
   Lattice.reduce(table, draft.propose(floats) else Basis.identity(table.size))
 }

@@ -18,13 +18,14 @@ import ./tail { Tail }
 pub type Exact {
   lattice: Lattice,
   tail: Tail,
-  // The lattice is that of the caller's table times 2^places.
+  // The lattice is that of the table of means times 2^places.
   places: Size,
 }
 
+// Takes a well-formed table.
 pub fn Exact.of(rows: [List<F64>]) -> Exact fails Problem {
   whole = table.read(rows)
-  lattice = Lattice.of(rows, whole.entries) else fail :not_positive_definite
+  lattice = Lattice.of(table.rounded(rows), whole.entries) else fail :not_positive_definite
   Exact { tail: Tail.of(lattice.factors), lattice, places: whole.places }
 }
 

@@ -94,3 +94,17 @@ fn any_float(edit rng: Rng) -> F64 {
   exponent = [0, 1024, rng.between(-1074, -1018), rng.between(-1074, 1024)][rng.below(4)]
   (F64(rng.between(1 - (1 << 53), (1 << 53) - 1))).ldexp(exponent - 53)
 }
+
+// Moves each entry that's off the diagonal by up to `share` of its scale, as a filter would.
+pub fn drifted(take survey: Survey, edit rng: Rng, share: F64) -> Survey {
+  deviations = List.filled_by(survey.covariance.size, i => survey.covariance[i][i].sqrt())
+  for i, edit row in survey.covariance {
+    for j, edit x in row {
+      if i != j {
+        x += (2.0 * rng.float() - 1.0) * share * deviations[i] * deviations[j]
+      }
+    }
+  }
+
+  survey
+}
