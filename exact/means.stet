@@ -31,3 +31,10 @@ pub fn rounded(a: F64, b: F64) -> F64 {
   sum = a + b
   if sum.is_finite() { sum / 2.0 } else { a / 2.0 + b / 2.0 }
 }
+
+// Returns a + b - 2 * rounded(a, b), exactly, unless that sum overflows. This is Dekker's trick.
+// It's twice what the rounding lost, since the loss itself may be half of the smallest float.
+pub fn rest(a: F64, b: F64) -> F64 {
+  (larger, smaller) = if a.abs() >= b.abs() { (a, b) } else { (b, a) }
+  (larger - 2.0 * rounded(a, b)) + smaller
+}

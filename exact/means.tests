@@ -13,6 +13,15 @@ test "a mean is exact, and takes no more places than it needs" (seed: u32) {
   }
 }
 
+test "a rounded mean and half of its rest add up to the mean" (seed: u32) {
+  var rng = random.new(seed)
+  for _ in 0..10 {
+    (a, b) = samples.two_floats(edit rng)
+    if not (a + b).is_finite() { continue }
+    expect model.exactly(rounded(a, b)).plus(model.mean(rest(a, b), 0.0)) == model.mean(a, b)
+  }
+}
+
 test "a mean may be finer than any float, and a sum may be larger" {
   expect binary_places(F64.from_bits(1), 0.0) == 1075
   expect scaled(F64.from_bits(1), 0.0, 1075) == Integer.from_int(1)

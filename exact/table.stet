@@ -63,10 +63,17 @@ fn row_places(rows: [List<F64>], i: Size) -> Size {
 }
 
 // Returns the symmetric table of floats that's nearest to the table of means.
-pub fn rounded(rows: [List<F64>]) -> List<List<F64>> {
-  List.filled_by(rows.size, i => {
-    List.filled_by(rows.size, j => means.rounded(rows[i][j], rows[j][i]))
-  })
+pub fn rounded(rows: [List<F64>]) -> List<List<F64>> { by_pairs(rows, means.rounded) }
+
+// Returns a symmetric table of *rests*, such that each mean is exactly its rounded entry plus half
+// of its rest. It has no rows if every mean is a float.
+pub fn rests(rows: [List<F64>]) -> List<List<F64>> {
+  found = by_pairs(rows, means.rest)
+  if found.all(row => row.all(x => x == 0.0)) { [] } else { found }
+}
+
+fn by_pairs(rows: [List<F64>], f: fn(F64, F64) -> F64) -> List<List<F64>> {
+  List.filled_by(rows.size, i => List.filled_by(rows.size, j => f(rows[i][j], rows[j][i])))
 }
 
 // Returns the entries that are in these rows, and in the same columns.

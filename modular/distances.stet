@@ -18,7 +18,7 @@ const most_kept_groups = 256
 
 pub type Table {
   size: Size,
-  // The caller's table times 2^places. An odd size is made even by a count with a variance of 1.
+  // The table of means times 2^places. An odd size is made even by a count with a variance of 1.
   wholes: Wholes,
   places: Size,
   // The determinant of `wholes` is below 2^determinant_bits.
@@ -29,18 +29,41 @@ pub type Table {
   kept: List<Factors?> = [],
 }
 
-// Takes a positive definite table whose determinant is below 2^exponent. Its entries have to be
-// below 1e200.
-pub simd fn Table.of(rows: [List<F64>], exponent: Int) -> Table {
+// Takes a positive definite table whose determinant is below 2^exponent. Its entries are those of
+// `rows` plus half of any `rests`, and have to be below 1e200.
+pub simd fn Table.of(rows: [List<F64>], exponent: Int, rests: [List<F64>] = []) -> Table {
   size = rows.size
-  var places: Size = 0, fewest_places = Size(fraction.most_places), all_places = 0, largest = 0.0
+  var places: Size = 0, fewest_places = Size(fraction.most_places + 1), all_places = 0
+  var largest = 0.0
   for i, row in rows {
-    row_places = binary_places(row)
+    var row_places = binary_places(row)
+    if not rests.is_empty() { row_places = max(row_places, places_of_halves(rests[i])) }
     (places, fewest_places) = (max(places, row_places), min(fewest_places, row_places))
     all_places += row_places
     if row[i] > largest { largest = row[i] }
   }
 
+  wholes = if rests.is_empty() {
+    Wholes.of(lower_blocks(rows, (1.0).ldexp(-places)), places, largest)
+  } else {
+    // The extra variance goes with the rests, since 2^-places may be too small for a float.
+    Wholes.of(lower_blocks(rows, 0.0), places, largest)
+      .plus(Wholes.of(lower_blocks(rests, (1.0).ldexp(1 - places)), places - 1, largest))
+  }
+
+  Table {
+    size,
+    wholes,
+    places,
+    determinant_bits: exponent + size * places,
+    // Each term of those takes an entry from every row but at most one.
+    zeros: (size - 1) * places - (all_places - fewest_places),
+  }
+}
+
+// Cuts a table's lower triangle into blocks, with one more variance if its size is odd.
+inline fn lower_blocks(rows: [List<F64>], extra_variance: F64) -> List<Quad> {
+  size = rows.size
   var quads = List<Quad>()
   quads.reserve(row_start(size.ceil_div(2)))
   for i in 0..size - 1 by 2 {
@@ -51,17 +74,10 @@ pub simd fn Table.of(rows: [List<F64>], exponent: Int) -> Table {
   if size % 2 == 1 {
     last = rows[size - 1]
     for j in 0..size - 1 by 2 { quads.push([last[j], last[j + 1], 0.0, 0.0]) }
-    quads.push([last[size - 1], 0.0, 0.0, (1.0).ldexp(-places)])
+    quads.push([last[size - 1], 0.0, 0.0, extra_variance])
   }
 
-  Table {
-    size,
-    wholes: Wholes.of(quads, places, largest),
-    places,
-    determinant_bits: exponent + size * places,
-    // Each term of those takes an entry from every row but at most one.
-    zeros: (size - 1) * places - (all_places - fewest_places),
-  }
+  quads
 }
 
 // Does what fraction.binary_places does, eight floats at a time.
@@ -88,11 +104,19 @@ inline fn binary_places(xs: [F64]) -> Size {
   1 - lowest.frexp().1
 }
 
-// Returns the table that it was made from.
+// Returns how many binary places it takes to write half of each of these floats.
+fn places_of_halves(xs: [F64]) -> Size {
+  if xs.all(x => x == 2.0 * (x / 2.0).floor()) { 0 } else { binary_places(xs) + 1 }
+}
+
+// Returns a table with the same means. That's the one that it was made from, if it had no rests.
 pub fn Table.rows(self) -> List<List<F64>> {
   List.filled_by(@size, i => List.filled_by(@size, j => {
     (row, column) = (max(i, j), min(i, j))
-    @wholes.float(row_start(row / 2) + column / 2, 2 * (row & 1) + (column & 1), @places)
+    (at, q) = (row_start(row / 2) + column / 2, 2 * (row & 1) + (column & 1))
+    rounded = @wholes.float(at, q, @places)
+    if i == j or @wholes.addends.is_empty() { return rounded }
+    if i > j { 2.0 * rounded } else { @wholes.addends[0].float(at, q, @places - 1) }
   }))
 }
 

@@ -26,8 +26,10 @@ fn expect_as_exact(survey: Survey, vectors: [List<Int>]) {
     near + Int(d.numerator.shl(max(-near, 0)).compare(d.denominator.shl(max(near, 0))) >= 0)
   })
 
-  var modular = Table.of(survey.covariance, exponent)
-  expect modular.rows() == survey.covariance
+  (rounded, rests) = (table.rounded(survey.covariance), table.rests(survey.covariance))
+  var modular = Table.of(rounded, exponent, rests)
+  expect table.read(modular.rows()) == whole
+  if rounded == survey.covariance { expect modular.rows() == survey.covariance }
   floats = vectors.map(counts => counts.map(count => F64(count)))
   expect modular.distances(survey.estimates, floats, most.max() else 0) == expected
   modular.keep_factors()
@@ -55,6 +57,39 @@ test "so are those of numbers that span over a thousand bits" (seed: u32, size: 
 
   for edit x in survey.estimates { x = x.ldexp([0, 30, -50, -700, -1070][rng.below(5)]) }
   expect_as_exact(survey, any_vectors(edit rng, shifts.size))
+}
+
+test "so are those of a drifted table, at any scale" (seed: u32, size: u8) {
+  var rng = random.new(seed)
+  share = [1e-16, 1e-12, 0.01][rng.below(3)]
+  var survey = samples.drifted(samples.fine(edit rng, size % 7 + 1, 0.5), edit rng, share)
+  vectors = any_vectors(edit rng, survey.estimates.size)
+  expect_as_exact(survey, vectors)
+
+  shifts = survey.estimates.map(_ => [0, 10, 40, -20, -200, 150, -500][rng.below(7)])
+  for i, edit row in survey.covariance {
+    for j, edit x in row { x = x.ldexp(shifts[i] + shifts[j]) }
+  }
+
+  expect_as_exact(survey, vectors)
+}
+
+test "and of one whose means are finer than any float" {
+  (size, above) = (each(2, 3), each(0.0, 0.3, 1e-310))
+  covariance = List.filled_by(size, i => List.filled_by(size, j => {
+    if i == j { 1.0 } else if i < j { above } else { F64.from_bits(3) }
+  }))
+
+  expect_as_exact(Survey { estimates: List.filled(size, 0.3), covariance }, [List.filled(size, 1)])
+}
+
+test "and of one whose means are too long for a float, but are whole or halves" {
+  (above, below) = (F64(1 << 60), each(1.0, 2.0))
+  covariance = List.filled_by(3, i => List.filled_by(3, j => {
+    if i == j { 4.0 * above } else if i < j { above } else { below }
+  }))
+
+  expect_as_exact(Survey { estimates: [0.1, 0.2, 0.3], covariance }, [[1, 0, -3]])
 }
 
 test "so are those of a table whose sums have to be reduced on the way" {

@@ -19,10 +19,12 @@ pub type Wholes {
   long: List<Quad>,
   // It takes this many reductions to make any of those floats small.
   passes: Size,
+  // Numbers that need a second float have it here, to be added. Most tables have none.
+  pub readonly addends: List<Wholes> = [],
 }
 
 // Takes floats that are within ±largest, and are whole once they're multiplied by 2^places.
-pub simd fn Wholes.of(take quads: List<Quad>, places: Size, largest: F64) -> Wholes {
+pub simd fn Wholes.of(take quads: List<Quad>, places: Int, largest: F64) -> Wholes {
   require places + bits(largest) <= max_bits + long_shift
 
   if places + bits(largest) <= max_bits {
@@ -52,17 +54,40 @@ pub simd fn Wholes.of(take quads: List<Quad>, places: Size, largest: F64) -> Who
 // Returns how many bits the whole part of a number takes.
 fn bits(x: F64) -> Size { max(x.frexp().1, 0) }
 
+// Returns the sums of the numbers at each place, where `other` isn't a sum itself.
+pub fn Wholes.plus(take self, take other: Wholes) -> Wholes {
+  require other.size() == @size(), other.addends.is_empty()
+
+  @addends.push(other)
+  self
+}
+
 // The number of blocks.
 pub inline fn Wholes.size(self) -> Size { @short.size }
 
 // Returns one of the floats that it was made from, given the same places.
-pub fn Wholes.float(self, at: Size, q: Size, places: Size) -> F64 {
+pub fn Wholes.float(self, at: Size, q: Size, places: Int) -> F64 {
   short = @short[at][q].ldexp(-places)
   if @long.is_empty() { short } else { short + @long[at][q].ldexp(long_shift - places) }
 }
 
 // Returns a block of numbers within ±2^24 that stand for the wholes at one place.
 pub inline fn Wholes.residues(self, at: Size, group: Group) -> Block {
+  if @addends.is_empty() { @own_residues(at, group) } else { @summed_residues(at, group) }
+}
+
+simd fn Wholes.summed_residues(self, at: Size, group: Group) -> Block {
+  var sum = @own_residues(at, group)
+  for addend in @addends {
+    for q, lanes in addend.own_residues(at, group) {
+      for k in 0..8 { sum[q][k] += lanes[k] }
+    }
+  }
+
+  reduced(sum, group)
+}
+
+inline fn Wholes.own_residues(self, at: Size, group: Group) -> Block {
   if not @long.is_empty() { return @long_residues(at, group) }
   made_small(spread(@short[at]), @passes, group)
 }
