@@ -62,6 +62,20 @@ fn row_places(rows: [List<F64>], i: Size) -> Size {
   places
 }
 
+pub simd fn is_symmetric(rows: [List<F64>]) -> Bool {
+  claim result == every i in 0..rows.size {
+    every j in 0..i { rows[i][j] == rows[j][i] }
+  }
+
+  for i, row in rows {
+    for j, x in row[..i] {
+      if x != rows[j][i] { return false }
+    }
+  }
+
+  true
+}
+
 // Returns the symmetric table of floats that's nearest to the table of means.
 pub fn rounded(rows: [List<F64>]) -> List<List<F64>> { by_pairs(rows, means.rounded) }
 

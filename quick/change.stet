@@ -129,8 +129,8 @@ inline fn floats(words: [i32]) -> [F64; 8] {
 }
 
 // Returns Z Q Zᵀ for a symmetric Q, and a limit on the error in any of its entries. What's below
-// the diagonal may be left out.
-pub simd fn Change.reduced_table(self, table: Grid) -> (Grid, F64) {
+// the diagonal may be left out. Q is the table plus half of any `rests` that rounding left out.
+pub simd fn Change.reduced_table(self, table: Grid, rests: [List<F64>] = []) -> (Grid, F64) {
   // Most of Q Zᵀ cancels, so each entry of Q is split in two words. The high ones are whole
   // multiples of `unit`, and are short enough for their products and sums to be exact.
   unit = (1.0).ldexp((table.largest() * @most_weight).frexp().1 - 50)
@@ -139,6 +139,13 @@ pub simd fn Change.reduced_table(self, table: Grid) -> (Grid, F64) {
   for edit x in words.cells { x = (x + rounder) - rounder }
   partial.add_product(words, @forward)
   for i, x in table.cells[..words.cells.size] { words.cells[i] = x - words.cells[i] }
+
+  // A low word is within unit / 2, and half of a rest is within unit / 8. The limit allows each low
+  // word a whole unit, which leaves room for their sum and for its rounding.
+  for i, row in rests {
+    for j, rest in row { words.at(i, j) += rest / 2.0 }
+  }
+
   partial.add_product(words, @forward)
 
   words.cells.fill(0.0)

@@ -31,12 +31,13 @@ pub type Metric {
 }
 
 // Takes a symmetric table, and a change that reduces it. Returns none unless the table is certainly
-// positive definite, and floats can follow it closely enough.
-pub fn Metric.certify(table: Grid, take change: Change) -> Metric? {
+// positive definite, and floats can follow it closely enough. If its entries are rounded means, the
+// certificate is for the exact ones, which have half of the `rests` added.
+pub fn Metric.certify(table: Grid, take change: Change, rests: [List<F64>] = []) -> Metric? {
   claim if result is not none { last is_above returned true }
 
   if not (least_entry <= table.largest() <= most_entry) { return none }
-  (reduced, table_error) = change.reduced_table(table)
+  (reduced, table_error) = change.reduced_table(table, rests)
   factors = try reduced.factor()
   if not is_reduced(factors) { return none }
 

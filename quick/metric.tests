@@ -11,7 +11,8 @@ import ./sweeps
 import ./tree { Tree, fraction_of }
 
 fn certified(rows: [List<F64>]) -> Metric? {
-  Metric.certify(Grid.of(rows), try sweeps.reduce(Grid.of(rows)))
+  floats = Grid.of(table.rounded(rows))
+  Metric.certify(floats, try sweeps.reduce(floats), table.rests(rows))
 }
 
 // Checks in whole numbers that the floats' L D Lᵀ is between (1 - t) Q and (1 + t) Q.
@@ -48,7 +49,8 @@ fn expect_certificate_is_true(rows: [List<F64>], metric: Metric) {
 
   // Real rounding is far below its limit, so the two halves of the argument are checked too. Each
   // entry is within e, and Q is above E / t.
-  (floats, table_error) = metric.change.reduced_table(Grid.of(rows))
+  (floats, table_error) =
+    metric.change.reduced_table(Grid.of(table.rounded(rows)), table.rests(rows))
   diagonal = List.filled_by(size, i => floats.at(i, i)).max() else panic("it has a row")
   e = Fraction.from_float(entry_error(floats, table_error))
   expect entry_error(floats, table_error) >= table_error + F64(size + 3) * roundoff * diagonal
@@ -82,6 +84,17 @@ test "near the limits of floats, a certificate is true or else withheld" (seed: 
   for digits in 10..19 {
     rows = samples.fine(edit rng, count % 6 + 2, (0.1).powi(digits)).covariance
     if certified(rows) is some(metric) { expect_certificate_is_true(rows, metric) }
+  }
+}
+
+test "so it is for the exact means of a drifted table" (seed: u32, count: u8) {
+  var rng = random.new(seed)
+  for digits in [0, 4, 8, 12, 13, 14, 15, 16] {
+    survey = samples.fine(edit rng, count % 6 + 2, (0.1).powi(digits))
+    rows = samples.drifted(survey, edit rng, 4e-16).covariance
+    metric = certified(rows)
+    expect digits > 4 or metric is not none
+    if metric is some(found) { expect_certificate_is_true(rows, found) }
   }
 }
 

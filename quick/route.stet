@@ -6,6 +6,7 @@ import big { Integer }
 import ../exact/cutoff { Cutoff }
 import ../exact/fraction { Fraction }
 import ../exact/problem { Problem }
+import ../exact/table
 import ../exact/verdict { is_at_most, is_less }
 import ../modular/distances { Table }
 import ../search/budget { Budget }
@@ -31,14 +32,19 @@ pub type Ending<Found> =
 // A vector of counts, less the whole numbers that are nearest to the estimates.
 data Entry { offsets: List<F64>, distance: Fraction }
 
-// Takes a table that's square, finite and symmetric. Returns none unless floats can certify it.
+// Takes a well-formed table. Returns none unless floats can certify its table of means.
 pub fn Quick.of(rows: [List<F64>]) -> Quick? {
   claim (result is not none) == (Metric.certify returned some(_))
 
-  floats = Grid.of(rows)
-  metric = try Metric.certify(floats, try sweeps.reduce(floats))
-  table = Table.of(rows, metric.determinant_exponent())
-  Quick { tree: Tree.of(metric.factors), metric, table }
+  if table.is_symmetric(rows) { return Quick.of_means(rows, []) }
+  Quick.of_means(table.rounded(rows), table.rests(rows))
+}
+
+fn Quick.of_means(rounded: [List<F64>], rests: [List<F64>]) -> Quick? {
+  floats = Grid.of(rounded)
+  metric = try Metric.certify(floats, try sweeps.reduce(floats), rests)
+  modular = Table.of(rounded, metric.determinant_exponent(), rests)
+  Quick { tree: Tree.of(metric.factors), metric, table: modular }
 }
 
 pub fn Quick.keep_factors(edit self) { @table.keep_factors() }

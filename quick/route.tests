@@ -2,7 +2,6 @@
 
 import random
 import ../bench/sky
-import ../exact/table
 import ../search/route as exact_route { Exact }
 import ../tests/samples { Survey }
 import ./forecast
@@ -84,6 +83,17 @@ test "so do entries and estimates of any smallness, at any scale" (seed: u32, si
   }
 
   expect_as_exact_route(survey)
+}
+
+test "so do drifted tables, even if the rounding in a mean would matter" (seed: u32, size: u8) {
+  var rng = random.new(seed)
+  noise = [1.0, 1e-4, 1e-10, 1e-13, 1e-15][rng.below(5)]
+  share = [2e-16, noise / 1000.0][rng.below(2)]
+  survey = samples.drifted(samples.fine(edit rng, size % 12 + 1, noise), edit rng, share)
+  if noise >= 1e-4 { return expect_as_exact_route(survey) }
+
+  quick = Quick.of(survey.covariance) else return
+  if search(quick, survey.estimates) is some(found) { expect found == search_exactly(survey) }
 }
 
 test "tables at the limits of floats get them too, or are left to it" (seed: u32, size: u8) {
