@@ -87,24 +87,26 @@ pub spec fn are_valid(estimates: [F64], rows: Int, ratio: F64) -> Bool {
 // Finds the two vectors of whole counts that are closest to the estimates. It accepts the best if
 // the runner-up's squared distance is at least `ratio` times as large.
 //
-// The search stops soon after `max_steps`, but not before it has two vectors to return.
+// The search stops soon after `max_steps`, but not before it has two vectors to return. See
+// Covariance.new for the `drift`.
 pub fn resolve(
   estimates: [F64],
   covariance: [List<F64>],
   ratio: F64 = default_ratio,
   max_steps: Size = default_max_steps,
+  drift: F64 = 0.0,
 ) -> Resolution fails Problem {
   claim if succeeds {
-    table.is_well_formed(covariance) and are_valid(estimates, covariance.size, ratio)
+    table.is_well_formed(covariance, drift) and are_valid(estimates, covariance.size, ratio)
   }
 
   claim if succeeds { result.follows_ratio(ratio) }
   claim if succeeds and result.is_unfinished() { result.steps >= max_steps }
 
   // If the table is taken, valid estimates are searched for, and what's found is passed on.
-  claim Covariance.for_one_use(rows: covariance) called
+  claim Covariance.for_one_use(covariance, drift) called
   claim if are_valid(estimates, covariance.size, ratio) {
-    after Covariance.for_one_use(_) returned _ { Covariance.search called }
+    after Covariance.for_one_use(_, _) returned _ { Covariance.search called }
   }
 
   claim succeeds == (Covariance.search returned _)
@@ -116,7 +118,7 @@ pub fn resolve(
     identical(searched, estimates) and budget == Budget.new(max_steps)
   }
 
-  Covariance.for_one_use(covariance).resolve(estimates, ratio, max_steps)
+  Covariance.for_one_use(covariance, drift).resolve(estimates, ratio, max_steps)
 }
 
 // A covariance table that has been checked and reduced. That's most of the work, so keep one if
@@ -126,19 +128,23 @@ pub type Covariance { size: Size, route: Route }
 // Both routes give the same answers. The quick one suits nearly every real table.
 type Route = quick(Quick) | exact(Exact)
 
-// Takes the table's rows. It has to be exactly symmetric, and positive definite.
-pub fn Covariance.new(rows: [List<F64>]) -> Covariance fails Problem {
-  claim if succeeds { table.is_well_formed(rows) }
-  claim if table.is_well_formed(rows) { succeeds or fails :not_positive_definite }
+// Takes the table's rows. Two mirrored entries have to be equal, or else differ by at most `drift`
+// times the square root of the product of their rows' variances. A drift of 1e-9 suits an ordinary
+// filter. Both then stand for their exact mean, and the table of means has to be positive definite.
+pub fn Covariance.new(rows: [List<F64>], drift: F64 = 0.0) -> Covariance fails Problem {
+  claim if succeeds { table.is_well_formed(rows, drift) }
+  claim if table.is_well_formed(rows, drift) { succeeds or fails :not_positive_definite }
 
-  var covariance = Covariance.for_one_use(rows)
+  var covariance = Covariance.for_one_use(rows, drift)
   if edit covariance.route is :quick(quick) { quick.keep_factors() }
   covariance
 }
 
 // Leaves out the factors that only save time from the second set of estimates on.
-fn Covariance.for_one_use(rows: [List<F64>]) -> Covariance fails Problem {
-  claim if succeeds { table.is_well_formed(rows) and result.size == rows.size }
+fn Covariance.for_one_use(rows: [List<F64>], drift: F64) -> Covariance fails Problem {
+  claim if succeeds {
+    table.is_well_formed(rows, drift) and result.size == rows.size
+  }
 
   // A table is taken only with a certificate or with exact factors. Floats never refuse one.
   claim if succeeds {
@@ -149,11 +155,11 @@ fn Covariance.for_one_use(rows: [List<F64>]) -> Covariance fails Problem {
     (result.route is :quick(_)) == (Metric.certify returned some(_))
   }
 
-  claim if fails and table.is_well_formed(rows) {
+  claim if fails and table.is_well_formed(rows, drift) {
     fails :not_positive_definite and last Factors.of returned none
   }
 
-  table.check_form(rows)
+  table.check_form(rows, drift)
   route: Route = if Quick.of(rows) is some(quick) { :quick(quick) } else { :exact(Exact.of(rows)) }
   Covariance { size: rows.size, route }
 }
@@ -242,6 +248,8 @@ pub type PartialFix {
 //
 // If d is the smallest distance, a *contender* is a vector whose distance is d, or is less than
 // ratio * d or d + gap. A count is fixed if every contender has the same value for it.
+//
+// The `drift` is as for Covariance.new, and applies to the whole table.
 pub fn partial_fix(
   estimates: [F64],
   covariance: [List<F64>],
@@ -249,9 +257,10 @@ pub fn partial_fix(
   ratio: F64 = default_partial_ratio,
   gap: F64 = default_gap,
   max_steps: Size = default_max_steps,
+  drift: F64 = 0.0,
 ) -> PartialFix fails Problem {
   // Valid input is searched, and no other is.
-  claim check_table(rows: covariance) called
+  claim check_table(covariance, drift) called
   claim (fix_counts called)
     == (check_table returned _
       and are_valid(estimates, covariance.size, ratio)
@@ -259,10 +268,11 @@ pub fn partial_fix(
       and gap.is_finite()
       and gap >= 0.0)
   claim succeeds == (fix_counts returned _)
-  claim before fix_counts(searched, rows, by_ratio, by_gap, budget) {
+  claim before fix_counts(searched, rows, by_drift, by_ratio, by_gap, budget) {
     identical(searched, estimates[..number_of_counts])
       and rows.size == number_of_counts
       and (every i, row in rows { identical(row, covariance[i][..number_of_counts]) })
+      and identical(by_drift, drift)
       and identical(by_ratio, ratio)
       and identical(by_gap, gap)
       and budget == Budget.new(max_steps)
@@ -289,14 +299,14 @@ pub fn partial_fix(
     }
   }
 
-  check_table(covariance)
+  check_table(covariance, drift)
   check_estimates(estimates, covariance.size, ratio)
   if not (1 <= number_of_counts <= covariance.size) { fail :bad_number_of_counts }
   if not (gap.is_finite() and gap >= 0.0) { fail :bad_gap }
 
   var budget = Budget.new(max_steps)
   block = table.block(covariance, List.filled_by(number_of_counts, i => i))
-  found = fix_counts(estimates[..number_of_counts], block, ratio, gap, edit budget)
+  found = fix_counts(estimates[..number_of_counts], block, drift, ratio, gap, edit budget)
   counts = found else List<Int?>.filled(number_of_counts, none)
   corrected = Correction.of(estimates, covariance, counts)
   PartialFix {
@@ -310,15 +320,15 @@ pub fn partial_fix(
 
 // Refuses what Covariance.new does. This table won't be searched, so it's never reduced exactly,
 // which would be slow if its quantities are in very different units.
-fn check_table(rows: [List<F64>]) fails Problem {
+fn check_table(rows: [List<F64>], drift: F64) fails Problem {
   claim succeeds
-    == (table.is_well_formed(rows)
+    == (table.is_well_formed(rows, drift)
       and (Metric.certify returned some(_) or Factors.of returned some(_)))
-  claim if fails and table.is_well_formed(rows) {
+  claim if fails and table.is_well_formed(rows, drift) {
     fails :not_positive_definite and last Factors.of returned none
   }
 
-  table.check_form(rows)
+  table.check_form(rows, drift)
   if Quick.of(rows) is none and Factors.of(table.read_balanced(rows).entries) is none {
     fail :not_positive_definite
   }
@@ -328,6 +338,7 @@ fn check_table(rows: [List<F64>]) fails Problem {
 fn fix_counts(
   estimates: [F64],
   rows: [List<F64>],
+  drift: F64,
   ratio: F64,
   gap: F64,
   edit budget: Budget,
@@ -358,7 +369,7 @@ fn fix_counts(
   // The search is in offsets from the nearest whole numbers, so an open count can be of any size.
   nearest = estimates.map(x => x.round_half_even())
   fractions = List.filled_by(estimates.size, i => estimates[i] - nearest[i])
-  contest = try Covariance.for_one_use(rows).contest(fractions, ratio, gap, edit budget)
+  contest = try Covariance.for_one_use(rows, drift).contest(fractions, ratio, gap, edit budget)
   var counts = List<Int?>()
   for i, offset in contest.best {
     count = offset.add(fraction.scaled(nearest[i], 0))

@@ -6,7 +6,8 @@ pub type Problem =
   | not_square(Int)
   // The entry in this row and column is infinite or NaN.
   | not_finite(Int, Int)
-  // The entry in this row and column differs from its mirror image above the diagonal.
+  // The entry in this row and column differs from its mirror image above the diagonal, by more
+  // than the drift allows.
   | not_symmetric(Int, Int)
   // Some combination of the counts would have a variance of zero or less.
   | not_positive_definite
@@ -23,6 +24,8 @@ pub type Problem =
   | bad_number_of_counts
   // The gap is below 0, infinite or NaN.
   | bad_gap
+  // The drift is below 0, infinite or NaN.
+  | bad_drift
 
 Problem is Shown {
   fn text(self) -> Text {
@@ -39,6 +42,7 @@ Problem is Shown {
       :count_too_large(i) => "count {i} doesn't fit in 64 bits"
       :bad_number_of_counts => "the number of counts has to be from 1 to the number of rows"
       :bad_gap => "the gap has to be finite, and at least 0"
+      :bad_drift => "the drift has to be finite, and at least 0"
     }
   }
 }

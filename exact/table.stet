@@ -4,6 +4,7 @@
 // caller's rows are passed around as they are, and whatever reads an entry reads its mirror too.
 
 import big { power }
+import ./agreement { agree, are_close }
 import ./fraction { units, units_in_one }
 import ./matrix { Matrix }
 import ./means
@@ -15,15 +16,16 @@ pub data WholeTable { entries: Matrix, places: Size }
 // Entry (i, j) of the table of means is exactly entries[i][j] / 2^(places[i] + places[j]).
 pub data BalancedTable { entries: Matrix, places: List<Size> }
 
-// Says that a table is square, finite and symmetric, and isn't empty.
-pub spec fn is_well_formed(rows: [List<F64>]) -> Bool {
-  rows.size > 0
+// Says that a table is square, finite and symmetric to within a valid drift, and isn't empty.
+pub spec fn is_well_formed(rows: [List<F64>], drift: F64) -> Bool {
+  agreement.is_valid(drift)
+    and rows.size > 0
     and (every i in 0..rows.size { rows[i].size == rows.size })
     and (every i in 0..rows.size {
       every j in 0..rows.size { rows[i][j].is_finite() }
     })
     and (every i in 0..rows.size {
-      every j in 0..i { rows[i][j] == rows[j][i] }
+      every j in 0..i { agree(rows, i, j, drift) }
     })
 }
 
@@ -95,9 +97,10 @@ pub fn block(rows: [List<F64>], kept: [Int]) -> List<List<F64>> {
   kept.map(i => kept.map(j => rows[i][j]))
 }
 
-pub simd fn check_form(rows: [List<F64>]) fails Problem {
-  claim succeeds == is_well_formed(rows)
+pub simd fn check_form(rows: [List<F64>], drift: F64) fails Problem {
+  claim succeeds == is_well_formed(rows, drift)
 
+  if not (drift.is_finite() and drift >= 0.0) { fail :bad_drift }
   if rows.is_empty() { fail :empty }
   if rows.find_where(row => row.size != rows.size) is some(i) { fail :not_square(i) }
   for i, row in rows {
@@ -106,7 +109,8 @@ pub simd fn check_form(rows: [List<F64>]) fails Problem {
 
   for i in 0..rows.size {
     for j in 0..i {
-      if rows[i][j] != rows[j][i] { fail :not_symmetric(i, j) }
+      (a, b) = (rows[i][j], rows[j][i])
+      if a != b and not are_close(a, b, drift, rows[i][i], rows[j][j]) { fail :not_symmetric(i, j) }
     }
   }
 }

@@ -12,14 +12,14 @@ test "mirrored entries are both read as their mean" {
 }
 
 test "a malformed table is refused, with the place" {
-  expect check_form([]) fails :empty
-  expect check_form([[1.0, 0.0], [0.0]]) fails :not_square(1)
-  expect check_form([[1.0, 0.0]]) fails :not_square(0)
-  expect check_form([[1.0, F64.nan()], [0.0, 1.0]]) fails :not_finite(0, 1)
-  expect check_form([[1.0, 0.0], [0.0, F64.infinity()]]) fails :not_finite(1, 1)
-  expect check_form([[1.0, 0.3], [0.30000000000000004, 1.0]]) fails :not_symmetric(1, 0)
+  expect check_form([], 0.0) fails :empty
+  expect check_form([[1.0, 0.0], [0.0]], 0.0) fails :not_square(1)
+  expect check_form([[1.0, 0.0]], 0.0) fails :not_square(0)
+  expect check_form([[1.0, F64.nan()], [0.0, 1.0]], 0.0) fails :not_finite(0, 1)
+  expect check_form([[1.0, 0.0], [0.0, F64.infinity()]], 0.0) fails :not_finite(1, 1)
+  expect check_form([[1.0, 0.3], [0.30000000000000004, 1.0]], 0.0) fails :not_symmetric(1, 0)
 }
 
 test "the sign of a zero doesn't break symmetry" {
-  expect check_form([[1.0, 0.0], [-0.0, 1.0]]) succeeds
+  expect check_form([[1.0, 0.0], [-0.0, 1.0]], 0.0) succeeds
 }
