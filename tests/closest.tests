@@ -10,8 +10,8 @@ fn ranked(candidate: Candidate) -> Ranked {
   Ranked { counts: candidate.counts, distance }
 }
 
-fn expect_as_model(survey: Survey, ratio: F64) {
-  found = wavecount.resolve(survey.estimates, survey.covariance, ratio)
+fn expect_as_model(survey: Survey, ratio: F64, drift: F64 = 0.0) {
+  found = wavecount.resolve(survey.estimates, survey.covariance, ratio, drift: drift)
 
   // If the runner-up's distance were too small, the model would find fewer than two vectors.
   all = model.within(survey.covariance, survey.estimates, ranked(found.runner_up).distance)
@@ -35,6 +35,14 @@ test "coarse surveys, which are full of ties, agree with the model" (seed: u32, 
 test "correlated surveys agree with the model" (seed: u32, size: u8) {
   var rng = random.new(seed)
   expect_as_model(samples.fine(edit rng, size % 3 + 1, 0.05), 1.0 + 3.0 * rng.float())
+}
+
+test "so do drifted surveys" (seed: u32, size: u8) {
+  var rng = random.new(seed)
+  for survey in [samples.coarse(edit rng, size % 3 + 2), samples.fine(edit rng, 2, 0.5)] {
+    share = [2e-16, 1e-12, 0.01][rng.below(3)]
+    expect_as_model(samples.drifted(survey, edit rng, share), 1.5, 4.0 * share)
+  }
 }
 
 test "a table is refused exactly when the model can't invert it" {

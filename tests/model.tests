@@ -48,6 +48,20 @@ pub fn Rational.is_below(self, other: Rational) -> Bool {
 
 pub fn mean(a: F64, b: F64) -> Rational { exactly(a).plus(exactly(b)).over(whole(2)) }
 
+// Returns the first entry below the diagonal, row by row, that doesn't agree with its mirror.
+pub fn first_disagreement(table: [List<F64>], drift: F64) -> (Int, Int)? {
+  for i in 0..table.size {
+    for j in 0..i {
+      difference = exactly(table[i][j]).minus(exactly(table[j][i]))
+      variances = exactly(table[i][i]).times(exactly(table[j][j]))
+      limit = exactly(drift).times(exactly(drift)).times(variances)
+      if difference != whole(0) and limit.is_below(difference.times(difference)) { return (i, j) }
+    }
+  }
+
+  none
+}
+
 // Two mirrored entries both stand for their mean.
 fn entry_at(table: [List<F64>], i: Int, j: Int) -> Rational { mean(table[i][j], table[j][i]) }
 

@@ -178,10 +178,10 @@ test "a count that's too large fails the call only if it's fixed" {
   expect shown(partial_fix([0.125, 0.0], [[0.01, 1e28], [1e28, 1e60]], 2)) == "0 open"
 }
 
-fn expect_as_model(survey: Survey, edit rng: random.Rng, gap: F64) {
+fn expect_as_model(survey: Survey, edit rng: random.Rng, gap: F64, drift: F64 = 0.0) {
   Survey { estimates, covariance } = survey
   (size, ratio) = (rng.between(1, min(estimates.size, 4)), F64(rng.between(2, 5)) / 2.0)
-  fix = partial_fix(estimates, covariance, size, ratio, gap)
+  fix = partial_fix(estimates, covariance, size, ratio, gap, drift: drift)
   block = covariance[..size].map(row => copy row[..size])
   expect fix.is_finished and fix.counts == model.fixed_counts(block, estimates[..size], ratio, gap)
 
@@ -198,6 +198,13 @@ test "patchy surveys agree with the model" (seed: u32, size: u8) {
 test "so do coarse surveys, which are full of ties" (seed: u32, size: u8) {
   var rng = random.new(seed)
   expect_as_model(samples.coarse(edit rng, size % 4 + 1), edit rng, F64(rng.below(3)) / 8.0)
+}
+
+test "so do drifted surveys" (seed: u32, size: u8) {
+  var rng = random.new(seed)
+  share = [2e-16, 1e-12, 1e-6][rng.below(3)]
+  survey = samples.drifted(samples.patchy(edit rng, size % 4 + 2), edit rng, share)
+  expect_as_model(survey, edit rng, F64(rng.below(17)), 4.0 * share)
 }
 
 test "with no gap, every count is fixed exactly when resolve accepts them" (seed: u32, size: u8) {
