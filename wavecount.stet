@@ -10,6 +10,7 @@
 
 pub module
 
+import ./exact/agreement
 import ./exact/correction { Correction }
 import ./exact/cutoff { Cutoff }
 import ./exact/factors { Factors }
@@ -100,6 +101,7 @@ pub fn resolve(
     table.is_well_formed(covariance, drift) and are_valid(estimates, covariance.size, ratio)
   }
 
+  claim if not agreement.is_valid(drift) { fails :bad_drift }
   claim if succeeds { result.follows_ratio(ratio) }
   claim if succeeds and result.is_unfinished() { result.steps >= max_steps }
 
@@ -134,6 +136,7 @@ type Route = quick(Quick) | exact(Exact)
 pub fn Covariance.new(rows: [List<F64>], drift: F64 = 0.0) -> Covariance fails Problem {
   claim if succeeds { table.is_well_formed(rows, drift) }
   claim if table.is_well_formed(rows, drift) { succeeds or fails :not_positive_definite }
+  claim if not agreement.is_valid(drift) { fails :bad_drift }
 
   var covariance = Covariance.for_one_use(rows, drift)
   if edit covariance.route is :quick(quick) { quick.keep_factors() }
@@ -259,6 +262,9 @@ pub fn partial_fix(
   max_steps: Size = default_max_steps,
   drift: F64 = 0.0,
 ) -> PartialFix fails Problem {
+  claim if succeeds { table.is_well_formed(covariance, drift) }
+  claim if not agreement.is_valid(drift) { fails :bad_drift }
+
   // Valid input is searched, and no other is.
   claim check_table(covariance, drift) called
   claim (fix_counts called)

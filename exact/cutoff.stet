@@ -110,7 +110,7 @@ proof fn same_as_gap(other: Fraction, best: Fraction, x: Fraction, gap: F64, by_
   )
 }
 
-proof fn same_sign(a: Int, a_scale: Int, b: Int, b_scale: Int) {
+pub proof fn same_sign(a: Int, a_scale: Int, b: Int, b_scale: Int) {
   require a_scale > 0, b_scale > 0, a * a_scale == b * b_scale
   claim (a >= 0) == (b >= 0)
 }

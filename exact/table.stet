@@ -65,17 +65,9 @@ fn row_places(rows: [List<F64>], i: Size) -> Size {
 }
 
 pub simd fn is_symmetric(rows: [List<F64>]) -> Bool {
-  claim result == every i in 0..rows.size {
-    every j in 0..i { rows[i][j] == rows[j][i] }
+  every i, row in rows {
+    every j, x in row[..i] { x == rows[j][i] }
   }
-
-  for i, row in rows {
-    for j, x in row[..i] {
-      if x != rows[j][i] { return false }
-    }
-  }
-
-  true
 }
 
 // Returns the symmetric table of floats that's nearest to the table of means.
@@ -99,6 +91,17 @@ pub fn block(rows: [List<F64>], kept: [Int]) -> List<List<F64>> {
 
 pub simd fn check_form(rows: [List<F64>], drift: F64) fails Problem {
   claim succeeds == is_well_formed(rows, drift)
+  claim (fails :bad_drift) == not agreement.is_valid(drift)
+
+  // The pair that's named doesn't agree, and every pair before it does.
+  claim if fails :not_symmetric(row, column) {
+    0 <= column < row < rows.size
+      and not agree(rows, row, column, drift)
+      and (every i in 0..row {
+        every j in 0..i { agree(rows, i, j, drift) }
+      })
+      and every j in 0..column { agree(rows, row, j, drift) }
+  }
 
   if not (drift.is_finite() and drift >= 0.0) { fail :bad_drift }
   if rows.is_empty() { fail :empty }
