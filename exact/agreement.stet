@@ -74,13 +74,6 @@ proof fn same_in_units(
   claim (room >= 0) == (room_units >= 0)
 
   products_are_equal(
-    difference * one,
-    difference_units * scale * scale,
-    difference * one,
-    difference_units * scale * scale,
-  )
-  products_are_equal(share * one, share_units * scale, share * one, share_units * scale)
-  products_are_equal(
     share * one * share * one,
     share_units * scale * share_units * scale,
     variances * one * one,

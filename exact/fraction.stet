@@ -28,9 +28,6 @@ pub proof fn differ_in_units(a: F64, b: F64) {
   (x, y) = (a.bits(), b.bits())
   (x_field, x_fraction) = (Int((x >> 52) & 0x7ff), Int(x & ((1 << 52) - 1)))
   (y_field, y_fraction) = (Int((y >> 52) & 0x7ff), Int(y & ((1 << 52) - 1)))
-  prove x_field != y_field
-    or x_fraction != y_fraction
-    or (x >> 63 != y >> 63 and x_field + x_fraction > 0) by bits
   sizes_rise(x_field, x_fraction, y_field, y_fraction)
   sizes_rise(y_field, y_fraction, x_field, x_fraction)
 }
@@ -48,8 +45,6 @@ proof fn sizes_rise(field: Int, fraction: Int, later_field: Int, later_fraction:
   claim if field < later_field or (field == later_field and fraction < later_fraction) {
     0 <= size < later_size
   }
-
-  if field < later_field { big.power_of_two_is_monotonic(field, later_field - 1) }
 }
 
 // A fraction isn't kept in lowest terms, so use `compare` on two with different denominators.

@@ -25,7 +25,6 @@ pub fn scaled(a: F64, b: F64, places: Size) -> Integer {
   if mean.shl(extra + 1).compare(sum) != 0 { panic("there are places enough for the mean") }
   proof {
     big.exponents_add(2, places, extra)
-    big.exponents_add(2, extra, 1)
     prove (2 * mean.value() * units_in_one()) * power(2, extra)
       == ((units(a) + units(b)) * power(2, places)) * power(2, extra)
   }
