@@ -28,7 +28,7 @@ For a demo, run `stet build demo/main.stet -o tmp/demo && tmp/demo` in this fold
 
 ## The calls
 
-`resolve(estimates, covariance, ratio: 3.0, max_steps: 100_000_000)` returns a `Resolution`. If several sets of estimates share a table, prepare it once with `Covariance.new(covariance)`, and call its `resolve(estimates, ratio, max_steps)`.
+`resolve(estimates, covariance, ratio: 3.0, max_steps: 100_000_000, drift: 0.0)` returns a `Resolution`. If several sets of estimates share a table, prepare it once with `Covariance.new(covariance, drift: 0.0)`, and call its `resolve(estimates, ratio, max_steps)`.
 
 A resolution's `best` and `runner_up` each have `counts` and a `distance`. That's the squared distance (a − z)ᵀ Q⁻¹ (a − z) of the counts z from the estimates a, as an exact fraction with `compare` and `to_float`. `is_runner_up_tied` says whether a third vector was found at the runner-up's distance.
 
@@ -40,9 +40,32 @@ A resolution's `best` and `runner_up` each have `counts` and a `distance`. That'
 | `:unfinished` | The search ran out of steps, so there may be closer vectors than these two. The default is about a second's work for 100 counts, and less for fewer. |
 | `:unfinished_tie` | The same, and the two that it found are tied. |
 
-A call fails with a `Problem` if the table is empty, or isn't square, finite, symmetric and positive definite. It also fails if there isn't one finite estimate for each row, if the ratio isn't a finite number of at least 1, or if a count in the answer doesn't fit in an Int.
+A call fails with a `Problem` if the table is empty, or isn't square, finite, symmetric to within the [drift](#a-table-that-has-drifted) and positive definite. It also fails if there isn't one finite estimate for each row, if the ratio isn't a finite number of at least 1, or if a count in the answer doesn't fit in an Int.
 
-Each float is taken at its exact binary value, so 0.1 is a little more than a tenth. A table has to be symmetric to the last bit, so if yours comes from a filter that drifts, first replace each pair of mirrored entries by their mean.
+Each float is taken at its exact binary value, so 0.1 is a little more than a tenth.
+
+## A table that has drifted
+
+By default a table has to be symmetric to the last bit, and a filter's seldom is. Give a `drift` to `resolve`, `partial_fix` or `Covariance.new`. It has no units, and 1e-9 suits an ordinary filter:
+
+```stet
+import survey/wavecount
+
+fn main() {
+  // With no drift, this table is refused as :not_symmetric(1, 0).
+  covariance: List<List<F64>> = [
+    [0.0625, 0.03125],
+    [0.03125000000001, 0.0625],
+  ]
+
+  found = wavecount.resolve([2.25, 3.875], covariance, drift: 1e-9)
+  Console.print("{found.verdict}: {found.best.counts}")  // accepted: [2, 4]
+}
+```
+
+Two mirrored entries *agree* if they're equal, or if the square of their difference is at most `drift`² times the product of their two rows' variances. If every pair agrees, both entries of each pair stand for their mean, which is exact and isn't rounded to a float. The other checks, the search and the correction are then those of the table of means.
+
+Otherwise the call fails with `:not_symmetric(row, column)`, for the first such entry below the diagonal, going row by row. It fails with `:bad_drift`, before any other problem, unless the drift is a finite number of at least 0.
 
 ## A partial fix
 
@@ -73,7 +96,7 @@ fn main() {
 }
 ```
 
-`partial_fix(estimates, covariance, number_of_counts, ratio: 1.0, gap: 15.0, max_steps: 100_000_000)` returns a `PartialFix`.
+`partial_fix(estimates, covariance, number_of_counts, ratio: 1.0, gap: 15.0, max_steps: 100_000_000, drift: 0.0)` returns a `PartialFix`.
 
 Distances use only the counts' estimates and their block of the table. If d is the smallest, a *contender* is a whole vector whose distance is d, or is less than `ratio` × d, or is less than d + `gap`. A count is fixed if every contender has the same value for it. So a tie leaves open only the counts in dispute, and with a gap of 0, a finished search fixes every count exactly when `resolve` would accept them.
 
@@ -87,7 +110,7 @@ Distances use only the counts' estimates and their block of the table. If d is t
 
 **The ratio alone can accept wrong counts from a weak table.** An estimate of 3.0625 with a variance of 4 passes a ratio of 200, though 2 and 4 are nearly as likely as 3. The gap leaves that count open. But **the gap is only as good as the table's scale.** If your variances are ten times too small, every distance is ten times too large, and a gap of 15 protects you no better than one of 1.5 would. The ratio doesn't depend on that scale, so ask for both if you doubt it.
 
-The whole table, all the estimates and the ratio are checked as above. A call then fails with `:bad_number_of_counts` unless that's from 1 to the table's size, and with `:bad_gap` unless the gap is a finite number of at least 0. A count that doesn't fit in an Int fails the call only if it's fixed.
+The drift, the whole table, all the estimates and the ratio are checked as above. A call then fails with `:bad_number_of_counts` unless that's from 1 to the table's size, and with `:bad_gap` unless the gap is a finite number of at least 0. A count that doesn't fit in an Int fails the call only if it's fixed.
 
 ## How it works
 
@@ -100,6 +123,8 @@ Nearly every real table takes the **quick route**:
 The **exact route** gives the same answers, and relies on floats for nothing. **reduce/** finishes the reduction in exact arithmetic, **search/** walks with 128-bit bounds, and **exact/** works in whole numbers of any size. It takes the tables that can't be certified, such as those that are invalid or nearly singular, or whose variances are still millions of times apart once they're reduced. It also takes over if more than about twice as many vectors as there are counts are nearly tied. A table that was prepared for the quick route is then prepared again on each such call.
 
 A partial fix starts with the same search. If the runner-up is a contender, a second search on the same route looks for others, and passes over those that differ only in counts that are open already. So a satellite that has just risen costs few steps, however many values its counts could have. Bounds judge a vector that's clearly on one side of the cutoff, and its exact distance judges any other. The correction is an exact elimination.
+
+A drifted table takes the same routes. The quick one holds each mean as two floats, the nearest one and what that leaves out, and uses both in its certificate and its exact distances.
 
 A long search is split in four parts, which run on up to four cores. Its answer and its steps are the same on any number, and `STET_CORES=1` keeps it to one.
 
@@ -121,6 +146,8 @@ bench/tower.stet times a long run of 4,035 such surveys. It takes about 0.17 s a
 
 A partial fix of an ordinary survey with three coordinates takes about 5 ms for 40 counts and 0.2 s for 100, which bench/partial.stet measures. Nearly all of that is the correction, which `max_steps` doesn't cover. It grows as the exact route's time does: 3 s for 200 counts, half a minute for 300, and a minute for 100 if every row has entries near 1e-300. There's none to make if every estimate is a count. Counts that are very weak beside the rest need the exact route, and 100 then take about 0.5 s. The search for contenders runs on one core, and can take several seconds to use up the default steps.
 
+A drifted table takes longer to check, since each pair of entries that differ is compared exactly. bench/drift.stet resolves a plain filter's survey in about 0.6 ms for 40 counts and 6 ms for 100, and its partial fixes take about as long as those above. A symmetric table takes the same time with any drift.
+
 ## What's proved, and what's tested
 
 That the two vectors are the closest of all, and that their distances are exact, is **only tested**. So is that a partial fix opens just the counts that contenders dispute, and that its correction is exact. The proofs cover how the search's findings are ranked and judged, and parts of the arithmetic. They're about calls that return.
@@ -133,8 +160,9 @@ That the two vectors are the closest of all, and that their distances are exact,
 - It says so only if `steps` has reached `max_steps`.
 
 **Proved about the input:**
-- A table that's empty, or isn't square, finite and symmetric, never gets an answer. Nor do bad estimates or a bad ratio, and good ones are always searched if the table is taken. That the search then fails only for a count that doesn't fit is only tested.
+- A table that's empty, isn't square and finite, or has a pair of mirrored entries that don't agree, never gets an answer. Agreement is by the floats' exact values, and with a drift of 0 only equal entries agree. A bad drift is always the problem that's reported. Nor is there an answer for bad estimates or a bad ratio, and good ones are always searched if the table is taken. That the search then fails only for a count that doesn't fit is only tested.
 - `Covariance.new` refuses any other table only as not positive definite, and only if the exact elimination says so, never on the word of floats. It takes one only with the floats' certificate or with exact factors. That those two tell the truth is only tested.
+- When the check of a table's form names a pair, that's the first that doesn't agree.
 - A table that gets that certificate is prepared for the quick route, however small its entries are. Which tables get one is only tested.
 
 **Proved about a partial fix:**
@@ -153,12 +181,13 @@ That the two vectors are the closest of all, and that their distances are exact,
 | The shortlist | It drops only what's beyond its radius, as floats compare them. The radius is a margin past the second of two different leaves that it holds. | The order of its leaves, and merging two, are tested. That the margin is wide enough rests on the certificate. |
 | The certificate | Given limits on the rounding in the factors and in a walk, `least_shift` returns a shift that's large enough for both, for up to a million counts. A table is certified only if it can still be factored after a shift. | The limits themselves, putting them together, and the linear algebra that leads from the shift to the margin are argued in quick/metric.stet, and tested. |
 | The primes | A distance takes enough groups of primes for the limits on it and on the determinant. The multiword loops that join its residues are exact whenever the result fits. | Those limits, that the results fit, and all of the modular arithmetic in floats are tested. |
-| Whole numbers | The exact route reads a table at its exact value. Its matrix products are exact, and so is each quotient in an elimination if there's no remainder, although the words wrap. | That there's never a remainder, and the reduction, are tested. |
+| Whole numbers | The exact route reads each entry as the exact mean of it and its mirror. Its matrix products are exact, and so is each quotient in an elimination if there's no remainder, although the words wrap. | That there's never a remainder, and the reduction, are tested. So is that the quick route and the correction use the exact means. |
 | The exact bounds | Each row of the tail's inverse is within its stated error. A level's bounds enclose its cost if its center and scale are within theirs. It tries counts from the nearest outward and skips none, and two leaves' upper bounds are within any radius that it prunes by, unless a partial fix gave it that radius. | The errors in a center and a scale, and adding up the levels, are tested. |
 
 **Checked on every call:**
 - The steps that floats chose can be exactly undone, and the floats' factors have their certificate, or else the exact route does the work.
 - The best and the runner-up are different vectors.
+- No bit of a mean is lost when it's made a whole number.
 - On the quick route, each exact distance is within half of the margin of what floats made it. The two share no arithmetic, so too few primes or a wrong residue would all but certainly show.
 - Indexes and overflow are guarded, apart from arithmetic that wraps on purpose: the multiword numbers, the steps in quick/change.stet before their check, and the lots that split a search.
 
@@ -167,6 +196,7 @@ If any but the first of those fails, the call panics.
 **How the rest is tested:**
 - The two vectors and their distances are compared with a plain model that tries every vector in a box (up to 4 counts), and with a known pair (24). The quick route is compared with the exact one (up to 131), and that with a search that has no bounds or reduction (up to 9). All that a quick walk finds within a wide radius is compared with a plain search (up to 20). Simulated surveys of up to 100 counts have to give their true counts as the best.
 - A partial fix's counts are compared with the same model (up to 4 counts), and its correction with textbook fractions (up to 7 rows, at any scale). The quick route's open counts are compared with the exact one's (up to 49, and up to 17 on both sides of the very gap that opens one), and those with a search that enters every contender (up to 8). Simulated surveys of 40 and 100 counts have to give their true counts and position in time. Partial fixes are also cut short on both routes. No test reaches the hand-over to the exact route in the middle of a search for contenders.
+- Drifted tables are compared with the same model, for their answers and corrections, and for whether they're refused (two rows of any floats, at the edge of their drift). Their two routes are compared (up to 100 counts), and so are a symmetric table's answers and steps with and without a drift. A table whose means are floats has to get the very answers and steps that they do. A plain filter's surveys of 40 and 100 counts have to give their true counts in time.
 - Tables that hide one variance just above, at or just below zero (up to 24 counts) are taken or refused as they should be.
 - The limits on rounding, and the certificates themselves, are checked in exact arithmetic, on tables that go past the edge of what can be certified.
 - The modular arithmetic is compared with the `big` package, with numbers just under their limits and sums as large as they can be. The reduction is reversible, and the exact route's bounds enclose the exact distances.

@@ -6,7 +6,8 @@
 // `partial_fix` instead fixes each count that can be trusted, and corrects a position by those.
 //
 // The distance of a vector of counts z from the estimates a, whose covariance is Q, is the squared
-// one, (a - z)ᵀ Q⁻¹ (a - z). Every float is taken at its exact value.
+// one, (a - z)ᵀ Q⁻¹ (a - z). Every float is taken at its exact value, and two mirrored entries of Q
+// at their exact mean.
 
 pub module
 
