@@ -160,9 +160,10 @@ That the two vectors are the closest of all, and that their distances are exact,
 - It says so only if `steps` has reached `max_steps`.
 
 **Proved about the input:**
-- A table that's empty, isn't square and finite, or has a pair of mirrored entries that don't agree, never gets an answer. Agreement is by the floats' exact values, and with a drift of 0 only equal entries agree. A bad drift is always the problem that's reported. Nor is there an answer for bad estimates or a bad ratio, and good ones are always searched if the table is taken. That the search then fails only for a count that doesn't fit is only tested.
+- A table that's empty, isn't square and finite, or has a pair of mirrored entries that don't agree, never gets an answer. Nor do bad estimates or a bad ratio, and good ones are always searched if the table is taken. That the search then fails only for a count that doesn't fit is only tested.
 - `Covariance.new` refuses any other table only as not positive definite, and only if the exact elimination says so, never on the word of floats. It takes one only with the floats' certificate or with exact factors. That those two tell the truth is only tested.
-- When the check of a table's form names a pair, that's the first that doesn't agree.
+- Agreement is by the floats' exact values, and with a drift of 0 only equal entries agree. When the check of a table's form names a pair, that's the first that doesn't agree.
+- A bad drift is always the problem that's reported.
 - A table that gets that certificate is prepared for the quick route, however small its entries are. Which tables get one is only tested.
 
 **Proved about a partial fix:**
