@@ -150,34 +150,39 @@ A drifted table takes longer to check, since each pair of entries that differ is
 
 ## What's proved, and what's tested
 
-That the two vectors are the closest of all, and that their distances are exact, is **only tested**. So is that a partial fix opens just the counts that contenders dispute, and that its correction is exact. The proofs cover how the search's findings are ranked and judged, and parts of the arithmetic. They're about calls that return.
+The proofs cover the checks on your input, how the search's findings are judged, and parts of the arithmetic. They're about calls that return, and they don't follow your numbers through the search. So these are **only tested**:
+- The two vectors are the closest of all, and each comes with its own exact distance.
+- A table is refused as not positive definite exactly when it isn't.
+- A partial fix opens just the counts that contenders dispute, and its correction is exact.
+
+Below, "the best", "the runner-up" and their distances are whatever the search returned.
 
 **Proved about an answer:**
 - The best's distance is never larger than the runner-up's. The verdict is `:tie` or `:unfinished_tie` exactly when the two are equal.
-- Unless the verdict says that the search is unfinished, the best is accepted exactly when its distance is strictly smaller and the runner-up's is at least `ratio` times as large, at that float's exact value.
+- A finished search's best is accepted exactly when its distance is strictly smaller and the runner-up's is at least `ratio` times as large.
 - `accepted_counts()` returns the best counts if they're accepted, and nothing otherwise.
-- The verdict says that the search is unfinished unless all of its walks ran to their ends, including each part of a split search. That such a walk has missed nothing is only tested.
-- It says so only if `steps` has reached `max_steps`.
+- A search that was cut short, in any of its parts, is reported as unfinished. That happens only if `steps` has reached `max_steps`.
 
 **Proved about the input:**
-- A table that's empty, isn't square and finite, or has a pair of mirrored entries that don't agree, never gets an answer. Nor do bad estimates or a bad ratio, and good ones are always searched if the table is taken. That the search then fails only for a count that doesn't fit is only tested.
-- `Covariance.new` refuses any other table only as not positive definite, and only if the exact elimination says so, never on the word of floats. It takes one only with the floats' certificate or with exact factors. That those two tell the truth is only tested.
-- Agreement is by the floats' exact values, and with a drift of 0 only equal entries agree. When the check of a table's form names a pair, that's the first that doesn't agree.
-- A bad drift is always the problem that's reported.
-- A table that gets that certificate is prepared for the quick route, however small its entries are. Which tables get one is only tested.
+- No call gives an answer for a table that's empty, isn't square and finite, or has two mirrored entries that don't agree. Nor does it for bad estimates or a bad ratio.
+- Agreement is decided exactly, and with a drift of 0 only equal entries agree. The check for it names the first pair that doesn't.
+- A bad drift is always the problem that's reported. The order of the other problems is only tested.
+- `Covariance.new` can refuse any other table only as not positive definite.
+- Once the table is taken, good estimates with a good ratio are always searched. That the search then fails only for a count that doesn't fit is only tested.
 
 **Proved about a partial fix:**
-- An exact distance is ruled out exactly when it's strictly farther than the best, and worse by both the ratio and the gap that you gave. With a gap of 0, that's the rule by which `resolve` accepts. Finding the contenders, and judging the clear ones by bounds, are only tested.
-- Each count is either marked open or has the best vector's value. Counting a vector as a contender opens just the counts in which it differs from the best.
-- No count is fixed unless `is_finished` is true. That's so only if the search for the best finished, and no branch of the search for contenders said that it ran out of steps. It's false only if `steps` has reached `max_steps`.
-- The correction is worked out from the rows and estimates of the fixed counts and the other quantities, and from nothing of an open count's. Its arithmetic is only tested.
-- Input is searched exactly when the whole table is taken, on the same terms as above, and the estimates, the ratio, the number of counts and the gap are good. Which problem is reported first, and that the search then fails only for a fixed count that doesn't fit, are only tested.
+- It searches exactly when the whole table is taken and the other arguments are good.
+- Its test of a contender rules out a distance exactly when that's strictly farther than the best, and worse by both your ratio and your gap. With a gap of 0, that's the rule by which `resolve` accepts. That the search gives this test the right distances, and acts on its answer, is only tested.
+- Each count is either open or has the best vector's value. A vector that's taken as a contender opens just the counts in which it differs from the best.
+- If the search for the best or for contenders is cut short, `is_finished` is false and no count is fixed. That happens only if `steps` has reached `max_steps`.
+- The correction uses the rows and estimates of the fixed counts and the other quantities, and nothing of an open count's.
 
-**Proved about the parts,** each on its own:
+**Proved about the parts,** each on its own. This table is for readers of the code, and uses its terms:
 
 | Part | What's proved | Where the proof stops |
 |-|-|-|
-| Ranking | Each route's ranking picks the two smallest of the exact distances that it's given. | That it's given the right ones is tested, and so is the order of tied vectors. |
+| Judging a table | The step that judges a table takes it only with the floats' certificate or with exact factors, and calls it not positive definite only if the exact elimination does. A certified table goes to the quick route, however small its entries are. | That those two are given your table and tell the truth is tested. So are which tables get a certificate, and that `Covariance.new` refuses no more than this step does. |
+| Ranking | Each route's ranking picks the two smallest of the exact distances that it's given. | That it's given the right ones, that each stays with its own counts, and the order of tied vectors are tested. |
 | Steps | A quick walk starts no new level once its budget is spent, and keeps the counts that it has yet to try above the last. Each call of the exact walk passes its limit by at most a step for each level. | Sharing a budget among four parts, and how far a whole search passes `max_steps`, are tested. |
 | The shortlist | It drops only what's beyond its radius, as floats compare them. The radius is a margin past the second of two different leaves that it holds. | The order of its leaves, and merging two, are tested. That the margin is wide enough rests on the certificate. |
 | The certificate | Given limits on the rounding in the factors and in a walk, `least_shift` returns a shift that's large enough for both, for up to a million counts. A table is certified only if it can still be factored after a shift. | The limits themselves, putting them together, and the linear algebra that leads from the shift to the margin are argued in quick/metric.stet, and tested. |
@@ -188,7 +193,7 @@ That the two vectors are the closest of all, and that their distances are exact,
 **Checked on every call:**
 - The steps that floats chose can be exactly undone, and the floats' factors have their certificate, or else the exact route does the work.
 - The best and the runner-up are different vectors.
-- No bit of a mean is lost when it's made a whole number.
+- On the exact route and in a correction, no bit of a mean is lost when it's made a whole number.
 - On the quick route, each exact distance is within half of the margin of what floats made it. The two share no arithmetic, so too few primes or a wrong residue would all but certainly show.
 - Indexes and overflow are guarded, apart from arithmetic that wraps on purpose: the multiword numbers, the steps in quick/change.stet before their check, and the lots that split a search.
 
