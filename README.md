@@ -161,20 +161,20 @@ Below, "the best", "the runner-up" and their distances are whatever the search r
 - The best's distance is never larger than the runner-up's. The verdict is `:tie` or `:unfinished_tie` exactly when the two are equal.
 - A finished search's best is accepted exactly when its distance is strictly smaller and the runner-up's is at least `ratio` times as large.
 - `accepted_counts()` returns the best counts if they're accepted, and nothing otherwise.
-- A search that was cut short, in any of its parts, is reported as unfinished. That happens only if `steps` has reached `max_steps`.
+- The verdict says that the search is unfinished unless every part of it ran to its end, and says so only if `steps` has reached `max_steps`. That a part which ran to its end has missed nothing is only tested.
 
 **Proved about the input:**
 - No call gives an answer for a table that's empty, isn't square and finite, or has two mirrored entries that don't agree. Nor does it for bad estimates or a bad ratio.
 - Agreement is decided exactly, and with a drift of 0 only equal entries agree. The check for it names the first pair that doesn't.
 - A bad drift is always the problem that's reported. The order of the other problems is only tested.
-- `Covariance.new` can refuse any other table only as not positive definite.
+- If a table and its drift pass those checks, `Covariance.new` can refuse it only as not positive definite.
 - Once the table is taken, good estimates with a good ratio are always searched. That the search then fails only for a count that doesn't fit is only tested.
 
 **Proved about a partial fix:**
 - It searches exactly when the whole table is taken and the other arguments are good.
 - Its test of a contender rules out a distance exactly when that's strictly farther than the best, and worse by both your ratio and your gap. With a gap of 0, that's the rule by which `resolve` accepts. That the search gives this test the right distances, and acts on its answer, is only tested.
 - Each count is either open or has the best vector's value. A vector that's taken as a contender opens just the counts in which it differs from the best.
-- If the search for the best or for contenders is cut short, `is_finished` is false and no count is fixed. That happens only if `steps` has reached `max_steps`.
+- No count is fixed unless `is_finished` is true. It's false whenever the search for the best or for contenders reports that it ran out of steps, and only if `steps` has reached `max_steps`. That the search for contenders always reports it is only tested.
 - The correction uses the rows and estimates of the fixed counts and the other quantities, and nothing of an open count's.
 
 **Proved about the parts,** each on its own. This table is for readers of the code, and uses its terms:
