@@ -220,3 +220,25 @@ test "with no gap, every count is fixed exactly when resolve accepts them" (seed
       == if fixed.size == fix.counts.size { some(fixed) } else { none }
   }
 }
+
+fn shown_distance(fix: PartialFix) -> Text {
+  distance = rationals([fix.distance else return "none"])[0]
+  "{distance.top}/{distance.bottom}"
+}
+
+test "a bad fit shows in the distance, whether its count is fixed or open" {
+  (estimates, table) = ([15.0 / 32.0], diagonal([1.0 / 1024.0]))
+  (fixed, open) = (partial_fix(estimates, table, 1), partial_fix(estimates, table, 1, ratio: 3.0))
+  expect shown(fixed) == "0" and shown_distance(fixed) == "225/1"
+  expect shown(open) == "open" and shown_distance(open) == "225/1"
+}
+
+test "the distance takes in the open counts, and not the quantities" {
+  fix = partial_fix([2.125, 4.5, 10.0], two_counts, 2)
+  expect shown(fix) == "2 open; 39/4; 15/16" and shown_distance(fix) == "17/1"
+}
+
+test "an unfinished fix has no distance" {
+  fix = partial_fix(tangled.estimates, tangled.covariance, 3, max_steps: 0)
+  expect not fix.is_finished and fix.distance is none
+}
