@@ -245,6 +245,7 @@ pub type PartialFix {
   pub readonly steps: Int,
 }
   claim @is_finished or every count in @counts { count is none }
+  claim @is_finished == (@distance is not none)
 
 // Fixes the counts that can be trusted, and corrects the other quantities by them. The first
 // `number_of_counts` estimates are of counts, and the rest are of anything else, such as a

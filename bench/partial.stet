@@ -96,9 +96,33 @@ fn check_as_exact_route(survey: Survey) -> Bool {
   0 < open_count(found) < size
 }
 
+// This is the check that README.md shows.
+fn fits_badly(found: PartialFix) -> Bool {
+  distance = found.distance else panic("the search finishes")
+  size = F64(found.counts.size)
+  distance.to_float() > size + 4.0 * (2.0 * size).sqrt()
+}
+
+// A receiver's slip adds half a wave to one estimate.
+fn check_slips(size: Size) {
+  var false_alarms = 0, misplaced = 0
+  for seed in 0..200 {
+    var survey = sky.survey_with_position(seed, size, 0.02, usual_delay_error)
+    false_alarms += Int(fits_badly(fix(survey)))
+    survey.estimates[seed % size] += 0.5
+    found = fix(survey)
+    check(fits_badly(found), "a slip shows in the distance")
+    misplaced += Int(open_count(found) == 0 and found.quantities.any(x => x.to_float().abs() > 1.0))
+  }
+
+  check(false_alarms == 0, "a sound survey fits well")
+  Console.print("{size} counts: {misplaced} slips moved a coordinate by over a meter")
+}
+
 fn main() {
   check_ordinary(40, 200ms)
   check_ordinary(100, 2s)
+  check_slips(20)
 
   var partly_fixed = 0
   for seed in 0..60 {

@@ -29,6 +29,8 @@ test "a partial fix of any magnitude opens what the best's neighbors dispute" (
   found = wavecount.resolve(estimates, table)
   expect fix.is_finished
   best = model.distance(inverse, estimates, found.best.counts)
+  expect fix.distance.map(d => model.rational(d.numerator, d.denominator)) == best
+
   var others: List<List<Int>> = [found.runner_up.counts]
   for i, count in found.best.counts {
     expect fix.counts[i] is none or fix.counts[i] == count

@@ -163,12 +163,16 @@ pub fn is_contender(distance: Rational, best: Rational, ratio: F64, gap: F64) ->
     or distance.is_below(best.plus(exactly(gap)))
 }
 
-// Returns each count's value if every contender has the same one, and otherwise none.
-pub fn fixed_counts(table: [List<F64>], estimates: [F64], ratio: F64, gap: F64) -> List<Int?> {
+// Returns a vector that no other is closer than.
+pub fn closest(table: [List<F64>], estimates: [F64]) -> Ranked {
   var radius = rational(Integer.from_int(1), Integer.from_int(16))
   while within(table, estimates, radius).is_empty() { radius = radius.times(whole(2)) }
-  best = within(table, estimates, radius)[0]
+  within(table, estimates, radius)[0]
+}
 
+// Returns each count's value if every contender has the same one, and otherwise none.
+pub fn fixed_counts(table: [List<F64>], estimates: [F64], ratio: F64, gap: F64) -> List<Int?> {
+  best = closest(table, estimates)
   (by_ratio, by_gap) = (best.distance.times(exactly(ratio)), best.distance.plus(exactly(gap)))
   near = within(table, estimates, if by_ratio.is_below(by_gap) { by_gap } else { by_ratio })
   contenders = near.filter(entry => is_contender(entry.distance, best.distance, ratio, gap))

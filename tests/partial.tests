@@ -184,6 +184,8 @@ fn expect_as_model(survey: Survey, edit rng: random.Rng, gap: F64, drift: F64 = 
   fix = partial_fix(estimates, covariance, size, ratio, gap, drift: drift)
   block = covariance[..size].map(row => copy row[..size])
   expect fix.is_finished and fix.counts == model.fixed_counts(block, estimates[..size], ratio, gap)
+  expect fix.distance.map(d => model.rational(d.numerator, d.denominator))
+    == model.closest(block, estimates[..size]).distance
 
   expected = model.corrected(covariance, estimates, fix.counts)
   expect rationals(fix.quantities) == expected.quantities

@@ -137,8 +137,10 @@ test "a partial fix that's cut short fixes nothing, wherever it stops" (seed: u3
     expect fix.steps <= max_steps + 3000
     if fix.is_finished {
       expect fix.counts == full.counts and fix.steps == full.steps
+      expect fix.distance is not none and fix.distance == full.distance
     } else {
       expect fix.steps >= max_steps and fix.counts.all(value => value is none)
+      expect fix.distance is none
     }
   }
 }
