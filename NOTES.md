@@ -15,6 +15,7 @@ There are none.
 9. My corrected position and its covariance are exact, and owe nothing to an open count.
 10. My table is always refused if two mirrored entries differ by more than my drift allows. Otherwise both stand for their exact mean, so neither half of the table, and no rounding, picks the winner.
 11. With a drift of 0, my table has to be symmetric to the last bit. If it is, no valid drift changes my answer or my steps.
+12. The distance that a finished partial fix gives me is exactly the least that any whole vector has. An unfinished one gives me none.
 
 ## Other rules
 - Only a finished search can know that two vectors are tied for first. One that runs out of steps never accepts anything, and a resolution says whether the two closest vectors that it saw are tied.

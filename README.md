@@ -105,12 +105,37 @@ Distances use only the counts' estimates and their block of the table. If d is t
 | `counts` | Each count's whole value, or `none` if it's open, in your order. |
 | `quantities` | The other estimates b, corrected to b − C Q⁻¹ (a − z). Here a, z and Q are the fixed counts' estimates, values and block, and C has the quantities' covariances with them. |
 | `covariance` | Their block P, corrected to P − C Q⁻¹ Cᵀ. These and the quantities are exact fractions, like a distance. With no count fixed, they're P and b. |
+| `distance` | d, the best's exact distance over all the counts, fixed or open. It's `none` if the search is unfinished. |
 | `is_finished` | False if the steps ran out before every count was decided. Then no count is fixed. |
 | `steps` | The search's steps, which are the same on any machine. They leave out the correction. |
 
 **The ratio alone can accept wrong counts from a weak table.** An estimate of 3.0625 with a variance of 4 passes a ratio of 200, though 2 and 4 are nearly as likely as 3. The gap leaves that count open. But **the gap is only as good as the table's scale.** If your variances are ten times too small, every distance is ten times too large, and a gap of 15 protects you no better than one of 1.5 would. The ratio doesn't depend on that scale, so ask for both if you doubt it.
 
 The drift, the whole table, all the estimates and the ratio are checked as above. A call then fails with `:bad_number_of_counts` unless that's from 1 to the table's size, and with `:bad_gap` unless the gap is a finite number of at least 0. A count that doesn't fit in an Int fails the call only if it's fixed.
+
+### Check the distance for a slip
+
+**A fixed count beats its rivals, but it may still fit badly.** If a receiver slips by half a wave, no whole counts fit, and the least bad are often wrong. With the default ratio and gap, about 3 in 10 simulated surveys of 20 counts then gave a position over a meter off, with standard deviations under 5 cm. Only the distance shows it.
+
+If the table is right and the errors are normal, the true counts' distance follows a chi-squared law, and the best's is no larger. So **a sound survey of n counts has a distance of about n,** give or take √(2n). Distrust one that's more than four of those above n, which is about 45 for 20 counts and 157 for 100:
+
+```stet
+import survey/wavecount
+
+fn main() {
+  // This count is known to 1/32 of a wave, and yet it's nearly halfway between 0 and 1.
+  fix = wavecount.partial_fix([0.46875], [[0.0009765625]], number_of_counts: 1)
+  distance = fix.distance else return Console.print("The search ran out of steps.")
+
+  n = F64(fix.counts.size)
+  if distance.to_float() > n + 4.0 * (2.0 * n).sqrt() {
+    // A distance of 225 is a bad fit. Don't use this position.
+    Console.print("A distance of {distance.to_float()} is a bad fit. Don't use this position.")
+  }
+}
+```
+
+That turns down about one sound survey in 1,000 at 20 counts, and one in 100 at a single count. Variances that are too small give a large distance too, and the input can't tell that from a slip, so the package leaves the choice to you. A small distance doesn't rule out a slip: one of a whole wave only changes a count, and with few counts or a weak table, wrong ones can fit well.
 
 ## How it works
 

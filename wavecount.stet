@@ -239,7 +239,12 @@ pub type PartialFix {
   // The other quantities and their covariance, corrected by the fixed counts alone.
   pub readonly quantities: List<Fraction>,
   pub readonly covariance: List<List<Fraction>>,
-  // False if the steps ran out before every count was decided. Then all of them are open.
+  // The least distance that any whole vector has, over all the counts, fixed or open. A sound
+  // survey has about one for each count. Much more means a bad fit, however small the covariance
+  // is.
+  pub readonly distance: Fraction?,
+  // False if the steps ran out before every count was decided. Then all of them are open, and
+  // there's no distance.
   pub readonly is_finished: Bool,
   // How many steps the search took.
   pub readonly steps: Int,
@@ -289,8 +294,8 @@ pub fn partial_fix(
   // It passes on what the search found, and the correction by just those counts.
   claim if succeeds {
     last fix_counts returned found
-      and if found is some(counts) {
-        result.is_finished and result.counts == counts
+      and if found is some(fit) {
+        result.is_finished and result.counts == fit.counts and result.distance == fit.distance
       } else {
         not result.is_finished
           and result.counts.size == number_of_counts
@@ -315,12 +320,13 @@ pub fn partial_fix(
   var budget = Budget.new(max_steps)
   block = table.block(covariance, List.filled_by(number_of_counts, i => i))
   found = fix_counts(estimates[..number_of_counts], block, drift, ratio, gap, edit budget)
-  counts = found else List<Int?>.filled(number_of_counts, none)
+  counts = found?.counts else List<Int?>.filled(number_of_counts, none)
   corrected = Correction.of(estimates, covariance, counts)
   PartialFix {
     counts,
     quantities: corrected.quantities,
     covariance: corrected.covariance,
+    distance: found?.distance,
     is_finished: found is not none,
     steps: budget.used,
   }
@@ -342,7 +348,10 @@ fn check_table(rows: [List<F64>], drift: F64) fails Problem {
   }
 }
 
-// Returns each count's value if it's fixed, or no list at all if the steps run out.
+// Each count's value if it's fixed, and the best vector's distance.
+data Fit { counts: List<Int?>, distance: Fraction }
+
+// Returns none if the steps run out.
 fn fix_counts(
   estimates: [F64],
   rows: [List<F64>],
@@ -350,12 +359,13 @@ fn fix_counts(
   ratio: F64,
   gap: F64,
   edit budget: Budget,
-) -> List<Int?>? fails Problem {
+) -> Fit? fails Problem {
   // A count is fixed exactly when no contender has opened it, and then at the best's value.
-  claim if succeeds and result is some(counts) {
+  claim if succeeds and result is some(fit) {
     last Covariance.contest returned some(contest)
-      and counts.size == contest.best.size
-      and every i, count in counts {
+      and fit.distance == contest.cutoff.best
+      and fit.counts.size == contest.best.size
+      and every i, count in fit.counts {
         if count is some(value) {
           not contest.is_open[i]
             and i < estimates.size
@@ -386,7 +396,7 @@ fn fix_counts(
     )
   }
 
-  counts
+  Fit { counts, distance: contest.cutoff.best }
 }
 
 fn Covariance.contest(self, estimates: [F64], ratio: F64, gap: F64, edit budget: Budget) -> Contest?
