@@ -1,0 +1,84 @@
+// test/stalls.sh runs this on kinds of table that are far harder than they look. Each call has to
+// be right, and take under five seconds. It prints answers and steps, which should be the same
+// however it's built and run, and logs the times.
+
+import wavecount { Fraction, PartialFix, Problem }
+import ../exact/fraction
+
+data Table { estimates: List<F64>, rows: List<List<F64>> }
+
+fn check(is_true: Bool, what: Str) {
+  if not is_true { panic("expected that {what}") }
+}
+
+fn check_about(x: Fraction?, expected: Str) {
+  found = (x else panic("expected about {expected}")).to_float()
+  digits = (expected.cut('.').1 else "").size
+  check(found.to_fixed(digits) == expected, "{found} is about {expected}")
+}
+
+fn check_time(name: Str, start: MonotonicTime) {
+  time = Clock.monotonic() - start
+  Log.line("{name}: {time}")
+  check(time < 5s, "it's quick enough")
+}
+
+fn fix(
+  name: Str,
+  table: Table,
+  counts: Size,
+  max_steps: Size = wavecount.default_max_steps,
+) -> PartialFix fails Problem {
+  start = Clock.monotonic()
+  found = wavecount.partial_fix(table.estimates, table.rows, counts, max_steps: max_steps)
+  check_time(name, start)
+  Console.print("{name}: {found.steps} steps, {found.distance?.to_float() else -1.0}")
+  found
+}
+
+fn check_refused(name: Str, table: Table, counts: Size) {
+  start = Clock.monotonic()
+  _ = wavecount.partial_fix(table.estimates, table.rows, counts) catch :not_positive_definite {
+    return check_time(name, start)
+  }
+
+  panic("expected that the table is refused")
+}
+
+// Multiplies an estimate, its row and its column by 2^bits.
+fn Table.change_unit(edit self, at: Size, bits: Int) {
+  @estimates[at] = @estimates[at].ldexp(bits)
+  for edit x in @rows[at] { x = x.ldexp(bits) }
+  for edit row in @rows { row[at] = row[at].ldexp(bits) }
+}
+
+fn is_shifted(x: Fraction, plain: Fraction, bits: Int) -> Bool {
+  fraction.shifted(x, max(-bits, 0)).compare(fraction.shifted(plain, max(bits, 0))) == 0
+}
+
+fn network(size: Size) -> Table {
+  Table {
+    estimates: List.filled_by(size, i => F64(i % 7) / 1000.0),
+    rows: List.filled_by(size, i => List.filled_by(size, j => 0.0001 / F64(1 + (i - j).abs()))),
+  }
+}
+
+fn check_less_certain_quantity() {
+  var table = network(420)
+  plain = fix("400 quantities", table, 20, 1000)
+  table.change_unit(419, 7)
+  found = fix("400 quantities, the last in another unit", table, 20, 1000)
+  check(found.counts == List.filled(20, some(0)), "every count is 0")
+  check_about(found.distance, "1.32398")
+  check_about(found.quantities[399], "0.764039")
+  check_about(found.covariance[399][399], "1.63836")
+  check(is_shifted(found.quantities[399], plain.quantities[399], 7), "only the unit changed")
+  check(is_shifted(found.covariance[399][399], plain.covariance[399][399], 14), "so did its square")
+
+  table = network(120)
+  table.change_unit(119, 7)
+  table.rows[119][119] = 0.25
+  check_refused("100 quantities, the last too certain", table, 20)
+}
+
+fn main() { check_less_certain_quantity() }
