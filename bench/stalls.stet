@@ -2,6 +2,7 @@
 // be right, and take under five seconds. It prints answers and steps, which should be the same
 // however it's built and run, and logs the times.
 
+import random { Rng }
 import wavecount { Fraction, PartialFix, Problem }
 import ../exact/fraction
 
@@ -81,4 +82,47 @@ fn check_less_certain_quantity() {
   check_refused("100 quantities, the last too certain", table, 20)
 }
 
-fn main() { check_less_certain_quantity() }
+// The quantities share three errors, which are `looseness` times as large as their own.
+fn drawn_network(edit rng: Rng, counts: Size, size: Size, looseness: F64) -> Table {
+  shared = List.filled_by(size, i => {
+    List.filled_by(3, _ => rng.normal() * if i < counts { 0.01 } else { 0.01 * looseness })
+  })
+
+  var table = network(size)
+  for i, edit row in table.rows {
+    for j, edit x in row {
+      for k in 0..3 { x += shared[i][k] * shared[j][k] }
+    }
+  }
+
+  table
+}
+
+// Units change nothing but the answer's own, however nearly singular the table is.
+fn check_any_units(edit rng: Rng, looseness: F64) {
+  (counts, size) = (rng.between(10, 20), rng.between(260, 320))
+  var table = drawn_network(edit rng, counts, size, looseness)
+  plain = fix("{size} rows, looseness {looseness}", table, counts)
+
+  shifts = List.filled_by(size - counts, _ => rng.between(-20, 20))
+  for i, bits in shifts { table.change_unit(counts + i, bits) }
+  found = fix("the same in other units", table, counts)
+  check(found.is_finished and found.counts == plain.counts, "the counts are the same")
+  for i, bits in shifts {
+    check(is_shifted(found.quantities[i], plain.quantities[i], bits), "only the unit changed")
+  }
+
+  // One row is made the same as another, which leaves a combination with no variance at all.
+  (from, to) = (rng.below(size - 10), size - 1 - rng.below(10))
+  table.rows[to] = table.rows[from]
+  for edit row in table.rows { row[to] = row[from] }
+  check_refused("the same with a row repeated", table, counts)
+  table.rows[to][to] *= 0.999
+  check_refused("the same with a negative variance hidden", table, counts)
+}
+
+fn main() {
+  var rng = random.new(1)
+  check_less_certain_quantity()
+  for looseness in [1.0, 1e3, 1e6] { check_any_units(edit rng, looseness) }
+}

@@ -149,3 +149,25 @@ test "one hidden variance decides whether a large table is valid" (seed: u32, co
     }
   }
 }
+
+test "so it does in a partial fix, whatever the quantities' units" (seed: u32, count: u8) {
+  var rng = random.new(seed)
+  size = count % 24 + 2
+  tiny = (1.0).ldexp(-rng.between(0, 40))
+  shifts = List.filled_by(size, i => if i == 0 { 0 } else { [0, 7, -30, 490, -510][rng.below(5)] })
+  for hidden in [tiny, 0.0, -tiny] {
+    var variances = List.filled_by(size, _ => F64(rng.between(1, 4)))
+    variances[rng.below(size)] = hidden
+    var table = mixed_up(variances, edit rng)
+    for i, edit row in table {
+      for j, edit x in row { x = x.ldexp(shifts[i] + shifts[j]) }
+    }
+
+    // The table is judged before the estimates are.
+    if hidden > 0.0 {
+      expect wavecount.partial_fix([], table, 1) fails :wrong_estimate_count
+    } else {
+      expect wavecount.partial_fix([], table, 1) fails :not_positive_definite
+    }
+  }
+}
