@@ -17,7 +17,7 @@ pub data Factors {
 
 // Factors a symmetric table by Bareiss's elimination, reading only its lower triangle. Returns none
 // if it isn't positive definite, which is exactly when some minor isn't positive.
-pub fn Factors.of(table: Matrix) -> Factors? {
+pub fn Factors.of(table: [List<Integer>]) -> Factors? {
   claim if result is some(factors) {
     factors.minors.size == table.size + 1 and every minor in factors.minors { minor.value() > 0 }
   }

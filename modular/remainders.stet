@@ -3,7 +3,7 @@
 // If M is the product of all the primes, x is the sum of share[p] * M / p, less a multiple of M,
 // where share[p] is x / (M / p) modulo p.
 
-import big { Nat, limbs_value }
+import big { Integer, Nat, limbs_value }
 import u128 { U128 }
 import ../exact/words { carry_step, radix }
 import ./primes { Group, Lanes }
@@ -18,6 +18,26 @@ pub spec fn have_room(groups: Int, bits: Int) -> Bool { bits < groups * primes.g
 // Returns the numbers over 2^zeros. Each has to be whole, and from 0 to half of the product of the
 // primes.
 pub fn combine(parts: [Residues], zeros: Size) -> List<Nat> {
+  var Sums { sums, whole, excesses } = add_shares(parts, zeros)
+  List.filled_by(sums.size, i => {
+    subtract_multiple(edit sums[i], whole, excesses[i])
+    Nat.from_limbs(sums[i])
+  })
+}
+
+// Returns numbers of either sign. Each has to be within an eighth of the product of the primes.
+pub fn combine_signed(parts: [Residues]) -> List<Integer> {
+  Sums { sums, whole, excesses } = add_shares(parts, 0)
+  product = Nat.from_limbs(whole).to_integer()
+  List.filled_by(sums.size, i => {
+    Nat.from_limbs(sums[i]).to_integer().sub(product.mul_int(Int(excesses[i])))
+  })
+}
+
+// Each number is its sum, less its excess times `whole`, which is the product of the primes.
+data Sums { sums: List<List<u64>>, whole: List<u64>, excesses: List<u64> }
+
+fn add_shares(parts: [Residues], zeros: Size) -> Sums {
   require parts.size > 0
 
   groups = parts.map(part => part.group)
@@ -51,10 +71,7 @@ pub fn combine(parts: [Residues], zeros: Size) -> List<Nat> {
     scale(edit whole[..size], modulus)
   }
 
-  List.filled_by(count, i => {
-    subtract_multiple(edit sums[i], whole, excesses[i])
-    Nat.from_limbs(sums[i])
-  })
+  Sums { sums, whole, excesses }
 }
 
 // Multiplies each lane by all of the primes but its own.
@@ -104,7 +121,7 @@ simd fn find_shares(parts: [Residues], which: Size, weights: [Lanes], edit share
     }
   }
 
-  // The fractions add up to that multiple and at most a half, so rounding can't mislead.
+  // The fractions add up to that multiple and from -1/8 to 1/2, so rounding can't mislead.
   word((fractions.sum() + 0.25).floor())
 }
 

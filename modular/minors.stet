@@ -1,0 +1,210 @@
+// The minors of a symmetric table of whole numbers, worked out modulo many small primes.
+//
+// They're the numbers that an elimination in whole numbers leaves. But that multiplies long numbers
+// at each of its steps, and this handles a long number only once for each minor that's wanted.
+//
+// Only the lower triangle of a table is read, so its first rows are its leading block.
+
+import big { Integer }
+import ../exact/factors { Factors }
+import ../exact/words
+import ./elimination { row_start }
+import ./primes { Group, Lanes, minus_product, plus_product }
+import ./remainders { Residues }
+import ./wholes { Block, reduced }
+
+// A table of up to this many rows is judged sooner without the primes.
+const few_rows = 8
+
+// This many products of residues can be added to a residue, and stay below 2^53.
+const products_per_sum = 120
+
+const digit_bits = 16
+
+// Once some levels are eliminated, the entry in this row and column is the determinant of those
+// levels' block with that row and column added. On the diagonal, a level's own is a leading minor.
+pub data Place { row: Size, column: Size }
+
+// One digit of the entry at a place in the triangle. An entry that was a float has few that aren't
+// 0, however long it is.
+data Term { at: Size, power: Size, digit: F64 }
+
+type Triangle { size: Size, terms: List<Term>, power_count: Size }
+
+// Says whether every leading minor is positive.
+// allow(may-not-terminate): each call has half as many rows.
+pub fn is_positive_definite(table: [List<Integer>]) -> Bool {
+  if table.size <= few_rows { return Factors.of(table) is not none }
+
+  // This adds a tenth to the time, and spares nearly all of it if the fault is in an early row.
+  if not is_positive_definite(table[..table.size / 2]) { return false }
+
+  // No prime can eliminate past a minor that's 0, so this stops at the first that seems to be.
+  size = Triangle.of(table).first_zero_minor() else table.size
+  if of(table[..size], size - 1, List.filled_by(size, i => Place { row: i, column: i }))
+      is some(found) {
+    if found.any(minor => minor.sign() <= 0) { return false }
+    if size == table.size { return true }
+  }
+
+  Factors.of(table) is not none
+}
+
+// Eliminates the first levels, and returns the entries at some places. Each has to be on the
+// diagonal, or below it and past those levels. Returns none if one of those levels' leading minors
+// is 0, or if the numbers have too many bits for the primes.
+pub fn of(table: [List<Integer>], levels: Size, wanted: [Place]) -> List<Integer>? {
+  require wanted.all(place => place.column == place.row or levels <= place.column < place.row)
+
+  // The sign takes a bit, and telling it from the residues takes two more.
+  needed = (most_bits(table, levels, wanted) + 3).ceil_div(primes.group_bits)
+  if needed > primes.group_count { return none }
+
+  triangle = Triangle.of(table)
+  var cells = List<Lanes>(), parts = List<Residues>()
+  for index in 0..primes.group_count {
+    group = Group.at(index)
+    leading = triangle.eliminate(levels, group, edit cells)
+    if leading[levels].has(0.0) { continue }
+
+    parts.push(residues(cells, leading, wanted, group))
+    if parts.size == needed { return remainders.combine_signed(parts) }
+  }
+
+  none
+}
+
+// Returns a number of bits that each wanted minor fits in.
+fn most_bits(table: [List<Integer>], levels: Size, wanted: [Place]) -> Size {
+  // Entry (i, j) is below 2^(halves[i] + halves[j]).
+  var halves = List<Size>()
+  for i, row in table {
+    var half = words.bits(row[i]).ceil_div(2)
+    for j, other in halves { half = max(half, words.bits(row[j]) - other) }
+    halves.push(half)
+  }
+
+  var border = 0
+  for place in wanted {
+    border = max(border, halves[place.row] + halves[place.column])
+  }
+
+  // By Hadamard's inequality, m rows of entries within ±1 have a determinant within ±m^(m / 2).
+  rows = levels + 1
+  2 * halves[..levels].sum() + border + (rows * rows.bit_width()).ceil_div(2)
+}
+
+simd fn residues(cells: [Lanes], leading: [Lanes], wanted: [Place], group: Group) -> Residues {
+  var numerators = List.filled(wanted.size, [0.0; 8])
+  for i, place in wanted {
+    entry = cells[row_start(place.row) + place.column]
+    numerators[i] = group.times(entry, leading[min(place.column, leading.size - 1)])
+  }
+
+  Residues { group, numerators, denominator: [1.0; 8] }
+}
+
+fn Triangle.of(table: [List<Integer>]) -> Triangle {
+  var terms = List<Term>(), power_count: Size = 0
+  for i, row in table {
+    for j, entry in row[..i + 1] {
+      for word_at, word in entry.magnitude.limbs {
+        for shift in 0..64 by digit_bits {
+          digit = Int((word >> shift) % (1 << digit_bits))
+          if digit == 0 { continue }
+          power = (64 * word_at + shift) / digit_bits
+          terms.push(Term { at: row_start(i) + j, power, digit: F64(entry.sign() * digit) })
+          power_count = max(power_count, power + 1)
+        }
+      }
+    }
+  }
+
+  Triangle { size: table.size, terms, power_count }
+}
+
+// Returns the size of the first leading minor that the first group's primes can't tell from 0.
+fn Triangle.first_zero_minor(self) -> Size? {
+  var cells = List<Lanes>()
+  @eliminate(@size, Group.at(0), edit cells).find([0.0; 8])
+}
+
+// Leaves L and D in the cells of the first levels, and what remains of the table in the others.
+// Returns those levels' leading minors, starting with 1. Once one is 0 in a lane, so are the rest.
+simd fn Triangle.eliminate(
+  self,
+  levels: Size,
+  group: Group,
+  edit cells: List<Lanes>,
+) -> List<Lanes> {
+  @load(group, edit cells)
+  var leading: List<Lanes> = [[1.0; 8]], inverses = List.filled(levels, [0.0; 8])
+
+  // The rows go four at a time, so that they share the loads of L. These are theirs of L D.
+  var scaled = List<Block>.filled(levels, [[0.0; 8]; 4])
+  for top in 0..@size by 4 {
+    for j in 0..min(top + 4, @size) {
+      var entries = [[0.0; 8]; 4]
+      for q in 0..4 {
+        if j <= top + q { entries[q] = cells[row_start(top + q) + j] }
+      }
+
+      done = min(j, levels)
+      entries = less_products(entries, scaled[..done], cells[row_start(j)..][..done], group)
+      if top <= j < levels {
+        inverses[j] = entries[j - top]
+        leading.push(group.times(leading[j], inverses[j]))
+        primes.invert([group], edit inverses[j..j + 1])
+      }
+
+      if j < levels { scaled[j] = entries }
+      for q in 0..4 {
+        if j > top + q { continue }
+        is_coupling = j < levels and j < top + q
+        cells[row_start(top + q) + j] = if is_coupling {
+          group.times(entries[q], inverses[j])
+        } else {
+          entries[q]
+        }
+      }
+    }
+  }
+
+  leading
+}
+
+// Fills the cells with the entries' residues, and pads them to a multiple of four rows.
+inline fn Triangle.load(self, group: Group, edit cells: List<Lanes>) {
+  var powers = List.filled(@power_count, [1.0; 8])
+  for i in 1..powers.size {
+    powers[i] = group.times(powers[i - 1], [F64(1 << digit_bits); 8])
+  }
+
+  cells.clear()
+  cells.grow_to(row_start(@size.round_up(4)), [0.0; 8])
+  for term in @terms {
+    cells[term.at] = group.reduce(plus_product(cells[term.at], powers[term.power], [term.digit; 8]))
+  }
+}
+
+// Takes the sum of scaled[k] couplings[k] from each of four entries. This is the innermost loop.
+inline fn less_products(
+  entries: Block,
+  scaled: [Block],
+  couplings: [Lanes],
+  group: Group,
+) -> Block {
+  require scaled.size == couplings.size
+
+  var sums = entries
+  for from in 0..scaled.size by products_per_sum {
+    for k in from..min(from + products_per_sum, scaled.size) {
+      (rows, coupling) = (scaled[k], couplings[k])
+      for q in 0..4 { sums[q] = minus_product(sums[q], rows[q], coupling) }
+    }
+
+    sums = reduced(sums, group)
+  }
+
+  sums
+}
