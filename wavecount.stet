@@ -19,6 +19,7 @@ import ./exact/fraction { units, units_in_one }
 import ./exact/problem
 import ./exact/table
 import ./exact/verdict { is_at_most, is_equal, is_less, is_worse_by }
+import ./modular/minors
 import ./quick/metric { Metric }
 import ./quick/route { Quick }
 import ./search/budget { Budget }
@@ -332,18 +333,20 @@ pub fn partial_fix(
   }
 }
 
-// Refuses what Covariance.new does. This table won't be searched, so it's never reduced exactly,
-// which would be slow if its quantities are in very different units.
+// Refuses what Covariance.new does. This table won't be searched, so it isn't reduced, and the
+// units of its quantities don't matter.
 fn check_table(rows: [List<F64>], drift: F64) fails Problem {
   claim succeeds
     == (table.is_well_formed(rows, drift)
-      and (Metric.certify returned some(_) or Factors.of returned some(_)))
+      and (metric.is_clearly_definite returned true
+        or last minors.is_positive_definite returned true))
   claim if fails and table.is_well_formed(rows, drift) {
-    fails :not_positive_definite and last Factors.of returned none
+    fails :not_positive_definite and last minors.is_positive_definite returned false
   }
 
   table.check_form(rows, drift)
-  if Quick.of(rows) is none and Factors.of(table.read_balanced(rows).entries) is none {
+  if metric.is_clearly_definite(rows) { return }
+  if not minors.is_positive_definite(table.read_balanced(rows).entries) {
     fail :not_positive_definite
   }
 }

@@ -95,6 +95,26 @@ fn least_shift(size: F64, error: F64, c: F64, tolerance: F64) -> F64 {
   1.01 * size * max(error / tolerance, reach * reach)
 }
 
+// Takes a well-formed table that won't be searched, so its rows may be in any units. Returns true
+// only if its table of means is certainly positive definite, and false if it isn't or nearly isn't.
+pub fn is_clearly_definite(rows: [List<F64>]) -> Bool {
+  claim if result { last is_above returned true }
+
+  // Powers of two bring each variance between 1/2 and 2. They round only what underflows, which is
+  // far below the other errors, and an entry that overflows can't be factored.
+  exponents = List.filled_by(rows.size, i => rows[i][i].frexp().1.floor_div(2))
+  var table = Grid.zeros(rows.size)
+  for i, row in rows {
+    for j in i..rows.size {
+      shift = -exponents[i] - exponents[j]
+      table.at(i, j) = (row[j].ldexp(shift) + rows[j][i].ldexp(shift)) / 2.0
+    }
+  }
+
+  // If it can be factored, its entries are within about ±2, and so a mean is rounded by about 2 u.
+  is_above(table, 1.01 * F64(rows.size) * entry_error(table, 2.0 * roundoff))
+}
+
 fn is_above(take table: Grid, shift: F64) -> Bool {
   for i in 0..table.size { table.at(i, i) -= shift }
   table.factor() is not none

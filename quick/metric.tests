@@ -188,3 +188,38 @@ test "a change that doesn't reduce the table isn't certified" {
 
   expect Metric.certify(Grid.of([[5.0, 0.0], [0.0, 1.0]]), identity) is none
 }
+
+test "a table in any units is called clearly definite only if it's definite" (
+  seed: u32,
+  count: u8,
+) {
+  var rng = random.new(seed)
+  size = count % 6 + 2
+  shifts = List.filled_by(size, _ => [0, 0, 7, -30, 500, -500][rng.below(6)])
+  for digits in [0, 8, 13, 14, 15, 16, 17, 30] {
+    survey = samples.fine(edit rng, size, (0.1).powi(digits))
+    var rows = samples.drifted(survey, edit rng, [0.0, 4e-16][rng.below(2)]).covariance
+    for i, edit row in rows {
+      for j, edit x in row { x = x.ldexp(shifts[i] + shifts[j]) }
+    }
+
+    if is_clearly_definite(rows) {
+      expect exact.Factors.of(table.read_balanced(rows).entries) is not none
+    } else {
+      expect digits > 8
+    }
+  }
+}
+
+test "nor is one that only rounding makes definite, or one at the ends of floats that isn't" {
+  for n in 2..200 {
+    expect not is_clearly_definite([[F64(n), 7.0], [7.0, 49.0 / F64(n)]])
+  }
+
+  // The first mean is 5/2 of the smallest float, which rounds to 2.
+  (tiny, huge) = (F64.from_bits(1), F64.max_value())
+  expect not is_clearly_definite([[2.0 * tiny, 2.0 * tiny], [3.0 * tiny, 3.0 * tiny]])
+  expect not is_clearly_definite([[tiny, huge], [each(huge, 0.0), tiny]])
+  expect not is_clearly_definite([[1.0, 0.0], [0.0, each(0.0, -tiny, -1.0)]])
+  expect is_clearly_definite([[tiny, 0.0], [0.0, huge]])
+}
