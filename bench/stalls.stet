@@ -121,8 +121,35 @@ fn check_any_units(edit rng: Rng, looseness: F64) {
   check_refused("the same with a negative variance hidden", table, counts)
 }
 
+// The covariances fade to the smallest floats there are.
+fn fading(size: Size) -> Table {
+  Table {
+    estimates: List.filled_by(size, i => F64(i) + F64(i % 7) / 100.0),
+    rows: List.filled_by(
+      size,
+      i => List.filled_by(size, j => 0.01 * F64(-(i - j) * (i - j)).exp()),
+    ),
+  }
+}
+
+fn are_in_order(found: PartialFix) -> Bool {
+  found.counts == List.filled_by(found.counts.size, i => some(i))
+}
+
+fn check_fading_fix() {
+  found = fix("100 fading counts and 3 quantities", fading(103), 100)
+  check(are_in_order(found), "count i is i")
+  check_about(found.distance, "9.21783")
+  for i, expected in ["100.013054", "101.029630", "102.039997"] {
+    check_about(found.quantities[i], expected)
+  }
+
+  check_about(found.covariance[0][0], "0.00846395")
+}
+
 fn main() {
   var rng = random.new(1)
   check_less_certain_quantity()
   for looseness in [1.0, 1e3, 1e6] { check_any_units(edit rng, looseness) }
+  check_fading_fix()
 }
