@@ -6,6 +6,8 @@ import random { Rng }
 import wavecount { Fraction, PartialFix, Problem }
 import ../exact/fraction
 
+const drift = 1e-9
+
 data Table { estimates: List<F64>, rows: List<List<F64>> }
 
 fn check(is_true: Bool, what: Str) {
@@ -31,7 +33,8 @@ fn fix(
   max_steps: Size = wavecount.default_max_steps,
 ) -> PartialFix fails Problem {
   start = Clock.monotonic()
-  found = wavecount.partial_fix(table.estimates, table.rows, counts, max_steps: max_steps)
+  found =
+    wavecount.partial_fix(table.estimates, table.rows, counts, max_steps: max_steps, drift: drift)
   check_time(name, start)
   Console.print("{name}: {found.steps} steps, {found.distance?.to_float() else -1.0}")
   found
@@ -147,9 +150,50 @@ fn check_fading_fix() {
   check_about(found.covariance[0][0], "0.00846395")
 }
 
+// Every row has tiny entries, which either fade or are scattered. Some tables have drifted too.
+fn drawn_fading(edit rng: Rng, size: Size) -> Table {
+  var table = fading(size)
+  (rate, is_scattered, has_drifted) = (1.0 + rng.float(), rng.below(2) == 0, rng.below(2) == 0)
+  for i in 0..size {
+    for j in 0..i {
+      exponent = if is_scattered { F64(rng.between(3, 750)) } else { rate * F64((i - j) * (i - j)) }
+      entry = (0.02 * rng.float() - 0.01) * (-exponent).exp()
+      table.rows[i][j] = entry
+      table.rows[j][i] = if has_drifted { entry.nextafter(0.0) } else { entry }
+    }
+  }
+
+  table
+}
+
+fn without_tiny_entries(table: Table) -> Table {
+  Table {
+    ..table,
+    rows: table.rows.map(row => row.map(x => if x.abs() < 1e-30 { 0.0 } else { x })),
+  }
+}
+
+// Says that two numbers are nearly the same, but not quite.
+fn differ_slightly(a: Fraction, b: Fraction) -> Bool {
+  a.compare(b) != 0 and (a.to_float() - b.to_float()).abs() <= 1e-15 * a.to_float().abs()
+}
+
+fn check_tiny_entries_count(edit rng: Rng) {
+  (counts, others) = (rng.between(90, 100), rng.between(1, 8))
+  table = drawn_fading(edit rng, counts + others)
+  found = fix("{counts} counts and {others} quantities with tiny entries", table, counts)
+  near = fix("the same without them", without_tiny_entries(table), counts)
+  check(are_in_order(found) and are_in_order(near), "count i is i")
+  for i, quantity in found.quantities {
+    check(differ_slightly(quantity, near.quantities[i]), "they move a quantity slightly")
+    check(differ_slightly(found.covariance[i][i], near.covariance[i][i]), "and its variance")
+  }
+}
+
 fn main() {
   var rng = random.new(1)
   check_less_certain_quantity()
   for looseness in [1.0, 1e3, 1e6] { check_any_units(edit rng, looseness) }
   check_fading_fix()
+  for _ in 0..3 { check_tiny_entries_count(edit rng) }
 }
