@@ -8,7 +8,8 @@
 //     a - z  b   0
 
 import big { Integer }
-import ./factors
+import ../modular/elimination { row_start }
+import ../modular/minors { Place }
 import ./fraction { Fraction }
 import ./table
 
@@ -64,22 +65,26 @@ fn correct(estimates: [F64], rows: [List<F64>], counts: [Int]) -> Correction {
 
   var lower = List.filled_by(size, i => copy entries[i][..i + 1])
   lower.push(last + [Integer.from_int(0)])
-  var minor = Integer.from_int(1)
-  for k in 0..fixed {
-    pivot = lower[k].remove(k)
-    factors.eliminate(edit lower[k + 1..], k, pivot, minor)
-    minor = pivot
+
+  // The entries that are past the fixed counts make a triangle, whose last row is the quantities.
+  var wanted = List<Place>()
+  for row in fixed..=size {
+    for column in fixed..=min(row, size - 1) { wanted.push(Place { row, column }) }
   }
 
-  others = List.filled_by(size - fixed, at => fixed + at)
+  (minor, rest) = minors.eliminate(lower, fixed, wanted)
+  others = size - fixed
   Correction {
-    quantities: others.map(j => {
-      Fraction { numerator: lower[size][j], denominator: minor.shl(last_places + places[j]) }
-    }),
-    covariance: others.map(i => others.map(j => {
+    quantities: List.filled_by(others, j => {
       Fraction {
-        numerator: lower[max(i, j)][min(i, j)],
-        denominator: minor.shl(places[i] + places[j]),
+        numerator: rest[row_start(others) + j],
+        denominator: minor.shl(last_places + places[fixed + j]),
+      }
+    }),
+    covariance: List.filled_by(others, i => List.filled_by(others, j => {
+      Fraction {
+        numerator: rest[row_start(max(i, j)) + min(i, j)],
+        denominator: minor.shl(places[fixed + i] + places[fixed + j]),
       }
     })),
   }

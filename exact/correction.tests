@@ -50,6 +50,14 @@ test "so it is at any scale, and with counts at the ends of an Int" (seed: u32, 
   expect_as_model(survey, counts)
 }
 
+test "so it is with enough fixed counts for the primes to take it, and a tiny covariance" {
+  var rng = random.new(each(1, 2, 3))
+  var survey = samples.coarse(edit rng, 13)
+  (survey.covariance[3][11], survey.covariance[11][3]) = (1e-280, each(1e-280, 0.0))
+  for i in 0..13 { survey.covariance[i][i] += 1000.0 }
+  expect_as_model(survey, [none] + List.filled_by(10, _ => some(rng.between(-2000, 2000))))
+}
+
 test "an open count's estimate and covariances make no difference at all" (seed: u32) {
   var rng = random.new(seed)
   survey = samples.fine(edit rng, 5, 0.1)

@@ -7,14 +7,15 @@
 
 import big { Integer }
 import ../exact/factors { Factors }
+import ../exact/matrix { Matrix }
 import ../exact/words
 import ./elimination { row_start }
 import ./primes { Group, Lanes, minus_product, plus_product }
 import ./remainders { Residues }
 import ./wholes { Block, reduced }
 
-// A table of up to this many rows is judged sooner without the primes.
-const few_rows = 8
+// Up to this many levels are eliminated sooner without the primes.
+const few_levels = 8
 
 // This many products of residues can be added to a residue, and stay below 2^53.
 const products_per_sum = 120
@@ -34,14 +35,14 @@ type Triangle { size: Size, terms: List<Term>, power_count: Size }
 // Says whether every leading minor is positive.
 // allow(may-not-terminate): each call has half as many rows.
 pub fn is_positive_definite(table: [List<Integer>]) -> Bool {
-  if table.size <= few_rows { return Factors.of(table) is not none }
+  if table.size <= few_levels { return Factors.of(table) is not none }
 
   // This adds a tenth to the time, and spares nearly all of it if the fault is in an early row.
   if not is_positive_definite(table[..table.size / 2]) { return false }
 
   // No prime can eliminate past a minor that's 0, so this stops at the first that seems to be.
   size = Triangle.of(table).first_zero_minor() else table.size
-  if of(table[..size], size - 1, List.filled_by(size, i => Place { row: i, column: i }))
+  if by_primes(table[..size], size - 1, List.filled_by(size, i => Place { row: i, column: i }))
       is some(found) {
     if found.any(minor => minor.sign() <= 0) { return false }
     if size == table.size { return true }
@@ -50,10 +51,46 @@ pub fn is_positive_definite(table: [List<Integer>]) -> Bool {
   Factors.of(table) is not none
 }
 
+// Takes a table whose first levels' block is positive definite. Returns that block's determinant,
+// and the entries that eliminating it leaves at some places past it.
+pub fn eliminate(take table: Matrix, levels: Size, wanted: [Place]) -> (Integer, List<Integer>) {
+  if levels <= few_levels { return in_whole_numbers(table, levels, wanted) }
+
+  // If a row has only zeros at those levels, its entries are just multiplied by the determinant.
+  is_linked = table.map(row => row.first_items(levels).any(entry => not entry.is_zero()))
+  var linked = wanted.filter(place => is_linked[place.row] and is_linked[place.column])
+  linked.push(Place { row: levels - 1, column: levels - 1 })
+  var found = by_primes(table, levels, linked) else return in_whole_numbers(table, levels, wanted)
+
+  determinant = found.remove(found.size - 1)
+  var entries = List<Integer>(), next = 0
+  for Place { row, column } in wanted {
+    if is_linked[row] and is_linked[column] {
+      entries.push(found[next])
+      next += 1
+    } else {
+      entries.push(table[row][column].mul(determinant))
+    }
+  }
+
+  (determinant, entries)
+}
+
+fn in_whole_numbers(take lower: Matrix, levels: Size, wanted: [Place]) -> (Integer, List<Integer>) {
+  var minor = Integer.from_int(1)
+  for k in 0..levels {
+    pivot = lower[k].remove(k)
+    factors.eliminate(edit lower[k + 1..], k, pivot, minor)
+    minor = pivot
+  }
+
+  (minor, wanted.map(place => lower[place.row][place.column]))
+}
+
 // Eliminates the first levels, and returns the entries at some places. Each has to be on the
 // diagonal, or below it and past those levels. Returns none if one of those levels' leading minors
 // is 0, or if the numbers have too many bits for the primes.
-pub fn of(table: [List<Integer>], levels: Size, wanted: [Place]) -> List<Integer>? {
+fn by_primes(table: [List<Integer>], levels: Size, wanted: [Place]) -> List<Integer>? {
   require wanted.all(place => place.column == place.row or levels <= place.column < place.row)
 
   // The sign takes a bit, and telling it from the residues takes two more.

@@ -1,5 +1,4 @@
 import random { Rng }
-import ../exact/matrix { Matrix }
 import ../exact/table
 import ../tests/samples
 
@@ -27,7 +26,7 @@ fn expect_as_whole_numbers(table: Matrix, levels: Size) {
     for column in min(levels, row)..=row { wanted.push(Place { row, column }) }
   }
 
-  expect of(table, levels, wanted) == wanted.map(place => rows[place.row][place.column])
+  expect by_primes(table, levels, wanted) == wanted.map(place => rows[place.row][place.column])
 }
 
 // The rows past the first levels have any entries at all, of either sign and any length.
@@ -53,6 +52,22 @@ test "minors are those that elimination in whole numbers leaves" (seed: u32, cou
   size = count % 11 + 1
   levels = rng.between(0, size)
   expect_as_whole_numbers(bordered(edit rng, levels, size), levels)
+}
+
+test "so they are when some rows have nothing to do with the first levels" (seed: u32) {
+  var rng = random.new(seed)
+  levels = few_levels + rng.between(1, 3)
+  var table = bordered(edit rng, levels, levels + 4)
+  for edit row in table[levels..] {
+    for edit entry in row[..levels - rng.below(2)] { entry = Integer.from_int(0) }
+  }
+
+  var wanted = List<Place>()
+  for row in levels..table.size {
+    for column in levels..=row { wanted.push(Place { row, column }) }
+  }
+
+  expect eliminate(table, levels, wanted) == in_whole_numbers(table, levels, wanted)
 }
 
 test "so they are if the sums take the largest products, all with one sign" {
@@ -81,7 +96,7 @@ test "and for a Hadamard matrix, whose determinant is the largest that its entri
       if (i & j).count_ones() % 2 == 0 { largest } else { -largest }
     }))
 
-    expect of(whole_numbers(rows), 15, [Place { row: 15, column: 15 }])
+    expect by_primes(whole_numbers(rows), 15, [Place { row: 15, column: 15 }])
       == [Integer.from_int(4 * largest).pow(16)]
   }
 }
@@ -102,7 +117,7 @@ test "a minor that some of a group's primes divide, or all of them, isn't taken 
 
 test "numbers that are too long for the primes are turned down, but are still judged" {
   long = Integer.from_int(1).shl(primes.group_count * primes.group_bits)
-  expect of([[long]], 0, [Place { row: 0, column: 0 }]) is none
+  expect by_primes([[long]], 0, [Place { row: 0, column: 0 }]) is none
   expect not is_positive_definite(diagonal(List.filled(9, Integer.from_int(1)) + [long.neg()]))
 }
 
