@@ -3,7 +3,7 @@
 // however it's built and run, and logs the times.
 
 import random { Rng }
-import wavecount { Fraction, PartialFix, Problem }
+import wavecount { Fraction, PartialFix, Problem, Resolution }
 import ../exact/fraction
 
 const drift = 1e-9
@@ -37,6 +37,15 @@ fn fix(
     wavecount.partial_fix(table.estimates, table.rows, counts, max_steps: max_steps, drift: drift)
   check_time(name, start)
   Console.print("{name}: {found.steps} steps, {found.distance?.to_float() else -1.0}")
+  found
+}
+
+fn resolve(name: Str, table: Table, max_steps: Size = wavecount.default_max_steps) -> Resolution
+    fails Problem {
+  start = Clock.monotonic()
+  found = wavecount.resolve(table.estimates, table.rows, max_steps: max_steps, drift: drift)
+  check_time(name, start)
+  Console.print("{name}: {found.steps} steps, {found.verdict}, {found.best.distance.to_float()}")
   found
 }
 
@@ -190,10 +199,22 @@ fn check_tiny_entries_count(edit rng: Rng) {
   }
 }
 
+fn check_weak_count(max_steps: Size) {
+  var table = fading(100)
+  table.rows[0][0] = 1000.0
+  found = resolve("100 fading counts, one of them weak", table, max_steps)
+  check(found.verdict is :too_close and found.steps <= 1000, "a short search finds it too close")
+  check(found.best.counts == List.filled_by(100, i => i), "count i is i")
+  check(found.runner_up.counts == [-1] + found.best.counts[1..], "the runner-up moves count 0")
+  check_about(found.best.distance, "9.217267")
+  check_about(found.runner_up.distance, "9.218262")
+}
+
 fn main() {
   var rng = random.new(1)
   check_less_certain_quantity()
   for looseness in [1.0, 1e3, 1e6] { check_any_units(edit rng, looseness) }
+  for max_steps in [1000, wavecount.default_max_steps] { check_weak_count(max_steps) }
   check_fading_fix()
   for _ in 0..3 { check_tiny_entries_count(edit rng) }
 }
