@@ -210,6 +210,70 @@ fn check_weak_count(max_steps: Size) {
   check_about(found.runner_up.distance, "9.218262")
 }
 
+// Each of these takes a table off the quick route. A held count's variance is nearly 0.
+type Trouble = weak(F64) | held(F64) | tied
+
+fn troubled(edit rng: Rng, size: Size, trouble: Trouble) -> Table {
+  var table = drawn_fading(edit rng, size)
+  for _ in 0..rng.between(1, 3) {
+    at = rng.below(size)
+    match trouble {
+      :weak(variance) => table.rows[at][at] = variance * (1.0 + rng.float())
+      :held(share) => {
+        table.change_unit(at, share.frexp().1 / 2)
+        table.estimates[at] = F64(at)
+      }
+      :tied => {}
+    }
+  }
+
+  if trouble is :tied {
+    for at in 0..size by size / 10 {
+      for i in 0..size {
+        if i != at { (table.rows[i][at], table.rows[at][i]) = (0.0, 0.0) }
+      }
+
+      table.estimates[at] = F64(at) + 0.5
+    }
+  }
+
+  table
+}
+
+// Whatever sends a table to the exact route, its tiny entries count and don't stall it.
+fn check_exact_route(edit rng: Rng, trouble: Trouble) {
+  size = rng.between(80, 100)
+  var table = troubled(edit rng, size, trouble)
+  if trouble is :tied {
+    check(resolve("{size} counts, tied", table).verdict is :unfinished_tie | :tie, "it's a tie")
+    return
+  }
+
+  found = resolve("{size} counts with tiny entries, {trouble}", table)
+  near = resolve("the same without them", without_tiny_entries(table))
+  check(found.verdict is :accepted | :too_close, "the search finishes")
+  for (a, b) in [(found.best, near.best), (found.runner_up, near.runner_up)] {
+    check(a.counts == b.counts and differ_slightly(a.distance, b.distance), "they count slightly")
+  }
+
+  partial = fix("the same as a partial fix", table, size)
+  check(partial.distance?.compare(found.best.distance) == 0, "it has the best's distance")
+  for i, count in partial.counts {
+    check(count == if table.rows[i][i] > 1.0 { none } else { some(i) }, "only weak counts are open")
+  }
+
+  // These two counts would have to be more than perfectly correlated.
+  (a, b) = (size - 2, size - 1)
+  link = 1.001 * (table.rows[a][a] * table.rows[b][b]).sqrt()
+  (table.rows[a][b], table.rows[b][a]) = (link, link)
+  start = Clock.monotonic()
+  _ = wavecount.Covariance.new(table.rows, drift) catch :not_positive_definite {
+    return check_time("the same, made invalid", start)
+  }
+
+  panic("expected that the table is refused")
+}
+
 fn main() {
   var rng = random.new(1)
   check_less_certain_quantity()
@@ -217,4 +281,7 @@ fn main() {
   for max_steps in [1000, wavecount.default_max_steps] { check_weak_count(max_steps) }
   check_fading_fix()
   for _ in 0..3 { check_tiny_entries_count(edit rng) }
+  for variance in [1e4, 1e8, 1e13] { check_exact_route(edit rng, :weak(variance)) }
+  check_exact_route(edit rng, :held(1e-8))
+  check_exact_route(edit rng, :tied)
 }
