@@ -30,6 +30,6 @@ There are none.
 - A search always returns two different vectors, even with `max_steps: 0`. It can pass the limit by the work of finding those two and of ranking a last batch, or the vectors that the exact route took over.
 - A partial fix first finds the closest two vectors, and then looks for other contenders with the steps that are left. It's unfinished if either search is.
 - The same input takes the same number of steps on any machine, whether or not its table was prepared first. Another version may take a different number.
-- The quick route's steps don't include the exact distances of the closest vectors, of which there are few. They do include those that a partial fix needs for other contenders. The exact route's include them all, by the size of their numbers. If it takes over a search, it gets the steps that are left, and the closest vectors that were found.
+- The quick route's steps don't include the exact distances of the closest vectors, of which there are few. They do include those that a partial fix needs for other contenders. The exact route's include them all, by the size of their numbers, except for the first few in a table that it has trimmed. If it takes over a search, it gets the steps that are left, and the closest vectors that were found.
 - A bad drift is reported first. If the table and the estimates both have problems, the table's is reported. A partial fix checks the whole table, then all the estimates, the ratio, the number of counts and the gap.
 - If several fixed counts don't fit in an Int, the first is reported.

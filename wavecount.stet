@@ -161,7 +161,8 @@ fn Covariance.for_one_use(rows: [List<F64>], drift: F64) -> Covariance fails Pro
   }
 
   claim if fails and table.is_well_formed(rows, drift) {
-    fails :not_positive_definite and last Factors.of returned none
+    fails :not_positive_definite
+      and (last Factors.of returned none or last minors.is_positive_definite returned false)
   }
 
   table.check_form(rows, drift)

@@ -12,6 +12,7 @@ import ./contest { Branch, Contest }
 import ./fixed
 import ./search
 import ./tail { Tail }
+import ./trim { Gauge }
 import ./walk { Walk }
 
 type Hunt {
@@ -22,6 +23,8 @@ type Hunt {
   depths: List<Size>,
   // The contest's distances are the lattice's times 2^places.
   places: Size,
+  // If the table was trimmed, the lattice's distances are only lower bounds.
+  gauge: Gauge?,
 }
   claim every method {
     @budget.follows(old @budget) and @contest.best == old @contest.best
@@ -36,6 +39,7 @@ pub fn run(
   start: Prefix,
   take contest: Contest,
   edit budget: Budget,
+  take gauge: Gauge?,
 ) -> Contest? {
   claim if result is not none { Hunt.explore never returned :out_of_steps }
   claim if result is some(found) { found.best == contest.best } else { budget.is_spent() }
@@ -44,7 +48,15 @@ pub fn run(
   depths = lattice.basis.depths()
   if contest.depth(depths) == 0 { return contest }
 
-  var hunt = Hunt { best: lattice.basis.to_reduced(contest.best), contest, budget, depths, places }
+  var hunt = Hunt {
+    best: lattice.basis.to_reduced(contest.best),
+    contest,
+    budget,
+    depths,
+    places,
+    gauge,
+  }
+
   branch = hunt.explore(lattice, tail, start)
   budget = hunt.budget
   if branch is :out_of_steps { none } else { hunt.contest }
@@ -90,13 +102,14 @@ fn Hunt.walk_tail(edit self, lattice: Lattice, tail: Tail, prefix: Prefix) -> Br
 
   // A walk's costs all fit in an i128, so a larger radius would prune no less.
   radius = scaled_room.to_i128() else i128.max_value()
+  sure_radius = @less_leeway(scaled_room, tail)
   (origin, estimates) = search.tail_centers(lattice, tail, prefix)
   var walk = Walk.new(tail, estimates, radius)
   while not @budget.is_spent() and walk.next(edit @budget) is some(leaf) {
     rest = List.filled_by(origin.size, at => origin[at].add_int(leaf.counts[at]))
     counts = @to_original(lattice, (copy prefix.counts) + rest)
     if @contest.is_disputed_by(counts) {
-      if not (leaf.most < radius or @admits(lattice, prefix, rest)) { continue }
+      if not (leaf.most < sure_radius or @admits(lattice, prefix, rest, counts)) { continue }
       @contest.enter(counts)
     }
 
@@ -108,11 +121,31 @@ fn Hunt.walk_tail(edit self, lattice: Lattice, tail: Tail, prefix: Prefix) -> Br
   if walk.is_finished { :searched } else { :out_of_steps }
 }
 
-// Completes a prefix with the rest of its counts, and judges that vector by its exact distance.
-fn Hunt.admits(edit self, lattice: Lattice, prefix: Prefix, rest: [Integer]) -> Bool {
-  var whole = copy prefix
-  for count in rest { search.fix(lattice, edit whole, count, edit @budget) }
-  @contest.cutoff.admits(@distance(lattice, whole))
+// Takes from a walk's radius the most that trimming can have lowered a contender's cost by.
+fn Hunt.less_leeway(self, radius: Integer, tail: Tail) -> i128 {
+  leeway =
+    @gauge?.excess(@contest.cutoff.distance, tail.cost_bits - @places) else Integer.from_int(0)
+  rest = radius.sub(leeway)
+  if rest.negative { 0 } else { rest.to_i128() else i128.max_value() }
+}
+
+// Judges a vector by its exact distance. It's given both in the caller's basis, as `counts`, and as
+// a prefix and the rest.
+fn Hunt.admits(
+  edit self,
+  lattice: Lattice,
+  prefix: Prefix,
+  rest: [Integer],
+  counts: List<Integer>,
+) -> Bool {
+  distance = if @gauge is some(gauge) {
+    @budget.charge(gauge.steps_for(1))
+    gauge.distances([counts])[0]
+  } else {
+    search.complete(lattice, prefix, rest, edit @budget)
+  }
+
+  @contest.cutoff.admits(fraction.shifted(distance, @places))
 }
 
 fn Hunt.distance(self, lattice: Lattice, prefix: Prefix) -> Fraction {

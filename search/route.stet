@@ -5,7 +5,7 @@ import ../exact/cutoff { Cutoff }
 import ../exact/fraction
 import ../exact/prefix { Prefix }
 import ../exact/problem { Problem }
-import ../exact/table
+import ../exact/table { WholeTable }
 import ../reduce/lattice { Lattice }
 import ./budget { Budget }
 import ./contenders
@@ -14,19 +14,30 @@ import ./outcome { Candidate, Outcome }
 import ./ranking { Entry }
 import ./search
 import ./tail { Tail }
+import ./trim { Gauge, Trim }
 
 pub type Exact {
   lattice: Lattice,
   tail: Tail,
-  // The lattice is that of the table of means times 2^places.
+  // The lattice is that of the table of means times 2^places, or else of a trimmed one.
   places: Size,
+  trim: Trim?,
 }
 
 // Takes a well-formed table.
 pub fn Exact.of(rows: [List<F64>]) -> Exact fails Problem {
   whole = table.read(rows)
+  match trim.of(whole) {
+    some((short, cut_off)) => Exact.of_whole(rows, short, cut_off)
+    none => Exact.of_whole(rows, whole, none)
+  }
+}
+
+// Takes the table as whole numbers too, which may have been trimmed.
+pub fn Exact.of_whole(rows: [List<F64>], whole: WholeTable, take cut_off: Trim?) -> Exact
+    fails Problem {
   lattice = Lattice.of(table.rounded(rows), whole.entries) else fail :not_positive_definite
-  Exact { tail: Tail.of(lattice.factors), lattice, places: whole.places }
+  Exact { tail: Tail.of(lattice.factors), lattice, places: whole.places, trim: cut_off }
 }
 
 // Takes one finite estimate for each row. Even if it runs out of steps, its two vectors are the
@@ -51,7 +62,7 @@ pub fn Exact.search(
 
   claim budget.follows(old budget)
 
-  found = search.run(@lattice, @tail, @start(estimates), seen, budget)
+  found = search.run(@lattice, @tail, @start(estimates), seen, budget, @gauge(estimates))
   budget = found.budget
 
   // Both numerators are shifted alike, which keeps their order.
@@ -99,8 +110,8 @@ pub fn Exact.contest(
 
   claim budget.follows(old budget)
 
-  start = @start(estimates)
-  found = search.run(@lattice, @tail, start, seen, budget)
+  (start, gauge) = (@start(estimates), @gauge(estimates))
+  found = search.run(@lattice, @tail, start, seen, budget, gauge)
   budget = found.budget
   if not found.is_finished { return none }
 
@@ -111,7 +122,7 @@ pub fn Exact.contest(
   var contest = Contest.new(entries[0], ratio, gap)
   if not contest.cutoff.admits(entries[1].distance) { return contest }
   contest.enter(entries[1].counts)
-  contenders.run(@lattice, @tail, @places, start, contest, edit budget)
+  contenders.run(@lattice, @tail, @places, start, contest, edit budget, gauge)
 }
 
 fn Exact.start(self, estimates: [F64]) -> Prefix {
@@ -119,6 +130,8 @@ fn Exact.start(self, estimates: [F64]) -> Prefix {
   numerators = @lattice.basis.to_reduced(estimates.map(x => fraction.scaled(x, places)))
   Prefix.new(numerators, fraction.power_of_two(places))
 }
+
+fn Exact.gauge(self, estimates: [F64]) -> Gauge? { Gauge.new(try @trim, estimates) }
 
 fn Exact.candidate(self, entry: Entry) -> Candidate fails Problem {
   claim if succeeds {

@@ -2,14 +2,19 @@
 //
 // A walk with fixed-point bounds prunes nearly everything, and the few vectors that it can't rule
 // out are ranked by their exact distances. Any levels before the tail are searched exactly.
+//
+// The lattice of a trimmed table gives lower bounds as they are. Its upper bounds need some leeway,
+// and its exact distances come from a gauge.
 
 import big { Integer }
+import ../exact/fraction { Fraction }
 import ../exact/prefix { Prefix }
 import ../reduce/lattice { Lattice }
 import ./budget { Budget }
 import ./fixed { Small }
 import ./ranking { Entry, Ranking }
 import ./tail { Tail }
+import ./trim { Gauge }
 import ./walk { Leaf, Walk }
 
 // Most leaves are soon ruled out by a later one, so their exact distances are put off. Only near
@@ -20,6 +25,7 @@ pub type Search {
   pub readonly ranking: Ranking,
   pub readonly budget: Budget,
   pub readonly is_finished: Bool = true,
+  gauge: Gauge?,
 }
   // It gives up only when it's out of steps, and never forgets that it did.
   claim @is_finished or @budget.is_spent()
@@ -36,14 +42,12 @@ pub fn run(
   start: Prefix,
   seen: [List<Integer>],
   budget: Budget,
+  take gauge: Gauge? = none,
 ) -> Search {
   claim result.budget.follows(budget)
 
-  var search = Search { ranking: Ranking.new(), budget }
-  for counts in seen {
-    search.offer(lattice, start, lattice.basis.to_reduced(counts))
-  }
-
+  var search = Search { ranking: Ranking.new(), budget, gauge }
+  search.offer(lattice, start, seen.map(counts => lattice.basis.to_reduced(counts)))
   search.explore(lattice, tail, start)
   search
 }
@@ -79,10 +83,11 @@ fn Search.walk_tail(edit self, lattice: Lattice, tail: Tail, prefix: Prefix) {
   }
 
   // The walk prunes only by the leaves that it has found.
-  claim before Walk.new(_, _, given_radius) { given_radius is none }
+  claim before Walk.new(_, _, given_radius, _) { given_radius is none }
 
   (origin, estimates) = tail_centers(lattice, tail, prefix)
-  var walk = Walk.new(tail, estimates), leaves = List<Leaf>()
+  var walk = Walk.new(tail, estimates, leeway: @leeway(lattice, tail, prefix))
+  var leaves = List<Leaf>()
   while walk.next(edit @budget) is some(leaf) {
     leaves.retain(earlier => not walk.rules_out(earlier))
     leaves.push(leaf)
@@ -109,21 +114,54 @@ pub fn tail_centers(lattice: Lattice, tail: Tail, prefix: Prefix) -> (List<Integ
   )
 }
 
+// Returns the most by which trimming can have lowered a leaf's cost, with its prefix's included.
+fn Search.leeway(self, lattice: Lattice, tail: Tail, prefix: Prefix) -> i128 {
+  gauge = @gauge else return 0
+
+  // A leaf's own cost fits in an i128.
+  own = gauge.excess(Fraction.from_float(1.0), 127)
+  gauge.excess(prefix.distance(lattice.factors), tail.cost_bits).add(own).to_i128()
+    else panic("a margin is far below the cost of one count")
+}
+
 fn Search.rank(edit self, lattice: Lattice, prefix: Prefix, origin: [Integer], leaves: [Leaf]) {
-  for leaf in leaves {
-    @offer(lattice, prefix, List.filled_by(origin.size, at => origin[at].add_int(leaf.counts[at])))
+  @offer(lattice, prefix, leaves.map(leaf => {
+    List.filled_by(origin.size, at => origin[at].add_int(leaf.counts[at]))
+  }))
+}
+
+// Completes a prefix in each of these ways, and ranks those vectors at their exact distances.
+fn Search.offer(edit self, lattice: Lattice, prefix: Prefix, rests: [List<Integer>]) {
+  if rests.is_empty() { return }
+  vectors = rests.map(rest => lattice.basis.to_original((copy prefix.counts) + rest))
+  var distances = List<Fraction>()
+  if @gauge is some(gauge) {
+    // As on the quick route, the first vectors take no steps, since no search can do without them.
+    if @ranking.has_two() { @budget.charge(gauge.steps_for(vectors.size)) }
+    distances = gauge.distances(vectors)
+  } else {
+    for rest in rests {
+      distances.push(complete(lattice, prefix, rest, edit @budget))
+    }
+  }
+
+  for i, counts in vectors {
+    // The search comes again to the vectors that were seen before it began.
+    if not @ranking.holds(counts) { @ranking.offer(Entry { counts, distance: distances[i] }) }
   }
 }
 
-// Completes a prefix with the rest of its counts, and ranks that vector at its exact distance.
-fn Search.offer(edit self, lattice: Lattice, prefix: Prefix, rest: [Integer]) {
-  var whole = copy prefix
-  for count in rest { fix(lattice, edit whole, count, edit @budget) }
-  counts = lattice.basis.to_original(whole.counts)
+// Fixes the rest of a prefix's levels, and returns the lattice's distance for that vector.
+pub fn complete(
+  lattice: Lattice,
+  take prefix: Prefix,
+  rest: [Integer],
+  edit budget: Budget,
+) -> Fraction {
+  claim budget.follows(old budget)
 
-  // The search comes again to the vectors that were seen before it began.
-  if @ranking.holds(counts) { return }
-  @ranking.offer(Entry { counts, distance: whole.distance(lattice.factors) })
+  for count in rest { fix(lattice, edit prefix, count, edit budget) }
+  prefix.distance(lattice.factors)
 }
 
 // Fixes a prefix's next level, and pays for it.

@@ -65,6 +65,8 @@ pub type Walk {
   closest: i128 = i128.max_value(),
   radius: i128,
   pub readonly given_radius: i128?,
+  // Each leaf's upper bound has this added, to allow for a table that was trimmed.
+  leeway: i128,
   pub readonly is_finished: Bool = false,
   // The upper bounds of all the leaves so far.
   bounds: ProofOnly<List<i128>> = proof_only([]),
@@ -79,7 +81,12 @@ pub type Walk {
   claim every method { @given_radius == old @given_radius }
 
 // Starts a walk around these estimates, one for each of the tail's levels.
-pub fn Walk.new(tail: Tail, estimates: [Small], given_radius: i128? = none) -> Walk {
+pub fn Walk.new(
+  tail: Tail,
+  estimates: [Small],
+  given_radius: i128? = none,
+  leeway: i128 = 0,
+) -> Walk {
   claim result.given_radius == given_radius
 
   size = tail.levels.size
@@ -93,7 +100,7 @@ pub fn Walk.new(tail: Tail, estimates: [Small], given_radius: i128? = none) -> W
 
   var frames = tail.levels.map(level => Frame { scale: level.scale, error: level.error })
   frames[0].begin(sums[0], 0, 1)
-  Walk { frames, weights, sums, radius: given_radius else i128.max_value(), given_radius }
+  Walk { frames, weights, sums, radius: given_radius else i128.max_value(), given_radius, leeway }
 }
 
 // Returns true if two other leaves are certainly closer than this one.
@@ -180,7 +187,7 @@ fn Walk.take_leaf(edit self) -> Leaf {
   leaf = Leaf {
     counts: @frames.map(frame => frame.count),
     least: @frames.sum(frame => frame.least_cost()),
-    most: @frames.sum(frame => frame.most_cost()),
+    most: @frames.sum(frame => frame.most_cost()) + @leeway,
   }
 
   if @given_radius is none { @radius = min(@radius, max(@closest, leaf.most)) }
