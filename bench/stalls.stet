@@ -274,6 +274,29 @@ fn check_exact_route(edit rng: Rng, trouble: Trouble) {
   panic("expected that the table is refused")
 }
 
+// The counts are precise, but all of them move with a position that's hardly known.
+fn rough_start() -> Table {
+  ts = List.filled_by(80, i => F64((i + 1) * (i + 1)))
+  us = ts.map(t => [t.sin(), (2.0 * t).sin(), (3.0 * t).sin()])
+  Table {
+    estimates: List.filled_by(80, i => F64(i) + 100.0 * us[i][0] + F64(i % 7 - 3) / 100.0),
+    rows: List.filled_by(80, i => List.filled_by(80, j => {
+      product = us[i][0] * us[j][0] + us[i][1] * us[j][1] + us[i][2] * us[j][2]
+      1_000_000.0 * product + if i == j { 0.0004 } else { 0.0 }
+    })),
+  }
+}
+
+fn check_rough_start() {
+  found = fix("80 counts with a rough first position", rough_start(), 80)
+  check(found.is_finished and are_in_order(found), "count i is i")
+  check_about(found.distance, "71.28")
+
+  short = fix("the same with no steps", rough_start(), 80, 0)
+  check(not short.is_finished and short.counts.all(count => count is none), "nothing is fixed")
+  check(short.distance is none, "there's no distance")
+}
+
 fn main() {
   var rng = random.new(1)
   check_less_certain_quantity()
@@ -284,4 +307,5 @@ fn main() {
   for variance in [1e4, 1e8, 1e13] { check_exact_route(edit rng, :weak(variance)) }
   check_exact_route(edit rng, :held(1e-8))
   check_exact_route(edit rng, :tied)
+  check_rough_start()
 }
