@@ -8,7 +8,7 @@ pub data Survey { true_counts: List<Int>, estimates: List<F64>, covariance: List
 const wavelengths = [0.1903, 0.2442]
 
 // The standard deviations, in meters, of the receiver's position and of a satellite's delay.
-const position_error = 1.5
+pub const usual_position_error = 1.5
 pub const usual_delay_error = 0.01
 
 // Row i says how count i responds to each independent source of error. The sources are the three
@@ -24,9 +24,15 @@ pub fn survey(seed: Int, size: Size, noise: F64) -> Survey {
 }
 
 // Does the same, and adds the receiver's three coordinates after the counts. They're truly 0.
-pub fn survey_with_position(seed: Int, size: Size, noise: F64, delay_error: F64) -> Survey {
+pub fn survey_with_position(
+  seed: Int,
+  size: Size,
+  noise: F64,
+  delay_error: F64,
+  position_error: F64 = usual_position_error,
+) -> Survey {
   var rng = random.new(seed)
-  var sky = Sky.new(edit rng, size, noise, delay_error)
+  var sky = Sky.new(edit rng, size, noise, delay_error, position_error)
   for axis in 0..3 {
     sky.responses.push(List.filled_by(5 + 2 * size, i => if i == axis {
       position_error
@@ -45,6 +51,7 @@ pub fn Sky.new(
   size: Size,
   noise: F64,
   delay_error: F64 = usual_delay_error,
+  position_error: F64 = usual_position_error,
 ) -> Sky {
   directions = List.filled_by(size, _ => [rng.normal(), rng.normal(), rng.normal()])
   var responses = List.filled(size, List.filled(5 + 2 * size, 0.0))

@@ -4,6 +4,7 @@
 
 import random { Rng }
 import wavecount { Fraction, PartialFix, Problem, Resolution }
+import ./sky
 import ../exact/fraction
 
 const drift = 1e-9
@@ -297,6 +298,20 @@ fn check_rough_start() {
   check(short.distance is none, "there's no distance")
 }
 
+// However far off the runner-up is, a survey with few contenders finishes, on either route.
+fn check_rough_surveys(edit rng: Rng, size: Size, position_error: F64) {
+  delay_error = [0.005, sky.usual_delay_error][rng.below(2)]
+  survey = sky.survey_with_position(rng.below(1 << 30), size, 0.02, delay_error, position_error)
+  var table = Table { estimates: survey.estimates, rows: survey.covariance }
+  found = fix("{size} counts with a position known to {position_error} m", table, size)
+  check(found.counts == survey.true_counts.map(count => some(count)), "the truth is fixed")
+
+  // A satellite that has just risen takes the table to the exact route.
+  for i in 0..2 { table.rows[i][i] += 10_000.0 }
+  risen = fix("the same with a satellite just risen", table, size)
+  check(risen.counts == [none, none] + found.counts[2..], "only its counts are open")
+}
+
 fn main() {
   var rng = random.new(1)
   check_less_certain_quantity()
@@ -308,4 +323,7 @@ fn main() {
   check_exact_route(edit rng, :held(1e-8))
   check_exact_route(edit rng, :tied)
   check_rough_start()
+  for size in [60, 80] {
+    for meters in [100.0, 300.0, 300.0, 1000.0] { check_rough_surveys(edit rng, size, meters) }
+  }
 }
