@@ -34,20 +34,22 @@ pub fn Quick.contest(
   edit budget: Budget,
 ) -> Ending<Contest?> fails Problem {
   claim if succeeds and result is :done(some(contest)) {
-    last Quick.search returned :done(closest)
+    last Quick.fill returned :done(closest)
       and closest.is_finished
       and contest.best.map(count => count.value()) == closest.best.counts
   }
 
   claim if succeeds and result is :done(some(_)) { Hunt.explore never returned :out_of_steps }
   claim if succeeds and result is :done(none) { budget.is_spent() }
+  claim before Shortlist.new(margin_bits, _) { margin_bits == @metric.margin_bits }
   claim before Cutoff.new(_, by_ratio, by_gap) {
     identical(by_ratio, ratio) and identical(by_gap, gap)
   }
 
   claim budget.follows(old budget)
 
-  outcome = match @search(fractions, edit budget) {
+  var found = Shortlist.new(@metric.margin_bits, Rule { ratio, gap })
+  outcome = match @fill(edit found, fractions, edit budget) {
     :done(outcome) => outcome
     :handed_over(seen) => return :handed_over(seen)
   }
@@ -57,13 +59,17 @@ pub fn Quick.contest(
   runner_up = outcome.runner_up.counts.map(Integer.from_int)
   var contest =
     Contest.new(ranking.Entry { counts: best, distance: outcome.best.distance }, ratio, gap)
-  if not contest.cutoff.admits(outcome.runner_up.distance) { return :done(contest) }
-  contest.enter(runner_up)
+  (cutoff, margin) = (contest.cutoff.distance.to_float(), (1.0).ldexp(-@metric.margin_bits))
+  outer = cutoff * (1.0 + margin)
+  if contest.cutoff.admits(outcome.runner_up.distance) {
+    contest.enter(runner_up)
+  } else if found.reaches(outer) {
+    return :done(contest)
+  }
 
   depths = @metric.change.depths()
   if contest.depth(depths) == 0 { return :done(contest) }
 
-  (cutoff, margin) = (contest.cutoff.distance.to_float(), (1.0).ldexp(-@metric.margin_bits))
   var hunt = Hunt {
     contest,
     budget,
@@ -72,7 +78,7 @@ pub fn Quick.contest(
     reduced: @metric.change.to_reduced(fractions),
     margin,
     inner: cutoff * (1.0 - margin),
-    outer: cutoff * (1.0 + margin),
+    outer,
   }
 
   branch = hunt.explore(self, Path.new(@tree, hunt.reduced))

@@ -5,12 +5,16 @@ import ./dive
 import ./forecast
 import ./shortlist { Shortlist }
 import ./tree { Tree }
-import ./walk { Part, Walk, part_count }
+import ./walk { Part, Spread, Walk, part_count }
 
 // Before a long search, a *scout* looks only at vectors whose cost is spread evenly over the
 // levels. That takes a few hundredths of the time, and usually finds the closest two.
 pub const nodes_worth_scouting = 20_000.0
 const scouting_extra = 0.25
+
+// If the first two vectors are far off, even a scout can be lost among all that's within their
+// radius. So a partial fix starts with a small one, which grows by this much at a time.
+const scouting_growth = 1.4
 
 // A longer one is split in parts, which may run on several cores. They're the same on any number.
 const nodes_worth_splitting = 100_000.0
@@ -68,18 +72,46 @@ fn run_walks(
   claim budget.follows(old budget)
 
   dive.offer_two(tree, estimates, edit found)
-  if forecast.nodes(variances, found.radius.high) > nodes_worth_scouting {
-    var scout = Walk.new(tree, estimates, found.radius, :even(scouting_extra))
-    scout.run(tree, edit found, edit budget)
-    if forecast.nodes(variances, found.radius.high) > nodes_worth_splitting {
-      level = forecast.level_after(nodes_before_split, variances, found.radius.high)
+  if forecast.nodes(variances, found.reach.high) > nodes_worth_scouting {
+    if found.rule is not none {
+      scout_outward(tree, variances, estimates, edit found, edit budget)
+    }
+
+    scout(tree, estimates, found.reach.high, edit found, edit budget)
+    if forecast.nodes(variances, found.reach.high) > nodes_worth_splitting {
+      level = forecast.level_after(nodes_before_split, variances, found.reach.high)
       return run_in_parts(tree, estimates, level, steps_per_round, edit found, edit budget)
     }
   }
 
-  var whole = Walk.new(tree, estimates, found.radius, :everything)
+  var whole = Walk.new(tree, estimates, found.reach, :everything)
   whole.run(tree, edit found, edit budget)
   [whole]
+}
+
+fn scout(tree: Tree, estimates: [F64], most: F64, edit found: Shortlist, edit budget: Budget) {
+  claim budget.follows(old budget)
+
+  var walk = Walk.new(tree, estimates, found.reach, :even(Spread { most, extra: scouting_extra }))
+  walk.run(tree, edit found, edit budget)
+}
+
+// Stops short of the shortlist's reach, which comes in to meet it once the best is found.
+fn scout_outward(
+  tree: Tree,
+  variances: [F64],
+  estimates: [F64],
+  edit found: Shortlist,
+  edit budget: Budget,
+) {
+  claim budget.follows(old budget)
+
+  var radius = found.reach.high
+  while forecast.nodes(variances, radius) > nodes_worth_scouting { radius /= scouting_growth }
+  while radius * scouting_growth < found.reach.high and not budget.is_spent() {
+    scout(tree, estimates, radius, edit found, edit budget)
+    radius *= scouting_growth
+  }
 }
 
 data Job { walk: Walk, found: Shortlist, budget: Budget }
@@ -98,7 +130,7 @@ fn run_in_parts(
 
   var jobs = List.filled_by(part_count, index => {
     Job {
-      walk: Walk.new(tree, estimates, found.radius, :part(Part { level, index })),
+      walk: Walk.new(tree, estimates, found.reach, :part(Part { level, index })),
       found,
       budget,
     }

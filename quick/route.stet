@@ -17,7 +17,7 @@ import ./grid { Grid }
 import ./metric { Metric }
 import ./path { Path }
 import ./plan
-import ./shortlist { Leaf, Shortlist }
+import ./shortlist { Leaf, Rule, Shortlist }
 import ./sweeps
 import ./tree { Tree }
 
@@ -51,21 +51,42 @@ pub fn Quick.keep_factors(edit self) { @table.keep_factors() }
 
 pub fn Quick.rows(self) -> List<List<F64>> { @table.rows() }
 
-pub simd fn Quick.search(self, estimates: [F64], edit budget: Budget) -> Ending<Outcome>
-    fails Problem {
+pub fn Quick.search(self, estimates: [F64], edit budget: Budget) -> Ending<Outcome> fails Problem {
   claim if succeeds and result is :done(outcome) {
     last plan.search returned is_finished and is_finished == outcome.is_finished
   }
 
   claim if succeeds and result is :done(outcome) { outcome.is_finished or budget.is_spent() }
   claim if succeeds and result is :done(outcome) { outcome.is_in_order() }
-  claim before Shortlist.new(margin_bits) { margin_bits == @metric.margin_bits }
+  claim before Shortlist.new(margin_bits, rule) {
+    margin_bits == @metric.margin_bits and rule is none
+  }
+
+  claim budget.follows(old budget)
+
+  var found = Shortlist.new(@metric.margin_bits)
+  @fill(edit found, estimates, edit budget)
+}
+
+// Fills an empty shortlist, and ranks it. If it has a rule, the runner-up that's returned may just
+// be the closest that was seen.
+simd fn Quick.fill(
+  self,
+  edit found: Shortlist,
+  estimates: [F64],
+  edit budget: Budget,
+) -> Ending<Outcome> fails Problem {
+  claim if succeeds and result is :done(outcome) {
+    last plan.search returned is_finished and is_finished == outcome.is_finished
+  }
+
+  claim if succeeds and result is :done(outcome) { outcome.is_finished or budget.is_spent() }
+  claim if succeeds and result is :done(outcome) { outcome.is_in_order() }
   claim budget.follows(old budget)
 
   // The search works in offsets from the nearest whole numbers, so large counts cost no precision.
   fractions = estimates.map(x => x - x.round_half_even())
   reduced = @metric.change.to_reduced(fractions)
-  var found = Shortlist.new(@metric.margin_bits)
   is_finished = plan.search(@tree, @metric.factors.variances, reduced, edit found, edit budget)
 
   vectors = found.leaves.filter_map(leaf => @metric.change.to_original(@counts_of(leaf, reduced)))

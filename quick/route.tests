@@ -167,6 +167,31 @@ test "contenders open the counts that they do on the exact route" (seed: u32, si
   expect opens_as_exact_route(block, ratio, gap)
 }
 
+test "so they do if the best is too close for floats to measure" (seed: u32, size: u8) {
+  var rng = random.new(seed)
+  var survey = samples.fine(edit rng, size % 8 + 10, 0.01)
+  for edit row in survey.covariance { row = row.map(x => x.ldexp(300)) }
+  for edit x in survey.estimates { x = rng.normal().ldexp(-400) }
+
+  // The best's distance underflows, and this ratio brings it to either side of the runner-up's.
+  Outcome { best, runner_up, .. } = search_exactly(survey)
+  ratio = runner_up.distance.to_float().ldexp(800) / fraction.shifted(best.distance, 800).to_float()
+  expect opens_as_exact_route(survey, ratio * [0.999, 1.001][rng.below(2)], 0.0)
+}
+
+test "a best that a dive misses is found in few steps, although the runner-up is far off" {
+  survey = sky.survey_with_position(each(10, 11, 28), 60, 0.05, sky.usual_delay_error, 100.0)
+  counts = List.filled_by(60, i => i)
+  quick = Quick.of(table.block(survey.covariance, counts)) else panic("it suits the quick route")
+  fractions = survey.estimates[..60].map(x => x - x.round())
+  var budget = Budget.new(100_000)
+  :done(some(contest)) = quick.contest(fractions, 1.0, 15.0, edit budget) else panic("it finishes")
+  expect not contest.is_open.has(true)
+  for i, offset in contest.best {
+    expect offset.add(whole(survey.estimates[i].round())).to_int() == survey.true_counts[i]
+  }
+}
+
 // Returns the two neighboring floats between which a count opens, as the gap grows.
 fn opening_gaps(quick: Quick, fractions: [F64], count: Size) -> [F64; 2] {
   var low = (0.0).bits(), high = (1e9).bits()

@@ -5,13 +5,20 @@ import ./cost { Cost }
 // A vector, by its miss at each level. A vector always has the same misses, however it's reached.
 pub data Leaf { misses: List<F64>, cost: Cost }
 
+// A partial fix has no use for a runner-up that's worse than the best by both of these.
+pub data Rule { ratio: F64, gap: F64 }
+
 pub type Shortlist {
   // The radius is this many times the second leaf's cost.
   widening: F64,
+  pub readonly rule: Rule?,
   // Cheapest first.
   pub readonly leaves: List<Leaf> = [],
   // Anything that costs more than this is truly farther than two of the leaves.
   pub readonly radius: Cost = Cost { high: F64.infinity() },
+  // How far a walk has to look. That's the radius, unless a rule ends the first leaf's rivals
+  // sooner.
+  pub readonly reach: Cost = Cost { high: F64.infinity() },
   // True once so many vectors have been nearly tied that sharper bounds would be quicker.
   pub readonly is_crowded: Bool = false,
 }
@@ -20,6 +27,7 @@ pub type Shortlist {
     @radius,
     if @leaves.size < 2 { Cost { high: F64.infinity() } } else { @leaves[1].cost.times(@widening) },
   )
+  claim @rule is not none or identical(@reach, @radius)
   claim every j in 0..@leaves.size {
     every i in 0..j { @leaves[i].misses != @leaves[j].misses }
   }
@@ -31,8 +39,10 @@ pub spec fn Shortlist.accounts_for(self, leaf: Leaf) -> Bool {
     or @radius.minus(leaf.cost) < 0.0
 }
 
-pub fn Shortlist.new(margin_bits: Size) -> Shortlist {
-  Shortlist { widening: 1.0 + (1.0).ldexp(-margin_bits) }
+pub fn Shortlist.new(margin_bits: Size, rule: Rule? = none) -> Shortlist {
+  claim identical(result.rule, rule)
+
+  Shortlist { widening: 1.0 + (1.0).ldexp(-margin_bits), rule }
 }
 
 pub fn Shortlist.offer(edit self, take leaf: Leaf) {
@@ -47,6 +57,15 @@ pub fn Shortlist.offer(edit self, take leaf: Leaf) {
   @leaves.insert(@leaves.count(held => leaf.cost.minus(held.cost) >= 0.0), leaf)
   if @leaves.size < 2 { return }
   @radius = @leaves[1].cost.times(@widening)
+  @reach = @radius
+  if @rule is some(rule) {
+    // One margin takes in any vector that's truly as close as the first leaf, and so the best. The
+    // second usually takes in every contender, which `reaches` finds out.
+    first = @leaves[0].cost.high
+    cutoff = max(rule.ratio * first, first + rule.gap) * @widening * @widening
+    if cutoff < @radius.high { @reach = Cost { high: cutoff } }
+  }
+
   while @leaves.size > 2 and @radius.minus(@leaves[@leaves.size - 1].cost) < 0.0 {
     _ = @leaves.pop()
   }
@@ -54,6 +73,9 @@ pub fn Shortlist.offer(edit self, take leaf: Leaf) {
   // Whole estimates of independent counts aren't a crowd, since they have two runners-up a level.
   if @leaves.size > 2 * @leaves[0].misses.size + 16 { @is_crowded = true }
 }
+
+// Says whether a finished search has seen the runner-up, or else all that costs at most this.
+pub fn Shortlist.reaches(self, cost: F64) -> Bool { @reach == @radius or cost <= @reach.high }
 
 // Returns an exponent such that each leaf's true distance is below 2^exponent.
 pub fn Shortlist.distance_exponent(self) -> Int { @radius.high.frexp().1 + 1 }

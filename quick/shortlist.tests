@@ -13,6 +13,21 @@ test "the radius is a margin past the second of two different vectors" {
   expect found.leaves.map(held => held.cost.high) == [1000.0, 4096.0, 4099.0]
 }
 
+test "a rule brings the reach in to two margins past its cutoff, and leaves the radius alone" {
+  (rule, cutoff) =
+    each((Rule { ratio: 1.0, gap: 24.0 }, 64.0), (Rule { ratio: 3.2, gap: 24.0 }, 128.0))
+  var found = Shortlist.new(3, rule)
+  found.offer(leaf(0.25, 40.0))
+  found.offer(leaf(1.25, 800.0))
+  reach = cutoff * 1.125 * 1.125
+  expect found.radius.high == 900.0 and found.reach.high == reach
+  expect found.reaches(reach) and not found.reaches(reach + 1.0)
+
+  // Once the runner-up is nearer than that, nothing beyond it matters.
+  found.offer(leaf(2.25, 48.0))
+  expect found.reach == found.radius and found.reaches(F64.infinity())
+}
+
 type Few = Int where 0 <= it <= 40
 
 test "two merged shortlists hold all that's within the radius, and nothing else" (

@@ -26,11 +26,14 @@ data Frame { start: Size, end: Size, next_try: Size, tries_end: Size }
 // Which of the vectors within the radius a walk looks for.
 pub type Scope =
   | everything
-  // Those whose cost is spread evenly: the first levels may cost no more than their share of the
-  // radius, and this much more of it.
-  | even(F64)
+  // Those whose cost is spread evenly.
+  | even(Spread)
   // Those whose node at a level falls to one of `part_count` parts, as if by lot.
   | part(Part)
+
+// The radius is at most `most`. The first levels may cost no more than their share of it, and an
+// `extra` share.
+pub data Spread { most: F64, extra: F64 }
 
 pub data Part { level: Size, index: Size }
 
@@ -82,7 +85,7 @@ spec fn keeps_tries(frames: [Frame], earlier: [Frame], levels: Int) -> Bool {
   }
 }
 
-// Offers each vector in its scope that's within the shortlist's radius. It stops if the shortlist
+// Offers each vector in its scope that's within the shortlist's reach. It stops if the shortlist
 // is crowded. It also stops if the budget is spent, and can then be run again with another.
 pub simd fn Walk.run(edit self, tree: Tree, edit found: Shortlist, edit budget: Budget) {
   claim @is_finished() or budget.is_spent() or found.is_crowded
@@ -99,9 +102,10 @@ pub simd fn Walk.run(edit self, tree: Tree, edit found: Shortlist, edit budget: 
       budget.charge(@take_leaves(tree, edit found))
     } else {
       if budget.is_spent() { return }
-      var radius = found.radius
-      if @scope is :even(extra) {
-        radius = radius.times(min(F64(level + 1) / F64(tree.scales.size) + extra, 1.0))
+      var radius = found.reach
+      if @scope is :even(spread) {
+        if spread.most < radius.high { radius = Cost { high: spread.most } }
+        radius = radius.times(min(F64(level + 1) / F64(tree.scales.size) + spread.extra, 1.0))
       }
 
       @descend(tree, radius, edit budget)
@@ -190,7 +194,7 @@ simd fn Walk.take_leaves(edit self, tree: Tree, edit found: Shortlist) -> Size {
     (pack, lane) = (@stacks[last & 1][frame.start + place_of(leaf) / 8 * 3..], place_of(leaf) % 8)
     gap = miss_at(pack[2][lane], offset_of(leaf)) * tree.scales[last]
     cost = Cost { high: pack[0][lane], low: pack[1][lane] }.plus_square(gap)
-    if found.radius.minus(cost) < 0.0 or found.is_crowded { continue }
+    if found.reach.minus(cost) < 0.0 or found.is_crowded { continue }
 
     var offsets = List.filled(last + 1, 0.0), chosen = copy leaf
     for level in reverse 0..=last {
