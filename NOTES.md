@@ -27,8 +27,8 @@ There are none.
 - A survey with extreme variances doesn't have to finish, so long as it says so. The exact route's search is plainer, and a noisy survey of 40 counts with another whose variance is 1e12 is unfinished at the default limit.
 - Tied vectors are ranked in dictionary order of their counts.
 - The two distances in one resolution have the same denominator, but aren't in lowest terms. A correction's fractions aren't in lowest terms either, and their denominators may differ.
-- A search always returns two different vectors, even with `max_steps: 0`. It can pass the limit by the work of finding those two and of ranking a last batch, or the vectors that the exact route took over.
-- A partial fix first finds the closest two vectors, and then looks for other contenders with the steps that are left. It's unfinished if either search is.
+- A resolution always has two different vectors, even with `max_steps: 0`. It can pass the limit by the work of finding those two and of ranking a last batch, or the vectors that the exact route took over.
+- A partial fix first finds the best vector, and then looks for contenders with the steps that are left. It's unfinished if either search is. It doesn't need the runner-up, so it can finish where `resolve` doesn't.
 - The same input takes the same number of steps on any machine, whether or not its table was prepared first. Another version may take a different number.
 - The quick route's steps don't include the exact distances of the closest vectors, of which there are few. They do include those that a partial fix needs for other contenders. The exact route's include them all, by the size of their numbers, except for the first few in a table that it has trimmed. If it takes over a search, it gets the steps that are left, and the closest vectors that were found.
 - A bad drift is reported first. If the table and the estimates both have problems, the table's is reported. A partial fix checks the whole table, then all the estimates, the ratio, the number of counts and the gap.

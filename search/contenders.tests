@@ -52,6 +52,15 @@ test "bounds, reduction and skipping don't change which counts are open" (seed: 
   expect_as_plain_search(survey, [1.0, 1.5, 2.0][rng.below(3)], F64(rng.below(17)))
 }
 
+test "nor does a far vector that was seen before the search began" (seed: u32, size: u8) {
+  var rng = random.new(seed)
+  survey = samples.patchy(edit rng, size % 8 + 1)
+  seen = [survey.estimates.map(_ => Integer.from_int(1000))]
+  var budget = Budget.new(1_000_000)
+  expect Exact.of(survey.covariance).contest(survey.estimates, 1.0, 15.0, edit budget, seen)
+    == contest_of(survey, 1.0, 15.0)
+}
+
 test "nor do variances that are far apart" (seed: u32, size: u8) {
   var rng = random.new(seed)
   survey = samples.patchy(edit rng, size % 6 + 2)

@@ -12,7 +12,7 @@ import ./contenders
 import ./contest { Contest }
 import ./outcome { Candidate, Outcome }
 import ./ranking { Entry }
-import ./search
+import ./search { Search }
 import ./tail { Tail }
 import ./trim { Gauge, Trim }
 
@@ -92,16 +92,18 @@ pub fn Exact.contest(
   seen: [List<Integer>] = [],
 ) -> Contest? {
   claim if result is some(contest) {
-    last search.run returned run
+    last search.run_for_best returned run
       and run.is_finished
       and contest.best == run.ranking.entries[0].counts
   } else {
     budget.is_spent()
   }
 
-  // It stops at the closest two only if the runner-up is ruled out.
+  // It stops at the closest two only if the runner-up is ruled out, and no ceiling hid a closer
+  // one.
   claim if result is not none {
-    last Cutoff.admits returned false or contenders.run returned some(_)
+    (last Cutoff.admits returned false and last Search.reaches returned true)
+      or contenders.run returned some(_)
   }
 
   claim before Cutoff.new(_, by_ratio, by_gap) {
@@ -111,7 +113,7 @@ pub fn Exact.contest(
   claim budget.follows(old budget)
 
   (start, gauge) = (@start(estimates), @gauge(estimates))
-  found = search.run(@lattice, @tail, start, seen, budget, gauge)
+  found = search.run_for_best(@lattice, @tail, start, seen, budget, gauge)
   budget = found.budget
   if not found.is_finished { return none }
 
@@ -120,8 +122,14 @@ pub fn Exact.contest(
   })
 
   var contest = Contest.new(entries[0], ratio, gap)
-  if not contest.cutoff.admits(entries[1].distance) { return contest }
-  contest.enter(entries[1].counts)
+  if entries.size > 1 {
+    if contest.cutoff.admits(entries[1].distance) {
+      contest.enter(entries[1].counts)
+    } else if found.reaches(found.ranking.entries[1].distance) {
+      return contest
+    }
+  }
+
   contenders.run(@lattice, @tail, @places, start, contest, edit budget, gauge)
 }
 

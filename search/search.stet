@@ -7,8 +7,11 @@
 // and its exact distances come from a gauge.
 
 import big { Integer }
+import ../exact/factors { Factors }
 import ../exact/fraction { Fraction }
 import ../exact/prefix { Prefix }
+import ../exact/verdict { is_at_most }
+import ../exact/words
 import ../reduce/lattice { Lattice }
 import ./budget { Budget }
 import ./fixed { Small }
@@ -21,16 +24,23 @@ import ./walk { Leaf, Walk }
 // ties pile up, and then they're ranked this many at a time.
 const leaves_per_batch = 8
 
+// The first ceiling is about this many bits below what one count costs at a typical level.
+const first_ceiling_bits = 6
+
 pub type Search {
   pub readonly ranking: Ranking,
   pub readonly budget: Budget,
   pub readonly is_finished: Bool = true,
+  // It looks no farther than this, and so may have fewer than two entries, or not the closest.
+  pub readonly ceiling: Fraction? = none,
   gauge: Gauge?,
 }
   // It gives up only when it's out of steps, and never forgets that it did.
   claim @is_finished or @budget.is_spent()
   claim every method {
-    @budget.follows(old @budget) and (old @is_finished or not @is_finished)
+    @budget.follows(old @budget)
+      and (old @is_finished or not @is_finished)
+      and @ceiling == old @ceiling
   }
 
 // Searches from a prefix that has no counts yet, and whose estimates are in the reduced basis. The
@@ -44,18 +54,87 @@ pub fn run(
   budget: Budget,
   take gauge: Gauge? = none,
 ) -> Search {
-  claim result.budget.follows(budget)
+  claim result.budget.follows(budget) and result.ceiling is none
 
-  var search = Search { ranking: Ranking.new(), budget, gauge }
-  search.offer(lattice, start, seen.map(counts => lattice.basis.to_reduced(counts)))
+  var search = Search.new(lattice, start, seen, budget, gauge)
   search.explore(lattice, tail, start)
   search
 }
 
-// Tries counts for the next level, nearest first, until one is already worse than the runner-up.
+// Does the same for the best vector alone. The runner-up may be far beyond it, and so may the first
+// vectors that a search comes to. So this starts under a low ceiling, and raises that until the
+// best is under it.
+pub fn run_for_best(
+  lattice: Lattice,
+  tail: Tail,
+  start: Prefix,
+  seen: [List<Integer>],
+  budget: Budget,
+  take gauge: Gauge?,
+) -> Search {
+  claim result.budget.follows(budget)
+  claim if result.is_finished and result.ceiling is some(ceiling) {
+    result.ranking.entries.size > 0 and is_at_most(result.ranking.entries[0].distance, ceiling)
+  }
+
+  var search = Search.new(lattice, start, seen, budget, gauge)
+  for ceiling in ceilings(lattice.factors) {
+    search.ceiling = ceiling
+    search.explore(lattice, tail, start)
+    if not search.is_finished { return search }
+    if search.ranking.entries.first() is some(best) and search.reaches(best.distance) {
+      return search
+    }
+  }
+
+  search.ceiling = none
+  search.explore(lattice, tail, start)
+  search
+}
+
+// Returns ceilings that rise by a third or a half at a time, to about the distance of a vector that
+// misses by a whole count at every level. No answer depends on them.
+fn ceilings(factors: Factors) -> List<Fraction> {
+  (size, bits) = (factors.size(), factors.minors.map(minor => words.bits(minor)))
+  typical_variance_bits = List.filled_by(size, i => bits[i + 1] - bits[i]).sorted()[size / 2]
+  List.filled_by(2 * (first_ceiling_bits + size.bit_width()), at => {
+    exponent = at / 2 - first_ceiling_bits - typical_variance_bits
+    Fraction {
+      numerator: Integer.from_int(2 + at % 2).shl(max(exponent, 0)),
+      denominator: fraction.power_of_two(1 + max(-exponent, 0)),
+    }
+  })
+}
+
+fn Search.new(
+  lattice: Lattice,
+  start: Prefix,
+  seen: [List<Integer>],
+  budget: Budget,
+  take gauge: Gauge?,
+) -> Search {
+  claim result.budget.follows(budget) and result.ceiling is none
+
+  var search = Search { ranking: Ranking.new(), budget, gauge }
+  search.offer(lattice, start, seen.map(counts => lattice.basis.to_reduced(counts)))
+  search
+}
+
+// Says whether it looks as far as a distance.
+pub fn Search.reaches(self, distance: Fraction) -> Bool {
+  claim result == if @ceiling is some(ceiling) { is_at_most(distance, ceiling) } else { true }
+
+  ceiling = @ceiling else return true
+  distance.compare(ceiling) <= 0
+}
+
+// Tries counts for the next level, nearest first, until one is already worse than the runner-up, or
+// past the ceiling.
 // allow(may-not-terminate): each call is one level deeper, and there's a level for each count.
 fn Search.explore(edit self, lattice: Lattice, tail: Tail, prefix: Prefix) {
-  claim if @is_finished and prefix.level() != tail.start { last Ranking.rules_out returned true }
+  claim if @is_finished and prefix.level() != tail.start {
+    last Ranking.rules_out returned true or last Search.reaches returned false
+  }
 
   if prefix.level() == tail.start { return @walk_tail(lattice, tail, prefix) }
 
@@ -63,14 +142,15 @@ fn Search.explore(edit self, lattice: Lattice, tail: Tail, prefix: Prefix) {
   side = if rest.numerator.negative { -1 } else { 1 }
   var offset = 0
   loop {
-    if @ranking.has_two() and @budget.is_spent() {
+    if (@ranking.has_two() or @ceiling is not none) and @budget.is_spent() {
       @is_finished = false
       return
     }
 
     var longer = copy prefix
     fix(lattice, edit longer, nearest.add_int(side * offset), edit @budget)
-    if @ranking.rules_out(longer.distance(lattice.factors)) { return }
+    distance = longer.distance(lattice.factors)
+    if @ranking.rules_out(distance) or not @reaches(distance) { return }
     @explore(lattice, tail, longer)
     offset = if offset > 0 { -offset } else { 1 - offset }
   }
@@ -82,11 +162,20 @@ fn Search.walk_tail(edit self, lattice: Lattice, tail: Tail, prefix: Prefix) {
     any Walk.next(walk, _) returned none { walk.is_finished }
   }
 
-  // The walk prunes only by the leaves that it has found.
-  claim before Walk.new(_, _, given_radius, _) { given_radius is none }
+  // The walk prunes only by the leaves that it has found, and by the search's ceiling if it has
+  // one.
+  claim before Walk.new(_, _, given_radius, _, most) {
+    given_radius is none and (old @ceiling is not none or most == i128.max_value())
+  }
 
   (origin, estimates) = tail_centers(lattice, tail, prefix)
-  var walk = Walk.new(tail, estimates, leeway: @leeway(lattice, tail, prefix))
+  ceiling = if @ceiling is some(distance) {
+    in_walk_costs(fraction.difference(distance, prefix.distance(lattice.factors)), tail.cost_bits)
+  } else {
+    i128.max_value()
+  }
+
+  var walk = Walk.new(tail, estimates, none, @leeway(lattice, tail, prefix), ceiling)
   var leaves = List<Leaf>()
   while walk.next(edit @budget) is some(leaf) {
     leaves.retain(earlier => not walk.rules_out(earlier))
@@ -99,6 +188,13 @@ fn Search.walk_tail(edit self, lattice: Lattice, tail: Tail, prefix: Prefix) {
 
   @rank(lattice, prefix, origin, leaves)
   if not walk.is_finished { @is_finished = false }
+}
+
+// Returns a distance times 2^bits. A walk's costs all fit in an i128, so a larger radius would
+// prune no less.
+fn in_walk_costs(distance: Fraction, bits: Int) -> i128 {
+  fixed.shifted_quotient(distance.numerator, distance.denominator, bits).to_i128()
+    else i128.max_value()
 }
 
 // Splits each center in the tail into its nearest whole number and the rest. A walk works in

@@ -40,6 +40,13 @@ fn expect_as_plain_search(survey: Survey) {
   collect(factors, Prefix.new(numerators, unit), search.ranking, edit plain)
   expect search.ranking.entries[..2] == plain.entries[..2]
   expect search.ranking.is_runner_up_tied() == plain.is_runner_up_tied()
+
+  // Under a ceiling the best is the same, and so is a runner-up that's within it.
+  short = run_for_best(lattice, Tail.of(lattice.factors), start, [], Budget.new(100_000_000), none)
+  expect short.is_finished and short.ranking.entries[0] == plain.entries[0]
+  if short.reaches(plain.entries[1].distance) {
+    expect short.ranking.entries[1] == plain.entries[1]
+  }
 }
 
 test "bounds and reduction don't change the answer" (seed: u32, size: u8) {

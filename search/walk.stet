@@ -1,8 +1,8 @@
 // The inner loop of the search: Schnorr and Euchner's walk over a tail, in fixed point.
 //
 // It never ranks vectors. It prunes a branch only when a lower bound on its distance is above the
-// upper bounds of two vectors that it has already found, or above a radius that it was given. It
-// hands every other vector back.
+// upper bounds of two vectors that it has already found, or above a radius or a ceiling that it was
+// given. It hands every other vector back.
 
 import ./budget { Budget }
 import ./fixed { Fixed, Parts, Scale, Small }
@@ -61,24 +61,28 @@ pub type Walk {
   sums: List<Fixed>,
   level: Size = 0,
   // The two smallest upper bounds among the leaves so far. The second is the radius, unless the
-  // walk was given one.
+  // walk was given one, or its ceiling is lower.
   closest: i128 = i128.max_value(),
   radius: i128,
   pub readonly given_radius: i128?,
+  pub readonly ceiling: i128,
   // Each leaf's upper bound has this added, to allow for a table that was trimmed.
   leeway: i128,
   pub readonly is_finished: Bool = false,
   // The upper bounds of all the leaves so far.
   bounds: ProofOnly<List<i128>> = proof_only([]),
 }
-  // Nothing is pruned until two leaves are certainly within the radius, unless that was given.
+  // Nothing is pruned until two leaves are certainly within the radius, unless that was given, or
+  // is its ceiling.
   claim @closest == i128.max_value() or @bounds.count(most => most <= @closest) >= 1
   claim if @given_radius is some(given) {
     @radius == given
   } else {
-    @radius == i128.max_value() or @bounds.count(most => most <= @radius) >= 2
+    @radius == @ceiling or @bounds.count(most => most <= @radius) >= 2
   }
-  claim every method { @given_radius == old @given_radius }
+  claim every method {
+    @given_radius == old @given_radius and @ceiling == old @ceiling
+  }
 
 // Starts a walk around these estimates, one for each of the tail's levels.
 pub fn Walk.new(
@@ -86,8 +90,9 @@ pub fn Walk.new(
   estimates: [Small],
   given_radius: i128? = none,
   leeway: i128 = 0,
+  ceiling: i128 = i128.max_value(),
 ) -> Walk {
-  claim result.given_radius == given_radius
+  claim result.given_radius == given_radius and result.ceiling == ceiling
 
   size = tail.levels.size
   var weights = List.filled(size * size, fixed.parts(0)), sums = List.filled(size * size, Fixed(0))
@@ -100,14 +105,15 @@ pub fn Walk.new(
 
   var frames = tail.levels.map(level => Frame { scale: level.scale, error: level.error })
   frames[0].begin(sums[0], 0, 1)
-  Walk { frames, weights, sums, radius: given_radius else i128.max_value(), given_radius, leeway }
+  Walk { frames, weights, sums, radius: given_radius else ceiling, given_radius, ceiling, leeway }
 }
 
-// Returns true if two other leaves are certainly closer than this one.
+// Returns true if two other leaves are certainly closer than this one, or it's past the ceiling.
 pub fn Walk.rules_out(self, leaf: Leaf) -> Bool { leaf.least > @radius }
 
 // Returns the next leaf that can't be ruled out, or none if the walk is finished or out of steps.
-// It only gives up where it prunes, so it always finds two leaves first if it was given no radius.
+// It only gives up where it prunes, so it always finds two leaves first if it was given no radius
+// and no ceiling.
 pub fn Walk.next(edit self, edit budget: Budget) -> Leaf? {
   claim result is not none or @is_finished or budget.is_spent()
 

@@ -80,6 +80,17 @@ test "a walk that's given a radius keeps it" {
   expect all_leaves(Walk.new(tail, [0, 0], i128(25) << (tail.cost_bits - 2)), 2).size == 81
 }
 
+test "a walk stays under its ceiling, and still prunes by what it finds" {
+  rows: List<List<F64>> = [[4.0, 0.0], [0.0, 4.0]]
+  tail = Tail.of((Lattice.of(rows, table.read(rows).entries) else panic("it's valid")).factors)
+
+  // These are 64 times the ceiling, where the best is at 1, and the next two are at 9 and 17.
+  for (ceiling, count) in [(0, 0), (1, 1), (8, 1), (9, 2), (1000, 2)] {
+    walk = Walk.new(tail, [0, 1 << 61], ceiling: i128(ceiling) << (tail.cost_bits - 6))
+    expect all_leaves(walk, 2).size == count
+  }
+}
+
 test "skipping leaves one vector for each choice of the first levels" (seed: u32, size: u8) {
   var rng = random.new(seed)
   rows = samples.fine(edit rng, size % 5 + 1, 0.1).covariance
