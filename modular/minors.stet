@@ -32,13 +32,36 @@ data Term { at: Size, power: Size, digit: F64 }
 
 type Triangle { size: Size, terms: List<Term>, power_count: Size }
 
-// Says whether every leading minor is positive.
-// allow(may-not-terminate): each call has half as many rows.
 pub fn is_positive_definite(table: [List<Integer>]) -> Bool {
-  if table.size <= few_levels { return Factors.of(table) is not none }
+  // A table is taken only once all of it is judged, and refused only for one of its leading blocks.
+  claim last has_positive_minors(block) returned is_good
+    and result == is_good
+    and block.size <= table.size
+    and block == table[..block.size]
+    and (not result or block.size == table.size)
 
-  // This adds a tenth to the time, and spares nearly all of it if the fault is in an early row.
-  if not is_positive_definite(table[..table.size / 2]) { return false }
+  // These blocks add a tenth to the time, and spare nearly all of it if the fault is in an early
+  // row.
+  for halvings in reverse 1..(table.size / few_levels).bit_width() {
+    if not has_positive_minors(table[..table.size >> halvings]) { return false }
+  }
+
+  has_positive_minors(table)
+}
+
+// Says whether every leading minor is positive.
+fn has_positive_minors(table: [List<Integer>]) -> Bool {
+  claim if result {
+    Factors.of returned some(_)
+      or (last by_primes returned some(found)
+        and found.size == table.size
+        and every minor in found { minor.value() > 0 })
+  } else {
+    Factors.of returned none
+      or (last by_primes returned some(found) and any minor in found { minor.value() <= 0 })
+  }
+
+  if table.size <= few_levels { return Factors.of(table) is not none }
 
   // No prime can eliminate past a minor that's 0, so this stops at the first that seems to be.
   size = Triangle.of(table).first_zero_minor() else table.size
@@ -92,6 +115,10 @@ fn in_whole_numbers(take lower: Matrix, levels: Size, wanted: [Place]) -> (Integ
 // is 0, or if the numbers have too many bits for the primes.
 fn by_primes(table: [List<Integer>], levels: Size, wanted: [Place]) -> List<Integer>? {
   require wanted.all(place => place.column == place.row or levels <= place.column < place.row)
+  claim if result is some(found) { found.size == wanted.size }
+  claim before remainders.combine_signed(parts) {
+    last most_bits returned bits and remainders.have_room(parts.size, bits + 2)
+  }
 
   // The sign takes a bit, and telling it from the residues takes two more.
   needed = (most_bits(table, levels, wanted) + 3).ceil_div(primes.group_bits)
@@ -100,6 +127,8 @@ fn by_primes(table: [List<Integer>], levels: Size, wanted: [Place]) -> List<Inte
   triangle = Triangle.of(table)
   var cells = List<Lanes>(), parts = List<Residues>()
   for index in 0..primes.group_count {
+    invariant every part in parts { part.numerators.size == wanted.size }
+
     group = Group.at(index)
     leading = triangle.eliminate(levels, group, edit cells)
     if leading[levels].has(0.0) { continue }
@@ -132,6 +161,8 @@ fn most_bits(table: [List<Integer>], levels: Size, wanted: [Place]) -> Size {
 }
 
 simd fn residues(cells: [Lanes], leading: [Lanes], wanted: [Place], group: Group) -> Residues {
+  claim result.numerators.size == wanted.size
+
   var numerators = List.filled(wanted.size, [0.0; 8])
   for i, place in wanted {
     entry = cells[row_start(place.row) + place.column]

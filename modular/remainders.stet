@@ -27,6 +27,8 @@ pub fn combine(parts: [Residues], zeros: Size) -> List<Nat> {
 
 // Returns numbers of either sign. Each has to be within an eighth of the product of the primes.
 pub fn combine_signed(parts: [Residues]) -> List<Integer> {
+  claim parts.size > 0 and result.size == parts[0].numerators.size
+
   Sums { sums, whole, excesses } = add_shares(parts, 0)
   product = Nat.from_limbs(whole).to_integer()
   List.filled_by(sums.size, i => {
@@ -39,6 +41,7 @@ data Sums { sums: List<List<u64>>, whole: List<u64>, excesses: List<u64> }
 
 fn add_shares(parts: [Residues], zeros: Size) -> Sums {
   require parts.size > 0
+  claim result.sums.size == parts[0].numerators.size
 
   groups = parts.map(part => part.group)
   var weights = parts.map(part => part.denominator)

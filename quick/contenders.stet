@@ -21,7 +21,9 @@ type Hunt {
   is_stuck: Bool = false,
 }
   claim every method {
-    @budget.follows(old @budget) and @contest.best == old @contest.best
+    @budget.follows(old @budget)
+      and @contest.best == old @contest.best
+      and @contest.cutoff.best == old @contest.cutoff.best
   }
 
 // Finds the best vector, and opens each count in which a contender differs from it. It's done with
@@ -37,6 +39,7 @@ pub fn Quick.contest(
     last Quick.fill returned :done(closest)
       and closest.is_finished
       and contest.best.map(count => count.value()) == closest.best.counts
+      and contest.cutoff.best == closest.best.distance
   }
 
   claim if succeeds and result is :done(some(_)) { Hunt.explore never returned :out_of_steps }

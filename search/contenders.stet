@@ -27,7 +27,9 @@ type Hunt {
   gauge: Gauge?,
 }
   claim every method {
-    @budget.follows(old @budget) and @contest.best == old @contest.best
+    @budget.follows(old @budget)
+      and @contest.best == old @contest.best
+      and @contest.cutoff.best == old @contest.cutoff.best
   }
 
 // Opens each count in which a contender differs from the best, searching from a prefix that has no
@@ -42,7 +44,12 @@ pub fn run(
   take gauge: Gauge?,
 ) -> Contest? {
   claim if result is not none { Hunt.explore never returned :out_of_steps }
-  claim if result is some(found) { found.best == contest.best } else { budget.is_spent() }
+  claim if result is some(found) {
+    found.best == contest.best and found.cutoff.best == contest.cutoff.best
+  } else {
+    budget.is_spent()
+  }
+
   claim budget.follows(old budget)
 
   depths = lattice.basis.depths()

@@ -95,6 +95,7 @@ pub fn Exact.contest(
     last search.run_for_best returned run
       and run.is_finished
       and contest.best == run.ranking.entries[0].counts
+      and contest.cutoff.best == fraction.shifted(run.ranking.entries[0].distance, @places)
   } else {
     budget.is_spent()
   }
