@@ -78,7 +78,7 @@ pub fn run_for_best(
   }
 
   var search = Search.new(lattice, start, seen, budget, gauge)
-  for ceiling in ceilings(lattice.factors) {
+  for ceiling in ceilings(lattice.factors, tail) {
     search.ceiling = ceiling
     search.explore(lattice, tail, start)
     if not search.is_finished { return search }
@@ -94,7 +94,11 @@ pub fn run_for_best(
 
 // Returns ceilings that rise by a third or a half at a time, to about the distance of a vector that
 // misses by a whole count at every level. No answer depends on them.
-fn ceilings(factors: Factors) -> List<Fraction> {
+fn ceilings(factors: Factors, tail: Tail) -> List<Fraction> {
+  // Each ceiling repeats the levels before the tail, and most of them would cost more than it
+  // saves.
+  if tail.start > tail.levels.size { return [] }
+
   (size, bits) = (factors.size(), factors.minors.map(minor => words.bits(minor)))
   typical_variance_bits = List.filled_by(size, i => bits[i + 1] - bits[i]).sorted()[size / 2]
   List.filled_by(2 * (first_ceiling_bits + size.bit_width()), at => {

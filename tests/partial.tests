@@ -120,6 +120,11 @@ test "so do many, in few more steps than resolve takes, however weak they are" {
   expect shown(fix) == "2 {"open ".repeat(10)}4"
 }
 
+test "a count that's so weak that the others are searched exactly doesn't repeat that search" {
+  (estimates, table) = (List.filled(41, 0.1), diagonal(List.filled(40, 0.01) + [1e30]))
+  expect partial_fix(estimates, table, 41).steps <= 2 * wavecount.resolve(estimates, table).steps
+}
+
 test "a thousand tied vectors leave open only the counts in dispute" {
   fix = partial_fix([2.125] + List.filled(10, 0.5), diagonal(List.filled(11, 1.0 / 64.0)), 11)
   expect shown(fix) == "2{" open".repeat(10)}"
