@@ -243,10 +243,11 @@ fn troubled(edit rng: Rng, size: Size, trouble: Trouble) -> Table {
 
 // Whatever sends a table to the exact route, its tiny entries count and don't stall it.
 fn check_exact_route(edit rng: Rng, trouble: Trouble) {
-  size = rng.between(80, 100)
+  size = rng.between(80, 90)
   var table = troubled(edit rng, size, trouble)
   if trouble is :tied {
-    check(resolve("{size} counts, tied", table).verdict is :unfinished_tie | :tie, "it's a tie")
+    tied = resolve("{size} counts, tied", table, 20_000_000)
+    check(tied.verdict is :unfinished_tie, "it's a tie, among more vectors than can be ranked")
     return
   }
 

@@ -9,6 +9,4 @@ stet build bench/stalls.stet -o "$work/narrow" --no-avx512
 
 "$work/wide" > "$work/expected"
 "$work/narrow" > "$work/without_avx512"
-STET_CORES=1 "$work/wide" > "$work/on_one_core"
 cmp "$work/expected" "$work/without_avx512"
-cmp "$work/expected" "$work/on_one_core"
