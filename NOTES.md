@@ -23,7 +23,7 @@ There are none.
 - Whether two mirrored entries agree is decided exactly, at the drift's binary value. A mean isn't rounded to a float. If every mean is a float already, the answer and the steps are those of that symmetric table.
 - Agreement is checked before the variances are. Two different entries never agree if either variance is 0, or if just one is negative, so that table is refused as not symmetric. If both are negative they may agree, and it's then not positive definite.
 - Floats may steer the reduction and make up the distance bounds, so long as no answer rests on their rounding. The reduction's steps are whole and are checked to be exactly reversible. On the quick route a bound is a sum in floats, widened by a certified margin of at most 0.2%.
-- `max_steps` bounds only the search, so that a table is always judged, two vectors are always returned, and a correction is always made. On the exact route a call can cost far more than the limit.
+- `max_steps` bounds only the search, so that a table is always judged, two vectors are always returned, and a correction is always made. So a call can cost far more than the limit, and README.md lists the tables for which it does.
 - A survey with extreme variances doesn't have to finish, so long as it says so. The exact route's search is plainer, and a noisy survey of 40 counts with another whose variance is 1e12 is unfinished at the default limit.
 - Tied vectors are ranked in dictionary order of their counts.
 - The two distances in one resolution have the same denominator, but aren't in lowest terms. A correction's fractions aren't in lowest terms either, and their denominators may differ.

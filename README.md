@@ -145,9 +145,11 @@ Nearly every real table takes the **quick route**:
 2. It then walks outward from the estimates, eight counts at a time, with two-word distance bounds. It drops a vector only when two others are certainly closer.
 3. **modular/** works out the exact distances of the few that are left, modulo many small primes.
 
-The **exact route** gives the same answers, and relies on floats for nothing. **reduce/** finishes the reduction in exact arithmetic, **search/** walks with 128-bit bounds, and **exact/** works in whole numbers of any size. It takes the tables that can't be certified, such as those that are invalid or nearly singular, or whose variances are still millions of times apart once they're reduced. It also takes over if more than about twice as many vectors as there are counts are nearly tied. A table that was prepared for the quick route is then prepared again on each such call.
+The **exact route** gives the same answers, and relies on no rounding in floats. **reduce/** finishes the reduction in exact arithmetic, **search/** walks with 128-bit bounds, and **exact/** works in whole numbers of any size. It takes the tables that can't be certified, such as those that are invalid or nearly singular, or whose variances are still millions of times apart once they're reduced. It also takes over if more than about twice as many vectors as there are counts are nearly tied. A table that was prepared for the quick route is then prepared again on each such call.
 
-A partial fix starts with the same search. If the runner-up is a contender, a second search on the same route looks for others, and passes over those that differ only in counts that are open already. So a satellite that has just risen costs few steps, however many values its counts could have. Bounds judge a vector that's clearly on one side of the cutoff, and its exact distance judges any other. The correction is an exact elimination.
+Tiny entries would make all of that route's numbers long. So it reduces and searches a *trimmed* table, which is certified to be within a narrow margin of yours, and widens its bounds by that margin. The vectors that are left get their distances from your table, to its last bit.
+
+A partial fix first judges the whole table, in floats with each row scaled, or else by the signs of its exact minors. It then searches for the best vector, starting with a small radius, so it doesn't have to find a runner-up that's far off. Unless that search shows that there's no other contender, a second one on the same route looks for them, and passes over those that differ only in counts that are open already. So a satellite that has just risen costs few steps, however many values its counts could have. Bounds judge a vector that's clearly on one side of the cutoff, and its exact distance judges any other. The correction is an exact elimination, which is made modulo primes if more than eight counts are fixed.
 
 A drifted table takes the same routes. The quick one holds each mean as two floats, the nearest one and what that leaves out, and uses both in its certificate and its exact distances.
 
@@ -167,18 +169,46 @@ These are means over simulated satellite surveys, on a four-core EPYC server wit
 
 bench/tower.stet times a long run of 4,035 such surveys. It takes about 0.17 s and 4 MB, or 0.2 s on one core, or 0.5 s without AVX-512. A development build is tens of times slower.
 
-`max_steps` doesn't cover preparing the table, so limit the size of one that comes from outside. On the quick route, that time grows as the fourth power of the number of counts (20 ms for 200), and a prepared table's memory as the cube (130 KB for 30, 4 MB for 100 and 30 MB for 200). Tiny entries make the exact distances longer: if every row has some near 1e-300, 100 counts take 0.2 s (and about 45 MB if prepared), and 200 take 2 s. On the exact route, the time grows as the fifth power (0.1 s for 100 and 4 s for 200), and as the square of the bits that the entries span (with entries from 0.01 down to 1e-300, 1 s for 40 counts and minutes for 100). If the variances are more than about 10¹¹ apart, the more certain counts are searched in exact arithmetic, which takes far more steps.
+`max_steps` doesn't cover preparing the table, so limit the size of one that comes from outside. On the quick route, that time grows as the fourth power of the number of counts (20 ms for 200), and a prepared table's memory as the cube (130 KB for 30, 4 MB for 100 and 30 MB for 200). Tiny entries make the exact distances longer: if every row has some near 1e-300, 100 counts take 0.2 s (and about 45 MB if prepared), and 200 take 2 s. On the exact route, the time grows as the fifth power (0.1 s for 100 and 4 s for 200).
 
-A partial fix of an ordinary survey with three coordinates takes about 5 ms for 40 counts and 0.2 s for 100, which bench/partial.stet measures. Nearly all of that is the correction, which `max_steps` doesn't cover. It grows as the exact route's time does: 3 s for 200 counts, half a minute for 300, and a minute for 100 if every row has entries near 1e-300. There's none to make if every estimate is a count. Counts that are very weak beside the rest need the exact route, and 100 then take about 0.5 s. The search for contenders runs on one core, and can take several seconds to use up the default steps.
+A drifted table takes longer to check, since each pair of entries that differ is compared exactly. bench/drift.stet resolves a plain filter's survey in about 0.6 ms for 40 counts and 6 ms for 100, and its partial fixes take two or three times as long as those below. A symmetric table takes the same time with any drift.
 
-A drifted table takes longer to check, since each pair of entries that differ is compared exactly. bench/drift.stet resolves a plain filter's survey in about 0.6 ms for 40 counts and 6 ms for 100, and its partial fixes take about as long as those above. A symmetric table takes the same time with any drift.
+The rest of these times are from a four-core Xeon that's about half as fast. bench/partial.stet and bench/stalls.stet check tables like these.
+
+| A partial fix of | Takes about |
+|-|-:|
+| An ordinary survey with three coordinates, and 40, 100 or 300 counts | 1 ms, 10 ms or 0.5 s |
+| 100 counts, four of them very weak | 0.2 s |
+| 80 counts, with a first position known to anything from 30 m to 10 km | 5 to 50 ms |
+| 100 counts whose covariances fade to 1e-300 and below, with or without a weak count | 0.3 s |
+| 20 counts and 400 quantities, in any everyday units | 0.2 s |
+
+### What's still slow
+
+`max_steps` covers neither judging and preparing the table, nor the closest vectors' exact distances, nor the correction. So these take their time whatever the limit is:
+
+- **Many quantities.** Each pair of them has its own exact fraction, whose length grows with the fixed counts. 20 counts and 1,000 quantities take 2 s, and so do 100 counts and 400 quantities.
+- **Many quantities, if every count's row has tiny entries.** The fractions are then up to 16 times as long. With entries near 1e-300, 100 counts take 1 s with 30 quantities, and 20 s with 100 that are all linked to them. 20 counts and 400 such quantities take 20 s and over a gigabyte. A quantity whose covariances with the fixed counts are all 0 costs far less.
+- **A large table that's invalid or nearly singular.** If floats can't certify a partial fix's whole table, it takes 2 s for 420 rows and 10 s for 600, and longer if it has tiny entries.
+- **Hundreds of counts, with tiny entries or on the exact route.** 200 take 3 to 6 s.
+- **Extreme scales.** A table of 100 counts times 1e150 takes 40 s. Among fading covariances, a weak count with a variance of 1e60 takes 2 to 3 s, and 1e150 takes 8 s. A quantity whose unit makes its variance 1e-275 takes 420 rows from 0.2 s to 5 s.
+
+### What's still unfinished
+
+These can use up the default steps, which takes a few seconds. The answer then says so.
+
+- **Noisy surveys** of about 100 counts, or of 60 with a rough first position.
+- **`resolve`, with a rough first position.** It has to find the runner-up, and with 60 to 100 counts that can be too far off once the position is known to no better than about 100 m. Use `partial_fix`, with a `ratio` if you want one.
+- **A partial fix with a rough first position and a slip,** from about 300 m. So may one with a very large ratio or gap.
+- **Many ties.** Ten counts that are exactly halfway, among 60, leave every count open. Among 100 counts with tiny entries, eight do, or fewer if another is very weak.
+- **Variances that are more than about 10¹¹ apart.** The more certain counts are then searched in exact arithmetic, which takes far more steps, so only a precise survey finishes.
 
 ## What's proved, and what's tested
 
 The proofs cover the checks on your input, how the search's findings are judged, and parts of the arithmetic. They're about calls that return, and they don't follow your numbers through the search. So these are **only tested**:
 - The two vectors are the closest of all, and each comes with its own exact distance.
 - A table is refused as not positive definite exactly when it isn't.
-- A partial fix opens just the counts that contenders dispute, and its correction is exact.
+- A partial fix opens just the counts that contenders dispute, its distance is the least of all, and its correction is exact.
 
 Below, "the best", "the runner-up" and their distances are whatever the search returned.
 
@@ -199,6 +229,7 @@ Below, "the best", "the runner-up" and their distances are whatever the search r
 - It searches exactly when the whole table is taken and the other arguments are good.
 - Its test of a contender rules out a distance exactly when that's strictly farther than the best, and worse by both your ratio and your gap. With a gap of 0, that's the rule by which `resolve` accepts. That the search gives this test the right distances, and acts on its answer, is only tested.
 - Each count is either open or has the best vector's value. A vector that's taken as a contender opens just the counts in which it differs from the best.
+- It gives a distance exactly when `is_finished` is true, and that's the best's.
 - No count is fixed unless `is_finished` is true. It's false whenever the search for the best or for contenders reports that it ran out of steps, and only if `steps` has reached `max_steps`. That the search for contenders always reports it is only tested.
 - The correction uses the rows and estimates of the fixed counts and the other quantities, and nothing of an open count's.
 
@@ -206,14 +237,15 @@ Below, "the best", "the runner-up" and their distances are whatever the search r
 
 | Part | What's proved | Where the proof stops |
 |-|-|-|
-| Judging a table | The step that judges a table takes it only with the floats' certificate or with exact factors, and calls it not positive definite only if the exact elimination does. A certified table goes to the quick route, however small its entries are. | That those two are given your table and tell the truth is tested. So are which tables get a certificate, and that `Covariance.new` refuses no more than this step does. |
+| Judging a table | The steps that judge a table take it only with a certificate in floats, exact factors or minors that are all positive. They call it not positive definite only if an exact elimination does, in whole numbers or modulo primes. A certified table goes to the quick route, however small its entries are. | That those are given your table and tell the truth is tested. So are which tables get a certificate, and that `Covariance.new` refuses no more than its step does. |
+| Trimming | A trimmed table is used only if the exact check of its margin passes. | That this check puts it within the margin, and the leeway that a walk adds for it, are argued in search/trim.stet, and tested. |
 | Ranking | Each route's ranking picks the two smallest of the exact distances that it's given. | That it's given the right ones, that each stays with its own counts, and the order of tied vectors are tested. |
 | Steps | A quick walk starts no new level once its budget is spent, and keeps the counts that it has yet to try above the last. Each call of the exact walk passes its limit by at most a step for each level. | Sharing a budget among four parts, and how far a whole search passes `max_steps`, are tested. |
-| The shortlist | It drops only what's beyond its radius, as floats compare them. The radius is a margin past the second of two different leaves that it holds. | The order of its leaves, and merging two, are tested. That the margin is wide enough rests on the certificate. |
+| The shortlist | It drops only what's beyond its radius, as floats compare them. The radius is a margin past the second of two different leaves that it holds. Only a partial fix gives it a reach that's shorter. | The order of its leaves, merging two, and that a shorter reach takes in the best are tested. That the margin is wide enough rests on the certificate. |
 | The certificate | Given limits on the rounding in the factors and in a walk, `least_shift` returns a shift that's large enough for both, for up to a million counts. A table is certified only if it can still be factored after a shift. | The limits themselves, putting them together, and the linear algebra that leads from the shift to the margin are argued in quick/metric.stet, and tested. |
-| The primes | A distance takes enough groups of primes for the limits on it and on the determinant. The multiword loops that join its residues are exact whenever the result fits. | Those limits, that the results fit, and all of the modular arithmetic in floats are tested. |
+| The primes | A distance takes enough groups of primes for the limits on it and on the determinant, and so do minors for theirs. The multiword loops that join its residues are exact whenever the result fits. | Those limits, that the results fit, and all of the modular arithmetic in floats are tested. |
 | Whole numbers | The exact route reads each entry as the exact mean of it and its mirror. Its matrix products are exact, and so is each quotient in an elimination if there's no remainder, although the words wrap. | That there's never a remainder, and the reduction, are tested. So is that the quick route and the correction use the exact means. |
-| The exact bounds | Each row of the tail's inverse is within its stated error. A level's bounds enclose its cost if its center and scale are within theirs. It tries counts from the nearest outward and skips none, and two leaves' upper bounds are within any radius that it prunes by, unless a partial fix gave it that radius. | The errors in a center and a scale, and adding up the levels, are tested. |
+| The exact bounds | Each row of the tail's inverse is within its stated error. A level's bounds enclose its cost if its center and scale are within theirs. It tries counts from the nearest outward and skips none, and two leaves' upper bounds are within any radius that it prunes by, unless a partial fix gave it that radius or ceiling. A partial fix's search finishes under a ceiling only with a vector that's under it. | The errors in a center and a scale, and adding up the levels, are tested. |
 
 **Checked on every call:**
 - The steps that floats chose can be exactly undone, and the floats' factors have their certificate, or else the exact route does the work.
@@ -226,9 +258,11 @@ If any but the first of those fails, the call panics.
 
 **How the rest is tested:**
 - The two vectors and their distances are compared with a plain model that tries every vector in a box (up to 4 counts), and with a known pair (24). The quick route is compared with the exact one (up to 131), and that with a search that has no bounds or reduction (up to 9). All that a quick walk finds within a wide radius is compared with a plain search (up to 20). Simulated surveys of up to 100 counts have to give their true counts as the best.
-- A partial fix's counts are compared with the same model (up to 4 counts), and its correction with textbook fractions (up to 7 rows, at any scale). The quick route's open counts are compared with the exact one's (up to 49, and up to 17 on both sides of the very gap that opens one), and those with a search that enters every contender (up to 8). Simulated surveys of 40 and 100 counts have to give their true counts and position in time. Partial fixes are also cut short on both routes. No test reaches the hand-over to the exact route in the middle of a search for contenders.
+- A partial fix's counts are compared with the same model (up to 4 counts), and its correction with textbook fractions (up to 7 rows, at any scale). The quick route's open counts are compared with the exact one's (up to 49, and up to 17 on both sides of the very gap that opens one), and those with a search that enters every contender (up to 8). Simulated surveys of 40 and 100 counts have to give their true counts and position in time. Their distances are compared with the model's least, and 200 surveys of 20 counts have to pass the check for a slip, and fail it once they've slipped. Partial fixes are also cut short on both routes. No test reaches the hand-over to the exact route in the middle of a search for contenders.
 - Drifted tables are compared with the same model, for their answers and corrections, and for whether they're refused (two rows of any floats, at the edge of their drift). Their two routes are compared (up to 100 counts), and so are a symmetric table's answers and steps with and without a drift. A table whose means are floats has to get the very answers and steps that they do. A plain filter's surveys of 40 and 100 counts have to give their true counts in time.
-- Tables that hide one variance just above, at or just below zero (up to 24 counts) are taken or refused as they should be.
+- Tables that hide one variance just above, at or just below zero (up to 24 counts) are taken or refused as they should be, and by a partial fix in any units.
+- Trimmed tables are compared with untrimmed ones (up to 9 counts), with ties that only the tiny entries break, and with a margin that's far wider than usual. Minors modulo primes are compared with elimination in whole numbers, and with a determinant that's as large as its entries allow.
+- Drawn tables with many quantities in any units, with tiny entries and weak, held or tied counts, or with a rough first position have to be answered in under five seconds. Their tiny entries have to change the exact answer.
 - The limits on rounding, and the certificates themselves, are checked in exact arithmetic, on tables that go past the edge of what can be certified.
 - The modular arithmetic is compared with the `big` package, with numbers just under their limits and sums as large as they can be. The reduction is reversible, and the exact route's bounds enclose the exact distances.
 - Searches are cut short at many points, on both routes and when they're split. Each stops soon after `max_steps`, and either says so or has done all of its work. Short searches are also checked to lose nothing when they're given more steps, even if they change route. A search takes the same steps on one core, and without AVX-512.
