@@ -13,9 +13,11 @@ fn search(quick: Quick, estimates: [F64]) -> Outcome? {
   if quick.search(estimates, edit budget) is :done(outcome) { outcome } else { none }
 }
 
+// A trimmed table's distances would come from the primes too.
 fn search_exactly(survey: Survey) -> Outcome {
   var budget = Budget.new(plenty)
-  Exact.of(survey.covariance).search(survey.estimates, edit budget)
+  untrimmed = Exact.of_whole(survey.covariance, table.read(survey.covariance), none)
+  untrimmed.search(survey.estimates, edit budget)
 }
 
 fn expect_as_exact_route(survey: Survey) {

@@ -31,7 +31,9 @@ pub type Shortlist {
   claim every j in 0..@leaves.size {
     every i in 0..j { @leaves[i].misses != @leaves[j].misses }
   }
-  claim every method { @is_crowded or not old @is_crowded }
+  claim every method {
+    (@is_crowded or not old @is_crowded) and identical(@rule, old @rule)
+  }
 
 // Says that it holds a leaf's vector, or else that the leaf is beyond its radius.
 pub spec fn Shortlist.accounts_for(self, leaf: Leaf) -> Bool {

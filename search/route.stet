@@ -1,4 +1,4 @@
-// The exact route, which takes any table and any estimates. It relies on floats for nothing.
+// The exact route, which takes any table and any estimates. It relies on no rounding in floats.
 
 import big { Integer }
 import ../exact/cutoff { Cutoff }
