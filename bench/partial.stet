@@ -79,14 +79,7 @@ fn check_as_exact_route(survey: Survey) -> Bool {
     short = fix(survey, limit)
     check(short.steps < limit + 20_000, "a search stops soon after its limit")
     if short.is_finished {
-      // A split search's parts share what they've found sooner if the limit is near, which can save
-      // steps in finding the closest two. The search for contenders is the same.
-      saved = wavecount.resolve(estimates, block).steps
-        - wavecount.resolve(estimates, block, max_steps: limit).steps
-      check(
-        short.counts == found.counts and short.steps + saved == found.steps,
-        "it did all of its work",
-      )
+      check(short == found, "it did all of its work")
     } else {
       check(short.steps >= limit and open_count(short) == size, "it gives up and fixes nothing")
     }
