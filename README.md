@@ -258,7 +258,7 @@ If any but the first of those fails, the call panics.
 
 **How the rest is tested:**
 - The two vectors and their distances are compared with a plain model that tries every vector in a box (up to 4 counts), and with a known pair (24). The quick route is compared with the exact one (up to 131), and that with a search that has no bounds or reduction (up to 9). All that a quick walk finds within a wide radius is compared with a plain search (up to 20). Simulated surveys of up to 100 counts have to give their true counts as the best.
-- A partial fix's counts are compared with the same model (up to 4 counts), and its correction with textbook fractions (up to 7 rows, at any scale). The quick route's open counts are compared with the exact one's (up to 49, and up to 17 on both sides of the very gap that opens one), and those with a search that enters every contender (up to 8). Simulated surveys of 40 and 100 counts have to give their true counts and position in time. A partial fix's distance is compared with the model's least (up to 4 counts), and 200 surveys of 20 counts have to pass the check for a slip, and fail it once they've slipped. Partial fixes are also cut short on both routes. No test reaches the hand-over to the exact route in the middle of a search for contenders.
+- A partial fix's counts are compared with the same model (up to 4 counts), and its correction with textbook fractions (up to 7 rows, at any scale). The quick route's open counts are compared with the exact one's (up to 49, and up to 17 on both sides of the very gap that opens one), and those with a search that enters every contender (up to 8). Simulated surveys of 40 and 100 counts have to give their true counts and position in time. A partial fix's distance is compared with the model's least (up to 4 counts), and 200 surveys of 20 counts have to pass the check for a slip, and fail it once they've slipped. Partial fixes are also cut short on both routes.
 - Drifted tables are compared with the same model, for their answers and corrections, and for whether they're refused (two rows of any floats, at the edge of their drift). Their two routes are compared (up to 100 counts), and so are a symmetric table's answers and steps with and without a drift. A table whose means are floats has to get the very answers and steps that they do. A plain filter's surveys of 40 and 100 counts have to give their true counts in time.
 - Tables that hide one variance just above, at or just below zero (up to 24 counts) are taken or refused as they should be, and by a partial fix in any units.
 - Trimmed tables are compared with untrimmed ones (up to 9 counts), with ties that only the tiny entries break, and with a margin that's far wider than usual. Minors modulo primes are compared with elimination in whole numbers, and with a determinant that's as large as its entries allow.

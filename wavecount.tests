@@ -73,6 +73,13 @@ test "bad input is refused" {
   expect resolve([0.0], [[1.0]], ratio: each(0.99, F64.nan(), F64.infinity())) fails :bad_ratio
 }
 
+test "a table's problem is put in words" {
+  expect resolve([0.0, 0.0], [[1.0, 2.0], [2.0, 1.0]]) fails invalid
+    and "{invalid}" == "the covariance table isn't positive definite"
+  expect resolve([0.0, 0.0], [[1.0, 0.5], [0.25, 1.0]]) fails uneven
+    and "{uneven}" == "covariance[1][0] differs from covariance[0][1]"
+}
+
 test "a table's problem is reported before the estimates'" {
   expect resolve([F64.nan()], [[1.0, 0.5], [0.4, 1.0]], ratio: 0.0) fails :not_symmetric(1, 0)
   expect resolve([F64.nan()], [[1.0, 1.0], [1.0, 1.0]], ratio: 0.0) fails :not_positive_definite

@@ -1,6 +1,7 @@
 // Compares the quick route with the exact one, which shares none of its arithmetic.
 
 import random
+import wavecount
 import ../bench/sky
 import ../search/route as exact_route { Exact }
 import ../tests/samples { Survey }
@@ -228,4 +229,30 @@ test "a count may fit in an Int although its estimate doesn't" {
   survey = Survey { estimates: [0.375, F64(1 << 62) * 2.0], covariance }
   expect search_exactly(survey).best.counts == [0, Int.max_value() - 2]
   expect_as_exact_route(survey)
+}
+
+test "a contender that's too large for floats is handed over, with the two that were ranked" {
+  estimates = [0.466, 466.01825, 18.746, 17.752] + List.filled(7, 18.25)
+  quick = Quick.of(samples.levered()) else panic("it suits the quick route")
+  fractions = estimates.map(x => x - x.round())
+  expect contest_of(quick, fractions, 1.0, 0.0) is :done(some(_))
+  expect contest_of(quick, fractions, 1.0, 15.0) is :handed_over([_, _])
+
+  fix = wavecount.partial_fix(estimates, samples.levered(), 11)
+  expect fix.is_finished and fix.counts == [0, 0, none, none] + List<Int?>.filled(7, 0)
+  expect fix.distance?.to_float().to_fixed(5) == "728.58528"
+}
+
+test "so is a runner-up that's too large, before anything is ranked" {
+  estimates = [0.466, 466.01825, 18.746] + List.filled(8, 18.25)
+  quick = Quick.of(samples.levered()) else panic("it suits the quick route")
+  var budget = Budget.new(plenty)
+  expect quick.search(estimates, edit budget) is :handed_over(seen) and seen.size < 2
+
+  found = wavecount.resolve(estimates, samples.levered())
+  expect found.verdict == :too_close and not found.is_runner_up_tied
+  expect found.best.counts == List.filled(11, 0)
+  expect found.runner_up.counts == [0, 0, 1] + List.filled(8, 0)
+  expect found.best.distance.to_float().to_fixed(5) == "474.62918"
+  expect found.runner_up.distance.to_float().to_fixed(5) == "482.82118"
 }

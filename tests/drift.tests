@@ -29,6 +29,14 @@ test "entries that differ by exactly the drift agree" {
   expect resolve(estimates, table) fails :not_symmetric(1, 0)
 }
 
+test "a partial fix measures its gap by the means" {
+  (estimates, table) = ([2.25, 3.875], in_64ths([[4.0, 1.0], [3.0, 4.0]]))
+  fixed = partial_fix(estimates, table, 2, gap: 8.0, drift: 0.5)
+  open = partial_fix(estimates, table, 2, gap: 9.0, drift: 0.5)
+  expect fixed.counts == [2, 4] and open.counts == [none, 4]
+  expect shown([fixed.distance, open.distance].filter_map(distance => distance)) == "7/3 7/3"
+}
+
 test "a count's covariance with a quantity may drift" {
   var table = in_64ths([[1.0, 0.0, 2.0], [0.0, 1.0, 2.0], [2.0, 2.0, 64.0]])
   table[0][2] += (1.0).ldexp(-40)

@@ -87,6 +87,15 @@ test "an open count between two fixed ones is left out of the correction" {
   expect fix.covariance[0][1].compare(fix.covariance[1][1]) == -1
 }
 
+test "nine counts correct a quantity that's linked to them, and leave one that isn't" {
+  var table = diagonal(List.filled(9, 1.0 / 64.0) + [1.0, 1.0])
+  (table[9][10], table[10][9]) = (0.5, 0.5)
+  for i in 0..9 { (table[i][9], table[9][i]) = (1.0 / 64.0, 1.0 / 64.0) }
+  fix = partial_fix(List.filled_by(9, i => F64(i) + 0.125) + [10.0, 20.0], table, 9)
+  expect shown(fix) == "0 1 2 3 4 5 6 7 8; 71/8 20/1; 55/64 1/2; 1/2 1/1"
+  expect shown_distance(fix) == "9/1"
+}
+
 test "at any limit, it either finishes or fixes and corrects nothing" {
   full = partial_fix(tangled.estimates, tangled.covariance, 3)
   for max_steps in 0..=full.steps + 1 {
@@ -181,6 +190,13 @@ test "a count that's too large fails the call only if it's fixed" {
 
   // The first count's miss pulls the second about 1e29 from its estimate.
   expect shown(partial_fix([0.125, 0.0], [[0.01, 1e28], [1e28, 1e60]], 2)) == "0 open"
+}
+
+test "an open count that's too large still adds to the distance, and a fixed one is named" {
+  fix = partial_fix([0.25, 1e19], diagonal([1.0 / 64.0, 1.0]), 2)
+  expect shown(fix) == "0 open" and shown_distance(fix) == "4/1"
+  expect partial_fix([0.25, 1e19], diagonal([1.0 / 64.0, 1.0 / 64.0]), 2) fails problem
+    and "{problem}" == "count 1 doesn't fit in 64 bits"
 }
 
 fn expect_as_model(survey: Survey, edit rng: random.Rng, gap: F64, drift: F64 = 0.0) {

@@ -108,3 +108,11 @@ pub fn drifted(take survey: Survey, edit rng: Rng, share: F64) -> Survey {
 
   survey
 }
+
+// Returns a table of 11 counts, in which a miss in the first moves the last nine by a million times
+// as much. So its closest vectors may be too far from the estimates for the quick route's floats.
+pub fn levered() -> List<List<F64>> {
+  var roots = List.filled_by(11, i => List.filled_by(11, j => F64(Int(i == j))))
+  for i in 1..11 { roots[i][min(i - 1, 1)] = 1000.0 }
+  covariance_of(roots, 0.0).map(row => row.map(x => x / 1024.0))
+}
