@@ -111,7 +111,7 @@ fn Hunt.walk_tail(edit self, lattice: Lattice, tail: Tail, prefix: Prefix) -> Br
   radius = scaled_room.to_i128() else i128.max_value()
   sure_radius = @less_leeway(scaled_room, tail)
   (origin, estimates) = search.tail_centers(lattice, tail, prefix)
-  var walk = Walk.new(tail, estimates, radius)
+  var walk = Walk.new(tail, estimates, :every_leaf, radius)
   while not @budget.is_spent() and walk.next(edit @budget) is some(leaf) {
     rest = List.filled_by(origin.size, at => origin[at].add_int(leaf.counts[at]))
     counts = @to_original(lattice, (copy prefix.counts) + rest)

@@ -18,7 +18,7 @@ import ./fixed { Small }
 import ./ranking { Entry, Ranking }
 import ./tail { Tail }
 import ./trim { Gauge }
-import ./walk { Leaf, Walk }
+import ./walk { Leaf, Walk, no_ceiling }
 
 // Most leaves are soon ruled out by a later one, so their exact distances are put off. Only near
 // ties pile up, and then they're ranked this many at a time.
@@ -168,18 +168,18 @@ fn Search.walk_tail(edit self, lattice: Lattice, tail: Tail, prefix: Prefix) {
 
   // The walk prunes only by the leaves that it has found, and by the search's ceiling if it has
   // one.
-  claim before Walk.new(_, _, given_radius, _, most) {
-    given_radius is none and (old @ceiling is not none or most == i128.max_value())
+  claim before Walk.new(_, _, goal, ceiling, _) {
+    goal is :closest_two and (old @ceiling is not none or ceiling == no_ceiling)
   }
 
   (origin, estimates) = tail_centers(lattice, tail, prefix)
   ceiling = if @ceiling is some(distance) {
     in_walk_costs(fraction.difference(distance, prefix.distance(lattice.factors)), tail.cost_bits)
   } else {
-    i128.max_value()
+    no_ceiling
   }
 
-  var walk = Walk.new(tail, estimates, none, @leeway(lattice, tail, prefix), ceiling)
+  var walk = Walk.new(tail, estimates, :closest_two, ceiling, @leeway(lattice, tail, prefix))
   var leaves = List<Leaf>()
   while walk.next(edit @budget) is some(leaf) {
     leaves.retain(earlier => not walk.rules_out(earlier))
@@ -197,8 +197,7 @@ fn Search.walk_tail(edit self, lattice: Lattice, tail: Tail, prefix: Prefix) {
 // Returns a distance times 2^bits. A walk's costs all fit in an i128, so a larger radius would
 // prune no less.
 fn in_walk_costs(distance: Fraction, bits: Int) -> i128 {
-  fixed.shifted_quotient(distance.numerator, distance.denominator, bits).to_i128()
-    else i128.max_value()
+  fixed.shifted_quotient(distance.numerator, distance.denominator, bits).to_i128() else no_ceiling
 }
 
 // Splits each center in the tail into its nearest whole number and the rest. A walk works in

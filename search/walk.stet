@@ -1,8 +1,8 @@
 // The inner loop of the search: Schnorr and Euchner's walk over a tail, in fixed point.
 //
 // It never ranks vectors. It prunes a branch only when a lower bound on its distance is above the
-// upper bounds of two vectors that it has already found, or above a radius or a ceiling that it was
-// given. It hands every other vector back.
+// upper bounds of two vectors that it has already found, or above its ceiling. It hands every other
+// vector back.
 
 import ./budget { Budget }
 import ./fixed { Fixed, Parts, Scale, Small }
@@ -10,6 +10,12 @@ import ./tail { Tail }
 
 // Counts for all of a tail's levels, and bounds on their squared distance in the tail's own units.
 pub data Leaf { counts: List<Int>, least: i128, most: i128 }
+
+// Which of the leaves under its ceiling a walk has to find.
+pub type Goal = closest_two | every_leaf
+
+// Every cost fits in an i128, so this prunes nothing.
+pub const no_ceiling = i128.max_value()
 
 // Where the walk is at one level. A *gap* is a miss times the level's scale, so its square is what
 // the level adds to the distance.
@@ -60,39 +66,35 @@ pub type Walk {
   // account. Most moves change only the last count or two, so most of a row is reused.
   sums: List<Fixed>,
   level: Size = 0,
-  // The two smallest upper bounds among the leaves so far. The second is the radius, unless the
-  // walk was given one, or its ceiling is lower.
-  closest: i128 = i128.max_value(),
-  radius: i128,
-  pub readonly given_radius: i128?,
+  pub readonly goal: Goal,
   pub readonly ceiling: i128,
+  // The smallest upper bound among the leaves so far.
+  closest: i128 = i128.max_value(),
+  // It prunes what costs more than this. In a walk for the closest two, that comes down from the
+  // ceiling to the second smallest upper bound.
+  radius: i128,
   // Each leaf's upper bound has this added, to allow for a table that was trimmed.
   leeway: i128,
   pub readonly is_finished: Bool = false,
   // The upper bounds of all the leaves so far.
   bounds: ProofOnly<List<i128>> = proof_only([]),
 }
-  // Nothing is pruned until two leaves are certainly within the radius, unless that was given, or
-  // is its ceiling.
+  // Nothing under the ceiling is pruned until two leaves are certainly within the radius, and then
+  // only if the goal allows it.
   claim @closest == i128.max_value() or @bounds.count(most => most <= @closest) >= 1
-  claim if @given_radius is some(given) {
-    @radius == given
-  } else {
-    @radius == @ceiling or @bounds.count(most => most <= @radius) >= 2
-  }
-  claim every method {
-    @given_radius == old @given_radius and @ceiling == old @ceiling
-  }
+  claim @radius == @ceiling
+    or (@goal is :closest_two and @bounds.count(most => most <= @radius) >= 2)
+  claim every method { @goal == old @goal and @ceiling == old @ceiling }
 
 // Starts a walk around these estimates, one for each of the tail's levels.
 pub fn Walk.new(
   tail: Tail,
   estimates: [Small],
-  given_radius: i128? = none,
+  goal: Goal,
+  ceiling: i128 = no_ceiling,
   leeway: i128 = 0,
-  ceiling: i128 = i128.max_value(),
 ) -> Walk {
-  claim result.given_radius == given_radius and result.ceiling == ceiling
+  claim result.goal == goal and result.ceiling == ceiling
 
   size = tail.levels.size
   var weights = List.filled(size * size, fixed.parts(0)), sums = List.filled(size * size, Fixed(0))
@@ -105,15 +107,14 @@ pub fn Walk.new(
 
   var frames = tail.levels.map(level => Frame { scale: level.scale, error: level.error })
   frames[0].begin(sums[0], 0, 1)
-  Walk { frames, weights, sums, radius: given_radius else ceiling, given_radius, ceiling, leeway }
+  Walk { frames, weights, sums, goal, ceiling, radius: ceiling, leeway }
 }
 
 // Returns true if two other leaves are certainly closer than this one, or it's past the ceiling.
 pub fn Walk.rules_out(self, leaf: Leaf) -> Bool { leaf.least > @radius }
 
 // Returns the next leaf that can't be ruled out, or none if the walk is finished or out of steps.
-// It only gives up where it prunes, so it always finds two leaves first if it was given no radius
-// and no ceiling.
+// It only gives up where it prunes, so it always finds two leaves first if it has no ceiling.
 pub fn Walk.next(edit self, edit budget: Budget) -> Leaf? {
   claim result is not none or @is_finished or budget.is_spent()
 
@@ -196,7 +197,7 @@ fn Walk.take_leaf(edit self) -> Leaf {
     most: @frames.sum(frame => frame.most_cost()) + @leeway,
   }
 
-  if @given_radius is none { @radius = min(@radius, max(@closest, leaf.most)) }
+  if @goal is :closest_two { @radius = min(@radius, max(@closest, leaf.most)) }
   @closest = min(@closest, leaf.most)
   @bounds = proof_only(@bounds + [leaf.most])
   @frames[@level].advance()

@@ -11,7 +11,7 @@ fn expect_bounds_hold(rows: [List<F64>], edit rng: random.Rng, max_width: i128) 
   // These estimates have more bits than a Small keeps.
   unit = Integer.from_int(3).pow(50)
   numerators = rows.map(_ => unit.mul_int(rng.between(-499, 499)).shr(10))
-  var walk = Walk.new(Tail.of(factors), numerators.map(x => fixed.small(x, unit)))
+  var walk = Walk.new(Tail.of(factors), numerators.map(x => fixed.small(x, unit)), :closest_two)
 
   // A tail's unit is 2^-104 over the power of two that's below all of its variances.
   bits = factors.minors.map(minor => minor.magnitude.bit_length())
@@ -72,21 +72,22 @@ fn all_leaves(take walk: Walk, depth: Size) -> List<List<Int>> {
   found
 }
 
-test "a walk that's given a radius keeps it" {
+test "a walk for every leaf prunes by its ceiling alone" {
   rows: List<List<F64>> = [[4.0, 0.0], [0.0, 4.0]]
   tail = Tail.of((Lattice.of(rows, table.read(rows).entries) else panic("it's valid")).factors)
 
   // A distance of 25/4 takes in the 81 points of a disk whose radius is 5, with 12 on its edge.
-  expect all_leaves(Walk.new(tail, [0, 0], i128(25) << (tail.cost_bits - 2)), 2).size == 81
+  walk = Walk.new(tail, [0, 0], :every_leaf, i128(25) << (tail.cost_bits - 2))
+  expect all_leaves(walk, 2).size == 81
 }
 
-test "a walk stays under its ceiling, and still prunes by what it finds" {
+test "a walk for the closest two stays under its ceiling, and still prunes by what it finds" {
   rows: List<List<F64>> = [[4.0, 0.0], [0.0, 4.0]]
   tail = Tail.of((Lattice.of(rows, table.read(rows).entries) else panic("it's valid")).factors)
 
   // These are 64 times the ceiling, where the best is at 1, and the next two are at 9 and 17.
   for (ceiling, count) in [(0, 0), (1, 1), (8, 1), (9, 2), (1000, 2)] {
-    walk = Walk.new(tail, [0, 1 << 61], ceiling: i128(ceiling) << (tail.cost_bits - 6))
+    walk = Walk.new(tail, [0, 1 << 61], :closest_two, i128(ceiling) << (tail.cost_bits - 6))
     expect all_leaves(walk, 2).size == count
   }
 }
@@ -95,7 +96,7 @@ test "skipping leaves one vector for each choice of the first levels" (seed: u32
   var rng = random.new(seed)
   rows = samples.fine(edit rng, size % 5 + 1, 0.1).covariance
   tail = Tail.of((Lattice.of(rows, table.read(rows).entries) else panic("it's valid")).factors)
-  walk = Walk.new(tail, rows.map(_ => rng.between(-1024, 1024) << 52), i128(1) << 103)
+  walk = Walk.new(tail, rows.map(_ => rng.between(-1024, 1024) << 52), :every_leaf, i128(1) << 103)
 
   depth = rng.between(1, rows.size)
   var expected = all_leaves(walk, rows.size)
