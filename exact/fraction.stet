@@ -59,6 +59,14 @@ pub fn Fraction.from_float(x: F64) -> Fraction {
   Fraction { numerator: scaled(x, places), denominator: power_of_two(places) }
 }
 
+// Returns digits * 2^exponent.
+pub fn Fraction.from_binary(digits: Int, exponent: Int) -> Fraction {
+  Fraction {
+    numerator: Integer.from_int(digits).shl(max(exponent, 0)),
+    denominator: power_of_two(max(-exponent, 0)),
+  }
+}
+
 // Returns -1, 0 or 1, as this fraction is less than, equal to or greater than `other`.
 pub fn Fraction.compare(self, other: Fraction) -> Int {
   claim result

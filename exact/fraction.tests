@@ -41,4 +41,8 @@ test "a fraction beyond the largest float is infinite" {
 expect fraction(7, 3).split_at_nearest() == (Integer.from_int(2), fraction(1, 3))
 expect fraction(-7, 3).split_at_nearest() == (Integer.from_int(-2), fraction(-1, 3))
 expect fraction(5, 2).split_at_nearest() == (Integer.from_int(3), fraction(-1, 2))
+
+expect Fraction.from_binary(3, 2) == fraction(12, 1)
+  and Fraction.from_binary(3, -2) == fraction(3, 4)
+
 expect binary_places([8.0, 0.375, 0.5]) == 3

@@ -56,9 +56,13 @@ pub fn Prefix.fix(edit self, factors: Factors, take count: Integer) {
   @counts.push(count)
 }
 
-// Returns the squared distance so far. Fixing more levels never makes it smaller.
-pub fn Prefix.distance(self, factors: Factors) -> Fraction {
-  Fraction { numerator: @cost, denominator: factors.minors[@level()].mul(@unit).mul(@unit) }
+// Returns the squared distance so far, where the factors are those of a table times 2^places.
+// Fixing more levels never makes it smaller.
+pub fn Prefix.distance(self, factors: Factors, places: Size) -> Fraction {
+  Fraction {
+    numerator: @cost.shl(places),
+    denominator: factors.minors[@level()].mul(@unit).mul(@unit),
+  }
 }
 
 // Returns about how many 64-bit words each of its numbers takes.

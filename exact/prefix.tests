@@ -11,7 +11,7 @@ test "fixing a level moves the estimates of the later ones" {
 
   prefix.fix(factors, Integer.from_int(1))
   expect prefix.center(factors, 1).to_float() == 3.25
-  expect prefix.distance(factors).to_float() == 0.0625
+  expect prefix.distance(factors, 0).to_float() == 0.0625
 }
 
 test "a distance is exactly the model's" (seed: u32, size: u8) {
@@ -25,9 +25,9 @@ test "a distance is exactly the model's" (seed: u32, size: u8) {
   numerators = survey.estimates.map(x => fraction.scaled(x, places))
   var prefix = Prefix.new(numerators, fraction.power_of_two(places))
   for count in counts { prefix.fix(factors, Integer.from_int(count)) }
-  found = prefix.distance(factors)
+  found = prefix.distance(factors, whole.places)
 
   weights = model.inverse(survey.covariance) else panic("it's valid")
-  expect model.rational(found.numerator.shl(whole.places), found.denominator)
+  expect model.rational(found.numerator, found.denominator)
     == model.distance(weights, survey.estimates, counts)
 }

@@ -14,8 +14,7 @@ fn expect_as_exact(survey: Survey, vectors: [List<Int>]) {
   expected = vectors.map(counts => {
     var prefix = Prefix.new(numerators, fraction.power_of_two(places))
     for count in counts { prefix.fix(plain, Integer.from_int(count)) }
-    distance = prefix.distance(plain)
-    Fraction { ..distance, numerator: distance.numerator.shl(whole.places) }
+    prefix.distance(plain, whole.places)
   })
 
   // These are the tightest limits that a caller may give.

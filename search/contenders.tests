@@ -1,7 +1,9 @@
 import random
 import ../exact/factors { Factors }
+import ../exact/fraction
 import ../exact/table
 import ../tests/samples { Survey }
+import ./fixed
 import ./ranking { Entry }
 import ./route { Exact }
 
@@ -22,7 +24,7 @@ fn enter_all(factors: Factors, places: Size, prefix: Prefix, edit contest: Conte
     loop {
       var longer = copy prefix
       longer.fix(factors, below.add_int(offset))
-      if not contest.cutoff.admits(fraction.shifted(longer.distance(factors), places)) { break }
+      if not contest.cutoff.admits(longer.distance(factors, places)) { break }
       enter_all(factors, places, longer, edit contest)
       offset += stride
     }

@@ -2,8 +2,6 @@
 
 import big { Integer }
 import ../exact/cutoff { Cutoff }
-import ../exact/fraction
-import ../exact/prefix { Prefix }
 import ../exact/problem { Problem }
 import ../exact/table { WholeTable }
 import ../reduce/lattice { Lattice }
@@ -13,8 +11,9 @@ import ./contest { Contest }
 import ./outcome { Candidate, Outcome }
 import ./ranking { Entry }
 import ./search { Search }
+import ./space { Space }
 import ./tail { Tail }
-import ./trim { Gauge, Trim }
+import ./trim { Trim }
 
 pub type Exact {
   lattice: Lattice,
@@ -27,17 +26,19 @@ pub type Exact {
 // Takes a well-formed table.
 pub fn Exact.of(rows: [List<F64>]) -> Exact fails Problem {
   whole = table.read(rows)
-  match trim.of(whole) {
-    some((short, cut_off)) => Exact.of_whole(rows, short, cut_off)
-    none => Exact.of_whole(rows, whole, none)
-  }
+  (short, trim) = Trim.of(whole) else return Exact.of_whole(rows, whole, none)
+  Exact.of_whole(rows, short, trim)
 }
 
-// Takes the table as whole numbers too, which may have been trimmed.
-pub fn Exact.of_whole(rows: [List<F64>], whole: WholeTable, take cut_off: Trim?) -> Exact
+// Takes the table as whole numbers too, with a `trim` if those were cut short.
+pub fn Exact.of_whole(rows: [List<F64>], whole: WholeTable, take trim: Trim?) -> Exact
     fails Problem {
   lattice = Lattice.of(table.rounded(rows), whole.entries) else fail :not_positive_definite
-  Exact { tail: Tail.of(lattice.factors), lattice, places: whole.places, trim: cut_off }
+  Exact { tail: Tail.of(lattice.factors), lattice, places: whole.places, trim }
+}
+
+pub fn Exact.space(self, estimates: [F64]) -> Space {
+  Space.new(@lattice, @tail, @places, @trim, estimates)
 }
 
 // Takes one finite estimate for each row. Even if it runs out of steps, its two vectors are the
@@ -62,20 +63,11 @@ pub fn Exact.search(
 
   claim budget.follows(old budget)
 
-  found = search.run(@lattice, @tail, @start(estimates), seen, budget, @gauge(estimates))
+  found = search.run(@space(estimates), seen, budget)
   budget = found.budget
-
-  // Both numerators are shifted alike, which keeps their order.
-  proof if found.ranking.entries.size >= 2 {
-    (first, second) = (found.ranking.entries[0].distance, found.ranking.entries[1].distance)
-    factor = big.power(2, @places)
-    prove first.numerator.value() * factor * second.denominator.value()
-      <= second.numerator.value() * factor * first.denominator.value()
-  }
-
   Outcome {
-    best: @candidate(found.ranking.entries[0]),
-    runner_up: @candidate(found.ranking.entries[1]),
+    best: candidate(found.ranking.entries[0]),
+    runner_up: candidate(found.ranking.entries[1]),
     is_runner_up_tied: found.ranking.is_runner_up_tied(),
     is_finished: found.is_finished,
   }
@@ -95,7 +87,7 @@ pub fn Exact.contest(
     last search.run_for_best returned run
       and run.is_finished
       and contest.best == run.ranking.entries[0].counts
-      and contest.cutoff.best == fraction.shifted(run.ranking.entries[0].distance, @places)
+      and contest.cutoff.best == run.ranking.entries[0].distance
   } else {
     budget.is_spent()
   }
@@ -113,44 +105,28 @@ pub fn Exact.contest(
 
   claim budget.follows(old budget)
 
-  (start, gauge) = (@start(estimates), @gauge(estimates))
-  found = search.run_for_best(@lattice, @tail, start, seen, budget, gauge)
+  space = @space(estimates)
+  found = search.run_for_best(space, seen, budget)
   budget = found.budget
   if not found.is_finished { return none }
 
-  entries = found.ranking.entries.map(entry => {
-    Entry { ..entry, distance: fraction.shifted(entry.distance, @places) }
-  })
-
-  var contest = Contest.new(entries[0], ratio, gap)
-  if entries.size > 1 {
-    if contest.cutoff.admits(entries[1].distance) {
-      contest.enter(entries[1].counts)
-    } else if found.reaches(found.ranking.entries[1].distance) {
+  var contest = Contest.new(found.ranking.entries[0], ratio, gap)
+  if found.ranking.entries.get(1) is some(rival) {
+    if contest.cutoff.admits(rival.distance) {
+      contest.enter(rival.counts)
+    } else if found.reaches(rival.distance) {
       return contest
     }
   }
 
-  contenders.run(@lattice, @tail, @places, start, contest, edit budget, gauge)
+  contenders.run(space, contest, edit budget)
 }
 
-fn Exact.start(self, estimates: [F64]) -> Prefix {
-  places = fraction.binary_places(estimates)
-  numerators = @lattice.basis.to_reduced(estimates.map(x => fraction.scaled(x, places)))
-  Prefix.new(numerators, fraction.power_of_two(places))
-}
-
-fn Exact.gauge(self, estimates: [F64]) -> Gauge? { Gauge.new(try @trim, estimates) }
-
-fn Exact.candidate(self, entry: Entry) -> Candidate fails Problem {
-  claim if succeeds {
-    result.distance.numerator.value() == entry.distance.numerator.value() * big.power(2, @places)
-      and result.distance.denominator == entry.distance.denominator
-  }
-
+fn candidate(entry: Entry) -> Candidate fails Problem {
+  claim if succeeds { result.distance == entry.distance }
   claim if succeeds { result.counts == entry.counts.map(count => count.value()) }
 
   var counts = List<Int>()
   for i, count in entry.counts { counts.push(count.to_int() else fail :count_too_large(i)) }
-  Candidate { counts, distance: fraction.shifted(entry.distance, @places) }
+  Candidate { counts, distance: entry.distance }
 }

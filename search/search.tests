@@ -3,12 +3,14 @@ import ../exact/factors { Factors }
 import ../exact/fraction
 import ../exact/table
 import ../tests/samples { Survey }
+import ./fixed
+import ./route { Exact }
 
 // Searches the unreduced table with exact distances alone. It tries every count within the radius
 // on both sides of each center, so it needs no order.
-fn collect(factors: Factors, prefix: Prefix, radius: Ranking, edit found: Ranking) {
+fn collect(factors: Factors, places: Size, prefix: Prefix, radius: Ranking, edit found: Ranking) {
   if prefix.level() == factors.size() {
-    return found.offer(Entry { counts: prefix.counts, distance: prefix.distance(factors) })
+    return found.offer(Entry { counts: prefix.counts, distance: prefix.distance(factors, places) })
   }
 
   center = prefix.center(factors, prefix.level())
@@ -18,31 +20,31 @@ fn collect(factors: Factors, prefix: Prefix, radius: Ranking, edit found: Rankin
     loop {
       var longer = copy prefix
       longer.fix(factors, below.add_int(offset))
-      if radius.rules_out(longer.distance(factors)) { break }
-      collect(factors, longer, radius, edit found)
+      if radius.rules_out(longer.distance(factors, places)) { break }
+      collect(factors, places, longer, radius, edit found)
       offset += stride
     }
   }
 }
 
 fn expect_as_plain_search(survey: Survey) {
-  entries = table.read(survey.covariance).entries
-  lattice = Lattice.of(survey.covariance, entries) else panic("it's valid")
-  places = fraction.binary_places(survey.estimates)
-  numerators = survey.estimates.map(x => fraction.scaled(x, places))
-  unit = fraction.power_of_two(places)
-  start = Prefix.new(lattice.basis.to_reduced(numerators), unit)
-  search = run(lattice, Tail.of(lattice.factors), start, [], Budget.new(100_000_000))
+  whole = table.read(survey.covariance)
+  exact = Exact.of_whole(survey.covariance, whole, none)
+  space = exact.space(survey.estimates)
+  search = run(space, [], Budget.new(100_000_000))
   expect search.is_finished
 
+  places = fraction.binary_places(survey.estimates)
+  numerators = survey.estimates.map(x => fraction.scaled(x, places))
+  start = Prefix.new(numerators, fraction.power_of_two(places))
+  factors = Factors.of(whole.entries) else panic("it's valid")
   var plain = Ranking.new()
-  factors = Factors.of(entries) else panic("it's valid")
-  collect(factors, Prefix.new(numerators, unit), search.ranking, edit plain)
+  collect(factors, whole.places, start, search.ranking, edit plain)
   expect search.ranking.entries[..2] == plain.entries[..2]
   expect search.ranking.is_runner_up_tied() == plain.is_runner_up_tied()
 
   // Under a ceiling the best is the same, and so is a runner-up that's within it.
-  short = run_for_best(lattice, Tail.of(lattice.factors), start, [], Budget.new(100_000_000), none)
+  short = run_for_best(space, [], Budget.new(100_000_000))
   expect short.is_finished and short.ranking.entries[0] == plain.entries[0]
   if short.reaches(plain.entries[1].distance) {
     expect short.ranking.entries[1] == plain.entries[1]

@@ -15,7 +15,6 @@ import ../exact/problem { Problem }
 import ../exact/table { WholeTable }
 import ../exact/words
 import ../modular/minors { Place }
-import ./fixed
 
 // A table with no more rows than this, or with fewer bits to cut, is searched sooner as it is.
 const few_rows = 8
@@ -28,12 +27,12 @@ const spare_bits = 31
 // The first guess is that no combination of the counts is this many bits more certain than any one.
 const first_depth = 8
 
-// The true table, whose whole numbers are `cut` bits longer than the trimmed one's.
-pub type Trim { entries: Matrix, cut: Size, margin_bits: Size }
+// The true table, and how close to it the trimmed one is.
+pub type Trim { whole: WholeTable, pub readonly margin_bits: Size }
 
 // Returns a trimmed table and what it takes to make up for that, unless there's too little to cut.
 // It may find that the table is invalid. If it returns one, both tables are valid.
-pub fn of(whole: WholeTable) -> (WholeTable, Trim)? fails Problem {
+pub fn Trim.of(whole: WholeTable) -> (WholeTable, Trim)? fails Problem {
   claim if succeeds and result is not none { last minors.is_positive_definite returned true }
   claim if fails {
     fails :not_positive_definite and last minors.is_positive_definite returned false
@@ -52,8 +51,7 @@ pub fn of(whole: WholeTable) -> (WholeTable, Trim)? fails Problem {
     cut = min(floor - margin_bits - (4 * size).bit_width(), whole.places)
     is_worth_it = cut >= fewest_bits_to_cut
     if is_worth_it and shortened(whole.entries, cut, margin_bits) is some(entries) {
-      trim = Trim { entries: whole.entries, cut, margin_bits }
-      return (WholeTable { entries, places: whole.places - cut }, trim)
+      return (WholeTable { entries, places: whole.places - cut }, Trim { whole, margin_bits })
     }
 
     // Long numbers would take far longer to show this by being factored.
@@ -84,18 +82,13 @@ fn plus_diagonal(take entries: Matrix, amount: Integer) -> Matrix {
   entries
 }
 
-// Measures vectors from one set of estimates, by the true table.
-pub type Gauge { trim: Trim, estimates: List<F64> }
-
-pub fn Gauge.new(take trim: Trim, estimates: [F64]) -> Gauge { Gauge { trim, estimates } }
-
-// Returns the vectors' true distances, at the trimmed table's scale.
-pub fn Gauge.distances(self, vectors: [List<Integer>]) -> List<Fraction> {
-  (size, places) = (@estimates.size, fraction.binary_places(@estimates))
-  numerators = @estimates.map(x => fraction.scaled(x, places))
+// Returns the vectors' distances by the true table.
+pub fn Trim.true_distances(self, estimates: [F64], vectors: [List<Integer>]) -> List<Fraction> {
+  (size, places) = (estimates.size, fraction.binary_places(estimates))
+  numerators = estimates.map(x => fraction.scaled(x, places))
 
   // Each vector's misses x are one more row, and eliminating Q leaves -xᵀ adj(Q) x on its diagonal.
-  var rows = List.filled_by(size, i => copy @trim.entries[i][..i + 1]), wanted = List<Place>()
+  var rows = List.filled_by(size, i => copy @whole.entries[i][..i + 1]), wanted = List<Place>()
   for counts in vectors {
     wanted.push(Place { row: rows.size, column: rows.size })
     var row = List.filled_by(size, i => numerators[i].sub(counts[i].shl(places)))
@@ -105,18 +98,12 @@ pub fn Gauge.distances(self, vectors: [List<Integer>]) -> List<Fraction> {
 
   (determinant, found) = minors.eliminate(rows, size, wanted)
   denominator = determinant.shl(2 * places)
-  found.map(entry => Fraction { numerator: entry.neg().shl(@trim.cut), denominator })
+  found.map(entry => Fraction { numerator: entry.neg().shl(@whole.places), denominator })
 }
 
 // Returns about how many steps of a search take as long as measuring this many vectors does.
-pub fn Gauge.steps_for(self, vectors: Size) -> Size {
-  size = @estimates.size
-  length = List.filled_by(size, i => words.bits(@trim.entries[i][i])).sum().ceil_div(64)
+pub fn Trim.steps_to_measure(self, vectors: Size) -> Size {
+  size = @whole.entries.size
+  length = List.filled_by(size, i => words.bits(@whole.entries[i][i])).sum().ceil_div(64)
   length * ((size + vectors).pow(3) / 100 + 10 * size) + (vectors + 1) * length * length / 8
-}
-
-// Returns more than a true distance can exceed this one by, times 2^bits.
-pub fn Gauge.excess(self, distance: Fraction, bits: Int) -> Integer {
-  fixed.shifted_quotient(distance.numerator, distance.denominator, bits - @trim.margin_bits)
-    .add_int(1)
 }

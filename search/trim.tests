@@ -33,13 +33,14 @@ fn expect_same_answers(trimmed: Exact, plain: Exact, estimates: [F64], edit rng:
 }
 
 // Checks in whole numbers that T is between Q and (1 + t) Q.
-fn expect_within_margin(short: Matrix, trim: Trim) {
+fn expect_within_margin(trimmed: WholeTable, trim: Trim) {
+  (short, long, cut) = (trimmed.entries, trim.whole.entries, trim.whole.places - trimmed.places)
   excess = List.filled_by(short.size, i => List.filled_by(short.size, j => {
-    short[i][j].shl(trim.cut).sub(trim.entries[i][j])
+    short[i][j].shl(cut).sub(long[i][j])
   }))
 
   room = List.filled_by(short.size, i => List.filled_by(short.size, j => {
-    trim.entries[i][j].sub(excess[i][j].shl(trim.margin_bits))
+    long[i][j].sub(excess[i][j].shl(trim.margin_bits))
   }))
 
   expect Factors.of(excess) is not none and Factors.of(room) is not none
@@ -49,8 +50,8 @@ test "trimming changes no answer, even where only what was cut breaks a tie" (se
   var rng = random.new(seed)
   survey = with_tiny_entries(samples.patchy(edit rng, few_rows + 1), edit rng)
   whole = table.read(survey.covariance)
-  (short, trim) = of(whole) else return
-  expect_within_margin(short.entries, trim)
+  (short, trim) = Trim.of(whole) else return
+  expect_within_margin(short, trim)
   plain = Exact.of_whole(survey.covariance, whole, none)
   expect_same_answers(Exact.of(survey.covariance), plain, survey.estimates, edit rng)
 }
@@ -67,9 +68,9 @@ test "nor does the roughest trimming that a wide margin allows" (seed: u32, size
   var cut = 100, margin_bits = 40
   loop {
     if shortened(whole.entries, cut, margin_bits) is some(entries) {
-      trim = Trim { entries: whole.entries, cut, margin_bits }
-      expect_within_margin(entries, trim)
+      trim = Trim { whole, margin_bits }
       short = WholeTable { entries, places: whole.places - cut }
+      expect_within_margin(short, trim)
       plain = Exact.of_whole(survey.covariance, whole, none)
       trimmed = Exact.of_whole(survey.covariance, short, trim)
       return expect_same_answers(trimmed, plain, survey.estimates, edit rng)
@@ -85,13 +86,13 @@ test "a table with tiny entries is trimmed, or else refused, as its hidden varia
   (rows[10][11], rows[11][10]) = (1.0, 1.0)
   for bits in [0, 10, 30, 52] {
     rows[11][11] = 1.0 + (1.0).ldexp(-bits)
-    (short, trim) = of(table.read(rows)) else panic("it's worth trimming")
+    (short, trim) = Trim.of(table.read(rows)) else panic("it's worth trimming")
     expect short.places < 60 + 3 * bits + 20
-    expect_within_margin(short.entries, trim)
+    expect_within_margin(short, trim)
   }
 
   rows[11][11] = each(1.0, 0.5, 0.0, -1.0)
-  expect of(table.read(rows)) fails :not_positive_definite
+  expect Trim.of(table.read(rows)) fails :not_positive_definite
 }
 
 test "a table that only a tiny entry makes invalid is refused" {

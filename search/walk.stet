@@ -4,12 +4,18 @@
 // upper bounds of two vectors that it has already found, or above its ceiling. It hands every other
 // vector back.
 
+import big { Integer }
 import ./budget { Budget }
 import ./fixed { Fixed, Parts, Scale, Small }
 import ./tail { Tail }
 
 // Counts for all of a tail's levels, and bounds on their squared distance in the tail's own units.
 pub data Leaf { counts: List<Int>, least: i128, most: i128 }
+
+// Returns its counts, where those were offsets from an origin.
+pub fn Leaf.counts_from(self, origin: [Integer]) -> List<Integer> {
+  List.filled_by(origin.size, at => origin[at].add_int(@counts[at]))
+}
 
 // Which of the leaves under its ceiling a walk has to find.
 pub type Goal = closest_two | every_leaf

@@ -1,4 +1,3 @@
-import big { Integer }
 import random
 import ../exact/prefix { Prefix }
 import ../exact/table
@@ -36,7 +35,7 @@ fn expect_bounds_hold(rows: [List<F64>], edit rng: random.Rng, max_width: i128) 
       prefix.fix(factors, Integer.from_int(count))
     }
 
-    exact = prefix.distance(factors)
+    exact = prefix.distance(factors, 0)
     floor = fixed.shifted_quotient(exact.numerator, exact.denominator, 104 + exponent).to_i128()
     expect floor is some(cost) and leaf.least <= cost < leaf.most
     expect leaf.most - leaf.least < max_width
