@@ -5,6 +5,9 @@
 
 part of route
 
+// A hunt fails with this at a vector that's too large for floats or for the primes.
+type TooLarge {}
+
 type Hunt {
   contest: Contest,
   budget: Budget,
@@ -17,8 +20,6 @@ type Hunt {
   // So one that costs less than `inner` is a contender, and one that costs more than `outer` isn't.
   inner: F64,
   outer: F64,
-  // True if it stopped at a vector that's too large for floats or for the primes.
-  is_stuck: Bool = false,
 }
   claim every method {
     @budget.follows(old @budget)
@@ -42,7 +43,10 @@ pub fn Quick.contest(
       and contest.cutoff.best == closest.best.distance
   }
 
-  claim if succeeds and result is :done(some(_)) { Hunt.explore never returned :out_of_steps }
+  claim if succeeds and result is :done(some(_)) {
+    Hunt.explore never returned :out_of_steps and Hunt.explore never failed
+  }
+
   claim if succeeds and result is :done(none) { budget.is_spent() }
   claim before Shortlist.new(margin_bits, _) { margin_bits == @metric.margin_bits }
   claim before Cutoff.new(_, by_ratio, by_gap) {
@@ -84,21 +88,24 @@ pub fn Quick.contest(
     outer,
   }
 
-  branch = hunt.explore(self, Path.new(@tree, hunt.reduced))
+  branch = hunt.explore(self, Path.new(@tree, hunt.reduced)) catch TooLarge(_) {
+    budget = hunt.budget
+    return :handed_over([best, runner_up])
+  }
+
   budget = hunt.budget
-  if hunt.is_stuck { return :handed_over([best, runner_up]) }
   :done(if branch is :out_of_steps { none } else { hunt.contest })
 }
 
 // Tries counts for the next level, nearest first, until one is already past the cutoff.
 // allow(may-not-terminate): each call is one level deeper, and there's a level for each count.
-simd fn Hunt.explore(edit self, quick: Quick, take path: Path) -> Branch {
-  claim if result is :out_of_steps { @budget.is_spent() or @is_stuck }
+simd fn Hunt.explore(edit self, quick: Quick, take path: Path) -> Branch fails TooLarge {
+  claim if succeeds and result is :out_of_steps { @budget.is_spent() }
 
-  // A branch that ran out of steps is never passed off as done.
-  claim if result is not :out_of_steps {
-    not (Hunt.explore returned :out_of_steps) and not (Hunt.judge returned :out_of_steps)
-  }
+  // A branch that ran out of steps, or came to a vector that it couldn't judge, is never passed off
+  // as done.
+  claim if succeeds and result is not :out_of_steps { Hunt.explore never returned :out_of_steps }
+  claim if succeeds { Hunt.explore never failed and Hunt.judge never failed }
 
   if path.level == @depths.size { return @judge(quick, path.finish(quick.tree)) }
 
@@ -124,16 +131,18 @@ simd fn Hunt.explore(edit self, quick: Quick, take path: Path) -> Branch {
 }
 
 // Enters a vector if it's a contender that disputes a count.
-fn Hunt.judge(edit self, quick: Quick, leaf: Leaf) -> Branch {
+fn Hunt.judge(edit self, quick: Quick, leaf: Leaf) -> Branch fails TooLarge {
+  claim if succeeds { result is not :out_of_steps }
+
   @budget.charge(4 * @depths.size)
-  offsets = quick.metric.change.to_original(quick.counts_of(leaf, @reduced)) else return @give_up()
+  offsets = quick.metric.change.to_original(quick.counts_of(leaf, @reduced)) else fail TooLarge {}
   counts = offsets.map(whole)
   if not @contest.is_disputed_by(counts) { return :undisputed }
 
   cost = leaf.cost.high
   if cost >= @inner {
     @budget.charge(quick.table.steps_to_factor())
-    exact = quick.table.distances(@fractions, [offsets], cost.frexp().1 + 1) else return @give_up()
+    exact = quick.table.distances(@fractions, [offsets], cost.frexp().1 + 1) else fail TooLarge {}
     if not ((fraction.rough_size(exact[0]) - cost).abs() <= cost * @margin / 2.0) {
       panic("a cost in floats is near its exact distance")
     }
@@ -143,9 +152,4 @@ fn Hunt.judge(edit self, quick: Quick, leaf: Leaf) -> Branch {
 
   @contest.enter(counts)
   :undisputed
-}
-
-fn Hunt.give_up(edit self) -> Branch {
-  @is_stuck = true
-  :out_of_steps
 }
