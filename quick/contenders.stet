@@ -12,12 +12,8 @@ type Hunt {
   contest: Contest,
   budget: Budget,
   depths: List<Size>,
-  // The estimates, in the caller's basis and in the reduced one.
-  fractions: List<F64>,
-  reduced: List<F64>,
-  // Any vector but the best costs its distance to within half of this share of it.
-  margin: F64,
-  // So one that costs less than `inner` is a contender, and one that costs more than `outer` isn't.
+  // Any vector but the best costs its distance to within half of the metric's margin. So one that
+  // costs less than `inner` is a contender, and one that costs more than `outer` isn't.
   inner: F64,
   outer: F64,
 }
@@ -35,19 +31,21 @@ pub fn Quick.contest(
   ratio: F64,
   gap: F64,
   edit budget: Budget,
-) -> Ending<Contest?> fails Problem {
-  claim if succeeds and result is :done(some(contest)) {
-    last Quick.fill returned :done(closest)
-      and closest.is_finished
-      and contest.best.map(count => count.value()) == closest.best.counts
-      and contest.cutoff.best == closest.best.distance
+) -> Ending<Contest?> {
+  claim if result is :done(some(contest)) {
+    last plan.search returned true
+      and last Closest.of returned closest
+      and contest.cutoff.best == closest.first.distance
+      and any whole_counts(offsets) returned counts {
+        identical(offsets, closest.first.offsets) and contest.best == counts
+      }
   }
 
-  claim if succeeds and result is :done(some(_)) {
+  claim if result is :done(some(_)) {
     Hunt.explore never returned :out_of_steps and Hunt.explore never failed
   }
 
-  claim if succeeds and result is :done(none) { budget.is_spent() }
+  claim if result is :done(none) { budget.is_spent() }
   claim before Shortlist.new(margin_bits, _) { margin_bits == @metric.margin_bits }
   claim before Cutoff.new(_, by_ratio, by_gap) {
     identical(by_ratio, ratio) and identical(by_gap, gap)
@@ -56,20 +54,23 @@ pub fn Quick.contest(
   claim budget.follows(old budget)
 
   var found = Shortlist.new(@metric.margin_bits, Rule { ratio, gap })
-  outcome = match @fill(edit found, fractions, edit budget) {
-    :done(outcome) => outcome
+  target = @target(fractions)
+  is_finished = @fill(edit found, target, edit budget)
+  Closest { first, second, .. } = match @rank(found, target) {
+    :done(closest) => closest
     :handed_over(seen) => return :handed_over(seen)
   }
 
-  if not outcome.is_finished { return :done(none) }
-  best = outcome.best.counts.map(Integer.from_int)
-  runner_up = outcome.runner_up.counts.map(Integer.from_int)
-  var contest =
-    Contest.new(ranking.Entry { counts: best, distance: outcome.best.distance }, ratio, gap)
-  (cutoff, margin) = (contest.cutoff.distance.to_float(), (1.0).ldexp(-@metric.margin_bits))
-  outer = cutoff * (1.0 + margin)
-  if contest.cutoff.admits(outcome.runner_up.distance) {
-    contest.enter(runner_up)
+  if not is_finished { return :done(none) }
+
+  // The rule may have ended the search short of the runner-up, so the rival is only the next
+  // closest that it saw.
+  (best, rival) = (whole_counts(first.offsets), whole_counts(second.offsets))
+  var contest = Contest.new(Entry { counts: best, distance: first.distance }, ratio, gap)
+  (cutoff, margin) = (contest.cutoff.distance.to_float(), @metric.margin())
+  (inner, outer) = (cutoff * (1.0 - margin), cutoff * (1.0 + margin))
+  if contest.cutoff.admits(second.distance) {
+    contest.enter(rival)
   } else if found.reaches(outer) {
     return :done(contest)
   }
@@ -77,20 +78,10 @@ pub fn Quick.contest(
   depths = @metric.change.depths()
   if contest.depth(depths) == 0 { return :done(contest) }
 
-  var hunt = Hunt {
-    contest,
-    budget,
-    depths,
-    fractions,
-    reduced: @metric.change.to_reduced(fractions),
-    margin,
-    inner: cutoff * (1.0 - margin),
-    outer,
-  }
-
-  branch = hunt.explore(self, Path.new(@tree, hunt.reduced)) catch TooLarge(_) {
+  var hunt = Hunt { contest, budget, depths, inner, outer }
+  branch = hunt.explore(self, target, Path.new(@tree, target.reduced)) catch TooLarge(_) {
     budget = hunt.budget
-    return :handed_over([best, runner_up])
+    return :handed_over([best, rival])
   }
 
   budget = hunt.budget
@@ -99,7 +90,8 @@ pub fn Quick.contest(
 
 // Tries counts for the next level, nearest first, until one is already past the cutoff.
 // allow(may-not-terminate): each call is one level deeper, and there's a level for each count.
-simd fn Hunt.explore(edit self, quick: Quick, take path: Path) -> Branch fails TooLarge {
+simd fn Hunt.explore(edit self, quick: Quick, target: Target, take path: Path) -> Branch
+    fails TooLarge {
   claim if succeeds and result is :out_of_steps { @budget.is_spent() }
 
   // A branch that ran out of steps, or came to a vector that it couldn't judge, is never passed off
@@ -107,7 +99,7 @@ simd fn Hunt.explore(edit self, quick: Quick, take path: Path) -> Branch fails T
   claim if succeeds and result is not :out_of_steps { Hunt.explore never returned :out_of_steps }
   claim if succeeds { Hunt.explore never failed and Hunt.judge never failed }
 
-  if path.level == @depths.size { return @judge(quick, path.finish(quick.tree)) }
+  if path.level == @depths.size { return @judge(quick, target, path.finish(quick.tree)) }
 
   var offset = 0.0
   while path.cost_with(quick.tree, offset) <= @outer {
@@ -117,7 +109,7 @@ simd fn Hunt.explore(edit self, quick: Quick, take path: Path) -> Branch fails T
     var longer = copy path
     longer.fix(quick.tree, offset)
     if longer.least_cost(quick.tree) <= @outer {
-      match @explore(quick, longer) {
+      match @explore(quick, target, longer) {
         :searched => {}
         :undisputed => if @contest.depth(@depths) <= path.level { return :undisputed }
         :out_of_steps => return :out_of_steps
@@ -131,25 +123,24 @@ simd fn Hunt.explore(edit self, quick: Quick, take path: Path) -> Branch fails T
 }
 
 // Enters a vector if it's a contender that disputes a count.
-fn Hunt.judge(edit self, quick: Quick, leaf: Leaf) -> Branch fails TooLarge {
+fn Hunt.judge(edit self, quick: Quick, target: Target, leaf: Leaf) -> Branch fails TooLarge {
   claim if succeeds { result is not :out_of_steps }
 
   @budget.charge(4 * @depths.size)
-  offsets = quick.metric.change.to_original(quick.counts_of(leaf, @reduced)) else fail TooLarge {}
-  counts = offsets.map(whole)
+  offsets = quick.offsets_of(leaf, target) else fail TooLarge {}
+  counts = whole_counts(offsets)
   if not @contest.is_disputed_by(counts) { return :undisputed }
 
-  cost = leaf.cost.high
-  if cost >= @inner {
+  if leaf.cost.high >= @inner {
     @budget.charge(quick.table.steps_to_factor())
-    exact = quick.table.distances(@fractions, [offsets], cost.frexp().1 + 1) else fail TooLarge {}
-    if not ((fraction.rough_size(exact[0]) - cost).abs() <= cost * @margin / 2.0) {
-      panic("a cost in floats is near its exact distance")
-    }
-
+    exact = quick.measure([leaf], [offsets], target, leaf.cost.high) else fail TooLarge {}
     if not @contest.cutoff.admits(exact[0]) { return :searched }
   }
 
   @contest.enter(counts)
   :undisputed
+}
+
+fn whole_counts(offsets: [F64]) -> List<Integer> {
+  offsets.map(x => Integer.from_int(x.to_int() else panic("an offset is small")))
 }

@@ -55,6 +55,8 @@ pub fn Metric.certify(table: Grid, take change: Change, rests: [List<F64>] = [])
   if is_above(reduced, shift) { Metric { change, factors, margin_bits } } else { none }
 }
 
+pub fn Metric.margin(self) -> F64 { (1.0).ldexp(-@margin_bits) }
+
 // Returns t. Two distances may be off in opposite directions, and a third of the margin is for the
 // walk.
 fn tolerance_for(margin_bits: Size) -> F64 { (1.0 / 3.0).ldexp(-margin_bits) }

@@ -256,3 +256,12 @@ test "so is a runner-up that's too large, before anything is ranked" {
   expect found.best.distance.to_float().to_fixed(5) == "474.62918"
   expect found.runner_up.distance.to_float().to_fixed(5) == "482.82118"
 }
+
+test "a cost is near a distance that's within half of the margin" {
+  expect [4093.0, 4094.0, 4098.0, 4099.0, F64.nan()].map(d => is_near(4096.0, d, 4100.0 / 1024.0))
+    == [false, true, true, false, false]
+}
+
+test "the limit on the distances leaves room for one that's just past the radius" {
+  expect is_near(4095.0, 4096.0, 4095.0 / 1024.0) and distance_exponent(4095.0) == 13
+}

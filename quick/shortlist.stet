@@ -79,14 +79,6 @@ pub fn Shortlist.offer(edit self, take leaf: Leaf) {
 // Says whether a finished search has seen the runner-up, or else all that costs at most this.
 pub fn Shortlist.reaches(self, cost: F64) -> Bool { @reach == @radius or cost <= @reach.high }
 
-// Returns an exponent such that each leaf's true distance is below 2^exponent.
-pub fn Shortlist.distance_exponent(self) -> Int { @radius.high.frexp().1 + 1 }
-
-// Says whether a leaf's cost is as near its true distance as the margin supposes.
-pub fn Shortlist.agrees_with(self, leaf: Leaf, distance: F64) -> Bool {
-  (leaf.cost.high - distance).abs() <= @radius.high * (@widening - 1.0) / 2.0
-}
-
 // Takes in what another walk has found. That one may have passed over leaves if it was crowded, so
 // this one stays crowded.
 pub fn Shortlist.merge(edit self, other: Shortlist) {

@@ -61,17 +61,3 @@ test "a crowd stays a crowd once it's been left behind, and when it's merged" {
   found.merge(crowd)
   expect found.is_crowded
 }
-
-test "a cost agrees with a distance that's within half of the margin" {
-  var found = Shortlist.new(10)
-  for n in 0..2 { found.offer(leaf(F64(n), 4096.0)) }
-  expect [4093.0, 4094.0, 4098.0, 4099.0, F64.nan()].map(d => found.agrees_with(found.leaves[0], d))
-    == [false, true, true, false, false]
-}
-
-test "the limit on the distances leaves room for one that's just past the radius" {
-  var found = Shortlist.new(10)
-  for n in 0..2 { found.offer(leaf(F64(n), 4091.0)) }
-  expect found.radius.high < 4096.0 and found.agrees_with(leaf(2.0, found.radius.high), 4096.0)
-  expect found.distance_exponent() == 13
-}
