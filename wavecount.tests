@@ -1,8 +1,4 @@
-fn diagonal(variances: [F64]) -> List<List<F64>> {
-  List.filled_by(variances.size, i => {
-    List.filled_by(variances.size, j => if i == j { variances[i] } else { 0.0 })
-  })
-}
+import ./tests/tables { diagonal }
 
 test "de Jonge and Tiberius's example has its published answer" {
   found =

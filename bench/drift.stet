@@ -3,9 +3,10 @@
 
 import random
 import wavecount { Resolution }
-import ./sky { Survey, usual_delay_error }
 import ../search/budget { Budget }
 import ../search/route { Exact }
+import ../tests/sky { usual_delay_error }
+import ../tests/surveys { Survey }
 
 const drift = 1e-9
 
@@ -31,19 +32,13 @@ fn filtered(seed: Int, size: Size, noise: F64) -> Survey {
   survey
 }
 
-fn counts_alone(survey: Survey) -> Survey {
-  size = survey.true_counts.size
-  covariance = survey.covariance[..size].map(row => copy row[..size])
-  Survey { ..survey, estimates: survey.estimates[..size], covariance }
-}
-
 fn report(found: Resolution) {
   Console.print("{found.verdict} after {found.steps} steps: {found.best} {found.runner_up}")
 }
 
 fn check_in_time(size: Size, most_time: Duration) {
   survey = filtered(1, size, 0.02)
-  counts = counts_alone(survey)
+  counts = survey.counts_alone()
   start = Clock.monotonic()
   found = wavecount.resolve(counts.estimates, counts.covariance, drift: drift)
   resolved = Clock.monotonic()
@@ -98,10 +93,13 @@ fn check_dying_away(size: Size) {
 fn main() {
   check_in_time(40, 200ms)
   check_in_time(100, 2s)
-  for seed in 0..200 { check_as_exact_route(counts_alone(filtered(seed, 24, 0.02))) }
-  for size in [61, 100] { check_as_exact_route(counts_alone(filtered(2, size, 0.02))) }
+  for seed in 0..200 {
+    check_as_exact_route(filtered(seed, 24, 0.02).counts_alone())
+  }
+
+  for size in [61, 100] { check_as_exact_route(filtered(2, size, 0.02).counts_alone()) }
   for seed in 0..4 {
-    check_as_exact_route(counts_alone(filtered(seed, 37 + seed, 0.15)))
+    check_as_exact_route(filtered(seed, 37 + seed, 0.15).counts_alone())
   }
 
   check_dying_away(101)

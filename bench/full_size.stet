@@ -2,16 +2,17 @@
 // known. It prints answers and steps, which should be the same however it's built and run.
 
 import wavecount
-import ./sky
 import ../search/budget { Budget }
 import ../search/route { Exact }
+import ../tests/sky
+import ../tests/surveys { Survey }
 
 fn check(is_true: Bool, what: Str) {
   if not is_true { panic("expected that {what}") }
 }
 
 // Resolves a survey twice, the second time with its counts in the opposite order.
-fn resolve_both_ways(survey: sky.Survey) -> wavecount.Resolution {
+fn resolve_both_ways(survey: Survey) -> wavecount.Resolution {
   found = wavecount.resolve(survey.estimates, survey.covariance, ratio: 2.0)
   table = survey.covariance.reversed().map(row => row.reversed())
   mirrored = wavecount.resolve(survey.estimates.reversed(), table, ratio: 2.0)
@@ -25,7 +26,7 @@ fn resolve_both_ways(survey: sky.Survey) -> wavecount.Resolution {
   found
 }
 
-fn check_as_exact_route(survey: sky.Survey) {
+fn check_as_exact_route(survey: Survey) {
   var budget = Budget.new(wavecount.default_max_steps)
   exact = Exact.of(survey.covariance).search(survey.estimates, edit budget)
   found = wavecount.resolve(survey.estimates, survey.covariance)
@@ -38,7 +39,7 @@ fn check_as_exact_route(survey: sky.Survey) {
 }
 
 // These searches are split, and some of their parts finish well before the others.
-fn check_cut_short(survey: sky.Survey) {
+fn check_cut_short(survey: Survey) {
   covariance = wavecount.Covariance.new(survey.covariance)
   full = covariance.resolve(survey.estimates, ratio: 1.0)
   check(full.verdict is :accepted, "the whole search finishes")

@@ -1,7 +1,7 @@
 // Times the package on simulated surveys. The arguments are the numbers of counts to try.
 
 import wavecount { Covariance }
-import ./sky
+import ../tests/sky
 
 const rounds = 5
 

@@ -2,10 +2,10 @@
 // answers and steps, which should be the same however it's built and run, and logs the times.
 
 import wavecount { PartialFix }
-import ./sky { Survey, usual_delay_error }
-import ../exact/table
 import ../search/budget { Budget }
 import ../search/route { Exact }
+import ../tests/sky { usual_delay_error }
+import ../tests/surveys { Survey }
 
 fn check(is_true: Bool, what: Str) {
   if not is_true { panic("expected that {what}") }
@@ -65,10 +65,9 @@ fn check_ordinary(size: Size, most_time: Duration) {
 fn check_as_exact_route(survey: Survey) -> Bool {
   found = fix(survey)
   size = survey.true_counts.size
-  estimates = survey.estimates[..size]
-  block = table.block(survey.covariance, List.filled_by(size, i => i))
+  Survey { estimates, covariance, .. } = survey.counts_alone()
   var budget = Budget.new(wavecount.default_max_steps)
-  exact = Exact.of(block).contest(estimates, 1.0, 15.0, edit budget)
+  exact = Exact.of(covariance).contest(estimates, 1.0, 15.0, edit budget)
     else panic("the exact route finishes")
   for i, count in found.counts {
     check(count == if exact.is_open[i] { none } else { exact.best[i].to_int() }, "the routes agree")

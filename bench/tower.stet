@@ -3,7 +3,7 @@
 
 import random
 import wavecount { Covariance, Resolution }
-import ./sky
+import ../tests/sky
 
 const precise = 0.02
 const noisy = 0.15

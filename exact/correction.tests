@@ -1,6 +1,8 @@
 import random
 import ../tests/model
-import ../tests/samples { Survey }
+import ../tests/samples
+import ../tests/surveys { Survey }
+import ../tests/tables
 
 fn rationals(xs: [Fraction]) -> List<model.Rational> {
   xs.map(x => model.rational(x.numerator, x.denominator))
@@ -40,10 +42,7 @@ test "so it is at any scale, and with counts at the ends of an Int" (seed: u32, 
   var rng = random.new(seed)
   var survey = samples.fine(edit rng, size % 3 + 2, 1.0)
   shifts = survey.estimates.map(_ => [0, 0, 40, -40, 400, -500][rng.below(6)])
-  for i, edit row in survey.covariance {
-    for j, edit x in row { x = x.ldexp(shifts[i] + shifts[j]) }
-  }
-
+  survey = survey.scaled(shifts)
   for edit x in survey.estimates { x = x.ldexp([0, 900, -1070][rng.below(3)]) }
   var counts = some_counts(survey, edit rng)
   counts[0] = [0, Int.min_value(), Int.max_value()][rng.below(3)]
@@ -75,7 +74,7 @@ test "an open count's estimate and covariances make no difference at all" (seed:
 }
 
 test "one tiny covariance lengthens the fractions by only its own two rows" {
-  var rows = List.filled_by(20, i => List.filled_by(20, j => F64(Int(i == j))))
+  var rows = tables.identity(20)
   (rows[3][7], rows[7][3]) = (1e-280, 1e-280)
   found = Correction.of(List.filled(20, 0.25), rows, List.filled(19, some(0)))
   expect found.quantities[0].denominator.magnitude.bit_length() < 2200

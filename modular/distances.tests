@@ -3,7 +3,9 @@ import random
 import ../exact/factors as exact
 import ../exact/prefix { Prefix }
 import ../exact/table
-import ../tests/samples { Survey }
+import ../tests/samples
+import ../tests/surveys { Survey }
+import ../tests/tables
 
 // Compares with the distances that whole-number elimination gives, digit for digit.
 fn expect_as_exact(survey: Survey, vectors: [List<Int>]) {
@@ -50,10 +52,7 @@ test "so are those of numbers that span over a thousand bits" (seed: u32, size: 
   var rng = random.new(seed)
   var survey = samples.fine(edit rng, size % 5 + 1, 0.01)
   shifts = survey.estimates.map(_ => [0, 10, 40, -20, -200, 150, -500][rng.below(7)])
-  for i, edit row in survey.covariance {
-    for j, edit x in row { x = x.ldexp(shifts[i] + shifts[j]) }
-  }
-
+  survey = survey.scaled(shifts)
   for edit x in survey.estimates { x = x.ldexp([0, 30, -50, -700, -1070][rng.below(5)]) }
   expect_as_exact(survey, any_vectors(edit rng, shifts.size))
 }
@@ -66,10 +65,7 @@ test "so are those of a drifted table, at any scale" (seed: u32, size: u8) {
   expect_as_exact(survey, vectors)
 
   shifts = survey.estimates.map(_ => [0, 10, 40, -20, -200, 150, -500][rng.below(7)])
-  for i, edit row in survey.covariance {
-    for j, edit x in row { x = x.ldexp(shifts[i] + shifts[j]) }
-  }
-
+  survey = survey.scaled(shifts)
   expect_as_exact(survey, vectors)
 }
 
@@ -139,16 +135,8 @@ test "and for such a numerator" {
 
 test "a group is passed over if one of its primes divides a pivot" {
   for at in 0..5 {
-    covariance = List.filled_by(5, i => List.filled_by(5, j => {
-      if i != j {
-        0.0
-      } else if i == at {
-        Group.at(0).primes[3] * Group.at(1).primes[7]
-      } else {
-        3.0
-      }
-    }))
-
+    var covariance = tables.diagonal(List.filled(5, 3.0))
+    covariance[at][at] = Group.at(0).primes[3] * Group.at(1).primes[7]
     expect_as_exact(Survey { estimates: [0.1, 0.2, 0.3, 0.4, 0.5], covariance }, [[1, 0, 2, 0, 1]])
   }
 }

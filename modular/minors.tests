@@ -7,7 +7,8 @@ expect (1 << 23) + products_per_sum * (1 << 46) <= 1 << 53
 
 fn whole_numbers(rows: [List<Int>]) -> Matrix { rows.map(row => row.map(Integer.from_int)) }
 
-fn diagonal(variances: [Integer]) -> Matrix {
+// Returns the lower triangle of a diagonal table, whose numbers may be too long for floats.
+fn lower_diagonal(variances: [Integer]) -> Matrix {
   List.filled_by(variances.size, i => List.filled(i, Integer.from_int(0)) + [variances[i]])
 }
 
@@ -31,13 +32,9 @@ fn expect_as_whole_numbers(table: Matrix, levels: Size) {
 
 // The rows past the first levels have any entries at all, of either sign and any length.
 fn bordered(edit rng: Rng, levels: Size, size: Size) -> Matrix {
-  var rows = samples.fine(edit rng, levels, 0.01).covariance
-  shifts = rows.map(_ => [0, 0, 10, -40, 300, -500][rng.below(6)])
-  for i, edit row in rows {
-    for j, edit x in row { x = x.ldexp(shifts[i] + shifts[j]) }
-  }
-
-  var entries = table.read_balanced(rows).entries
+  survey = samples.fine(edit rng, levels, 0.01)
+  shifts = survey.estimates.map(_ => [0, 0, 10, -40, 300, -500][rng.below(6)])
+  var entries = table.read_balanced(survey.scaled(shifts).covariance).entries
   for i in levels..size {
     entries.push(List.filled_by(i + 1, _ => {
       Integer.from_int(rng.between(-9, 9)).shl(rng.below(300)).add_int(rng.between(-1, 1))
@@ -110,15 +107,17 @@ fn product_of_primes(index: Size, count: Size) -> Integer {
 test "a minor that some of a group's primes divide, or all of them, isn't taken for 0" {
   var variances = List.filled(12, Integer.from_int(3))
   variances[each(0, 7, 10, 11)] = product_of_primes(each(0, 1), each(1, 8))
-  expect_as_whole_numbers(diagonal(variances), 11)
-  expect is_positive_definite(diagonal(variances))
-  expect not is_positive_definite(diagonal(variances + [Integer.from_int(each(0, -1))]))
+  expect_as_whole_numbers(lower_diagonal(variances), 11)
+  expect is_positive_definite(lower_diagonal(variances))
+  expect not is_positive_definite(lower_diagonal(variances + [Integer.from_int(each(0, -1))]))
 }
 
 test "numbers that are too long for the primes are turned down, but are still judged" {
   long = Integer.from_int(1).shl(primes.group_count * primes.group_bits)
   expect by_primes([[long]], 0, [Place { row: 0, column: 0 }]) is none
-  expect not is_positive_definite(diagonal(List.filled(9, Integer.from_int(1)) + [long.neg()]))
+  expect not is_positive_definite(
+    lower_diagonal(List.filled(9, Integer.from_int(1)) + [long.neg()])
+  )
 }
 
 test "a table is positive definite exactly when it can be factored" (seed: u32, count: u8) {

@@ -6,6 +6,7 @@ import ../exact/table
 import ../exact/words
 import ../tests/model
 import ../tests/samples
+import ../tests/tables
 import ./path { Path }
 import ./sweeps
 import ./tree { Tree, fraction_of }
@@ -15,15 +16,15 @@ fn certified(rows: [List<F64>]) -> Metric? {
   Metric.certify(floats, try sweeps.reduce(floats), table.rests(rows))
 }
 
+fn columns_of(change: Change, size: Size) -> List<List<F64>> {
+  tables.identity(size).map(unit => change.to_reduced(unit))
+}
+
 // Checks in whole numbers that the floats' L D Lᵀ is between (1 - t) Q and (1 + t) Q.
 fn expect_certificate_is_true(rows: [List<F64>], metric: Metric) {
   size = rows.size
   whole = table.read(rows)
-  z_columns = List.filled_by(size, j => {
-    metric.change.to_reduced(List.filled_by(size, i => F64(Int(i == j))))
-      .map(x => fraction.scaled(x, 0))
-  })
-
+  z_columns = columns_of(metric.change, size).map(column => column.map(x => fraction.scaled(x, 0)))
   z = matrix.transposed(z_columns)
   reduced = words.product(words.product(z, whole.entries), z_columns)
 
@@ -150,8 +151,7 @@ test "a walk's rounding moves each estimate no further than its limit" (seed: u3
   misses = path.finish(tree).misses
 
   limit = roundoff * (estimate_error(change, F64(size)) + 3.0 * misses.sum(miss => miss.abs()))
-  z_columns =
-    List.filled_by(size, j => change.to_reduced(List.filled_by(size, i => F64(Int(i == j)))))
+  z_columns = columns_of(change, size)
   for i in 0..size {
     // With no rounding, the reduced estimate less L times the misses would be a whole count.
     var rest = model.exactly(-misses[i])
@@ -198,11 +198,7 @@ test "a table in any units is called clearly definite only if it's definite" (
   shifts = List.filled_by(size, _ => [0, 0, 7, -30, 500, -500][rng.below(6)])
   for digits in [0, 8, 13, 14, 15, 16, 17, 30] {
     survey = samples.fine(edit rng, size, (0.1).powi(digits))
-    var rows = samples.drifted(survey, edit rng, [0.0, 4e-16][rng.below(2)]).covariance
-    for i, edit row in rows {
-      for j, edit x in row { x = x.ldexp(shifts[i] + shifts[j]) }
-    }
-
+    rows = samples.drifted(survey, edit rng, [0.0, 4e-16][rng.below(2)]).scaled(shifts).covariance
     if is_clearly_definite(rows) {
       expect exact.Factors.of(table.read_balanced(rows).entries) is not none
     } else {

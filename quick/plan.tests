@@ -1,4 +1,5 @@
-import ../bench/sky
+import ../tests/sky
+import ../tests/tables
 import ./grid { Grid }
 import ./metric { Metric }
 import ./sweeps
@@ -66,8 +67,7 @@ test "a split search that's cut short says so, although some of its parts have f
 }
 
 test "a crowd in the parts is a crowd" {
-  identity = List.filled_by(12, i => List.filled_by(12, j => F64(Int(i == j))))
-  Task { tree, estimates, start, .. } = task(identity, List.filled(12, 0.5))
+  Task { tree, estimates, start, .. } = task(tables.identity(12), List.filled(12, 0.5))
   var found = copy start, budget = Budget.new(10_000_000)
   _ = run_in_parts(tree, estimates, 3, 500, edit found, edit budget)
   expect found.is_crowded

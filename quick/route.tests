@@ -2,9 +2,11 @@
 
 import random
 import wavecount
-import ../bench/sky
 import ../search/route as exact_route { Exact }
-import ../tests/samples { Survey }
+import ../tests/samples
+import ../tests/sky
+import ../tests/surveys { Survey }
+import ../tests/tables
 import ./forecast
 
 const plenty = 100_000_000
@@ -31,15 +33,6 @@ fn expect_as_exact_route(survey: Survey) {
   expect search(quick, survey.estimates) == expected
 }
 
-fn from_sky(seed: Int, size: Size, noise: F64) -> Survey {
-  survey = sky.survey(seed, size, noise)
-  Survey { estimates: survey.estimates, covariance: survey.covariance }
-}
-
-fn identity(size: Size) -> List<List<F64>> {
-  List.filled_by(size, i => List.filled_by(size, j => F64(Int(i == j))))
-}
-
 test "made-up surveys get the exact route's answers" (seed: u32, size: u8) {
   var rng = random.new(seed)
   expect_as_exact_route(samples.fine(edit rng, size % 18 + 1, [1.0, 0.02, 1e-4][rng.below(3)]))
@@ -47,18 +40,18 @@ test "made-up surveys get the exact route's answers" (seed: u32, size: u8) {
 }
 
 test "so do satellite surveys" (seed: u32, size: u8) {
-  expect_as_exact_route(from_sky(seed, size % 20 + 1, [0.005, 0.02, 0.15][Int(seed % 3)]))
+  expect_as_exact_route(sky.survey(seed, size % 20 + 1, [0.005, 0.02, 0.15][Int(seed % 3)]))
 }
 
 test "so does a survey that's noisy enough for deep insertions and a scout" {
-  survey = from_sky(2, 32, 0.3)
+  survey = sky.survey(2, 32, 0.3)
   variances = (Quick.of(survey.covariance) else panic("it suits")).metric.factors.variances
   expect forecast.nodes(variances, forecast.usual_radius(variances)) > plan.nodes_worth_scouting
   expect_as_exact_route(survey)
 }
 
 test "so does one whose tries come to the very end of their list" {
-  expect_as_exact_route(from_sky(98, 28, 0.15))
+  expect_as_exact_route(sky.survey(98, 28, 0.15))
 }
 
 test "so do ties that only a nudge breaks" (seed: u32, size: u8) {
@@ -75,7 +68,7 @@ test "so do entries and estimates of any smallness, at any scale" (seed: u32, si
   var rng = random.new(seed)
   count = size % 9 + 2
   scale = (1.0).ldexp([0, -300, 300][rng.below(3)])
-  var survey = Survey { estimates: [], covariance: identity(count) }
+  var survey = Survey { estimates: [], covariance: tables.identity(count) }
   for i in 0..count {
     survey.estimates.push(rng.normal().ldexp([0, -rng.below(1080)][rng.below(2)]))
     survey.covariance[i][i] = (1.0 + rng.float()) * scale
@@ -104,10 +97,7 @@ test "tables at the limits of floats get them too, or are left to it" (seed: u32
   var survey = samples.fine(edit rng, size % 8 + 1, (0.1).powi(rng.between(0, 14)))
   base = [0, -160, 160][rng.below(3)]
   shifts = survey.estimates.map(_ => base + [0, 0, 0, 3, -6, 11][rng.below(6)])
-  for i, edit row in survey.covariance {
-    for j, edit x in row { x = x.ldexp(shifts[i] + shifts[j]) }
-  }
-
+  survey = survey.scaled(shifts)
   quick = Quick.of(survey.covariance) else return
   if search(quick, survey.estimates) is some(found) { expect found == search_exactly(survey) }
 }
@@ -120,8 +110,8 @@ test "so do fragile tables, up to the edge of what's certified" (seed: u32, size
 }
 
 test "whole estimates of independent counts aren't a crowd, but halves are" {
-  expect_as_exact_route(Survey { estimates: List.filled(12, 3.0), covariance: identity(12) })
-  quick = Quick.of(identity(12)) else panic("it suits the quick route")
+  expect_as_exact_route(Survey { estimates: List.filled(12, 3.0), covariance: tables.identity(12) })
+  quick = Quick.of(tables.identity(12)) else panic("it suits the quick route")
   expect search(quick, List.filled(12, 0.5)) is none
 }
 
@@ -161,13 +151,7 @@ test "contenders open the counts that they do on the exact route" (seed: u32, si
 
   delay_error = [0.03, 0.05, 0.08][rng.below(3)]
   survey = sky.survey_with_position(seed, size % 20 + 1, 0.02, delay_error)
-  counts = List.filled_by(survey.true_counts.size, i => i)
-  block = Survey {
-    estimates: survey.estimates[..counts.size],
-    covariance: table.block(survey.covariance, counts),
-  }
-
-  expect opens_as_exact_route(block, ratio, gap)
+  expect opens_as_exact_route(survey.counts_alone(), ratio, gap)
 }
 
 test "so they do if the best is too close for floats to measure" (seed: u32, size: u8) {
@@ -184,8 +168,7 @@ test "so they do if the best is too close for floats to measure" (seed: u32, siz
 
 test "a best that a dive misses is found in few steps, although the runner-up is far off" {
   survey = sky.survey_with_position(each(10, 11, 28), 60, 0.05, sky.usual_delay_error, 100.0)
-  counts = List.filled_by(60, i => i)
-  quick = Quick.of(table.block(survey.covariance, counts)) else panic("it suits the quick route")
+  quick = Quick.of(survey.counts_alone().covariance) else panic("it suits the quick route")
   fractions = survey.estimates[..60].map(x => x - x.round())
   var budget = Budget.new(100_000)
   :done(some(contest)) = quick.contest(fractions, 1.0, 15.0, edit budget) else panic("it finishes")

@@ -1,5 +1,5 @@
 import random
-import ../bench/sky
+import ../tests/sky
 import ../tests/samples
 
 fn expect_reduced(seed: Int, size: Size) {

@@ -1,7 +1,7 @@
 // The closest two are seldom near the radius, so a walk that pruned too much would nearly always
 // find them anyway. These tests look at every vector within it.
 
-import ../bench/sky
+import ../tests/sky
 import ./dive
 import ./grid { Grid }
 import ./shortlist { Leaf }

@@ -2,7 +2,8 @@ import random
 import ../exact/factors { Factors }
 import ../exact/fraction
 import ../exact/table
-import ../tests/samples { Survey }
+import ../tests/samples
+import ../tests/surveys { Survey }
 import ./fixed
 import ./ranking { Entry }
 import ./route { Exact }

@@ -2,7 +2,8 @@ import random
 import ../exact/factors { Factors }
 import ../exact/fraction
 import ../exact/table
-import ../tests/samples { Survey }
+import ../tests/samples
+import ../tests/surveys { Survey }
 import ./fixed
 import ./route { Exact }
 
@@ -63,9 +64,7 @@ test "nor do variances that are far apart" (seed: u32, size: u8) {
 
   // The earlier counts get the smaller variances, or the plain search would never end.
   shrinks = survey.estimates.map(_ => [0, 0, 10, 18, 21, 40, 300][rng.below(7)]).sorted().reversed()
-  for i, edit row in survey.covariance {
-    for j, edit x in row { x = x.ldexp(-shrinks[i] - shrinks[j]) }
-  }
+  survey = survey.scaled(shrinks.map(bits => -bits))
 
   // So that its radius stays small too, their estimates are close to whole numbers.
   for i, edit estimate in survey.estimates { estimate = estimate.ldexp(-shrinks[i]) }

@@ -3,6 +3,7 @@ import random
 import ../exact/table
 import ../reduce/lattice { Lattice }
 import ../tests/samples
+import ../tests/tables
 
 fn reduced(rows: [List<F64>]) -> Factors {
   (Lattice.of(rows, table.read(rows).entries) else panic("it's valid")).factors
@@ -52,12 +53,7 @@ test "so is every scale, beside the others'" (seed: u32, size: u8) {
 }
 
 test "the tail starts before the entries of M outgrow their error" {
-  // This is 81 L Lᵀ, where L has -4/9 everywhere below its diagonal. It's already reduced.
-  rows = List.filled_by(60, i => List.filled_by(60, j => {
-    F64(16 * min(i, j) + if i == j { 81 } else { -36 })
-  }))
-
-  tail = Tail.of(reduced(rows))
+  tail = Tail.of(reduced(tables.steep(60)))
   expect 10 < tail.start < 25
   expect tail.levels.all(level => level.error < 1 << max_error_bits)
 }

@@ -1,6 +1,8 @@
 import random { Rng }
 import ../exact/factors { Factors }
-import ../tests/samples { Survey }
+import ../tests/samples
+import ../tests/surveys { Survey }
+import ../tests/tables
 import ./budget { Budget }
 import ./route { Exact }
 
@@ -81,7 +83,7 @@ test "nor does the roughest trimming that a wide margin allows" (seed: u32, size
 }
 
 test "a table with tiny entries is trimmed, or else refused, as its hidden variance calls for" {
-  var rows = List.filled_by(12, i => List.filled_by(12, j => F64(Int(i == j))))
+  var rows = tables.identity(12)
   (rows[0][1], rows[1][0]) = (1e-300, 1e-300)
   (rows[10][11], rows[11][10]) = (1.0, 1.0)
   for bits in [0, 10, 30, 52] {
@@ -97,7 +99,7 @@ test "a table with tiny entries is trimmed, or else refused, as its hidden varia
 
 test "a table that only a tiny entry makes invalid is refused" {
   // The last pair's hidden variance is 2^-52, less the square of this link over 2^-1000.
-  var rows = List.filled_by(12, i => List.filled_by(12, j => F64(Int(i == j))))
+  var rows = tables.identity(12)
   (rows[10][11], rows[11][10], rows[11][11]) = (1.0, 1.0, 1.0 + F64.epsilon())
   link = (1.0).ldexp(-526)
   rows[0][0] = (1.0).ldexp(-1000)

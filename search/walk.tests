@@ -3,6 +3,7 @@ import ../exact/prefix { Prefix }
 import ../exact/table
 import ../reduce/lattice { Lattice }
 import ../tests/samples
+import ../tests/tables
 
 fn expect_bounds_hold(rows: [List<F64>], edit rng: random.Rng, max_width: i128) {
   factors = (Lattice.of(rows, table.read(rows).entries) else panic("it's valid")).factors
@@ -51,13 +52,8 @@ test "each leaf's exact distance is between its bounds, which are close" (seed: 
 }
 
 test "the bounds hold where the entries of M are in the thousands" (seed: u8) {
-  // This is 81 L Lᵀ, where L has -4/9 everywhere below its diagonal. It's already reduced.
-  rows = List.filled_by(28, i => List.filled_by(28, j => {
-    F64(16 * min(i, j) + if i == j { 81 } else { -36 })
-  }))
-
   var rng = random.new(seed)
-  expect_bounds_hold(rows, edit rng, 1 << 70)
+  expect_bounds_hold(tables.steep(28), edit rng, 1 << 70)
 }
 
 fn all_leaves(take walk: Walk, depth: Size) -> List<List<Int>> {

@@ -3,7 +3,8 @@
 import random
 import wavecount { Candidate }
 import ./model { Ranked }
-import ./samples { Survey }
+import ./samples
+import ./surveys { Survey }
 
 fn ranked(candidate: Candidate) -> Ranked {
   distance = model.rational(candidate.distance.numerator, candidate.distance.denominator)

@@ -3,9 +3,9 @@
 import random
 import wavecount { Covariance, Fraction, PartialFix, Resolution, partial_fix, resolve }
 import ./model { Rational }
-import ./samples { Survey }
-
-fn in_64ths(rows: [List<F64>]) -> List<List<F64>> { rows.map(row => row.map(x => x / 64.0)) }
+import ./samples
+import ./surveys { Survey }
+import ./tables { over }
 
 fn rational(x: Fraction) -> Rational { model.rational(x.numerator, x.denominator) }
 
@@ -22,7 +22,7 @@ fn shown_correction(fix: PartialFix) -> Text {
 }
 
 test "entries that differ by exactly the drift agree" {
-  (estimates, table) = ([2.25, 3.875], in_64ths([[4.0, 1.0], [3.0, 4.0]]))
+  (estimates, table) = ([2.25, 3.875], over(64.0, [[4.0, 1.0], [3.0, 4.0]]))
   expect shown_resolution(resolve(estimates, table, drift: 0.5))
     == "accepted: [2, 4] at 7/3, [3, 4] at 31/3"
   expect resolve(estimates, table, drift: (0.5).nextafter(0.0)) fails :not_symmetric(1, 0)
@@ -30,7 +30,7 @@ test "entries that differ by exactly the drift agree" {
 }
 
 test "a partial fix measures its gap by the means" {
-  (estimates, table) = ([2.25, 3.875], in_64ths([[4.0, 1.0], [3.0, 4.0]]))
+  (estimates, table) = ([2.25, 3.875], over(64.0, [[4.0, 1.0], [3.0, 4.0]]))
   fixed = partial_fix(estimates, table, 2, gap: 8.0, drift: 0.5)
   open = partial_fix(estimates, table, 2, gap: 9.0, drift: 0.5)
   expect fixed.counts == [2, 4] and open.counts == [none, 4]
@@ -38,7 +38,7 @@ test "a partial fix measures its gap by the means" {
 }
 
 test "a count's covariance with a quantity may drift" {
-  var table = in_64ths([[1.0, 0.0, 2.0], [0.0, 1.0, 2.0], [2.0, 2.0, 64.0]])
+  var table = over(64.0, [[1.0, 0.0, 2.0], [0.0, 1.0, 2.0], [2.0, 2.0, 64.0]])
   table[0][2] += (1.0).ldexp(-40)
   table[2][0] -= (1.0).ldexp(-40)
   fix = partial_fix([2.125, 4.25, 10.0], table, 2, drift: 1e-9)
@@ -47,7 +47,7 @@ test "a count's covariance with a quantity may drift" {
 }
 
 test "the quantities' covariance is a mean, whether or not a count is fixed" {
-  table = in_64ths([[1.0, 1.0, 0.0], [1.0, 128.0, 16.0], [0.0, 48.0, 128.0]])
+  table = over(64.0, [[1.0, 1.0, 0.0], [1.0, 128.0, 16.0], [0.0, 48.0, 128.0]])
   fix = partial_fix([3.0625, -1.5, 7.0], table, 1, drift: 0.25)
   expect fix.counts == [3] and shown_correction(fix) == "-25/16 7/1; 127/64 1/2; 1/2 2/1"
   open = partial_fix([3.0625, -1.5, 7.0], table, 1, gap: 100.0, drift: 0.25)
@@ -74,8 +74,8 @@ test "beside a variance of 0, only equal entries agree" {
 
 test "a bad drift is reported before any other problem" {
   drift = each(-1.0, F64.infinity(), F64.nan())
-  tables: List<List<List<F64>>> = [[], [[1.0]], [[F64.nan()]], [[1.0, 0.0]]]
-  for table in tables {
+  any_tables: List<List<List<F64>>> = [[], [[1.0]], [[F64.nan()]], [[1.0, 0.0]]]
+  for table in any_tables {
     expect resolve([0.0], table, drift: drift) fails :bad_drift
     expect partial_fix([0.0], table, 1, drift: drift) fails :bad_drift
     expect Covariance.new(table, drift) fails :bad_drift
@@ -149,7 +149,7 @@ test "or decides whether the table is positive definite" {
 }
 
 test "a crowd of ties is handed over with its exact means" {
-  var table = List.filled_by(8, i => List.filled_by(8, j => F64(Int(i == j)) / 64.0))
+  var table = over(64.0, tables.identity(8))
   (table[0][1], table[1][0]) = (0.001, each((0.001).nextafter(1.0), 1e-300))
   estimates = [0.1, 0.2] + List.filled(6, 0.5)
   weights = model.inverse(table) else panic("it's valid")
@@ -161,7 +161,7 @@ test "a crowd of ties is handed over with its exact means" {
 
 // Compares everything that the calls return, down to the steps and the fractions' digits.
 fn expect_same_answers(survey: Survey, table: [List<F64>], drift: F64, edit rng: random.Rng) {
-  Survey { estimates, covariance } = survey
+  Survey { estimates, covariance, .. } = survey
   (size, max_steps) = (rng.between(1, estimates.size), [100_000_000, rng.below(300)][rng.below(2)])
   expected = resolve(estimates, covariance, 2.0, max_steps)
   expect resolve(estimates, table, 2.0, max_steps, drift) == expected

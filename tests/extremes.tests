@@ -4,6 +4,7 @@ import random
 import wavecount
 import ./model
 import ./samples
+import ./tables
 
 test "a partial fix of any magnitude opens what the best's neighbors dispute" (
   seed: u32,
@@ -13,10 +14,7 @@ test "a partial fix of any magnitude opens what the best's neighbors dispute" (
   var survey = samples.fine(edit rng, size % 3 + 1, [1.0, 1e-15, 0.0][rng.below(3)])
   base = [0, 0, -480, 450][rng.below(4)]
   shifts = survey.estimates.map(_ => base + [0, 3, 12, -4, -15, -30][rng.below(6)])
-  for i, edit row in survey.covariance {
-    for j, edit x in row { x = x.ldexp(shifts[i] + shifts[j]) }
-  }
-
+  survey = survey.scaled(shifts)
   (estimates, table) = (survey.estimates, survey.covariance)
   ratio = [1.0, 1.0, 3.0, 1e30][rng.below(4)]
   gap = (15.0).ldexp([0, -2 * shifts[0], rng.between(-1000, 1000)][rng.below(3)].clamp(-1000, 1000))
@@ -58,10 +56,7 @@ test "tables of any magnitude are refused or answered as the model says" (seed: 
   // Some entries overflow, and some are subnormal or zero.
   base = [0, -530, 505][rng.below(3)]
   shifts = survey.estimates.map(_ => base + [0, 3, 7, -15, -30, -250][rng.below(6)])
-  table = List.filled_by(shifts.size, i => {
-    List.filled_by(shifts.size, j => survey.covariance[i][j].ldexp(shifts[i] + shifts[j]))
-  })
-
+  table = tables.scaled(survey.covariance, shifts)
   estimates = survey.estimates.map(x => x.ldexp([0, 40, -30, -1080][rng.below(4)]))
   is_finite = table.all(row => row.all(x => x.is_finite()))
   weights = if is_finite { model.inverse(table) } else { none }
@@ -101,10 +96,7 @@ test "a known answer is found again after its counts are mixed up" (seed: u32) {
   // These counts are independent, so the best is 0, and the runner-up moves count 0 to 1.
   var estimates =
     List.filled_by(size, i => if i == 0 { 0.375 } else { F64(rng.between(-8, 8)) / 64.0 })
-  var table = List.filled_by(size, i => List.filled_by(size, j => {
-    if i == j { F64(rng.between(2, 4)) / 256.0 } else { 0.0 }
-  }))
-
+  var table = tables.diagonal(List.filled_by(size, _ => F64(rng.between(2, 4)) / 256.0))
   var runner_up = List.filled_by(size, i => Int(i == 0))
 
   // Each step adds one count to another. The numbers stay small enough for floats to be exact.
@@ -158,10 +150,7 @@ test "so it does in a partial fix, whatever the quantities' units" (seed: u32, c
   for hidden in [tiny, 0.0, -tiny] {
     var variances = List.filled_by(size, _ => F64(rng.between(1, 4)))
     variances[rng.below(size)] = hidden
-    var table = mixed_up(variances, edit rng)
-    for i, edit row in table {
-      for j, edit x in row { x = x.ldexp(shifts[i] + shifts[j]) }
-    }
+    table = tables.scaled(mixed_up(variances, edit rng), shifts)
 
     // The table is judged before the estimates are.
     if hidden > 0.0 {

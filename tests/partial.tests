@@ -3,17 +3,9 @@
 import random
 import wavecount { Fraction, PartialFix, partial_fix }
 import ./model { Rational }
-import ./samples { Survey }
-
-fn over(divisor: F64, rows: [List<F64>]) -> List<List<F64>> {
-  rows.map(row => row.map(x => x / divisor))
-}
-
-fn diagonal(variances: [F64]) -> List<List<F64>> {
-  List.filled_by(variances.size, i => {
-    List.filled_by(variances.size, j => if i == j { variances[i] } else { 0.0 })
-  })
-}
+import ./samples
+import ./surveys { Survey }
+import ./tables { diagonal, over }
 
 fn rationals(xs: [Fraction]) -> List<Rational> {
   xs.map(x => model.rational(x.numerator, x.denominator))
@@ -200,10 +192,10 @@ test "an open count that's too large still adds to the distance, and a fixed one
 }
 
 fn expect_as_model(survey: Survey, edit rng: random.Rng, gap: F64, drift: F64 = 0.0) {
-  Survey { estimates, covariance } = survey
+  Survey { estimates, covariance, .. } = survey
   (size, ratio) = (rng.between(1, min(estimates.size, 4)), F64(rng.between(2, 5)) / 2.0)
   fix = partial_fix(estimates, covariance, size, ratio, gap, drift: drift)
-  block = covariance[..size].map(row => copy row[..size])
+  block = survey.counts_alone(size).covariance
   expect fix.is_finished and fix.counts == model.fixed_counts(block, estimates[..size], ratio, gap)
   expect fix.distance.map(d => model.rational(d.numerator, d.denominator))
     == model.closest(block, estimates[..size]).distance

@@ -1,8 +1,8 @@
 // Made-up surveys for the tests.
 
 import random { Rng }
-
-pub data Survey { estimates: List<F64>, covariance: List<List<F64>> }
+import ./surveys { Survey }
+import ./tables
 
 // Small whole numbers in the table and quarters in the estimates, so that ties are common.
 pub fn coarse(edit rng: Rng, size: Size) -> Survey {
@@ -112,7 +112,7 @@ pub fn drifted(take survey: Survey, edit rng: Rng, share: F64) -> Survey {
 // Returns a table of 11 counts, in which a miss in the first moves the last nine by a million times
 // as much. So its closest vectors may be too far from the estimates for the quick route's floats.
 pub fn levered() -> List<List<F64>> {
-  var roots = List.filled_by(11, i => List.filled_by(11, j => F64(Int(i == j))))
+  var roots = tables.identity(11)
   for i in 1..11 { roots[i][min(i - 1, 1)] = 1000.0 }
-  covariance_of(roots, 0.0).map(row => row.map(x => x / 1024.0))
+  tables.over(1024.0, covariance_of(roots, 0.0))
 }

@@ -3,7 +3,9 @@
 import random
 import wavecount { Candidate, Covariance }
 import ./model
-import ./samples { Survey }
+import ./samples
+import ./surveys { Survey }
+import ./tables
 
 // A search that's cut short usually has the right vectors already, so its steps are compared too.
 fn expect_honest_when_cut_short(survey: Survey, edit rng: random.Rng, most_overrun: Int) {
@@ -24,15 +26,6 @@ fn expect_honest_when_cut_short(survey: Survey, edit rng: random.Rng, most_overr
   }
 }
 
-// Multiplies the standard deviation of each count by a power of two.
-fn scaled(take survey: Survey, shifts: [Int]) -> Survey {
-  for i, edit row in survey.covariance {
-    for j, edit x in row { x = x.ldexp(shifts[i] + shifts[j]) }
-  }
-
-  survey
-}
-
 test "a search either gives the full answer or says that it's unfinished" (seed: u32) {
   var rng = random.new(seed)
   expect_honest_when_cut_short(samples.fine(edit rng, 8, 0.01), edit rng, 300)
@@ -41,8 +34,8 @@ test "a search either gives the full answer or says that it's unfinished" (seed:
 test "so does one on the exact route, in its tail or in the levels before it" (seed: u32) {
   var rng = random.new(seed)
   survey = samples.fine(edit rng, 6, 0.01)
-  expect_honest_when_cut_short(scaled(survey, List.filled(6, 170)), edit rng, 10_000)
-  expect_honest_when_cut_short(scaled(survey, [0, 0, 0, 30, 30, 30]), edit rng, 10_000)
+  expect_honest_when_cut_short(survey.scaled(List.filled(6, 170)), edit rng, 10_000)
+  expect_honest_when_cut_short(survey.scaled([0, 0, 0, 30, 30, 30]), edit rng, 10_000)
 }
 
 // Says whether a candidate is closer than another, or is tied with it and no later in order.
@@ -56,7 +49,7 @@ test "more steps never lose what fewer found, on either route or between them" (
   var rng = random.new(seed)
   base = samples.fine(edit rng, rng.between(1, 5), 0.01)
   halves = samples.with_halves(base, edit rng, rng.below(8), [0.0, 1e-9][rng.below(2)])
-  survey = scaled(halves, halves.estimates.map(_ => if rng.below(20) == 0 { 30 } else { 0 }))
+  survey = halves.scaled(halves.estimates.map(_ => if rng.below(20) == 0 { 30 } else { 0 }))
 
   covariance = Covariance.new(survey.covariance)
   var earlier = covariance.resolve(survey.estimates, max_steps: 0)
@@ -85,7 +78,7 @@ test "a search with no steps still returns two vectors, at their exact distances
 }
 
 test "a tie among more vectors than can be searched is reported, soon after the limit" {
-  table = List.filled_by(30, i => List.filled_by(30, j => F64(Int(i == j))))
+  table = tables.identity(30)
   found = wavecount.resolve(List.filled(30, 0.5), table, max_steps: 1_000_000)
   expect found.verdict == :unfinished_tie and found.is_runner_up_tied
   expect 1_000_000 <= found.steps < 1_200_000
@@ -93,7 +86,7 @@ test "a tie among more vectors than can be searched is reported, soon after the 
 
 test "the limit also holds among the levels that are searched exactly" {
   variances = List.filled(30, 1e-30) + [1.0]
-  table = List.filled_by(31, i => List.filled_by(31, j => if i == j { variances[i] } else { 0.0 }))
+  table = tables.diagonal(variances)
   found = wavecount.resolve(List.filled(31, 0.5), table, max_steps: 1_000_000)
   expect found.verdict == :unfinished_tie
   expect 1_000_000 <= found.steps < 1_200_000
@@ -102,7 +95,7 @@ test "the limit also holds among the levels that are searched exactly" {
 test "a tie that was found is still reported when so many follow that the route changes" {
   // The 64 closest vectors are tied, and a search sees two of them before its first step.
   variances = List.filled(6, 0.01) + [0.1]
-  table = List.filled_by(7, i => List.filled_by(7, j => if i == j { variances[i] } else { 0.0 }))
+  table = tables.diagonal(variances)
   for max_steps in 0..500 by 20 {
     found = wavecount.resolve(List.filled(6, 0.5) + [0.25], table, max_steps: max_steps)
     expect found.verdict == :unfinished_tie
@@ -111,8 +104,8 @@ test "a tie that was found is still reported when so many follow that the route 
 
 test "covariances that die away to almost nothing take no more steps than zeros do" {
   // The first and last counts have a covariance of about 1e-296.
-  table = List.filled_by(14, i => List.filled_by(14, j => 0.01 * F64(-4 * (i - j) * (i - j)).exp()))
-  trimmed = table.map(row => row.map(x => if x < 1e-30 { 0.0 } else { x }))
+  table = tables.fading(14, rate: 4)
+  trimmed = tables.without_tiny_entries(table)
   estimates = List.filled_by(14, i => F64(i) * 1.01)
   found = wavecount.resolve(estimates, table)
   expect found.accepted_counts() == List.filled_by(14, i => i)

@@ -1,8 +1,7 @@
 // Simulates a satellite survey whose true counts are known.
 
 import random
-
-pub data Survey { true_counts: List<Int>, estimates: List<F64>, covariance: List<List<F64>> }
+import ./surveys { Survey }
 
 // In meters. Each satellite is heard on both.
 const wavelengths = [0.1903, 0.2442]
