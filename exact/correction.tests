@@ -1,12 +1,9 @@
 import random
+import ../tests/fractions { rationals }
 import ../tests/model
 import ../tests/samples
 import ../tests/surveys { Survey }
 import ../tests/tables
-
-fn rationals(xs: [Fraction]) -> List<model.Rational> {
-  xs.map(x => model.rational(x.numerator, x.denominator))
-}
 
 fn some_counts(survey: Survey, edit rng: random.Rng) -> List<Int?> {
   List.filled_by(rng.between(1, survey.estimates.size), _ => {

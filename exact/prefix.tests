@@ -1,4 +1,5 @@
 import random
+import ../tests/fractions { rational }
 import ../tests/model
 import ../tests/samples
 import ./fraction
@@ -28,6 +29,5 @@ test "a distance is exactly the model's" (seed: u32, size: u8) {
   found = prefix.distance(factors, whole.places)
 
   weights = model.inverse(survey.covariance) else panic("it's valid")
-  expect model.rational(found.numerator, found.denominator)
-    == model.distance(weights, survey.estimates, counts)
+  expect rational(found) == model.distance(weights, survey.estimates, counts)
 }

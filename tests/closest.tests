@@ -2,13 +2,13 @@
 
 import random
 import wavecount { Candidate }
+import ./fractions { rational }
 import ./model { Ranked }
 import ./samples
 import ./surveys { Survey }
 
 fn ranked(candidate: Candidate) -> Ranked {
-  distance = model.rational(candidate.distance.numerator, candidate.distance.denominator)
-  Ranked { counts: candidate.counts, distance }
+  Ranked { counts: candidate.counts, distance: rational(candidate.distance) }
 }
 
 fn expect_as_model(survey: Survey, ratio: F64, drift: F64 = 0.0) {

@@ -1,24 +1,17 @@
 // What becomes of a table that has drifted out of symmetry.
 
 import random
-import wavecount { Covariance, Fraction, PartialFix, Resolution, partial_fix, resolve }
-import ./model { Rational }
+import wavecount { Covariance, Resolution, partial_fix, resolve }
+import ./fractions { in_lowest_terms, rational, shown_correction }
+import ./model
 import ./samples
 import ./surveys { Survey }
 import ./tables { over }
 
-fn rational(x: Fraction) -> Rational { model.rational(x.numerator, x.denominator) }
-
-fn shown(xs: [Fraction]) -> Text { xs.map(rational).map(x => "{x.top}/{x.bottom}").join(" ") }
-
 fn shown_resolution(found: Resolution) -> Text {
-  candidates = [found.best, found.runner_up].map(one => "{one.counts} at {shown([one.distance])}")
+  candidates =
+    [found.best, found.runner_up].map(one => "{one.counts} at {in_lowest_terms([one.distance])}")
   "{found.verdict.name}: {candidates[0]}, {candidates[1]}"
-}
-
-fn shown_correction(fix: PartialFix) -> Text {
-  expect fix.is_finished
-  ([fix.quantities] + fix.covariance).map(row => shown(row)).join("; ")
 }
 
 test "entries that differ by exactly the drift agree" {
@@ -34,7 +27,8 @@ test "a partial fix measures its gap by the means" {
   fixed = partial_fix(estimates, table, 2, gap: 8.0, drift: 0.5)
   open = partial_fix(estimates, table, 2, gap: 9.0, drift: 0.5)
   expect fixed.counts == [2, 4] and open.counts == [none, 4]
-  expect shown([fixed.distance, open.distance].filter_map(distance => distance)) == "7/3 7/3"
+  expect in_lowest_terms([fixed.distance, open.distance].filter_map(distance => distance))
+    == "7/3 7/3"
 }
 
 test "a count's covariance with a quantity may drift" {
@@ -51,7 +45,8 @@ test "the quantities' covariance is a mean, whether or not a count is fixed" {
   fix = partial_fix([3.0625, -1.5, 7.0], table, 1, drift: 0.25)
   expect fix.counts == [3] and shown_correction(fix) == "-25/16 7/1; 127/64 1/2; 1/2 2/1"
   open = partial_fix([3.0625, -1.5, 7.0], table, 1, gap: 100.0, drift: 0.25)
-  expect open.counts == [none] and shown_correction(open) == "-3/2 7/1; 2/1 1/2; 1/2 2/1"
+  expect open.is_finished and open.counts == [none]
+  expect shown_correction(open) == "-3/2 7/1; 2/1 1/2; 1/2 2/1"
 }
 
 test "it's the means that have to be positive definite, and not either half" {

@@ -2,6 +2,7 @@
 
 import random
 import wavecount
+import ./fractions { rational }
 import ./model
 import ./samples
 import ./tables
@@ -27,7 +28,7 @@ test "a partial fix of any magnitude opens what the best's neighbors dispute" (
   found = wavecount.resolve(estimates, table)
   expect fix.is_finished
   best = model.distance(inverse, estimates, found.best.counts)
-  expect fix.distance.map(d => model.rational(d.numerator, d.denominator)) == best
+  expect fix.distance.map(rational) == best
 
   var others: List<List<Int>> = [found.runner_up.counts]
   for i, count in found.best.counts {
@@ -76,7 +77,7 @@ test "tables of any magnitude are refused or answered as the model says" (seed: 
   expect found.verdict is :accepted | :too_close | :tie
   best = model.distance(inverse, estimates, found.best.counts)
   runner_up = model.distance(inverse, estimates, found.runner_up.counts)
-  expect best == model.rational(found.best.distance.numerator, found.best.distance.denominator)
+  expect best == rational(found.best.distance)
   expect not runner_up.is_below(best)
 
   // No neighbor of the winner beats the runner-up.

@@ -1,31 +1,22 @@
 // What a partial fix gives, by worked cases and by a model that tries every vector in a box.
 
 import random
-import wavecount { Fraction, PartialFix, partial_fix }
-import ./model { Rational }
+import wavecount { PartialFix, partial_fix }
+import ./fractions { in_lowest_terms, rational, rationals, shown_correction }
+import ./model
 import ./samples
 import ./surveys { Survey }
 import ./tables { diagonal, over }
-
-fn rationals(xs: [Fraction]) -> List<Rational> {
-  xs.map(x => model.rational(x.numerator, x.denominator))
-}
 
 // Writes a finished fix's counts, quantities and covariance, in lowest terms.
 fn shown(fix: PartialFix) -> Text {
   expect fix.is_finished
   counts = fix.counts.map(count => if count is some(value) { "{value}" } else { "open" })
-  "{counts.join(" ")}{shown_correction(fix)}"
+  if fix.quantities.is_empty() and fix.covariance.is_empty() { return counts.join(" ") }
+  "{counts.join(" ")}; {shown_correction(fix)}"
 }
 
-fn shown_correction(fix: PartialFix) -> Text {
-  if fix.quantities.is_empty() and fix.covariance.is_empty() { return "" }
-  rows = ([fix.quantities] + fix.covariance).map(row => {
-    rationals(row).map(x => "{x.top}/{x.bottom}").join(" ")
-  })
-
-  "; {rows.join("; ")}"
-}
+fn shown_distance(fix: PartialFix) -> Text { in_lowest_terms([fix.distance else return "none"]) }
 
 const two_counts = over(64.0, [[1.0, 0.0, 2.0], [0.0, 1.0, 2.0], [2.0, 2.0, 64.0]])
 
@@ -96,7 +87,7 @@ test "at any limit, it either finishes or fixes and corrects nothing" {
       expect shown(fix) == tangled_fix and fix.steps == full.steps and max_steps > 0
     } else {
       expect fix.counts == [none, none, none] and max_steps <= min(fix.steps, full.steps)
-      expect shown_correction(fix) == "; -11/4 -13/4; 19/64 -7/32; -7/32 45/128"
+      expect shown_correction(fix) == "-11/4 -13/4; 19/64 -7/32; -7/32 45/128"
     }
   }
 }
@@ -197,8 +188,7 @@ fn expect_as_model(survey: Survey, edit rng: random.Rng, gap: F64, drift: F64 = 
   fix = partial_fix(estimates, covariance, size, ratio, gap, drift: drift)
   block = survey.counts_alone(size).covariance
   expect fix.is_finished and fix.counts == model.fixed_counts(block, estimates[..size], ratio, gap)
-  expect fix.distance.map(d => model.rational(d.numerator, d.denominator))
-    == model.closest(block, estimates[..size]).distance
+  expect fix.distance.map(rational) == model.closest(block, estimates[..size]).distance
 
   expected = model.corrected(covariance, estimates, fix.counts)
   expect rationals(fix.quantities) == expected.quantities
@@ -234,11 +224,6 @@ test "with no gap, every count is fixed exactly when resolve accepts them" (seed
     expect wavecount.resolve(survey.estimates, survey.covariance, ratio).accepted_counts()
       == if fixed.size == fix.counts.size { some(fixed) } else { none }
   }
-}
-
-fn shown_distance(fix: PartialFix) -> Text {
-  distance = rationals([fix.distance else return "none"])[0]
-  "{distance.top}/{distance.bottom}"
 }
 
 test "a bad fit shows in the distance, whether its count is fixed or open" {

@@ -2,6 +2,7 @@
 
 import random
 import wavecount { Candidate, Covariance }
+import ./fractions { rational }
 import ./model
 import ./samples
 import ./surveys { Survey }
@@ -72,7 +73,7 @@ test "a search with no steps still returns two vectors, at their exact distances
 
   weights = model.inverse(survey.covariance) else panic("it's valid")
   for candidate in [found.best, found.runner_up] {
-    expect model.rational(candidate.distance.numerator, candidate.distance.denominator)
+    expect rational(candidate.distance)
       == model.distance(weights, survey.estimates, candidate.counts)
   }
 }
