@@ -171,9 +171,9 @@ bench/tower.stet times a long run of 4,035 such surveys. It takes about 0.17 s a
 
 `max_steps` doesn't cover preparing the table, so limit the size of one that comes from outside. On the quick route, that time grows as the fourth power of the number of counts (20 ms for 200), and a prepared table's memory as the cube (130 KB for 30, 4 MB for 100 and 30 MB for 200). Tiny entries make the exact distances longer: if every row has some near 1e-300, 100 counts take 0.2 s (and about 45 MB if prepared), and 200 take 2 s. On the exact route, the time grows as the fifth power (0.1 s for 100 and 4 s for 200).
 
-A drifted table takes longer to check, since each pair of entries that differ is compared exactly. bench/drift.stet resolves a plain filter's survey in about 0.6 ms for 40 counts and 6 ms for 100, and its partial fixes take two or three times as long as those below. A symmetric table takes the same time with any drift.
+A drifted table takes longer to check, since each pair of entries that differ is compared exactly. tests/large/drift.stet resolves a plain filter's survey in about 0.6 ms for 40 counts and 6 ms for 100, and its partial fixes take two or three times as long as those below. A symmetric table takes the same time with any drift.
 
-The rest of these times are from a four-core Xeon that's about half as fast. bench/partial.stet and bench/stalls.stet check tables like these.
+The rest of these times are from a four-core Xeon that's about half as fast. tests/large/partial.stet and tests/large/stalls.stet check tables like these.
 
 | A partial fix of | Takes about |
 |-|-:|

@@ -1,14 +1,2 @@
 #!/bin/sh
-# Checks full-size drifted surveys, and their speed, in optimized builds.
-set -e
-work=$(mktemp -d)
-trap 'rm -rf "$work"' EXIT
-
-stet build bench/drift.stet -o "$work/wide"
-stet build bench/drift.stet -o "$work/narrow" --no-avx512
-
-"$work/wide" > "$work/expected"
-"$work/narrow" > "$work/without_avx512"
-STET_CORES=1 "$work/wide" > "$work/on_one_core"
-cmp "$work/expected" "$work/without_avx512"
-cmp "$work/expected" "$work/on_one_core"
+exec sh tests/large/compare.sh drift without_avx512 on_one_core

@@ -1,12 +1,4 @@
 #!/bin/sh
-# Checks that awkward tables get their answers in time, in optimized builds.
-set -e
-work=$(mktemp -d)
-trap 'rm -rf "$work"' EXIT
-
-stet build bench/stalls.stet -o "$work/wide"
-stet build bench/stalls.stet -o "$work/narrow" --no-avx512
-
-"$work/wide" > "$work/expected"
-"$work/narrow" > "$work/without_avx512"
-cmp "$work/expected" "$work/without_avx512"
+# This is the longest of the programs, and a third run would bring it too near a minute. So it isn't
+# run on one core. That matters only to a split search, which full_size.sh checks.
+exec sh tests/large/compare.sh stalls without_avx512

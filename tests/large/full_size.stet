@@ -1,15 +1,9 @@
-// test/full_size.sh runs this on simulated surveys of up to 100 counts, whose true counts are
-// known. It prints answers and steps, which should be the same however it's built and run.
+// Simulated surveys of up to 100 counts, whose true counts are known.
 
 import wavecount
-import ../search/budget { Budget }
-import ../search/route { Exact }
-import ../tests/sky
-import ../tests/surveys { Survey }
-
-fn check(is_true: Bool, what: Str) {
-  if not is_true { panic("expected that {what}") }
-}
+import ../sky
+import ../surveys { Survey }
+import ./checks { check, check_as_exact_route }
 
 // Resolves a survey twice, the second time with its counts in the opposite order.
 fn resolve_both_ways(survey: Survey) -> wavecount.Resolution {
@@ -26,18 +20,6 @@ fn resolve_both_ways(survey: Survey) -> wavecount.Resolution {
   found
 }
 
-fn check_as_exact_route(survey: Survey) {
-  var budget = Budget.new(wavecount.default_max_steps)
-  exact = Exact.of(survey.covariance).search(survey.estimates, edit budget)
-  found = wavecount.resolve(survey.estimates, survey.covariance)
-  check(exact.is_finished and found.steps < budget.used / 2, "the quick route takes fewer steps")
-  check((found.best, found.runner_up) == (exact.best, exact.runner_up), "the routes agree")
-
-  prepared = wavecount.Covariance.new(survey.covariance).resolve(survey.estimates)
-  check(summary(prepared) == summary(found), "preparing the table changes nothing")
-  Console.print(summary(found))
-}
-
 // These searches are split, and some of their parts finish well before the others.
 fn check_cut_short(survey: Survey) {
   covariance = wavecount.Covariance.new(survey.covariance)
@@ -50,25 +32,9 @@ fn check_cut_short(survey: Survey) {
     if found.verdict is :unfinished {
       check(found.steps >= limit, "it gives up only when it's out of steps")
     } else {
-      check(summary(found) == summary(full), "it finishes only with all of its work done")
+      check(found == full, "it finishes only with all of its work done")
     }
   }
-}
-
-// Every row of this table has entries as small as floats go, so its distances take the most primes.
-fn check_dying_away(size: Size) {
-  table =
-    List.filled_by(size, i => List.filled_by(size, j => { 0.01 * F64(-(i - j) * (i - j)).exp() }))
-
-  estimates = List.filled_by(size, i => F64(i) + F64(i % 7) / 100.0)
-  found = wavecount.resolve(estimates, table, max_steps: 100_000)
-  check(found.accepted_counts() == List.filled_by(size, i => i), "the nearest counts are accepted")
-  check(found.steps < 100_000, "tiny entries don't lengthen a search")
-  Console.print(summary(found))
-}
-
-fn summary(found: wavecount.Resolution) -> Text {
-  "{found.verdict} after {found.steps} steps: {found.best} {found.runner_up}"
 }
 
 fn main() {
@@ -86,12 +52,12 @@ fn main() {
 
   check(resolve_both_ways(sky.survey(1, 36, 0.15)).verdict is :too_close, "noise is refused")
 
-  check_dying_away(100)
+  checks.check_fading(surveys.fading(100))
   for seed in 0..12 { check_cut_short(sky.survey(seed, 42 + seed % 6, 0.15)) }
 
   hopeless = sky.survey(1, 100, 0.3)
   found = wavecount.resolve(hopeless.estimates, hopeless.covariance)
   check(found.verdict is :unfinished, "a hopeless search gives up")
   check(found.steps < wavecount.default_max_steps / 10 * 11, "it gives up soon after the limit")
-  Console.print(summary(found))
+  checks.report(found)
 }

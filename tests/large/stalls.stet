@@ -1,30 +1,20 @@
-// test/stalls.sh runs this on kinds of table that are far harder than they look. Each call has to
-// be right, and take under five seconds. It prints answers and steps, which should be the same
-// however it's built and run, and logs the times.
+// Kinds of table that are far harder than they look. Each call has to be right, and be in time.
 
 import random { Rng }
 import wavecount { Fraction, PartialFix, Problem, Resolution }
-import ../exact/fraction
-import ../tests/sky
-import ../tests/surveys { Survey }
-import ../tests/tables
+import ../../exact/fraction
+import ../sky
+import ../surveys { Survey }
+import ../tables
+import ./checks { check, check_time }
 
 const drift = 1e-9
-
-fn check(is_true: Bool, what: Str) {
-  if not is_true { panic("expected that {what}") }
-}
+const most_time = 5s
 
 fn check_about(x: Fraction?, expected: Str) {
   found = (x else panic("expected about {expected}")).to_float()
   digits = (expected.cut('.').1 else "").size
   check(found.to_fixed(digits) == expected, "{found} is about {expected}")
-}
-
-fn check_time(name: Str, start: MonotonicTime) {
-  time = Clock.monotonic() - start
-  Log.line("{name}: {time}")
-  check(time < 5s, "it's quick enough")
 }
 
 fn fix(
@@ -41,7 +31,7 @@ fn fix(
     max_steps: max_steps,
     drift: drift,
   )
-  check_time(name, start)
+  check_time(name, start, most_time)
   Console.print("{name}: {found.steps} steps, {found.distance?.to_float() else -1.0}")
   found
 }
@@ -50,7 +40,7 @@ fn resolve(name: Str, survey: Survey, max_steps: Size = wavecount.default_max_st
     fails Problem {
   start = Clock.monotonic()
   found = wavecount.resolve(survey.estimates, survey.covariance, max_steps: max_steps, drift: drift)
-  check_time(name, start)
+  check_time(name, start, most_time)
   Console.print("{name}: {found.steps} steps, {found.verdict}, {found.best.distance.to_float()}")
   found
 }
@@ -60,7 +50,7 @@ fn check_refused(name: Str, survey: Survey, counts: Size) {
   _ = wavecount.partial_fix(
     survey.estimates, survey.covariance, counts,
   ) catch :not_positive_definite {
-    return check_time(name, start)
+    return check_time(name, start, most_time)
   }
 
   panic("expected that the table is refused")
@@ -270,7 +260,7 @@ fn check_exact_route(edit rng: Rng, trouble: Trouble) {
   (survey.covariance[a][b], survey.covariance[b][a]) = (link, link)
   start = Clock.monotonic()
   _ = wavecount.Covariance.new(survey.covariance, drift) catch :not_positive_definite {
-    return check_time("the same, made invalid", start)
+    return check_time("the same, made invalid", start, most_time)
   }
 
   panic("expected that the table is refused")

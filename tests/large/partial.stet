@@ -1,15 +1,11 @@
-// test/partial.sh runs this on partial fixes of up to 100 counts and three coordinates. It prints
-// answers and steps, which should be the same however it's built and run, and logs the times.
+// Partial fixes of up to 100 counts and three coordinates.
 
 import wavecount { PartialFix }
-import ../search/budget { Budget }
-import ../search/route { Exact }
-import ../tests/sky { usual_delay_error }
-import ../tests/surveys { Survey }
-
-fn check(is_true: Bool, what: Str) {
-  if not is_true { panic("expected that {what}") }
-}
+import ../../search/budget { Budget }
+import ../../search/route { Exact }
+import ../sky { usual_delay_error }
+import ../surveys { Survey }
+import ./checks { check }
 
 fn fix(survey: Survey, max_steps: Size = wavecount.default_max_steps) -> PartialFix {
   size = survey.true_counts.size
@@ -23,46 +19,39 @@ fn report(found: PartialFix) {
   Console.print("{found.steps} steps: {counts} {found.quantities.map(x => x.to_float())}")
 }
 
-// The fixed counts are the true ones, and take the position from meters to centimeters.
-fn check_position(name: Str, survey: Survey, open: Int, most_time: Duration) {
+fn check_truth_is_fixed(name: Str, survey: Survey, open: Int, most_time: Duration) {
   start = Clock.monotonic()
   found = fix(survey)
-  time = Clock.monotonic() - start
-  Log.line("{survey.true_counts.size} counts, {name}: {time}")
-  check(time < most_time, "it's quick enough")
+  checks.check_time("{survey.true_counts.size} counts, {name}", start, most_time)
   check(found.is_finished and open_count(found) == open, "it fixes the counts that it should")
   for i, count in found.counts {
     check(count is none or count == survey.true_counts[i], "a fixed count is the true one")
   }
 
-  for i, error in found.quantities {
-    deviation = found.covariance[i][i].to_float().sqrt()
-    check(deviation < 0.02 and error.to_float().abs() < 4.0 * deviation, "the position is right")
-  }
-
+  checks.check_position(found)
   report(found)
 }
 
 fn check_ordinary(size: Size, most_time: Duration) {
   survey = sky.survey_with_position(1, size, 0.02, usual_delay_error)
-  check_position("ordinary", survey, 0, most_time)
+  check_truth_is_fixed("ordinary", survey, 0, most_time)
 
   // No time is promised for the next two, but they shouldn't take minutes. This one takes the exact
   // route.
   var risen = copy survey
   for i in 0..4 { risen.covariance[i][i] += 10_000.0 }
-  check_position("two satellites just risen", risen, 4, 10 * most_time)
+  check_truth_is_fixed("two satellites just risen", risen, 4, 10 * most_time)
 
   // Count 0 is independent of the rest, but for one tiny covariance.
   var tiny = copy survey
   for i in 0..size + 3 { (tiny.covariance[0][i], tiny.covariance[i][0]) = (0.0, 0.0) }
   (tiny.covariance[0][0], tiny.estimates[0]) = (0.001, F64(survey.true_counts[0]))
   (tiny.covariance[0][5], tiny.covariance[5][0]) = (1e-280, 1e-280)
-  check_position("one tiny covariance", tiny, 0, 10 * most_time)
+  check_truth_is_fixed("one tiny covariance", tiny, 0, 10 * most_time)
 }
 
 // Returns true if some counts are fixed and some are open.
-fn check_as_exact_route(survey: Survey) -> Bool {
+fn check_opens_as_exact_route(survey: Survey) -> Bool {
   found = fix(survey)
   size = survey.true_counts.size
   Survey { estimates, covariance, .. } = survey.counts_alone()
@@ -120,7 +109,7 @@ fn main() {
   for seed in 0..60 {
     (noise, delay_error) = [(0.02, 0.05), (0.02, 0.07), (0.12, usual_delay_error)][seed % 3]
     survey = sky.survey_with_position(seed, 20 + seed / 2, noise, delay_error)
-    partly_fixed += Int(check_as_exact_route(survey))
+    partly_fixed += Int(check_opens_as_exact_route(survey))
   }
 
   check(partly_fixed >= 10, "many surveys are partly fixed")
