@@ -8,8 +8,7 @@
 //     a - z  b   0
 
 import big { Integer }
-import ../modular/elimination { row_start }
-import ../modular/minors { Place }
+import ../modular/minors { Left, Place }
 import ./fraction { Fraction }
 import ./table
 
@@ -66,25 +65,24 @@ fn correct(estimates: [F64], rows: [List<F64>], counts: [Int]) -> Correction {
   var lower = List.filled_by(size, i => copy entries[i][..i + 1])
   lower.push(last + [Integer.from_int(0)])
 
-  // The entries that are past the fixed counts make a triangle, whose last row is the quantities.
-  var wanted = List<Place>()
-  for row in fixed..=size {
-    for column in fixed..=min(row, size - 1) { wanted.push(Place { row, column }) }
-  }
-
-  (minor, rest) = minors.eliminate(lower, fixed, wanted)
+  // Past the fixed counts, there's a triangle in place of P, and then a row in place of b.
   others = size - fixed
+  wanted = List.filled_by(others + 1, i => {
+    List.filled_by(min(i + 1, others), j => Place { row: fixed + i, column: fixed + j })
+  })
+
+  Left { determinant, entries: left } = minors.left_after(lower, fixed, wanted)
   Correction {
     quantities: List.filled_by(others, j => {
       Fraction {
-        numerator: rest[row_start(others) + j],
-        denominator: minor.shl(last_places + places[fixed + j]),
+        numerator: left[others][j],
+        denominator: determinant.shl(last_places + places[fixed + j]),
       }
     }),
     covariance: List.filled_by(others, i => List.filled_by(others, j => {
       Fraction {
-        numerator: rest[row_start(max(i, j)) + min(i, j)],
-        denominator: minor.shl(places[fixed + i] + places[fixed + j]),
+        numerator: left[max(i, j)][min(i, j)],
+        denominator: determinant.shl(places[fixed + i] + places[fixed + j]),
       }
     })),
   }

@@ -4,9 +4,10 @@
 // those, and enough primes determine them.
 
 import ../exact/fraction { Fraction }
-import ./elimination { Factors, Pair, Workspace, row_start }
+import ./elimination { Factors, Pair, Workspace }
 import ./primes { Group }
 import ./remainders { Residues }
+import ./triangle { row_start }
 import ./wholes { Quad, Wholes }
 
 // Factors are kept for distances of up to this many bits more than the determinant, which covers

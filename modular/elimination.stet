@@ -1,5 +1,10 @@
 // Factors a table modulo one group of primes, and finds xᵀ Q⁻¹ x from the factors.
 //
+// Every search on the quick route comes here, so this is tuned for that one job. minors.stet is
+// more general, but won't do. It takes an inverse at each level, which would cost more than the
+// rest of a small table's work. It also needs the floats made into Integers, and keeps no factors
+// to use again.
+//
 // The table is cut into blocks of 2 by 2, and block (i, j) of its lower triangle is stored at
 // row_start(i) + j. An inverse modulo a prime is slow, so nothing is divided. Column j is instead
 // worked out times scale[j], which is a multiple of all the denominators before it:
@@ -11,6 +16,7 @@
 
 import ./primes { Group, Lanes, minus_product, plus_product, product }
 import ./remainders { Residues }
+import ./triangle { row_start }
 import ./wholes { Block, Wholes, reduced }
 
 // A residue fits in half a float, which is enough for factors that are only read.
@@ -38,8 +44,6 @@ pub type Workspace { blocks: List<Block> }
 pub fn Workspace.new(table: Wholes) -> Workspace {
   Workspace { blocks: List.filled(table.size(), [[0.0; 8]; 4]) }
 }
-
-pub inline fn row_start(row: Size) -> Size { row * (row + 1) / 2 }
 
 // Returns factors to keep, or none if one of the group's primes divides a pivot.
 pub simd fn Workspace.factors(edit self, table: Wholes, group: Group) -> Factors? {

@@ -3,15 +3,20 @@
 // They're the numbers that an elimination in whole numbers leaves. But that multiplies long numbers
 // at each of its steps, and this handles a long number only once for each minor that's wanted.
 //
+// elimination.stet also eliminates modulo primes, and is quicker, but won't do here. It takes only
+// floats, and its 2 by 2 pivots skip every other leading minor. All that it gives is a determinant
+// and distances, which are never negative. This takes whole numbers of any length, and gives any
+// minor with its sign, at the price of an inverse for each level.
+//
 // Only the lower triangle of a table is read, so its first rows are its leading block.
 
 import big { Integer }
 import ../exact/factors { Factors }
 import ../exact/matrix { Matrix }
 import ../exact/words
-import ./elimination { row_start }
 import ./primes { Group, Lanes, minus_product, plus_product }
 import ./remainders { Residues }
+import ./triangle { row_start }
 import ./wholes { Block, reduced }
 
 // Up to this many levels are eliminated sooner without the primes.
@@ -26,11 +31,16 @@ const digit_bits = 16
 // levels' block with that row and column added. On the diagonal, a level's own is a leading minor.
 pub data Place { row: Size, column: Size }
 
+// The determinant of the levels that were eliminated, and the entries that they left. Those are in
+// the same rows and the same order as the places that were asked for.
+pub data Left { determinant: Integer, entries: Matrix }
+
 // One digit of the entry at a place in the triangle. An entry that was a float has few that aren't
 // 0, however long it is.
 data Term { at: Size, power: Size, digit: F64 }
 
-type Triangle { size: Size, terms: List<Term>, power_count: Size }
+// A lower triangle, cut up so that its residues are quick to find for each group.
+type Digits { size: Size, terms: List<Term>, power_count: Size }
 
 pub fn is_positive_definite(table: [List<Integer>]) -> Bool {
   // A table is taken only once all of it is judged, and refused only for one of its leading blocks.
@@ -61,53 +71,58 @@ fn has_positive_minors(table: [List<Integer>]) -> Bool {
       or (last by_primes returned some(found) and any minor in found { minor.value() <= 0 })
   }
 
-  if table.size <= few_levels { return Factors.of(table) is not none }
+  judge_by_primes(table) else (Factors.of(table) is not none)
+}
+
+// Says the same, or returns none if the primes would be slower or can't tell.
+fn judge_by_primes(table: [List<Integer>]) -> Bool? {
+  if table.size <= few_levels { return none }
 
   // No prime can eliminate past a minor that's 0, so this stops at the first that seems to be.
-  size = Triangle.of(table).first_zero_minor() else table.size
-  if by_primes(table[..size], size - 1, List.filled_by(size, i => Place { row: i, column: i }))
-      is some(found) {
-    if found.any(minor => minor.sign() <= 0) { return false }
-    if size == table.size { return true }
-  }
+  size = Digits.of(table).first_zero_minor() else table.size
+  leading =
+    try by_primes(table[..size], size - 1, List.filled_by(size, i => Place { row: i, column: i }))
+  if leading.any(minor => minor.sign() <= 0) { return false }
 
-  Factors.of(table) is not none
+  // If it stopped early, that minor was only a multiple of the primes, and says nothing of the
+  // rest.
+  if size == table.size { true } else { none }
 }
 
-// Takes a table whose first levels' block is positive definite. Returns that block's determinant,
-// and the entries that eliminating it leaves at some places past it.
-pub fn eliminate(take table: Matrix, levels: Size, wanted: [Place]) -> (Integer, List<Integer>) {
-  if levels <= few_levels { return in_whole_numbers(table, levels, wanted) }
+// Takes a table whose first levels' block is positive definite. Returns what eliminating that block
+// leaves at some rows of places past it.
+pub fn left_after(take table: Matrix, levels: Size, wanted: [List<Place>]) -> Left {
+  if levels > few_levels and left_by_primes(table, levels, wanted) is some(left) { return left }
+  left_in_whole_numbers(table, levels, wanted)
+}
 
+fn left_in_whole_numbers(take table: Matrix, levels: Size, wanted: [List<Place>]) -> Left {
+  minors = factors.eliminate(edit table, levels) else panic("the block is positive definite")
+  Left {
+    determinant: minors[levels],
+    entries: wanted.map(places => places.map(place => table[place.row][place.column])),
+  }
+}
+
+fn left_by_primes(table: Matrix, levels: Size, wanted: [List<Place>]) -> Left? {
   // If a row has only zeros at those levels, its entries are just multiplied by the determinant.
   is_linked = table.map(row => row.first_items(levels).any(entry => not entry.is_zero()))
-  var linked = wanted.filter(place => is_linked[place.row] and is_linked[place.column])
+  var linked = wanted.flat_map(places => {
+    places.filter(place => is_linked[place.row] and is_linked[place.column])
+  })
+
   linked.push(Place { row: levels - 1, column: levels - 1 })
-  var found = by_primes(table, levels, linked) else return in_whole_numbers(table, levels, wanted)
-
+  var found = try by_primes(table, levels, linked)
   determinant = found.remove(found.size - 1)
-  var entries = List<Integer>(), next = 0
-  for Place { row, column } in wanted {
-    if is_linked[row] and is_linked[column] {
-      entries.push(found[next])
-      next += 1
-    } else {
-      entries.push(table[row][column].mul(determinant))
-    }
-  }
 
-  (determinant, entries)
-}
+  var next = 0
+  entries = wanted.map(places => places.map((Place { row, column }) => {
+    if not (is_linked[row] and is_linked[column]) { return table[row][column].mul(determinant) }
+    next += 1
+    found[next - 1]
+  }))
 
-fn in_whole_numbers(take lower: Matrix, levels: Size, wanted: [Place]) -> (Integer, List<Integer>) {
-  var minor = Integer.from_int(1)
-  for k in 0..levels {
-    pivot = lower[k].remove(k)
-    factors.eliminate(edit lower[k + 1..], k, pivot, minor)
-    minor = pivot
-  }
-
-  (minor, wanted.map(place => lower[place.row][place.column]))
+  Left { determinant, entries }
 }
 
 // Eliminates the first levels, and returns the entries at some places. Each has to be on the
@@ -124,13 +139,13 @@ fn by_primes(table: [List<Integer>], levels: Size, wanted: [Place]) -> List<Inte
   needed = (most_bits(table, levels, wanted) + 3).ceil_div(primes.group_bits)
   if needed > primes.group_count { return none }
 
-  triangle = Triangle.of(table)
+  digits = Digits.of(table)
   var cells = List<Lanes>(), parts = List<Residues>()
   for index in 0..primes.group_count {
     invariant every part in parts { part.numerators.size == wanted.size }
 
     group = Group.at(index)
-    leading = triangle.eliminate(levels, group, edit cells)
+    leading = digits.factor(levels, group, edit cells)
     if leading[levels].has(0.0) { continue }
 
     parts.push(residues(cells, leading, wanted, group))
@@ -172,7 +187,7 @@ simd fn residues(cells: [Lanes], leading: [Lanes], wanted: [Place], group: Group
   Residues { group, numerators, denominator: [1.0; 8] }
 }
 
-fn Triangle.of(table: [List<Integer>]) -> Triangle {
+fn Digits.of(table: [List<Integer>]) -> Digits {
   var terms = List<Term>(), power_count: Size = 0
   for i, row in table {
     for j, entry in row[..i + 1] {
@@ -188,23 +203,18 @@ fn Triangle.of(table: [List<Integer>]) -> Triangle {
     }
   }
 
-  Triangle { size: table.size, terms, power_count }
+  Digits { size: table.size, terms, power_count }
 }
 
 // Returns the size of the first leading minor that the first group's primes can't tell from 0.
-fn Triangle.first_zero_minor(self) -> Size? {
+fn Digits.first_zero_minor(self) -> Size? {
   var cells = List<Lanes>()
-  @eliminate(@size, Group.at(0), edit cells).find([0.0; 8])
+  @factor(@size, Group.at(0), edit cells).find([0.0; 8])
 }
 
 // Leaves L and D in the cells of the first levels, and what remains of the table in the others.
 // Returns those levels' leading minors, starting with 1. Once one is 0 in a lane, so are the rest.
-simd fn Triangle.eliminate(
-  self,
-  levels: Size,
-  group: Group,
-  edit cells: List<Lanes>,
-) -> List<Lanes> {
+simd fn Digits.factor(self, levels: Size, group: Group, edit cells: List<Lanes>) -> List<Lanes> {
   @load(group, edit cells)
   var leading: List<Lanes> = [[1.0; 8]], inverses = List.filled(levels, [0.0; 8])
 
@@ -242,7 +252,7 @@ simd fn Triangle.eliminate(
 }
 
 // Fills the cells with the entries' residues, and pads them to a multiple of four rows.
-inline fn Triangle.load(self, group: Group, edit cells: List<Lanes>) {
+inline fn Digits.load(self, group: Group, edit cells: List<Lanes>) {
   var powers = List.filled(@power_count, [1.0; 8])
   for i in 1..powers.size {
     powers[i] = group.times(powers[i - 1], [F64(1 << digit_bits); 8])

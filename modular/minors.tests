@@ -15,12 +15,10 @@ fn lower_diagonal(variances: [Integer]) -> Matrix {
 // Compares with elimination in whole numbers. The first levels' block has to be positive definite.
 fn expect_as_whole_numbers(table: Matrix, levels: Size) {
   var rows = List.filled_by(table.size, i => copy table[i][..i + 1])
-  var previous = Integer.from_int(1)
-  for k in 0..levels {
-    pivot = copy rows[k][k]
-    factors.eliminate(edit rows[k + 1..], k, pivot, previous)
-    previous = pivot
-  }
+  leading = factors.eliminate(edit rows, levels) else panic("the block is positive definite")
+
+  // The first rows have lost their diagonal entries, which are those minors.
+  for k in 0..levels { rows[k].push(leading[k + 1]) }
 
   var wanted = List<Place>()
   for row in 0..table.size {
@@ -59,12 +57,12 @@ test "so they are when some rows have nothing to do with the first levels" (seed
     for edit entry in row[..levels - rng.below(2)] { entry = Integer.from_int(0) }
   }
 
-  var wanted = List<Place>()
-  for row in levels..table.size {
-    for column in levels..=row { wanted.push(Place { row, column }) }
-  }
+  wanted = List.filled_by(table.size - levels, i => {
+    List.filled_by(i + 1, j => Place { row: levels + i, column: levels + j })
+  })
 
-  expect eliminate(table, levels, wanted) == in_whole_numbers(table, levels, wanted)
+  expect left_by_primes(table, levels, wanted) == left_in_whole_numbers(table, levels, wanted)
+  expect left_after(table, levels, wanted) == left_in_whole_numbers(table, levels, wanted)
 }
 
 test "so they are if the sums take the largest products, all with one sign" {

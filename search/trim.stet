@@ -96,9 +96,9 @@ pub fn Trim.true_distances(self, estimates: [F64], vectors: [List<Integer>]) -> 
     rows.push(row)
   }
 
-  (determinant, found) = minors.eliminate(rows, size, wanted)
-  denominator = determinant.shl(2 * places)
-  found.map(entry => Fraction { numerator: entry.neg().shl(@whole.places), denominator })
+  left = minors.left_after(rows, size, [wanted])
+  denominator = left.determinant.shl(2 * places)
+  left.entries[0].map(entry => Fraction { numerator: entry.neg().shl(@whole.places), denominator })
 }
 
 // Returns about how many steps of a search take as long as measuring this many vectors does.
