@@ -145,7 +145,7 @@ Nearly every real table takes the **quick route**:
 2. It then walks outward from the estimates, eight counts at a time, with two-word distance bounds. It drops a vector only when two others are certainly closer.
 3. **modular/** works out the exact distances of the few that are left, modulo many small primes.
 
-The **exact route** gives the same answers, and relies on no rounding in floats. **reduce/** finishes the reduction in exact arithmetic, **search/** walks with 128-bit bounds, and **exact/** works in whole numbers of any size. It takes the tables that can't be certified, such as those that are invalid or nearly singular, or whose variances are still millions of times apart once they're reduced. It also takes over if more than about twice as many vectors as there are counts are nearly tied. A table that was prepared for the quick route is then prepared again on each such call.
+The **exact route** gives the same answers, and relies on no rounding in floats. **reduce/** finishes the reduction in exact arithmetic, **search/** walks with 128-bit bounds, and **numbers/** works in whole numbers of any size. It takes the tables that can't be certified, such as those that are invalid or nearly singular, or whose variances are still millions of times apart once they're reduced. It also takes over if more than about twice as many vectors as there are counts are nearly tied. A table that was prepared for the quick route is then prepared again on each such call.
 
 Tiny entries would make all of that route's numbers long. So it reduces and searches a *trimmed* table, which is certified to be within a narrow margin of yours, and widens its bounds by that margin. The vectors that are left get their distances from your table, to its last bit.
 

@@ -11,14 +11,14 @@
 
 pub module
 
-import ./exact/agreement
-import ./exact/correction { Correction }
-import ./exact/cutoff { Cutoff }
-import ./exact/factors { Factors }
-import ./exact/fraction { units, units_in_one }
-import ./exact/problem
-import ./exact/table
-import ./exact/verdict { is_at_most, is_equal, is_less, is_worse_by }
+import ./rules/agreement
+import ./rules/correction { Correction }
+import ./rules/cutoff { Cutoff }
+import ./numbers/factors { Factors }
+import ./numbers/fraction { units, units_in_one }
+import ./rules/problem
+import ./rules/table
+import ./rules/verdict { is_at_most, is_equal, is_less, is_worse_by }
 import ./modular/minors
 import ./quick/metric { Metric }
 import ./quick/route { Quick }

@@ -3,7 +3,7 @@
 // A distance is xᵀ adj(Q) x over det(Q). Once Q and x are scaled to whole numbers, so are both of
 // those, and enough primes determine them.
 
-import ../exact/fraction { Fraction }
+import ../numbers/fraction { Fraction }
 import ./elimination { Factors, Pair, Workspace }
 import ./primes { Group }
 import ./remainders { Residues }

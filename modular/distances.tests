@@ -1,8 +1,8 @@
 import big { Integer }
 import random
-import ../exact/factors as exact
-import ../exact/prefix { Prefix }
-import ../exact/table
+import ../numbers/factors as exact
+import ../numbers/prefix { Prefix }
+import ../rules/table
 import ../tests/samples
 import ../tests/surveys { Survey }
 import ../tests/tables

@@ -11,9 +11,9 @@
 // Only the lower triangle of a table is read, so its first rows are its leading block.
 
 import big { Integer }
-import ../exact/factors { Factors }
-import ../exact/matrix { Matrix }
-import ../exact/words
+import ../numbers/factors { Factors }
+import ../numbers/matrix { Matrix }
+import ../numbers/words
 import ./primes { Group, Lanes, minus_product, plus_product }
 import ./remainders { Residues }
 import ./triangle { row_start }

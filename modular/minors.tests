@@ -1,5 +1,5 @@
 import random { Rng }
-import ../exact/table
+import ../rules/table
 import ../tests/samples
 
 // A residue's sum can take this many of the largest products.

@@ -5,7 +5,7 @@
 
 import big { Integer, Nat, limbs_value }
 import u128 { U128 }
-import ../exact/words { carry_step, radix }
+import ../numbers/words { carry_step, radix }
 import ./primes { Group, Lanes }
 
 // Modulo one group's primes, each of several numbers is its numerator over the one denominator,

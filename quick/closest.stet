@@ -1,7 +1,7 @@
 // Ranks the few vectors whose exact distances the quick route has worked out.
 
-import ../exact/fraction { Fraction }
-import ../exact/verdict { is_at_most, is_less }
+import ../numbers/fraction { Fraction }
+import ../rules/verdict { is_at_most, is_less }
 
 // A vector of counts, less the whole numbers that are nearest to the estimates.
 pub data Measured { offsets: List<F64>, distance: Fraction }

@@ -1,9 +1,9 @@
 import random
-import ../exact/factors as exact
-import ../exact/fraction { Fraction }
-import ../exact/matrix
-import ../exact/table
-import ../exact/words
+import ../numbers/factors as exact
+import ../numbers/fraction { Fraction }
+import ../numbers/matrix
+import ../rules/table
+import ../numbers/words
 import ../tests/model
 import ../tests/samples
 import ../tests/tables

@@ -3,10 +3,10 @@
 part contenders
 
 import big { Integer }
-import ../exact/cutoff { Cutoff }
-import ../exact/fraction { Fraction }
-import ../exact/problem { Problem }
-import ../exact/table
+import ../rules/cutoff { Cutoff }
+import ../numbers/fraction { Fraction }
+import ../rules/problem { Problem }
+import ../rules/table
 import ../modular/distances { Table }
 import ../search/budget { Budget }
 import ../search/contest { Branch, Contest }

@@ -1,8 +1,8 @@
 // A reversible change of whole counts: the reduced counts are Z times the caller's.
 
 import big { Integer }
-import ../exact/matrix { Matrix }
-import ../exact/words
+import ../numbers/matrix { Matrix }
+import ../numbers/words
 
 // Z and its inverse both hold whole numbers, so the change neither loses a vector nor adds one.
 pub type Basis {

@@ -1,5 +1,5 @@
 import random
-import ../exact/table
+import ../rules/table
 import ../tests/samples
 import ./lattice { Lattice }
 

@@ -4,8 +4,8 @@
 // choices near its root, where each would cost the most.
 
 import big { Integer }
-import ../exact/factors { Factors }
-import ../exact/matrix { Matrix, divide_exactly }
+import ../numbers/factors { Factors }
+import ../numbers/matrix { Matrix, divide_exactly }
 import ./basis { Basis }
 import ./draft
 

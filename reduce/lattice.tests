@@ -1,5 +1,5 @@
 import random
-import ../exact/table
+import ../rules/table
 import ../tests/samples
 
 fn expect_reduced(rows: [List<F64>]) {

@@ -4,7 +4,7 @@
 // once those are open, the search passes over the vectors that differ only there.
 
 import big { Integer }
-import ../exact/prefix { Prefix }
+import ../numbers/prefix { Prefix }
 import ../reduce/basis { Basis }
 import ./budget { Budget }
 import ./contest { Branch, Contest }

@@ -1,7 +1,7 @@
 import random
-import ../exact/factors { Factors }
-import ../exact/fraction
-import ../exact/table
+import ../numbers/factors { Factors }
+import ../numbers/fraction
+import ../rules/table
 import ../tests/samples
 import ../tests/surveys { Survey }
 import ./fixed

@@ -1,7 +1,7 @@
 // Which counts are open, given the contenders that a search has found so far.
 
 import big { Integer }
-import ../exact/cutoff { Cutoff }
+import ../rules/cutoff { Cutoff }
 import ./ranking { Entry }
 
 pub type Contest {

@@ -1,4 +1,4 @@
-import ../exact/fraction { Fraction }
+import ../numbers/fraction { Fraction }
 
 fn vector(counts: [Int]) -> List<Integer> { counts.map(Integer.from_int) }
 

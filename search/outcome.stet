@@ -1,7 +1,7 @@
 // What a search finds, by either route.
 
-import ../exact/fraction { Fraction }
-import ../exact/verdict { is_at_most }
+import ../numbers/fraction { Fraction }
+import ../rules/verdict { is_at_most }
 
 // A vector of whole counts, with its exact squared distance from the estimates.
 pub data Candidate { counts: List<Int>, distance: Fraction }

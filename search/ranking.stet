@@ -1,8 +1,8 @@
 // The closest vectors that a search has found so far.
 
 import big { Integer }
-import ../exact/fraction { Fraction }
-import ../exact/verdict { is_at_most, is_equal, is_less }
+import ../numbers/fraction { Fraction }
+import ../rules/verdict { is_at_most, is_equal, is_less }
 
 pub data Entry { counts: List<Integer>, distance: Fraction }
 

@@ -1,9 +1,9 @@
 // The exact route, which takes any table and any estimates. It relies on no rounding in floats.
 
 import big { Integer }
-import ../exact/cutoff { Cutoff }
-import ../exact/problem { Problem }
-import ../exact/table { WholeTable }
+import ../rules/cutoff { Cutoff }
+import ../rules/problem { Problem }
+import ../rules/table { WholeTable }
 import ../reduce/lattice { Lattice }
 import ./budget { Budget }
 import ./contenders

@@ -4,9 +4,9 @@
 // out are ranked by their exact distances. Any levels before the tail are searched exactly.
 
 import big { Integer }
-import ../exact/fraction { Fraction }
-import ../exact/prefix { Prefix }
-import ../exact/verdict { is_at_most }
+import ../numbers/fraction { Fraction }
+import ../numbers/prefix { Prefix }
+import ../rules/verdict { is_at_most }
 import ./budget { Budget }
 import ./ranking { Entry, Ranking }
 import ./space { Completion, Space }

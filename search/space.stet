@@ -4,9 +4,9 @@
 // are allowed for here, so each Fraction that a search sees is in the caller's own scale.
 
 import big { Integer }
-import ../exact/fraction { Fraction }
-import ../exact/prefix { Prefix }
-import ../exact/words
+import ../numbers/fraction { Fraction }
+import ../numbers/prefix { Prefix }
+import ../numbers/words
 import ../reduce/lattice { Lattice }
 import ./budget { Budget }
 import ./fixed { Small }

@@ -10,7 +10,7 @@
 // add up from level to level, but never compound.
 
 import big { Integer }
-import ../exact/factors { Factors }
+import ../numbers/factors { Factors }
 import ./fixed { Fixed, Scale }
 
 // The limit on a level's error keeps every entry of M within a Weight.

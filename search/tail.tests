@@ -1,6 +1,6 @@
 import big { Integer }
 import random
-import ../exact/table
+import ../rules/table
 import ../reduce/lattice { Lattice }
 import ../tests/samples
 import ../tests/tables

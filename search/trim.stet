@@ -9,11 +9,11 @@
 // distance by T, and at most 1 + t times that.
 
 import big { Integer }
-import ../exact/fraction { Fraction }
-import ../exact/matrix { Matrix }
-import ../exact/problem { Problem }
-import ../exact/table { WholeTable }
-import ../exact/words
+import ../numbers/fraction { Fraction }
+import ../numbers/matrix { Matrix }
+import ../rules/problem { Problem }
+import ../rules/table { WholeTable }
+import ../numbers/words
 import ../modular/minors { Place }
 
 // A table with no more rows than this, or with fewer bits to cut, is searched sooner as it is.

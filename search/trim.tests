@@ -1,5 +1,5 @@
 import random { Rng }
-import ../exact/factors { Factors }
+import ../numbers/factors { Factors }
 import ../tests/samples
 import ../tests/surveys { Survey }
 import ../tests/tables

@@ -1,6 +1,6 @@
 import random
-import ../exact/prefix { Prefix }
-import ../exact/table
+import ../numbers/prefix { Prefix }
+import ../rules/table
 import ../reduce/lattice { Lattice }
 import ../tests/samples
 import ../tests/tables

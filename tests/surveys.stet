@@ -29,6 +29,7 @@ pub fn Survey.counts_alone(self, size: Size? = none) -> Survey {
 }
 
 // Multiplies each standard deviation by 2^shift, and leaves the estimates alone.
-pub fn Survey.scaled(self, shifts: [Int]) -> Survey {
-  Survey { ..self, covariance: tables.scaled(@covariance, shifts) }
+pub fn Survey.scaled(take self, shifts: [Int]) -> Survey {
+  @covariance = tables.scaled(@covariance, shifts)
+  self
 }

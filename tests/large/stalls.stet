@@ -2,7 +2,7 @@
 
 import random { Rng }
 import wavecount { Fraction, PartialFix, Problem, Resolution }
-import ../../exact/fraction
+import ../../numbers/fraction
 import ../sky
 import ../surveys { Survey }
 import ../tables

@@ -1,4 +1,4 @@
-import ./table
+import ../rules/table
 
 fn factor(rows: [List<F64>]) -> Factors? { Factors.of(table.read(rows).entries) }
 

@@ -5,9 +5,9 @@
 
 import big { power }
 import ./agreement { agree, are_close }
-import ./fraction { units, units_in_one }
-import ./matrix { Matrix }
-import ./means
+import ../numbers/fraction { units, units_in_one }
+import ../numbers/matrix { Matrix }
+import ../numbers/means
 import ./problem { Problem }
 
 // The table of means is exactly `entries` / 2^places.

@@ -2,7 +2,7 @@
 
 import big
 import ./cutoff
-import ./fraction { units, units_in_one }
+import ../numbers/fraction { units, units_in_one }
 
 pub spec fn is_valid(drift: F64) -> Bool { drift.is_finite() and drift >= 0.0 }
 

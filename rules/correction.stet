@@ -9,7 +9,7 @@
 
 import big { Integer }
 import ../modular/minors { Left, Place }
-import ./fraction { Fraction }
+import ../numbers/fraction { Fraction }
 import ./table
 
 pub data Correction { quantities: List<Fraction>, covariance: List<List<Fraction>> }

@@ -1,6 +1,6 @@
 // The rule that says whether the closest counts can be trusted.
 
-import ./fraction { Fraction, units, units_in_one }
+import ../numbers/fraction { Fraction, units, units_in_one }
 
 pub type Verdict =
   // The search finished, and the runner-up is worse than the best by at least the ratio.

@@ -1,6 +1,6 @@
 // The rule that says which vectors are too near the best to be ruled out of a partial fix.
 
-import ./fraction { Fraction, units, units_in_one }
+import ../numbers/fraction { Fraction, units, units_in_one }
 import ./verdict { is_at_most, is_less, is_worse_by }
 
 // Says that distance >= best + gap.
