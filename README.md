@@ -145,7 +145,7 @@ Nearly every real table takes the **quick route**:
 2. It then walks outward from the estimates, eight counts at a time, with two-word distance bounds. It drops a vector only when two others are certainly closer.
 3. **modular/** works out the exact distances of the few that are left, modulo many small primes.
 
-The **exact route** gives the same answers, and relies on no rounding in floats. **reduce/** finishes the reduction in exact arithmetic, **search/** walks with 128-bit bounds, and **numbers/** works in whole numbers of any size. It takes the tables that can't be certified, such as those that are invalid or nearly singular, or whose variances are still millions of times apart once they're reduced. It also takes over if more than about twice as many vectors as there are counts are nearly tied. A table that was prepared for the quick route is then prepared again on each such call.
+The **exact route** gives the same answers, and relies on no rounding in floats. **exact/** finishes the reduction in exact arithmetic and walks with 128-bit bounds, and **numbers/** works in whole numbers of any size. It takes the tables that can't be certified, such as those that are invalid or nearly singular, or whose variances are still millions of times apart once they're reduced. It also takes over if more than about twice as many vectors as there are counts are nearly tied. A table that was prepared for the quick route is then prepared again on each such call.
 
 Tiny entries would make all of that route's numbers long. So it reduces and searches a *trimmed* table, which is certified to be within a narrow margin of yours, and widens its bounds by that margin. The vectors that are left get their distances from your table, to its last bit.
 
@@ -238,7 +238,7 @@ Below, "the best", "the runner-up" and their distances are whatever the search r
 | Part | What's proved | Where the proof stops |
 |-|-|-|
 | Judging a table | The steps that judge a table take it only with a certificate in floats, exact factors or minors that are all positive. They call it not positive definite only if an exact elimination does, in whole numbers or modulo primes. A certified table goes to the quick route, however small its entries are. | That those are given your table and tell the truth is tested. So are which tables get a certificate, and that `Covariance.new` refuses no more than its step does. |
-| Trimming | A trimmed table is used only if the exact check of its margin passes. | That this check puts it within the margin, and the leeway that a walk adds for it, are argued in search/trim.stet, and tested. |
+| Trimming | A trimmed table is used only if the exact check of its margin passes. | That this check puts it within the margin, and the leeway that a walk adds for it, are argued in exact/trim.stet, and tested. |
 | Ranking | Each route's ranking picks the two smallest of the exact distances that it's given. | That it's given the right ones, that each stays with its own counts, and the order of tied vectors are tested. |
 | Steps | A quick walk starts no new level once its budget is spent, and keeps the counts that it has yet to try above the last. Each call of the exact walk passes its limit by at most a step for each level. | Sharing a budget among four parts, and how far a whole search passes `max_steps`, are tested. |
 | The shortlist | It drops only what's beyond its radius, as floats compare them. The radius is a margin past the second of two different leaves that it holds. Only a partial fix gives it a reach that's shorter. | The order of its leaves, merging two, and that a shorter reach takes in the best are tested. That the margin is wide enough rests on the certificate. |

@@ -25,7 +25,7 @@ import ./quick/route { Quick }
 import ./search/budget { Budget }
 import ./search/contest { Contest }
 import ./search/outcome { Outcome }
-import ./search/route as exact_route { Exact }
+import ./exact/route as exact_route { Exact }
 
 // A vector of whole `counts`, with its exact squared `distance` from the estimates.
 pub type Candidate = outcome.Candidate

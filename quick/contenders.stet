@@ -1,6 +1,6 @@
 // The quick route's search for contenders, once the best vector is known.
 //
-// Like search/contenders.stet, it passes over the vectors that differ only in open counts. That
+// Like exact/contenders.stet, it passes over the vectors that differ only in open counts. That
 // means leaving a branch at its first leaf, so this takes one node at a time and not a pack.
 
 part of route

@@ -2,7 +2,7 @@
 
 import random
 import wavecount
-import ../search/route as exact_route { Exact }
+import ../exact/route as exact_route { Exact }
 import ../tests/samples
 import ../tests/sky
 import ../tests/surveys { Survey }

@@ -4,7 +4,7 @@
 
 import wavecount { Covariance, PartialFix, Resolution }
 import ../../search/budget { Budget }
-import ../../search/route { Exact }
+import ../../exact/route { Exact }
 import ../surveys { Survey }
 
 pub fn check(is_true: Bool, what: Str) {

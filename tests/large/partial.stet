@@ -2,7 +2,7 @@
 
 import wavecount { PartialFix }
 import ../../search/budget { Budget }
-import ../../search/route { Exact }
+import ../../exact/route { Exact }
 import ../sky { usual_delay_error }
 import ../surveys { Survey }
 import ./checks { check }

@@ -3,7 +3,7 @@ import ../numbers/factors { Factors }
 import ../tests/samples
 import ../tests/surveys { Survey }
 import ../tests/tables
-import ./budget { Budget }
+import ../search/budget { Budget }
 import ./route { Exact }
 
 const plenty = 1_000_000_000

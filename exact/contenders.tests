@@ -5,7 +5,7 @@ import ../rules/table
 import ../tests/samples
 import ../tests/surveys { Survey }
 import ./fixed
-import ./ranking { Entry }
+import ../search/ranking { Entry }
 import ./route { Exact }
 
 fn contest_of(survey: Survey, ratio: F64, gap: F64) -> Contest {

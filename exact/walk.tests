@@ -1,7 +1,7 @@
 import random
 import ../numbers/prefix { Prefix }
 import ../rules/table
-import ../reduce/lattice { Lattice }
+import ./lattice { Lattice }
 import ../tests/samples
 import ../tests/tables
 

@@ -7,8 +7,8 @@ import big { Integer }
 import ../numbers/fraction { Fraction }
 import ../numbers/prefix { Prefix }
 import ../rules/verdict { is_at_most }
-import ./budget { Budget }
-import ./ranking { Entry, Ranking }
+import ../search/budget { Budget }
+import ../search/ranking { Entry, Ranking }
 import ./space { Completion, Space }
 import ./walk { Leaf, Walk, no_ceiling }
 

@@ -5,9 +5,9 @@
 
 import big { Integer }
 import ../numbers/prefix { Prefix }
-import ../reduce/basis { Basis }
-import ./budget { Budget }
-import ./contest { Branch, Contest }
+import ./basis { Basis }
+import ../search/budget { Budget }
+import ../search/contest { Branch, Contest }
 import ./space { Completion, Space }
 import ./walk { Walk }
 

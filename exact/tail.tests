@@ -1,7 +1,7 @@
 import big { Integer }
 import random
 import ../rules/table
-import ../reduce/lattice { Lattice }
+import ./lattice { Lattice }
 import ../tests/samples
 import ../tests/tables
 

@@ -7,8 +7,8 @@ import big { Integer }
 import ../numbers/fraction { Fraction }
 import ../numbers/prefix { Prefix }
 import ../numbers/words
-import ../reduce/lattice { Lattice }
-import ./budget { Budget }
+import ./lattice { Lattice }
+import ../search/budget { Budget }
 import ./fixed { Small }
 import ./tail { Tail }
 import ./trim { Trim }

@@ -4,12 +4,12 @@ import big { Integer }
 import ../rules/cutoff { Cutoff }
 import ../rules/problem { Problem }
 import ../rules/table { WholeTable }
-import ../reduce/lattice { Lattice }
-import ./budget { Budget }
+import ./lattice { Lattice }
+import ../search/budget { Budget }
 import ./contenders
-import ./contest { Contest }
-import ./outcome { Candidate, Outcome }
-import ./ranking { Entry }
+import ../search/contest { Contest }
+import ../search/outcome { Candidate, Outcome }
+import ../search/ranking { Entry }
 import ./search { Search }
 import ./space { Space }
 import ./tail { Tail }

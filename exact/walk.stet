@@ -5,7 +5,7 @@
 // vector back.
 
 import big { Integer }
-import ./budget { Budget }
+import ../search/budget { Budget }
 import ./fixed { Fixed, Parts, Scale, Small }
 import ./tail { Tail }
 
