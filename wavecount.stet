@@ -11,21 +11,21 @@
 
 pub module
 
+import ./common/budget { Budget }
+import ./common/contest { Contest }
+import ./common/outcome { Outcome }
+import ./exact/route as exact_route { Exact }
+import ./modular/minors
+import ./numbers/factors { Factors }
+import ./numbers/fraction { units, units_in_one }
+import ./quick/metric { Metric }
+import ./quick/route { Quick }
 import ./rules/agreement
 import ./rules/correction { Correction }
 import ./rules/cutoff { Cutoff }
-import ./numbers/factors { Factors }
-import ./numbers/fraction { units, units_in_one }
 import ./rules/problem
 import ./rules/table
 import ./rules/verdict { is_at_most, is_equal, is_less, is_worse_by }
-import ./modular/minors
-import ./quick/metric { Metric }
-import ./quick/route { Quick }
-import ./search/budget { Budget }
-import ./search/contest { Contest }
-import ./search/outcome { Outcome }
-import ./exact/route as exact_route { Exact }
 
 // A vector of whole `counts`, with its exact squared `distance` from the estimates.
 pub type Candidate = outcome.Candidate

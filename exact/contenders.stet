@@ -4,10 +4,10 @@
 // once those are open, the search passes over the vectors that differ only there.
 
 import big { Integer }
+import ../common/budget { Budget }
+import ../common/contest { Branch, Contest }
 import ../numbers/prefix { Prefix }
 import ./basis { Basis }
-import ../search/budget { Budget }
-import ../search/contest { Branch, Contest }
 import ./space { Completion, Space }
 import ./walk { Walk }
 

@@ -1,11 +1,11 @@
 import random
+import ../common/ranking { Entry }
 import ../numbers/factors { Factors }
 import ../numbers/fraction
 import ../rules/table
 import ../tests/samples
 import ../tests/surveys { Survey }
 import ./fixed
-import ../search/ranking { Entry }
 import ./route { Exact }
 
 fn contest_of(survey: Survey, ratio: F64, gap: F64) -> Contest {

@@ -1,15 +1,15 @@
 // The exact route, which takes any table and any estimates. It relies on no rounding in floats.
 
 import big { Integer }
+import ../common/budget { Budget }
+import ../common/contest { Contest }
+import ../common/outcome { Candidate, Outcome }
+import ../common/ranking { Entry }
 import ../rules/cutoff { Cutoff }
 import ../rules/problem { Problem }
 import ../rules/table { WholeTable }
-import ./lattice { Lattice }
-import ../search/budget { Budget }
 import ./contenders
-import ../search/contest { Contest }
-import ../search/outcome { Candidate, Outcome }
-import ../search/ranking { Entry }
+import ./lattice { Lattice }
 import ./search { Search }
 import ./space { Space }
 import ./tail { Tail }

@@ -4,11 +4,11 @@
 // out are ranked by their exact distances. Any levels before the tail are searched exactly.
 
 import big { Integer }
+import ../common/budget { Budget }
+import ../common/ranking { Entry, Ranking }
 import ../numbers/fraction { Fraction }
 import ../numbers/prefix { Prefix }
 import ../rules/verdict { is_at_most }
-import ../search/budget { Budget }
-import ../search/ranking { Entry, Ranking }
 import ./space { Completion, Space }
 import ./walk { Leaf, Walk, no_ceiling }
 

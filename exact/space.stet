@@ -4,12 +4,12 @@
 // are allowed for here, so each Fraction that a search sees is in the caller's own scale.
 
 import big { Integer }
+import ../common/budget { Budget }
 import ../numbers/fraction { Fraction }
 import ../numbers/prefix { Prefix }
 import ../numbers/words
-import ./lattice { Lattice }
-import ../search/budget { Budget }
 import ./fixed { Small }
+import ./lattice { Lattice }
 import ./tail { Tail }
 import ./trim { Trim }
 import ./walk { no_ceiling }

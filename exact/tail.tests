@@ -1,9 +1,9 @@
 import big { Integer }
 import random
 import ../rules/table
-import ./lattice { Lattice }
 import ../tests/samples
 import ../tests/tables
+import ./lattice { Lattice }
 
 fn reduced(rows: [List<F64>]) -> Factors {
   (Lattice.of(rows, table.read(rows).entries) else panic("it's valid")).factors

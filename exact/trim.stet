@@ -9,12 +9,12 @@
 // distance by T, and at most 1 + t times that.
 
 import big { Integer }
+import ../modular/minors { Place }
 import ../numbers/fraction { Fraction }
 import ../numbers/matrix { Matrix }
+import ../numbers/words
 import ../rules/problem { Problem }
 import ../rules/table { WholeTable }
-import ../numbers/words
-import ../modular/minors { Place }
 
 // A table with no more rows than this, or with fewer bits to cut, is searched sooner as it is.
 const few_rows = 8

@@ -1,9 +1,9 @@
 import random { Rng }
+import ../common/budget { Budget }
 import ../numbers/factors { Factors }
 import ../tests/samples
 import ../tests/surveys { Survey }
 import ../tests/tables
-import ../search/budget { Budget }
 import ./route { Exact }
 
 const plenty = 1_000_000_000

@@ -5,7 +5,7 @@
 // vector back.
 
 import big { Integer }
-import ../search/budget { Budget }
+import ../common/budget { Budget }
 import ./fixed { Fixed, Parts, Scale, Small }
 import ./tail { Tail }
 

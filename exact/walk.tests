@@ -1,9 +1,9 @@
 import random
 import ../numbers/prefix { Prefix }
 import ../rules/table
-import ./lattice { Lattice }
 import ../tests/samples
 import ../tests/tables
+import ./lattice { Lattice }
 
 fn expect_bounds_hold(rows: [List<F64>], edit rng: random.Rng, max_width: i128) {
   factors = (Lattice.of(rows, table.read(rows).entries) else panic("it's valid")).factors

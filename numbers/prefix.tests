@@ -1,9 +1,9 @@
 import random
+import ../rules/table
 import ../tests/fractions { rational }
 import ../tests/model
 import ../tests/samples
 import ./fraction
-import ../rules/table
 
 test "fixing a level moves the estimates of the later ones" {
   factors = Factors.of(table.read([[4.0, 2.0], [2.0, 3.0]]).entries) else panic("it's valid")

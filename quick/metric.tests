@@ -2,8 +2,8 @@ import random
 import ../numbers/factors as exact
 import ../numbers/fraction { Fraction }
 import ../numbers/matrix
-import ../rules/table
 import ../numbers/words
+import ../rules/table
 import ../tests/model
 import ../tests/samples
 import ../tests/tables

@@ -1,6 +1,6 @@
 // Chooses which walks a search takes, by how long it's forecast to be.
 
-import ../search/budget { Budget }
+import ../common/budget { Budget }
 import ./dive
 import ./forecast
 import ./shortlist { Shortlist }

@@ -3,15 +3,15 @@
 part contenders
 
 import big { Integer }
-import ../rules/cutoff { Cutoff }
+import ../common/budget { Budget }
+import ../common/contest { Branch, Contest }
+import ../common/outcome { Candidate, Outcome }
+import ../common/ranking { Entry }
+import ../modular/distances { Table }
 import ../numbers/fraction { Fraction }
+import ../rules/cutoff { Cutoff }
 import ../rules/problem { Problem }
 import ../rules/table
-import ../modular/distances { Table }
-import ../search/budget { Budget }
-import ../search/contest { Branch, Contest }
-import ../search/outcome { Candidate, Outcome }
-import ../search/ranking { Entry }
 import ./closest { Closest, Measured, sort_closest_first }
 import ./grid { Grid }
 import ./metric { Metric }

@@ -1,6 +1,6 @@
 import random
-import ../tests/sky
 import ../tests/samples
+import ../tests/sky
 
 fn expect_reduced(seed: Int, size: Size) {
   var rng = random.new(seed)

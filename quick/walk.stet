@@ -5,7 +5,7 @@
 // each level that's left. A *try* is a node with one more count. The walk takes a level's tries in
 // order, and makes a pack of the next level from each eight.
 
-import ../search/budget { Budget }
+import ../common/budget { Budget }
 import ./batch { Batch, make_packs }
 import ./cost { Cost }
 import ./grid { Lanes }

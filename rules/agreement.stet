@@ -1,8 +1,8 @@
 // The rule that says how far two mirrored entries may have drifted apart.
 
 import big
-import ./cutoff
 import ../numbers/fraction { units, units_in_one }
+import ./cutoff
 
 pub spec fn is_valid(drift: F64) -> Bool { drift.is_finite() and drift >= 0.0 }
 

@@ -4,10 +4,10 @@
 // caller's rows are passed around as they are, and whatever reads an entry reads its mirror too.
 
 import big { power }
-import ./agreement { agree, are_close }
 import ../numbers/fraction { units, units_in_one }
 import ../numbers/matrix { Matrix }
 import ../numbers/means
+import ./agreement { agree, are_close }
 import ./problem { Problem }
 
 // The table of means is exactly `entries` / 2^places.

@@ -3,7 +3,7 @@
 // It prints answers and steps, which should be the same however it's built and run.
 
 import wavecount { Covariance, PartialFix, Resolution }
-import ../../search/budget { Budget }
+import ../../common/budget { Budget }
 import ../../exact/route { Exact }
 import ../surveys { Survey }
 

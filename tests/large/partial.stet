@@ -1,7 +1,7 @@
 // Partial fixes of up to 100 counts and three coordinates.
 
 import wavecount { PartialFix }
-import ../../search/budget { Budget }
+import ../../common/budget { Budget }
 import ../../exact/route { Exact }
 import ../sky { usual_delay_error }
 import ../surveys { Survey }
