@@ -58,7 +58,7 @@ test "the tail starts before the entries of M outgrow their error" {
   expect tail.levels.all(level => level.error < 1 << max_error_bits)
 }
 
-test "the tail starts after a huge gap between variances" {
+test "the tail starts after a huge jump between variances" {
   expect Tail.of(reduced([[5.0]])).start == 0
   expect Tail.of(reduced([[1e-9, 0.0], [0.0, 1.0]])).start == 0
   expect Tail.of(reduced([[1.0, 0.0, 0.0], [0.0, 1e-30, 0.0], [0.0, 0.0, 2.0]])).start == 1

@@ -23,20 +23,20 @@ pub type Goal = closest_two | every_leaf
 // Every cost fits in an i128, so this prunes nothing.
 pub const no_ceiling = i128.max_value()
 
-// Where the walk is at one level. A *gap* is a miss times the level's scale, so its square is what
-// the level adds to the distance.
+// Where the walk is at one level. A *scaled miss* is a miss times the level's scale, so its square
+// is what the level adds to the distance.
 type Frame {
   scale: Scale,
   error: Size,
-  // The nearest count to the level's center, and the gap from there to the center.
+  // The nearest count to the level's center, and the scaled miss from there to the center.
   nearest: Int = 0,
-  gap_at_nearest: Int = 0,
-  // The most by which rounding can move one of this level's gaps.
+  scaled_at_nearest: Int = 0,
+  // The most by which rounding can move one of this level's scaled misses.
   margin: Int = 2,
   // A lower bound on what the levels above add to the distance.
   cost_above: i128 = 0,
-  // An upper bound on 1 plus the sizes of the misses above.
-  reach: Size = 0,
+  // The center's error grows by this, which is at least 1 plus the sizes of the misses above.
+  error_factor: Size = 0,
   count: Int = 0,
   // What to add to get the next count. It changes sign each time, so the walk zigzags outward.
   stride: Int = 1,
@@ -46,14 +46,14 @@ type Frame {
   center: ProofOnly<Fixed> = proof_only(0),
 }
   claim -fixed.one <= 2 * @rest() < fixed.one
-  claim 0 <= @rest() * @scale - @gap_at_nearest * fixed.one < fixed.one
+  claim 0 <= @rest() * @scale - @scaled_at_nearest * fixed.one < fixed.one
   claim @slack() < fixed.one / 2 and @slack() * @scale < (@margin - 1) * fixed.one
   claim @turn_of(@count + @stride) == @turn_of(@count) + 1
 
 spec fn Frame.rest(self) -> Int { @center - @nearest * fixed.one }
 
 // Returns the most by which the center can be off, in ulps.
-spec fn Frame.slack(self) -> Int { @error * @reach }
+spec fn Frame.slack(self) -> Int { @error * @error_factor }
 
 // Returns how far the count is from the center, in ulps.
 spec fn Frame.miss(self) -> Int { (@count * fixed.one - @center).abs() }
@@ -151,10 +151,10 @@ pub fn Walk.next(edit self, edit budget: Budget) -> Leaf? {
       level -= 1
       @frames[level].advance()
     } else if level + 1 < @frames.size {
-      reach = frame.reach + frame.most_miss()
+      error_factor = frame.error_factor + frame.most_miss()
       level += 1
       center = @center(level)
-      @frames[level].begin(center, cost, reach)
+      @frames[level].begin(center, cost, error_factor)
     } else {
       has_leaf = true
       break
@@ -211,7 +211,7 @@ fn Walk.take_leaf(edit self) -> Leaf {
 }
 
 // Starts a level at the count that's nearest to its center.
-inline fn Frame.begin(edit self, center: Fixed, cost_above: i128, reach: Size) {
+inline fn Frame.begin(edit self, center: Fixed, cost_above: i128, error_factor: Size) {
   claim @center == center and @turn_of(@count) == 0
 
   @center = proof_only(center)
@@ -219,13 +219,13 @@ inline fn Frame.begin(edit self, center: Fixed, cost_above: i128, reach: Size) {
   @nearest = whole
   @count = whole
   @stride = (rest >> 63) | 1
-  @gap_at_nearest = Int((i128(rest) * @scale) >> 64)
+  @scaled_at_nearest = Int((i128(rest) * @scale) >> 64)
   @cost_above = cost_above
-  @reach = reach
+  @error_factor = error_factor
 
-  // The center is off by at most error * reach ulps, and a scale is at most 1. The 2 is for
-  // rounding that down, and for rounding the gap.
-  @margin = ((@error * reach) >> (64 - fixed.scale_bits)) + 2
+  // The center is off by at most error * error_factor ulps, and a scale is at most 1. The 2 is for
+  // rounding that down, and for rounding the scaled miss.
+  @margin = ((@error * error_factor) >> (64 - fixed.scale_bits)) + 2
 }
 
 // No count is skipped, and none is nearer than the one before.
@@ -236,10 +236,10 @@ inline fn Frame.advance(edit self) {
   @stride = -@stride - ((@stride >> 63) | 1)
 }
 
-inline fn Frame.gap(self) -> Int {
+inline fn Frame.scaled_miss(self) -> Int {
   claim (result * fixed.one - @miss() * @scale).abs() < fixed.one
 
-  ((@count - @nearest) * @scale - @gap_at_nearest).abs()
+  ((@count - @nearest) * @scale - @scaled_at_nearest).abs()
 }
 
 // Returns an upper bound on the size of the true miss. The center is within 1/2 of `nearest`, and
@@ -251,22 +251,23 @@ inline fn Frame.most_miss(self) -> Int {
 }
 
 inline fn Frame.least_cost(self) -> i128 {
-  spec least_gap = max(@miss() - @slack(), 0) * @scale
-  claim result * fixed.one * fixed.one <= least_gap * least_gap
+  spec least = max(@miss() - @slack(), 0) * @scale
+  claim result * fixed.one * fixed.one <= least * least
 
-  gap = max(@gap() - @margin, 0)
-  proof squares_keep_order(gap * fixed.one, least_gap)
-  square(gap)
+  bound = max(@scaled_miss() - @margin, 0)
+  proof squares_keep_order(bound * fixed.one, least)
+  square(bound)
 }
 
-// The scale was rounded down by less than 1, so the true gap may also be larger by the miss.
+// The scale was rounded down by less than 1, so the true scaled miss may also be larger by the
+// miss.
 fn Frame.most_cost(self) -> i128 {
-  spec most_gap = (@miss() + @slack()) * (@scale + 1)
-  claim result * fixed.one * fixed.one >= most_gap * most_gap
+  spec most = (@miss() + @slack()) * (@scale + 1)
+  claim result * fixed.one * fixed.one >= most * most
 
-  gap = @gap() + @margin + @most_miss()
-  proof squares_keep_order(most_gap, gap * fixed.one)
-  square(gap)
+  bound = @scaled_miss() + @margin + @most_miss()
+  proof squares_keep_order(most, bound * fixed.one)
+  square(bound)
 }
 
 inline fn square(x: Int) -> i128 { i128(x) * x }

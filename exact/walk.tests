@@ -25,12 +25,12 @@ fn expect_bounds_hold(rows: [List<F64>], edit rng: random.Rng, max_width: i128) 
     var prefix = Prefix.new(numerators, unit)
     var misses_above = 0.0
     for level, count in leaf.counts {
-      // The walk's center is within its slack of the true one, which it keeps by its reach.
+      // The walk's center is within its slack of the true one, which it keeps by its error factor.
       (frame, center) = (walk.frames[level], prefix.center(factors, level))
       truth = fixed.shifted_quotient(center.numerator, center.denominator, 64)
       error = truth.sub(Integer.from_i128(walk.sums[level * (rows.size + 1)])).abs()
-      expect error.compare(Integer.from_int(frame.error * frame.reach)) <= 0
-      expect F64(frame.reach) >= 1.0 + misses_above
+      expect error.compare(Integer.from_int(frame.error * frame.error_factor)) <= 0
+      expect F64(frame.error_factor) >= 1.0 + misses_above
 
       misses_above += (center.to_float() - F64(count)).abs()
       prefix.fix(factors, Integer.from_int(count))

@@ -4,7 +4,7 @@
 // those, and enough primes determine them.
 
 import ../numbers/fraction { Fraction }
-import ./elimination { Factors, Pair, Workspace }
+import ./elimination { ModularFactors, Pair, Workspace }
 import ./primes { Group }
 import ./remainders { Residues }
 import ./triangle { row_start }
@@ -17,7 +17,7 @@ const spare_bits = 100
 // Only a table with very long numbers needs more groups than this, and each would take its memory.
 const most_kept_groups = 256
 
-pub type Table {
+pub type ModularTable {
   size: Size,
   // The table of means times 2^places. An odd size is made even by a count with a variance of 1.
   wholes: Wholes,
@@ -27,12 +27,16 @@ pub type Table {
   // It and each entry of the adjugate end in this many zero bits, which take no primes to find.
   zeros: Size,
   // The factors for the first few groups, where there are any.
-  kept: List<Factors?> = [],
+  kept: List<ModularFactors?> = [],
 }
 
 // Takes a positive definite table whose determinant is below 2^exponent. Its entries are those of
 // `rows` plus half of any `rests`, and have to be below 1e200.
-pub simd fn Table.of(rows: [List<F64>], exponent: Int, rests: [List<F64>] = []) -> Table {
+pub simd fn ModularTable.of(
+  rows: [List<F64>],
+  exponent: Int,
+  rests: [List<F64>] = [],
+) -> ModularTable {
   size = rows.size
   var places: Size = 0, fewest_places = Size(fraction.most_places + 1), all_places = 0
   var largest = 0.0
@@ -52,7 +56,7 @@ pub simd fn Table.of(rows: [List<F64>], exponent: Int, rests: [List<F64>] = []) 
       .plus(Wholes.of(lower_blocks(rests, (1.0).ldexp(1 - places)), places - 1, largest))
   }
 
-  Table {
+  ModularTable {
     size,
     wholes,
     places,
@@ -111,7 +115,7 @@ fn places_of_halves(xs: [F64]) -> Size {
 }
 
 // Returns a table with the same means. That's the one that it was made from, if it had no rests.
-pub fn Table.rows(self) -> List<List<F64>> {
+pub fn ModularTable.rows(self) -> List<List<F64>> {
   List.filled_by(@size, i => List.filled_by(@size, j => {
     (row, column) = (max(i, j), min(i, j))
     (at, q) = (row_start(row / 2) + column / 2, 2 * (row & 1) + (column & 1))
@@ -122,7 +126,7 @@ pub fn Table.rows(self) -> List<List<F64>> {
 }
 
 // Factors the table now, so that each later distance takes only the square of its size.
-pub fn Table.keep_factors(edit self) {
+pub fn ModularTable.keep_factors(edit self) {
   var workspace = Workspace.new(@wholes)
   count = min(@groups_for(spare_bits), most_kept_groups)
   @kept = List.filled_by(count, index => workspace.factors(@wholes, Group.at(index)))
@@ -130,7 +134,7 @@ pub fn Table.keep_factors(edit self) {
 
 // Returns the distance of each vector from the estimates, all over one denominator. Each distance
 // has to be below 2^exponent. Returns none if the numbers have too many bits for the primes.
-pub simd fn Table.distances(
+pub simd fn ModularTable.distances(
   self,
   estimates: [F64],
   vectors: [List<F64>],
@@ -168,10 +172,12 @@ pub simd fn Table.distances(
 
 // Returns about how many steps of a search take as long as a call of `distances` that has to factor
 // the table.
-pub fn Table.steps_to_factor(self) -> Size { @groups_for(spare_bits) * (100 + @size.pow(3) / 256) }
+pub fn ModularTable.steps_to_factor(self) -> Size {
+  @groups_for(spare_bits) * (100 + @size.pow(3) / 256)
+}
 
 // Solves the pairs modulo the first groups whose primes divide no pivot.
-fn Table.residues(self, pairs: [Pair], needed: Size) -> List<Residues>? {
+fn ModularTable.residues(self, pairs: [Pair], needed: Size) -> List<Residues>? {
   claim if result is some(found) { found.size == needed }
 
   var found = List<Residues>()
@@ -191,7 +197,7 @@ fn Table.residues(self, pairs: [Pair], needed: Size) -> List<Residues>? {
 }
 
 // Returns how many groups it takes to find a number with this many bits more than the determinant.
-fn Table.groups_for(self, more_bits: Size) -> Size {
+fn ModularTable.groups_for(self, more_bits: Size) -> Size {
   claim remainders.have_room(result, @determinant_bits - @zeros + more_bits)
 
   (@determinant_bits - @zeros + more_bits + 1).ceil_div(primes.group_bits)

@@ -1,6 +1,6 @@
 import big { Integer }
 import random
-import ../numbers/factors as exact
+import ../numbers/factors { Factors }
 import ../numbers/prefix { Prefix }
 import ../rules/table
 import ../tests/samples
@@ -10,7 +10,7 @@ import ../tests/tables
 // Compares with the distances that whole-number elimination gives, digit for digit.
 fn expect_as_exact(survey: Survey, vectors: [List<Int>]) {
   whole = table.read(survey.covariance)
-  plain = exact.Factors.of(whole.entries) else panic("it's valid")
+  plain = Factors.of(whole.entries) else panic("it's valid")
   places = fraction.binary_places(survey.estimates)
   numerators = survey.estimates.map(x => fraction.scaled(x, places))
   expected = vectors.map(counts => {
@@ -28,7 +28,7 @@ fn expect_as_exact(survey: Survey, vectors: [List<Int>]) {
   })
 
   (rounded, rests) = (table.rounded(survey.covariance), table.rests(survey.covariance))
-  var modular = Table.of(rounded, exponent, rests)
+  var modular = ModularTable.of(rounded, exponent, rests)
   expect table.read(modular.rows()) == whole
   if rounded == survey.covariance { expect modular.rows() == survey.covariance }
   floats = vectors.map(counts => counts.map(count => F64(count)))
@@ -150,7 +150,7 @@ test "numbers are exact on both sides of the length that one float can take" {
 }
 
 test "a distance that's too long for the primes is turned down" {
-  one = Table.of([[1.0]], 1)
+  one = ModularTable.of([[1.0]], 1)
   expect one.distances([0.5], [[0.0]], primes.group_count * primes.group_bits) is none
 }
 

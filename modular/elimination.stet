@@ -36,7 +36,7 @@ type Scales {
   denominator: Lanes,
 }
 
-pub type Factors { scales: Scales, blocks: List<PackedBlock> }
+pub type ModularFactors { scales: Scales, blocks: List<PackedBlock> }
 
 // Room to factor a table in.
 pub type Workspace { blocks: List<Block> }
@@ -46,7 +46,7 @@ pub fn Workspace.new(table: Wholes) -> Workspace {
 }
 
 // Returns factors to keep, or none if one of the group's primes divides a pivot.
-pub simd fn Workspace.factors(edit self, table: Wholes, group: Group) -> Factors? {
+pub simd fn Workspace.factors(edit self, table: Wholes, group: Group) -> ModularFactors? {
   scales = try factor(table, group, edit @blocks)
   var blocks = List.filled(@blocks.size, [[F32(0); 8]; 4])
   for i, block in @blocks {
@@ -55,11 +55,11 @@ pub simd fn Workspace.factors(edit self, table: Wholes, group: Group) -> Factors
     }
   }
 
-  Factors { scales, blocks }
+  ModularFactors { scales, blocks }
 }
 
 // Returns the determinant, and then the determinant times xᵀ Q⁻¹ x for each vector in the pairs.
-pub simd fn Factors.solve(self, pairs: [Pair]) -> Residues {
+pub simd fn ModularFactors.solve(self, pairs: [Pair]) -> Residues {
   @scales.solve(pairs, at => {
     packed = @blocks[at]
     var block = [[0.0; 8]; 4]

@@ -13,7 +13,7 @@ pub data Batch {
   misses: Lanes = [0.0; 8],
   highs: Lanes = [0.0; 8],
   lows: Lanes = [0.0; 8],
-  // How much of the radius each lane has left. It's negative for one that's spare or pruned.
+  // How much of the reach each lane has left. It's negative for one that's spare or pruned.
   room: Lanes = [0.0; 8],
   // Where the two packs start in their frame. The list is this long to keep vectors aligned.
   sources: [Size; 8] = [0; 8],
@@ -48,7 +48,7 @@ pub inline fn Batch.take_tries(
   mask.count_ones()
 }
 
-pub inline fn Batch.add_costs(edit self, frame: [Lanes], scale: F64, radius: Cost) {
+pub inline fn Batch.add_costs(edit self, frame: [Lanes], scale: F64, reach: Cost) {
   (first, second) = (frame[@sources[0]..@sources[0] + 3], frame[@sources[1]..@sources[1] + 3])
   (places, offsets) = (@places, @misses)
   var highs = pick(places, first[0], second[0]), lows = pick(places, first[1], second[1])
@@ -56,7 +56,7 @@ pub inline fn Batch.add_costs(edit self, frame: [Lanes], scale: F64, radius: Cos
   for k in 0..8 {
     misses[k] = miss_at(misses[k], offsets[k])
     cost = Cost { high: highs[k], low: lows[k] }.plus_square(misses[k] * scale)
-    (highs[k], lows[k], room[k]) = (cost.high, cost.low, radius.minus(cost))
+    (highs[k], lows[k], room[k]) = (cost.high, cost.low, reach.minus(cost))
   }
 
   for k in 0..8 {

@@ -132,7 +132,7 @@ fn Hunt.judge(edit self, quick: Quick, target: Target, leaf: Leaf) -> Branch fai
   if not @contest.is_disputed_by(counts) { return :undisputed }
 
   if leaf.cost.high >= @inner {
-    @budget.charge(quick.table.steps_to_factor())
+    @budget.charge(quick.modular.steps_to_factor())
     exact = quick.measure([leaf], [offsets], target, leaf.cost.high) else fail TooLarge {}
     if not @contest.cutoff.admits(exact[0]) { return :searched }
   }

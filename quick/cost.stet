@@ -3,13 +3,13 @@
 // The number high + low, where `low` is about as small as the rounding in `high`.
 pub data Cost { high: F64 = 0.0, low: F64 = 0.0 }
 
-// Adds gap², keeping what rounding takes from the square and from the sum.
-pub inline fn Cost.plus_square(self, gap: F64) -> Cost {
-  square = gap * gap
+// Adds x², keeping what rounding takes from the square and from the sum.
+pub inline fn Cost.plus_square(self, x: F64) -> Cost {
+  square = x * x
   high = @high + square
   kept = high - @high
   lost = (@high - (high - kept)) + (square - kept)
-  Cost { high, low: @low + (lost + gap.mul_add(gap, -square)) }
+  Cost { high, low: @low + (lost + x.mul_add(x, -square)) }
 }
 
 // Returns how far this is above another cost.

@@ -5,9 +5,9 @@ test "a sum of squares, and a multiple of it, are right to 96 bits" (seed: u32) 
   var rng = random.new(seed)
   var cost = Cost {}, truth = model.whole(0)
   for _ in 0..20 {
-    gap = rng.normal().ldexp(rng.between(-20, 20))
-    cost = cost.plus_square(gap)
-    truth = truth.plus(model.exactly(gap).times(model.exactly(gap)))
+    x = rng.normal().ldexp(rng.between(-20, 20))
+    cost = cost.plus_square(x)
+    truth = truth.plus(model.exactly(x).times(model.exactly(x)))
   }
 
   for factor in [1.0, 1.1] {

@@ -1,4 +1,4 @@
-// Finds two good vectors without searching, which give a walk its first radius.
+// Finds two good vectors without searching, which give a walk its first reach.
 
 import ./path { Path }
 import ./shortlist { Shortlist }

@@ -99,7 +99,7 @@ pub simd fn Grid.sum_of_rows(self, multiples: [F64]) -> List<F64> {
 }
 
 // A symmetric table as L D Lᵀ, where L has ones on its diagonal.
-pub data Factors {
+pub data FloatFactors {
   // D, which is positive.
   variances: List<F64>,
   // Row j is column j of L, with zeros in place of the 1 and what's above it.
@@ -111,7 +111,7 @@ pub data Factors {
 //
 // Entry (i, j) of L D Lᵀ is within (size + 3) u sqrt(table[i][i] table[j][j]) of
 // the table's. That's the usual limit for Cholesky's method, and holds whenever it finishes.
-pub simd fn Grid.factor(take self) -> Factors? {
+pub simd fn Grid.factor(take self) -> FloatFactors? {
   (size, stride) = (@size, @stride)
   var variances = List.filled(size, 0.0), pivot = List.filled(stride, 0.0)
   for j in 0..size {
@@ -139,7 +139,7 @@ pub simd fn Grid.factor(take self) -> Factors? {
     }
   }
 
-  Factors { variances, columns: self }
+  FloatFactors { variances, columns: self }
 }
 
 pub inline fn load(xs: [F64], at: Size) -> Lanes {

@@ -9,7 +9,7 @@
 // (1 + t) Q. So no distance by F is off by more than about the share t.
 
 import ./change { Change }
-import ./grid { Factors, Grid, roundoff }
+import ./grid { FloatFactors, Grid, roundoff }
 
 // If a table's largest entry is in this range, nothing overflows, and underflow is far below the
 // other errors.
@@ -24,7 +24,7 @@ const narrowest_margin_bits = 24
 
 pub type Metric {
   pub readonly change: Change,
-  pub readonly factors: Factors,
+  pub readonly factors: FloatFactors,
   // If one vector's distance by the factors is more than 1 + 2^-margin_bits times that of the
   // farther of two others, it's truly farther than both. That allows for a walk's rounding too.
   pub readonly margin_bits: Size,
@@ -93,8 +93,8 @@ fn least_shift(size: F64, error: F64, c: F64, tolerance: F64) -> F64 {
     1.001 * size * move * move <= shift * (0.5 * tolerance / 8.0) * (0.5 * tolerance / 8.0)
   }
 
-  reach = roundoff * (2.0 * c + 3.0 * size.sqrt()) * 8.0 / tolerance
-  1.01 * size * max(error / tolerance, reach * reach)
+  least_root = roundoff * (2.0 * c + 3.0 * size.sqrt()) * 8.0 / tolerance
+  1.01 * size * max(error / tolerance, least_root * least_root)
 }
 
 // Takes a well-formed table that won't be searched, so its rows may be in any units. Returns true
@@ -124,7 +124,7 @@ fn is_above(take table: Grid, shift: F64) -> Bool {
 
 // A reduction that lost track would make for a long search. And a walk's rounding is only bounded
 // if L is within ±1.
-simd fn is_reduced(factors: Factors) -> Bool {
+simd fn is_reduced(factors: FloatFactors) -> Bool {
   variances = factors.variances[..]
   factors.columns.cells.count(x => not (x.abs() <= 0.51)) == 0
     and every i in 1..variances.size { variances[i] >= 0.6 * variances[i - 1] }

@@ -1,5 +1,5 @@
 import random
-import ../numbers/factors as exact
+import ../numbers/factors { Factors }
 import ../numbers/fraction { Fraction }
 import ../numbers/matrix
 import ../numbers/words
@@ -28,7 +28,7 @@ fn expect_certificate_is_true(rows: [List<F64>], metric: Metric) {
   z = matrix.transposed(z_columns)
   reduced = words.product(words.product(z, whole.entries), z_columns)
 
-  Factors { variances, columns } = metric.factors
+  FloatFactors { variances, columns } = metric.factors
   places = fraction.binary_places(columns.cells + variances)
   l_columns = List.filled_by(size, j => List.filled_by(size, i => {
     fraction.scaled(if i == j { 1.0 } else { columns.at(j, i) }, places)
@@ -45,7 +45,7 @@ fn expect_certificate_is_true(rows: [List<F64>], metric: Metric) {
       truth.add(error.mul_int(sign * (3 << metric.margin_bits)))
     }))
 
-    expect exact.Factors.of(room) is not none
+    expect Factors.of(room) is not none
   }
 
   // Real rounding is far below its limit, so the two halves of the argument are checked too. Each
@@ -67,9 +67,9 @@ fn expect_certificate_is_true(rows: [List<F64>], metric: Metric) {
     reduced[i][j].mul(e.denominator).sub(shift.mul_int(Int(i == j)))
   }))
 
-  expect exact.Factors.of(shifted) is not none
+  expect Factors.of(shifted) is not none
 
-  determinant = (exact.Factors.of(whole.entries) else panic("it's valid")).minors[size]
+  determinant = (Factors.of(whole.entries) else panic("it's valid")).minors[size]
   spare = metric.determinant_exponent() + size * whole.places - words.bits(determinant)
   expect 0 <= spare <= 2
 }
@@ -200,7 +200,7 @@ test "a table in any units is called clearly definite only if it's definite" (
     survey = samples.fine(edit rng, size, (0.1).powi(digits))
     rows = samples.drifted(survey, edit rng, [0.0, 4e-16][rng.below(2)]).scaled(shifts).covariance
     if is_clearly_definite(rows) {
-      expect exact.Factors.of(table.read_balanced(rows).entries) is not none
+      expect Factors.of(table.read_balanced(rows).entries) is not none
     } else {
       expect digits > 8
     }

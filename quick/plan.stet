@@ -12,8 +12,8 @@ import ./walk { Part, Spread, Walk, part_count }
 pub const nodes_worth_scouting = 20_000.0
 const scouting_extra = 0.25
 
-// If the first two vectors are far off, even a scout can be lost among all that's within their
-// radius. So a partial fix starts with a small one, which grows by this much at a time.
+// If the first two vectors are far off, even a scout can be lost among all that's within reach. So
+// a partial fix starts with a short scout, whose own limit grows by this much at a time.
 const scouting_growth = 1.4
 
 // A longer one is split in parts, which may run on several cores. They're the same on any number.
@@ -106,11 +106,11 @@ fn scout_outward(
 ) {
   claim budget.follows(old budget)
 
-  var radius = found.reach.high
-  while forecast.nodes(variances, radius) > nodes_worth_scouting { radius /= scouting_growth }
-  while radius * scouting_growth < found.reach.high and not budget.is_spent() {
-    scout(tree, estimates, radius, edit found, edit budget)
-    radius *= scouting_growth
+  var most = found.reach.high
+  while forecast.nodes(variances, most) > nodes_worth_scouting { most /= scouting_growth }
+  while most * scouting_growth < found.reach.high and not budget.is_spent() {
+    scout(tree, estimates, most, edit found, edit budget)
+    most *= scouting_growth
   }
 }
 

@@ -24,7 +24,7 @@ test "the parts of a search find what one walk does, wherever they split and pau
   survey = sky.survey(seed, 14, 0.2)
   Task { tree, estimates, start, .. } = task(survey.covariance, survey.estimates)
   var expected = copy start, budget = Budget.new(10_000_000)
-  var whole = Walk.new(tree, estimates, start.radius, :everything)
+  var whole = Walk.new(tree, estimates, start.reach, :everything)
   whole.run(tree, edit expected, edit budget)
   expect whole.is_finished()
 

@@ -7,7 +7,7 @@ import ../common/budget { Budget }
 import ../common/contest { Branch, Contest }
 import ../common/outcome { Candidate, Outcome }
 import ../common/ranking { Entry }
-import ../modular/distances { Table }
+import ../modular/distances { ModularTable }
 import ../numbers/fraction { Fraction }
 import ../rules/cutoff { Cutoff }
 import ../rules/problem { Problem }
@@ -21,7 +21,7 @@ import ./shortlist { Leaf, Rule, Shortlist }
 import ./sweeps
 import ./tree { Tree }
 
-pub type Quick { metric: Metric, tree: Tree, table: Table }
+pub type Quick { metric: Metric, tree: Tree, modular: ModularTable }
 
 pub type Ending<Found> =
   | done(Found)
@@ -49,13 +49,13 @@ pub fn Quick.of(rows: [List<F64>]) -> Quick? {
 fn Quick.of_means(rounded: [List<F64>], rests: [List<F64>]) -> Quick? {
   floats = Grid.of(rounded)
   metric = try Metric.certify(floats, try sweeps.reduce(floats), rests)
-  modular = Table.of(rounded, metric.determinant_exponent(), rests)
-  Quick { tree: Tree.of(metric.factors), metric, table: modular }
+  modular = ModularTable.of(rounded, metric.determinant_exponent(), rests)
+  Quick { tree: Tree.of(metric.factors), metric, modular }
 }
 
-pub fn Quick.keep_factors(edit self) { @table.keep_factors() }
+pub fn Quick.keep_factors(edit self) { @modular.keep_factors() }
 
-pub fn Quick.rows(self) -> List<List<F64>> { @table.rows() }
+pub fn Quick.rows(self) -> List<List<F64>> { @modular.rows() }
 
 pub fn Quick.search(self, estimates: [F64], edit budget: Budget) -> Ending<Outcome> fails Problem {
   claim if succeeds and result is :done(outcome) {
@@ -140,7 +140,7 @@ fn Quick.measure(
   target: Target,
   radius: F64,
 ) -> List<Fraction>? {
-  distances = try @table.distances(target.fractions, vectors, distance_exponent(radius))
+  distances = try @modular.distances(target.fractions, vectors, distance_exponent(radius))
 
   // The floats and the primes share no arithmetic. A wrong residue or too few primes would give a
   // wild distance, and a false certificate would give a cost that's outside its margin.

@@ -5,7 +5,7 @@
 
 import ./change { Change, Steps }
 import ./forecast
-import ./grid { Factors, Grid, Lanes, add_multiple, load, plus_multiple, store }
+import ./grid { FloatFactors, Grid, Lanes, add_multiple, load, plus_multiple, store }
 
 // Two levels are swapped if that cuts the first one's variance to less than this share.
 const swap_factor = 0.99
@@ -45,7 +45,7 @@ pub fn reduce(table: Grid) -> Change? {
 }
 
 fn Sweeper.new(table: Grid) -> Sweeper? {
-  Factors { variances, columns } = try table.factor()
+  FloatFactors { variances, columns } = try table.factor()
   var couplings = columns.transposed()
   for i in 0..table.size { couplings.at(i, i) = 1.0 }
 

@@ -3,10 +3,10 @@
 // A level's *center* is its estimate given the counts before it, and a *miss* is a center less a
 // count. Only the fractions of the centers matter to a distance, so only those are kept.
 
-import ./grid { Factors, Grid, load, plus_multiple, store }
+import ./grid { FloatFactors, Grid, load, plus_multiple, store }
 
 pub type Tree {
-  // A miss times its level's scale is a *gap*, whose square is what the miss costs.
+  // A miss times its level's scale is a *scaled miss*, whose square is what the miss costs.
   pub readonly scales: List<F64>,
   // Row i says how far a miss at level i moves the later centers.
   pub readonly couplings: Grid,
@@ -15,8 +15,8 @@ pub type Tree {
   pub readonly weights: Grid,
 }
 
-pub simd fn Tree.of(take factors: Factors) -> Tree {
-  Factors { variances, columns } = take factors
+pub simd fn Tree.of(take factors: FloatFactors) -> Tree {
+  FloatFactors { variances, columns } = take factors
   deviations = variances.map(variance => variance.sqrt())
   var roots = copy columns
   for level, deviation in deviations {

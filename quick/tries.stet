@@ -57,8 +57,8 @@ pub inline fn add_tries(
 inline fn fitting(centers: Lanes, offset: Int, scale: F64, room: Lanes) -> u8 {
   var mask: u8 = 0
   for k in 0..8 {
-    gap = miss_at(centers[k], F64(offset)) * scale
-    mask |= if gap * gap <= room[k] { u8(1) << k } else { 0 }
+    scaled_miss = miss_at(centers[k], F64(offset)) * scale
+    mask |= if scaled_miss * scaled_miss <= room[k] { u8(1) << k } else { 0 }
   }
 
   mask

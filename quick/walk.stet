@@ -23,7 +23,7 @@ const first_stack_size = 2048
 // One level's packs, and the tries that they have left.
 data Frame { start: Size, end: Size, next_try: Size, tries_end: Size }
 
-// Which of the vectors within the radius a walk looks for.
+// Which of the vectors within the shortlist's reach a walk looks for.
 pub type Scope =
   | everything
   // Those whose cost is spread evenly.
@@ -31,7 +31,7 @@ pub type Scope =
   // Those whose node at a level falls to one of `part_count` parts, as if by lot.
   | part(Part)
 
-// The radius is at most `most`. The first levels may cost no more than their share of it, and an
+// The reach is at most `most`. The first levels may cost no more than their share of it, and an
 // `extra` share.
 pub data Spread { most: F64, extra: F64 }
 
@@ -52,7 +52,7 @@ pub type Walk {
   batches: List<Batch>,
 }
 
-pub simd fn Walk.new(tree: Tree, estimates: [F64], radius: Cost, scope: Scope) -> Walk {
+pub simd fn Walk.new(tree: Tree, estimates: [F64], reach: Cost, scope: Scope) -> Walk {
   claim identical(result.scope, scope) and not result.is_finished()
 
   var walk = Walk {
@@ -70,7 +70,7 @@ pub simd fn Walk.new(tree: Tree, estimates: [F64], radius: Cost, scope: Scope) -
   pack.grow_to(estimates.size + 2, [0.0; 8])
   for i, estimate in estimates { pack[i + 2] = [fraction_of(estimate); 8] }
   var room = [-1.0; 8]
-  room[0] = radius.minus(Cost {})
+  room[0] = reach.minus(Cost {})
   tries_end = add_tries(pack[2], tree.scales[0], room, 0, edit walk.tries, 0)
   walk.frames.reserve(estimates.size)
   walk.frames.push(Frame { start: 0, end: estimates.size + 2, next_try: 0, tries_end })
@@ -102,13 +102,13 @@ pub simd fn Walk.run(edit self, tree: Tree, edit found: Shortlist, edit budget: 
       budget.charge(@take_leaves(tree, edit found))
     } else {
       if budget.is_spent() { return }
-      var radius = found.reach
+      var reach = found.reach
       if @scope is :even(spread) {
-        if spread.most < radius.high { radius = Cost { high: spread.most } }
-        radius = radius.times(min(F64(level + 1) / F64(tree.scales.size) + spread.extra, 1.0))
+        if spread.most < reach.high { reach = Cost { high: spread.most } }
+        reach = reach.times(min(F64(level + 1) / F64(tree.scales.size) + spread.extra, 1.0))
       }
 
-      @descend(tree, radius, edit budget)
+      @descend(tree, reach, edit budget)
     }
   }
 }
@@ -116,7 +116,7 @@ pub simd fn Walk.run(edit self, tree: Tree, edit found: Shortlist, edit budget: 
 // Makes a new frame from the last one's next tries, and pays a step for each try that it has.
 //
 // Each stage goes through all of the packs, so that one's work fills the waits in another's.
-inline fn Walk.descend(edit self, tree: Tree, radius: Cost, edit budget: Budget) {
+inline fn Walk.descend(edit self, tree: Tree, reach: Cost, edit budget: Budget) {
   proved require not budget.is_spent()
   claim identical(@scope, old @scope) and budget.follows(old budget)
 
@@ -137,7 +137,7 @@ inline fn Walk.descend(edit self, tree: Tree, radius: Cost, edit budget: Budget)
     @origins[level + 1][count] = u32(next)
     edit batch = @batches[count]
     next += batch.take_tries(@tries[next..next + 8], tries_end - next, length + 1, frame.size)
-    batch.add_costs(frame, tree.scales[level], radius)
+    batch.add_costs(frame, tree.scales[level], reach)
     count += 1
   }
 
@@ -192,8 +192,8 @@ simd fn Walk.take_leaves(edit self, tree: Tree, edit found: Shortlist) -> Size {
   var steps: Size = 0
   for leaf in @tries[frame.next_try..frame.tries_end] {
     (pack, lane) = (@stacks[last & 1][frame.start + place_of(leaf) / 8 * 3..], place_of(leaf) % 8)
-    gap = miss_at(pack[2][lane], offset_of(leaf)) * tree.scales[last]
-    cost = Cost { high: pack[0][lane], low: pack[1][lane] }.plus_square(gap)
+    scaled_miss = miss_at(pack[2][lane], offset_of(leaf)) * tree.scales[last]
+    cost = Cost { high: pack[0][lane], low: pack[1][lane] }.plus_square(scaled_miss)
     if found.reach.minus(cost) < 0.0 or found.is_crowded { continue }
 
     var offsets = List.filled(last + 1, 0.0), chosen = copy leaf

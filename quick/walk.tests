@@ -12,8 +12,8 @@ fn collect(tree: Tree, path: Path, cost: F64, radius: F64, edit leaves: List<Lea
   if path.level == tree.scales.size { return leaves.push(path.finish(tree)) }
 
   scale = tree.scales[path.level]
-  reach = (radius.sqrt() / scale).to_int_clamped(0, 1000) + 1
-  for offset in -reach..=reach {
+  most_offset = (radius.sqrt() / scale).to_int_clamped(0, 1000) + 1
+  for offset in -most_offset..=most_offset {
     total = cost + (miss_at(path.centers[path.level], F64(offset)) * scale).powi(2)
     if total > radius { continue }
     var longer = copy path
@@ -38,7 +38,7 @@ test "a walk finds every vector within its radius, however often it pauses" (
   for margin_bits in 0..5 {
     var found = Shortlist.new(margin_bits)
     dive.offer_two(tree, estimates, edit found)
-    var walk = Walk.new(tree, estimates, found.radius, :everything)
+    var walk = Walk.new(tree, estimates, found.reach, :everything)
     while not (walk.is_finished() or found.is_crowded) {
       var budget = Budget.new(Int(steps) + 1)
       walk.run(tree, edit found, edit budget)
