@@ -18,6 +18,17 @@ pub fn fading(size: Size) -> Survey {
   }
 }
 
+// Every estimate is near 0, and is linked to every other.
+pub fn network(size: Size) -> Survey {
+  Survey {
+    estimates: List.filled_by(size, i => F64(i % 7) / 1000.0),
+    covariance: List.filled_by(
+      size,
+      i => List.filled_by(size, j => 0.0001 / F64(1 + (i - j).abs())),
+    ),
+  }
+}
+
 // Keeps the first `size` estimates and their block, which by default are the true counts'.
 pub fn Survey.counts_alone(self, size: Size? = none) -> Survey {
   kept = size else @true_counts.size

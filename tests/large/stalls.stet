@@ -4,7 +4,7 @@ import random { Rng }
 import wavecount { Fraction, PartialFix, Problem, Resolution }
 import ../../numbers/fraction
 import ../sky
-import ../surveys { Survey }
+import ../surveys { Survey, network }
 import ../tables
 import ./checks { check, check_time }
 
@@ -64,16 +64,6 @@ fn in_units(survey: Survey, shifts: [Int]) -> Survey {
 
 fn is_shifted(x: Fraction, plain: Fraction, bits: Int) -> Bool {
   fraction.shifted(x, max(-bits, 0)).compare(fraction.shifted(plain, max(bits, 0))) == 0
-}
-
-fn network(size: Size) -> Survey {
-  Survey {
-    estimates: List.filled_by(size, i => F64(i % 7) / 1000.0),
-    covariance: List.filled_by(
-      size,
-      i => List.filled_by(size, j => 0.0001 / F64(1 + (i - j).abs())),
-    ),
-  }
 }
 
 fn check_less_certain_quantity() {
