@@ -50,8 +50,9 @@ pub fn Basis.to_reduced(self, original: List<Integer>) -> List<Integer> {
   words.product([original], matrix.transposed(@forward))[0]
 }
 
-pub fn Basis.to_original(self, reduced: List<Integer>) -> List<Integer> {
-  words.product([reduced], @backward)[0]
+// Takes several vectors at once, since most of the work is the same for all of them.
+pub fn Basis.to_original(self, reduced: [List<Integer>]) -> List<List<Integer>> {
+  words.product(reduced, @backward)
 }
 
 // Changes the caller's counts as much as moving one level by this many counts does.

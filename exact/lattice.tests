@@ -14,7 +14,7 @@ fn expect_reduction_of(entries: Matrix, reduction: Lattice?) {
   // The factors that were updated step by step are the ones that a fresh start gives.
   expect Factors.of(lattice.basis.reduced_table(entries)) == lattice.factors
   for unit in matrix.identity(entries.size) {
-    expect lattice.basis.to_original(lattice.basis.to_reduced(unit)) == unit
+    expect lattice.basis.to_original([lattice.basis.to_reduced(unit)]) == [unit]
   }
 
   minors = lattice.factors.minors

@@ -158,18 +158,25 @@ fn Search.walk_tail(edit self, space: Space, prefix: Prefix) {
 }
 
 fn Search.rank(edit self, space: Space, prefix: Prefix, origin: [Integer], leaves: [Leaf]) {
-  @offer(space, prefix, leaves.map(leaf => {
-    rest = leaf.counts_from(origin)
-    Completion { counts: space.lattice.basis.to_original((copy prefix.counts) + rest), rest }
-  }))
+  if leaves.is_empty() { return }
+  var rests = leaves.map(leaf => leaf.counts_from(origin)), vectors = List<Completion>()
+  for counts in take space.lattice.basis.to_original(
+    rests.map(rest => (copy prefix.counts) + rest)
+  ) {
+    vectors.push(Completion { rest: rests.remove(0), counts })
+  }
+
+  @offer(space, prefix, vectors)
 }
 
 // Ranks vectors that begin with a prefix, at their exact distances.
-fn Search.offer(edit self, space: Space, prefix: Prefix, vectors: [Completion]) {
+fn Search.offer(edit self, space: Space, prefix: Prefix, take vectors: List<Completion>) {
   if vectors.is_empty() { return }
-  distances = space.measure(prefix, vectors, edit @budget, are_first: not @ranking.has_two())
-  for i, Completion { counts, .. } in vectors {
+  var distances = space.measure(prefix, vectors, edit @budget, are_first: not @ranking.has_two())
+  for Completion { counts, .. } in take vectors {
+    entry = Entry { counts, distance: distances.remove(0) }
+
     // The search comes again to the vectors that were seen before it began.
-    if not @ranking.holds(counts) { @ranking.offer(Entry { counts, distance: distances[i] }) }
+    if not @ranking.holds(entry.counts) { @ranking.offer(entry) }
   }
 }
