@@ -76,7 +76,48 @@ pub fn Fraction.compare(self, other: Fraction) -> Int {
     ).sign()
 
   if @denominator == other.denominator { return @numerator.compare(other.numerator) }
-  @numerator.mul(other.denominator).compare(other.numerator.mul(@denominator))
+
+  // The distances in a table of tiny numbers end in many zeros, which would only slow the products.
+  zeros = min(zero_words(@numerator), zero_words(other.numerator))
+  if zeros == 0 {
+    return compare_products(@numerator, other.denominator, other.numerator, @denominator)
+  }
+
+  (own, others) = (without_words(@numerator, zeros), without_words(other.numerator, zeros))
+  proof factor_keeps_sign(
+    own.value(),
+    other.denominator.value(),
+    others.value(),
+    @denominator.value(),
+    big.place_value(2 * zeros),
+  )
+
+  compare_products(own, other.denominator, others, @denominator)
+}
+
+// Compares a * b with c * d.
+fn compare_products(a: Integer, b: Integer, c: Integer, d: Integer) -> Int {
+  claim result == (a.value() * b.value() - c.value() * d.value()).sign()
+
+  a.mul(b).compare(c.mul(d))
+}
+
+proof fn factor_keeps_sign(a: Int, b: Int, c: Int, d: Int, factor: Int) {
+  require factor > 0
+  claim (a * factor * b - c * factor * d).sign() == (a * b - c * d).sign()
+}
+
+// Returns how many words of zeros a number ends in. Zero has no words.
+fn zero_words(x: Integer) -> Size { x.magnitude.limbs.find_where(word => word != 0) else 0 }
+
+// Drops some of the words of zeros that a number ends in.
+fn without_words(x: Integer, count: Size) -> Integer {
+  proved require count < x.magnitude.limbs.size, x.magnitude.limbs[..count].all(word => word == 0)
+  claim x.value() == result.value() * big.place_value(2 * count)
+
+  proof big.value_split_at_limb(x.magnitude.limbs, count)
+  proof big.value_of_zeros(x.magnitude.limbs[..count])
+  Integer.from_sign_and_magnitude(x.negative, big.Nat.from_limbs(x.magnitude.limbs[count..]))
 }
 
 // Returns the nearest float, which is infinite if the fraction is beyond the largest one.

@@ -33,6 +33,17 @@ test "a rough size is close, whatever the lengths of the two numbers" (
   expect (rough_size(x) - x.to_float().abs()).abs() <= x.to_float().abs() * 1e-15
 }
 
+test "zeros at the end of both numerators don't change an order" (
+  tops: [i8; 2],
+  bottoms: [u8; 2],
+  shifts: [u8; 2],
+) {
+  (a, b) = (fraction(tops[0], Int(bottoms[0]) + 1), fraction(tops[1], Int(bottoms[1]) + 1))
+  (long_a, long_b) = (shifted(a, 64 + Int(shifts[0])), shifted(b, 64 + Int(shifts[1])))
+  expect long_a.compare(long_b) == difference(long_a, long_b).numerator.sign()
+  expect long_a.compare(shifted(b, 64 + Int(shifts[0]))) == a.compare(b)
+}
+
 test "a fraction beyond the largest float is infinite" {
   huge = Fraction { numerator: power_of_two(1024), denominator: power_of_two(0) }
   expect huge.to_float() == F64.infinity()

@@ -37,22 +37,22 @@ pub fn Prefix.fix(edit self, factors: Factors, take count: Integer) {
   level = @level()
   previous = factors.minors[level]
   pivot = factors.minors[level + 1]
-  miss = @centers.remove(0).sub(count.mul(@unit).mul(previous))
+  overshoot = count.mul(@unit).mul(previous).sub(@centers.remove(0))
 
-  var largest = max(words.bits(pivot), words.bits(miss))
+  var largest = max(words.bits(pivot), words.bits(overshoot))
   for row in factors.couplings[level + 1..] { largest = max(largest, words.bits(row[level])) }
   product_bits = max(
     words.bits(pivot) + max(words.most_bits(@centers), words.bits(@cost)),
-    words.bits(miss) + largest,
+    words.bits(overshoot) + largest,
   )
 
   divider = Divider.new(previous, product_bits)
-  (by_pivot, by_miss) = (divider.multiplier(pivot), divider.multiplier(miss.neg()))
+  (by_pivot, by_overshoot) = (divider.multiplier(pivot), divider.multiplier(overshoot))
   for i, row in factors.couplings[level + 1..] {
-    @centers[i] = divider.combine(by_pivot, @centers[i], by_miss, row[level])
+    @centers[i] = divider.combine(by_pivot, @centers[i], by_overshoot, row[level])
   }
 
-  @cost = divider.combine(by_pivot, @cost, by_miss, miss.neg())
+  @cost = divider.combine(by_pivot, @cost, by_overshoot, overshoot)
   @counts.push(count)
 }
 
