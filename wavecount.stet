@@ -40,7 +40,7 @@ pub const default_ratio = 3.0
 pub const default_partial_ratio = 1.0
 pub const default_gap = 15.0
 
-// This is about a second of searching among 100 counts. A step is about the work of trying one
+// This is a few seconds of searching among 100 counts. A step is about the work of trying one
 // count.
 pub const default_max_steps = 100_000_000
 

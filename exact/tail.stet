@@ -16,6 +16,10 @@ import ./fixed { Fixed, Scale }
 // The limit on a level's error keeps every entry of M within a Weight.
 const max_error_bits = 24
 
+// The rounding in a distance is kept about this many bits below the cost of moving the least
+// certain level by one count. That's a choice between blunter bounds and a shorter tail.
+const sharpness_bits = 6
+
 pub type Weight = Fixed where -(1 << 88) <= it <= 1 << 88
 
 pub data Level {
@@ -186,9 +190,14 @@ fn term_error(weight: Fixed) -> Int { 2 * (Int(weight.abs() >> 64) + 1) + 1 }
 // level by one count. Bounds are true either way, but blunt ones would prune too little.
 fn is_sharp_enough(errors: [Int], spread: Int) -> Bool {
   error = errors.max() else panic("a tail has a level")
+
+  // Take the smallest variance as 1. Each level's cost is then off by about its error and its
+  // scale's, in ulps. The least certain level's variance is 2^spread, so a count there costs
+  // 2^-spread.
   scale_error = 1 << (64 - fixed.scale_bits)
-  error.bit_width() <= max_error_bits
-    and (error + scale_error).bit_width() + errors.size.bit_width() + spread <= 58
+  rounding_bits = (error + scale_error).bit_width() + errors.size.bit_width()
+  count_bits = 64 - spread
+  error.bit_width() <= max_error_bits and rounding_bits + sharpness_bits <= count_bits
 }
 
 // Returns sqrt(2^exponent / D[level]), where 2^exponent is at most D[level].

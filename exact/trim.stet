@@ -102,8 +102,18 @@ pub fn Trim.true_distances(self, estimates: [F64], vectors: [List<Integer>]) -> 
 }
 
 // Returns about how many steps of a search take as long as measuring this many vectors does.
+//
+// The divisors and factors are rough weights, which put a step here within a few times of a walk's.
+// Changing one changes the steps that callers see.
 pub fn Trim.steps_to_measure(self, vectors: Size) -> Size {
   size = @whole.entries.size
+
+  // The determinant has about this many words, and each takes its share of the primes.
   length = List.filled_by(size, i => words.bits(@whole.entries[i][i])).sum().ceil_div(64)
-  length * ((size + vectors).pow(3) / 100 + 10 * size) + (vectors + 1) * length * length / 8
+
+  // Modulo each prime, the products grow as the cube of the rows, and each level takes an inverse.
+  (products, inverses) = ((size + vectors).pow(3) / 100, 10 * size)
+
+  // The determinant and each distance are then put together, at the rate of Budget.charge_exact.
+  length * (products + inverses) + (vectors + 1) * length * length / 8
 }

@@ -172,8 +172,14 @@ pub simd fn ModularTable.distances(
 
 // Returns about how many steps of a search take as long as a call of `distances` that has to factor
 // the table.
+//
+// The two numbers are rough weights, which put a step here within a few times of a walk's. Changing
+// one changes the steps that callers see.
 pub fn ModularTable.steps_to_factor(self) -> Size {
-  @groups_for(spare_bits) * (100 + @size.pow(3) / 256)
+  // Each group takes about size³ / 6 products of vectors, so a step stands for about 40 of those.
+  // Setting it up and putting its residues together cost something, however small the table is.
+  (products, overhead) = (@size.pow(3) / 256, 100)
+  @groups_for(spare_bits) * (products + overhead)
 }
 
 // Solves the pairs modulo the first groups whose primes divide no pivot.

@@ -6,6 +6,10 @@ import ./grid { Grid, load, roundoff, store }
 // then exact in floats.
 const max_row_weight = 1 << 20
 
+// The entries of Z's inverse are within ±2^31, and floats hold whole numbers up to 2^53. So a
+// product with it is exact if the counts add up to less than this, ignoring signs.
+const exact_count_sum = 1 << (53 - 31)
+
 type Words = [i32; 16]
 
 // A piece of a row of Z, and the same piece of that column of its inverse.
@@ -170,6 +174,6 @@ pub fn Change.depths(self) -> List<Size> {
 
 // Undoes the change for whole counts, exactly. Returns none if floats can't hold the sums.
 pub fn Change.to_original(self, counts: [F64]) -> List<F64>? {
-  if counts.sum(count => count.abs()) >= F64(1 << 22) { return none }
+  if counts.sum(count => count.abs()) >= F64(exact_count_sum) { return none }
   @backward.sum_of_rows(counts)
 }

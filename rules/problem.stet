@@ -9,7 +9,8 @@ pub type Problem =
   // The entry in this row and column differs from its mirror image above the diagonal, by more
   // than the drift allows.
   | not_symmetric(Int, Int)
-  // Some combination of the counts would have a variance of zero or less.
+  // Some combination of the estimates would have a variance of zero or less. In a partial fix,
+  // those include the other quantities.
   | not_positive_definite
   // The number of estimates isn't the number of rows.
   | wrong_estimate_count

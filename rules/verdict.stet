@@ -48,11 +48,6 @@ pub fn judge(best: Fraction, runner_up: Fraction, ratio: F64, is_finished: Bool)
 
   if order == 0 { return :tie }
 
-  factor = Fraction.from_float(ratio)
-  needed = Fraction {
-    numerator: factor.numerator.mul(best.numerator),
-    denominator: factor.denominator.mul(best.denominator),
-  }
-
+  needed = fraction.product(Fraction.from_float(ratio), best)
   if order < 0 and runner_up.compare(needed) >= 0 { :accepted } else { :too_close }
 }
