@@ -84,14 +84,6 @@ pub fn Fraction.compare(self, other: Fraction) -> Int {
   }
 
   (own, others) = (without_words(@numerator, zeros), without_words(other.numerator, zeros))
-  proof factor_keeps_sign(
-    own.value(),
-    other.denominator.value(),
-    others.value(),
-    @denominator.value(),
-    big.place_value(2 * zeros),
-  )
-
   compare_products(own, other.denominator, others, @denominator)
 }
 
@@ -100,11 +92,6 @@ fn compare_products(a: Integer, b: Integer, c: Integer, d: Integer) -> Int {
   claim result == (a.value() * b.value() - c.value() * d.value()).sign()
 
   a.mul(b).compare(c.mul(d))
-}
-
-proof fn factor_keeps_sign(a: Int, b: Int, c: Int, d: Int, factor: Int) {
-  require factor > 0
-  claim (a * factor * b - c * factor * d).sign() == (a * b - c * d).sign()
 }
 
 // Returns how many words of zeros a number ends in. Zero has no words.
